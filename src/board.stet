@@ -1,0 +1,48 @@
+// The fault map, which says how large the board is and which of its lamps have failed.
+import ./source
+
+pub table Lamp | symbol: Char | state: Str {
+  working      | '.'          | "working"
+  dead         | 'x'          | "dead"
+  stuck_on     | '*'          | "stuck on"
+}
+
+// Column 0 is on the left, and row 0 is at the top.
+pub data Board { width: Size, rows: List<List<Lamp>> }
+
+pub fn Lamp.is_lit(self, is_driven: Bool) -> Bool {
+  match self {
+    :working => is_driven
+    :dead => false
+    :stuck_on => true
+  }
+}
+
+pub fn Board.parse(file: Str) -> Board {
+  lines = source.lines(file)
+  first = lines.first() else fail source.error("the fault map has no lamps")
+  width = first.text.char_count()
+  Board { width, rows: lines.map(line => parse_row(line, width)) }
+}
+
+fn parse_row(line: source.Line, width: Int) -> List<Lamp> {
+  row = line.text.char_list().map(symbol => {
+    found = Lamp.all.first_where(lamp => lamp.symbol == symbol)
+    found
+      else fail line.error("'{symbol}' isn't a lamp: write . (working), x (dead) or * (stuck on)")
+  })
+
+  if row.size != width {
+    fail line.error("this row is {row.size} wide, but the first is {width}")
+  }
+
+  row
+}
+
+pub fn Board.height(self) -> Size { @rows.size }
+
+// Nothing lights up beyond the board's edges, so a place there counts as a lamp that isn't stuck
+// on.
+pub fn Board.is_stuck_on(self, x: Int, y: Int) -> Bool {
+  0 <= y < @rows.size and 0 <= x < @rows[y].size and @rows[y][x] is :stuck_on
+}

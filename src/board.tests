@@ -1,0 +1,18 @@
+test "a fault map may have comments, blank lines, a byte-order mark and CR LF" {
+  board = Board.parse("\u{feff}// Northbound\r\n\r\n.x.\r\n  *.. \r\n")
+  expect board.width == 3
+  expect board.rows == [[:working, :dead, :working], [:stuck_on, :working, :working]]
+}
+
+test "a bad fault map is refused, with the line that's wrong" {
+  expect Board.parse("// Nothing\n") fails source.Error { line_number: none, .. }
+  expect Board.parse("...\n\n..") fails source.Error { line_number: some(3), .. }
+  expect Board.parse("...\n....") fails source.Error { line_number: some(2), .. }
+  expect Board.parse(".é.") fails source.Error { line_number: some(1), .. }
+}
+
+test "nothing beyond the edges is stuck on" {
+  board = Board.parse("*")
+  expect board.is_stuck_on(0, 0)
+  expect not board.is_stuck_on(each(-1, 1), 0) and not board.is_stuck_on(0, each(-1, 1))
+}
