@@ -1,0 +1,68 @@
+const sample = """
+  name tiny
+  letter-gap 1 1 2
+  word-gap 3 4 5
+  line-gap 1 2
+
+  letters L É
+  #. ###
+  ## #..
+
+  // A second L.
+  letters L
+  #..
+  ###
+  """
+
+test "a letter's later shapes are its alternates" {
+  font = Font.parse(sample)
+  expect font.name == "tiny" and font.height == 2
+  expect font.letter_gap == Gap { least: 1, usual: 1, most: 2 }
+  expect font.word_gap == Gap { least: 3, usual: 4, most: 5 }
+  expect font.line_gap == LineGap { least: 1, usual: 2 }
+  expect font.shapes.map(shape => (shape.letter, shape.is_alternate, shape.width))
+    == [('L', false, 2), ('É', false, 3), ('L', true, 3)]
+  expect font.shapes[0].rows == [[true, false], [true, true]]
+  expect font.has('É') and not font.has('l')
+}
+
+// Returns the error that the sample has after one edit.
+fn error_after(part: Str, replacement: Str) -> Text {
+  _ = Font.parse(sample.replace_first(part, replacement)) catch e { return e.describe("f") }
+  "no error"
+}
+
+test "bad settings are refused" {
+  expect error_after(sample, "")
+    == "f: a font begins with name, letter-gap, word-gap and line-gap lines"
+  expect error_after("name tiny", "name") == "f:1: expected: name WORD"
+  expect error_after("letter-gap", "gap") == "f:2: expected: letter-gap LEAST USUAL MOST"
+  expect error_after("1 1 2", each("0 1 2", "1 1 65536", "1 1 x"))
+    == "f:2: a gap is a number from 1 to 65535"
+  expect error_after("1 1 2", "2 1 2") == "f:2: a gap's numbers go from the least to the most"
+  expect error_after("3 4 5", "2 4 5")
+    == "f:3: every word gap has to be wider than every letter gap"
+  expect error_after("line-gap 1 2", "line-gap 1") == "f:4: expected: line-gap LEAST USUAL"
+}
+
+test "bad pictures are refused" {
+  expect error_after(sample.cut_text("line-gap 1 2").1 else "", "") == "f: the font has no letters"
+  expect error_after("letters L É", each("letters", "L É")) == "f:6: expected: letters A B C"
+  expect error_after("L É", "L EE") == "f:6: 'EE' isn't a single character"
+  expect error_after("#. ###\n## #..", "") == "f:6: these letters have no pictures"
+  expect error_after("#. ###\n## #..", "#. ...\n## ...") == "f:6: 'É' has no lit lamps"
+  expect error_after("## #..", "##") == "f:8: expected a row of each of 2 letters, but found 1"
+  expect error_after("## #..", "## #o.") == "f:8: draw letters with # and ."
+  expect error_after("## #..", "## #.") == "f:8: letter 2 is 2 wide here, but 3 above"
+  expect error_after("#..\n###", "###") == "f:11: these letters are 1 high, but the first are 2"
+}
+
+test "a damaged font is read or refused, and never panics" (position: u16, symbol: Char?) {
+  var symbols = sample.char_list()
+  index = Int(position) % symbols.size
+  if symbol is some(replacement) { symbols[index] = replacement } else { symbols.truncate(index) }
+  font = Font.parse(symbols.map(c => "{c}").join("")) catch _ { return }
+  for shape in font.shapes {
+    expect shape.rows.size == font.height and shape.rows.all(row => row.size == shape.width)
+  }
+}
