@@ -3,6 +3,8 @@ import cli
 import io
 import system
 import ./board { Board }
+import ./built_in
+import ./frame
 import ./source
 
 // Shows how a board with failed lamps looks.
@@ -26,9 +28,6 @@ fn report_error(exit_code: u8, message: Str) -> u8 {
 fn main() -> u8 {
   options = cli.read<Options>("lamps") catch e { return cli.report(e) }
   board = read_file(options.map, Board.parse) catch e { return report_error(2, e.message) }
-  for row in board.rows {
-    Console.print(row.map(lamp => if lamp.is_lit(false) { "#" } else { "." }).join(""))
-  }
-
+  Console.print(frame.picture(frame.draw(board, built_in.fonts()[0], [])).trim_end())
   0
 }

@@ -1,0 +1,142 @@
+// The rules that a frame has to follow, worked out a lamp at a time. The search has fast versions
+// of its own. This module shares no code with those, so that it catches their mistakes.
+import ./board { Board }
+import ./font { Font, Shape }
+import ./frame { Frame, Placed }
+
+// Returns the frame that shows these letters. A search that proposes bad ones has a bug.
+pub fn checked_frame(board: Board, font: Font, letters: [Placed], words: [Text]) -> Frame {
+  claim is_on_board(board, font, letters)
+  claim read_words(font, letters) is some(shown) and shown == words
+  claim every letter in letters { is_legible(board, font, result, letter) }
+  claim not has_false_mark(board, font, letters)
+
+  if not is_on_board(board, font, letters) { panic("a letter is off the board") }
+  if read_words(font, letters) is not some(shown) or shown != words { panic("the words changed") }
+  seen = frame.draw(board, font, letters)
+  if not letters.all(letter => is_legible(board, font, seen, letter)) {
+    panic("a letter could be mistaken for another")
+  }
+
+  if has_false_mark(board, font, letters) { panic("stuck-on lamps add a character") }
+  seen
+}
+
+pub fn is_on_board(board: Board, font: Font, letters: [Placed]) -> Bool {
+  letters.all(letter => {
+    0 <= letter.left
+      and letter.right(font) <= board.width
+      and 0 <= letter.top <= board.height() - font.height
+  })
+}
+
+// Reads the words back from the letters' places. Returns none if the font doesn't allow some gap.
+pub fn read_words(font: Font, letters: [Placed]) -> List<Text>? {
+  var words = List<Text>()
+  for index, letter in letters {
+    if index == 0 or try starts_word(font, letters[index - 1], letter) { words.push("") }
+    words[words.size - 1].push_char(font.shapes[letter.shape].letter)
+  }
+
+  words
+}
+
+fn starts_word(font: Font, previous: Placed, letter: Placed) -> Bool? {
+  if letter.top >= previous.top + font.height + font.line_gap.least { return true }
+  if letter.top != previous.top { return none }
+  gap = letter.left - previous.right(font)
+  if font.word_gap.least <= gap <= font.word_gap.most { return true }
+  if font.letter_gap.least <= gap <= font.letter_gap.most { return false }
+  none
+}
+
+// Whether the letter is closer to its own shape than to a blank, and than to every shape of every
+// other letter, wherever the narrower of the two lies within the wider.
+pub fn is_legible(board: Board, font: Font, seen: Frame, letter: Placed) -> Bool {
+  own = font.shapes[letter.shape]
+  blank = Shape { letter: ' ', is_alternate: false, width: own.width, rows: [] }
+  if lead_over(board, font, seen, letter, blank, letter.left) <= 0 { return false }
+  for rival in font.shapes {
+    if rival.letter == own.letter { continue }
+    flush_right = letter.right(font) - rival.width
+    for left in min(letter.left, flush_right)..=max(letter.left, flush_right) {
+      if lead_over(board, font, seen, letter, rival, left) <= 0 { return false }
+    }
+  }
+
+  true
+}
+
+// Returns by how many pixels the letter is closer to its own shape than to a rival at `left`.
+// Beside the letter only stuck-on lamps count, and not its neighbors.
+fn lead_over(
+  board: Board,
+  font: Font,
+  seen: Frame,
+  letter: Placed,
+  rival: Shape,
+  left: Int,
+) -> Int {
+  var own_distance = 0, rival_distance = 0
+  for y in letter.top..letter.top + font.height {
+    for x in min(letter.left, left)..max(letter.right(font), left + rival.width) {
+      is_lit = if letter.left <= x < letter.right(font) {
+        seen[y][x]
+      } else {
+        board.is_stuck_on(x, y)
+      }
+
+      if is_lit != letter.lights(font, x, y) { own_distance += 1 }
+      if is_lit != rival.is_lit(x - left, y - letter.top) { rival_distance += 1 }
+    }
+  }
+
+  rival_distance - own_distance
+}
+
+// Whether stuck-on lamps look like a character in a gap of some line, or within a usual word gap of
+// either of its ends.
+pub fn has_false_mark(board: Board, font: Font, letters: [Placed]) -> Bool {
+  for index, letter in letters {
+    if index == 0 or letters[index - 1].top != letter.top {
+      start = max(letter.left - font.word_gap.usual, 0)
+      if has_mark_between(board, font, start, letter.left, letter.top) { return true }
+    }
+
+    end = match letters.get(index + 1) {
+      some(next) if next.top == letter.top => next.left
+      else => min(letter.right(font) + font.word_gap.usual, board.width)
+    }
+
+    if has_mark_between(board, font, letter.right(font), end, letter.top) { return true }
+  }
+
+  false
+}
+
+// A mark is any of the font's shapes, or a bare stroke from top to bottom, that has at least half
+// of its lamps stuck on. That makes it at least as close as a blank.
+fn has_mark_between(board: Board, font: Font, start: Int, end: Int, top: Int) -> Bool {
+  rows = List.filled(font.height, List.filled(1, true))
+  stroke = Shape { letter: '|', is_alternate: false, width: 1, rows }
+  for left in start..end {
+    if is_half_stuck_on(board, stroke, left, top) { return true }
+    for shape in font.shapes {
+      if left + shape.width <= end and is_half_stuck_on(board, shape, left, top) { return true }
+    }
+  }
+
+  false
+}
+
+fn is_half_stuck_on(board: Board, shape: Shape, left: Int, top: Int) -> Bool {
+  var lit = 0, stuck_on = 0
+  for y, row in shape.rows {
+    for x, is_lit in row {
+      if is_lit { lit += 1 }
+      if is_lit and board.is_stuck_on(left + x, top + y) { stuck_on += 1 }
+    }
+  }
+
+  2 * stuck_on >= lit
+}

@@ -1,0 +1,65 @@
+import ./helpers { board_of, healthy_board, tiny_font, words_of }
+
+fn at(letter: Char, left: Int, top: Int = 0) -> Placed {
+  shape =
+    tiny_font().shapes.find_where(shape => shape.letter == letter) else panic("no such letter")
+  Placed { shape, left, top }
+}
+
+fn is_legible_on(rows: Str, letter: Placed) -> Bool {
+  board = board_of(rows)
+  is_legible(board, tiny_font(), frame.draw(board, tiny_font(), [letter]), letter)
+}
+
+test "the frame has the letters and the faults" {
+  seen = checked_frame(board_of("x....... ........ .......*"), tiny_font(), [at('O', 0)], ["O"])
+  expect frame.picture(seen) == ".##.....\n#.#.....\n###....#\n"
+}
+
+test "a fault is harmless unless it favors another letter" {
+  expect is_legible_on("x.. ... ...", at('O', 0))
+  expect is_legible_on("... ..x ...", at('C', 0))
+  expect not is_legible_on("... ..x ...", at('O', 0))
+  expect not is_legible_on("... ..* ...", at('C', 0))
+}
+
+test "a tie isn't closer" {
+  // C and L differ in two lamps.
+  expect not is_legible_on("..x ... ...", at('C', 0))
+}
+
+test "a letter isn't legible if it's no closer to its shape than to a blank" {
+  expect is_legible_on(". . .", at('.', 0))
+  expect not is_legible_on(". . x", at('.', 0))
+}
+
+test "a stuck-on lamp beside a narrow letter counts toward a wider one" {
+  expect is_legible_on("... ... ...", at('I', 1))
+  expect not is_legible_on("*.* ... ...", at('I', 1))
+}
+
+test "gaps decide where words begin" {
+  font = tiny_font()
+  expect read_words(font, [at('I', 0), at('T', each(2, 3))]) == words_of("IT")
+  expect read_words(font, [at('I', 0), at('T', each(4, 5))]) == words_of("I T")
+  expect read_words(font, [at('I', 3), at('T', 0, 4)]) == words_of("I T")
+  expect read_words(font, [at('I', 0), at('T', each(-4, 1, 6))]) is none
+  expect read_words(font, [at('I', 0), at('T', 2, each(-4, 1, 3))]) is none
+}
+
+test "letters have to be on the board" {
+  board = healthy_board(4, 4)
+  expect is_on_board(board, tiny_font(), [at('O', each(0, 1), each(0, 1))])
+  expect not is_on_board(board, tiny_font(), [at('O', each(-1, 2))])
+  expect not is_on_board(board, tiny_font(), [at('O', 0, each(-1, 2))])
+}
+
+test "a stuck dot or stroke may not be in a line, or near its ends" {
+  font = tiny_font()
+  dot = board_of("......... ......... ....*....")
+  expect has_false_mark(dot, font, [at('I', 3), at('I', 5)])
+  expect has_false_mark(dot, font, [at('I', each(1, 7))])
+  expect not has_false_mark(dot, font, [at('I', each(0, 4, 8))])
+  expect has_false_mark(board_of(".*. .*. ..."), font, [at('I', 0), at('I', 2)])
+  expect not has_false_mark(board_of(".*. ... ..."), font, [at('I', 0), at('I', 2)])
+}
