@@ -1,3 +1,4 @@
+import random
 import ./board { Board }
 import ./font { Font }
 
@@ -27,3 +28,35 @@ pub fn healthy_board(width: Size, height: Size) -> Board {
 }
 
 pub fn words_of(message: Str) -> List<Text> { message.words().map(word => "{word}") }
+
+// Makes a board on which about this many lamps in 100 have failed.
+pub fn random_board(edit rng: random.Rng, width: Size, height: Size, percent: Int) -> Board {
+  var made = healthy_board(width, height)
+  for edit row in made.rows {
+    for edit lamp in row {
+      if rng.below(100) < percent {
+        lamp = if rng.below(2) == 0 { :dead } else { :stuck_on }
+      }
+    }
+  }
+
+  made
+}
+
+// Makes a font with a random shape for each letter. The shapes may be alike, or even the same.
+pub fn random_font(edit rng: random.Rng, letters: Str, max_width: Size, height: Size) -> Font {
+  var shapes = List<font.Shape>()
+  for letter in letters.chars {
+    width = 1 + rng.below(max_width)
+    var rows = List.filled(height, List.filled(width, false))
+    for edit row in rows {
+      for edit is_lit in row { is_lit = rng.below(3) > 0 }
+    }
+
+    rows[rng.below(height)][rng.below(width)] = true
+    is_alternate = shapes.any(shape => shape.letter == letter)
+    shapes.push(font.Shape { letter, is_alternate, width, rows })
+  }
+
+  Font { ..tiny_font(), name: "random", height, shapes }
+}

@@ -1,0 +1,186 @@
+// Slides packed letters across packed faults, to find how legible each is at each column.
+//
+// Only the lamps where a letter and a rival differ can tell them apart. Each counts for the letter
+// if it shows as intended, and against it if it doesn't. So the letter's lead over that rival is
+//
+//     count(differences) - 2 * count(differences & wrong lamps)
+//
+// and a rival with many differences needn't be looked at unless many lamps are wrong.
+import ./board { Board }
+import ./font { Font, Shape }
+import ./mask { Mask }
+
+// The faults in the rows that a line of text would take. There are `padding` healthy columns on
+// each side, where a wide rival may overhang the board.
+pub type Strip { height: Size, padding: Size, dead: Mask, stuck_on: Mask }
+
+// A shape, in a window that has room for the font's widest shape flush with either of its sides.
+pub type Stencil {
+  pub readonly shape: Size,
+  pub readonly width: Size,
+  overhang: Int,  // how many columns the window has on each side of the shape
+  lit: Mask,
+  differences: List<u64>,  // a window's worth of words for each rival, with the closest first
+  difference_counts: List<Int>,
+}
+
+pub data Reading {
+  lead: Int,       // by how many pixels the letter beats its closest rival
+  shortfall: Int,  // the repairs that it would take to beat each rival, added up
+  darkened: Int,   // dead lamps under its strokes
+  hidden: Int,     // stuck-on lamps under its strokes
+}
+
+// A shape that stuck-on lamps could be mistaken for.
+pub type Mark { pub readonly width: Size, pub readonly lit_count: Int, lit: Mask }
+
+pub fn widest(font: Font) -> Size {
+  font.shapes.map(shape => shape.width).max() else panic("a font has letters")
+}
+
+pub fn Strip.new(board: Board, top: Int, height: Size, padding: Size) -> Strip {
+  var dead = mask.dark(board.width + 2 * padding, height), stuck_on = copy dead
+  for y, row in board.rows[top..top + height] {
+    for x, lamp in row {
+      match lamp {
+        :working => {}
+        :dead => mask.set(edit dead, (padding + x) * height + y)
+        :stuck_on => mask.set(edit stuck_on, (padding + x) * height + y)
+      }
+    }
+  }
+
+  Strip { height, padding, dead, stuck_on }
+}
+
+// Packs a shape with dark columns on each side.
+fn pack(shape: Shape, padding: Int) -> Mask {
+  height = shape.rows.size
+  var packed = mask.dark(shape.width + 2 * padding, height)
+  for y, row in shape.rows {
+    for x, is_lit in row {
+      if is_lit { mask.set(edit packed, (padding + x) * height + y) }
+    }
+  }
+
+  packed
+}
+
+fn count(words: [u64]) -> Int { words.sum(word => word.count_ones()) }
+
+// Returns a stencil for each shape of each of these letters.
+pub fn stencils(font: Font, letters: Set<Char>) -> List<Stencil> {
+  padding = 2 * widest(font)
+  packed = font.shapes.map(shape => pack(shape, padding))
+  var made = List<Stencil>()
+  for index, shape in font.shapes {
+    if letters.has(shape.letter) { made.push(Stencil.new(font, index, packed, padding)) }
+  }
+
+  made
+}
+
+fn Stencil.new(font: Font, shape: Size, packed: [Mask], padding: Int) -> Stencil {
+  own = font.shapes[shape]
+  overhang = widest(font) - own.width
+  size = mask.words_for((own.width + 2 * overhang) * font.height)
+  lit = cut(packed[shape], (padding - overhang) * font.height, size)
+
+  var rivals: List<Mask> = [lit]  // A blank differs in every lit lamp.
+  for index, rival in font.shapes {
+    if rival.letter == own.letter { continue }
+    flush_right = own.width - rival.width
+    for offset in min(0, flush_right)..=max(0, flush_right) {
+      var window = cut(packed[index], (padding - overhang - offset) * font.height, size)
+      for i, word in lit { window[i] ^= word }
+      rivals.push(window)
+    }
+  }
+
+  rivals.sort_by_int(count)
+  differences = rivals.flat_map(words => copy words)
+  Stencil {
+    shape,
+    width: own.width,
+    overhang,
+    lit,
+    differences,
+    difference_counts: rivals.map(count),
+  }
+}
+
+fn cut(packed: Mask, start: Int, size: Int) -> Mask {
+  List.filled_by(size, i => mask.word_at(packed, start + 64 * i))
+}
+
+// Returns the lead that the letter has where every lamp works.
+pub fn Stencil.healthy_lead(self) -> Int { @difference_counts[0] }
+
+// Reads the letter at each column where it fits on a board of this width, from left to right.
+pub inline fn Stencil.slide(self, strip: Strip, board_width: Size, visit: fn(Reading)) {
+  var wrong = copy @lit
+  for left in 0..board_width - @width + 1 {
+    start = (strip.padding + left - @overhang) * strip.height
+    var darkened = 0, hidden = 0, wrong_count = 0
+    for i, lit in @lit {
+      dead = mask.word_at(strip.dead, start + 64 * i)
+      stuck_on = mask.word_at(strip.stuck_on, start + 64 * i)
+      wrong[i] = (lit & dead) | (~lit & stuck_on)
+      darkened += (lit & dead).count_ones()
+      hidden += (lit & stuck_on).count_ones()
+      wrong_count += wrong[i].count_ones()
+    }
+
+    (lead, shortfall) = @compare_with_rivals(wrong, wrong_count)
+    visit(Reading { lead, shortfall, darkened, hidden })
+  }
+}
+
+inline fn Stencil.compare_with_rivals(self, wrong: [u64], wrong_count: Int) -> (Int, Int) {
+  var least_lead = @healthy_lead(), shortfall = 0
+  for rival, difference_count in @difference_counts {
+    // Neither this rival nor a later one can be the closest, or catch up with the letter.
+    if difference_count - 2 * wrong_count >= max(least_lead, 1) { break }
+
+    var lead = difference_count
+    for i, word in wrong {
+      lead -= 2 * (word & @differences[rival * wrong.size + i]).count_ones()
+    }
+
+    least_lead = min(least_lead, lead)
+    shortfall += repairs_to_lead(lead)
+  }
+
+  (least_lead, shortfall)
+}
+
+// A repair moves one lamp from the rival's side to the letter's, so it adds 2 to the lead.
+inline fn repairs_to_lead(lead: Int) -> Int {
+  claim result >= 0 and lead + 2 * result > 0
+  claim result == 0 or lead + 2 * (result - 1) <= 0
+
+  if lead > 0 { 0 } else { 1 - lead / 2 }
+}
+
+// Returns every shape of the font and a bare stroke, with the sparsest first.
+pub fn marks(font: Font) -> List<Mark> {
+  rows = List.filled(font.height, List.filled(1, true))
+  stroke = Shape { letter: '|', is_alternate: false, width: 1, rows }
+  found = (font.shapes + [stroke]).map(shape => {
+    lit = cut(pack(shape, 0), 0, mask.words_for(shape.width * font.height))
+    Mark { width: shape.width, lit_count: count(lit), lit }
+  })
+
+  found.sorted_by(mark => mark.lit_count)
+}
+
+// Returns how many repairs it would take for a blank at this column to be closer than the mark.
+pub inline fn Mark.shortfall(self, strip: Strip, left: Int) -> Int {
+  start = (strip.padding + left) * strip.height
+  var lead = @lit_count
+  for i, lit in @lit {
+    lead -= 2 * (lit & mask.word_at(strip.stuck_on, start + 64 * i)).count_ones()
+  }
+
+  repairs_to_lead(lead)
+}

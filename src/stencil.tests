@@ -1,0 +1,61 @@
+import random
+import ./built_in
+import ./frame { Placed }
+import ./helpers { board_of, random_board, random_font, tiny_font }
+import ./rules
+
+fn readings(stencil: Stencil, font: Font, board: Board, top: Int) -> List<Reading> {
+  var found = List<Reading>()
+  stencil.slide(Strip.new(board, top, font.height, widest(font)), board.width, r => found.push(r))
+  found
+}
+
+test "an O becomes a C where a dead lamp opens its right side" {
+  [o] = stencils(tiny_font(), Set.of(['O'])) else panic("there's one O")
+  expect readings(o, tiny_font(), board_of("...*. ..x.. ....."), 0) == [
+    Reading { lead: -1, shortfall: 1, darkened: 1, hidden: 0 },
+    Reading { lead: 1, shortfall: 0, darkened: 0, hidden: 1 },
+    Reading { lead: 1, shortfall: 0, darkened: 1, hidden: 1 },
+  ]
+}
+
+fn expect_plain_answers(font: Font, letters: Str, board: Board, top: Int) {
+  for stencil in stencils(font, Set.of(letters.char_list())) {
+    found = readings(stencil, font, board, top)
+    expect found.size == max(board.width - stencil.width + 1, 0)
+    for left, reading in found {
+      letter = Placed { shape: stencil.shape, left, top }
+      is_legible = rules.is_legible(board, font, frame.draw(board, font, [letter]), letter)
+      expect (reading.lead > 0) == is_legible and (reading.shortfall == 0) == is_legible
+    }
+  }
+}
+
+// The largest of these windows take five words.
+test "packed letters are legible just where the plain rule says" (seed: u64) {
+  var rng = random.new(seed)
+  font = random_font(edit rng, "AABCD", 1 + rng.below(12), 1 + rng.below(12))
+  board = random_board(edit rng, 1 + rng.below(16), font.height + 1, rng.below(100))
+  expect_plain_answers(font, "AB", board, rng.below(2))
+}
+
+test "so are the built-in letters" {
+  var rng = random.new(1)
+  font = built_in.fonts()[each(0..3)]
+  expect_plain_answers(font, "EIMO1.", random_board(edit rng, 30, 7, 15), 0)
+}
+
+test "every built-in shape is legible where all the lamps work" {
+  for font in built_in.fonts() {
+    for stencil in stencils(font, Set.of(font.shapes.map(shape => shape.letter))) {
+      expect stencil.healthy_lead() > 0
+    }
+  }
+}
+
+test "a mark shows once half of its lamps are stuck on" {
+  strip = Strip.new(board_of(".** ..* ..."), 0, 3, 3)
+  [dot, stroke, ..] = marks(tiny_font()) else panic("there are more marks than that")
+  expect [0, 1, 2].map(left => stroke.shortfall(strip, left)) == [0, 0, 1]
+  expect [0, 1, 2].map(left => dot.shortfall(strip, left)) == [0, 0, 0]
+}
