@@ -1,0 +1,32 @@
+import ./helpers { board_of, tiny_font }
+
+fn band_of(rows: Str, letter: Char, top: Int = 0) -> Band {
+  Band.new(board_of(rows), Kit.new(tiny_font(), Set.of([letter])), top)
+}
+
+test "a letter pays for wrong lamps, but not for a stuck-on lamp that it hides" {
+  // An O is one lamp from a C anyway, so it has no lead to lose.
+  expect band_of("..... .*... ....x", 'O').letters == [[10, 0, 10]]
+}
+
+test "a letter pays for the lead that it loses" {
+  // A T is 2 lamps from an I, and ties with it if one end of its bar is dead.
+  expect band_of("x... .... ....", 'T').letters == [[10 + (60 / 1 - 60 / 2) + cost.unreadable, 0]]
+}
+
+test "a stuck-on lamp counts in the rows next to the band, and no further" {
+  band = band_of("*.... .*... ..... ..... ..... ..*.x ...*.", 'I', 2)
+  expect band.letters == [[0, 10, 10, 0, 0]]
+  expect band.gaps[1] == [0, 10, 10, 0, 0]
+}
+
+test "a gap pays once for each stray lamp and each false mark in it" {
+  dot = 10 + cost.unreadable
+  expect band_of("*.... ..... ...*.", 'I').gaps
+    == [[0, 0, 0, 0, 0, 0], [10, 0, 0, dot, 0], [10, 0, dot, dot], [10, dot, dot], [10 + dot, dot]]
+}
+
+test "a letter or a gap that's wider than the board has no costs" {
+  band = band_of(".. .. ..", 'O')
+  expect band.letters[0].is_empty() and band.gaps.size == 3
+}

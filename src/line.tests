@@ -1,0 +1,39 @@
+import ./helpers { board_of, healthy_board, tiny_font, words_of }
+import ./rules
+
+// Sets all of the words on one line, and returns the frame with a space after each row.
+fn set_line(message: Str, rows: Str) -> Text {
+  (board, words) = (board_of(rows), words_of(message))
+  setter = Setter.new(tiny_font(), words, board.width)
+  letters = setter.place(Band.new(board, setter.kit, 0), 0, 0, words.size)
+  frame.picture(rules.checked_frame(board, tiny_font(), letters, words)).replace("\n", " ")
+}
+
+test "on a healthy board a line is centered, with its usual shapes and gaps" {
+  expect set_line("IL I", "........... ........... ...........")
+    == ".#.#.....#. .#.#.....#. .#.###...#. "
+}
+
+test "a line moves to keep a letter legible" {
+  expect set_line("O", "..... ...x. .....") == "###.. #.#.. ###.. "
+}
+
+test "a gap widens to step over a dead column" {
+  expect set_line("OO", "...xx... ...xx... ...xx...") == "###..### #.#..#.# ###..### "
+}
+
+test "an alternate shape is used to fit, or to dodge a fault" {
+  expect set_line("LI", ".... .... ....") == "#..# #..# ##.# "
+  expect set_line("L", "... ... x..") == ".#. .#. .## "
+}
+
+test "a stuck-on column is hidden in a stroke" {
+  expect set_line("T", "....*.. ....*.. ....*..") == "...###. ....#.. ....#.. "
+}
+
+test "only the runs of words that fit have costs" {
+  setter = Setter.new(tiny_font(), words_of("I T OOO I"), 7)
+  costs = setter.line_costs(Band.new(healthy_board(7, 3), setter.kit, 0))
+  expect costs.map(runs => runs.size) == [2, 1, 0, 1]
+  expect costs[0] == [20 * 6 * 6 / 49, 0]
+}
