@@ -18,6 +18,10 @@ pub fn Lamp.is_lit(self, is_driven: Bool) -> Bool {
   }
 }
 
+pub fn Board.healthy(width: Size, height: Size) -> Board {
+  Board { width, rows: List.filled(height, List.filled(width, Lamp.working)) }
+}
+
 pub fn Board.parse(file: Str) -> Board {
   lines = source.lines(file)
   first = lines.first() else fail source.error("the fault map has no lamps")

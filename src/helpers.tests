@@ -23,15 +23,11 @@ pub fn board_of(rows: Str) -> Board {
   Board.parse(rows.replace(" ", "\n")) catch e { panic("{e.message}") }
 }
 
-pub fn healthy_board(width: Size, height: Size) -> Board {
-  Board { width, rows: List.filled(height, List.filled(width, board.Lamp.working)) }
-}
-
 pub fn words_of(message: Str) -> List<Text> { message.words().map(word => "{word}") }
 
 // Makes a board on which about this many lamps in 100 have failed.
 pub fn random_board(edit rng: random.Rng, width: Size, height: Size, percent: Int) -> Board {
-  var made = healthy_board(width, height)
+  var made = Board.healthy(width, height)
   for edit row in made.rows {
     for edit lamp in row {
       if rng.below(100) < percent {

@@ -1,4 +1,5 @@
-import ./helpers { board_of, healthy_board, tiny_font, words_of }
+import ./board { Board }
+import ./helpers { board_of, tiny_font, words_of }
 import ./rules
 
 // Sets all of the words on one line, and returns the frame with a space after each row.
@@ -33,7 +34,7 @@ test "a stuck-on column is hidden in a stroke" {
 
 test "only the runs of words that fit have costs" {
   setter = Setter.new(tiny_font(), words_of("I T OOO I"), 7)
-  costs = setter.line_costs(Band.new(healthy_board(7, 3), setter.kit, 0))
+  costs = setter.line_costs(Band.new(Board.healthy(7, 3), setter.kit, 0))
   expect costs.map(runs => runs.size) == [2, 1, 0, 1]
   expect costs[0] == [20 * 6 * 6 / 49, 0]
 }

@@ -1,4 +1,4 @@
-import ./helpers { board_of, healthy_board, tiny_font, words_of }
+import ./helpers { board_of, tiny_font, words_of }
 
 fn at(letter: Char, left: Int, top: Int = 0) -> Placed {
   shape =
@@ -48,7 +48,7 @@ test "gaps decide where words begin" {
 }
 
 test "letters have to be on the board" {
-  board = healthy_board(4, 4)
+  board = Board.healthy(4, 4)
   expect is_on_board(board, tiny_font(), [at('O', each(0, 1), each(0, 1))])
   expect not is_on_board(board, tiny_font(), [at('O', each(-1, 2))])
   expect not is_on_board(board, tiny_font(), [at('O', 0, each(-1, 2))])

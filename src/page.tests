@@ -1,0 +1,38 @@
+import ./frame
+import ./helpers { board_of, tiny_font, words_of }
+import ./rules
+
+// Returns the best layout's frame, with a space after each row.
+fn lay_out(message: Str, board: Board) -> Text {
+  words = words_of(message)
+  setter = Setter.new(tiny_font(), words, board.width)
+  letters = Page.new(board, setter).place(board, setter)
+  frame.picture(rules.checked_frame(board, tiny_font(), letters, words)).replace("\n", " ")
+}
+
+fn least_cost(message: Str, board: Board) -> Cost {
+  Page.new(board, Setter.new(tiny_font(), words_of(message), board.width)).least_cost(tiny_font())
+}
+
+test "lines are centered, with the usual gap if there's room" {
+  expect lay_out("I I", Board.healthy(1, 10)) == ". # # # . . # # # . "
+  expect lay_out("I I", Board.healthy(1, 7)) == "# # # . # # # "
+}
+
+test "lines move apart around dead rows" {
+  expect lay_out("I I", board_of(". . . x x x . . . .")) == "# # # . . . # # # . "
+}
+
+test "the break moves to keep a letter off a fault" {
+  expect lay_out("I I I", board_of("..... ..... ..... ..... x.... x.... x...."))
+    == "#...# #...# #...# ..... ..#.. ..#.. ..#.. "
+  expect lay_out("I I I", board_of("x.... x.... x.... ..... ..... ..... ....."))
+    == "..#.. ..#.. ..#.. ..... #...# #...# #...# "
+}
+
+test "a message that doesn't fit is impossible, and one that's spoiled is only unreadable" {
+  expect least_cost("O", Board.healthy(2, 3)) == cost.impossible
+  expect least_cost("O", Board.healthy(3, 2)) == cost.impossible
+  expect least_cost("O O", Board.healthy(8, 6)) == cost.impossible
+  expect least_cost("O", board_of("... ..x ...")) == cost.unreadable + cost.wrong_lamp
+}
