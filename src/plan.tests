@@ -1,0 +1,67 @@
+import random
+import ./frame
+import ./helpers { board_of, random_board, random_font, tiny_font, words_of }
+import ./model
+import ./rules
+
+fn renamed(name: Str) -> Font { Font { ..tiny_font(), name } }
+
+test "the first font is used unless a later one is much better" {
+  slim = Font { ..renamed("slim"), shapes: tiny_font().shapes.filter(shape => shape.width < 3) }
+  wide = Font { ..renamed("wide"), shapes: tiny_font().shapes.filter(shape => shape.width == 3) }
+  font_on = each(("... ... ...", "wide"), ("... ... .*.", "wide"), (".** ... ...", "slim"))
+  plan = Plan.new(board_of(font_on.0), [wide, slim], words_of("L"))
+  expect plan.best_layout()?.font.name == font_on.1
+}
+
+test "each font's obstacle is named" {
+  [c, o, ..] = tiny_font().shapes else panic("the font begins with C and O")
+  lacking = Font { ..tiny_font(), shapes: [c] }
+  spaced = Font { ..tiny_font(), letter_gap: font.Gap { least: 2, usual: 2, most: 2 } }
+  twins = Font { ..tiny_font(), shapes: [o, font.Shape { ..o, letter: '0' }] }
+  _ = Plan.new(Board.healthy(7, 3), [lacking, spaced, twins], words_of("OO")) catch e {
+    expect e.obstacles == [:missing_letter('O'), :too_long, :twin_letters]
+    return
+  }
+
+  panic("no font can show that")
+}
+
+fn follows_rules(board: Board, font: Font, letters: [Placed]) -> Bool {
+  seen = frame.draw(board, font, letters)
+  letters.all(letter => rules.is_legible(board, font, seen, letter))
+    and not rules.has_false_mark(board, font, letters)
+}
+
+// Returns whether the message was shown.
+fn expect_best_of_all_layouts(seed: u64) -> Bool {
+  var rng = random.new(seed)
+  font = random_font(edit rng, "AABC", 3, 2 + rng.below(2))
+  board = random_board(edit rng, 3 + rng.below(7), 2 + rng.below(6), rng.below(30))
+  words = words_of(["A", "AB", "BAA", "A B", "AB C", "C BA", "B C B"][rng.below(7)])
+  layouts = model.all_layouts(board, font, words)
+  can_be_read = layouts.any(letters => follows_rules(board, font, letters))
+  plan = Plan.new(board, [font], words) catch e {
+    expect not can_be_read and (e.obstacles == [:too_long]) == layouts.is_empty()
+    return false
+  }
+
+  expect plan.least_cost() == layouts.map(letters => model.price(board, font, letters)).min()
+  expect (plan.best_layout() is not none) == can_be_read
+  best = plan.best_layout() else return false
+  expect layouts.has(best.letters) and model.price(board, font, best.letters) == plan.least_cost()
+  _ = rules.checked_frame(board, font, best.letters, words)
+  true
+}
+
+test "the search finds the best of all layouts, and refuses only if none is readable" (seed: u64) {
+  set_time_limit(120s)
+  _ = expect_best_of_all_layouts(seed)
+}
+
+test "those cases have plenty of messages that are shown, and plenty that are refused" {
+  set_time_limit(120s)
+  shown =
+    List.filled_by(100, seed => expect_best_of_all_layouts(u64(seed))).count(is_shown => is_shown)
+  expect 25 <= shown <= 75
+}
