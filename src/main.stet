@@ -1,24 +1,47 @@
-// lamps MAP
+// Reads the command line and the files, and prints the result. Only this module uses ports.
 import cli
 import io
 import system
 import ./board { Board }
 import ./built_in
+import ./font { Font }
 import ./frame
+import ./plan { Plan }
+import ./report
+import ./rules
 import ./source
 
-// Shows how a board with failed lamps looks.
+// Lays out a message around a sign's failed lamps.
 data Options {
-  map: cli.File,  // the fault map: . is a working lamp, x is dead and * is stuck on
+  map: cli.File,          // the fault map: . is a working lamp, x is dead and * is stuck on
+  message: List<Text>,    // the words to show
+  fonts: List<cli.File>,  // a font to use in place of the built-in ones; repeat it, best first
 }
 
-Options is cli.Cli { map as "MAP" }
+Options is cli.Cli { map as "MAP", message as "WORD", fonts as "-f --font" }
 
-type BadInput { message: Text }
+type Failure = refused(Text) | bad_input(Text) | lost_output(Text)
 
 fn read_file<T: Owned>(file: cli.File, parse: fn(Str) -> T fails source.Error) -> T {
-  text = io.read_text(file.path()) catch e { fail BadInput { message: "{e.unquoted()}" } }
-  parse(text) catch e { fail BadInput { message: e.describe(file.text()) } }
+  text = io.read_text(file.path()) catch e { fail Failure.bad_input("{e.unquoted()}") }
+  parse(text) catch e { fail Failure.bad_input(e.describe(file.text())) }
+}
+
+fn print(text: Str) {
+  io.with_stdout(add => add(text)) catch e { fail Failure.lost_output("output was lost: {e}") }
+}
+
+fn run(options: Options) {
+  words = options.message.flat_map(argument => argument.words().map(word => "{word}"))
+  if words.is_empty() { fail Failure.bad_input("the message has no words") }
+  board = read_file(options.map, Board.parse)
+  var fonts = options.fonts.map(file => read_file(file, Font.parse))
+  if fonts.is_empty() { fonts = built_in.fonts() }
+
+  plan = Plan.new(board, fonts, words) catch e { fail Failure.refused(report.obstacles(fonts, e)) }
+  layout = plan.best_layout() else fail Failure.refused("no layout is readable with these faults")
+  seen = rules.checked_frame(board, layout.font, layout.letters, words)
+  print("{frame.picture(seen)}\n{report.layout_summary(layout, plan.least_cost())}")
 }
 
 fn report_error(exit_code: u8, message: Str) -> u8 {
@@ -27,7 +50,13 @@ fn report_error(exit_code: u8, message: Str) -> u8 {
 
 fn main() -> u8 {
   options = cli.read<Options>("lamps") catch e { return cli.report(e) }
-  board = read_file(options.map, Board.parse) catch e { return report_error(2, e.message) }
-  Console.print(frame.picture(frame.draw(board, built_in.fonts()[0], [])).trim_end())
+  run(options) catch failure {
+    return match failure {
+      :refused(reason) => report_error(1, "refused: {reason}")
+      :bad_input(message) => report_error(2, message)
+      :lost_output(message) => report_error(3, message)
+    }
+  }
+
   0
 }

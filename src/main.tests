@@ -1,14 +1,84 @@
 // These tests run the real main on a simulated machine.
 import server/scenarios { CommandResult, run_command }
 
+const small_font = """
+  name mine
+  letter-gap 1 1 2
+  word-gap 3 3 4
+  line-gap 1 1
+  letters C   O
+          ### ###
+          #.. #.#
+          ### ###
+  """
+
 fn with_files(scene: fn()) {
-  files = [("map", ".x\n*.\n"), ("ragged", "..\n.\n")]
+  files: List<(Str, Str)> = [
+    (
+      "hi",
+      "x..........\n...........\n...........\n........*..\n...........\n...........\n...........\n",
+    ),
+    ("two", "...\n...\n...\n...\n...\n..x\n...\n"),
+    ("ragged", "..\n.\n"),
+    ("mine", small_font),
+  ]
+
   scenarios.run(main, autostart: false, files: files.map(x => (x.0, x.1.bytes)), scene)
 }
 
-test "only the stuck-on lamps of an idle board are lit" with scenarios {
+test "it prints the frame and says where the lines are" with scenarios {
   with_files(() => {
-    expect run_command("map") == CommandResult { stdout: "..\n#.\n" }
+    expect run_command("hi HI") == CommandResult {
+      stdout: """
+        .#...#.###.
+        .#...#..#..
+        .#...#..#..
+        .#####..#..
+        .#...#..#..
+        .#...#..#..
+        .#...#.###.
+
+        Font: standard
+        Row 1, column 2: HI
+        Penalty: 0
+
+        """,
+    }
+  })
+}
+
+test "it takes fonts from files, and words in one argument or several" with scenarios {
+  with_files(() => {
+    expect run_command(each("two O C --font mine", "-f mine two ' O  C '")) == CommandResult {
+      stdout: """
+        ###
+        #.#
+        ###
+        ...
+        ###
+        #..
+        ###
+
+        Font: mine
+        Row 1, column 1: O
+        Row 5, column 1: C
+        Penalty: 0
+
+        """,
+    }
+  })
+}
+
+fn refused(reason: Str) -> CommandResult {
+  CommandResult { exit_code: 1, stderr: "lamps: refused: {reason}\n" }
+}
+
+test "a refusal exits with 1, and prints no frame" with scenarios {
+  with_files(() => {
+    expect run_command("two C O -f mine") == refused("no layout is readable with these faults")
+    expect run_command("two CO -f mine") == refused("font mine doesn't fit the board")
+    expect run_command("hi Hi")
+      == refused("font standard has no 'i'; font narrow has no 'i'; font small has no 'i'")
   })
 }
 
@@ -18,7 +88,9 @@ fn bad_input(message: Str) -> CommandResult {
 
 test "bad input exits with 2" with scenarios {
   with_files(() => {
-    expect run_command("absent") == bad_input("absent: no such file or folder")
-    expect run_command("ragged") == bad_input("ragged:2: this row is 1 wide, but the first is 2")
+    expect run_command("absent HI") == bad_input("absent: no such file or folder")
+    expect run_command("ragged HI") == bad_input("ragged:2: this row is 1 wide, but the first is 2")
+    expect run_command("hi HI -f two") == bad_input("two:1: expected: name WORD")
+    expect run_command(each("hi", "hi ' '")) == bad_input("the message has no words")
   })
 }
