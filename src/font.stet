@@ -24,8 +24,6 @@ pub fn Shape.is_lit(self, x: Int, y: Int) -> Bool {
   0 <= y < @rows.size and 0 <= x < @rows[y].size and @rows[y][x]
 }
 
-pub fn Font.has(self, letter: Char) -> Bool { @shapes.any(shape => shape.letter == letter) }
-
 pub fn Font.parse(file: Str) -> Font {
   lines = source.lines(file)
   [name_line, letter_line, word_line, line_line, ..] =

@@ -23,7 +23,6 @@ test "a letter's later shapes are its alternates" {
   expect font.shapes.map(shape => (shape.letter, shape.is_alternate, shape.width))
     == [('L', false, 2), ('É', false, 3), ('L', true, 3)]
   expect font.shapes[0].rows == [[true, false], [true, true]]
-  expect font.has('É') and not font.has('l')
 }
 
 // Returns the error that the sample has after one edit.

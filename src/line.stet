@@ -21,7 +21,9 @@ pub type Setter { pub readonly kit: Kit, board_width: Size, steps: List<Step>, w
 // The least cost of reaching each column. Those before `first` can't be reached.
 data Front { first: Int, costs: List<Cost> }
 
-// The font has to have every letter of the words.
+// Why a font is no use for a message, whatever is repaired.
+pub type Obstacle = missing_letter(Char) | twin_letter(Char) | too_long
+
 pub fn Setter.new(font: Font, message: [Text], board_width: Size) -> Setter {
   kit = Kit.new(font, Set.of(message.flat_map(word => word.char_list())))
   letter_gap = gap_step(font.letter_gap, cost.letter_gap_column, board_width)
@@ -50,21 +52,21 @@ fn gap_step(gap: Gap, column_cost: Int, board_width: Int) -> Step {
   Step { moves, least_width: gap.least, usual_width: gap.usual }
 }
 
+// A shape that's the same as another letter's is left out, since no repair could make it legible.
 fn letter_step(kit: Kit, letter: Char) -> Step {
+  found = kit.font.shapes.first_where(shape => shape.letter == letter)
+  usual = found else fail Obstacle.missing_letter(letter)
   var moves = List<Move>()
   for index, stencil in kit.stencils {
     shape = kit.font.shapes[stencil.shape]
+    if shape.letter != letter or stencil.healthy_lead() == 0 { continue }
     extra = if shape.is_alternate { cost.alternate_shape } else { 0 }
-    if shape.letter == letter {
-      moves.push(Move { stencil: index, width: shape.width, extra })
-    }
+    moves.push(Move { stencil: index, width: shape.width, extra })
   }
 
-  least_width = moves.map(move => move.width).min() else panic("the font has every letter")
-  Step { moves, least_width, usual_width: moves[0].width }
+  least_width = moves.map(move => move.width).min() else fail Obstacle.twin_letter(letter)
+  Step { moves, least_width, usual_width: usual.width }
 }
-
-pub fn Setter.word_count(self) -> Size { @words.size }
 
 // Item [first][n] is the least cost of a line with the words `first..=first + n`. Each inner list
 // stops before the first line that's too long for the board.

@@ -3,7 +3,7 @@ import ./board { Board }
 import ./cost { Cost }
 import ./font { Font }
 import ./frame { Placed }
-import ./line { Setter }
+import ./line { Obstacle, Setter }
 import ./page { Page }
 
 // The search's state for one message on one board, in each font that could show the message if
@@ -14,9 +14,6 @@ data Choice { setter: Setter, page: Page, font_cost: Cost }
 
 pub data Layout { font: Font, letters: List<Placed> }
 
-// Why a font is no use, whatever is repaired.
-pub type Obstacle = missing_letter(Char) | too_long | twin_letters
-
 // No font is any use. There's an obstacle for each of them.
 pub data Hopeless { obstacles: List<Obstacle> }
 
@@ -26,31 +23,20 @@ pub fn Plan.new(board: Board, fonts: [Font], words: [Text]) -> Plan {
 
   var choices = List<Choice>(), obstacles = List<Obstacle>()
   for index, font in fonts {
-    setter = setter_for(board, font, words) catch obstacle {
+    choices.push(Choice.new(board, font, words, cost.later_font * index)) catch obstacle {
       obstacles.push(obstacle)
-      continue
     }
-
-    page = Page.new(board, setter)
-    choices.push(Choice { setter, page, font_cost: cost.later_font * index })
   }
 
   if choices.is_empty() { fail Hopeless { obstacles } }
   Plan { board, choices }
 }
 
-fn setter_for(board: Board, font: Font, words: [Text]) -> Setter {
-  for word in words {
-    for letter in word.chars {
-      if not font.has(letter) { fail Obstacle.missing_letter(letter) }
-    }
-  }
-
+fn Choice.new(board: Board, font: Font, words: [Text], font_cost: Cost) -> Choice {
   setter = Setter.new(font, words, board.width)
-  healthy_cost = Page.new(Board.healthy(board.width, board.height()), setter).least_cost(font)
-  if healthy_cost == cost.impossible { fail Obstacle.too_long }
-  if not cost.is_readable(healthy_cost) { fail Obstacle.twin_letters }
-  setter
+  page = Page.new(board, setter)
+  if page.least_cost(font) == cost.impossible { fail Obstacle.too_long }
+  Choice { setter, page, font_cost }
 }
 
 fn Choice.total(self, page: Page) -> Cost { @font_cost + page.least_cost(@setter.kit.font) }

@@ -20,7 +20,7 @@ test "each font's obstacle is named" {
   spaced = Font { ..tiny_font(), letter_gap: font.Gap { least: 2, usual: 2, most: 2 } }
   twins = Font { ..tiny_font(), shapes: [o, font.Shape { ..o, letter: '0' }] }
   _ = Plan.new(Board.healthy(7, 3), [lacking, spaced, twins], words_of("OO")) catch e {
-    expect e.obstacles == [:missing_letter('O'), :too_long, :twin_letters]
+    expect e.obstacles == [:missing_letter('O'), :too_long, :twin_letter('O')]
     return
   }
 
@@ -39,10 +39,12 @@ fn expect_best_of_all_layouts(seed: u64) -> Bool {
   font = random_font(edit rng, "AABC", 3, 2 + rng.below(2))
   board = random_board(edit rng, 3 + rng.below(7), 2 + rng.below(6), rng.below(30))
   words = words_of(["A", "AB", "BAA", "A B", "AB C", "C BA", "B C B"][rng.below(7)])
-  layouts = model.all_layouts(board, font, words)
-  can_be_read = layouts.any(letters => follows_rules(board, font, letters))
-  plan = Plan.new(board, [font], words) catch e {
-    expect not can_be_read and (e.obstacles == [:too_long]) == layouts.is_empty()
+  healthy = Board.healthy(board.width, board.height())
+  allowed = model.all_layouts(board, font, words)
+  can_be_read = allowed.any(letters => follows_rules(board, font, letters))
+  layouts = allowed.filter(letters => follows_rules(healthy, font, letters))
+  plan = Plan.new(board, [font], words) catch _ {
+    expect layouts.is_empty() and not can_be_read
     return false
   }
 

@@ -1,7 +1,8 @@
 // The words that the technician reads. Rows and columns count from 1 here.
 import ./cost { Cost }
 import ./font { Font }
-import ./plan { Hopeless, Layout, Obstacle }
+import ./line { Obstacle }
+import ./plan { Hopeless, Layout }
 import ./rules
 
 pub fn layout_summary(layout: Layout, penalty: Cost) -> Text {
@@ -24,6 +25,6 @@ fn describe(obstacle: Obstacle) -> Text {
   match obstacle {
     :missing_letter(letter) => "has no '{letter}'"
     :too_long => "doesn't fit the board"
-    :twin_letters => "draws one of these letters just like another"
+    :twin_letter(letter) => "draws '{letter}' just like another letter"
   }
 }
