@@ -10,6 +10,8 @@ pub table Lamp | symbol: Char | state: Str {
 // Column 0 is on the left, and row 0 is at the top.
 pub data Board { width: Size, rows: List<List<Lamp>> }
 
+pub data Spot { x: Int, y: Int }
+
 pub fn Lamp.is_lit(self, is_driven: Bool) -> Bool {
   match self {
     :working => is_driven
@@ -44,6 +46,17 @@ fn parse_row(line: source.Line, width: Int) -> List<Lamp> {
 }
 
 pub fn Board.height(self) -> Size { @rows.size }
+
+pub fn Board.faults_in_row(self, y: Int) -> List<Spot> {
+  var faults = List<Spot>()
+  for x, lamp in @rows[y] {
+    if lamp is not :working { faults.push(Spot { x, y }) }
+  }
+
+  faults
+}
+
+pub fn Board.repair(edit self, spot: Spot) { @rows[spot.y][spot.x] = :working }
 
 // Nothing lights up beyond the board's edges, so a place there counts as a lamp that isn't stuck
 // on.

@@ -7,6 +7,7 @@ import ./built_in
 import ./font { Font }
 import ./frame
 import ./plan { Plan }
+import ./repairs
 import ./report
 import ./rules
 import ./source
@@ -16,9 +17,12 @@ data Options {
   map: cli.File,          // the fault map: . is a working lamp, x is dead and * is stuck on
   message: List<Text>,    // the words to show
   fonts: List<cli.File>,  // a font to use in place of the built-in ones; repeat it, best first
+  repairs: Size = 5,      // the most lamps to list for repair
 }
 
-Options is cli.Cli { map as "MAP", message as "WORD", fonts as "-f --font" }
+Options is cli.Cli {
+  map as "MAP", message as "WORD", fonts as "-f --font", repairs as "-r --repairs"
+}
 
 type Failure = refused(Text) | bad_input(Text) | lost_output(Text)
 
@@ -39,9 +43,19 @@ fn run(options: Options) {
   if fonts.is_empty() { fonts = built_in.fonts() }
 
   plan = Plan.new(board, fonts, words) catch e { fail Failure.refused(report.obstacles(fonts, e)) }
-  layout = plan.best_layout() else fail Failure.refused("no layout is readable with these faults")
-  seen = rules.checked_frame(board, layout.font, layout.letters, words)
-  print("{frame.picture(seen)}\n{report.layout_summary(layout, plan.least_cost())}")
+  layout = plan.best_layout()
+  if layout is some(found) {
+    seen = rules.checked_frame(board, found.font, found.letters, words)
+    print("{frame.picture(seen)}\n{report.layout_summary(found, plan.least_cost())}")
+  }
+
+  if options.repairs > 0 {
+    print(report.repair_list(repairs.most_worthwhile(plan, options.repairs)))
+  }
+
+  if layout is none {
+    fail Failure.refused("no layout is readable with these faults")
+  }
 }
 
 fn report_error(exit_code: u8, message: Str) -> u8 {

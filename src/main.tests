@@ -19,6 +19,8 @@ fn with_files(scene: fn()) {
       "x..........\n...........\n...........\n........*..\n...........\n...........\n...........\n",
     ),
     ("two", "...\n...\n...\n...\n...\n..x\n...\n"),
+    ("worn", "*..\nxxx\n...\nx..\n...\nxxx\nxxx\n"),
+    ("burnt", "xxx\nx.x\n...\n"),
     ("ragged", "..\n.\n"),
     ("mine", small_font),
   ]
@@ -41,6 +43,7 @@ test "it prints the frame and says where the lines are" with scenarios {
         Font: standard
         Row 1, column 2: HI
         Penalty: 0
+        No single repair would improve this frame.
 
         """,
     }
@@ -63,6 +66,7 @@ test "it takes fonts from files, and words in one argument or several" with scen
         Row 1, column 1: O
         Row 5, column 1: C
         Penalty: 0
+        No single repair would improve this frame.
 
         """,
     }
@@ -75,10 +79,37 @@ fn refused(reason: Str) -> CommandResult {
 
 test "a refusal exits with 1, and prints no frame" with scenarios {
   with_files(() => {
-    expect run_command("two C O -f mine") == refused("no layout is readable with these faults")
+    expect run_command("two C O -f mine -r 0") == refused("no layout is readable with these faults")
     expect run_command("two CO -f mine") == refused("font mine doesn't fit the board")
     expect run_command("hi Hi")
       == refused("font standard has no 'i'; font narrow has no 'i'; font small has no 'i'")
+  })
+}
+
+test "a refusal lists the repairs that would let the message be shown" with scenarios {
+  with_files(() => {
+    expect run_command("burnt O -f mine --repairs 3") == CommandResult {
+      ..refused("no layout is readable with these faults"),
+      stdout: """
+        Lamps to repair, in this order:
+        1. Row 2, column 3 (dead): helps, but isn't enough
+        2. Row 1, column 1 (dead): makes the message readable, with penalty 30
+        3. Row 1, column 2 (dead): lowers the penalty to 20
+
+        """,
+    }
+  })
+}
+
+test "stray lights are listed after the lamps that matter" with scenarios {
+  with_files(() => {
+    expect run_command("worn C -f mine").stdout.ends_with("""
+      Penalty: 10
+      Lamps to repair, in this order:
+      1. Row 4, column 1 (dead): lowers the penalty to 0
+      2. Row 1, column 1 (stuck on): puts out a stray light
+
+      """)
   })
 }
 

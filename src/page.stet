@@ -38,6 +38,28 @@ pub fn Page.new(board: Board, setter: Setter) -> Page {
   page
 }
 
+// Brings the page up to date after a change to one row of the board.
+pub fn Page.refresh(edit self, board: Board, setter: Setter, row: Int) {
+  for top in @tops_affected_by(row, setter.kit.font) {
+    @store(top, setter.line_costs(Band.new(board, setter.kit, top)))
+  }
+}
+
+// Returns a cost that no repair in this row can beat, by supposing that every band that the row
+// affects has no faults at all.
+pub fn Page.bound_after_repair(self, font: Font, row: Int) -> Cost {
+  var page = copy self
+  for top in @tops_affected_by(row, font) { page.store(top, @healthy) }
+  page.least_cost(font)
+}
+
+fn Page.tops_affected_by(self, row: Int, font: Font) -> List<Int> {
+  List.filled_by(max(@height - font.height + 1, 0), top => top).filter(top => {
+    (first, end) = band.rows_affecting(top, font.height, @height)
+    first <= row < end
+  })
+}
+
 fn Page.store(edit self, top: Int, lines: [List<Cost>]) {
   for first, runs in lines {
     for n, cost in runs { @costs[first][n][top] = cost }

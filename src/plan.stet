@@ -1,5 +1,6 @@
-// Chooses among the fonts.
-import ./board { Board }
+// Chooses among the fonts, and finds which repair would help most.
+import parallel
+import ./board { Board, Spot }
 import ./cost { Cost }
 import ./font { Font }
 import ./frame { Placed }
@@ -50,4 +51,36 @@ pub fn Plan.best_layout(self) -> Layout? {
   best = @choices.min_by(choice => choice.total(choice.page)) else panic("a plan has a font")
   if not cost.is_readable(best.total(best.page)) { return none }
   Layout { font: best.setter.kit.font, letters: best.page.place(@board, best.setter) }
+}
+
+pub fn Plan.repair(edit self, spot: Spot) {
+  @board.repair(spot)
+  for edit choice in @choices { choice.page.refresh(@board, choice.setter, spot.y) }
+}
+
+// Returns the lamp whose repair lowers the least cost most, or none if no single repair lowers it.
+pub fn Plan.best_repair(self) -> Spot? {
+  var best: Spot? = none, least = @least_cost()
+  for choice in @choices {
+    for y in 0..@board.height() {
+      faults = @board.faults_in_row(y)
+      if faults.is_empty() or choice.font_cost >= least { continue }
+      if choice.font_cost + choice.page.bound_after_repair(choice.setter.kit.font, y) >= least {
+        continue
+      }
+
+      for index, total in parallel.map(faults, spot => choice.total_after_repair(@board, spot)) {
+        if total < least { (best, least) = (faults[index], total) }
+      }
+    }
+  }
+
+  best
+}
+
+fn Choice.total_after_repair(self, board: Board, spot: Spot) -> Cost {
+  var repaired = copy board, page = copy @page
+  repaired.repair(spot)
+  page.refresh(repaired, @setter, spot.y)
+  @total(page)
 }

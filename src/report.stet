@@ -3,6 +3,7 @@ import ./cost { Cost }
 import ./font { Font }
 import ./line { Obstacle }
 import ./plan { Hopeless, Layout }
+import ./repairs { Repair }
 import ./rules
 
 pub fn layout_summary(layout: Layout, penalty: Cost) -> Text {
@@ -13,6 +14,27 @@ pub fn layout_summary(layout: Layout, penalty: Cost) -> Text {
   }
 
   text + "Penalty: {penalty}\n"
+}
+
+pub fn repair_list(repairs: [Repair]) -> Text {
+  if repairs.is_empty() { return "No single repair would improve this frame.\n" }
+  var text = "Lamps to repair, in this order:\n"
+  for index, repair in repairs {
+    lamp = "Row {repair.spot.y + 1}, column {repair.spot.x + 1} ({repair.fault.state})"
+    text.add("{index + 1}. {lamp}: {benefit(repair)}\n")
+  }
+
+  text
+}
+
+fn benefit(repair: Repair) -> Text {
+  if not cost.is_readable(repair.cost_after) { return "helps, but isn't enough" }
+  if not cost.is_readable(repair.cost_before) {
+    return "makes the message readable, with penalty {repair.cost_after}"
+  }
+
+  if repair.cost_after == repair.cost_before { return "puts out a stray light" }
+  "lowers the penalty to {repair.cost_after}"
 }
 
 pub fn obstacles(fonts: [Font], hopeless: Hopeless) -> Text {

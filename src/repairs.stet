@@ -1,0 +1,36 @@
+// Lists the lamps that are most worth repairing.
+import ./board { Lamp, Spot }
+import ./cost { Cost }
+import ./plan { Plan }
+
+// The costs are those of the best layout, once the repairs that are listed earlier have been made.
+pub data Repair { spot: Spot, fault: Lamp, cost_before: Cost, cost_after: Cost }
+
+// Each lamp is the one that helps most after those before it, so two lamps that would mend the same
+// letter aren't both listed for that. When none helps, the next is a stray light that's far from
+// the text.
+pub fn most_worthwhile(take plan: Plan, limit: Size) -> List<Repair> {
+  var repairs = List<Repair>()
+  while repairs.size < limit {
+    spot = (plan.best_repair() else stray_light(plan)) else break
+    (fault, cost_before) = (plan.board.rows[spot.y][spot.x], plan.least_cost())
+    plan.repair(spot)
+    repairs.push(Repair { spot, fault, cost_before, cost_after: plan.least_cost() })
+  }
+
+  repairs
+}
+
+// Returns the first stuck-on lamp that the best layout doesn't hide in a letter.
+fn stray_light(plan: Plan) -> Spot? {
+  layout = plan.best_layout() else panic("some repair always helps an unreadable layout")
+  for y, row in plan.board.rows {
+    for x, lamp in row {
+      if lamp is :stuck_on and not layout.letters.any(letter => letter.lights(layout.font, x, y)) {
+        return Spot { x, y }
+      }
+    }
+  }
+
+  none
+}

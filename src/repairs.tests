@@ -1,0 +1,67 @@
+import random
+import ./board { Board }
+import ./font { Font }
+import ./helpers { board_of, random_board, random_font, tiny_font, words_of }
+
+fn spots_for(message: Str, rows: Str, limit: Size = 9) -> List<(Int, Int)> {
+  plan = Plan.new(board_of(rows), [tiny_font()], words_of(message))
+  most_worthwhile(plan, limit).map(repair => (repair.spot.x, repair.spot.y))
+}
+
+test "the lamp that spoils a letter comes first, and one that no letter needs isn't listed" {
+  expect spots_for("O", "x.. .xx ...") == [(2, 1), (0, 0)]
+  expect spots_for("O", "x.. .xx ...", 1) == [(2, 1)]
+  expect spots_for("O", "x.. .xx ...", 0) == []
+}
+
+test "of two lamps that would each make room for a letter, only one is listed" {
+  expect spots_for("O", "... ..x ... xxx xxx ... ..x ...").size == 1
+}
+
+test "stray lights come last, and a hidden stuck-on lamp isn't listed" {
+  expect spots_for("I", "* . * . x . .") == [(0, 4), (0, 0)]
+  expect spots_for("I", "* . . . . . *", 1) == [(0, 0)]
+}
+
+fn fresh_cost(board: Board, fonts: [Font], words: [Text]) -> Cost {
+  Plan.new(board, fonts, words).least_cost()
+}
+
+// The plain version repairs each faulty lamp in turn, and searches again from the start.
+fn least_after_one_repair(board: Board, fonts: [Font], words: [Text]) -> Cost {
+  var least = fresh_cost(board, fonts, words)
+  for y in 0..board.height() {
+    for spot in board.faults_in_row(y) {
+      var repaired = copy board
+      repaired.repair(spot)
+      least = min(least, fresh_cost(repaired, fonts, words))
+    }
+  }
+
+  least
+}
+
+fn expect_best_repairs(seed: u64) {
+  var rng = random.new(seed)
+  fonts = [random_font(edit rng, "AABC", 3, 3), random_font(edit rng, "ABBC", 3, 2)]
+  var board = random_board(edit rng, 4 + rng.below(10), 3 + rng.below(8), rng.below(40))
+  words = words_of(["AB", "A B", "AB C", "B CA B"][rng.below(4)])
+  plan = Plan.new(board, fonts, words) catch _ { return }
+  for repair in most_worthwhile(plan, board.width * board.height()) {
+    expect repair.fault is not :working and repair.fault == board.rows[repair.spot.y][repair.spot.x]
+    expect repair.cost_before == fresh_cost(board, fonts, words)
+    expect repair.cost_after == least_after_one_repair(board, fonts, words)
+    board.repair(repair.spot)
+    expect repair.cost_after == fresh_cost(board, fonts, words)
+  }
+
+  expect cost.is_readable(fresh_cost(board, fonts, words))
+  expect least_after_one_repair(board, fonts, words) == fresh_cost(board, fonts, words)
+}
+
+test "each repair is the best there is, does what it says, and the list ends readable" (seed: u64) {
+  set_time_limit(120s)
+  expect_best_repairs(seed)
+}
+
+test "repairing a stray light can make another repair worthwhile" { expect_best_repairs(35) }
