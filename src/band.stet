@@ -26,12 +26,30 @@ pub fn rows_affecting(top: Int, font_height: Int, board_height: Int) -> (Int, In
 }
 
 pub fn Band.new(board: Board, kit: Kit, top: Int) -> Band {
+  letters =
+    kit.stencils.map(stencil => List.filled(max(board.width - stencil.width + 1, 0), Cost(0)))
+  var band = Band { letters, gaps: [] }
+  band.refresh(board, kit, top, 0, board.width)
+  band
+}
+
+// Brings the band up to date after a change to the columns `first..end` of the board. Reading the
+// letters is the slow part, so only those whose windows reach the change are read again.
+pub fn Band.refresh(edit self, board: Board, kit: Kit, top: Int, first: Int, end: Int) {
   strip = Strip.new(board, top, kit.font.height, kit.widest)
   strays = count_strays(board, top, kit.font.height)
-  Band {
-    letters: kit.stencils.map(stencil => letter_costs(stencil, strip, strays)),
-    gaps: gap_costs(kit, strip, strays),
+  for index, stencil in kit.stencils {
+    edit costs = @letters[index]
+    first_left = max(first - kit.widest + 1, 0)
+    end_left = min(end + kit.widest - stencil.width, costs.size)
+    stencil.slide(strip, first_left, end_left, (left, reading) => {
+      wrong = reading.darkened + strays[left + stencil.width] - strays[left] - reading.hidden
+      doubt = cost.lost_lead(reading.lead, stencil.healthy_lead())
+      costs[left] = cost.wrong_lamp * wrong + doubt + cost.unreadable * reading.shortfall
+    })
   }
+
+  @gaps = gap_costs(kit, strip, strays)
 }
 
 // Item x is how many of the stuck-on lamps that affect the band are to the left of column x.
@@ -44,19 +62,6 @@ fn count_strays(board: Board, top: Int, height: Int) -> List<Int> {
 
   for x in 1..strays.size { strays[x] += strays[x - 1] }
   strays
-}
-
-fn letter_costs(stencil: Stencil, strip: Strip, strays: [Int]) -> List<Cost> {
-  var costs = List<Cost>()
-  costs.reserve(strays.size)
-  stencil.slide(strip, strays.size - 1, reading => {
-    left = costs.size
-    wrong = reading.darkened + strays[left + stencil.width] - strays[left] - reading.hidden
-    doubt = cost.lost_lead(reading.lead, stencil.healthy_lead())
-    costs.push(cost.wrong_lamp * wrong + doubt + cost.unreadable * reading.shortfall)
-  })
-
-  costs
 }
 
 // A gap pays for each stray lamp and each false mark that's wholly inside it.

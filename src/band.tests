@@ -1,4 +1,5 @@
-import ./helpers { board_of, tiny_font }
+import random
+import ./helpers { board_of, random_board, random_font, tiny_font }
 
 fn band_of(rows: Str, letter: Char, top: Int = 0) -> Band {
   Band.new(board_of(rows), Kit.new(tiny_font(), Set.of([letter])), top)
@@ -29,4 +30,14 @@ test "a gap pays once for each stray lamp and each false mark in it" {
 test "a letter or a gap that's wider than the board has no costs" {
   band = band_of(".. .. ..", 'O')
   expect band.letters[0].is_empty() and band.gaps.size == 3
+}
+
+test "refreshing near a repair gives the same band as starting again" (seed: u64) {
+  var rng = random.new(seed)
+  kit = Kit.new(random_font(edit rng, "AABCD", 5, 3), Set.of(['A', 'B']))
+  var worn = random_board(edit rng, 20, 5, 50), band = Band.new(worn, kit, 1)
+  spot = board.Spot { x: rng.below(20), y: rng.below(5) }
+  worn.repair(spot)
+  band.refresh(worn, kit, 1, spot.x, spot.x + 1)
+  expect band == Band.new(worn, kit, 1)
 }

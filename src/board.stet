@@ -12,6 +12,11 @@ pub data Board { width: Size, rows: List<List<Lamp>> }
 
 pub data Spot { x: Int, y: Int }
 
+// The columns `first..end` of row y.
+pub data Stretch { y: Int, first: Int, end: Int }
+
+pub fn Spot.stretch(self) -> Stretch { Stretch { y: @y, first: @x, end: @x + 1 } }
+
 pub fn Lamp.is_lit(self, is_driven: Bool) -> Bool {
   match self {
     :working => is_driven

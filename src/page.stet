@@ -1,173 +1,84 @@
-// Breaks a message into lines and chooses their rows, by dynamic programming over the lines' costs.
+// The search in one font. It keeps its bands, so that the effect of a repair is quick to find.
+import parallel
 import ./band { Band }
-import ./board { Board }
+import ./board { Board, Stretch }
 import ./cost { Cost }
 import ./font { Font }
 import ./frame { Placed }
 import ./line { Setter }
+import ./stack { Lines }
 
-// What every line that fits would cost, at every row, in one font.
 pub type Page {
-  height: Size,
-  costs: List<List<List<Cost>>>,  // [first][n][top] is for the words `first..=first + n`
-  healthy: List<List<Cost>>,      // the same, in a band with no faults
+  setter: Setter,
+  bands: List<Band?>,  // by top row, or none for one that has never had a fault
+  healthy_band: Band,
+  healthy_costs: List<List<Cost>>,
+  lines: Lines,
 }
 
-// The rows that a stack of so many lines may take. Packed against the top of the board, line k
-// would be at row `k * pitch`. Its drop is how far below that it is, and no line has less drop than
-// the one above.
-data Stack { line_count: Int, pitch: Int, max_drop: Int, centered_top: Int, centered_pitch: Int }
-
-// Item [words][drop] is the least cost of putting that many words on the lines so far, with at most
-// that drop. The inner list is empty if the lines can't hold just that many.
-type Layer = List<List<Cost>>
-
-pub fn Page.new(board: Board, setter: Setter) -> Page {
+pub fn Page.new(board: Board, take setter: Setter) -> Page {
   font_height = setter.kit.font.height
-  healthy = setter.line_costs(Band.new(Board.healthy(board.width, font_height), setter.kit, 0))
-  top_count = max(board.height() - font_height + 1, 0)
-  costs = healthy.map(runs => runs.map(cost => List.filled(top_count, cost)))
-  var page = Page { height: board.height(), costs, healthy }
-  for top in 0..top_count {
+  bands = parallel.filled_by(max(board.height() - font_height + 1, 0), top => {
     (first, end) = band.rows_affecting(top, font_height, board.height())
-    if board.rows[first..end].any(row => row.any(lamp => lamp is not :working)) {
-      page.store(top, setter.line_costs(Band.new(board, setter.kit, top)))
+    has_fault = board.rows[first..end].any(row => row.any(lamp => lamp is not :working))
+    if has_fault { some(Band.new(board, setter.kit, top)) } else { none }
+  })
+
+  healthy_band = Band.new(Board.healthy(board.width, font_height), setter.kit, 0)
+  healthy_costs = setter.line_costs(healthy_band)
+  var lines = Lines.new(board.height(), bands.size, healthy_costs)
+  for top, found in parallel.map(bands, kept => kept.map(band => setter.line_costs(band))) {
+    if found is some(costs) { lines.store(top, costs) }
+  }
+
+  Page { setter, bands, healthy_band, healthy_costs, lines }
+}
+
+pub fn Page.font(self) -> read Font { @setter.kit.font }
+
+// Returns the cost of the best layout, which is `cost.impossible` if the message doesn't fit.
+pub fn Page.least_cost(self) -> Cost { @lines.least_cost(@font()) }
+
+// Returns the letters of the best layout. The message has to fit.
+pub fn Page.place(self) -> List<Placed> {
+  @lines.best_runs(@font()).flat_map(run => {
+    @setter.place(@bands[run.top] else @healthy_band, run.top, run.first, run.end)
+  })
+}
+
+// Brings the page up to date with a board on which a stretch has been repaired.
+pub fn Page.refresh(edit self, repaired: Board, stretch: Stretch) {
+  for top in @tops_affected_by(stretch.y, repaired) {
+    if edit @bands[top] is some(band) {
+      band.refresh(repaired, @setter.kit, top, stretch.first, stretch.end)
+      @lines.store(top, @setter.line_costs(band))
     }
   }
-
-  page
 }
 
-// Brings the page up to date after a change to one row of the board.
-pub fn Page.refresh(edit self, board: Board, setter: Setter, row: Int) {
-  for top in @tops_affected_by(row, setter.kit.font) {
-    @store(top, setter.line_costs(Band.new(board, setter.kit, top)))
+// Returns what `least_cost` would be after that refresh.
+pub fn Page.cost_after_repair(self, repaired: Board, stretch: Stretch) -> Cost {
+  var lines = copy @lines
+  for top in @tops_affected_by(stretch.y, repaired) {
+    var band = copy @bands[top] else continue
+    band.refresh(repaired, @setter.kit, top, stretch.first, stretch.end)
+    lines.store(top, @setter.line_costs(band))
   }
+
+  lines.least_cost(@font())
 }
 
 // Returns a cost that no repair in this row can beat, by supposing that every band that the row
 // affects has no faults at all.
-pub fn Page.bound_after_repair(self, font: Font, row: Int) -> Cost {
-  var page = copy self
-  for top in @tops_affected_by(row, font) { page.store(top, @healthy) }
-  page.least_cost(font)
+pub fn Page.bound_after_repair(self, board: Board, row: Int) -> Cost {
+  var lines = copy @lines
+  for top in @tops_affected_by(row, board) { lines.store(top, @healthy_costs) }
+  lines.least_cost(@font())
 }
 
-fn Page.tops_affected_by(self, row: Int, font: Font) -> List<Int> {
-  List.filled_by(max(@height - font.height + 1, 0), top => top).filter(top => {
-    (first, end) = band.rows_affecting(top, font.height, @height)
+fn Page.tops_affected_by(self, row: Int, board: Board) -> List<Int> {
+  List.filled_by(@bands.size, top => top).filter(top => {
+    (first, end) = band.rows_affecting(top, @font().height, board.height())
     first <= row < end
   })
-}
-
-fn Page.store(edit self, top: Int, lines: [List<Cost>]) {
-  for first, runs in lines {
-    for n, cost in runs { @costs[first][n][top] = cost }
-  }
-}
-
-// Returns the cost of the best layout, which is `cost.impossible` if the message doesn't fit.
-pub fn Page.least_cost(self, font: Font) -> Cost {
-  @best_stack(font).map(((_, total)) => total) else cost.impossible
-}
-
-// Returns the letters of the best layout. The message has to fit.
-pub fn Page.place(self, board: Board, setter: Setter) -> List<Placed> {
-  (stack, _) = @best_stack(setter.kit.font) else panic("the message fits")
-  layers = @layers(stack)
-  var lines = List<List<Placed>>(), end = @costs.size, drop = stack.max_drop
-  for line in reverse 0..stack.line_count {
-    (first, line_drop) = @retrace(stack, layers, line, end, drop)
-    top = stack.top(line, line_drop)
-    lines.push(setter.place(Band.new(board, setter.kit, top), top, first, end))
-    (end, drop) = (first, line_drop)
-  }
-
-  lines.reversed().flat_map(letters => copy letters)
-}
-
-fn Page.best_stack(self, font: Font) -> (Stack, Cost)? {
-  var best: (Stack, Cost)? = none
-  for line_count in 1..=@costs.size {
-    stack = Stack.new(font, @height, line_count) else break
-    total = @layers(stack)[line_count][@costs.size].last() else continue
-    if best is not some((_, least)) or total < least { best = (stack, total) }
-  }
-
-  best
-}
-
-// Returns a layer for no lines, and one after each line.
-fn Page.layers(self, stack: Stack) -> List<Layer> {
-  drop_count = stack.max_drop + 1
-  var layers = List.filled(stack.line_count + 1, List.filled(@costs.size + 1, List<Cost>()))
-  layers[0][0] = List.filled(drop_count, Cost(0))
-  for line in 0..stack.line_count {
-    layers.edit_two(line, line + 1, (above, layer) => @add_line(stack, line, above, edit layer))
-  }
-
-  layers
-}
-
-fn Page.add_line(self, stack: Stack, line: Int, above: Layer, edit layer: Layer) {
-  (top, drop_count) = (stack.top(line, 0), stack.max_drop + 1)
-  last_end = @costs.size - (stack.line_count - 1 - line)  // Each later line needs a word.
-  for first, runs in @costs {
-    if above[first].is_empty() { continue }
-    for n, by_top in runs.first_items(max(last_end - first, 0)) {
-      edit totals = layer[first + n + 1]
-      totals.grow_to(drop_count, cost.impossible)
-      cost.relax(edit totals, above[first], by_top[top..top + drop_count], 0)
-    }
-  }
-
-  for edit totals in layer {
-    var least: Cost = cost.impossible
-    for drop in 0..totals.size {
-      least = min(least, totals[drop] + stack.off_center(line, drop))
-      totals[drop] = least
-    }
-  }
-}
-
-// Returns the first word and the drop of a line that accounts for an item of the layer after it.
-fn Page.retrace(
-  self,
-  stack: Stack,
-  layers: [Layer],
-  line: Int,
-  end: Int,
-  max_drop: Int,
-) -> (Int, Int) {
-  for first in reverse 0..end {
-    by_top = @costs[first].get(end - first - 1) else continue
-    for drop, above in layers[line][first].first_items(max_drop + 1) {
-      total = above + by_top[stack.top(line, drop)] + stack.off_center(line, drop)
-      if total == layers[line + 1][end][max_drop] { return (first, drop) }
-    }
-  }
-
-  panic("some line led here")
-}
-
-// Returns none if the board is too low for that many lines.
-fn Stack.new(font: Font, board_height: Int, line_count: Int) -> Stack? {
-  gap_count = line_count - 1
-  spare_rows = board_height - line_count * font.height
-  max_drop = spare_rows - gap_count * font.line_gap.least
-  if max_drop < 0 { return none }
-  gap = if gap_count == 0 { 0 } else { min(font.line_gap.usual, spare_rows / gap_count) }
-  Stack {
-    line_count,
-    pitch: font.height + font.line_gap.least,
-    max_drop,
-    centered_top: (spare_rows - gap_count * gap) / 2,
-    centered_pitch: font.height + gap,
-  }
-}
-
-fn Stack.top(self, line: Int, drop: Int) -> Int { line * @pitch + drop }
-
-fn Stack.off_center(self, line: Int, drop: Int) -> Int {
-  cost.row_off_center * (@top(line, drop) - (@centered_top + line * @centered_pitch)).abs()
 }

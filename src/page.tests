@@ -6,12 +6,12 @@ import ./rules
 fn lay_out(message: Str, board: Board) -> Text {
   words = words_of(message)
   setter = Setter.new(tiny_font(), words, board.width)
-  letters = Page.new(board, setter).place(board, setter)
+  letters = Page.new(board, setter).place()
   frame.picture(rules.checked_frame(board, tiny_font(), letters, words)).replace("\n", " ")
 }
 
 fn least_cost(message: Str, board: Board) -> Cost {
-  Page.new(board, Setter.new(tiny_font(), words_of(message), board.width)).least_cost(tiny_font())
+  Page.new(board, Setter.new(tiny_font(), words_of(message), board.width)).least_cost()
 }
 
 test "lines are centered, with the usual gap if there's room" {

@@ -11,7 +11,7 @@ import ./page { Page }
 // every lamp worked.
 pub type Plan { pub readonly board: Board, choices: List<Choice> }
 
-data Choice { setter: Setter, page: Page, font_cost: Cost }
+data Choice { page: Page, font_cost: Cost }
 
 pub data Layout { font: Font, letters: List<Placed> }
 
@@ -34,28 +34,27 @@ pub fn Plan.new(board: Board, fonts: [Font], words: [Text]) -> Plan {
 }
 
 fn Choice.new(board: Board, font: Font, words: [Text], font_cost: Cost) -> Choice {
-  setter = Setter.new(font, words, board.width)
-  page = Page.new(board, setter)
-  if page.least_cost(font) == cost.impossible { fail Obstacle.too_long }
-  Choice { setter, page, font_cost }
+  page = Page.new(board, Setter.new(font, words, board.width))
+  if page.least_cost() == cost.impossible { fail Obstacle.too_long }
+  Choice { page, font_cost }
 }
 
-fn Choice.total(self, page: Page) -> Cost { @font_cost + page.least_cost(@setter.kit.font) }
+fn Choice.total(self) -> Cost { @font_cost + @page.least_cost() }
 
 pub fn Plan.least_cost(self) -> Cost {
-  @choices.map(choice => choice.total(choice.page)).min() else panic("a plan has a font")
+  @choices.map(choice => choice.total()).min() else panic("a plan has a font")
 }
 
 // Returns none if no allowed layout is readable.
 pub fn Plan.best_layout(self) -> Layout? {
-  best = @choices.min_by(choice => choice.total(choice.page)) else panic("a plan has a font")
-  if not cost.is_readable(best.total(best.page)) { return none }
-  Layout { font: best.setter.kit.font, letters: best.page.place(@board, best.setter) }
+  best = @choices.min_by(choice => choice.total()) else panic("a plan has a font")
+  if not cost.is_readable(best.total()) { return none }
+  Layout { font: best.page.font(), letters: best.page.place() }
 }
 
 pub fn Plan.repair(edit self, spot: Spot) {
   @board.repair(spot)
-  for edit choice in @choices { choice.page.refresh(@board, choice.setter, spot.y) }
+  for edit choice in @choices { choice.page.refresh(@board, spot.stretch()) }
 }
 
 // Returns the lamp whose repair lowers the least cost most, or none if no single repair lowers it.
@@ -65,9 +64,7 @@ pub fn Plan.best_repair(self) -> Spot? {
     for y in 0..@board.height() {
       faults = @board.faults_in_row(y)
       if faults.is_empty() or choice.font_cost >= least { continue }
-      if choice.font_cost + choice.page.bound_after_repair(choice.setter.kit.font, y) >= least {
-        continue
-      }
+      if choice.font_cost + choice.page.bound_after_repair(@board, y) >= least { continue }
 
       for index, total in parallel.map(faults, spot => choice.total_after_repair(@board, spot)) {
         if total < least { (best, least) = (faults[index], total) }
@@ -79,8 +76,7 @@ pub fn Plan.best_repair(self) -> Spot? {
 }
 
 fn Choice.total_after_repair(self, board: Board, spot: Spot) -> Cost {
-  var repaired = copy board, page = copy @page
+  var repaired = copy board
   repaired.repair(spot)
-  page.refresh(repaired, @setter, spot.y)
-  @total(page)
+  @font_cost + @page.cost_after_repair(repaired, spot.stretch())
 }

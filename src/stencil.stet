@@ -116,10 +116,10 @@ fn cut(packed: Mask, start: Int, size: Int) -> Mask {
 // Returns the lead that the letter has where every lamp works.
 pub fn Stencil.healthy_lead(self) -> Int { @difference_counts[0] }
 
-// Reads the letter at each column where it fits on a board of this width, from left to right.
-pub inline fn Stencil.slide(self, strip: Strip, board_width: Size, visit: fn(Reading)) {
+// Reads the letter at each of the columns `first..end`.
+pub inline fn Stencil.slide(self, strip: Strip, first: Int, end: Int, visit: fn(Int, Reading)) {
   var wrong = copy @lit
-  for left in 0..board_width - @width + 1 {
+  for left in first..end {
     start = (strip.padding + left - @overhang) * strip.height
     var darkened = 0, hidden = 0, wrong_count = 0
     for i, lit in @lit {
@@ -132,7 +132,7 @@ pub inline fn Stencil.slide(self, strip: Strip, board_width: Size, visit: fn(Rea
     }
 
     (lead, shortfall) = @compare_with_rivals(wrong, wrong_count)
-    visit(Reading { lead, shortfall, darkened, hidden })
+    visit(left, Reading { lead, shortfall, darkened, hidden })
   }
 }
 

@@ -6,7 +6,8 @@ import ./rules
 
 fn readings(stencil: Stencil, font: Font, board: Board, top: Int) -> List<Reading> {
   var found = List<Reading>()
-  stencil.slide(Strip.new(board, top, font.height, widest(font)), board.width, r => found.push(r))
+  strip = Strip.new(board, top, font.height, widest(font))
+  stencil.slide(strip, 0, board.width - stencil.width + 1, (_, reading) => found.push(reading))
   found
 }
 
