@@ -57,26 +57,72 @@ pub fn Plan.repair(edit self, spot: Spot) {
   for edit choice in @choices { choice.page.refresh(@board, spot.stretch()) }
 }
 
-// Returns the lamp whose repair lowers the least cost most, or none if no single repair lowers it.
-pub fn Plan.best_repair(self) -> Spot? {
-  var best: Spot? = none, least = @least_cost()
-  for choice in @choices {
-    for y in 0..@board.height() {
-      faults = @board.faults_in_row(y)
-      if faults.is_empty() or choice.font_cost >= least { continue }
-      if choice.font_cost + choice.page.bound_after_repair(@board, y) >= least { continue }
+// Some neighboring faults of one row, and a cost that repairing any one of them can't beat in one
+// of the fonts.
+data Group { bound: Cost, choice: Size, spots: List<Spot> }
 
-      for index, total in parallel.map(faults, spot => choice.total_after_repair(@board, spot)) {
-        if total < least { (best, least) = (faults[index], total) }
+// How many groups to split at a time. It's enough to keep several cores busy.
+const batch_size = 8
+
+// Returns the lamp whose repair lowers the least cost most, or none if no single repair lowers it.
+//
+// A repair never raises a cost, so repairing a whole group does at least as well as repairing any
+// one of its lamps. The most promising groups are halved until only single lamps are left, and a
+// group is dropped as soon as it can't beat the best of those.
+pub fn Plan.best_repair(self) -> Spot? {
+  cost_now = @least_cost()
+  var groups = Heap.of(@row_groups(cost_now), is_better), best: Group? = none
+  loop {
+    var halves = List<Group>()
+    for _ in 0..batch_size {
+      if groups.pop(is_better) is some(group) and group.may_win(cost_now, best) {
+        halves.append(group.halves())
       }
     }
-  }
 
-  best
+    if halves.is_empty() { return best.map(lamp => lamp.spots[0]) }
+    priced = parallel.map(halves, half => Group { ..half, bound: @cost_after_repairing(half) })
+    for half in take priced {
+      if not half.may_win(cost_now, best) { continue }
+      if half.spots.size == 1 { best = half } else { groups.push(half, is_better) }
+    }
+  }
 }
 
-fn Choice.total_after_repair(self, board: Board, spot: Spot) -> Cost {
-  var repaired = copy board
-  repaired.repair(spot)
-  @font_cost + @page.cost_after_repair(repaired, spot.stretch())
+// A tie goes to the first lamp in reading order.
+fn is_better(a: Group, b: Group) -> Bool {
+  (a.bound, a.spots[0].y, a.spots[0].x) < (b.bound, b.spots[0].y, b.spots[0].x)
+}
+
+fn Group.may_win(self, cost_now: Cost, best: Group?) -> Bool {
+  if best is some(lamp) { is_better(self, lamp) } else { @bound < cost_now }
+}
+
+// Returns a group for each row that has faults, in each font that might get below the cost.
+fn Plan.row_groups(self, cost_to_beat: Cost) -> List<Group> {
+  rows = List.filled_by(@board.height(), y => @board.faults_in_row(y)).filter(row => row.size > 0)
+  var groups = List<Group>()
+  for index, choice in @choices {
+    if choice.font_cost >= cost_to_beat { continue }
+    groups.append(parallel.map(rows, spots => {
+      bound = choice.font_cost + choice.page.bound_after_repair(@board, spots[0].y)
+      Group { bound, choice: index, spots }
+    }))
+  }
+
+  groups
+}
+
+// A group of one is its own only half.
+fn Group.halves(self) -> List<Group> {
+  @spots.chunks(@spots.size.ceil_div(2)).map(spots => Group { ..self, spots })
+}
+
+fn Plan.cost_after_repairing(self, group: Group) -> Cost {
+  var repaired = copy @board
+  for spot in group.spots { repaired.repair(spot) }
+  (first, last) = (group.spots[0], group.spots[group.spots.size - 1])
+  stretch = board.Stretch { y: first.y, first: first.x, end: last.x + 1 }
+  choice = @choices[group.choice]
+  choice.font_cost + choice.page.cost_after_repair(repaired, stretch)
 }

@@ -28,17 +28,18 @@ fn fresh_cost(board: Board, fonts: [Font], words: [Text]) -> Cost {
 }
 
 // The plain version repairs each faulty lamp in turn, and searches again from the start.
-fn least_after_one_repair(board: Board, fonts: [Font], words: [Text]) -> Cost {
-  var least = fresh_cost(board, fonts, words)
+fn plain_best_repair(board: Board, fonts: [Font], words: [Text]) -> Spot? {
+  var best: Spot? = none, least = fresh_cost(board, fonts, words)
   for y in 0..board.height() {
     for spot in board.faults_in_row(y) {
       var repaired = copy board
       repaired.repair(spot)
-      least = min(least, fresh_cost(repaired, fonts, words))
+      total = fresh_cost(repaired, fonts, words)
+      if total < least { (best, least) = (spot, total) }
     }
   }
 
-  least
+  best
 }
 
 fn expect_best_repairs(seed: u64) {
@@ -50,13 +51,17 @@ fn expect_best_repairs(seed: u64) {
   for repair in most_worthwhile(plan, board.width * board.height()) {
     expect repair.fault is not :working and repair.fault == board.rows[repair.spot.y][repair.spot.x]
     expect repair.cost_before == fresh_cost(board, fonts, words)
-    expect repair.cost_after == least_after_one_repair(board, fonts, words)
+    match plain_best_repair(board, fonts, words) {
+      some(spot) => expect repair.spot == spot
+      none => expect repair.fault is :stuck_on and repair.cost_after == repair.cost_before
+    }
+
     board.repair(repair.spot)
     expect repair.cost_after == fresh_cost(board, fonts, words)
   }
 
   expect cost.is_readable(fresh_cost(board, fonts, words))
-  expect least_after_one_repair(board, fonts, words) == fresh_cost(board, fonts, words)
+  expect plain_best_repair(board, fonts, words) is none
 }
 
 test "each repair is the best there is, does what it says, and the list ends readable" (seed: u64) {
