@@ -36,6 +36,12 @@ fn print(text: Str) {
 }
 
 fn run(options: Options) {
+  claim before frame.picture(shown) {
+    any rules.checked_frame(_, _, _, _) returned checked { checked == shown }
+  }
+
+  claim if fails Failure.refused(_) { frame.picture never called }
+
   words = options.message.flat_map(argument => argument.words().map(word => "{word}"))
   if words.is_empty() { fail Failure.bad_input("the message has no words") }
   board = read_file(options.map, Board.parse)

@@ -11,6 +11,11 @@ pub fn checked_frame(board: Board, font: Font, letters: [Placed], words: [Text])
   claim every letter in letters { is_legible(board, font, result, letter) }
   claim not has_false_mark(board, font, letters)
 
+  // The harm, in terms of the frame alone: no other letter of the same size looks as likely.
+  claim every letter in letters {
+    every rival in font.shapes { is_told_apart(font, result, letter, rival) }
+  }
+
   if not is_on_board(board, font, letters) { panic("a letter is off the board") }
   if read_words(font, letters) is not some(shown) or shown != words { panic("the words changed") }
   seen = frame.draw(board, font, letters)
@@ -53,13 +58,21 @@ fn starts_word(font: Font, previous: Placed, letter: Placed) -> Bool? {
 // Whether the letter is closer to its own shape than to a blank, and than to every shape of every
 // other letter, wherever the narrower of the two lies within the wider.
 pub fn is_legible(board: Board, font: Font, seen: Frame, letter: Placed) -> Bool {
+  claim if result {
+    every rival in font.shapes { is_told_apart(font, seen, letter, rival) }
+  }
+
   own = font.shapes[letter.shape]
   blank = Shape { letter: ' ', is_alternate: false, width: own.width, rows: [] }
   if lead_over(board, font, seen, letter, blank, letter.left) <= 0 { return false }
-  for rival in font.shapes {
+  for index, rival in font.shapes {
+    invariant every i in 0..index { is_told_apart(font, seen, letter, font.shapes[i]) }
+
     if rival.letter == own.letter { continue }
     flush_right = letter.right(font) - rival.width
-    for left in min(letter.left, flush_right)..=max(letter.left, flush_right) {
+    for left in min(letter.left, flush_right)..max(letter.left, flush_right) + 1 {
+      invariant left <= letter.left or is_told_apart(font, seen, letter, rival)
+
       if lead_over(board, font, seen, letter, rival, left) <= 0 { return false }
     }
   }
@@ -77,9 +90,33 @@ fn lead_over(
   rival: Shape,
   left: Int,
 ) -> Int {
+  require letter.shape < font.shapes.size
+  claim if left == letter.left and rival.width == font.shapes[letter.shape].width {
+    result
+      == distance(seen, letter, rival, font.height)
+        - distance(seen, letter, font.shapes[letter.shape], font.height)
+  }
+
+  spec own = font.shapes[letter.shape]
+  spec is_same_box = left == letter.left and rival.width == own.width
   var own_distance = 0, rival_distance = 0
   for y in letter.top..letter.top + font.height {
+    invariant if is_same_box { own_distance == distance(seen, letter, own, y - letter.top) }
+    invariant if is_same_box {
+      rival_distance == distance(seen, letter, rival, y - letter.top)
+    }
+
+    spec own_above = own_distance
+    spec rival_above = rival_distance
     for x in min(letter.left, left)..max(letter.right(font), left + rival.width) {
+      invariant if is_same_box {
+        own_distance == own_above + row_distance(seen, letter, own, y - letter.top, x - left)
+      }
+
+      invariant if is_same_box {
+        rival_distance == rival_above + row_distance(seen, letter, rival, y - letter.top, x - left)
+      }
+
       is_lit = if letter.left <= x < letter.right(font) {
         seen[y][x]
       } else {
@@ -139,4 +176,29 @@ fn is_half_stuck_on(board: Board, shape: Shape, left: Int, top: Int) -> Bool {
   }
 
   2 * stuck_on >= lit
+}
+
+spec fn is_told_apart(font: Font, seen: Frame, letter: Placed, rival: Shape) -> Bool {
+  own = font.shapes.get(letter.shape) else return false
+  rival.letter == own.letter
+    or rival.width != own.width
+    or distance(seen, letter, own, font.height) < distance(seen, letter, rival, font.height)
+}
+
+// How many pixels of the frame differ from the first rows of a shape that's laid over the letter.
+spec fn distance(seen: Frame, letter: Placed, shape: Shape, row_count: Int) -> Int {
+  if row_count <= 0 { return 0 }
+  distance(seen, letter, shape, row_count - 1)
+    + row_distance(seen, letter, shape, row_count - 1, shape.width)
+}
+
+spec fn row_distance(seen: Frame, letter: Placed, shape: Shape, y: Int, column_count: Int) -> Int {
+  if column_count <= 0 { return 0 }
+  x = column_count - 1
+  differs = pixel(seen, letter.left + x, letter.top + y) != pixel(shape.rows, x, y)
+  row_distance(seen, letter, shape, y, x) + if differs { 1 } else { 0 }
+}
+
+spec fn pixel(rows: [List<Bool>], x: Int, y: Int) -> Bool {
+  0 <= y < rows.size and 0 <= x < rows[y].size and rows[y][x]
 }
