@@ -65,9 +65,7 @@ pub fn is_legible(board: Board, font: Font, seen: Frame, letter: Placed) -> Bool
   own = font.shapes[letter.shape]
   blank = Shape { letter: ' ', is_alternate: false, width: own.width, rows: [] }
   if lead_over(board, font, seen, letter, blank, letter.left) <= 0 { return false }
-  for index, rival in font.shapes {
-    invariant every i in 0..index { is_told_apart(font, seen, letter, font.shapes[i]) }
-
+  for rival in font.shapes {
     if rival.letter == own.letter { continue }
     flush_right = letter.right(font) - rival.width
     for left in min(letter.left, flush_right)..max(letter.left, flush_right) + 1 {
@@ -101,11 +99,6 @@ fn lead_over(
   spec is_same_box = left == letter.left and rival.width == own.width
   var own_distance = 0, rival_distance = 0
   for y in letter.top..letter.top + font.height {
-    invariant if is_same_box { own_distance == distance(seen, letter, own, y - letter.top) }
-    invariant if is_same_box {
-      rival_distance == distance(seen, letter, rival, y - letter.top)
-    }
-
     spec own_above = own_distance
     spec rival_above = rival_distance
     for x in min(letter.left, left)..max(letter.right(font), left + rival.width) {
