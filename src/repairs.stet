@@ -1,7 +1,7 @@
 // Lists the lamps that are most worth repairing.
 import ./board { Lamp, Spot }
 import ./cost { Cost }
-import ./plan { Plan }
+import ./plan { Layout, Plan }
 
 // The costs are those of the best layout, once the repairs that are listed earlier have been made.
 pub data Repair { spot: Spot, fault: Lamp, cost_before: Cost, cost_after: Cost }
@@ -21,16 +21,29 @@ pub fn most_worthwhile(take plan: Plan, limit: Size) -> List<Repair> {
   repairs
 }
 
-// Returns the first stuck-on lamp that the best layout doesn't hide in a letter.
+// Returns the stuck-on lamp that's nearest to the best layout's letters, without being hidden in
+// one.
 fn stray_light(plan: Plan) -> Spot? {
   layout = plan.best_layout() else panic("some repair always helps an unreadable layout")
+  var strays = List<Spot>()
   for y, row in plan.board.rows {
     for x, lamp in row {
       if lamp is :stuck_on and not layout.letters.any(letter => letter.lights(layout.font, x, y)) {
-        return Spot { x, y }
+        strays.push(Spot { x, y })
       }
     }
   }
 
-  none
+  strays.min_by(spot => distance_to_text(spot, layout))
+}
+
+// Counts the columns and rows between a lamp and the nearest letter's box.
+fn distance_to_text(spot: Spot, layout: Layout) -> Int {
+  distances = layout.letters.map(letter => {
+    x = spot.x.clamp(letter.left, letter.right(layout.font) - 1)
+    y = spot.y.clamp(letter.top, letter.top + layout.font.height - 1)
+    (spot.x - x).abs() + (spot.y - y).abs()
+  })
+
+  distances.min() else panic("a message has letters")
 }

@@ -23,6 +23,10 @@ test "stray lights come last, and a hidden stuck-on lamp isn't listed" {
   expect spots_for("I", "* . . . . . *", 1) == [(0, 0)]
 }
 
+test "the stray light that's nearest to the text comes first" {
+  expect spots_for("I", "* . . . . . . * .") == [(0, 7), (0, 0)]
+}
+
 fn fresh_cost(board: Board, fonts: [Font], words: [Text]) -> Cost {
   Plan.new(board, fonts, words).least_cost()
 }
