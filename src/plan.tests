@@ -1,4 +1,5 @@
 import random
+import ./built_in
 import ./frame
 import ./helpers { board_of, random_board, random_font, tiny_font, words_of }
 import ./model
@@ -66,4 +67,13 @@ test "those cases have plenty of messages that are shown, and plenty that are re
   shown =
     List.filled_by(100, seed => expect_best_of_all_layouts(u64(seed))).count(is_shown => is_shown)
   expect 25 <= shown <= 75
+}
+
+test "on a real board with the built-in fonts, whatever is shown follows the rules" (seed: u64) {
+  set_time_limit(120s)
+  var rng = random.new(seed)
+  board = random_board(edit rng, 60, 18, rng.below(20))
+  words = words_of(["ROAD WORK AHEAD", "EXIT 1.5 MILES", "FOG", "I-90 SHUT 10:45"][rng.below(4)])
+  best = Plan.new(board, built_in.fonts(), words).best_layout() else return
+  _ = rules.checked_frame(board, best.font, best.letters, words)
 }

@@ -1,0 +1,39 @@
+#!/bin/sh
+# Runs the built program on a large, worn board, and on one with a dead module. It checks its own
+# frame against the rules, so a bad layout would end it with a panic.
+set -e
+
+# Prints a fault map of the given width and height, on which one lamp in so many has failed.
+worn_board() {
+  awk -v width="$1" -v height="$2" -v one_in="$3" 'BEGIN {
+    state = 1
+    for (y = 0; y < height; y++) {
+      row = ""
+      for (x = 0; x < width; x++) {
+        state = state * 16807 % 2147483647
+        row = row (state % one_in ? "." : int(state / one_in) % 4 ? "x" : "*")
+      }
+      print row
+    }
+  }'
+}
+
+message='CRASH AHEAD RIGHT LANE CLOSED 2 MILES USE EXIT 42 FOR AIRPORT EXPECT DELAYS OF 20 MINUTES'
+worn_board 400 96 100 > map
+"$PROGRAM" map "$message" > out
+[ "$(grep -c '^[.#]\{400\}$' out)" = 96 ]
+[ "$(sed -n 's/^Row [0-9]*, column [0-9]*: //p' out | paste -s -d ' ' -)" = "$message" ]
+[ "$(grep -c '^[1-5]\. Row ' out)" = 5 ]
+
+# The word doesn't fit on either side of these 16 dead columns.
+worn_board 48 7 2147483647 | sed 's/^\(.\{16\}\).\{16\}/\1xxxxxxxxxxxxxxxx/' > map
+code=0
+"$PROGRAM" map DETOUR --repairs 112 > out 2> err || code=$?
+[ "$code" = 1 ]
+grep -q 'refused: no layout is readable' err
+
+# Making the listed repairs, up to the one that's said to be enough, lets the message be shown.
+grep -q 'makes the message readable' out
+sed -n '2,/makes the message readable/s/.*Row \([0-9]*\), column \([0-9]*\).*/\1s,.,.,\2/p' out > repairs
+sed -f repairs map > repaired
+"$PROGRAM" repaired DETOUR > out
