@@ -1,6 +1,6 @@
 import random
 import ./board { Board }
-import ./font { Font }
+import ./font { Font, Gap, LineGap }
 
 // A font that's small enough to reason about by hand.
 pub fn tiny_font() -> Font {
@@ -15,6 +15,16 @@ pub fn tiny_font() -> Font {
             ### ### # .#. ### ## #
     """) catch e {
     panic("{e.message}")
+  }
+}
+
+// The same letters, but no two of its gaps' numbers are alike, so one can't stand in for another.
+pub fn roomy_font() -> Font {
+  Font {
+    ..tiny_font(),
+    letter_gap: Gap { least: 2, usual: 3, most: 4 },
+    word_gap: Gap { least: 6, usual: 8, most: 9 },
+    line_gap: LineGap { least: 5, usual: 7 },
   }
 }
 
@@ -55,4 +65,17 @@ pub fn random_font(edit rng: random.Rng, letters: Str, max_width: Size, height: 
   }
 
   Font { ..tiny_font(), name: "random", height, shapes }
+}
+
+pub fn with_random_gaps(edit rng: random.Rng, font: Font) -> Font {
+  letter_gap = random_gap(edit rng, 1)
+  word_gap = random_gap(edit rng, letter_gap.most + 1)
+  least = 1 + rng.below(3)
+  Font { ..font, letter_gap, word_gap, line_gap: LineGap { least, usual: least + rng.below(3) } }
+}
+
+fn random_gap(edit rng: random.Rng, floor: Int) -> Gap {
+  least = floor + rng.below(2)
+  usual = least + rng.below(2)
+  Gap { least, usual, most: usual + rng.below(2) }
 }

@@ -1,7 +1,9 @@
 import random
 import ./built_in
 import ./frame
-import ./helpers { board_of, random_board, random_font, tiny_font, words_of }
+import ./helpers {
+  board_of, random_board, random_font, roomy_font, tiny_font, with_random_gaps, words_of,
+}
 import ./model
 import ./rules
 
@@ -28,18 +30,53 @@ test "each font's obstacle is named" {
   panic("no font can show that")
 }
 
+fn is_shown(board: Board, font: Font, message: Str) -> Bool {
+  Plan.new(board, [font], words_of(message)).best_layout() is not none
+}
+
+test "a line keeps a usual word gap away from a stuck dot" {
+  width = each(9, 10)
+  var worn = Board.healthy(width, 3)
+
+  // The I can't hide the dot, since every lamp above it is dead.
+  column = if each(true, false) { 0 } else { width - 1 }
+  for y, lamp in [board.Lamp.dead, :dead, :stuck_on] { worn.rows[y][column] = lamp }
+  expect is_shown(worn, roomy_font(), "I") == (width == 10)
+}
+
+test "two lines need the least line gap between them" {
+  expect is_shown(Board.healthy(1, 11), roomy_font(), "I I")
+  expect Plan.new(Board.healthy(1, 10), [roomy_font()], words_of("I I")) fails Hopeless { .. }
+  expect not is_shown(board_of("x x . . . . . . . . ."), roomy_font(), "I I")
+}
+
 fn follows_rules(board: Board, font: Font, letters: [Placed]) -> Bool {
   seen = frame.draw(board, font, letters)
   letters.all(letter => rules.is_legible(board, font, seen, letter))
     and not rules.has_false_mark(board, font, letters)
 }
 
-// Returns whether the message was shown.
-fn expect_best_of_all_layouts(seed: u64) -> Bool {
+data Case { board: Board, font: Font, words: List<Text> }
+
+fn small_case(seed: u64) -> Case {
   var rng = random.new(seed)
   font = random_font(edit rng, "AABC", 3, 2 + rng.below(2))
   board = random_board(edit rng, 3 + rng.below(7), 2 + rng.below(6), rng.below(30))
   words = words_of(["A", "AB", "BAA", "A B", "AB C", "C BA", "B C B"][rng.below(7)])
+  Case { board, font, words }
+}
+
+// Wider gaps need a larger board, so the messages are shorter.
+fn case_with_random_gaps(seed: u64) -> Case {
+  var rng = random.new(seed)
+  font = with_random_gaps(edit rng, random_font(edit rng, "AABC", 3, 2 + rng.below(2)))
+  board = random_board(edit rng, 3 + rng.below(12), 2 + rng.below(8), rng.below(30))
+  Case { board, font, words: words_of(["A", "AB", "B C", "BC A"][rng.below(4)]) }
+}
+
+// Returns whether the message was shown.
+fn expect_best_of_all_layouts(case: Case) -> Bool {
+  Case { board, font, words } = case
   healthy = Board.healthy(board.width, board.height())
   allowed = model.all_layouts(board, font, words)
   can_be_read = allowed.any(letters => follows_rules(board, font, letters))
@@ -59,14 +96,22 @@ fn expect_best_of_all_layouts(seed: u64) -> Bool {
 
 test "the search finds the best of all layouts, and refuses only if none is readable" (seed: u64) {
   set_time_limit(120s)
-  _ = expect_best_of_all_layouts(seed)
+  _ = expect_best_of_all_layouts(small_case(seed))
+}
+
+test "it does so whatever the font's gaps are" (seed: u64) {
+  set_time_limit(120s)
+  _ = expect_best_of_all_layouts(case_with_random_gaps(seed))
 }
 
 test "those cases have plenty of messages that are shown, and plenty that are refused" {
   set_time_limit(120s)
-  shown =
-    List.filled_by(100, seed => expect_best_of_all_layouts(u64(seed))).count(is_shown => is_shown)
-  expect 25 <= shown <= 75
+  has_random_gaps = each(false, true)
+  cases = List.filled_by(100, seed => {
+    if has_random_gaps { case_with_random_gaps(u64(seed)) } else { small_case(u64(seed)) }
+  })
+
+  expect 25 <= cases.count(expect_best_of_all_layouts) <= 75
 }
 
 test "on a real board with the built-in fonts, whatever is shown follows the rules" (seed: u64) {

@@ -1,7 +1,7 @@
 import random
 import ./board { Board }
 import ./font { Font }
-import ./helpers { board_of, random_board, random_font, tiny_font, words_of }
+import ./helpers { board_of, random_board, random_font, tiny_font, with_random_gaps, words_of }
 
 fn spots_for(message: Str, rows: Str, limit: Size = 9) -> List<(Int, Int)> {
   plan = Plan.new(board_of(rows), [tiny_font()], words_of(message))
@@ -46,9 +46,13 @@ fn plain_best_repair(board: Board, fonts: [Font], words: [Text]) -> Spot? {
   best
 }
 
-fn expect_best_repairs(seed: u64) {
+fn expect_best_repairs(seed: u64, has_random_gaps: Bool = false) {
   var rng = random.new(seed)
-  fonts = [random_font(edit rng, "AABC", 3, 3), random_font(edit rng, "ABBC", 3, 2)]
+  var fonts = [random_font(edit rng, "AABC", 3, 3), random_font(edit rng, "ABBC", 3, 2)]
+  if has_random_gaps {
+    for edit font in fonts { font = with_random_gaps(edit rng, font) }
+  }
+
   var board = random_board(edit rng, 4 + rng.below(10), 3 + rng.below(8), rng.below(40))
   words = words_of(["AB", "A B", "AB C", "B CA B"][rng.below(4)])
   plan = Plan.new(board, fonts, words) catch _ { return }
@@ -70,7 +74,7 @@ fn expect_best_repairs(seed: u64) {
 
 test "each repair is the best there is, does what it says, and the list ends readable" (seed: u64) {
   set_time_limit(120s)
-  expect_best_repairs(seed)
+  expect_best_repairs(seed, each(false, true))
 }
 
 test "repairing a stray light can make another repair worthwhile" { expect_best_repairs(35) }

@@ -1,4 +1,4 @@
-import ./helpers { board_of, tiny_font, words_of }
+import ./helpers { board_of, roomy_font, tiny_font, words_of }
 
 fn at(letter: Char, left: Int, top: Int = 0) -> Placed {
   shape =
@@ -47,6 +47,15 @@ test "gaps decide where words begin" {
   expect read_words(font, [at('I', 0), at('T', 2, each(-4, 1, 3))]) is none
 }
 
+test "a gap is allowed from the font's least to its most, and not a lamp beyond" {
+  font = roomy_font()
+  expect read_words(font, [at('I', 0), at('T', 1 + each(2..=4))]) == words_of("IT")
+  expect read_words(font, [at('I', 0), at('T', 1 + each(6..=9))]) == words_of("I T")
+  expect read_words(font, [at('I', 0), at('T', 1 + each(1, 5, 10))]) is none
+  expect read_words(font, [at('I', 0), at('T', 0, 3 + each(5, 6, 50))]) == words_of("I T")
+  expect read_words(font, [at('I', 0), at('T', 0, 3 + each(1..=4))]) is none
+}
+
 test "letters have to be on the board" {
   board = Board.healthy(4, 4)
   expect is_on_board(board, tiny_font(), [at('O', each(0, 1), each(0, 1))])
@@ -62,4 +71,11 @@ test "a stuck dot or stroke may not be in a line, or near its ends" {
   expect not has_false_mark(dot, font, [at('I', each(0, 4, 8))])
   expect has_false_mark(board_of(".*. .*. ..."), font, [at('I', 0), at('I', 2)])
   expect not has_false_mark(board_of(".*. ... ..."), font, [at('I', 0), at('I', 2)])
+}
+
+test "a mark counts as far as a usual word gap from either end of a line" {
+  var board = Board.healthy(21, 3)
+  column = each(0..21)
+  board.rows[2][column] = :stuck_on
+  expect has_false_mark(board, roomy_font(), [at('I', 10)]) == (1 <= (column - 10).abs() <= 8)
 }
