@@ -5,10 +5,10 @@ import ./source
 pub data Shape { letter: Char, is_alternate: Bool, width: Size, rows: List<List<Bool>> }
 
 // How many dark columns may be left between two letters, or between two words.
-pub data Gap { least: Int, usual: Int, most: Int }
+pub data Gap { least: Int, usual: Int, most: Int } where 1 <= least <= usual <= most
 
 // How many dark rows to leave between two lines. There's no most.
-pub data LineGap { least: Int, usual: Int }
+pub data LineGap { least: Int, usual: Int } where 1 <= least <= usual
 
 pub data Font {
   name: Text,
@@ -18,6 +18,9 @@ pub data Font {
   line_gap: LineGap,
   shapes: List<Shape>,
 }
+  where letter_gap.most < word_gap.least and every shape in shapes {
+    shape.rows.size == height and every row in shape.rows { row.size == shape.width }
+  }
 
 // A shape is dark everywhere outside its own box.
 pub fn Shape.is_lit(self, x: Int, y: Int) -> Bool {

@@ -3,11 +3,11 @@
 import ./board { Board }
 import ./font { Font, Shape }
 import ./frame { Frame, Placed }
+import ./readable { fits, gap_before, is_read_before, may_follow, spells, symbols_of }
 
 // Returns the frame that shows these letters. A search that proposes bad ones has a bug.
 pub fn checked_frame(board: Board, font: Font, letters: [Placed], words: [Text]) -> Frame {
-  claim is_on_board(board, font, letters)
-  claim read_words(font, letters) is some(shown) and shown == words
+  claim fits(board, font, letters) and spells(font, letters, symbols_of(words))
   claim every letter in letters { is_legible(board, font, result, letter) }
   claim not has_false_mark(board, font, letters)
 
@@ -16,8 +16,24 @@ pub fn checked_frame(board: Board, font: Font, letters: [Placed], words: [Text])
     every rival in font.shapes { is_told_apart(font, result, letter, rival) }
   }
 
+  // Nor can letters be out of order or run together, or a gap in a word pass for one between words.
+  claim every j in 0..letters.size {
+    every i in 0..j { is_read_before(font, letters[i], letters[j]) }
+  }
+
+  claim every i, between in symbols_of(words) {
+    every j, within in symbols_of(words) {
+      if between.starts_word
+          and not within.starts_word
+          and gap_before(font, letters, i) is some(wide) {
+        gap_before(font, letters, j) is some(narrow) and narrow < wide
+      }
+    }
+  }
+
   if not is_on_board(board, font, letters) { panic("a letter is off the board") }
   if read_words(font, letters) is not some(shown) or shown != words { panic("the words changed") }
+  proof readable.keeps_reading_order(font, letters, symbols_of(words))
   seen = frame.draw(board, font, letters)
   if not letters.all(letter => is_legible(board, font, seen, letter)) {
     panic("a letter could be mistaken for another")
@@ -28,6 +44,8 @@ pub fn checked_frame(board: Board, font: Font, letters: [Placed], words: [Text])
 }
 
 pub fn is_on_board(board: Board, font: Font, letters: [Placed]) -> Bool {
+  claim result == fits(board, font, letters)
+
   letters.all(letter => {
     0 <= letter.left
       and letter.right(font) <= board.width
@@ -37,16 +55,32 @@ pub fn is_on_board(board: Board, font: Font, letters: [Placed]) -> Bool {
 
 // Reads the words back from the letters' places. Returns none if the font doesn't allow some gap.
 pub fn read_words(font: Font, letters: [Placed]) -> List<Text>? {
+  claim if result is some(words) { spells(font, letters, symbols_of(words)) }
+  claim (result is not none) == every i in 1..letters.size {
+    may_follow(font, letters[i - 1], letters[i], true)
+      or may_follow(font, letters[i - 1], letters[i], false)
+  }
+
   var words = List<Text>()
   for index, letter in letters {
+    invariant spells(font, letters[..index], symbols_of(words))
+    invariant index == 0 or (words.size > 0 and words[words.size - 1].size > 0)
+
+    spec earlier = symbols_of(words)
     if index == 0 or try starts_word(font, letters[index - 1], letter) { words.push("") }
+    prove symbols_of(words) == earlier
+    spec before = words
     words[words.size - 1].push_char(font.shapes[letter.shape].letter)
+    proof readable.grows_by_a_symbol(before, words, font.shapes[letter.shape].letter)
   }
 
   words
 }
 
 fn starts_word(font: Font, previous: Placed, letter: Placed) -> Bool? {
+  claim may_follow(font, previous, letter, true) == (result == true)
+  claim may_follow(font, previous, letter, false) == (result == false)
+
   if letter.top >= previous.top + font.height + font.line_gap.least { return true }
   if letter.top != previous.top { return none }
   gap = letter.left - previous.right(font)
