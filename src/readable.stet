@@ -1,7 +1,7 @@
 // What the rules in NOTES.md mean, in terms that claims can use. Nothing here is run, and nothing
 // here calls the code that it judges.
-import ./board { Board }
-import ./font { Font }
+import ./board { Board, Lamp }
+import ./font { Font, Shape }
 import ./frame { Placed }
 
 // Every letter is one of the font's shapes, and its whole box is on the board.
@@ -67,6 +67,63 @@ pub spec fn is_read_before(font: Font, first: Placed, second: Placed) -> Bool {
 pub spec fn gap_before(font: Font, letters: [Placed], i: Int) -> Int? {
   if not (0 < i < letters.size) or letters[i - 1].top != letters[i].top { return none }
   letters[i].left - right_of(font, letters[i - 1])
+}
+
+// Rule 3: stuck-on lamps add no character.
+
+// No mark is in any gap of a line, or within a usual word gap of either of its ends.
+pub spec fn adds_no_character(board: Board, font: Font, letters: [Placed]) -> Bool {
+  every i in 0..letters.size { is_clear_around(board, font, letters, i) }
+}
+
+pub spec fn is_clear_around(board: Board, font: Font, letters: [Placed], i: Int) -> Bool {
+  letter = letters.get(i) else return true
+  (margin, right) = (font.word_gap.usual, right_of(font, letter))
+  start = if gap_before(font, letters, i) is some(gap) {
+    letter.left - gap
+  } else {
+    max(letter.left - margin, 0)
+  }
+
+  ends_line = gap_before(font, letters, i + 1) is none
+  is_clear(board, font, start, letter.left, letter.top)
+    and (not ends_line
+      or is_clear(board, font, right, min(right + margin, board.width), letter.top))
+}
+
+// No mark is wholly within the columns `start..end` of a line.
+pub spec fn is_clear(board: Board, font: Font, start: Int, end: Int, top: Int) -> Bool {
+  every left in start..end {
+    not shows_stroke(board, font, left, top) and every shape in font.shapes {
+      left + shape.width > end or not shows_shape(board, shape, left, top)
+    }
+  }
+}
+
+// At least half of a line's rows are stuck on in this column.
+pub spec fn shows_stroke(board: Board, font: Font, x: Int, top: Int) -> Bool {
+  2 * range_list(0, font.height).count(y => lamp_at(board, x, top + y) is :stuck_on) >= font.height
+}
+
+// At least half of the lamps that the shape would light are stuck on.
+pub spec fn shows_shape(board: Board, shape: Shape, left: Int, top: Int) -> Bool {
+  stuck_on = range_list(0, shape.rows.size)
+    .sum(y => { stuck_on_in_row(board, shape.rows[y], left, top + y) })
+
+  2 * stuck_on >= shape.rows.sum(row => row.count(is_lit => is_lit))
+}
+
+pub spec fn stuck_on_in_row(board: Board, row: [Bool], left: Int, y: Int) -> Int {
+  range_list(0, row.size).count(x => row[x] and lamp_at(board, left + x, y) is :stuck_on)
+}
+
+// There's no light beyond the board's edges.
+pub spec fn lamp_at(board: Board, x: Int, y: Int) -> Lamp {
+  if 0 <= y < board.rows.size and 0 <= x < board.rows[y].size { board.rows[y][x] } else { :dead }
+}
+
+pub spec fn pixel(rows: [List<Bool>], x: Int, y: Int) -> Bool {
+  0 <= y < rows.size and 0 <= x < rows[y].size and rows[y][x]
 }
 
 // Whatever the font's gaps are, a layout that spells a message is read in the message's order.

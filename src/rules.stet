@@ -3,13 +3,16 @@
 import ./board { Board }
 import ./font { Font, Shape }
 import ./frame { Frame, Placed }
-import ./readable { fits, gap_before, is_read_before, may_follow, spells, symbols_of }
+import ./readable {
+  adds_no_character, fits, gap_before, is_clear, is_read_before, lamp_at, may_follow, pixel, spells,
+  symbols_of,
+}
 
 // Returns the frame that shows these letters. A search that proposes bad ones has a bug.
 pub fn checked_frame(board: Board, font: Font, letters: [Placed], words: [Text]) -> Frame {
   claim fits(board, font, letters) and spells(font, letters, symbols_of(words))
   claim every letter in letters { is_legible(board, font, result, letter) }
-  claim not has_false_mark(board, font, letters)
+  claim adds_no_character(board, font, letters)
 
   // The harm, in terms of the frame alone: no other letter of the same size looks as likely.
   claim every letter in letters {
@@ -161,30 +164,40 @@ fn lead_over(
 // Whether stuck-on lamps look like a character in a gap of some line, or within a usual word gap of
 // either of its ends.
 pub fn has_false_mark(board: Board, font: Font, letters: [Placed]) -> Bool {
-  for index, letter in letters {
-    if index == 0 or letters[index - 1].top != letter.top {
-      start = max(letter.left - font.word_gap.usual, 0)
-      if has_mark_between(board, font, start, letter.left, letter.top) { return true }
-    }
+  claim result == not adds_no_character(board, font, letters)
 
-    end = match letters.get(index + 1) {
-      some(next) if next.top == letter.top => next.left
-      else => min(letter.right(font) + font.word_gap.usual, board.width)
-    }
+  for index in 0..letters.size {
+    invariant every i in 0..index { readable.is_clear_around(board, font, letters, i) }
 
-    if has_mark_between(board, font, letter.right(font), end, letter.top) { return true }
+    if has_mark_around(board, font, letters, index) { return true }
   }
 
   false
 }
 
+// Looks at the space before a letter, and after it too if it ends a line.
+fn has_mark_around(board: Board, font: Font, letters: [Placed], index: Size) -> Bool {
+  claim result == not readable.is_clear_around(board, font, letters, index)
+
+  letter = letters[index]
+  start = match letters.get(index - 1) {
+    some(previous) if previous.top == letter.top => previous.right(font)
+    else => max(letter.left - font.word_gap.usual, 0)
+  }
+
+  if has_mark_between(board, font, start, letter.left, letter.top) { return true }
+  if letters.get(index + 1)?.top == letter.top { return false }
+  end = min(letter.right(font) + font.word_gap.usual, board.width)
+  has_mark_between(board, font, letter.right(font), end, letter.top)
+}
+
 // A mark is any of the font's shapes, or a bare stroke from top to bottom, that has at least half
 // of its lamps stuck on. That makes it at least as close as a blank.
 fn has_mark_between(board: Board, font: Font, start: Int, end: Int, top: Int) -> Bool {
-  rows = List.filled(font.height, List.filled(1, true))
-  stroke = Shape { letter: '|', is_alternate: false, width: 1, rows }
+  claim result == not is_clear(board, font, start, end, top)
+
   for left in start..end {
-    if is_half_stuck_on(board, stroke, left, top) { return true }
+    if has_stroke_at(board, font, left, top) { return true }
     for shape in font.shapes {
       if left + shape.width <= end and is_half_stuck_on(board, shape, left, top) { return true }
     }
@@ -193,11 +206,33 @@ fn has_mark_between(board: Board, font: Font, start: Int, end: Int, top: Int) ->
   false
 }
 
+fn has_stroke_at(board: Board, font: Font, x: Int, top: Int) -> Bool {
+  claim result == readable.shows_stroke(board, font, x, top)
+
+  var stuck_on = 0
+  for y in 0..font.height {
+    if board.is_stuck_on(x, top + y) { stuck_on += 1 }
+  }
+
+  2 * stuck_on >= font.height
+}
+
 fn is_half_stuck_on(board: Board, shape: Shape, left: Int, top: Int) -> Bool {
+  claim result == readable.shows_shape(board, shape, left, top)
+
   var lit = 0, stuck_on = 0
   for y, row in shape.rows {
+    invariant lit == shape.rows[..y].sum(each => each.count(is_lit => is_lit))
+    invariant stuck_on
+      == range_list(0, y).sum(i => readable.stuck_on_in_row(board, shape.rows[i], left, top + i))
+
+    lit += row.count(is_lit => is_lit)
+    spec above = stuck_on
     for x, is_lit in row {
-      if is_lit { lit += 1 }
+      invariant stuck_on
+        == above
+          + range_list(0, x).count(i => row[i] and lamp_at(board, left + i, top + y) is :stuck_on)
+
       if is_lit and board.is_stuck_on(left + x, top + y) { stuck_on += 1 }
     }
   }
@@ -224,8 +259,4 @@ spec fn row_distance(seen: Frame, letter: Placed, shape: Shape, y: Int, column_c
   x = column_count - 1
   differs = pixel(seen, letter.left + x, letter.top + y) != pixel(shape.rows, x, y)
   row_distance(seen, letter, shape, y, x) + if differs { 1 } else { 0 }
-}
-
-spec fn pixel(rows: [List<Bool>], x: Int, y: Int) -> Bool {
-  0 <= y < rows.size and 0 <= x < rows[y].size and rows[y][x]
 }
