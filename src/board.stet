@@ -63,8 +63,9 @@ pub fn Board.faults_in_row(self, y: Int) -> List<Spot> {
 
 pub fn Board.repair(edit self, spot: Spot) { @rows[spot.y][spot.x] = :working }
 
-// Nothing lights up beyond the board's edges, so a place there counts as a lamp that isn't stuck
-// on.
-pub fn Board.is_stuck_on(self, x: Int, y: Int) -> Bool {
-  0 <= y < @rows.size and 0 <= x < @rows[y].size and @rows[y][x] is :stuck_on
+// Nothing lights up beyond the board's edges, so a place there counts as a dead lamp.
+pub fn Board.lamp(self, x: Int, y: Int) -> Lamp {
+  if 0 <= y < @rows.size and 0 <= x < @rows[y].size { @rows[y][x] } else { :dead }
 }
+
+pub fn Board.is_stuck_on(self, x: Int, y: Int) -> Bool { @lamp(x, y) is :stuck_on }

@@ -16,8 +16,7 @@ pub fn Placed.lights(self, font: Font, x: Int, y: Int) -> Bool {
 pub fn Placed.right(self, font: Font) -> Int { @left + font.shapes[@shape].width }
 
 pub fn draw(board: Board, font: Font, letters: [Placed]) -> Frame {
-  claim result.size == board.rows.size
-  claim every y, lamps in board.rows { shows_row(result[y], lamps, font, letters, y) }
+  claim shows(result, board, font, letters)
 
   var frame = Frame()
   for y, lamps in board.rows {
@@ -30,6 +29,12 @@ pub fn draw(board: Board, font: Font, letters: [Placed]) -> Frame {
   frame
 }
 
+// Rule 4: a dead lamp is dark, a stuck-on lamp is lit, and any other is lit just where a letter is.
+pub spec fn shows(frame: Frame, board: Board, font: Font, letters: [Placed]) -> Bool {
+  frame.size == board.rows.size
+    and every y, lamps in board.rows { shows_row(frame[y], lamps, font, letters, y) }
+}
+
 spec fn shows_row(lit: [Bool], lamps: [board.Lamp], font: Font, letters: [Placed], y: Int) -> Bool {
   lit.size == lamps.size and every x, lamp in lamps {
     lit[x]
@@ -38,7 +43,7 @@ spec fn shows_row(lit: [Bool], lamps: [board.Lamp], font: Font, letters: [Placed
   }
 }
 
-spec fn is_drawn_at(font: Font, letter: Placed, x: Int, y: Int) -> Bool {
+pub spec fn is_drawn_at(font: Font, letter: Placed, x: Int, y: Int) -> Bool {
   font.shapes.get(letter.shape) is some(shape)
     and shape.rows.get(y - letter.top) is some(row)
     and row.get(x - letter.left) == true

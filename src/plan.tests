@@ -1,6 +1,5 @@
 import random
 import ./built_in
-import ./frame
 import ./helpers {
   board_of, random_board, random_font, roomy_font, tiny_font, with_random_gaps, words_of,
 }
@@ -51,8 +50,7 @@ test "two lines need the least line gap between them" {
 }
 
 fn follows_rules(board: Board, font: Font, letters: [Placed]) -> Bool {
-  seen = frame.draw(board, font, letters)
-  letters.all(letter => rules.is_legible(board, font, seen, letter))
+  letters.all(letter => rules.is_legible(board, font, letter))
     and not rules.has_false_mark(board, font, letters)
 }
 

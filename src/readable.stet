@@ -1,8 +1,10 @@
 // What the rules in NOTES.md mean, in terms that claims can use. Nothing here is run, and nothing
 // here calls the code that it judges.
+part proofs/readable
+
 import ./board { Board, Lamp }
 import ./font { Font, Shape }
-import ./frame { Placed }
+import ./frame { Frame, Placed }
 
 // Every letter is one of the font's shapes, and its whole box is on the board.
 pub spec fn fits(board: Board, font: Font, letters: [Placed]) -> Bool {
@@ -18,6 +20,99 @@ pub spec fn fits(board: Board, font: Font, letters: [Placed]) -> Bool {
 pub spec fn right_of(font: Font, letter: Placed) -> Int {
   shape = font.shapes.get(letter.shape) else return letter.left
   letter.left + shape.width
+}
+
+// Rule 1: each letter is closer to its own shape than to any rival.
+
+// The rivals are a blank, and every shape of every other letter, wherever the narrower of the two
+// lies within the wider.
+pub spec fn reads_as_intended(board: Board, font: Font, letter: Placed) -> Bool {
+  own = font.shapes.get(letter.shape) else return false
+  lead(board, font, letter, [], own.width, letter.left) > 0 and every rival in font.shapes {
+    rival.letter == own.letter or beats(board, font, letter, rival)
+  }
+}
+
+pub spec fn beats(board: Board, font: Font, letter: Placed, rival: Shape) -> Bool {
+  flush_right = right_of(font, letter) - rival.width
+  every left in min(letter.left, flush_right)..max(letter.left, flush_right) + 1 {
+    lead(board, font, letter, rival.rows, rival.width, left) > 0
+  }
+}
+
+// By how many pixels the letter is closer to its own shape than to a picture at `left`, over all
+// the columns that either of them covers.
+pub spec fn lead(
+  board: Board,
+  font: Font,
+  letter: Placed,
+  rows: [List<Bool>],
+  width: Int,
+  left: Int,
+) -> Int {
+  own = font.shapes.get(letter.shape) else return 0
+  (first, end) = (min(letter.left, left), max(right_of(font, letter), left + width))
+  range_list(0, font.height).sum(y => differences(board, font, letter, rows, left, y, first, end))
+    - range_list(0, font.height)
+      .sum(y => differences(board, font, letter, own.rows, letter.left, y, first, end))
+}
+
+// In how many of the columns `first..end` the letter's row y differs from a picture at `left`.
+pub spec fn differences(
+  board: Board,
+  font: Font,
+  letter: Placed,
+  rows: [List<Bool>],
+  left: Int,
+  y: Int,
+  first: Int,
+  end: Int,
+) -> Int {
+  range_list(first, end)
+    .count(x => is_lit_alone(board, font, letter, x, letter.top + y) != pixel(rows, x - left, y))
+}
+
+// Whether a lamp is lit when this is the only letter on the board. So beside a letter, stuck-on
+// lamps count toward a wider rival, and the letter's neighbors don't.
+pub spec fn is_lit_alone(board: Board, font: Font, letter: Placed, x: Int, y: Int) -> Bool {
+  lamp = lamp_at(board, x, y)
+  lamp is :stuck_on or (lamp is :working and frame.is_drawn_at(font, letter, x, y))
+}
+
+// Within its box, the letter looks just as it would alone.
+pub spec fn shows_as_if_alone(seen: Frame, board: Board, font: Font, letter: Placed) -> Bool {
+  every y in letter.top..letter.top + font.height {
+    every x in letter.left..right_of(font, letter) {
+      pixel(seen, x, y) == is_lit_alone(board, font, letter, x, y)
+    }
+  }
+}
+
+// The harm, in terms of the frame alone: within the letter's box, neither a blank nor any other
+// letter that fits there looks as likely.
+pub spec fn is_told_apart(seen: Frame, font: Font, letter: Placed) -> Bool {
+  own = font.shapes.get(letter.shape) else return false
+  own_distance = distance(seen, font, letter, own.rows, letter.left)
+  own_distance < distance(seen, font, letter, [], letter.left) and every rival in font.shapes {
+    rival.letter == own.letter
+      or every left in letter.left..right_of(font, letter) - rival.width + 1 {
+        own_distance < distance(seen, font, letter, rival.rows, left)
+      }
+  }
+}
+
+// How many of the frame's pixels in the letter's box differ from a picture at `left`.
+pub spec fn distance(
+  seen: Frame,
+  font: Font,
+  letter: Placed,
+  rows: [List<Bool>],
+  left: Int,
+) -> Int {
+  range_list(0, font.height).sum(y => {
+    range_list(letter.left, right_of(font, letter))
+      .count(x => pixel(seen, x, letter.top + y) != pixel(rows, x - left, y))
+  })
 }
 
 // Rule 2: the words.
@@ -124,38 +219,4 @@ pub spec fn lamp_at(board: Board, x: Int, y: Int) -> Lamp {
 
 pub spec fn pixel(rows: [List<Bool>], x: Int, y: Int) -> Bool {
   0 <= y < rows.size and 0 <= x < rows[y].size and rows[y][x]
-}
-
-// Whatever the font's gaps are, a layout that spells a message is read in the message's order.
-pub proof fn keeps_reading_order(font: Font, letters: [Placed], symbols: [Symbol]) {
-  require spells(font, letters, symbols)
-  claim every j in 0..letters.size {
-    every i in 0..j { is_read_before(font, letters[i], letters[j]) }
-  }
-
-  if letters.size > 1 {
-    last = letters.size - 1
-    keeps_reading_order(font, letters[..last], symbols[..last])
-    prove is_read_before(font, letters[last - 1], letters[last])
-  }
-}
-
-// Adding a character to the last word adds one symbol to the message.
-pub proof fn grows_by_a_symbol(before: [Text], after: [Text], letter: Char) {
-  require after.size == before.size > 0
-  require after[..after.size - 1] == before[..before.size - 1]
-  require after[after.size - 1] == "{before[before.size - 1]}{letter}"
-  claim symbols_of(after)
-    == symbols_of(before) + [Symbol { letter, starts_word: before[before.size - 1].size == 0 }]
-
-  last = before.size - 1
-  chars = before[last].chars.remaining()
-  utf8_push(before[last].bytes, Int(letter))
-  prove utf8_chars(after[last]) == utf8_chars(before[last]) + [Int(letter)]
-  prove after[last].chars.remaining() == chars + [letter]
-  prove (chars.size == 0) == (before[last].size == 0)
-  prove symbols_of_word(chars + [letter])
-    == symbols_of_word(chars) + [Symbol { letter, starts_word: chars.size == 0 }]
-  prove symbols_of(before) == symbols_of(before[..last]) + symbols_of_word(chars)
-  prove symbols_of(after) == symbols_of(after[..last]) + symbols_of_word(chars + [letter])
 }

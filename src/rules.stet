@@ -4,20 +4,20 @@ import ./board { Board }
 import ./font { Font, Shape }
 import ./frame { Frame, Placed }
 import ./readable {
-  adds_no_character, fits, gap_before, is_clear, is_read_before, lamp_at, may_follow, pixel, spells,
-  symbols_of,
+  adds_no_character, differences, fits, gap_before, is_clear, is_read_before, lamp_at, may_follow,
+  reads_as_intended, spells, symbols_of,
 }
 
 // Returns the frame that shows these letters. A search that proposes bad ones has a bug.
 pub fn checked_frame(board: Board, font: Font, letters: [Placed], words: [Text]) -> Frame {
   claim fits(board, font, letters) and spells(font, letters, symbols_of(words))
-  claim every letter in letters { is_legible(board, font, result, letter) }
+  claim every letter in letters { reads_as_intended(board, font, letter) }
   claim adds_no_character(board, font, letters)
+  claim frame.shows(result, board, font, letters)
 
-  // The harm, in terms of the frame alone: no other letter of the same size looks as likely.
-  claim every letter in letters {
-    every rival in font.shapes { is_told_apart(font, result, letter, rival) }
-  }
+  // What was judged is what drivers see, and there no letter can be mistaken for another.
+  claim every letter in letters { readable.shows_as_if_alone(result, board, font, letter) }
+  claim every letter in letters { readable.is_told_apart(result, font, letter) }
 
   // Nor can letters be out of order or run together, or a gap in a word pass for one between words.
   claim every j in 0..letters.size {
@@ -36,13 +36,18 @@ pub fn checked_frame(board: Board, font: Font, letters: [Placed], words: [Text])
 
   if not is_on_board(board, font, letters) { panic("a letter is off the board") }
   if read_words(font, letters) is not some(shown) or shown != words { panic("the words changed") }
-  proof readable.keeps_reading_order(font, letters, symbols_of(words))
-  seen = frame.draw(board, font, letters)
-  if not letters.all(letter => is_legible(board, font, seen, letter)) {
+  if not letters.all(letter => is_legible(board, font, letter)) {
     panic("a letter could be mistaken for another")
   }
 
   if has_false_mark(board, font, letters) { panic("stuck-on lamps add a character") }
+  seen = frame.draw(board, font, letters)
+  proof readable.keeps_reading_order(font, letters, symbols_of(words))
+  proof readable.neighbors_stay_out(seen, board, font, letters)
+  prove every letter in letters { readable.is_told_apart(seen, font, letter) } by {
+    readable.frame_tells_apart(seen, board, font, letter)
+  }
+
   seen
 }
 
@@ -94,22 +99,26 @@ fn starts_word(font: Font, previous: Placed, letter: Placed) -> Bool? {
 
 // Whether the letter is closer to its own shape than to a blank, and than to every shape of every
 // other letter, wherever the narrower of the two lies within the wider.
-pub fn is_legible(board: Board, font: Font, seen: Frame, letter: Placed) -> Bool {
-  claim if result {
-    every rival in font.shapes { is_told_apart(font, seen, letter, rival) }
-  }
+pub fn is_legible(board: Board, font: Font, letter: Placed) -> Bool {
+  claim result == reads_as_intended(board, font, letter)
 
   own = font.shapes[letter.shape]
-  blank = Shape { letter: ' ', is_alternate: false, width: own.width, rows: [] }
-  if lead_over(board, font, seen, letter, blank, letter.left) <= 0 { return false }
+  if lead_over(board, font, letter, blank(own.width), letter.left) <= 0 { return false }
   for rival in font.shapes {
-    if rival.letter == own.letter { continue }
-    flush_right = letter.right(font) - rival.width
-    for left in min(letter.left, flush_right)..max(letter.left, flush_right) + 1 {
-      invariant left <= letter.left or is_told_apart(font, seen, letter, rival)
+    if rival.letter != own.letter and not beats(board, font, letter, rival) { return false }
+  }
 
-      if lead_over(board, font, seen, letter, rival, left) <= 0 { return false }
-    }
+  true
+}
+
+fn blank(width: Size) -> Shape { Shape { letter: ' ', is_alternate: false, width, rows: [] } }
+
+fn beats(board: Board, font: Font, letter: Placed, rival: Shape) -> Bool {
+  claim result == readable.beats(board, font, letter, rival)
+
+  flush_right = letter.right(font) - rival.width
+  for left in min(letter.left, flush_right)..max(letter.left, flush_right) + 1 {
+    if lead_over(board, font, letter, rival, left) <= 0 { return false }
   }
 
   true
@@ -117,44 +126,30 @@ pub fn is_legible(board: Board, font: Font, seen: Frame, letter: Placed) -> Bool
 
 // Returns by how many pixels the letter is closer to its own shape than to a rival at `left`.
 // Beside the letter only stuck-on lamps count, and not its neighbors.
-fn lead_over(
-  board: Board,
-  font: Font,
-  seen: Frame,
-  letter: Placed,
-  rival: Shape,
-  left: Int,
-) -> Int {
-  require letter.shape < font.shapes.size
-  claim if left == letter.left and rival.width == font.shapes[letter.shape].width {
-    result
-      == distance(seen, letter, rival, font.height)
-        - distance(seen, letter, font.shapes[letter.shape], font.height)
-  }
+fn lead_over(board: Board, font: Font, letter: Placed, rival: Shape, left: Int) -> Int {
+  claim result == readable.lead(board, font, letter, rival.rows, rival.width, left)
 
-  spec own = font.shapes[letter.shape]
-  spec is_same_box = left == letter.left and rival.width == own.width
+  own = font.shapes[letter.shape]
+  (first, end) = (min(letter.left, left), max(letter.right(font), left + rival.width))
   var own_distance = 0, rival_distance = 0
-  for y in letter.top..letter.top + font.height {
+  for y in 0..font.height {
+    invariant own_distance == range_list(0, y)
+      .sum(i => differences(board, font, letter, own.rows, letter.left, i, first, end))
+    invariant rival_distance == range_list(0, y)
+      .sum(i => differences(board, font, letter, rival.rows, left, i, first, end))
+
     spec own_above = own_distance
     spec rival_above = rival_distance
-    for x in min(letter.left, left)..max(letter.right(font), left + rival.width) {
-      invariant if is_same_box {
-        own_distance == own_above + row_distance(seen, letter, own, y - letter.top, x - left)
-      }
+    for x in first..end {
+      invariant own_distance
+        == own_above + differences(board, font, letter, own.rows, letter.left, y, first, x)
+      invariant rival_distance
+        == rival_above + differences(board, font, letter, rival.rows, left, y, first, x)
 
-      invariant if is_same_box {
-        rival_distance == rival_above + row_distance(seen, letter, rival, y - letter.top, x - left)
-      }
-
-      is_lit = if letter.left <= x < letter.right(font) {
-        seen[y][x]
-      } else {
-        board.is_stuck_on(x, y)
-      }
-
-      if is_lit != letter.lights(font, x, y) { own_distance += 1 }
-      if is_lit != rival.is_lit(x - left, y - letter.top) { rival_distance += 1 }
+      is_drawn = own.is_lit(x - letter.left, y)
+      is_lit = board.lamp(x, letter.top + y).is_lit(is_drawn)
+      if is_lit != is_drawn { own_distance += 1 }
+      if is_lit != rival.is_lit(x - left, y) { rival_distance += 1 }
     }
   }
 
@@ -238,25 +233,4 @@ fn is_half_stuck_on(board: Board, shape: Shape, left: Int, top: Int) -> Bool {
   }
 
   2 * stuck_on >= lit
-}
-
-spec fn is_told_apart(font: Font, seen: Frame, letter: Placed, rival: Shape) -> Bool {
-  own = font.shapes.get(letter.shape) else return false
-  rival.letter == own.letter
-    or rival.width != own.width
-    or distance(seen, letter, own, font.height) < distance(seen, letter, rival, font.height)
-}
-
-// How many pixels of the frame differ from the first rows of a shape that's laid over the letter.
-spec fn distance(seen: Frame, letter: Placed, shape: Shape, row_count: Int) -> Int {
-  if row_count <= 0 { return 0 }
-  distance(seen, letter, shape, row_count - 1)
-    + row_distance(seen, letter, shape, row_count - 1, shape.width)
-}
-
-spec fn row_distance(seen: Frame, letter: Placed, shape: Shape, y: Int, column_count: Int) -> Int {
-  if column_count <= 0 { return 0 }
-  x = column_count - 1
-  differs = pixel(seen, letter.left + x, letter.top + y) != pixel(shape.rows, x, y)
-  row_distance(seen, letter, shape, y, x) + if differs { 1 } else { 0 }
 }

@@ -7,8 +7,7 @@ fn at(letter: Char, left: Int, top: Int = 0) -> Placed {
 }
 
 fn is_legible_on(rows: Str, letter: Placed) -> Bool {
-  board = board_of(rows)
-  is_legible(board, tiny_font(), frame.draw(board, tiny_font(), [letter]), letter)
+  is_legible(board_of(rows), tiny_font(), letter)
 }
 
 test "the frame has the letters and the faults" {

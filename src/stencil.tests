@@ -26,7 +26,7 @@ fn expect_plain_answers(font: Font, letters: Str, board: Board, top: Int) {
     expect found.size == max(board.width - stencil.width + 1, 0)
     for left, reading in found {
       letter = Placed { shape: stencil.shape, left, top }
-      is_legible = rules.is_legible(board, font, frame.draw(board, font, [letter]), letter)
+      is_legible = rules.is_legible(board, font, letter)
       expect (reading.lead > 0) == is_legible and (reading.shortfall == 0) == is_legible
     }
   }

@@ -1,0 +1,115 @@
+// Lemmas about the rules.
+part of readable
+
+// Whatever the font's gaps are, a layout that spells a message is read in the message's order.
+pub proof fn keeps_reading_order(font: Font, letters: [Placed], symbols: [Symbol]) {
+  require spells(font, letters, symbols)
+  claim every j in 0..letters.size {
+    every i in 0..j { is_read_before(font, letters[i], letters[j]) }
+  }
+
+  if letters.size > 1 {
+    last = letters.size - 1
+    keeps_reading_order(font, letters[..last], symbols[..last])
+    prove is_read_before(font, letters[last - 1], letters[last])
+  }
+}
+
+// Adding a character to the last word adds one symbol to the message.
+pub proof fn grows_by_a_symbol(before: [Text], after: [Text], letter: Char) {
+  require after.size == before.size > 0
+  require after[..after.size - 1] == before[..before.size - 1]
+  require after[after.size - 1] == "{before[before.size - 1]}{letter}"
+  claim symbols_of(after)
+    == symbols_of(before) + [Symbol { letter, starts_word: before[before.size - 1].size == 0 }]
+
+  last = before.size - 1
+  chars = before[last].chars.remaining()
+  utf8_push(before[last].bytes, Int(letter))
+  prove utf8_chars(after[last]) == utf8_chars(before[last]) + [Int(letter)]
+  prove after[last].chars.remaining() == chars + [letter]
+  prove (chars.size == 0) == (before[last].size == 0)
+  prove symbols_of_word(chars + [letter])
+    == symbols_of_word(chars) + [Symbol { letter, starts_word: chars.size == 0 }]
+  prove symbols_of(before) == symbols_of(before[..last]) + symbols_of_word(chars)
+  prove symbols_of(after) == symbols_of(after[..last]) + symbols_of_word(chars + [letter])
+}
+
+// No letter reaches into another's box.
+pub proof fn neighbors_stay_out(seen: Frame, board: Board, font: Font, letters: [Placed]) {
+  require frame.shows(seen, board, font, letters)
+  require every j in 0..letters.size {
+    every i in 0..j { is_read_before(font, letters[i], letters[j]) }
+  }
+
+  claim every letter in letters { shows_as_if_alone(seen, board, font, letter) }
+
+  prove every i in 0..letters.size { shows_as_if_alone(seen, board, font, letters[i]) } by {
+    prove every y in letters[i].top..letters[i].top + font.height {
+      every x in letters[i].left..right_of(font, letters[i]) {
+        every j in 0..letters.size { j == i or not frame.is_drawn_at(font, letters[j], x, y) }
+      }
+    }
+  }
+}
+
+pub proof fn frame_tells_apart(seen: Frame, board: Board, font: Font, letter: Placed) {
+  require reads_as_intended(board, font, letter), shows_as_if_alone(seen, board, font, letter)
+  claim is_told_apart(seen, font, letter)
+
+  own = font.shapes[letter.shape]
+  lead_in_frame(seen, board, font, letter, [], own.width, letter.left)
+  prove every rival in font.shapes {
+    rival.letter == own.letter
+      or every left in letter.left..right_of(font, letter) - rival.width + 1 {
+        distance(seen, font, letter, own.rows, letter.left)
+          < distance(seen, font, letter, rival.rows, left)
+      }
+  } by {
+    prove every left in letter.left..right_of(font, letter) - rival.width + 1 {
+      lead(board, font, letter, rival.rows, rival.width, left)
+        == distance(seen, font, letter, rival.rows, left)
+          - distance(seen, font, letter, own.rows, letter.left)
+    } by {
+      lead_in_frame(seen, board, font, letter, rival.rows, rival.width, left)
+    }
+  }
+}
+
+proof fn lead_in_frame(
+  seen: Frame,
+  board: Board,
+  font: Font,
+  letter: Placed,
+  rows: [List<Bool>],
+  width: Int,
+  left: Int,
+) {
+  require letter.shape < font.shapes.size, shows_as_if_alone(seen, board, font, letter)
+  require letter.left <= left, left + width <= right_of(font, letter)
+  claim lead(board, font, letter, rows, width, left)
+    == distance(seen, font, letter, rows, left)
+      - distance(seen, font, letter, font.shapes[letter.shape].rows, letter.left)
+
+  distance_in_frame(seen, board, font, letter, rows, left)
+  distance_in_frame(seen, board, font, letter, font.shapes[letter.shape].rows, letter.left)
+}
+
+proof fn distance_in_frame(
+  seen: Frame,
+  board: Board,
+  font: Font,
+  letter: Placed,
+  rows: [List<Bool>],
+  left: Int,
+) {
+  require shows_as_if_alone(seen, board, font, letter)
+  claim distance(seen, font, letter, rows, left) == range_list(0, font.height)
+    .sum(y => differences(board, font, letter, rows, left, y, letter.left, right_of(font, letter)))
+
+  prove every y in 0..font.height {
+    differences(board, font, letter, rows, left, y, letter.left, right_of(font, letter))
+      == range_list(letter.left, right_of(font, letter))
+        .count(x => pixel(seen, x, letter.top + y) != pixel(rows, x - left, y))
+  }
+}
