@@ -7,6 +7,7 @@ import ./built_in
 import ./font { Font }
 import ./frame
 import ./plan { Plan }
+import ./refusal
 import ./repairs
 import ./report
 import ./rules
@@ -40,7 +41,7 @@ fn run(options: Options) {
     any rules.checked_frame(_, _, _, _) returned checked { checked == shown }
   }
 
-  claim if fails Failure.refused(_) { frame.picture never called }
+  claim if fails Failure.refused(_) { frame.picture never called and refusal.confirm returned _ }
 
   words = options.message.flat_map(argument => argument.words().map(word => "{word}"))
   if words.is_empty() { fail Failure.bad_input("the message has no words") }
@@ -48,11 +49,17 @@ fn run(options: Options) {
   var fonts = options.fonts.map(file => read_file(file, Font.parse))
   if fonts.is_empty() { fonts = built_in.fonts() }
 
-  plan = Plan.new(board, fonts, words) catch e { fail Failure.refused(report.obstacles(fonts, e)) }
+  plan = Plan.new(board, fonts, words) catch e {
+    refusal.confirm(board, fonts, words)
+    fail Failure.refused(report.obstacles(fonts, e))
+  }
+
   layout = plan.best_layout()
   if layout is some(found) {
     seen = rules.checked_frame(board, found.font, found.letters, words)
     print("{frame.picture(seen)}\n{report.layout_summary(found, plan.least_cost())}")
+  } else {
+    refusal.confirm(board, fonts, words)
   }
 
   if options.repairs > 0 {

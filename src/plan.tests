@@ -4,6 +4,7 @@ import ./helpers {
   board_of, random_board, random_font, roomy_font, tiny_font, with_random_gaps, words_of,
 }
 import ./model
+import ./refusal
 import ./rules
 
 fn renamed(name: Str) -> Font { Font { ..tiny_font(), name } }
@@ -78,6 +79,7 @@ fn expect_best_of_all_layouts(case: Case) -> Bool {
   healthy = Board.healthy(board.width, board.height())
   allowed = model.all_layouts(board, font, words)
   can_be_read = allowed.any(letters => follows_rules(board, font, letters))
+  expect refusal.is_justified(board, font, words) == not can_be_read
   layouts = allowed.filter(letters => follows_rules(healthy, font, letters))
   plan = Plan.new(board, [font], words) catch _ {
     expect layouts.is_empty() and not can_be_read

@@ -6,6 +6,19 @@ import ./board { Board, Lamp }
 import ./font { Font, Shape }
 import ./frame { Frame, Placed }
 
+// An allowed layout that keeps rules 1 to 3.
+pub spec fn is_readable(board: Board, font: Font, letters: [Placed], symbols: [Symbol]) -> Bool {
+  fits(board, font, letters)
+    and spells(font, letters, symbols)
+    and adds_no_character(board, font, letters)
+    and every letter in letters { reads_as_intended(board, font, letter) }
+}
+
+// Rule 5: what a refusal has to mean, of each font.
+pub spec fn cannot_show(board: Board, font: Font, words: [Text]) -> Bool {
+  every letters: List<Placed> { not is_readable(board, font, letters, symbols_of(words)) }
+}
+
 // Every letter is one of the font's shapes, and its whole box is on the board.
 pub spec fn fits(board: Board, font: Font, letters: [Placed]) -> Bool {
   every letter in letters {

@@ -111,6 +111,25 @@ pub fn is_legible(board: Board, font: Font, letter: Placed) -> Bool {
   true
 }
 
+// Whether the letter is no closer to its own shape than to one rival: a blank, or another letter's
+// shape that's `offset` columns to its right.
+pub fn is_mistaken_for(
+  board: Board,
+  font: Font,
+  letter: Placed,
+  rival: Size?,
+  offset: Int,
+) -> Bool {
+  claim if result { not reads_as_intended(board, font, letter) }
+
+  own = font.shapes[letter.shape]
+  index = rival else return lead_over(board, font, letter, blank(own.width), letter.left) <= 0
+  shape = font.shapes[index]
+  shape.letter != own.letter
+    and min(0, own.width - shape.width) <= offset <= max(0, own.width - shape.width)
+    and lead_over(board, font, letter, shape, letter.left + offset) <= 0
+}
+
 fn blank(width: Size) -> Shape { Shape { letter: ' ', is_alternate: false, width, rows: [] } }
 
 fn beats(board: Board, font: Font, letter: Placed, rival: Shape) -> Bool {
@@ -199,6 +218,15 @@ fn has_mark_between(board: Board, font: Font, start: Int, end: Int, top: Int) ->
   }
 
   false
+}
+
+// Whether the columns `left..end` begin with one mark: a shape, or else a bare stroke.
+pub fn holds_mark(board: Board, font: Font, shape: Size?, left: Int, end: Int, top: Int) -> Bool {
+  claim if result { not is_clear(board, font, left, end, top) }
+
+  if end <= left { return false }
+  index = shape else return has_stroke_at(board, font, left, top)
+  left + font.shapes[index].width <= end and is_half_stuck_on(board, font.shapes[index], left, top)
 }
 
 fn has_stroke_at(board: Board, font: Font, x: Int, top: Int) -> Bool {

@@ -22,17 +22,27 @@ pub type Stencil {
   lit: Mask,
   differences: List<u64>,  // a window's worth of words for each rival, with the closest first
   difference_counts: List<Int>,
+  rivals: List<Rival>,
 }
+
+// Another letter's shape, `offset` columns to the right of a stencil's, or with no shape, a blank.
+pub data Rival { shape: Size?, offset: Int }
 
 pub data Reading {
   lead: Int,       // by how many pixels the letter beats its closest rival
+  closest: Size,   // which of the stencil's rivals that is
   shortfall: Int,  // the repairs that it would take to beat each rival, added up
   darkened: Int,   // dead lamps under its strokes
   hidden: Int,     // stuck-on lamps under its strokes
 }
 
-// A shape that stuck-on lamps could be mistaken for.
-pub type Mark { pub readonly width: Size, pub readonly lit_count: Int, lit: Mask }
+// A shape that stuck-on lamps could be mistaken for. The bare stroke isn't one of the font's.
+pub type Mark {
+  pub readonly shape: Size?,
+  pub readonly width: Size,
+  pub readonly lit_count: Int,
+  lit: Mask,
+}
 
 pub fn widest(font: Font) -> Size {
   font.shapes.map(shape => shape.width).max() else panic("a font has letters")
@@ -86,26 +96,28 @@ fn Stencil.new(font: Font, shape: Size, packed: [Mask], padding: Int) -> Stencil
   size = mask.words_for((own.width + 2 * overhang) * font.height)
   lit = cut(packed[shape], (padding - overhang) * font.height, size)
 
-  var rivals: List<Mask> = [lit]  // A blank differs in every lit lamp.
+  // A blank differs in every lit lamp.
+  var rivals: List<(Rival, Mask)> = [(Rival { shape: none, offset: 0 }, lit)]
   for index, rival in font.shapes {
     if rival.letter == own.letter { continue }
     flush_right = own.width - rival.width
     for offset in min(0, flush_right)..=max(0, flush_right) {
       var window = cut(packed[index], (padding - overhang - offset) * font.height, size)
       for i, word in lit { window[i] ^= word }
-      rivals.push(window)
+      rivals.push((Rival { shape: index, offset }, window))
     }
   }
 
-  rivals.sort_by_int(count)
-  differences = rivals.flat_map(words => copy words)
+  rivals.sort_by_int(((_, words)) => count(words))
+  differences = rivals.flat_map(((_, words)) => copy words)
   Stencil {
     shape,
     width: own.width,
     overhang,
     lit,
     differences,
-    difference_counts: rivals.map(count),
+    difference_counts: rivals.map(((_, words)) => count(words)),
+    rivals: rivals.map(((rival, _)) => rival),
   }
 }
 
@@ -131,13 +143,24 @@ pub inline fn Stencil.slide(self, strip: Strip, first: Int, end: Int, visit: fn(
       wrong_count += wrong[i].count_ones()
     }
 
-    (lead, shortfall) = @compare_with_rivals(wrong, wrong_count)
-    visit(left, Reading { lead, shortfall, darkened, hidden })
+    (lead, closest, shortfall) = @compare_with_rivals(wrong, wrong_count)
+    visit(left, Reading { lead, closest, shortfall, darkened, hidden })
   }
 }
 
-inline fn Stencil.compare_with_rivals(self, wrong: [u64], wrong_count: Int) -> (Int, Int) {
-  var least_lead = @healthy_lead(), shortfall = 0
+// Returns a rival that's at least as close as the letter, if there is one, for each of the columns
+// `0..end`.
+pub fn Stencil.winning_rivals(self, strip: Strip, end: Int) -> List<Rival?> {
+  var found = List<Rival?>()
+  @slide(strip, 0, end, (_, reading) => {
+    found.push(if reading.lead > 0 { none } else { @rivals[reading.closest] })
+  })
+
+  found
+}
+
+inline fn Stencil.compare_with_rivals(self, wrong: [u64], wrong_count: Int) -> (Int, Size, Int) {
+  var least_lead = @healthy_lead(), closest: Size = 0, shortfall = 0
   for rival, difference_count in @difference_counts {
     // Neither this rival nor a later one can be the closest, or catch up with the letter.
     if difference_count - 2 * wrong_count >= max(least_lead, 1) { break }
@@ -147,11 +170,12 @@ inline fn Stencil.compare_with_rivals(self, wrong: [u64], wrong_count: Int) -> (
       lead -= 2 * (word & @differences[rival * wrong.size + i]).count_ones()
     }
 
+    if lead < least_lead { closest = rival }
     least_lead = min(least_lead, lead)
     shortfall += repairs_to_lead(lead)
   }
 
-  (least_lead, shortfall)
+  (least_lead, closest, shortfall)
 }
 
 // A repair moves one lamp from the rival's side to the letter's, so it adds 2 to the lead.
@@ -166,12 +190,13 @@ inline fn repairs_to_lead(lead: Int) -> Int {
 pub fn marks(font: Font) -> List<Mark> {
   rows = List.filled(font.height, List.filled(1, true))
   stroke = Shape { letter: '|', is_alternate: false, width: 1, rows }
-  found = (font.shapes + [stroke]).map(shape => {
-    lit = cut(pack(shape, 0), 0, mask.words_for(shape.width * font.height))
-    Mark { width: shape.width, lit_count: count(lit), lit }
-  })
+  found = List.filled_by(font.shapes.size, index => Mark.new(font.shapes[index], index))
+  (found + [Mark.new(stroke, none)]).sorted_by(mark => mark.lit_count)
+}
 
-  found.sorted_by(mark => mark.lit_count)
+fn Mark.new(shape: Shape, index: Size?) -> Mark {
+  lit = cut(pack(shape, 0), 0, mask.words_for(shape.width * shape.rows.size))
+  Mark { shape: index, width: shape.width, lit_count: count(lit), lit }
 }
 
 // Returns how many repairs it would take for a blank at this column to be closer than the mark.

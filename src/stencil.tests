@@ -14,9 +14,9 @@ fn readings(stencil: Stencil, font: Font, board: Board, top: Int) -> List<Readin
 test "an O becomes a C where a dead lamp opens its right side" {
   [o] = stencils(tiny_font(), Set.of(['O'])) else panic("there's one O")
   expect readings(o, tiny_font(), board_of("...*. ..x.. ....."), 0) == [
-    Reading { lead: -1, shortfall: 1, darkened: 1, hidden: 0 },
-    Reading { lead: 1, shortfall: 0, darkened: 0, hidden: 1 },
-    Reading { lead: 1, shortfall: 0, darkened: 1, hidden: 1 },
+    Reading { lead: -1, closest: 0, shortfall: 1, darkened: 1, hidden: 0 },
+    Reading { lead: 1, closest: 0, shortfall: 0, darkened: 0, hidden: 1 },
+    Reading { lead: 1, closest: 0, shortfall: 0, darkened: 1, hidden: 1 },
   ]
 }
 

@@ -1,0 +1,95 @@
+// The proof that the second search misses nothing. It follows any readable layout through the
+// search, and shows that each of its lines and letters is reached.
+part of refusal
+
+// Each line of the layout that's above `top` has freed a row that's no lower than the layout needs.
+spec fn has_lines_above(font: Font, letters: [Placed], free_rows: [Int?], top: Int) -> Bool {
+  every i, letter in letters {
+    if letter.top < top and gap_before(font, letters, i + 1) is none {
+      i + 1 < free_rows.size
+        and free_rows[i + 1] is some(row)
+        and row <= letter.top + font.height + font.line_gap.least
+    }
+  }
+}
+
+spec fn has_line_starts(font: Font, letters: [Placed], top: Int, may_start: [Bool]) -> Bool {
+  every i, letter in letters {
+    if letter.top == top and gap_before(font, letters, i) is none { may_start.get(i) == true }
+  }
+}
+
+spec fn has_line_ends(font: Font, letters: [Placed], top: Int, may_end: [Bool]) -> Bool {
+  every i, letter in letters {
+    if i < may_end.size and letter.top == top and gap_before(font, letters, i + 1) is none {
+      may_end[i]
+    }
+  }
+}
+
+// If letter i is on this line, its right edge has been reached.
+spec fn reaches(font: Font, letters: [Placed], i: Int, top: Int, rights: [Bool]) -> Bool {
+  letter = letters.get(i) else return true
+  letter.top != top or rights.get(right_of(font, letter)) == true
+}
+
+spec fn is_left_edge(
+  font: Font,
+  survey: Survey,
+  symbol: Symbol,
+  may_start: Bool,
+  rights: [Bool],
+  left: Int,
+) -> Bool {
+  gap = if symbol.starts_word { font.word_gap } else { font.letter_gap }
+  (may_start and is_open(survey, max(left - font.word_gap.usual, 0), left))
+    or is_after_gap(survey, gap, rights, left)
+}
+
+spec fn is_after_gap(survey: Survey, gap: Gap, rights: [Bool], left: Int) -> Bool {
+  any right in 0..rights.size {
+    rights[right] and gap.least <= left - right <= gap.most and is_open(survey, right, left)
+  }
+}
+
+spec fn has_margin_after(font: Font, survey: Survey, right: Int) -> Bool {
+  is_open(survey, right, min(right + font.word_gap.usual, survey.mark_ends.size - 1))
+}
+
+spec fn is_open(survey: Survey, start: Int, end: Int) -> Bool {
+  survey.mark_ends.get(start) is some(mark_end) and end < mark_end
+}
+
+spec fn is_unchallenged(font: Font, survey: Survey, placed: Placed, letter: Char) -> Bool {
+  font.shapes.get(placed.shape) is some(shape)
+    and shape.letter == letter
+    and survey.is_illegible.get(placed.shape) is some(columns)
+    and columns.get(placed.left) != true
+}
+
+// A true survey has nothing against a letter of a readable layout, or the space around it.
+proof fn passes_survey(
+  board: Board,
+  font: Font,
+  letters: [Placed],
+  symbols: [Symbol],
+  survey: Survey,
+  i: Int,
+  may_start: Bool,
+  rights: [Bool],
+) {
+  require is_readable(board, font, letters, symbols), 0 <= i < letters.size
+  require is_true_of(survey, board, font, letters[i].top)
+  require may_start or gap_before(font, letters, i) is not none
+  require reaches(font, letters, i - 1, letters[i].top, rights)
+  claim is_left_edge(font, survey, symbols[i], may_start, rights, letters[i].left)
+  claim is_unchallenged(font, survey, letters[i], symbols[i].letter)
+  claim gap_before(font, letters, i + 1) is not none
+    or has_margin_after(font, survey, right_of(font, letters[i]))
+
+  prove readable.is_clear_around(board, font, letters, i)
+
+  if gap_before(font, letters, i) is not none {
+    prove is_open(survey, right_of(font, letters[i - 1]), letters[i].left)
+  }
+}

@@ -1,0 +1,64 @@
+import random
+import ./built_in
+import ./helpers { board_of, random_board, random_font, tiny_font, with_random_gaps, words_of }
+import ./plan { Plan }
+
+fn is_refusable(message: Str, rows: Str) -> Bool {
+  is_justified(board_of(rows), tiny_font(), words_of(message))
+}
+
+test is_refusable {
+  "O", "... ... ..."     => false
+  "O", "... ..x ..."     => true
+  "O", ".... ..x. ...."  => false
+  "O", ".. .. .."        => true
+  "O", "... ..."         => true
+  "X", "... ... ..."     => true
+  "I", "x. x. *."        => true
+  "I I", ". . . . . . ." => false
+  "II", ". . . . . . ."  => true
+}
+
+fn is_shown(board: Board, font: Font, words: [Text]) -> Bool {
+  plan = Plan.new(board, [font], words) catch _ { return false }
+  plan.best_layout() is not none
+}
+
+// Lamps fail one batch after another, so that the two searches are compared on both sides of the
+// point where the message is lost.
+fn expect_same_refusals(
+  edit rng: random.Rng,
+  font: Font,
+  words: [Text],
+  width: Size,
+  height: Size,
+) {
+  var worn = Board.healthy(width, height)
+  loop {
+    is_refused = not is_shown(worn, font, words)
+    expect is_justified(worn, font, words) == is_refused
+    if is_refused { return }
+    for y, row in random_board(edit rng, width, height, 6).rows {
+      for x, lamp in row {
+        if lamp is not :working { worn.rows[y][x] = lamp }
+      }
+    }
+  }
+}
+
+test "the search refuses just when it has to, with the built-in fonts" (seed: u64) {
+  set_time_limit(120s)
+  var rng = random.new(seed)
+  font = built_in.fonts()[rng.below(3)]
+  words = words_of(["ROAD WORK AHEAD", "EXIT 1.5 MILES", "FOG", "I-90 SHUT 10:45"][rng.below(4)])
+  expect_same_refusals(edit rng, font, words, 30 + rng.below(40), 15 + rng.below(13))
+}
+
+test "and with fonts of other sizes and gaps" (seed: u64) {
+  set_time_limit(120s)
+  var rng = random.new(seed)
+  font =
+    with_random_gaps(edit rng, random_font(edit rng, "AABBCD", 2 + rng.below(9), 2 + rng.below(9)))
+  words = words_of(["ABC", "A B C D", "AB CD A", "DAB C CAB"][rng.below(4)])
+  expect_same_refusals(edit rng, font, words, 20 + rng.below(30), font.height + rng.below(25))
+}

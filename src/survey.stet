@@ -1,0 +1,101 @@
+// Finds where a line of text can't go, for the check on a refusal. The packed masks only point at
+// suspects. Each is confirmed by the plain rules, so a bug in the masks can't rule out a good
+// place.
+import ./band { Kit }
+import ./board { Board }
+import ./font { Font }
+import ./frame { Placed }
+import ./readable { is_clear, reads_as_intended }
+import ./rules
+import ./stencil { Strip }
+
+// What's wrong with the rows that one line would take.
+pub data Survey {
+  is_illegible: List<List<Bool>>,  // by shape and left column, for the message's letters
+  mark_ends: List<Int>,  // a gap that starts at column x and reaches item x holds a false mark
+}
+
+pub fn Survey.new(board: Board, font: Font, kit: Kit, top: Int) -> Survey {
+  claim is_true_of(result, board, font, top)
+
+  strip = Strip.new(board, top, font.height, kit.widest)
+  is_illegible = List.filled_by(
+    font.shapes.size,
+    shape => illegible_columns(board, font, kit, strip, shape, top),
+  )
+  Survey { is_illegible, mark_ends: mark_ends(board, font, kit, strip, top) }
+}
+
+pub fn Survey.may_be_legible(self, shape: Size, left: Int) -> Bool {
+  @is_illegible[shape].get(left) != true
+}
+
+pub fn Survey.may_be_clear(self, start: Int, end: Int) -> Bool { end < @mark_ends[start] }
+
+// It rules out no letter that's legible, and no gap that's clear.
+pub spec fn is_true_of(survey: Survey, board: Board, font: Font, top: Int) -> Bool {
+  survey.is_illegible.size == font.shapes.size
+    and survey.mark_ends.size == board.width + 1
+    and (every shape, columns in survey.is_illegible {
+      are_illegible(columns, board, font, shape, top)
+    })
+    and every start, end in survey.mark_ends { is_past_clear(board, font, start, end, top) }
+}
+
+spec fn are_illegible(columns: [Bool], board: Board, font: Font, shape: Int, top: Int) -> Bool {
+  every letter: Placed {
+    if letter.shape == shape and letter.top == top and columns.get(letter.left) == true {
+      not reads_as_intended(board, font, letter)
+    }
+  }
+}
+
+spec fn is_past_clear(board: Board, font: Font, start: Int, mark_end: Int, top: Int) -> Bool {
+  every end in mark_end..board.width + 1 { not is_clear(board, font, start, end, top) }
+}
+
+fn illegible_columns(
+  board: Board,
+  font: Font,
+  kit: Kit,
+  strip: Strip,
+  shape: Size,
+  top: Int,
+) -> List<Bool> {
+  claim are_illegible(result, board, font, shape, top)
+
+  found = kit.stencils.first_where(stencil => stencil.shape == shape) else return []
+  suspects = found.winning_rivals(strip, board.width - found.width + 1)
+  List.filled_by(suspects.size, left => {
+    suspects[left] is some(rival)
+      and rules.is_mistaken_for(board, font, Placed { shape, left, top }, rival.shape, rival.offset)
+  })
+}
+
+fn mark_ends(board: Board, font: Font, kit: Kit, strip: Strip, top: Int) -> List<Int> {
+  claim result.size == board.width + 1
+  claim every start, end in result { is_past_clear(board, font, start, end, top) }
+
+  var ends = List.filled(board.width + 1, Int(board.width) + 1)
+  for left in reverse 0..board.width {
+    invariant ends.size == board.width + 1
+    invariant every start, end in ends { is_past_clear(board, font, start, end, top) }
+
+    var nearest = ends[left + 1]
+    prove is_past_clear(board, font, left + 1, nearest, top)
+    for mark in kit.marks {
+      invariant is_past_clear(board, font, left, nearest, top)
+
+      end = left + mark.width
+      if end < nearest
+          and mark.shortfall(strip, left) > 0
+          and rules.holds_mark(board, font, mark.shape, left, end, top) {
+        nearest = end
+      }
+    }
+
+    ends[left] = nearest
+  }
+
+  ends
+}
