@@ -6,6 +6,7 @@ import ./board { Board }
 import ./built_in
 import ./font { Font }
 import ./frame
+import ./penalty
 import ./plan { Plan }
 import ./refusal
 import ./repairs
@@ -56,8 +57,10 @@ fn run(options: Options) {
 
   layout = plan.best_layout()
   if layout is some(found) {
-    seen = rules.checked_frame(board, found.font, found.letters, words)
-    print("{frame.picture(seen)}\n{report.layout_summary(found, plan.least_cost())}")
+    font = fonts[found.font]
+    seen = rules.checked_frame(board, font, found.letters, words)
+    if penalty.total(board, fonts, found) != plan.least_cost() { panic("the penalty is wrong") }
+    print("{frame.picture(seen)}\n{report.layout_summary(font, found.letters, plan.least_cost())}")
   } else {
     refusal.confirm(board, fonts, words)
   }

@@ -34,7 +34,7 @@ pub fn Page.new(board: Board, take setter: Setter) -> Page {
   Page { setter, bands, healthy_band, healthy_costs, lines }
 }
 
-pub fn Page.font(self) -> read Font { @setter.kit.font }
+fn Page.font(self) -> read Font { @setter.kit.font }
 
 // Returns the cost of the best layout, which is `cost.impossible` if the message doesn't fit.
 pub fn Page.least_cost(self) -> Cost { @lines.least_cost(@font()) }

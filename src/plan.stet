@@ -3,17 +3,15 @@ import parallel
 import ./board { Board, Spot }
 import ./cost { Cost }
 import ./font { Font }
-import ./frame { Placed }
+import ./frame { Layout }
 import ./line { Obstacle, Setter }
 import ./page { Page }
 
 // The search's state for one message on one board, in each font that could show the message if
 // every lamp worked.
-pub type Plan { pub readonly board: Board, choices: List<Choice> }
+pub type Plan { pub readonly board: Board, pub readonly fonts: List<Font>, choices: List<Choice> }
 
-data Choice { page: Page, font_cost: Cost }
-
-pub data Layout { font: Font, letters: List<Placed> }
+data Choice { font: Size, font_cost: Cost, page: Page }
 
 // No font is any use. There's an obstacle for each of them.
 pub data Hopeless { obstacles: List<Obstacle> }
@@ -23,20 +21,18 @@ pub fn Plan.new(board: Board, fonts: [Font], words: [Text]) -> Plan {
   require not words.is_empty(), words.all(word => not word.is_empty())
 
   var choices = List<Choice>(), obstacles = List<Obstacle>()
-  for index, font in fonts {
-    choices.push(Choice.new(board, font, words, cost.later_font * index)) catch obstacle {
-      obstacles.push(obstacle)
-    }
+  for index in 0..fonts.size {
+    choices.push(Choice.new(board, fonts, index, words)) catch obstacle { obstacles.push(obstacle) }
   }
 
   if choices.is_empty() { fail Hopeless { obstacles } }
-  Plan { board, choices }
+  Plan { board, fonts, choices }
 }
 
-fn Choice.new(board: Board, font: Font, words: [Text], font_cost: Cost) -> Choice {
-  page = Page.new(board, Setter.new(font, words, board.width))
+fn Choice.new(board: Board, fonts: [Font], font: Size, words: [Text]) -> Choice {
+  page = Page.new(board, Setter.new(fonts[font], words, board.width))
   if page.least_cost() == cost.impossible { fail Obstacle.too_long }
-  Choice { page, font_cost }
+  Choice { font, font_cost: cost.later_font * font, page }
 }
 
 fn Choice.total(self) -> Cost { @font_cost + @page.least_cost() }
@@ -49,7 +45,7 @@ pub fn Plan.least_cost(self) -> Cost {
 pub fn Plan.best_layout(self) -> Layout? {
   best = @choices.min_by(choice => choice.total()) else panic("a plan has a font")
   if not cost.is_readable(best.total()) { return none }
-  Layout { font: best.page.font(), letters: best.page.place() }
+  Layout { font: best.font, letters: best.page.place() }
 }
 
 pub fn Plan.repair(edit self, spot: Spot) {

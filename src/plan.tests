@@ -1,9 +1,11 @@
 import random
 import ./built_in
+import ./frame { Placed }
 import ./helpers {
   board_of, random_board, random_font, roomy_font, tiny_font, with_random_gaps, words_of,
 }
 import ./model
+import ./penalty
 import ./refusal
 import ./rules
 
@@ -14,7 +16,7 @@ test "the first font is used unless a later one is much better" {
   wide = Font { ..renamed("wide"), shapes: tiny_font().shapes.filter(shape => shape.width == 3) }
   font_on = each(("... ... ...", "wide"), ("... ... .*.", "wide"), (".** ... ...", "slim"))
   plan = Plan.new(board_of(font_on.0), [wide, slim], words_of("L"))
-  expect plan.best_layout()?.font.name == font_on.1
+  expect plan.best_layout().map(layout => plan.fonts[layout.font].name) == font_on.1
 }
 
 test "each font's obstacle is named" {
@@ -86,10 +88,10 @@ fn expect_best_of_all_layouts(case: Case) -> Bool {
     return false
   }
 
-  expect plan.least_cost() == layouts.map(letters => model.price(board, font, letters)).min()
+  expect plan.least_cost() == layouts.map(letters => penalty.price(board, font, letters)).min()
   expect (plan.best_layout() is not none) == can_be_read
   best = plan.best_layout() else return false
-  expect layouts.has(best.letters) and model.price(board, font, best.letters) == plan.least_cost()
+  expect layouts.has(best.letters) and penalty.price(board, font, best.letters) == plan.least_cost()
   _ = rules.checked_frame(board, font, best.letters, words)
   true
 }
@@ -119,6 +121,9 @@ test "on a real board with the built-in fonts, whatever is shown follows the rul
   var rng = random.new(seed)
   board = random_board(edit rng, 60, 18, rng.below(20))
   words = words_of(["ROAD WORK AHEAD", "EXIT 1.5 MILES", "FOG", "I-90 SHUT 10:45"][rng.below(4)])
-  best = Plan.new(board, built_in.fonts(), words).best_layout() else return
-  _ = rules.checked_frame(board, best.font, best.letters, words)
+  fonts = built_in.fonts()
+  plan = Plan.new(board, fonts, words)
+  best = plan.best_layout() else return
+  _ = rules.checked_frame(board, fonts[best.font], best.letters, words)
+  expect penalty.total(board, fonts, best) == plan.least_cost()
 }

@@ -1,7 +1,9 @@
 // Lists the lamps that are most worth repairing.
 import ./board { Lamp, Spot }
 import ./cost { Cost }
-import ./plan { Layout, Plan }
+import ./font { Font }
+import ./frame { Placed }
+import ./plan { Plan }
 
 // The costs are those of the best layout, once the repairs that are listed earlier have been made.
 pub data Repair { spot: Spot, fault: Lamp, cost_before: Cost, cost_after: Cost }
@@ -25,23 +27,24 @@ pub fn most_worthwhile(take plan: Plan, limit: Size) -> List<Repair> {
 // one.
 fn stray_light(plan: Plan) -> Spot? {
   layout = plan.best_layout() else panic("some repair always helps an unreadable layout")
+  font = plan.fonts[layout.font]
   var strays = List<Spot>()
   for y, row in plan.board.rows {
     for x, lamp in row {
-      if lamp is :stuck_on and not layout.letters.any(letter => letter.lights(layout.font, x, y)) {
+      if lamp is :stuck_on and not layout.letters.any(letter => letter.lights(font, x, y)) {
         strays.push(Spot { x, y })
       }
     }
   }
 
-  strays.min_by(spot => distance_to_text(spot, layout))
+  strays.min_by(spot => distance_to_text(spot, font, layout.letters))
 }
 
 // Counts the columns and rows between a lamp and the nearest letter's box.
-fn distance_to_text(spot: Spot, layout: Layout) -> Int {
-  distances = layout.letters.map(letter => {
-    x = spot.x.clamp(letter.left, letter.right(layout.font) - 1)
-    y = spot.y.clamp(letter.top, letter.top + layout.font.height - 1)
+fn distance_to_text(spot: Spot, font: Font, letters: [Placed]) -> Int {
+  distances = letters.map(letter => {
+    x = spot.x.clamp(letter.left, letter.right(font) - 1)
+    y = spot.y.clamp(letter.top, letter.top + font.height - 1)
     (spot.x - x).abs() + (spot.y - y).abs()
   })
 

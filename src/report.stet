@@ -1,15 +1,16 @@
 // The words that the technician reads. Rows and columns count from 1 here.
 import ./cost { Cost }
 import ./font { Font }
+import ./frame { Placed }
 import ./line { Obstacle }
-import ./plan { Hopeless, Layout }
+import ./plan { Hopeless }
 import ./repairs { Repair }
 import ./rules
 
-pub fn layout_summary(layout: Layout, penalty: Cost) -> Text {
-  var text = "Font: {layout.font.name}\n"
-  for line in layout.letters.chunks_by(letter => letter.top) {
-    words = rules.read_words(layout.font, line) else panic("the layout has been checked")
+pub fn layout_summary(font: Font, letters: [Placed], penalty: Cost) -> Text {
+  var text = "Font: {font.name}\n"
+  for line in letters.chunks_by(letter => letter.top) {
+    words = rules.read_words(font, line) else panic("the layout has been checked")
     text.add("Row {line[0].top + 1}, column {line[0].left + 1}: {words.join(" ")}\n")
   }
 

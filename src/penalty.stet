@@ -1,0 +1,127 @@
+// Prices a layout a lamp at a time, by the table in README.md, to check the penalties that the
+// search reports. It has its own copy of each weight and calls nothing of the search's, and has to
+// stay so.
+import ./board { Board }
+import ./font { Font, Shape }
+import ./frame { Layout, Placed }
+
+const needed_repair = 1 << 32
+
+// The best font comes first.
+pub fn total(board: Board, fonts: [Font], layout: Layout) -> Int {
+  60 * layout.font + price(board, fonts[layout.font], layout.letters)
+}
+
+pub fn price(board: Board, font: Font, letters: [Placed]) -> Int {
+  tops = Set.of(letters.map(letter => letter.top)).keys()
+  spare = board.height() - tops.size * font.height
+  gap = min(font.line_gap.usual, spare / max(tops.size - 1, 1))
+  var total = 0, centered = (spare - gap * (tops.size - 1)) / 2
+  for top in tops {
+    total += 2 * (top - centered).abs()
+    total += price_line(board, font, letters.filter(letter => letter.top == top))
+    centered += font.height + gap
+  }
+
+  total
+}
+
+fn price_line(board: Board, font: Font, line: [Placed]) -> Int {
+  (top, start, end) = (line[0].top, line[0].left, line[line.size - 1].right(font))
+  margin = font.word_gap.usual
+  var total = price_gap(board, font, top, max(start - margin, 0), start), usual_width = 0
+  total += price_gap(board, font, top, end, min(end + margin, board.width))
+  for index, letter in line {
+    total += price_letter(board, font, letter)
+    own = font.shapes[letter.shape]
+    usual_width += font.shapes.filter(shape => shape.letter == own.letter)[0].width
+    next = line.get(index + 1) else break
+    width = next.left - letter.right(font)
+    is_word_gap = width >= font.word_gap.least
+    (usual, points) = if is_word_gap {
+      (font.word_gap.usual, 1)
+    } else {
+      (font.letter_gap.usual, 3)
+    }
+
+    total += points * (width - usual).abs()
+    total += price_gap(board, font, top, letter.right(font), next.left)
+    usual_width += usual
+  }
+
+  unused = max(board.width - usual_width, 0)
+  total + (end - (board.width - (unused + 1) / 2)).abs() + 20 * unused.pow(2) / board.width.pow(2)
+}
+
+fn price_letter(board: Board, font: Font, letter: Placed) -> Int {
+  var total = if font.shapes[letter.shape].is_alternate { 4 } else { 0 }
+  for y in letter.top - 1..=letter.top + font.height {
+    for x in letter.left..letter.right(font) {
+      if is_seen(board, font, letter, x, y) != letter.lights(font, x, y) { total += 10 }
+    }
+  }
+
+  found = leads(board, font, letter)
+  healthy_board = Board.healthy(font.shapes[letter.shape].width, font.height)
+  healthy = leads(healthy_board, font, Placed { ..letter, left: 0, top: 0 })
+  total + doubt(found) - doubt(healthy) + found.sum(price_repairs)
+}
+
+fn doubt(leads: [Int]) -> Int {
+  60 / max(leads.min() else panic("a blank is always a rival"), 1)
+}
+
+fn price_repairs(lead: Int) -> Int {
+  if lead > 0 { 0 } else { needed_repair + price_repairs(lead + 2) }
+}
+
+// Whether a lamp is lit when this is the only letter on the board.
+fn is_seen(board: Board, font: Font, letter: Placed, x: Int, y: Int) -> Bool {
+  board.is_stuck_on(x, y) or (letter.lights(font, x, y) and board.rows[y][x] is :working)
+}
+
+// Returns by how many pixels the letter beats a blank, and each rival at each place.
+fn leads(board: Board, font: Font, letter: Placed) -> List<Int> {
+  own = font.shapes[letter.shape]
+  own_score = score(own, letter.left, letter.top, (x, y) => is_seen(board, font, letter, x, y))
+  var found: List<Int> = [own_score]
+  for rival in font.shapes.filter(shape => shape.letter != own.letter) {
+    for shift in 0..=(own.width - rival.width).abs() {
+      left = if rival.width > own.width { letter.left - shift } else { letter.left + shift }
+      found.push(
+        own_score - score(rival, left, letter.top, (x, y) => is_seen(board, font, letter, x, y))
+      )
+    }
+  }
+
+  found
+}
+
+// Returns by how many pixels a picture is closer to the shape than to a blank.
+fn score(shape: Shape, left: Int, top: Int, is_lit: fn(Int, Int) -> Bool) -> Int {
+  var total = 0
+  for y, row in shape.rows {
+    for x, is_in_shape in row {
+      if is_in_shape {
+        total += if is_lit(left + x, top + y) { 1 } else { -1 }
+      }
+    }
+  }
+
+  total
+}
+
+fn price_gap(board: Board, font: Font, top: Int, start: Int, end: Int) -> Int {
+  rows = List.filled(font.height, List.filled(1, true))
+  marks = font.shapes + [Shape { letter: '|', is_alternate: false, width: 1, rows }]
+  var total = 0
+  for x in start..end {
+    for y in top - 1..=top + font.height { total += 10 * Int(board.is_stuck_on(x, y)) }
+    for mark in marks {
+      if x + mark.width > end { continue }
+      total += price_repairs(-score(mark, x, top, (column, row) => board.is_stuck_on(column, row)))
+    }
+  }
+
+  total
+}
