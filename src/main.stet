@@ -2,11 +2,11 @@
 import cli
 import io
 import system
+import ./audit
 import ./board { Board }
 import ./built_in
 import ./font { Font }
 import ./frame
-import ./penalty
 import ./plan { Plan }
 import ./refusal
 import ./repairs
@@ -42,7 +42,9 @@ fn run(options: Options) {
     any rules.checked_frame(_, _, _, _) returned checked { checked == shown }
   }
 
-  claim if fails Failure.refused(_) { frame.picture never called and refusal.confirm returned _ }
+  claim if fails Failure.refused(_) { frame.picture never called }
+  claim before report.obstacles(_, _) { refusal.confirm returned _ }
+  claim before report.repair_list(_) { audit.repairs_hold returned true }
 
   words = options.message.flat_map(argument => argument.words().map(word => "{word}"))
   if words.is_empty() { fail Failure.bad_input("the message has no words") }
@@ -55,21 +57,21 @@ fn run(options: Options) {
     fail Failure.refused(report.obstacles(fonts, e))
   }
 
-  layout = plan.best_layout()
-  if layout is some(found) {
-    font = fonts[found.font]
-    seen = rules.checked_frame(board, font, found.letters, words)
-    if penalty.total(board, fonts, found) != plan.least_cost() { panic("the penalty is wrong") }
-    print("{frame.picture(seen)}\n{report.layout_summary(font, found.letters, plan.least_cost())}")
-  } else {
-    refusal.confirm(board, fonts, words)
+  outcome = plan.outcome()
+  if not audit.outcome_holds(board, fonts, words, outcome) { panic("the search's answer is wrong") }
+  if outcome.layout is some(layout) {
+    font = fonts[layout.font]
+    seen = rules.checked_frame(board, font, layout.letters, words)
+    print("{frame.picture(seen)}\n{report.layout_summary(font, layout.letters, outcome.cost)}")
   }
 
   if options.repairs > 0 {
-    print(report.repair_list(repairs.most_worthwhile(plan, options.repairs)))
+    listed = repairs.most_worthwhile(plan, options.repairs)
+    if not audit.repairs_hold(board, fonts, words, outcome, listed) { panic("a repair is wrong") }
+    print(report.repair_list(listed))
   }
 
-  if layout is none {
+  if outcome.layout is none {
     fail Failure.refused("no layout is readable with these faults")
   }
 }

@@ -7,9 +7,9 @@ import ./frame { Layout, Placed }
 
 const needed_repair = 1 << 32
 
-// The best font comes first.
-pub fn total(board: Board, fonts: [Font], layout: Layout) -> Int {
-  60 * layout.font + price(board, fonts[layout.font], layout.letters)
+// The best font comes first. Returns none if the layout's font isn't among them.
+pub fn total(board: Board, fonts: [Font], layout: Layout) -> Int? {
+  60 * layout.font + price(board, try fonts.get(layout.font), layout.letters)
 }
 
 pub fn price(board: Board, font: Font, letters: [Placed]) -> Int {

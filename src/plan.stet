@@ -13,6 +13,9 @@ pub type Plan { pub readonly board: Board, pub readonly fonts: List<Font>, choic
 
 data Choice { font: Size, font_cost: Cost, page: Page }
 
+// The least cost of any layout, and the layout that has it, if that's readable.
+pub data Outcome { cost: Cost, layout: Layout? }
+
 // No font is any use. There's an obstacle for each of them.
 pub data Hopeless { obstacles: List<Obstacle> }
 
@@ -47,6 +50,8 @@ pub fn Plan.best_layout(self) -> Layout? {
   if not cost.is_readable(best.total()) { return none }
   Layout { font: best.font, letters: best.page.place() }
 }
+
+pub fn Plan.outcome(self) -> Outcome { Outcome { cost: @least_cost(), layout: @best_layout() } }
 
 pub fn Plan.repair(edit self, spot: Spot) {
   @board.repair(spot)

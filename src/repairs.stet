@@ -3,10 +3,10 @@ import ./board { Lamp, Spot }
 import ./cost { Cost }
 import ./font { Font }
 import ./frame { Placed }
-import ./plan { Plan }
+import ./plan { Outcome, Plan }
 
 // The costs are those of the best layout, once the repairs that are listed earlier have been made.
-pub data Repair { spot: Spot, fault: Lamp, cost_before: Cost, cost_after: Cost }
+pub data Repair { spot: Spot, fault: Lamp, cost_before: Cost, after: Outcome }
 
 // Each lamp is the one that helps most after those before it, so two lamps that would mend the same
 // letter aren't both listed for that. When none helps, the next is a stray light that's far from
@@ -17,7 +17,7 @@ pub fn most_worthwhile(take plan: Plan, limit: Size) -> List<Repair> {
     spot = (plan.best_repair() else stray_light(plan)) else break
     (fault, cost_before) = (plan.board.rows[spot.y][spot.x], plan.least_cost())
     plan.repair(spot)
-    repairs.push(Repair { spot, fault, cost_before, cost_after: plan.least_cost() })
+    repairs.push(Repair { spot, fault, cost_before, after: plan.outcome() })
   }
 
   repairs

@@ -1,4 +1,5 @@
 import random
+import ./audit
 import ./board { Board }
 import ./font { Font }
 import ./helpers { board_of, random_board, random_font, tiny_font, with_random_gaps, words_of }
@@ -56,16 +57,18 @@ fn expect_best_repairs(seed: u64, has_random_gaps: Bool = false) {
   var board = random_board(edit rng, 4 + rng.below(10), 3 + rng.below(8), rng.below(40))
   words = words_of(["AB", "A B", "AB C", "B CA B"][rng.below(4)])
   plan = Plan.new(board, fonts, words) catch _ { return }
-  for repair in most_worthwhile(plan, board.width * board.height()) {
+  listed = most_worthwhile(plan, board.width * board.height())
+  expect audit.repairs_hold(board, fonts, words, plan.outcome(), listed)
+  for repair in listed {
     expect repair.fault is not :working and repair.fault == board.rows[repair.spot.y][repair.spot.x]
     expect repair.cost_before == fresh_cost(board, fonts, words)
     match plain_best_repair(board, fonts, words) {
       some(spot) => expect repair.spot == spot
-      none => expect repair.fault is :stuck_on and repair.cost_after == repair.cost_before
+      none => expect repair.fault is :stuck_on and repair.after.cost == repair.cost_before
     }
 
     board.repair(repair.spot)
-    expect repair.cost_after == fresh_cost(board, fonts, words)
+    expect repair.after.cost == fresh_cost(board, fonts, words)
   }
 
   expect cost.is_readable(fresh_cost(board, fonts, words))

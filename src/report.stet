@@ -29,13 +29,13 @@ pub fn repair_list(repairs: [Repair]) -> Text {
 }
 
 fn benefit(repair: Repair) -> Text {
-  if not cost.is_readable(repair.cost_after) { return "helps, but isn't enough" }
+  if not cost.is_readable(repair.after.cost) { return "helps, but isn't enough" }
   if not cost.is_readable(repair.cost_before) {
-    return "makes the message readable, with penalty {repair.cost_after}"
+    return "makes the message readable, with penalty {repair.after.cost}"
   }
 
-  if repair.cost_after == repair.cost_before { return "puts out a stray light" }
-  "lowers the penalty to {repair.cost_after}"
+  if repair.after.cost == repair.cost_before { return "puts out a stray light" }
+  "lowers the penalty to {repair.after.cost}"
 }
 
 pub fn obstacles(fonts: [Font], hopeless: Hopeless) -> Text {

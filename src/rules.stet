@@ -34,13 +34,7 @@ pub fn checked_frame(board: Board, font: Font, letters: [Placed], words: [Text])
     }
   }
 
-  if not is_on_board(board, font, letters) { panic("a letter is off the board") }
-  if read_words(font, letters) is not some(shown) or shown != words { panic("the words changed") }
-  if not letters.all(letter => is_legible(board, font, letter)) {
-    panic("a letter could be mistaken for another")
-  }
-
-  if has_false_mark(board, font, letters) { panic("stuck-on lamps add a character") }
+  if not are_kept(board, font, letters, words) { panic("a layout breaks the rules") }
   seen = frame.draw(board, font, letters)
   proof readable.keeps_reading_order(font, letters, symbols_of(words))
   proof readable.neighbors_stay_out(seen, board, font, letters)
@@ -49,6 +43,18 @@ pub fn checked_frame(board: Board, font: Font, letters: [Placed], words: [Text])
   }
 
   seen
+}
+
+pub fn are_kept(board: Board, font: Font, letters: [Placed], words: [Text]) -> Bool {
+  claim if result {
+    readable.is_readable(board, font, letters, symbols_of(words))
+  }
+
+  is_on_board(board, font, letters)
+    and read_words(font, letters) is some(shown)
+    and shown == words
+    and letters.all(letter => is_legible(board, font, letter))
+    and not has_false_mark(board, font, letters)
 }
 
 pub fn is_on_board(board: Board, font: Font, letters: [Placed]) -> Bool {

@@ -1,0 +1,122 @@
+// Checks what the search says about a board, and about each repair, before it's printed. It keeps
+// its own copy of the board, and uses none of the bands that the search keeps up to date.
+import ./board { Board, Spot }
+import ./cost
+import ./font { Font }
+import ./frame
+import ./penalty
+import ./plan { Outcome }
+import ./readable { cannot_show, is_readable, symbols_of }
+import ./refusal
+import ./repairs { Repair }
+import ./rules
+
+// Whether the layout is readable and has this penalty, or if there's none, no layout is readable.
+pub fn outcome_holds(board: Board, fonts: [Font], words: [Text], outcome: Outcome) -> Bool {
+  claim if result { is_true(outcome, board, fonts, words) }
+
+  layout = outcome.layout else return not cost.is_readable(outcome.cost)
+    and fonts.all(font => refusal.is_justified(board, font, words))
+
+  cost.is_readable(outcome.cost)
+    and rules.are_kept(board, fonts[layout.font], layout.letters, words)
+    and penalty.total(board, fonts, layout) == outcome.cost
+}
+
+pub spec fn is_true(outcome: Outcome, board: Board, fonts: [Font], words: [Text]) -> Bool {
+  layout = outcome.layout
+    else return outcome.cost >= cost.unreadable
+      and every font in fonts { cannot_show(board, font, words) }
+
+  outcome.cost < cost.unreadable
+    and fonts.get(layout.font) is some(font)
+    and is_readable(board, font, layout.letters, symbols_of(words))
+    and penalty.total(board, fonts, layout) == outcome.cost
+}
+
+// Whether making the repairs in order does what each of them says.
+pub fn repairs_hold(
+  board: Board,
+  fonts: [Font],
+  words: [Text],
+  start: Outcome,
+  repairs: [Repair],
+) -> Bool {
+  claim if result { are_true(repairs, start, board, fonts, words) }
+
+  var repaired = copy board
+  for i, repair in repairs {
+    invariant repaired == after_repairs(board, repairs[..i])
+    invariant every k in 0..i { is_true_at(repairs, k, start, board, fonts, words) }
+
+    before = if i == 0 { start } else { repairs[i - 1].after }
+    if not is_worth_making(repaired, fonts, before, repair) { return false }
+    repaired.repair(repair.spot)
+    prove repaired == after_repairs(board, repairs[..i + 1])
+    if not outcome_holds(repaired, fonts, words, repair.after) { return false }
+  }
+
+  true
+}
+
+fn is_worth_making(board: Board, fonts: [Font], before: Outcome, repair: Repair) -> Bool {
+  claim if result { helps(repair, before, board, fonts) }
+
+  Spot { x, y } = repair.spot
+  if repair.fault is :working or board.rows[y][x] != repair.fault { return false }
+  if repair.cost_before != before.cost { return false }
+  if repair.after.cost != before.cost { return repair.after.cost < before.cost }
+  layout = before.layout else return false
+  repair.fault is :stuck_on
+    and not layout.letters.any(letter => letter.lights(fonts[layout.font], x, y))
+}
+
+// Rule 6.
+pub spec fn are_true(
+  repairs: [Repair],
+  start: Outcome,
+  board: Board,
+  fonts: [Font],
+  words: [Text],
+) -> Bool {
+  every i in 0..repairs.size { is_true_at(repairs, i, start, board, fonts, words) }
+}
+
+spec fn is_true_at(
+  repairs: [Repair],
+  i: Int,
+  start: Outcome,
+  board: Board,
+  fonts: [Font],
+  words: [Text],
+) -> Bool {
+  repair = repairs.get(i) else return false
+  before = if i == 0 { start } else { repairs[i - 1].after }
+  helps(repair, before, after_repairs(board, repairs[..i]), fonts)
+    and is_true(repair.after, after_repairs(board, repairs[..i + 1]), fonts, words)
+}
+
+// The lamp still has the fault that's listed. Its repair lowers the cost, or else it's a stray
+// light that no letter hides, and the cost stays the same.
+spec fn helps(repair: Repair, before: Outcome, board: Board, fonts: [Font]) -> Bool {
+  (x, y) = (repair.spot.x, repair.spot.y)
+  is_stray = repair.fault is :stuck_on
+    and before.layout is some(layout)
+    and every letter in layout.letters {
+      fonts.get(layout.font) is some(font) and not frame.is_drawn_at(font, letter, x, y)
+    }
+
+  repair.fault is not :working
+    and board.rows.get(y) is some(row)
+    and row.get(x) == repair.fault
+    and repair.cost_before == before.cost
+    and (repair.after.cost < before.cost or (repair.after.cost == before.cost and is_stray))
+}
+
+spec fn after_repairs(board: Board, repairs: [Repair]) -> Board {
+  last = repairs.last() else return board
+  (before, spot) = (after_repairs(board, repairs[..repairs.size - 1]), last.spot)
+  row = before.rows.get(spot.y) else return before
+  if row.get(spot.x) is none { return before }
+  Board { ..before, rows: before.rows.with_item_at(spot.y, row.with_item_at(spot.x, :working)) }
+}
