@@ -53,9 +53,16 @@ pub spec fn is_drawn_at(font: Font, letter: Placed, x: Int, y: Int) -> Bool {
 }
 
 pub fn picture(frame: Frame) -> Text {
+  claim result.bytes == pictured(frame)
+
   var text = ""
-  for row in frame {
-    for is_lit in row {
+  for y, row in frame {
+    invariant text.bytes == pictured(frame[..y])
+
+    spec above = text.bytes
+    for x, is_lit in row {
+      invariant text.bytes == above + pictured_row(row[..x])
+
       text.push(if is_lit { '#' } else { '.' })
     }
 
@@ -63,4 +70,13 @@ pub fn picture(frame: Frame) -> Text {
   }
 
   text
+}
+
+// A line for each row, with # for a lamp that's lit and . for one that's dark.
+pub spec fn pictured(frame: [List<Bool>]) -> [u8] {
+  frame.flat_map(row => pictured_row(row) + ['\n'])
+}
+
+spec fn pictured_row(row: [Bool]) -> [u8] {
+  row.map(is_lit => if is_lit { u8('#') } else { u8('.') })
 }

@@ -60,9 +60,7 @@ fn run(options: Options) {
   outcome = plan.outcome()
   if not audit.outcome_holds(board, fonts, words, outcome) { panic("the search's answer is wrong") }
   if outcome.layout is some(layout) {
-    font = fonts[layout.font]
-    seen = rules.checked_frame(board, font, layout.letters, words)
-    print("{frame.picture(seen)}\n{report.layout_summary(font, layout.letters, outcome.cost)}")
+    print(report.layout_sheet(board, fonts[layout.font], layout.letters, words, outcome.cost))
   }
 
   if options.repairs > 0 {

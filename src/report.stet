@@ -1,20 +1,91 @@
 // The words that the technician reads. Rows and columns count from 1 here.
+import ./board { Board }
 import ./cost { Cost }
 import ./font { Font }
-import ./frame { Placed }
+import ./frame { Frame, Placed }
 import ./line { Obstacle }
 import ./plan { Hopeless }
+import ./readable { Symbol, gap_before, symbols_of }
 import ./repairs { Repair }
 import ./rules
 
-pub fn layout_summary(font: Font, letters: [Placed], penalty: Cost) -> Text {
-  var text = "Font: {font.name}\n"
-  for line in letters.chunks_by(letter => letter.top) {
-    words = rules.read_words(font, line) else panic("the layout has been checked")
-    text.add("Row {line[0].top + 1}, column {line[0].left + 1}: {words.join(" ")}\n")
+// Returns the frame, and under it the font, where each line is, and the penalty.
+pub fn layout_sheet(
+  board: Board,
+  font: Font,
+  letters: [Placed],
+  words: [Text],
+  penalty: Cost,
+) -> Text {
+  claim is_sheet(result.bytes, board, font, letters, words, penalty)
+
+  seen = rules.checked_frame(board, font, letters, words)
+  sheet = "{frame.picture(seen)}\nFont: {font.name}\n{line_list(font, letters)}Penalty: {penalty}\n"
+  prove sheet.bytes == frame.pictured(seen) + caption(font, letters, words, penalty)
+  sheet
+}
+
+pub spec fn is_sheet(
+  text: [u8],
+  board: Board,
+  font: Font,
+  letters: [Placed],
+  words: [Text],
+  penalty: Int,
+) -> Bool {
+  any seen: Frame {
+    frame.shows(seen, board, font, letters)
+      and text == frame.pictured(seen) + caption(font, letters, words, penalty)
+  }
+}
+
+spec fn caption(font: Font, letters: [Placed], words: [Text], penalty: Int) -> [u8] {
+  "\nFont: {font.name}\n".bytes
+    + listed(font, letters, symbols_of(words), letters.size)
+    + "Penalty: {penalty}\n".bytes
+}
+
+// The first symbols of the message, broken where the letters are. Each line begins with the row and
+// column of its first letter's top left corner.
+spec fn listed(font: Font, letters: [Placed], symbols: [Symbol], count: Int) -> [u8] {
+  i = count - 1
+  if i < 0 or i >= letters.size or i >= symbols.size { return [] }
+  start = if gap_before(font, letters, i) is none {
+    "Row {letters[i].top + 1}, column {letters[i].left + 1}: ".bytes
+  } else if symbols[i].starts_word {
+    " ".bytes
+  } else {
+    "".bytes
   }
 
-  text + "Penalty: {penalty}\n"
+  end = if gap_before(font, letters, i + 1) is none { "\n".bytes } else { "".bytes }
+  listed(font, letters, symbols, i) + start + "{symbols[i].letter}".bytes + end
+}
+
+fn line_list(font: Font, letters: [Placed]) -> Text {
+  claim every symbols: List<Symbol> {
+    if readable.spells(font, letters, symbols) {
+      result.bytes == listed(font, letters, symbols, letters.size)
+    }
+  }
+
+  var text = ""
+  for i, letter in letters {
+    invariant every symbols: List<Symbol> {
+      if readable.spells(font, letters, symbols) { text.bytes == listed(font, letters, symbols, i) }
+    }
+
+    if letters.get(i - 1)?.top != letter.top {
+      text.add("Row {letter.top + 1}, column {letter.left + 1}: ")
+    } else if letter.left - letters[i - 1].right(font) >= font.word_gap.least {
+      text.push(' ')
+    }
+
+    text.push_char(font.shapes[letter.shape].letter)
+    if letters.get(i + 1)?.top != letter.top { text.push('\n') }
+  }
+
+  text
 }
 
 pub fn repair_list(repairs: [Repair]) -> Text {
