@@ -7,11 +7,11 @@ import ./board { Board }
 import ./built_in
 import ./font { Font }
 import ./frame
-import ./plan { Plan }
+import ./plan { Outcome, Plan }
+import ./readable
 import ./refusal
 import ./repairs
 import ./report
-import ./rules
 import ./source
 
 // Lays out a message around a sign's failed lamps.
@@ -28,30 +28,117 @@ Options is cli.Cli {
 
 type Failure = refused(Text) | bad_input(Text) | lost_output(Text)
 
-fn read_file<T: Owned>(file: cli.File, parse: fn(Str) -> T fails source.Error) -> T {
-  text = io.read_text(file.path()) catch e { fail Failure.bad_input("{e.unquoted()}") }
-  parse(text) catch e { fail Failure.bad_input(e.describe(file.text())) }
+// What the user asked for.
+data Request { board: Board, fonts: List<Font>, words: List<Text> }
+
+fn read_text(file: cli.File) -> Text {
+  io.read_text(file.path()) catch e { fail Failure.bad_input("{e.unquoted()}") }
+}
+
+fn read_board(file: cli.File) -> Board {
+  claim if succeeds { is_board_in(file, result) }
+  claim never (fails Failure.refused(_))
+
+  Board.parse(read_text(file)) catch source.Error(e) {
+    fail Failure.bad_input(e.describe(file.text()))
+  }
+}
+
+fn read_font(file: cli.File) -> Font {
+  claim if succeeds { is_font_in(file, result) }
+  claim never (fails Failure.refused(_))
+
+  Font.parse(read_text(file)) catch source.Error(e) {
+    fail Failure.bad_input(e.describe(file.text()))
+  }
+}
+
+spec fn is_board_in(file: cli.File, board: Board) -> Bool {
+  any io.read_text(path, _) returned text {
+    path == file.path() and Board.parse(text) returns parsed and parsed == board
+  }
+}
+
+spec fn is_font_in(file: cli.File, font: Font) -> Bool {
+  any io.read_text(path, _) returned text {
+    path == file.path() and Font.parse(text) returns parsed and parsed == font
+  }
+}
+
+spec fn is_asked_for(request: Request, options: Options) -> Bool {
+  request.words == options.message.flat_map(argument => argument.bytes.word_list())
+    and is_board_in(options.map, request.board)
+    and if options.fonts.is_empty() {
+      request.fonts == built_in.fonts()
+    } else {
+      request.fonts.size == options.fonts.size
+        and every i, file in options.fonts { is_font_in(file, request.fonts[i]) }
+    }
+}
+
+fn split_words(message: [Text]) -> List<Text> {
+  claim result == message.flat_map(argument => argument.bytes.word_list())
+
+  var words = List<Text>()
+  for i, argument in message {
+    invariant words == message[..i].flat_map(each => each.bytes.word_list())
+
+    spec before = words
+    for word in argument.words() {
+      invariant words + _rest.remaining() == before + argument.bytes.word_list()
+
+      words.push(word)
+    }
+  }
+
+  words
+}
+
+fn read_request(options: Options) -> Request {
+  claim if succeeds { is_asked_for(result, options) }
+  claim never (fails Failure.refused(_))
+
+  words = split_words(options.message)
+  if words.is_empty() { fail Failure.bad_input("the message has no words") }
+  board = read_board(options.map)
+  if options.fonts.is_empty() { return Request { board, fonts: built_in.fonts(), words } }
+  var fonts = List<Font>()
+  for i, file in options.fonts {
+    invariant fonts.size == i and every k in 0..i { is_font_in(options.fonts[k], fonts[k]) }
+
+    fonts.push(read_font(file))
+  }
+
+  Request { board, fonts, words }
 }
 
 fn print(text: Str) {
+  claim if succeeds { io.printed() == text.bytes }
+  claim if fails { fails Failure.lost_output(_) }
+
   io.with_stdout(add => add(text)) catch e { fail Failure.lost_output("output was lost: {e}") }
 }
 
-fn run(options: Options) {
-  claim before frame.picture(shown) {
-    any rules.checked_frame(_, _, _, _) returned checked { checked == shown }
+fn answer(request: Request, repair_limit: Size) {
+  claim if fails Failure.refused(_) { frame.picture never called }
+  claim if fails Failure.refused(_) {
+    every font in request.fonts { readable.cannot_show(request.board, font, request.words) }
   }
 
-  claim if fails Failure.refused(_) { frame.picture never called }
-  claim before report.obstacles(_, _) { refusal.confirm returned _ }
-  claim before report.repair_list(_) { audit.repairs_hold returned true }
+  claim before print(text) {
+    any Plan.outcome(_) returned outcome {
+      audit.is_true(outcome, request.board, request.fonts, request.words)
+        and (is_sheet_for(request, outcome, text) or is_repair_list_for(request, outcome, text))
+    }
+  }
 
-  words = options.message.flat_map(argument => argument.words().map(word => "{word}"))
-  if words.is_empty() { fail Failure.bad_input("the message has no words") }
-  board = read_file(options.map, Board.parse)
-  var fonts = options.fonts.map(file => read_file(file, Font.parse))
-  if fonts.is_empty() { fonts = built_in.fonts() }
+  claim if succeeds {
+    any Plan.outcome(_) returned outcome {
+      any print(text) returned _ { is_sheet_for(request, outcome, text) }
+    }
+  }
 
+  Request { board, fonts, words } = request
   plan = Plan.new(board, fonts, words) catch e {
     refusal.confirm(board, fonts, words)
     fail Failure.refused(report.obstacles(fonts, e))
@@ -63,8 +150,8 @@ fn run(options: Options) {
     print(report.layout_sheet(board, fonts[layout.font], layout.letters, words, outcome.cost))
   }
 
-  if options.repairs > 0 {
-    listed = repairs.most_worthwhile(plan, options.repairs)
+  if repair_limit > 0 {
+    listed = repairs.most_worthwhile(plan, repair_limit)
     if not audit.repairs_hold(board, fonts, words, outcome, listed) { panic("a repair is wrong") }
     print(report.repair_list(listed))
   }
@@ -74,11 +161,45 @@ fn run(options: Options) {
   }
 }
 
+spec fn is_sheet_for(request: Request, outcome: Outcome, text: Str) -> Bool {
+  outcome.layout is some(layout)
+    and request.fonts.get(layout.font) is some(font)
+    and report.is_sheet(
+      text.bytes, request.board, font, layout.letters, request.words, outcome.cost,
+    )
+}
+
+spec fn is_repair_list_for(request: Request, outcome: Outcome, text: Str) -> Bool {
+  any report.repair_list(listed) returned written {
+    written == text and audit.are_true(listed, outcome, request.board, request.fonts, request.words)
+  }
+}
+
+fn run(options: Options) {
+  claim before answer(request, limit) {
+    is_asked_for(request, options) and limit == options.repairs
+  }
+
+  claim answer.calls.size <= 1
+  claim if succeeds { answer returned _ }
+  claim if fails Failure.refused(_) { answer failed Failure.refused(_) }
+
+  answer(read_request(options), options.repairs)
+}
+
 fn report_error(exit_code: u8, message: Str) -> u8 {
   io.report(exit_code, "lamps: {system.unquoted_line(message)}")
 }
 
 fn main() -> u8 {
+  claim before run(options) {
+    any cli.read<Options>(_, _, _, _, _) returned given { identical(given, options) }
+  }
+
+  claim never uses Stdout except [print, cli.read, cli.report]
+  claim never uses print except [answer]
+  claim never uses answer except [run]
+
   options = cli.read<Options>("lamps") catch e { return cli.report(e) }
   run(options) catch failure {
     return match failure {
