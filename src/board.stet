@@ -30,6 +30,11 @@ pub fn Board.healthy(width: Size, height: Size) -> Board {
 }
 
 pub fn Board.parse(file: Str) -> Board {
+  claim if succeeds { result.rows.size == source.lines(file).size }
+  claim if succeeds {
+    every y, line in source.lines(file) { is_row(result.rows[y], line.text, result.width) }
+  }
+
   lines = source.lines(file)
   first = lines.first() else fail source.error("the fault map has no lamps")
   width = first.text.char_count()
@@ -37,6 +42,8 @@ pub fn Board.parse(file: Str) -> Board {
 }
 
 fn parse_row(line: source.Line, width: Int) -> List<Lamp> {
+  claim if succeeds { is_row(result, line.text, width) }
+
   row = line.text.char_list().map(symbol => {
     found = Lamp.all.first_where(lamp => lamp.symbol == symbol)
     found
@@ -48,6 +55,16 @@ fn parse_row(line: source.Line, width: Int) -> List<Lamp> {
   }
 
   row
+}
+
+// There's a lamp for each character, as README.md gives them.
+spec fn is_row(lamps: [Lamp], text: Str, width: Int) -> Bool {
+  lamps.size == width
+    and text.chars.remaining() == lamps.map(lamp => match lamp {
+      :working => Char('.')
+      :dead => Char('x')
+      :stuck_on => Char('*')
+    })
 }
 
 pub fn Board.height(self) -> Size { @rows.size }

@@ -1,3 +1,6 @@
+import random
+import ./helpers { random_font, with_random_gaps }
+
 const sample = """
   name tiny
   letter-gap 1 1 2
@@ -23,6 +26,40 @@ test "a letter's later shapes are its alternates" {
   expect font.shapes.map(shape => (shape.letter, shape.is_alternate, shape.width))
     == [('L', false, 2), ('É', false, 3), ('L', true, 3)]
   expect font.shapes[0].rows == [[true, false], [true, true]]
+}
+
+// Puts the shapes on sheets of the given size.
+fn written(font: Font, per_sheet: Int) -> Text {
+  var text = """
+    name {font.name}
+    letter-gap {font.letter_gap.least} {font.letter_gap.usual} {font.letter_gap.most}
+    word-gap {font.word_gap.least} {font.word_gap.usual} {font.word_gap.most}
+    line-gap {font.line_gap.least} {font.line_gap.usual}
+
+    """
+
+  for sheet in font.shapes.chunks(per_sheet) {
+    text.add("letters {sheet.map(shape => "{shape.letter}").join(" ")}\n")
+    for y in 0..font.height {
+      for shape in sheet {
+        for is_lit in shape.rows[y] {
+          text.push(if is_lit { '#' } else { '.' })
+        }
+
+        text.push(' ')
+      }
+
+      text.push('\n')
+    }
+  }
+
+  text
+}
+
+test "a font that's written out reads back the same" (seed: u64) {
+  var rng = random.new(seed)
+  font = with_random_gaps(edit rng, random_font(edit rng, "AB#A./ÉB", 9, 1 + rng.below(9)))
+  expect Font.parse(written(font, 1 + rng.below(8))) == font
 }
 
 // Returns the error that the sample has after one edit.

@@ -12,6 +12,8 @@ const small_font = """
           ### ###
   """
 
+const twin_font = "name twins\nletter-gap 1 1 1\nword-gap 2 2 2\nline-gap 1 1\nletters O 0\n# #"
+
 fn with_files(scene: fn()) {
   files: List<(Str, Str)> = [
     (
@@ -23,6 +25,7 @@ fn with_files(scene: fn()) {
     ("burnt", "xxx\nx.x\n...\n"),
     ("ragged", "..\n.\n"),
     ("mine", small_font),
+    ("twins", twin_font),
   ]
 
   scenarios.run(main, autostart: false, files: files.map(x => (x.0, x.1.bytes)), scene)
@@ -81,6 +84,7 @@ test "a refusal exits with 1, and prints no frame" with scenarios {
   with_files(() => {
     expect run_command("two C O -f mine -r 0") == refused("no layout is readable with these faults")
     expect run_command("two CO -f mine") == refused("font mine doesn't fit the board")
+    expect run_command("hi O -f twins") == refused("font twins draws 'O' just like another letter")
     expect run_command("hi Hi")
       == refused("font standard has no 'i'; font narrow has no 'i'; font small has no 'i'")
   })
@@ -119,6 +123,7 @@ fn bad_input(message: Str) -> CommandResult {
 
 test "bad input exits with 2" with scenarios {
   with_files(() => {
+    expect run_command("hi HI --repairs many").exit_code == 2
     expect run_command("absent HI") == bad_input("absent: no such file or folder")
     expect run_command("ragged HI") == bad_input("ragged:2: this row is 1 wide, but the first is 2")
     expect run_command("hi HI -f two") == bad_input("two:1: expected: name WORD")

@@ -18,5 +18,11 @@ head -n 5 out | diff expected -
 expect_exit 1 map TOO LONG
 [ ! -s out ]
 expect_exit 2 missing T
+if [ -w /dev/full ]; then
+  code=0
+  "$PROGRAM" map T > /dev/full 2> err || code=$?
+  [ "$code" = 3 ] || { echo "lost output: exit code $code: $(cat err)"; exit 1; }
+fi
+
 expect_exit 0 --help
 grep -q usage out
