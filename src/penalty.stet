@@ -14,12 +14,16 @@ pub fn total(board: Board, fonts: [Font], layout: Layout) -> Int? {
 
 pub fn price(board: Board, font: Font, letters: [Placed]) -> Int {
   tops = Set.of(letters.map(letter => letter.top)).keys()
+  price_rows(board, font, tops)
+    + tops.sum(top => price_line(board, font, letters.filter(letter => letter.top == top)))
+}
+
+fn price_rows(board: Board, font: Font, tops: [Int]) -> Int {
   spare = board.height() - tops.size * font.height
   gap = min(font.line_gap.usual, spare / max(tops.size - 1, 1))
   var total = 0, centered = (spare - gap * (tops.size - 1)) / 2
   for top in tops {
     total += 2 * (top - centered).abs()
-    total += price_line(board, font, letters.filter(letter => letter.top == top))
     centered += font.height + gap
   }
 

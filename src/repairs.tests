@@ -54,8 +54,11 @@ fn expect_best_repairs(seed: u64, has_random_gaps: Bool = false) {
     for edit font in fonts { font = with_random_gaps(edit rng, font) }
   }
 
-  var board = random_board(edit rng, 4 + rng.below(10), 3 + rng.below(8), rng.below(40))
-  words = words_of(["AB", "A B", "AB C", "B CA B"][rng.below(4)])
+  board = random_board(edit rng, 4 + rng.below(10), 3 + rng.below(8), rng.below(40))
+  expect_best_repairs_on(board, fonts, words_of(["AB", "A B", "AB C", "B CA B"][rng.below(4)]))
+}
+
+fn expect_best_repairs_on(take board: Board, fonts: [Font], words: [Text]) {
   plan = Plan.new(board, fonts, words) catch _ { return }
   listed = most_worthwhile(plan, board.width * board.height())
   expect audit.repairs_hold(board, fonts, words, plan.outcome(), listed)
@@ -81,3 +84,11 @@ test "each repair is the best there is, does what it says, and the list ends rea
 }
 
 test "repairing a stray light can make another repair worthwhile" { expect_best_repairs(35) }
+
+test "the same goes for wide letters, whose rivals reach well past them" (seed: u64) {
+  set_time_limit(120s)
+  var rng = random.new(seed)
+  font = with_random_gaps(edit rng, random_font(edit rng, "AABCD", 9, 4 + rng.below(5)))
+  board = random_board(edit rng, 18 + rng.below(14), 9 + rng.below(10), 1 + rng.below(8))
+  expect_best_repairs_on(board, [font], words_of(["AB", "A B", "AB C"][rng.below(3)]))
+}

@@ -1,0 +1,127 @@
+// Finds the least penalty on boards that are too large for trying every layout. It takes the
+// cheapest line for each run of words at each row, and tries every way of stacking those.
+import random
+import ./built_in
+import ./helpers { random_board, random_font, with_random_gaps, words_of }
+import ./plan { Plan }
+import ./rules
+
+// The prices in one line's rows. Each is worked out when it's first needed.
+data Prices {
+  board: Board,
+  font: Font,
+  top: Int,
+  letters: Map<(Size, Int), Int?> = Map(),
+  gaps: Map<(Int, Int), Int> = Map(),
+}
+
+// Returns none for a shape that no repair could make legible, which is never used.
+fn Prices.letter(edit self, shape: Size, left: Int) -> Int? {
+  if @letters.get((shape, left)) is some(known) { return known }
+  healthy = Board.healthy(@font.shapes[shape].width, @font.height)
+  is_usable = rules.is_legible(healthy, @font, Placed { shape, left: 0, top: 0 })
+  found = if is_usable {
+    some(price_letter(@board, @font, Placed { shape, left, top: @top }))
+  } else {
+    none
+  }
+
+  @letters[(shape, left)] = found
+  found
+}
+
+fn Prices.gap(edit self, start: Int, end: Int) -> Int {
+  if @gaps.get((start, end)) is some(known) { return known }
+  found = price_gap(@board, @font, @top, start, end)
+  @gaps[(start, end)] = found
+  found
+}
+
+// Part of a line, and its price so far.
+data Start { letters: List<Placed>, price: Int }
+
+// Returns the cheapest way to reach each column with one more letter.
+fn Prices.extend(edit self, starts: [Start], letter: Char, starts_word: Bool) -> List<Start> {
+  font = copy @font
+  (gap, points) = if starts_word { (font.word_gap, 1) } else { (font.letter_gap, 3) }
+  var best = Map<Int, Start>()
+  for start in starts {
+    for left in 0..@board.width {
+      var before = start.price
+      if start.letters.last() is some(last) {
+        width = left - last.right(font)
+        if width < gap.least or width > gap.most { continue }
+        before += @gap(left - width, left) + points * (width - gap.usual).abs()
+      } else {
+        before += @gap(max(left - font.word_gap.usual, 0), left)
+      }
+
+      for shape, drawn in font.shapes {
+        right = left + drawn.width
+        if drawn.letter != letter or right > @board.width { continue }
+        price = before + (@letter(shape, left) else continue)
+        if best.get(right) is some(known) and known.price <= price { continue }
+        best[right] = Start { letters: start.letters + [Placed { shape, left, top: @top }], price }
+      }
+    }
+  }
+
+  best.values()
+}
+
+// A line that ends before the word `end`, and its whole price.
+data Line { end: Int, top: Int, price: Int }
+
+// Returns the cheapest lines that begin with each word.
+fn cheapest_lines(board: Board, font: Font, words: [Text]) -> List<List<Line>> {
+  var lines = List.filled(words.size, List<Line>())
+  for top in 0..=board.height() - font.height {
+    var prices = Prices { board, font, top }
+    for first in 0..words.size {
+      var starts: List<Start> = [Start { letters: [], price: 0 }]
+      for last in first..words.size {
+        for i, letter in words[last].char_list() { starts = prices.extend(starts, letter, i == 0) }
+        price = starts.map(start => price_line(board, font, start.letters)).min() else break
+        lines[first].push(Line { end: last + 1, top, price })
+      }
+    }
+  }
+
+  lines
+}
+
+fn least_stacked(board: Board, font: Font, lines: [List<Line>], above: [Line]) -> Int? {
+  first = above.last()?.end else 0
+  if first == lines.size {
+    return above.sum(line => line.price) + price_rows(board, font, above.map(line => line.top))
+  }
+
+  free_row = above.last().map(line => line.top + font.height + font.line_gap.least) else 0
+  lines[first]
+    .filter(line => line.top >= free_row)
+    .filter_map(line => least_stacked(board, font, lines, above + [line]))
+    .min()
+}
+
+fn expect_least_penalty(board: Board, font: Font, message: Str) {
+  words = words_of(message)
+  found = some(Plan.new(board, [font], words).least_cost()) catch _ { none }
+  expect found == least_stacked(board, font, cheapest_lines(board, font, words), [])
+}
+
+test "the search finds the least penalty with larger letters, and up to four lines" (seed: u64) {
+  set_time_limit(120s)
+  var rng = random.new(seed)
+  font =
+    with_random_gaps(edit rng, random_font(edit rng, "AABBCD", 2 + rng.below(7), 2 + rng.below(6)))
+  board = random_board(edit rng, 12 + rng.below(20), 12 + rng.below(14), rng.below(30))
+  expect_least_penalty(board, font, ["AB C", "A B C D", "ABC D BA", "D AB CA B"][rng.below(4)])
+}
+
+test "and with each built-in font" {
+  set_time_limit(120s)
+  font = built_in.fonts()[each(0..3)]
+  percent = each(3, 25)
+  var rng = random.new(u64(percent))
+  expect_least_penalty(random_board(edit rng, 26, 17, percent), font, "I-5 M 1")
+}
