@@ -1,6 +1,7 @@
 // Prices a layout a lamp at a time, by the table in README.md, to check the penalties that the
 // search reports. It has its own copy of each weight and calls nothing of the search's, and has to
 // stay so.
+import parallel
 import ./board { Board }
 import ./font { Font, Shape }
 import ./frame { Layout, Placed }
@@ -35,10 +36,11 @@ fn price_line(board: Board, font: Font, line: [Placed]) -> Int {
   margin = font.word_gap.usual
   var total = price_gap(board, font, top, max(start - margin, 0), start), usual_width = 0
   total += price_gap(board, font, top, end, min(end + margin, board.width))
+  total += parallel.map(line, letter => price_letter(board, font, letter)).sum()
   for index, letter in line {
-    total += price_letter(board, font, letter)
     own = font.shapes[letter.shape]
-    usual_width += font.shapes.filter(shape => shape.letter == own.letter)[0].width
+    first = font.shapes.first_where(shape => shape.letter == own.letter)
+    usual_width += (first else panic("its own shape is one")).width
     next = line.get(index + 1) else break
     width = next.left - letter.right(font)
     is_word_gap = width >= font.word_gap.least
@@ -89,7 +91,8 @@ fn leads(board: Board, font: Font, letter: Placed) -> List<Int> {
   own = font.shapes[letter.shape]
   own_score = score(own, letter.left, letter.top, (x, y) => is_seen(board, font, letter, x, y))
   var found: List<Int> = [own_score]
-  for rival in font.shapes.filter(shape => shape.letter != own.letter) {
+  for rival in font.shapes {
+    if rival.letter == own.letter { continue }
     for shift in 0..=(own.width - rival.width).abs() {
       left = if rival.width > own.width { letter.left - shift } else { letter.left + shift }
       found.push(
@@ -117,15 +120,19 @@ fn score(shape: Shape, left: Int, top: Int, is_lit: fn(Int, Int) -> Bool) -> Int
 
 fn price_gap(board: Board, font: Font, top: Int, start: Int, end: Int) -> Int {
   rows = List.filled(font.height, List.filled(1, true))
-  marks = font.shapes + [Shape { letter: '|', is_alternate: false, width: 1, rows }]
+  stroke = Shape { letter: '|', is_alternate: false, width: 1, rows }
   var total = 0
   for x in start..end {
     for y in top - 1..=top + font.height { total += 10 * Int(board.is_stuck_on(x, y)) }
-    for mark in marks {
-      if x + mark.width > end { continue }
-      total += price_repairs(-score(mark, x, top, (column, row) => board.is_stuck_on(column, row)))
+    total += price_mark(board, stroke, x, top)
+    for shape in font.shapes {
+      if x + shape.width <= end { total += price_mark(board, shape, x, top) }
     }
   }
 
   total
+}
+
+fn price_mark(board: Board, mark: Shape, left: Int, top: Int) -> Int {
+  price_repairs(-score(mark, left, top, (x, y) => board.is_stuck_on(x, y)))
 }

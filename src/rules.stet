@@ -1,5 +1,6 @@
 // The rules that a frame has to follow, worked out a lamp at a time. The search has fast versions
 // of its own. This module shares no code with those, so that it catches their mistakes.
+import parallel
 import ./board { Board }
 import ./font { Font, Shape }
 import ./frame { Frame, Placed }
@@ -53,7 +54,7 @@ pub fn are_kept(board: Board, font: Font, letters: [Placed], words: [Text]) -> B
   is_on_board(board, font, letters)
     and read_words(font, letters) is some(shown)
     and shown == words
-    and letters.all(letter => is_legible(board, font, letter))
+    and not parallel.map(letters, letter => is_legible(board, font, letter)).has(false)
     and not has_false_mark(board, font, letters)
 }
 
