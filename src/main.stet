@@ -170,8 +170,9 @@ spec fn is_sheet_for(request: Request, outcome: Outcome, text: Str) -> Bool {
 }
 
 spec fn is_repair_list_for(request: Request, outcome: Outcome, text: Str) -> Bool {
-  any report.repair_list(listed) returned written {
-    written == text and audit.are_true(listed, outcome, request.board, request.fonts, request.words)
+  any repairs.most_worthwhile(_, _) returned listed {
+    text.bytes == report.itemized(listed)
+      and audit.are_true(listed, outcome, request.board, request.fonts, request.words)
   }
 }
 

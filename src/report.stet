@@ -89,9 +89,13 @@ fn line_list(font: Font, letters: [Placed]) -> Text {
 }
 
 pub fn repair_list(repairs: [Repair]) -> Text {
+  claim result.bytes == itemized(repairs)
+
   if repairs.is_empty() { return "No single repair would improve this frame.\n" }
   var text = "Lamps to repair, in this order:\n"
   for index, repair in repairs {
+    invariant text.bytes == "Lamps to repair, in this order:\n".bytes + entries(repairs[..index])
+
     lamp = "Row {repair.spot.y + 1}, column {repair.spot.x + 1} ({repair.fault.state})"
     text.add("{index + 1}. {lamp}: {benefit(repair)}\n")
   }
@@ -99,7 +103,40 @@ pub fn repair_list(repairs: [Repair]) -> Text {
   text
 }
 
+pub spec fn itemized(repairs: [Repair]) -> [u8] {
+  if repairs.size == 0 { return "No single repair would improve this frame.\n".bytes }
+  "Lamps to repair, in this order:\n".bytes + entries(repairs)
+}
+
+// A numbered line for each repair, with the lamp's place, its fault and what the repair does.
+spec fn entries(repairs: [Repair]) -> [u8] {
+  repair = repairs.last() else return []
+  fault = match repair.fault {
+    :working => "working".bytes
+    :dead => "dead".bytes
+    :stuck_on => "stuck on".bytes
+  }
+
+  entries(repairs[..repairs.size - 1])
+    + "{repairs.size}. Row {repair.spot.y + 1}, column {repair.spot.x + 1} (".bytes
+    + fault
+    + "): ".bytes
+    + promised(repair.cost_before, repair.after.cost)
+    + "\n".bytes
+}
+
+spec fn promised(before: Int, after: Int) -> [u8] {
+  match (before < cost.unreadable, after < cost.unreadable) {
+    (_, false) => "helps, but isn't enough".bytes
+    (false, true) => "makes the message readable, with penalty {after}".bytes
+    (true, true) if after == before => "puts out a stray light".bytes
+    (true, true) => "lowers the penalty to {after}".bytes
+  }
+}
+
 fn benefit(repair: Repair) -> Text {
+  claim result.bytes == promised(repair.cost_before, repair.after.cost)
+
   if not cost.is_readable(repair.after.cost) { return "helps, but isn't enough" }
   if not cost.is_readable(repair.cost_before) {
     return "makes the message readable, with penalty {repair.after.cost}"
