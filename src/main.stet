@@ -197,6 +197,8 @@ fn main() -> u8 {
     any cli.read<Options>(_, _, _, _, _) returned given { identical(given, options) }
   }
 
+  claim (result == 1) == (run failed Failure.refused(_))
+  claim if result == 0 { run returned _ or cli.report called }
   claim never uses Stdout except [print, cli.read, cli.report]
   claim never uses print except [answer]
   claim never uses answer except [run]
