@@ -106,7 +106,10 @@ fn read_request(options: Options) -> Request {
   for i, file in options.fonts {
     invariant fonts.size == i and every k in 0..i { is_font_in(options.fonts[k], fonts[k]) }
 
-    fonts.push(read_font(file))
+    font = read_font(file)
+    prove every k in 0..i { is_font_in(options.fonts[k], fonts[k]) }
+    prove is_font_in(file, font)
+    fonts.push(font)
   }
 
   Request { board, fonts, words }
