@@ -47,12 +47,10 @@ pub fn repairs_hold(
   var repaired = copy board
   for i, repair in repairs {
     invariant repaired == after_repairs(board, repairs[..i])
-    invariant every k in 0..i { is_true_at(repairs, k, start, board, fonts, words) }
 
     before = if i == 0 { start } else { repairs[i - 1].after }
     if not is_worth_making(repaired, fonts, before, repair) { return false }
     repaired.repair(repair.spot)
-    prove repaired == after_repairs(board, repairs[..i + 1])
     if not outcome_holds(repaired, fonts, words, repair.after) { return false }
   }
 

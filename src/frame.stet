@@ -59,10 +59,7 @@ pub fn picture(frame: Frame) -> Text {
   for y, row in frame {
     invariant text.bytes == pictured(frame[..y])
 
-    spec above = text.bytes
-    for x, is_lit in row {
-      invariant text.bytes == above + pictured_row(row[..x])
-
+    for is_lit in row {
       text.push(if is_lit { '#' } else { '.' })
     }
 

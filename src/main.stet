@@ -80,9 +80,7 @@ fn split_words(message: [Text]) -> List<Text> {
   claim result == message.flat_map(argument => argument.bytes.word_list())
 
   var words = List<Text>()
-  for i, argument in message {
-    invariant words == message[..i].flat_map(each => each.bytes.word_list())
-
+  for argument in message {
     spec before = words
     for word in argument.words() {
       invariant words + _rest.remaining() == before + argument.bytes.word_list()
@@ -107,7 +105,6 @@ fn read_request(options: Options) -> Request {
     invariant fonts.size == i and every k in 0..i { is_font_in(options.fonts[k], fonts[k]) }
 
     font = read_font(file)
-    prove every k in 0..i { is_font_in(options.fonts[k], fonts[k]) }
     prove is_font_in(file, font)
     fonts.push(font)
   }

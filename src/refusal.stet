@@ -50,11 +50,6 @@ pub fn is_justified(board: Board, font: Font, words: [Text]) -> Bool {
       i => symbols[i].starts_word and free_rows[i] is some(row) and row <= top,
     )
     may_end = line_ends(board, font, symbols, survey, top, may_start)
-    prove every letters: List<Placed> {
-      if is_readable(board, font, letters, symbols) {
-        has_line_starts(font, letters, top, may_start)
-      }
-    }
 
     free_row = top + font.height + font.line_gap.least
     free_rows = List.filled_by(free_rows.size, i => {
@@ -132,6 +127,7 @@ fn line_ends(
       passes_survey(board, font, letters, symbols, survey, i, may_start[i], before)
     }
 
+    // So if a readable layout has this letter on this line, the search has reached its right edge.
     prove every letters: List<Placed> {
       if is_readable(board, font, letters, symbols)
           and has_line_starts(font, letters, top, may_start) {
@@ -189,16 +185,6 @@ fn right_edges(font: Font, survey: Survey, letter: Char, lefts: [Bool]) -> List<
 
   var rights = List.filled(lefts.size, false)
   for index, shape in font.shapes {
-    invariant rights.size == lefts.size
-    invariant every placed: Placed {
-      if placed.shape < index
-          and is_unchallenged(font, survey, placed, letter)
-          and lefts.get(placed.left) == true
-          and right_of(font, placed) < lefts.size {
-        rights.get(right_of(font, placed)) == true
-      }
-    }
-
     if shape.letter != letter { continue }
     rights = List.filled_by(rights.size, right => {
       left = right - shape.width

@@ -20,9 +20,7 @@ pub fn layout_sheet(
   claim is_sheet(result.bytes, board, font, letters, words, penalty)
 
   seen = rules.checked_frame(board, font, letters, words)
-  sheet = "{frame.picture(seen)}\nFont: {font.name}\n{line_list(font, letters)}Penalty: {penalty}\n"
-  prove sheet.bytes == frame.pictured(seen) + caption(font, letters, words, penalty)
-  sheet
+  "{frame.picture(seen)}\nFont: {font.name}\n{line_list(font, letters)}Penalty: {penalty}\n"
 }
 
 pub spec fn is_sheet(

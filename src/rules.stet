@@ -81,9 +81,7 @@ pub fn read_words(font: Font, letters: [Placed]) -> List<Text>? {
     invariant spells(font, letters[..index], symbols_of(words))
     invariant index == 0 or (words.size > 0 and words[words.size - 1].size > 0)
 
-    spec earlier = symbols_of(words)
     if index == 0 or try starts_word(font, letters[index - 1], letter) { words.push("") }
-    prove symbols_of(words) == earlier
     spec before = words
     words[words.size - 1].push_char(font.shapes[letter.shape].letter)
     proof readable.grows_by_a_symbol(before, words, font.shapes[letter.shape].letter)
@@ -188,8 +186,6 @@ pub fn has_false_mark(board: Board, font: Font, letters: [Placed]) -> Bool {
   claim result == not adds_no_character(board, font, letters)
 
   for index in 0..letters.size {
-    invariant every i in 0..index { readable.is_clear_around(board, font, letters, i) }
-
     if has_mark_around(board, font, letters, index) { return true }
   }
 
@@ -253,8 +249,6 @@ fn is_half_stuck_on(board: Board, shape: Shape, left: Int, top: Int) -> Bool {
   var lit = 0, stuck_on = 0
   for y, row in shape.rows {
     invariant lit == shape.rows[..y].sum(each => each.count(is_lit => is_lit))
-    invariant stuck_on
-      == range_list(0, y).sum(i => readable.stuck_on_in_row(board, shape.rows[i], left, top + i))
 
     lit += row.count(is_lit => is_lit)
     spec above = stuck_on

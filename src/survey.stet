@@ -78,14 +78,11 @@ fn mark_ends(board: Board, font: Font, kit: Kit, strip: Strip, top: Int) -> List
 
   var ends = List.filled(board.width + 1, Int(board.width) + 1)
   for left in reverse 0..board.width {
-    invariant ends.size == board.width + 1
-    invariant every start, end in ends { is_past_clear(board, font, start, end, top) }
-
     var nearest = ends[left + 1]
-    prove is_past_clear(board, font, left + 1, nearest, top)
-    for mark in kit.marks {
-      invariant is_past_clear(board, font, left, nearest, top)
 
+    // A mark that's in a gap from the next column on is in one from this column too.
+    prove is_past_clear(board, font, left, nearest, top)
+    for mark in kit.marks {
       end = left + mark.width
       if end < nearest
           and mark.shortfall(strip, left) > 0

@@ -11,7 +11,6 @@ pub proof fn keeps_reading_order(font: Font, letters: [Placed], symbols: [Symbol
   if letters.size > 1 {
     last = letters.size - 1
     keeps_reading_order(font, letters[..last], symbols[..last])
-    prove is_read_before(font, letters[last - 1], letters[last])
   }
 }
 
@@ -26,11 +25,6 @@ pub proof fn grows_by_a_symbol(before: [Text], after: [Text], letter: Char) {
   last = before.size - 1
   chars = before[last].chars.remaining()
   utf8_push(before[last].bytes, Int(letter))
-  prove utf8_chars(after[last]) == utf8_chars(before[last]) + [Int(letter)]
-  prove after[last].chars.remaining() == chars + [letter]
-  prove (chars.size == 0) == (before[last].size == 0)
-  prove symbols_of_word(chars + [letter])
-    == symbols_of_word(chars) + [Symbol { letter, starts_word: chars.size == 0 }]
   prove symbols_of(before) == symbols_of(before[..last]) + symbols_of_word(chars)
   prove symbols_of(after) == symbols_of(after[..last]) + symbols_of_word(chars + [letter])
 }
@@ -43,14 +37,6 @@ pub proof fn neighbors_stay_out(seen: Frame, board: Board, font: Font, letters: 
   }
 
   claim every letter in letters { shows_as_if_alone(seen, board, font, letter) }
-
-  prove every i in 0..letters.size { shows_as_if_alone(seen, board, font, letters[i]) } by {
-    prove every y in letters[i].top..letters[i].top + font.height {
-      every x in letters[i].left..right_of(font, letters[i]) {
-        every j in 0..letters.size { j == i or not frame.is_drawn_at(font, letters[j], x, y) }
-      }
-    }
-  }
 }
 
 pub proof fn frame_tells_apart(seen: Frame, board: Board, font: Font, letter: Placed) {

@@ -86,10 +86,4 @@ proof fn passes_survey(
   claim is_unchallenged(font, survey, letters[i], symbols[i].letter)
   claim gap_before(font, letters, i + 1) is not none
     or has_margin_after(font, survey, right_of(font, letters[i]))
-
-  prove readable.is_clear_around(board, font, letters, i)
-
-  if gap_before(font, letters, i) is not none {
-    prove is_open(survey, right_of(font, letters[i - 1]), letters[i].left)
-  }
 }
