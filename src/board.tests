@@ -11,6 +11,11 @@ test "a bad fault map is refused, with the line that's wrong" {
   expect Board.parse(".é.") fails source.Error { line_number: some(1), .. }
 }
 
+test "a mistyped row isn't dropped as a comment, which would move the rows below it" {
+  row = each("/..", "#..", "*/.", "... // worn")
+  expect Board.parse("...\n{row}\n...") fails source.Error { line_number: some(2), .. }
+}
+
 test "nothing beyond the edges is stuck on" {
   board = Board.parse("*")
   expect board.is_stuck_on(0, 0)

@@ -28,6 +28,13 @@ test "the stray light that's nearest to the text comes first" {
   expect spots_for("I", "* . . . . . . * .") == [(0, 7), (0, 0)]
 }
 
+test "columns count toward that too, on both sides, and a tie goes to reading order" {
+  // The I is in column 5, and these lamps are beyond its margins.
+  expect spots_for("I", "*........*. ........... ...........") == [(9, 0), (0, 0)]
+  expect spots_for("I", ".*.......*. ........... ...........") == [(1, 0), (9, 0)]
+  expect spots_for("I", ".........*. .*......... ...........") == [(9, 0), (1, 1)]
+}
+
 fn fresh_cost(board: Board, fonts: [Font], words: [Text]) -> Cost {
   Plan.new(board, fonts, words).least_cost()
 }
