@@ -80,18 +80,55 @@ with the lowest penalty wins.
 
 Each lamp on the repair list is the one that lowers the penalty most, after those above it.
 
-On four cores, a 96 by 27 board with 40 faults takes 0.03 s, and a 400 by 96 board with 400 faults
-takes 1 s. Most of that goes on ranking repairs, which takes about 10 s if 4,000 lamps have failed.
+On four cores, a 96 by 27 board with 40 faults takes 0.04 s, and a 400 by 96 board with 400 faults
+takes 1.3 s. Most of that goes on ranking repairs, which takes about 15 s if 4,000 lamps have failed.
 
 ## What's proved, and what isn't
-- **Proved:** in a drawn frame, a dead lamp is dark, a stuck-on lamp is lit, and any other is lit just
-  where a letter is. Only a frame that has passed the check below is turned into a picture, and none
-  is for a refused message. That check passes a letter only if it's strictly closer to its own shape
-  than to every shape of the same width of any other letter.
-- **Checked on every run,** by plain code that's separate from the search: the letters are on the
-  board and legible, they spell the words in order with allowed gaps, and stuck-on lamps add no
-  character. If that fails, the program panics and prints no frame. Apart from the part that's
-  proved above, the check itself is only tested.
-- **Only tested:** that the search finds the lowest penalty, and refuses only if nothing is readable,
-  against trying every layout on small boards. That the repair list is right, against repairing each
-  lamp in turn. Reading the files, and turning the results into text.
+The rules are numbered as in NOTES.md, and src/readable.stet says exactly what "readable" means.
+
+### Checked on every run, by checks that are proved
+The search itself isn't proved. Each of its answers is checked before it's printed, and if a check
+fails, the program panics, with exit code 101, and doesn't print that answer. It's proved that no
+answer gets past its check, that the check is of your board, fonts and words, and that passing means:
+
+- **Rule 1.** Each letter is strictly closer to its own shape than to a blank, and than to every shape
+  of every other letter, of any width, wherever the narrower lies within the wider. Inside the letter's
+  box, that's judged on just what the frame shows. Where a wider rival reaches past the box, stuck-on
+  lamps count, and the neighboring letters don't.
+- **Rule 2.** The letters are on the board, and spell the words in reading order, with gaps that the
+  font allows. No two touch, and every gap between words is wider than any within one.
+- **Rule 3.** Stuck-on lamps don't light half of any shape, or of a full-height stroke, that's wholly
+  in a line's gap or within a usual word gap of its ends.
+- **Rule 5.** A message is refused only if no allowed layout is readable, in any of the fonts.
+- **Rule 6.** Each listed lamp has the fault that's given, and none is listed twice. Once it and those
+  above it are repaired, there's a readable layout with the listed penalty, or if the list says that it
+  isn't enough, there's none. A lamp that "lowers the penalty" gives a lower one than the last, and a
+  "stray light" is stuck on where the layout so far lights no letter.
+
+### Proved outright
+- **Rule 4.** The printed picture has a `#` for each stuck-on lamp, and for each working lamp where a
+  letter of the checked layout is drawn, and a `.` for every other. The font, rows, columns and words
+  under it are that layout's, and the repair list's text is the list that was checked.
+- Apart from help, nothing else goes to standard output, and a refused message gets no picture.
+- The exit code is 1 just when the message is refused. It's 0 only after a picture, or help.
+- The board has a lamp for each character of the fault map's rows, and the words are the command
+  line's, split at white space.
+
+### Where the proofs stop
+- They take as given the font that's read from a file, the built-in fonts, and which lines of a file
+  are comments or blank. Those are only tested, as is reading the options.
+- A penalty is checked on every run against src/penalty.stet, which prices the layout a lamp at a time.
+  That it follows the table above is only tested, by its agreeing with the search.
+- Nothing proves that the program finishes, or that it doesn't panic. A check that failed a good answer
+  would meet its claims too.
+
+### Only tested
+- That the layout has the lowest penalty, before and after each repair. It's compared with every layout
+  on boards up to 14 by 9, and with a plain search on boards up to 31 by 25, with random shapes and
+  gaps, and with the built-in fonts.
+- That each repair is the best one, that the list doesn't stop early, and that a lamp which "helps, but
+  isn't enough" brings the message closer. These are compared with repairing each lamp in turn, on
+  random boards up to 31 by 18. The first is also compared on one of 96 by 27, in the built-in fonts.
+- That the checks pass good answers. The one for refusals is compared with the search on boards up to
+  69 by 27 as they wear out, and a script runs them on a board of 400 by 96.
+- The order of stray lights, the reason that's given for a refusal, and the messages about bad input.
