@@ -54,7 +54,7 @@ fn plain_best_repair(board: Board, fonts: [Font], words: [Text]) -> Spot? {
   best
 }
 
-fn expect_best_repairs(seed: u64, has_random_gaps: Bool = false) {
+fn expect_best_repairs(seed: u64, has_random_gaps: Bool) {
   var rng = random.new(seed)
   var fonts = [random_font(edit rng, "AABC", 3, 3), random_font(edit rng, "ABBC", 3, 2)]
   if has_random_gaps {
@@ -90,7 +90,13 @@ test "each repair is the best there is, does what it says, and the list ends rea
   expect_best_repairs(seed, each(false, true))
 }
 
-test "repairing a stray light can make another repair worthwhile" { expect_best_repairs(35) }
+test "repairing a stray light can make another repair worthwhile" {
+  // The I keeps a row below the center until both of these lamps are out.
+  (worn, words) = (board_of("... *.* ... ... ... ... ..."), words_of("I"))
+  listed = most_worthwhile(Plan.new(worn, [tiny_font()], words), 9)
+  expect listed.map(repair => repair.cost_before - repair.after.cost) == [0, 2]
+  expect_best_repairs_on(worn, [tiny_font()], words)
+}
 
 test "the same goes for wide letters, whose rivals reach well past them" (seed: u64) {
   set_time_limit(120s)
