@@ -12,6 +12,18 @@ const small_font = """
           ### ###
   """
 
+// Every letter is drawn in a cell of one width, as in many bitmap fonts.
+const padded_font = """
+  name padded
+  letter-gap 1 1 1
+  word-gap 2 2 2
+  line-gap 1 1
+  letters I   H
+          .#. #.#
+          .#. ###
+          .#. #.#
+  """
+
 const twin_font = "name twins\nletter-gap 1 1 1\nword-gap 2 2 2\nline-gap 1 1\nletters O 0\n# #"
 
 fn with_files(scene: fn()) {
@@ -23,8 +35,10 @@ fn with_files(scene: fn()) {
     ("two", "...\n...\n...\n...\n...\n..x\n...\n"),
     ("worn", "*..\nxxx\n...\nx..\n...\nxxx\nxxx\n"),
     ("burnt", "xxx\nx.x\n...\n"),
+    ("wide", "............\n............\n............\n"),
     ("ragged", "..\n.\n"),
     ("mine", small_font),
+    ("padded", padded_font),
     ("twins", twin_font),
   ]
 
@@ -73,6 +87,12 @@ test "it takes fonts from files, and words in one argument or several" with scen
 
         """,
     }
+  })
+}
+
+test "dark columns at a letter's sides don't widen the gaps" with scenarios {
+  with_files(() => {
+    expect run_command("wide II H -f padded").stdout.lines().first() == "..#.#..#.#.."
   })
 }
 
