@@ -10,6 +10,7 @@ pub data Gap { least: Int, usual: Int, most: Int } where 1 <= least <= usual <= 
 // How many dark rows to leave between two lines. There's no most.
 pub data LineGap { least: Int, usual: Int } where 1 <= least <= usual
 
+// Each shape reaches both sides of its box, so a gap between boxes is the gap that drivers see.
 pub data Font {
   name: Text,
   height: Size,
@@ -19,7 +20,10 @@ pub data Font {
   shapes: List<Shape>,
 }
   where letter_gap.most < word_gap.least and every shape in shapes {
-    shape.rows.size == height and every row in shape.rows { row.size == shape.width }
+    shape.rows.size == height
+      and (every row in shape.rows { row.size == shape.width })
+      and shape.rows.any(row => row.first() == true)
+      and shape.rows.any(row => row.last() == true)
   }
 
 // A shape is dark everywhere outside its own box.

@@ -28,8 +28,8 @@ test "a letter's later shapes are its alternates" {
   expect font.shapes[0].rows == [[true, false], [true, true]]
 }
 
-// Puts the shapes on sheets of the given size.
-fn written(font: Font, per_sheet: Int) -> Text {
+// Puts the shapes on sheets of the given size, with so many dark columns to their left and right.
+fn written(font: Font, per_sheet: Int, left: Size, right: Size) -> Text {
   var text = """
     name {font.name}
     letter-gap {font.letter_gap.least} {font.letter_gap.usual} {font.letter_gap.most}
@@ -42,11 +42,12 @@ fn written(font: Font, per_sheet: Int) -> Text {
     text.add("letters {sheet.map(shape => "{shape.letter}").join(" ")}\n")
     for y in 0..font.height {
       for shape in sheet {
+        text.add(".".repeat(left))
         for is_lit in shape.rows[y] {
           text.push(if is_lit { '#' } else { '.' })
         }
 
-        text.push(' ')
+        text.add("{".".repeat(right)} ")
       }
 
       text.push('\n')
@@ -56,10 +57,10 @@ fn written(font: Font, per_sheet: Int) -> Text {
   text
 }
 
-test "a font that's written out reads back the same" (seed: u64) {
+test "a font that's written out reads back the same, however it's padded" (seed: u64) {
   var rng = random.new(seed)
   font = with_random_gaps(edit rng, random_font(edit rng, "AB#A./ÉB", 9, 1 + rng.below(9)))
-  expect Font.parse(written(font, 1 + rng.below(8))) == font
+  expect Font.parse(written(font, 1 + rng.below(8), each(0, 2), each(0, 1))) == font
 }
 
 // Returns the error that the sample has after one edit.
