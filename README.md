@@ -51,7 +51,8 @@ A **fault map** has a character for each lamp: `.` works, `x` is dead and `*` is
 A **font** begins with these four lines. The gaps are the least, the usual and the most dark columns
 between letters or words, and the least and usual rows between lines. Every word gap has to be wider
 than every letter gap. Then come its letters, all of one height and of any width. A letter that's
-repeated is an alternate shape.
+repeated is an alternate shape. Dark columns at a letter's sides are dropped, so that only the gaps
+space the letters.
 
     name tiny
     letter-gap 1 1 2

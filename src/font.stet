@@ -89,8 +89,8 @@ fn parse_sheets(lines: [source.Line]) -> List<Shape> {
     }
 
     for index, letter in letters {
-      rows = parse_picture(rest[..height], index, letters.size)
-      if not rows.any(row => row.has(true)) { fail heading.error("'{letter}' has no lit lamps") }
+      picture = parse_picture(rest[..height], index, letters.size)
+      rows = trim_sides(picture) else fail heading.error("'{letter}' has no lit lamps")
       is_alternate = shapes.any(shape => shape.letter == letter)
       shapes.push(Shape { letter, is_alternate, width: rows[0].size, rows })
     }
@@ -99,6 +99,13 @@ fn parse_sheets(lines: [source.Line]) -> List<Shape> {
   }
 
   shapes
+}
+
+// Drops the dark columns at a picture's left and right. Returns none if it's all dark.
+fn trim_sides(rows: [List<Bool>]) -> List<List<Bool>>? {
+  first = try rows.filter_map(row => row.find(true)).min()
+  last = try rows.filter_map(row => row.find_last_where(is_lit => is_lit)).max()
+  rows.map(row => copy row[first..last + 1])
 }
 
 fn parse_heading(line: source.Line) -> List<Char> {

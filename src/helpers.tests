@@ -59,7 +59,10 @@ pub fn random_font(edit rng: random.Rng, letters: Str, max_width: Size, height: 
       for edit is_lit in row { is_lit = rng.below(3) > 0 }
     }
 
-    for side in [0, width - 1] { rows[rng.below(height)][side] = true }
+    for side in [0, width - 1] {
+      if not rows.any(row => row[side]) { rows[rng.below(height)][side] = true }
+    }
+
     is_alternate = shapes.any(shape => shape.letter == letter)
     shapes.push(font.Shape { letter, is_alternate, width, rows })
   }
