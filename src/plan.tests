@@ -36,6 +36,17 @@ fn is_shown(board: Board, font: Font, message: Str) -> Bool {
   Plan.new(board, [font], words_of(message)).best_layout() is not none
 }
 
+test "a T isn't shown where the faults make it an F that's a column to its right" {
+  // STOP fits only one way, and its T is in columns 5 to 7.
+  var worn = Board.healthy(17, 7)
+  narrow = built_in.fonts()[1]
+  expect is_shown(worn, narrow, "STOP")
+  worn.rows[0][5] = :dead
+  worn.rows[0][8] = :stuck_on
+  worn.rows[3][7] = :stuck_on
+  expect not is_shown(worn, narrow, "STOP")
+}
+
 test "a line keeps a usual word gap away from a stuck dot" {
   width = each(9, 10)
   var worn = Board.healthy(width, 3)
