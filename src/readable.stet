@@ -37,8 +37,7 @@ pub spec fn right_of(font: Font, letter: Placed) -> Int {
 
 // Rule 1: each letter is closer to its own shape than to any rival.
 
-// The rivals are a blank, and every shape of every other letter, wherever the narrower of the two
-// lies within the wider.
+// The rivals are a blank, and every shape of every other letter, wherever the two share a column.
 pub spec fn reads_as_intended(board: Board, font: Font, letter: Placed) -> Bool {
   own = font.shapes.get(letter.shape) else return false
   lead(board, font, letter, [], own.width, letter.left) > 0 and every rival in font.shapes {
@@ -47,8 +46,7 @@ pub spec fn reads_as_intended(board: Board, font: Font, letter: Placed) -> Bool 
 }
 
 pub spec fn beats(board: Board, font: Font, letter: Placed, rival: Shape) -> Bool {
-  flush_right = right_of(font, letter) - rival.width
-  every left in min(letter.left, flush_right)..max(letter.left, flush_right) + 1 {
+  every left in letter.left - rival.width + 1..right_of(font, letter) {
     lead(board, font, letter, rival.rows, rival.width, left) > 0
   }
 }
