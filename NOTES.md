@@ -4,10 +4,9 @@
 - **Which layouts are "allowed"?** The spec doesn't say. Here a message is in one font, a word is
   never split across lines, a line's letters share their rows, and the gaps are within the ranges
   that the font gives.
-- **How are letters of different widths compared?** The narrower is tried at every place within the
-  wider, and the closest counts. Stuck-on lamps beside a letter count toward a wider rival, but its
-  neighbors don't. So nothing stops two letters from looking like one, as VV might like a W, except the
-  font's least gap.
+- **Where is a rival tried?** At every place where it shares a column with the letter, and the closest
+  counts. Stuck-on lamps beside a letter count toward a rival, but its neighbors don't. So nothing
+  stops two letters from looking like one, as VV might like a W, except the font's least gap.
 - **May stuck-on lamps add to a word?** The spec only speaks of the displayed letters, but a stuck
   column reads as an I, and a stuck dot turns 15 into 1.5. So rule 3 refuses more than the spec's
   words do. So does counting a blank as a rival in rule 1.

@@ -40,9 +40,8 @@ pub fn Band.refresh(edit self, board: Board, kit: Kit, top: Int, first: Int, end
   strays = count_strays(board, top, kit.font.height)
   for index, stencil in kit.stencils {
     edit costs = @letters[index]
-    first_left = max(first - kit.widest + 1, 0)
-    end_left = min(end + kit.widest - stencil.width, costs.size)
-    stencil.slide(strip, first_left, end_left, (left, reading) => {
+    (first_left, end_left) = stencil.lefts_reaching(first, end)
+    stencil.slide(strip, max(first_left, 0), min(end_left, costs.size), (left, reading) => {
       wrong = reading.darkened + strays[left + stencil.width] - strays[left] - reading.hidden
       doubt = cost.lost_lead(reading.lead, stencil.healthy_lead())
       costs[left] = cost.wrong_lamp * wrong + doubt + cost.unreadable * reading.shortfall

@@ -93,8 +93,8 @@ fn leads(board: Board, font: Font, letter: Placed) -> List<Int> {
   var found: List<Int> = [own_score]
   for rival in font.shapes {
     if rival.letter == own.letter { continue }
-    for shift in 0..=(own.width - rival.width).abs() {
-      left = if rival.width > own.width { letter.left - shift } else { letter.left + shift }
+    for last_column in letter.left..letter.right(font) + rival.width - 1 {
+      left = last_column + 1 - rival.width
       found.push(
         own_score - score(rival, left, letter.top, (x, y) => is_seen(board, font, letter, x, y))
       )

@@ -84,7 +84,7 @@ pub spec fn differences(
 }
 
 // Whether a lamp is lit when this is the only letter on the board. So beside a letter, stuck-on
-// lamps count toward a wider rival, and the letter's neighbors don't.
+// lamps count toward a rival that reaches them, and the letter's neighbors don't.
 pub spec fn is_lit_alone(board: Board, font: Font, letter: Placed, x: Int, y: Int) -> Bool {
   lamp = lamp_at(board, x, y)
   lamp is :stuck_on or (lamp is :working and frame.is_drawn_at(font, letter, x, y))

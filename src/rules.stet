@@ -103,7 +103,7 @@ fn starts_word(font: Font, previous: Placed, letter: Placed) -> Bool? {
 }
 
 // Whether the letter is closer to its own shape than to a blank, and than to every shape of every
-// other letter, wherever the narrower of the two lies within the wider.
+// other letter, wherever the two share a column.
 pub fn is_legible(board: Board, font: Font, letter: Placed) -> Bool {
   claim result == reads_as_intended(board, font, letter)
 
@@ -131,7 +131,7 @@ pub fn is_mistaken_for(
   index = rival else return lead_over(board, font, letter, blank(own.width), letter.left) <= 0
   shape = font.shapes[index]
   shape.letter != own.letter
-    and min(0, own.width - shape.width) <= offset <= max(0, own.width - shape.width)
+    and -shape.width < offset < own.width
     and lead_over(board, font, letter, shape, letter.left + offset) <= 0
 }
 
@@ -140,8 +140,7 @@ fn blank(width: Size) -> Shape { Shape { letter: ' ', is_alternate: false, width
 fn beats(board: Board, font: Font, letter: Placed, rival: Shape) -> Bool {
   claim result == readable.beats(board, font, letter, rival)
 
-  flush_right = letter.right(font) - rival.width
-  for left in min(letter.left, flush_right)..max(letter.left, flush_right) + 1 {
+  for left in letter.left - rival.width + 1..letter.right(font) {
     if lead_over(board, font, letter, rival, left) <= 0 { return false }
   }
 

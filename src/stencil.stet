@@ -14,7 +14,7 @@ import ./mask { Mask }
 // each side, where a wide rival may overhang the board.
 pub type Strip { height: Size, padding: Size, dead: Mask, stuck_on: Mask }
 
-// A shape, in a window that has room for the font's widest shape flush with either of its sides.
+// A shape, in a window that has room for the font's widest shape wherever the two share a column.
 pub type Stencil {
   pub readonly shape: Size,
   pub readonly width: Size,
@@ -92,7 +92,7 @@ pub fn stencils(font: Font, letters: Set<Char>) -> List<Stencil> {
 
 fn Stencil.new(font: Font, shape: Size, packed: [Mask], padding: Int) -> Stencil {
   own = font.shapes[shape]
-  overhang = widest(font) - own.width
+  overhang = widest(font) - 1
   size = mask.words_for((own.width + 2 * overhang) * font.height)
   lit = cut(packed[shape], (padding - overhang) * font.height, size)
 
@@ -100,8 +100,7 @@ fn Stencil.new(font: Font, shape: Size, packed: [Mask], padding: Int) -> Stencil
   var rivals: List<(Rival, Mask)> = [(Rival { shape: none, offset: 0 }, lit)]
   for index, rival in font.shapes {
     if rival.letter == own.letter { continue }
-    flush_right = own.width - rival.width
-    for offset in min(0, flush_right)..=max(0, flush_right) {
+    for offset in 1 - rival.width..own.width {
       var window = cut(packed[index], (padding - overhang - offset) * font.height, size)
       for i, word in lit { window[i] ^= word }
       rivals.push((Rival { shape: index, offset }, window))
@@ -127,6 +126,12 @@ fn cut(packed: Mask, start: Int, size: Int) -> Mask {
 
 // Returns the lead that the letter has where every lamp works.
 pub fn Stencil.healthy_lead(self) -> Int { @difference_counts[0] }
+
+// Returns the first left column at which the window reaches any of the columns `first..end`, and
+// the one after the last.
+pub fn Stencil.lefts_reaching(self, first: Int, end: Int) -> (Int, Int) {
+  (first - @overhang - @width + 1, end + @overhang)
+}
 
 // Reads the letter at each of the columns `first..end`.
 pub inline fn Stencil.slide(self, strip: Strip, first: Int, end: Int, visit: fn(Int, Reading)) {

@@ -32,7 +32,7 @@ fn expect_plain_answers(font: Font, letters: Str, board: Board, top: Int) {
   }
 }
 
-// The largest of these windows take five words.
+// The largest of these windows take seven words.
 test "packed letters are legible just where the plain rule says" (seed: u64) {
   var rng = random.new(seed)
   font = random_font(edit rng, "AABCD", 1 + rng.below(12), 1 + rng.below(12))
