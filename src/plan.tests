@@ -57,6 +57,20 @@ test "a line keeps a usual word gap away from a stuck dot" {
   expect is_shown(worn, roomy_font(), "I") == (width == 10)
 }
 
+test "a stuck-on character may not join a word, even if it reaches past the margin" {
+  dash = font.Shape {
+    letter: '-',
+    is_alternate: false,
+    width: 3,
+    rows: [[false, false, false], [true, true, true], [false, false, false]],
+  }
+
+  with_dash = Font { ..tiny_font(), shapes: tiny_font().shapes + [dash] }
+  rows = each("xxx..... ***..... xxx.....", ".....xxx .....*** .....xxx")
+  expect not is_shown(board_of(rows), with_dash, "O")
+  expect is_shown(board_of(rows.replace("*", "x")), with_dash, "O")
+}
+
 test "two lines need the least line gap between them" {
   expect is_shown(Board.healthy(1, 11), roomy_font(), "I I")
   expect Plan.new(Board.healthy(1, 10), [roomy_font()], words_of("I I")) fails Hopeless { .. }
