@@ -177,24 +177,44 @@ pub spec fn gap_before(font: Font, letters: [Placed], i: Int) -> Int? {
 
 // Rule 3: stuck-on lamps add no character.
 
-// No mark is in any gap of a line, or within a usual word gap of either of its ends.
+// No mark is in any gap of a line, or reaches to within a usual word gap of either of its ends.
 pub spec fn adds_no_character(board: Board, font: Font, letters: [Placed]) -> Bool {
   every i in 0..letters.size { is_clear_around(board, font, letters, i) }
 }
 
 pub spec fn is_clear_around(board: Board, font: Font, letters: [Placed], i: Int) -> Bool {
   letter = letters.get(i) else return true
-  (margin, right) = (font.word_gap.usual, right_of(font, letter))
-  start = if gap_before(font, letters, i) is some(gap) {
-    letter.left - gap
+  has_clear_start = if gap_before(font, letters, i) is some(gap) {
+    is_clear(board, font, letter.left - gap, letter.left, letter.top)
   } else {
-    max(letter.left - margin, 0)
+    is_clear_before(board, font, letter.left, letter.top)
   }
 
   ends_line = gap_before(font, letters, i + 1) is none
-  is_clear(board, font, start, letter.left, letter.top)
-    and (not ends_line
-      or is_clear(board, font, right, min(right + margin, board.width), letter.top))
+  has_clear_start
+    and (not ends_line or is_clear_after(board, font, right_of(font, letter), letter.top))
+}
+
+// No mark, however wide, has its last column in the margin before a line that starts at `left`.
+pub spec fn is_clear_before(board: Board, font: Font, left: Int, top: Int) -> Bool {
+  every x in max(left - font.word_gap.usual, 0)..left { not ends_mark(board, font, x, top) }
+}
+
+// No mark has its first column in the margin after a line that ends at `right`.
+pub spec fn is_clear_after(board: Board, font: Font, right: Int, top: Int) -> Bool {
+  every x in right..min(right + font.word_gap.usual, board.width) {
+    not starts_mark(board, font, x, top)
+  }
+}
+
+pub spec fn starts_mark(board: Board, font: Font, x: Int, top: Int) -> Bool {
+  shows_stroke(board, font, x, top)
+    or any shape in font.shapes { shows_shape(board, shape, x, top) }
+}
+
+pub spec fn ends_mark(board: Board, font: Font, x: Int, top: Int) -> Bool {
+  shows_stroke(board, font, x, top)
+    or any shape in font.shapes { shows_shape(board, shape, x + 1 - shape.width, top) }
 }
 
 // No mark is wholly within the columns `start..end` of a line.

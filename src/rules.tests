@@ -1,4 +1,5 @@
-import ./helpers { board_of, roomy_font, tiny_font, words_of }
+import random
+import ./helpers { board_of, random_font, roomy_font, tiny_font, with_random_gaps, words_of }
 
 fn at(letter: Char, left: Int, top: Int = 0) -> Placed {
   shape =
@@ -77,4 +78,22 @@ test "a mark counts as far as a usual word gap from either end of a line" {
   column = each(0..21)
   board.rows[2][column] = :stuck_on
   expect has_false_mark(board, roomy_font(), [at('I', 10)]) == (1 <= (column - 10).abs() <= 8)
+}
+
+test "no stuck-on letter is closer to a line than another word could be" (seed: u64) {
+  var rng = random.new(seed)
+  font = with_random_gaps(edit rng, random_font(edit rng, "AB", 9, 1 + rng.below(7)))
+  (letter, extra) = (Placed { shape: 0, left: 20, top: 0 }, font.shapes[1])
+  for gap in 0..font.word_gap.least {
+    for left in [letter.left - gap - extra.width, letter.right(font) + gap] {
+      var board = Board.healthy(50, font.height)
+      for y, row in extra.rows {
+        for x, is_lit in row {
+          if is_lit { board.rows[y][left + x] = :stuck_on }
+        }
+      }
+
+      expect has_false_mark(board, font, [letter])
+    }
+  }
 }
