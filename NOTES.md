@@ -30,7 +30,8 @@
 
 ## Other rules
 - Stuck-on lamps "add a character" if they light at least half of any of the font's shapes, or of a
-  full-height stroke, wholly inside a line's gap or within a usual word gap of either of its ends.
+  full-height stroke, that's wholly inside a line's gap, or beyond either of its ends and less than a
+  usual word gap away. There the shape may be of any width, and may overhang the board.
 - The message is split into words at ASCII white space. Its case is never changed, and a font that
   lacks one of its letters is passed over.
 - A shape that's the same as another letter's is never used.

@@ -99,7 +99,7 @@ answer gets past its check, that the check is of your board, fonts and words, an
 - **Rule 2.** The letters are on the board, and spell the words in reading order, with gaps that the
   font allows. No two touch, and every gap between words is wider than any within one.
 - **Rule 3.** Stuck-on lamps don't light half of any shape, or of a full-height stroke, that's wholly
-  in a line's gap or within a usual word gap of its ends.
+  in a line's gap, or that's beyond one of its ends and less than a usual word gap away.
 - **Rule 5.** A message is refused only if no allowed layout is readable, in any of the fonts.
 - **Rule 6.** Each listed lamp has the fault that's given, and none is listed twice. Once it and those
   above it are repaired, there's a readable layout with the listed penalty, or if the list says that it

@@ -17,7 +17,15 @@ pub fn Kit.new(font: Font, letters: Set<Char>) -> Kit {
 pub data Band {
   letters: List<List<Cost>>,  // by stencil
   gaps: List<List<Cost>>,     // by width, from 0 to the widest word gap that fits
+  margins: Margins,
 }
+
+// The cost of the space before a line that starts at each column, and after one that ends there.
+pub data Margins { before: List<Cost>, after: List<Cost> }
+
+// Stuck-on lamps that look like a character in the columns `left..end`, which may overhang the
+// board.
+data FalseMark { left: Int, end: Int, cost: Cost }
 
 // Returns the first row that affects a band, and the one after the last. A stuck-on lamp just above
 // or below a line is nearly as distracting as one in it.
@@ -28,7 +36,7 @@ pub fn rows_affecting(top: Int, font_height: Int, board_height: Int) -> (Int, In
 pub fn Band.new(board: Board, kit: Kit, top: Int) -> Band {
   letters =
     kit.stencils.map(stencil => List.filled(max(board.width - stencil.width + 1, 0), Cost(0)))
-  var band = Band { letters, gaps: [] }
+  var band = Band { letters, gaps: [], margins: Margins { before: [], after: [] } }
   band.refresh(board, kit, top, 0, board.width)
   band
 }
@@ -48,7 +56,9 @@ pub fn Band.refresh(edit self, board: Board, kit: Kit, top: Int, first: Int, end
     })
   }
 
-  @gaps = gap_costs(kit, strip, strays)
+  marks = false_marks(kit, strip, strays)
+  @gaps = gap_costs(kit.font.word_gap.most, strays, marks)
+  @margins = margin_costs(kit.font.word_gap.usual, strays, marks)
 }
 
 // Item x is how many of the stuck-on lamps that affect the band are to the left of column x.
@@ -63,21 +73,35 @@ fn count_strays(board: Board, top: Int, height: Int) -> List<Int> {
   strays
 }
 
-// A gap pays for each stray lamp and each false mark that's wholly inside it.
-fn gap_costs(kit: Kit, strip: Strip, strays: [Int]) -> List<List<Cost>> {
+fn false_marks(kit: Kit, strip: Strip, strays: [Int]) -> List<FalseMark> {
   board_width = strays.size - 1
-  widest_gap = min(kit.font.word_gap.most, board_width)
+  var found = List<FalseMark>()
+  for left in 1 - kit.widest..board_width {
+    strays_in_reach = strays[min(left + kit.widest, board_width)] - strays[max(left, 0)]
+    for mark in kit.marks {
+      if mark.lit_count > 2 * strays_in_reach { break }
+      shortfall = mark.shortfall(strip, left)
+      if shortfall > 0 {
+        found.push(FalseMark { left, end: left + mark.width, cost: cost.unreadable * shortfall })
+      }
+    }
+  }
+
+  found
+}
+
+// A gap pays for each stray lamp and each false mark that's wholly inside it.
+fn gap_costs(most: Int, strays: [Int], marks: [FalseMark]) -> List<List<Cost>> {
+  board_width = strays.size - 1
+  widest_gap = min(most, board_width)
   var gaps = List.filled_by(widest_gap + 1, width => List.filled(board_width - width + 1, Cost(0)))
 
   // First charge each thing to the narrowest gap that holds it.
-  for left in 0..board_width {
-    gaps[1][left] = cost.wrong_lamp * (strays[left + 1] - strays[left])
-    strays_in_reach = strays[min(left + kit.widest, board_width)] - strays[left]
-    for mark in kit.marks {
-      if mark.lit_count > 2 * strays_in_reach { break }
-      if mark.width <= widest_gap and left + mark.width <= board_width {
-        gaps[mark.width][left] += cost.unreadable * mark.shortfall(strip, left)
-      }
+  gaps[1] = stray_costs(strays)
+  for mark in marks {
+    width = mark.end - mark.left
+    if width <= widest_gap and 0 <= mark.left and mark.end <= board_width {
+      gaps[width][mark.left] += mark.cost
     }
   }
 
@@ -90,4 +114,28 @@ fn gap_costs(kit: Kit, strip: Strip, strays: [Int]) -> List<List<Cost>> {
   }
 
   gaps
+}
+
+// A margin is so many columns wide, unless the board ends sooner. It pays for each stray lamp in
+// it, and for each false mark whose nearer side is in it.
+fn margin_costs(margin: Int, strays: [Int], marks: [FalseMark]) -> Margins {
+  board_width = strays.size - 1
+  var by_last_column = stray_costs(strays), by_first_column = copy by_last_column
+  for mark in marks {
+    if mark.end <= board_width { by_last_column[mark.end - 1] += mark.cost }
+    if mark.left >= 0 { by_first_column[mark.left] += mark.cost }
+  }
+
+  Margins {
+    before: List.filled_by(board_width + 1, x => by_last_column[max(x - margin, 0)..x].sum()),
+    after: List.filled_by(
+      board_width + 1,
+      x => by_first_column[x..min(x + margin, board_width)].sum(),
+    ),
+  }
+}
+
+// Returns the cost of each column's stray lamps.
+fn stray_costs(strays: [Int]) -> List<Cost> {
+  List.filled_by(strays.size - 1, x => cost.wrong_lamp * (strays[x + 1] - strays[x]))
 }

@@ -3,7 +3,7 @@
 // A message is a series of steps: a letter, a gap, a letter and so on. Each step has a few moves,
 // which are the letter's shapes or the gap's widths. After each step, the search knows the cheapest
 // way to have reached each column.
-import ./band { Band, Kit }
+import ./band { Band, Kit, Margins }
 import ./cost { Cost }
 import ./font { Font, Gap }
 import ./frame { Placed }
@@ -71,7 +71,7 @@ fn letter_step(kit: Kit, letter: Char) -> Step {
 // Item [first][n] is the least cost of a line with the words `first..=first + n`. Each inner list
 // stops before the first line that's too long for the board.
 pub fn Setter.line_costs(self, band: Band) -> List<List<Cost>> {
-  (before, after) = @margin_costs(band)
+  Margins { before, after } = band.margins
   var lines = List<List<Cost>>(), next = Front { first: 0, costs: before }
   for first, word in @words {
     var front = Front { first: 0, costs: before }, costs = List<Cost>(), usual_width = 0
@@ -94,7 +94,7 @@ pub fn Setter.line_costs(self, band: Band) -> List<List<Cost>> {
 
 // Returns the letters of the cheapest line with the words `first..end`, which have to fit.
 pub fn Setter.place(self, band: Band, top: Int, first: Int, end: Int) -> List<Placed> {
-  (before, after) = @margin_costs(band)
+  Margins { before, after } = band.margins
   steps = @steps[@words[first].start..@words[end - 1].end]
   var fronts: List<Front> = [Front { first: 0, costs: before }]
   for index, step in steps {
@@ -122,15 +122,6 @@ pub fn Setter.place(self, band: Band, top: Int, first: Int, end: Int) -> List<Pl
   }
 
   letters.reversed()
-}
-
-// Returns the cost of the space before a line that starts at each column, and after one that ends
-// there. It's a usual word gap wide, unless the board ends sooner.
-fn Setter.margin_costs(self, band: Band) -> (List<Cost>, List<Cost>) {
-  margin = @kit.font.word_gap.usual
-  before = List.filled_by(@board_width + 1, x => band.gaps[min(margin, x)][max(x - margin, 0)])
-  after = List.filled_by(@board_width + 1, x => band.gaps[min(margin, @board_width - x)][x])
-  (before, after)
 }
 
 fn Move.costs(self, band: Band) -> [Cost] {

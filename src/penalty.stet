@@ -33,9 +33,8 @@ fn price_rows(board: Board, font: Font, tops: [Int]) -> Int {
 
 fn price_line(board: Board, font: Font, line: [Placed]) -> Int {
   (top, start, end) = (line[0].top, line[0].left, line[line.size - 1].right(font))
-  margin = font.word_gap.usual
-  var total = price_gap(board, font, top, max(start - margin, 0), start), usual_width = 0
-  total += price_gap(board, font, top, end, min(end + margin, board.width))
+  var total = price_before(board, font, top, start) + price_after(board, font, top, end)
+  var usual_width = 0
   total += parallel.map(line, letter => price_letter(board, font, letter)).sum()
   for index, letter in line {
     own = font.shapes[letter.shape]
@@ -119,17 +118,43 @@ fn score(shape: Shape, left: Int, top: Int, is_lit: fn(Int, Int) -> Bool) -> Int
 }
 
 fn price_gap(board: Board, font: Font, top: Int, start: Int, end: Int) -> Int {
-  rows = List.filled(font.height, List.filled(1, true))
-  stroke = Shape { letter: '|', is_alternate: false, width: 1, rows }
   var total = 0
   for x in start..end {
-    for y in top - 1..=top + font.height { total += 10 * Int(board.is_stuck_on(x, y)) }
-    total += price_mark(board, stroke, x, top)
+    total += price_column(board, font, top, x)
     for shape in font.shapes {
       if x + shape.width <= end { total += price_mark(board, shape, x, top) }
     }
   }
 
+  total
+}
+
+fn price_before(board: Board, font: Font, top: Int, start: Int) -> Int {
+  var total = 0
+  for x in max(start - font.word_gap.usual, 0)..start {
+    total += price_column(board, font, top, x)
+    total += font.shapes.sum(shape => price_mark(board, shape, x + 1 - shape.width, top))
+  }
+
+  total
+}
+
+fn price_after(board: Board, font: Font, top: Int, end: Int) -> Int {
+  var total = 0
+  for x in end..min(end + font.word_gap.usual, board.width) {
+    total += price_column(board, font, top, x)
+    total += font.shapes.sum(shape => price_mark(board, shape, x, top))
+  }
+
+  total
+}
+
+// Prices the stray lamps of a column that has no letter, and the stroke that they may look like.
+fn price_column(board: Board, font: Font, top: Int, x: Int) -> Int {
+  rows = List.filled(font.height, List.filled(1, true))
+  stroke = Shape { letter: '|', is_alternate: false, width: 1, rows }
+  var total = price_mark(board, stroke, x, top)
+  for y in top - 1..=top + font.height { total += 10 * Int(board.is_stuck_on(x, y)) }
   total
 }
 

@@ -53,7 +53,7 @@ fn Prices.extend(edit self, starts: [Start], letter: Char, starts_word: Bool) ->
         if width < gap.least or width > gap.most { continue }
         before += @gap(left - width, left) + points * (width - gap.usual).abs()
       } else {
-        before += @gap(max(left - font.word_gap.usual, 0), left)
+        before += price_before(@board, font, @top, left)
       }
 
       for shape, drawn in font.shapes {

@@ -121,7 +121,7 @@ fn line_ends(
         is_left_edge(font, survey, symbol, may_start[i], before, letters[i].left)
           and is_unchallenged(font, survey, letters[i], symbol.letter)
           and (gap_before(font, letters, i + 1) is not none
-            or has_margin_after(font, survey, right_of(font, letters[i])))
+            or has_margin_after(survey, right_of(font, letters[i])))
       }
     } by {
       passes_survey(board, font, letters, symbols, survey, i, may_start[i], before)
@@ -135,7 +135,7 @@ fn line_ends(
       }
     }
 
-    may_end.push(may_end_line(font, survey, rights))
+    may_end.push(may_end_line(survey, rights))
   }
 
   may_end
@@ -157,8 +157,7 @@ fn left_edges(
 
   gap = if symbol.starts_word { font.word_gap } else { font.letter_gap }
   List.filled_by(rights.size, left => {
-    (may_start and survey.may_be_clear(max(left - font.word_gap.usual, 0), left))
-      or follows_gap(survey, gap, rights, left)
+    (may_start and survey.may_start_line(left)) or follows_gap(survey, gap, rights, left)
   })
 }
 
@@ -195,16 +194,13 @@ fn right_edges(font: Font, survey: Survey, letter: Char, lefts: [Bool]) -> List<
   rights
 }
 
-fn may_end_line(font: Font, survey: Survey, rights: [Bool]) -> Bool {
-  claim if any right in 0..rights.size { rights[right] and has_margin_after(font, survey, right) } {
+fn may_end_line(survey: Survey, rights: [Bool]) -> Bool {
+  claim if any right in 0..rights.size { rights[right] and has_margin_after(survey, right) } {
     result
   }
 
-  width = survey.mark_ends.size - 1
   for right, is_reached in rights {
-    if is_reached and survey.may_be_clear(right, min(right + font.word_gap.usual, width)) {
-      return true
-    }
+    if is_reached and survey.may_end_line(right) { return true }
   }
 
   false

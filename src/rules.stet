@@ -179,8 +179,8 @@ fn lead_over(board: Board, font: Font, letter: Placed, rival: Shape, left: Int) 
   rival_distance - own_distance
 }
 
-// Whether stuck-on lamps look like a character in a gap of some line, or within a usual word gap of
-// either of its ends.
+// Whether stuck-on lamps look like a character in a gap of some line, or like one that reaches to
+// within a usual word gap of either of its ends.
 pub fn has_false_mark(board: Board, font: Font, letters: [Placed]) -> Bool {
   claim result == not adds_no_character(board, font, letters)
 
@@ -196,15 +196,50 @@ fn has_mark_around(board: Board, font: Font, letters: [Placed], index: Size) -> 
   claim result == not readable.is_clear_around(board, font, letters, index)
 
   letter = letters[index]
-  start = match letters.get(index - 1) {
-    some(previous) if previous.top == letter.top => previous.right(font)
-    else => max(letter.left - font.word_gap.usual, 0)
+  has_mark_first = match letters.get(index - 1) {
+    some(previous) if previous.top == letter.top =>
+      has_mark_between(board, font, previous.right(font), letter.left, letter.top)
+    else => has_mark_before(board, font, letter.left, letter.top)
   }
 
-  if has_mark_between(board, font, start, letter.left, letter.top) { return true }
-  if letters.get(index + 1)?.top == letter.top { return false }
-  end = min(letter.right(font) + font.word_gap.usual, board.width)
-  has_mark_between(board, font, letter.right(font), end, letter.top)
+  ends_line = letters.get(index + 1)?.top != letter.top
+  has_mark_first or (ends_line and has_mark_after(board, font, letter.right(font), letter.top))
+}
+
+fn has_mark_before(board: Board, font: Font, left: Int, top: Int) -> Bool {
+  claim result == not readable.is_clear_before(board, font, left, top)
+
+  for x in max(left - font.word_gap.usual, 0)..left {
+    if ends_mark(board, font, x, top) { return true }
+  }
+
+  false
+}
+
+fn has_mark_after(board: Board, font: Font, right: Int, top: Int) -> Bool {
+  claim result == not readable.is_clear_after(board, font, right, top)
+
+  for x in right..min(right + font.word_gap.usual, board.width) {
+    if starts_mark(board, font, x, top) { return true }
+  }
+
+  false
+}
+
+// Whether this is the first column of some mark.
+pub fn starts_mark(board: Board, font: Font, x: Int, top: Int) -> Bool {
+  claim result == readable.starts_mark(board, font, x, top)
+
+  has_stroke_at(board, font, x, top)
+    or font.shapes.any(shape => is_half_stuck_on(board, shape, x, top))
+}
+
+// Whether this is the last column of some mark.
+pub fn ends_mark(board: Board, font: Font, x: Int, top: Int) -> Bool {
+  claim result == readable.ends_mark(board, font, x, top)
+
+  has_stroke_at(board, font, x, top)
+    or font.shapes.any(shape => is_half_stuck_on(board, shape, x + 1 - shape.width, top))
 }
 
 // A mark is any of the font's shapes, or a bare stroke from top to bottom, that has at least half

@@ -5,7 +5,7 @@ import ./band { Kit }
 import ./board { Board }
 import ./font { Font }
 import ./frame { Placed }
-import ./readable { is_clear, reads_as_intended }
+import ./readable { is_clear, is_clear_after, is_clear_before, reads_as_intended }
 import ./rules
 import ./stencil { Strip }
 
@@ -13,6 +13,8 @@ import ./stencil { Strip }
 pub data Survey {
   is_illegible: List<List<Bool>>,  // by shape and left column, for the message's letters
   mark_ends: List<Int>,  // a gap that starts at column x and reaches item x holds a false mark
+  is_marked_before: List<Bool>,  // by the column where a line would start
+  is_marked_after: List<Bool>,  // by the first column after a line
 }
 
 pub fn Survey.new(board: Board, font: Font, kit: Kit, top: Int) -> Survey {
@@ -23,7 +25,12 @@ pub fn Survey.new(board: Board, font: Font, kit: Kit, top: Int) -> Survey {
     font.shapes.size,
     shape => illegible_columns(board, font, kit, strip, shape, top),
   )
-  Survey { is_illegible, mark_ends: mark_ends(board, font, kit, strip, top) }
+  Survey {
+    is_illegible,
+    mark_ends: mark_ends(board, font, kit, strip, top),
+    is_marked_before: marked_before(board, font, kit, strip, top),
+    is_marked_after: marked_after(board, font, kit, strip, top),
+  }
 }
 
 pub fn Survey.may_be_legible(self, shape: Size, left: Int) -> Bool {
@@ -32,14 +39,20 @@ pub fn Survey.may_be_legible(self, shape: Size, left: Int) -> Bool {
 
 pub fn Survey.may_be_clear(self, start: Int, end: Int) -> Bool { end < @mark_ends[start] }
 
-// It rules out no letter that's legible, and no gap that's clear.
+pub fn Survey.may_start_line(self, left: Int) -> Bool { @is_marked_before.get(left) != true }
+
+pub fn Survey.may_end_line(self, right: Int) -> Bool { @is_marked_after.get(right) != true }
+
+// It rules out no letter that's legible, and no gap or margin that's clear.
 pub spec fn is_true_of(survey: Survey, board: Board, font: Font, top: Int) -> Bool {
   survey.is_illegible.size == font.shapes.size
     and survey.mark_ends.size == board.width + 1
     and (every shape, columns in survey.is_illegible {
       are_illegible(columns, board, font, shape, top)
     })
-    and every start, end in survey.mark_ends { is_past_clear(board, font, start, end, top) }
+    and (every start, end in survey.mark_ends { is_past_clear(board, font, start, end, top) })
+    and are_marked_before(survey.is_marked_before, board, font, top)
+    and are_marked_after(survey.is_marked_after, board, font, top)
 }
 
 spec fn are_illegible(columns: [Bool], board: Board, font: Font, shape: Int, top: Int) -> Bool {
@@ -52,6 +65,14 @@ spec fn are_illegible(columns: [Bool], board: Board, font: Font, shape: Int, top
 
 spec fn is_past_clear(board: Board, font: Font, start: Int, mark_end: Int, top: Int) -> Bool {
   every end in mark_end..board.width + 1 { not is_clear(board, font, start, end, top) }
+}
+
+spec fn are_marked_before(columns: [Bool], board: Board, font: Font, top: Int) -> Bool {
+  every left, is_marked in columns { not (is_marked and is_clear_before(board, font, left, top)) }
+}
+
+spec fn are_marked_after(columns: [Bool], board: Board, font: Font, top: Int) -> Bool {
+  every right, is_marked in columns { not (is_marked and is_clear_after(board, font, right, top)) }
 }
 
 fn illegible_columns(
@@ -95,4 +116,27 @@ fn mark_ends(board: Board, font: Font, kit: Kit, strip: Strip, top: Int) -> List
   }
 
   ends
+}
+
+fn marked_before(board: Board, font: Font, kit: Kit, strip: Strip, top: Int) -> List<Bool> {
+  claim are_marked_before(result, board, font, top)
+
+  ends = List.filled_by(board.width, x => {
+    kit.marks.any(mark => mark.shortfall(strip, x + 1 - mark.width) > 0)
+      and rules.ends_mark(board, font, x, top)
+  })
+
+  List.filled_by(board.width + 1, left => ends[max(left - font.word_gap.usual, 0)..left].has(true))
+}
+
+fn marked_after(board: Board, font: Font, kit: Kit, strip: Strip, top: Int) -> List<Bool> {
+  claim are_marked_after(result, board, font, top)
+
+  starts = List.filled_by(board.width, x => {
+    kit.marks.any(mark => mark.shortfall(strip, x) > 0) and rules.starts_mark(board, font, x, top)
+  })
+
+  List.filled_by(board.width + 1, right => {
+    starts[right..min(right + font.word_gap.usual, board.width)].has(true)
+  })
 }

@@ -42,7 +42,7 @@ spec fn is_left_edge(
   left: Int,
 ) -> Bool {
   gap = if symbol.starts_word { font.word_gap } else { font.letter_gap }
-  (may_start and is_open(survey, max(left - font.word_gap.usual, 0), left))
+  (may_start and survey.is_marked_before.get(left) != true)
     or is_after_gap(survey, gap, rights, left)
 }
 
@@ -52,8 +52,8 @@ spec fn is_after_gap(survey: Survey, gap: Gap, rights: [Bool], left: Int) -> Boo
   }
 }
 
-spec fn has_margin_after(font: Font, survey: Survey, right: Int) -> Bool {
-  is_open(survey, right, min(right + font.word_gap.usual, survey.mark_ends.size - 1))
+spec fn has_margin_after(survey: Survey, right: Int) -> Bool {
+  survey.is_marked_after.get(right) != true
 }
 
 spec fn is_open(survey: Survey, start: Int, end: Int) -> Bool {
@@ -85,5 +85,5 @@ proof fn passes_survey(
   claim is_left_edge(font, survey, symbols[i], may_start, rights, letters[i].left)
   claim is_unchallenged(font, survey, letters[i], symbols[i].letter)
   claim gap_before(font, letters, i + 1) is not none
-    or has_margin_after(font, survey, right_of(font, letters[i]))
+    or has_margin_after(survey, right_of(font, letters[i]))
 }
