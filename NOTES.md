@@ -4,14 +4,23 @@
 - **Which layouts are "allowed"?** The spec doesn't say. Here a message is in one font, a word is
   never split across lines, a line's letters share their rows, and the gaps are within the ranges
   that the font gives.
-- **Where is a rival tried?** At every place where it shares a column with the letter, and the closest
-  counts. Stuck-on lamps beside a letter count toward a rival, but its neighbors don't. So nothing
-  stops two letters from looking like one, as VV might like a W, except the font's least gap.
-- **May stuck-on lamps add to a word?** The spec only speaks of the displayed letters, but a stuck
-  column reads as an I, and a stuck dot turns 15 into 1.5. So rule 3 refuses more than the spec's
-  words do. So does counting a blank as a rival in rule 1.
+- **May two letters look like one, or one like two?** Here each letter is judged alone, against every
+  rival that shares a column with it. Stuck-on lamps beside it count, and its neighbors don't. So in a
+  font whose I is a bare stroke, one stuck-on lamp can make LI an exact U, and one dead lamp the
+  reverse. It also refuses some perfect frames, such as a narrow LB whose B hides a stuck-on column.
+  Judging neighbors in pairs would settle both, but both searches would have to be redesigned.
+- **May faults change the width of a gap?** Here gaps are measured as they're laid out. Three dead
+  columns can leave a word gap's worth of dark in 17, which then looks like 1 7. Requiring a lit lamp
+  in each letter's first and last column would stop that, but one dead lamp could then rule out a T.
+- **How far from a line may a stuck-on character be?** The spec only speaks of the displayed letters,
+  but a stuck column reads as an I, and a stuck dot turns 15 into 1.5. So rule 3 refuses more than the
+  spec's words do, as does counting a blank as a rival in rule 1. It stops at a usual word gap, though
+  the fonts allow wider ones, so a stuck column 9 away still makes 5 MILES look like I 5 MILES. Going
+  as far as the widest word gap would refuse more. A dot that's partly in a letter's box is only
+  damage to that letter.
 - **Do stuck-on lamps above or below a letter change it?** Here they add to the penalty, but never
-  cause a refusal, since a letter is compared in its own rows.
+  cause a refusal, since a letter is compared in its own rows. So on a board that's 6 high, a stuck-on
+  bottom row makes a small F into a taller E. Counting those rows would refuse such boards.
 - **Is a lead of one pixel safe enough?** It's all that the spec asks, so it's accepted, though the
   penalty steers away from it. On a badly worn board, look at the frame before using it.
 - **What makes a lamp "worth repairing"?** Here it's how much better this message could be laid out
@@ -20,9 +29,9 @@
 ## Rules that must always hold
 1. Every letter that drivers see is closer, by pixel count, to the intended letter than to any other
    in its font, or to a blank. A tie isn't closer.
-2. The words are all there, in order and spelled as given, and every gap between words is wider than
-   any within one.
-3. Stuck-on lamps never add a character to a line.
+2. The words are all there, in order and spelled as given, and every gap between words is laid out
+   wider than any within one.
+3. Stuck-on lamps never add a character in a line's gaps, or within a usual word gap of its ends.
 4. The frame is what drivers will see: a dead lamp is dark, a stuck-on lamp is lit, and every other
    lamp is lit only where a letter is drawn.
 5. A message is refused only if no allowed layout is readable, and then no frame is printed.

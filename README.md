@@ -38,10 +38,12 @@ Here a dead patch is inside the G, and most of a stuck-on column is in the A's r
 
 `--font FILE` uses your own font in place of the three in fonts/, which are built in and have
 capitals, digits and `. : - / ' & < >`. Repeat it for several, with the best first. `--repairs N`
-lists up to N lamps, and the default is 5. Rows and columns count from 1, at the top left.
+lists up to N lamps, and the default is 5. Rows and columns count from 1, at the top left. Put
+`--` before a message that has a word like `->`, which would be taken for an option.
 
 The exit code is 0 if the message is shown, 1 if it's refused, 2 for bad input and 3 if output was
-lost. When faults cause a refusal, the repair list works toward making the message readable.
+lost, but a closed pipe gives 141, and help that can't be written 101. When faults cause a refusal, the
+repair list works toward making the message readable.
 
 ## Files
 Both kinds may have blank lines, and comment lines that begin with `//`.
@@ -81,8 +83,9 @@ with the lowest penalty wins.
 
 Each lamp on the repair list is the one that lowers the penalty most, after those above it.
 
-On four cores, a 96 by 27 board with 40 faults takes 0.04 s, and a 400 by 96 board with 400 faults
-takes 1.3 s. Most of that goes on ranking repairs, which takes about 15 s if 4,000 lamps have failed.
+On four cores, a 96 by 27 board with 40 faults takes 0.08 s, and a 400 by 96 board with 400 faults
+takes 1.4 s. Most of that goes on ranking repairs, which takes about 25 s if 4,000 lamps have failed,
+or every lamp of the smaller board. `--repairs 0` skips it.
 
 ## What's proved, and what isn't
 The rules are numbered as in NOTES.md, and src/readable.stet says exactly what "readable" means.
@@ -97,7 +100,8 @@ answer gets past its check, that the check is of your board, fonts and words, an
   box, that's judged on just what the frame shows. Where a rival reaches past the box, stuck-on
   lamps count, and the neighboring letters don't.
 - **Rule 2.** The letters are on the board, and spell the words in reading order, with gaps that the
-  font allows. No two touch, and every gap between words is wider than any within one.
+  font allows. No two touch, and every gap between words is wider than any within one. That's as
+  they're drawn: faults can make a gap look wider or narrower.
 - **Rule 3.** Stuck-on lamps don't light half of any shape, or of a full-height stroke, that's wholly
   in a line's gap, or that's beyond one of its ends and less than a usual word gap away.
 - **Rule 5.** A message is refused only if no allowed layout is readable, in any of the fonts.
@@ -117,7 +121,10 @@ answer gets past its check, that the check is of your board, fonts and words, an
 
 ### Where the proofs stop
 - They take as given the font that's read from a file, the built-in fonts, and which lines of a file
-  are comments or blank. Those are only tested, as is reading the options.
+  are comments or blank. Those are only tested, as is reading the options. That a font's letters reach
+  both sides of their boxes is checked whenever one is read.
+- Each letter is judged alone, and in its own rows. Nothing rules out two letters that look like one,
+  or the other misreadings that NOTES.md asks about.
 - A penalty is checked on every run against src/penalty.stet, which prices the layout a lamp at a time.
   That it follows the table above is only tested, by its agreeing with the search.
 - Nothing proves that the program finishes, or that it doesn't panic. A check that failed a good answer
