@@ -96,9 +96,9 @@ fails, the program panics, with exit code 101, and doesn't print that answer. It
 answer gets past its check, that the check is of your board, fonts and words, and that passing means:
 
 - **Rule 1.** Each letter is strictly closer to its own shape than to a blank, and than to every shape
-  of every other letter, of any width, wherever the two share a column. Inside the letter's
-  box, that's judged on just what the frame shows. Where a rival reaches past the box, stuck-on
-  lamps count, and the neighboring letters don't.
+  of every other letter, of any width, wherever the two share a column. Inside the letter's box, that's
+  judged on just what the frame shows. Where a rival reaches past the box, stuck-on lamps count, and
+  the neighboring letters don't.
 - **Rule 2.** The letters are on the board, and spell the words in reading order, with gaps that the
   font allows. No two touch, and every gap between words is wider than any within one. That's as
   they're drawn: faults can make a gap look wider or narrower.

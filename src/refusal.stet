@@ -114,6 +114,7 @@ fn line_ends(
       rights = right_edges(font, survey, symbol.letter, lefts)
     }
 
+    // The survey rules out only what's truly bad, so it lets a readable layout's letter through.
     prove every letters: List<Placed> {
       if is_readable(board, font, letters, symbols)
           and has_line_starts(font, letters, top, may_start)
