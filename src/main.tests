@@ -150,3 +150,85 @@ test "bad input exits with 2" with scenarios {
     expect run_command(each("hi", "hi ' '")) == bad_input("the message has no words")
   })
 }
+
+// Runs the command on a board that has these rows.
+fn expect_on(rows: [Str], arguments: Str, expected: CommandResult) {
+  with_files(() => {
+    scenarios.write_file("sign", rows.join("\n"))
+    expect run_command("sign {arguments}") == expected
+  })
+}
+
+test "dead columns don't split CLOSED into CL OSED" with scenarios {
+  expect_on(["........xxxx.........................."; 7], "CLOSED -r 0", CommandResult {
+    stdout: """
+      .............##.#....##...###.###.###.
+      ............#...#...#..#.#....#...#..#
+      ............#...#...#..#.#....#...#..#
+      ............#...#...#..#..##..##..#..#
+      ............#...#...#..#....#.#...#..#
+      ............#...#...#..#....#.#...#..#
+      .............##.###..##..###..###.###.
+
+      Font: narrow
+      Row 1, column 13: CLOSED
+      Penalty: 78
+
+      """,
+  })
+}
+
+test "nor EXIT 17 into EXIT 1 7" with scenarios {
+  expect_on([".............................xxxx......."; 7], "EXIT 17 -r 0", CommandResult {
+    stdout: """
+      ......#####.#...#.###.#####.......#.####
+      ......#.....#...#..#....#........##....#
+      ......#......#.#...#....#.........#....#
+      ......####....#....#....#.........#...#.
+      ......#......#.#...#....#.........#...#.
+      ......#.....#...#..#....#.........#..#..
+      ......#####.#...#.###...#.........#..#..
+
+      Font: standard
+      Row 1, column 7: EXIT 17
+      Penalty: 36
+
+      """,
+  })
+}
+
+fn refused_until(lamp: Str, penalty: Int) -> CommandResult {
+  CommandResult {
+    ..refused("no layout is readable with these faults"),
+    stdout: """
+      Lamps to repair, in this order:
+      1. {lamp}: makes the message readable, with penalty {penalty}
+
+      """,
+  }
+}
+
+test "a stray light doesn't join a split word" with scenarios {
+  var rows: [Str; 7] = ["..xxxx......"; 7]
+  rows[3] = "..xx*x......"
+  expect_on(rows, "17 -r 1", refused_until("Row 1, column 6 (dead)", 24))
+}
+
+test "a gap in a word may look one column less than a word gap" with scenarios {
+  expect_on(["..xxx...."; 7], "17 -r 0", CommandResult {
+    stdout: """
+      .#...####
+      ##......#
+      .#......#
+      .#.....#.
+      .#.....#.
+      .#....#..
+      ##....#..
+
+      Font: standard
+      Row 1, column 1: 17
+      Penalty: 17
+
+      """,
+  })
+}
