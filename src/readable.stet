@@ -10,6 +10,7 @@ import ./frame { Frame, Placed }
 pub spec fn is_readable(board: Board, font: Font, letters: [Placed], symbols: [Symbol]) -> Bool {
   fits(board, font, letters)
     and spells(font, letters, symbols)
+    and keeps_words(board, font, letters, symbols)
     and adds_no_character(board, font, letters)
     and every letter in letters { reads_as_intended(board, font, letter) }
 }
@@ -173,6 +174,54 @@ pub spec fn is_read_before(font: Font, first: Placed, second: Placed) -> Bool {
 pub spec fn gap_before(font: Font, letters: [Placed], i: Int) -> Int? {
   if not (0 < i < letters.size) or letters[i - 1].top != letters[i].top { return none }
   letters[i].left - right_of(font, letters[i - 1])
+}
+
+// The faults spoil no two neighbors in a word.
+pub spec fn keeps_words(board: Board, font: Font, letters: [Placed], symbols: [Symbol]) -> Bool {
+  every i in 1..min(letters.size, symbols.size) {
+    symbols[i].starts_word or read_as_neighbors(board, font, letters[i - 1], letters[i])
+  }
+}
+
+pub spec fn read_as_neighbors(board: Board, font: Font, first: Placed, second: Placed) -> Bool {
+  seen_gap(board, font, first, second) < font.word_gap.least
+}
+
+// The columns after the first letter's last lit lamp, and before the second one's first.
+pub spec fn seen_gap(board: Board, font: Font, first: Placed, second: Placed) -> Int {
+  (before, after) = (lit_columns(board, font, first), lit_columns(board, font, second))
+  last_lit = first.left + (before.find_last(true) else -1)
+  first_lit = second.left + (after.find(true) else after.size)
+  first_lit - last_lit - 1
+}
+
+// Whether each of a letter's columns has a lit lamp, which is one of its shape's that isn't dead.
+pub spec fn lit_columns(board: Board, font: Font, letter: Placed) -> [Bool] {
+  own = font.shapes.get(letter.shape) else return []
+  range_list(0, own.width).map(x => {
+    any y in 0..font.height {
+      pixel(own.rows, x, y) and lamp_at(board, letter.left + x, letter.top + y) is not :dead
+    }
+  })
+}
+
+// The harm: as drivers see them, no gap within a word is as wide as one between words.
+pub spec fn shows_word_breaks(
+  board: Board,
+  font: Font,
+  letters: [Placed],
+  symbols: [Symbol],
+) -> Bool {
+  every between in 1..min(letters.size, symbols.size) {
+    every within in 1..min(letters.size, symbols.size) {
+      if symbols[between].starts_word
+          and not symbols[within].starts_word
+          and letters[between - 1].top == letters[between].top {
+        seen_gap(board, font, letters[within - 1], letters[within])
+          < seen_gap(board, font, letters[between - 1], letters[between])
+      }
+    }
+  }
 }
 
 // Rule 3: stuck-on lamps add no character.

@@ -35,6 +35,10 @@ pub fn checked_frame(board: Board, font: Font, letters: [Placed], words: [Text])
     }
   }
 
+  // That holds between the lamps that light, too.
+  claim readable.keeps_words(board, font, letters, symbols_of(words))
+  claim readable.shows_word_breaks(board, font, letters, symbols_of(words))
+
   if not are_kept(board, font, letters, words) { panic("a layout breaks the rules") }
   seen = frame.draw(board, font, letters)
   proof readable.keeps_reading_order(font, letters, symbols_of(words))
