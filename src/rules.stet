@@ -106,6 +106,31 @@ fn starts_word(font: Font, previous: Placed, letter: Placed) -> Bool? {
   none
 }
 
+// Whether two letters that follow each other in a word are read that way.
+pub fn read_as_neighbors(board: Board, font: Font, first: Placed, second: Placed) -> Bool {
+  claim result == readable.read_as_neighbors(board, font, first, second)
+
+  (before, after) = (lit_columns(board, font, first), lit_columns(board, font, second))
+  last_lit = first.left + (before.find_last(true) else -1)
+  first_lit = second.left + (after.find(true) else after.size)
+  first_lit - last_lit <= font.word_gap.least
+}
+
+fn lit_columns(board: Board, font: Font, letter: Placed) -> List<Bool> {
+  claim result == readable.lit_columns(board, font, letter)
+
+  own = font.shapes[letter.shape]
+  List.filled_by(own.width, x => {
+    for y in 0..font.height {
+      if own.is_lit(x, y) and board.lamp(letter.left + x, letter.top + y).is_lit(true) {
+        return true
+      }
+    }
+
+    false
+  })
+}
+
 // Whether the letter is closer to its own shape than to a blank, and than to every shape of every
 // other letter, wherever the two share a column.
 pub fn is_legible(board: Board, font: Font, letter: Placed) -> Bool {

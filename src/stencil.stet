@@ -36,6 +36,9 @@ pub data Reading {
   hidden: Int,     // stuck-on lamps under its strokes
 }
 
+// How many columns at each side of a letter have none of its lamps lit, because they're dead.
+pub data Wear { dark_left: Int, dark_right: Int }
+
 // A shape that stuck-on lamps could be mistaken for. The bare stroke isn't one of the font's.
 pub type Mark {
   pub readonly shape: Size?,
@@ -150,6 +153,22 @@ pub inline fn Stencil.slide(self, strip: Strip, first: Int, end: Int, visit: fn(
 
     (lead, closest, shortfall) = @compare_with_rivals(wrong, wrong_count)
     visit(left, Reading { lead, closest, shortfall, darkened, hidden })
+  }
+}
+
+pub inline fn Stencil.wear(self, strip: Strip, left: Int) -> Wear {
+  start = (strip.padding + left - @overhang) * strip.height
+  var first_bit = (@overhang + @width) * strip.height, end_bit = @overhang * strip.height
+  for i, lit in @lit {
+    alive = lit & ~mask.word_at(strip.dead, start + 64 * i)
+    if alive == 0 { continue }
+    first_bit = min(first_bit, 64 * i + alive.trailing_zeros())
+    end_bit = 64 * (i + 1) - alive.leading_zeros()
+  }
+
+  Wear {
+    dark_left: first_bit / strip.height - @overhang,
+    dark_right: @overhang + @width - end_bit.ceil_div(strip.height),
   }
 }
 

@@ -1,0 +1,100 @@
+// A seam is where two letters of a word meet. This finds the places where the faults spoil one,
+// which depend on both letters' shapes and on the gap between them.
+import ./cost { Cost }
+import ./font { Font }
+import ./stencil { Stencil, Strip, Wear }
+
+// One way to draw a seam: two of the stencils, so many columns apart.
+pub type Joint { pub readonly first: Size, pub readonly gap: Size, pub readonly second: Size }
+
+// The joints with the narrowest gap come first.
+pub data Seam { letters: (Char, Char), joints: List<Joint> }
+
+// Some of a seam's joints are misread if their second letter is at `left`. There's a cost for each
+// joint, which is 0 for the others.
+pub data Snag { left: Int, costs: List<Cost> }
+
+// The seams of one message in one font, for boards of one width.
+pub type Seams { pub readonly all: List<Seam>, board_width: Size, word_gap: Int, reach: Int }
+
+pub fn Seams.new(font: Font, stencils: [Stencil], words: [Text], board_width: Size) -> Seams {
+  var pairs = Set<(Char, Char)>()
+  for word in words {
+    letters = word.char_list()
+    for i in 1..letters.size { pairs.add((letters[i - 1], letters[i])) }
+  }
+
+  widest_gap = min(font.letter_gap.most, board_width)
+  all = pairs.keys().map(letters => {
+    (firsts, seconds) = (drawing(letters.0, font, stencils), drawing(letters.1, font, stencils))
+    var joints = List<Joint>()
+    for gap in font.letter_gap.least..=widest_gap {
+      for first in firsts {
+        for second in seconds { joints.push(Joint { first, gap, second }) }
+      }
+    }
+
+    Seam { letters, joints }
+  })
+
+  reach = stencil.widest(font) + widest_gap
+  Seams { all, board_width, word_gap: font.word_gap.least, reach }
+}
+
+// Returns which of the stencils draw a letter.
+fn drawing(letter: Char, font: Font, stencils: [Stencil]) -> List<Size> {
+  List
+    .filled_by(stencils.size, i => Size(i))
+    .filter(i => font.shapes[stencils[i].shape].letter == letter)
+}
+
+// Returns the first `left` of a snag that the columns `first..end` could affect, and the one after
+// the last.
+pub fn Seams.lefts_reaching(self, first: Int, end: Int) -> (Int, Int) {
+  (max(first - @reach, 0), min(end + @reach, @board_width))
+}
+
+// Returns each seam's snags in the columns `first..end`, from left to right.
+pub fn Seams.snags(
+  self,
+  stencils: [Stencil],
+  strip: Strip,
+  first: Int,
+  end: Int,
+) -> List<List<Snag>> {
+  start = max(first - @reach, 0)
+  wear = stencils.map(stencil => {
+    count = max(min(end, @board_width - stencil.width + 1) - start, 0)
+    List.filled_by(count, i => stencil.wear(strip, start + i))
+  })
+
+  var costs = List.filled(end - start, List<Cost>())
+  @all.map(seam => {
+    for index, joint in seam.joints {
+      (before, after) = (wear[joint.first], wear[joint.second])
+      pitch = stencils[joint.first].width + joint.gap
+      for i in max(first - start, pitch)..after.size {
+        shortfall =
+          repairs_to_close(before[i - pitch].dark_right, after[i].dark_left, @word_gap - joint.gap)
+        if shortfall == 0 { continue }
+        costs[i].grow_to(seam.joints.size, 0)
+        costs[i][index] = cost.unreadable * shortfall
+      }
+    }
+
+    var found = List<Snag>()
+    for i in 0..costs.size {
+      if costs[i].is_empty() { continue }
+      found.push(Snag { left: start + i, costs: replace(edit costs[i], []) })
+    }
+
+    found
+  })
+}
+
+// Returns how many repairs it takes for two letters to have fewer than `limit` dark columns on the
+// sides that face each other. A shape reaches both of its sides, so one repair mends either letter.
+inline fn repairs_to_close(first_dark: Int, second_dark: Int, limit: Int) -> Int {
+  if first_dark + second_dark < limit { return 0 }
+  if min(first_dark, second_dark) < limit { 1 } else { 2 }
+}
