@@ -9,9 +9,6 @@
   font whose I is a bare stroke, one stuck-on lamp can make LI an exact U, and one dead lamp the
   reverse. It also refuses some perfect frames, such as a narrow LB whose B hides a stuck-on column.
   Judging neighbors in pairs would settle both, but both searches would have to be redesigned.
-- **May faults change the width of a gap?** Here gaps are measured as they're laid out. Three dead
-  columns can leave a word gap's worth of dark in 17, which then looks like 1 7. Requiring a lit lamp
-  in each letter's first and last column would stop that, but one dead lamp could then rule out a T.
 - **How far from a line may a stuck-on character be?** The spec only speaks of the displayed letters,
   but a stuck column reads as an I, and a stuck dot turns 15 into 1.5. So rule 3 refuses more than the
   spec's words do, as does counting a blank as a rival in rule 1. It stops at a usual word gap, though
@@ -29,8 +26,9 @@
 ## Rules that must always hold
 1. Every letter that drivers see is closer, by pixel count, to the intended letter than to any other
    in its font, or to a blank. A tie isn't closer.
-2. The words are all there, in order and spelled as given, and every gap between words is laid out
-   wider than any within one.
+2. The words are all there, in order and spelled as given. Measured between letters' lit lamps, every
+   gap between words is wider than any within a word, which is less than the font's least word gap.
+   A letter's lit lamps are those of its shape that aren't dead, so a stray light shortens no gap.
 3. Stuck-on lamps never add a character in a line's gaps, or within a usual word gap of its ends.
 4. The frame is what drivers will see: a dead lamp is dark, a stuck-on lamp is lit, and every other
    lamp is lit only where a letter is drawn.

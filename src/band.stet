@@ -3,21 +3,24 @@
 import ./board { Board }
 import ./cost { Cost }
 import ./font { Font }
+import ./seam { Seams, Snag }
 import ./stencil { Mark, Stencil, Strip }
 
-// A font that's been packed, with stencils for just the letters of one message.
-pub data Kit { font: Font, widest: Size, stencils: List<Stencil>, marks: List<Mark> }
+// A font that's been packed, with stencils and seams for just the letters of one message.
+pub data Kit { font: Font, widest: Size, stencils: List<Stencil>, seams: Seams, marks: List<Mark> }
 
-pub fn Kit.new(font: Font, letters: Set<Char>) -> Kit {
-  stencils = stencil.stencils(font, letters)
-  Kit { font, widest: stencil.widest(font), stencils, marks: stencil.marks(font) }
+pub fn Kit.new(font: Font, words: [Text], board_width: Size) -> Kit {
+  stencils = stencil.stencils(font, Set.of(words.flat_map(word => word.char_list())))
+  seams = Seams.new(font, stencils, words, board_width)
+  Kit { font, widest: stencil.widest(font), stencils, seams, marks: stencil.marks(font) }
 }
 
-// Each inner list has a cost for each left column at which the letter or the gap fits on the board.
+// Each letter and each gap has a cost for each left column at which it fits on the board.
 pub data Band {
   letters: List<List<Cost>>,  // by stencil
   gaps: List<List<Cost>>,     // by width, from 0 to the widest word gap that fits
   margins: Margins,
+  snags: List<List<Snag>>,  // by seam, from left to right
 }
 
 // The cost of the space before a line that starts at each column, and after one that ends there.
@@ -36,7 +39,8 @@ pub fn rows_affecting(top: Int, font_height: Int, board_height: Int) -> (Int, In
 pub fn Band.new(board: Board, kit: Kit, top: Int) -> Band {
   letters =
     kit.stencils.map(stencil => List.filled(max(board.width - stencil.width + 1, 0), Cost(0)))
-  var band = Band { letters, gaps: [], margins: Margins { before: [], after: [] } }
+  snags = List.filled(kit.seams.all.size, List<Snag>())
+  var band = Band { letters, gaps: [], margins: Margins { before: [], after: [] }, snags }
   band.refresh(board, kit, top, 0, board.width)
   band
 }
@@ -56,9 +60,21 @@ pub fn Band.refresh(edit self, board: Board, kit: Kit, top: Int, first: Int, end
     })
   }
 
+  @refresh_snags(kit, strip, first, end)
   marks = false_marks(kit, strip, strays)
   @gaps = gap_costs(kit.font.word_gap.most, strays, marks)
   @margins = margin_costs(kit.font.word_gap.usual, strays, marks)
+}
+
+fn Band.refresh_snags(edit self, kit: Kit, strip: Strip, first: Int, end: Int) {
+  (first_left, end_left) = kit.seams.lefts_reaching(first, end)
+  for index, found in take kit.seams.snags(kit.stencils, strip, first_left, end_left) {
+    edit snags = @snags[index]
+    later = snags.split_off(snags.partition_point(snag => snag.left < end_left))
+    snags.truncate(snags.partition_point(snag => snag.left < first_left))
+    snags.append(found)
+    snags.append(later)
+  }
 }
 
 // Item x is how many of the stuck-on lamps that affect the band are to the left of column x.

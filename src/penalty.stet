@@ -51,6 +51,7 @@ fn price_line(board: Board, font: Font, line: [Placed]) -> Int {
 
     total += points * (width - usual).abs()
     total += price_gap(board, font, top, letter.right(font), next.left)
+    if not is_word_gap { total += price_neighbors(board, font, letter, next) }
     usual_width += usual
   }
 
@@ -115,6 +116,25 @@ fn score(shape: Shape, left: Int, top: Int, is_lit: fn(Int, Int) -> Bool) -> Int
   }
 
   total
+}
+
+// Prices the repairs that two letters need to be seen in one word. Either one's nearest column can
+// be lit by one repair.
+fn price_neighbors(board: Board, font: Font, first: Placed, second: Placed) -> Int {
+  var start = first.right(font), end = second.left
+  while start > first.left and is_dark(board, font, first, start - 1) { start -= 1 }
+  while end < second.right(font) and is_dark(board, font, second, end) { end += 1 }
+  after_one_repair = min(end - first.right(font), second.left - start)
+  needed_repair * [end - start, after_one_repair].count(gap => gap >= font.word_gap.least)
+}
+
+// Whether all the lamps that a letter has in a column are dead.
+fn is_dark(board: Board, font: Font, letter: Placed, x: Int) -> Bool {
+  for y in letter.top..letter.top + font.height {
+    if letter.lights(font, x, y) and board.rows[y][x] is not :dead { return false }
+  }
+
+  true
 }
 
 fn price_gap(board: Board, font: Font, top: Int, start: Int, end: Int) -> Int {

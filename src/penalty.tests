@@ -13,6 +13,7 @@ data Prices {
   top: Int,
   letters: Map<(Size, Int), Int?> = Map(),
   gaps: Map<(Int, Int), Int> = Map(),
+  pairs: Map<(Placed, Placed), Int> = Map(),
 }
 
 // Returns none for a shape that no repair could make legible, which is never used.
@@ -37,14 +38,21 @@ fn Prices.gap(edit self, start: Int, end: Int) -> Int {
   found
 }
 
+fn Prices.pair(edit self, first: Placed, second: Placed) -> Int {
+  if @pairs.get((first, second)) is some(known) { return known }
+  found = price_neighbors(@board, @font, first, second)
+  @pairs[(first, second)] = found
+  found
+}
+
 // Part of a line, and its price so far.
 data Start { letters: List<Placed>, price: Int }
 
-// Returns the cheapest way to reach each column with one more letter.
+// Returns the cheapest way to add one more letter, for each of its shapes and places.
 fn Prices.extend(edit self, starts: [Start], letter: Char, starts_word: Bool) -> List<Start> {
   font = copy @font
   (gap, points) = if starts_word { (font.word_gap, 1) } else { (font.letter_gap, 3) }
-  var best = Map<Int, Start>()
+  var best = Map<Placed, Start>()
   for start in starts {
     for left in 0..@board.width {
       var before = start.price
@@ -57,11 +65,12 @@ fn Prices.extend(edit self, starts: [Start], letter: Char, starts_word: Bool) ->
       }
 
       for shape, drawn in font.shapes {
-        right = left + drawn.width
-        if drawn.letter != letter or right > @board.width { continue }
-        price = before + (@letter(shape, left) else continue)
-        if best.get(right) is some(known) and known.price <= price { continue }
-        best[right] = Start { letters: start.letters + [Placed { shape, left, top: @top }], price }
+        if drawn.letter != letter or left + drawn.width > @board.width { continue }
+        placed = Placed { shape, left, top: @top }
+        var price = before + (@letter(shape, left) else continue)
+        if not starts_word and start.letters.last() is some(last) { price += @pair(last, placed) }
+        if best.get(placed) is some(known) and known.price <= price { continue }
+        best[placed] = Start { letters: start.letters + [placed], price }
       }
     }
   }

@@ -47,6 +47,13 @@ test "a T isn't shown where the faults make it an F that's a column to its right
   expect not is_shown(worn, narrow, "STOP")
 }
 
+test "a later font is used where the first would show LEFT LANE CL OSED" {
+  var worn = Board.healthy(96, 7)
+  for edit row in worn.rows { row[64..68].fill(:dead) }
+  outcome = Plan.new(worn, built_in.fonts(), words_of("LEFT LANE CLOSED")).outcome()
+  expect outcome.layout?.font == 1 and outcome.cost == 76
+}
+
 test "a line keeps a usual word gap away from a stuck dot" {
   width = each(9, 10)
   var worn = Board.healthy(width, 3)
@@ -79,6 +86,7 @@ test "two lines need the least line gap between them" {
 
 fn follows_rules(board: Board, font: Font, letters: [Placed]) -> Bool {
   letters.all(letter => rules.is_legible(board, font, letter))
+    and rules.keeps_words(board, font, letters)
     and not rules.has_false_mark(board, font, letters)
 }
 
@@ -98,6 +106,17 @@ fn case_with_random_gaps(seed: u64) -> Case {
   font = with_random_gaps(edit rng, random_font(edit rng, "AABC", 3, 2 + rng.below(2)))
   board = random_board(edit rng, 3 + rng.below(12), 2 + rng.below(8), rng.below(30))
   Case { board, font, words: words_of(["A", "AB", "B C", "BC A"][rng.below(4)]) }
+}
+
+// The letters are wide enough to lose a column and still be legible.
+fn case_with_dead_columns(seed: u64) -> Case {
+  var rng = random.new(seed)
+  font = random_font(edit rng, "AABBC", 6, 4 + rng.below(3))
+  var board = random_board(edit rng, 10 + rng.below(8), font.height, rng.below(8))
+  start = rng.below(board.width - 3)
+  end = start + 1 + rng.below(3)
+  for edit row in board.rows { row[start..end].fill(:dead) }
+  Case { board, font, words: words_of(["AB", "ABA", "BA C"][rng.below(3)]) }
 }
 
 // Returns whether the message was shown.
@@ -129,6 +148,11 @@ test "the search finds the best of all layouts, and refuses only if none is read
 test "it does so whatever the font's gaps are" (seed: u64) {
   set_time_limit(120s)
   _ = expect_best_of_all_layouts(case_with_random_gaps(seed))
+}
+
+test "and where dead columns could split a word" (seed: u64) {
+  set_time_limit(120s)
+  _ = expect_best_of_all_layouts(case_with_dead_columns(seed))
 }
 
 test "those cases have plenty of messages that are shown, and plenty that are refused" {

@@ -10,6 +10,9 @@ import ./frame { Placed }
 import ./readable { Symbol, gap_before, is_readable, right_of, symbols_of }
 import ./survey { Survey, is_true_of }
 
+// Whether a symbol may be at each place on a line, by shape and left column.
+type Reached = List<List<Bool>>
+
 // A search that refuses a message that could be shown has a bug.
 pub fn confirm(board: Board, fonts: [Font], words: [Text]) {
   claim every font in fonts { readable.cannot_show(board, font, words) }
@@ -26,7 +29,7 @@ pub fn is_justified(board: Board, font: Font, words: [Text]) -> Bool {
   symbols = spell_out(words)
   if symbols.is_empty() { return false }
   if symbols.any(symbol => font.shapes.all(shape => shape.letter != symbol.letter)) { return true }
-  kit = Kit.new(font, Set.of(symbols.map(symbol => symbol.letter)))
+  kit = Kit.new(font, words, board.width)
   top_count = max(board.height() - font.height + 1, 0)
   surveys = parallel.filled_by(top_count, top => Survey.new(board, font, kit, top))
 
@@ -98,20 +101,19 @@ fn line_ends(
     }
   }
 
-  var may_end = List<Bool>(), rights = List.filled(board.width + 1, false)
+  var may_end = List<Bool>(), reached = Reached()
   for i, symbol in symbols {
-    invariant may_end.size == i and rights.size == board.width + 1
+    invariant may_end.size == i
     invariant every letters: List<Placed> {
       if is_readable(board, font, letters, symbols)
           and has_line_starts(font, letters, top, may_start) {
-        has_line_ends(font, letters, top, may_end) and reaches(font, letters, i - 1, top, rights)
+        has_line_ends(font, letters, top, may_end) and reaches(letters, i - 1, top, reached)
       }
     }
 
-    spec before = rights
-    if may_start[i] or rights.has(true) {
-      lefts = left_edges(font, survey, symbol, may_start[i], rights)
-      rights = right_edges(font, survey, symbol.letter, lefts)
+    spec before = reached
+    if may_start[i] or reached.any(lefts => lefts.has(true)) {
+      reached = advance(board, font, survey, symbol, may_start[i], reached, top)
     }
 
     // The survey rules out only what's truly bad, so it lets a readable layout's letter through.
@@ -119,8 +121,7 @@ fn line_ends(
       if is_readable(board, font, letters, symbols)
           and has_line_starts(font, letters, top, may_start)
           and letters[i].top == top {
-        is_left_edge(font, survey, symbol, may_start[i], before, letters[i].left)
-          and is_unchallenged(font, survey, letters[i], symbol.letter)
+        is_next(font, survey, symbol, may_start[i], before, letters[i])
           and (gap_before(font, letters, i + 1) is not none
             or has_margin_after(survey, right_of(font, letters[i])))
       }
@@ -128,80 +129,92 @@ fn line_ends(
       passes_survey(board, font, letters, symbols, survey, i, may_start[i], before)
     }
 
-    // So if a readable layout has this letter on this line, the search has reached its right edge.
+    // So if a readable layout has this letter on this line, the search has reached it.
     prove every letters: List<Placed> {
       if is_readable(board, font, letters, symbols)
           and has_line_starts(font, letters, top, may_start) {
-        reaches(font, letters, i, top, rights)
+        reaches(letters, i, top, reached)
       }
     }
 
-    may_end.push(may_end_line(survey, rights))
+    may_end.push(may_end_line(font, survey, reached))
   }
 
   may_end
 }
 
-// Returns whether a symbol may begin at each column: after a margin if it may start a line, or
-// after a gap from one of the right edges of the symbol before it.
-fn left_edges(
+// Returns where a symbol may be, given where the one before it may be.
+fn advance(
+  board: Board,
   font: Font,
   survey: Survey,
   symbol: Symbol,
   may_start: Bool,
-  rights: [Bool],
-) -> List<Bool> {
-  claim result.size == rights.size
-  claim every left in 0..rights.size {
-    if is_left_edge(font, survey, symbol, may_start, rights, left) { result[left] }
+  before: Reached,
+  top: Int,
+) -> Reached {
+  claim every letter: Placed {
+    if letter.top == top
+        and 0 <= letter.left
+        and right_of(font, letter) <= board.width
+        and is_next(font, survey, symbol, may_start, before, letter) {
+      is_reached(result, letter)
+    }
   }
 
-  gap = if symbol.starts_word { font.word_gap } else { font.letter_gap }
-  List.filled_by(rights.size, left => {
-    (may_start and survey.may_start_line(left)) or follows_gap(survey, gap, rights, left)
+  shapes_before =
+    List.filled_by(before.size, shape => Size(shape)).filter(shape => not before[shape].is_empty())
+  List.filled_by(font.shapes.size, shape => {
+    if font.shapes[shape].letter != symbol.letter { return List<Bool>() }
+    List.filled_by(max(board.width - font.shapes[shape].width + 1, 0), left => {
+      letter = Placed { shape, left, top }
+      survey.may_be_legible(shape, left)
+        and ((may_start and survey.may_start_line(left))
+          or shapes_before.any(last => follows(font, survey, symbol, last, before[last], letter)))
+    })
   })
 }
 
-fn follows_gap(survey: Survey, gap: Gap, rights: [Bool], left: Int) -> Bool {
-  claim if is_after_gap(survey, gap, rights, left) { result }
+// Whether a letter may come after a gap from one shape, which may be at any of these columns.
+fn follows(
+  font: Font,
+  survey: Survey,
+  symbol: Symbol,
+  shape: Size,
+  lefts: [Bool],
+  letter: Placed,
+) -> Bool {
+  claim every previous: Placed {
+    if previous.shape == shape
+        and lefts.get(previous.left) == true
+        and is_after(font, survey, symbol, previous, letter) {
+      result
+    }
+  }
 
-  for right in max(left - gap.most, 0)..left - gap.least + 1 {
-    if rights[right] and survey.may_be_clear(right, left) { return true }
+  gap = if symbol.starts_word { font.word_gap } else { font.letter_gap }
+  width = font.shapes[shape].width
+  for left in max(letter.left - gap.most - width, 0)..letter.left - gap.least - width + 1 {
+    if lefts[left]
+        and survey.may_be_clear(left + width, letter.left)
+        and (symbol.starts_word
+          or survey.may_be_neighbors(Placed { shape, left, top: letter.top }, letter)) {
+      return true
+    }
   }
 
   false
 }
 
-// Returns whether some shape of a letter may end at each column.
-fn right_edges(font: Font, survey: Survey, letter: Char, lefts: [Bool]) -> List<Bool> {
-  claim result.size == lefts.size
-  claim every placed: Placed {
-    if is_unchallenged(font, survey, placed, letter)
-        and lefts.get(placed.left) == true
-        and right_of(font, placed) < lefts.size {
-      result.get(right_of(font, placed)) == true
+fn may_end_line(font: Font, survey: Survey, reached: Reached) -> Bool {
+  claim every letter: Placed {
+    if is_reached(reached, letter) and has_margin_after(survey, right_of(font, letter)) { result }
+  }
+
+  for shape, lefts in reached {
+    for left, is_there in lefts {
+      if is_there and survey.may_end_line(left + font.shapes[shape].width) { return true }
     }
-  }
-
-  var rights = List.filled(lefts.size, false)
-  for index, shape in font.shapes {
-    if shape.letter != letter { continue }
-    rights = List.filled_by(rights.size, right => {
-      left = right - shape.width
-      rights[right] or (left >= 0 and lefts[left] and survey.may_be_legible(index, left))
-    })
-  }
-
-  rights
-}
-
-fn may_end_line(survey: Survey, rights: [Bool]) -> Bool {
-  claim if any right in 0..rights.size { rights[right] and has_margin_after(survey, right) } {
-    result
-  }
-
-  for right, is_reached in rights {
-    if is_reached and survey.may_end_line(right) { return true }
   }
 
   false

@@ -59,6 +59,7 @@ pub fn are_kept(board: Board, font: Font, letters: [Placed], words: [Text]) -> B
     and read_words(font, letters) is some(shown)
     and shown == words
     and not parallel.map(letters, letter => is_legible(board, font, letter)).has(false)
+    and keeps_words(board, font, letters)
     and not has_false_mark(board, font, letters)
 }
 
@@ -104,6 +105,24 @@ fn starts_word(font: Font, previous: Placed, letter: Placed) -> Bool? {
   if font.word_gap.least <= gap <= font.word_gap.most { return true }
   if font.letter_gap.least <= gap <= font.letter_gap.most { return false }
   none
+}
+
+// Whether the faults spoil no two neighbors in a word.
+pub fn keeps_words(board: Board, font: Font, letters: [Placed]) -> Bool {
+  claim every symbols: List<readable.Symbol> {
+    if spells(font, letters, symbols) {
+      result == readable.keeps_words(board, font, letters, symbols)
+    }
+  }
+
+  for i in 1..letters.size {
+    if starts_word(font, letters[i - 1], letters[i]) == false
+        and not read_as_neighbors(board, font, letters[i - 1], letters[i]) {
+      return false
+    }
+  }
+
+  true
 }
 
 // Whether two letters that follow each other in a word are read that way.

@@ -48,6 +48,11 @@ fn drawing(letter: Char, font: Font, stencils: [Stencil]) -> List<Size> {
     .filter(i => font.shapes[stencils[i].shape].letter == letter)
 }
 
+// Returns which seam is between two letters that are neighbors in the message.
+pub fn Seams.find(self, first: Char, second: Char) -> Size {
+  @all.find_where(seam => seam.letters == (first, second)) else panic("they're neighbors")
+}
+
 // Returns the first `left` of a snag that the columns `first..end` could affect, and the one after
 // the last.
 pub fn Seams.lefts_reaching(self, first: Int, end: Int) -> (Int, Int) {

@@ -12,6 +12,7 @@ import ./stencil { Strip }
 // What's wrong with the rows that one line would take.
 pub data Survey {
   is_illegible: List<List<Bool>>,  // by shape and left column, for the message's letters
+  bad_neighbors: Set<(Placed, Placed)>,  // letters that can't follow each other in a word
   mark_ends: List<Int>,  // a gap that starts at column x and reaches item x holds a false mark
   is_marked_before: List<Bool>,  // by the column where a line would start
   is_marked_after: List<Bool>,  // by the first column after a line
@@ -26,6 +27,11 @@ pub fn Survey.new(board: Board, font: Font, kit: Kit, top: Int) -> Survey {
     shape => illegible_columns(board, font, kit, strip, shape, top),
   )
   Survey {
+    bad_neighbors: bad_neighbors(
+      board,
+      font,
+      suspect_neighbors(board, kit, strip, is_illegible, top),
+    ),
     is_illegible,
     mark_ends: mark_ends(board, font, kit, strip, top),
     is_marked_before: marked_before(board, font, kit, strip, top),
@@ -37,19 +43,24 @@ pub fn Survey.may_be_legible(self, shape: Size, left: Int) -> Bool {
   @is_illegible[shape].get(left) != true
 }
 
+pub fn Survey.may_be_neighbors(self, first: Placed, second: Placed) -> Bool {
+  not @bad_neighbors.has((first, second))
+}
+
 pub fn Survey.may_be_clear(self, start: Int, end: Int) -> Bool { end < @mark_ends[start] }
 
 pub fn Survey.may_start_line(self, left: Int) -> Bool { @is_marked_before.get(left) != true }
 
 pub fn Survey.may_end_line(self, right: Int) -> Bool { @is_marked_after.get(right) != true }
 
-// It rules out no letter that's legible, and no gap or margin that's clear.
+// It rules out no letter or pair of letters that's legible, and no gap or margin that's clear.
 pub spec fn is_true_of(survey: Survey, board: Board, font: Font, top: Int) -> Bool {
   survey.is_illegible.size == font.shapes.size
     and survey.mark_ends.size == board.width + 1
     and (every shape, columns in survey.is_illegible {
       are_illegible(columns, board, font, shape, top)
     })
+    and are_bad_neighbors(survey.bad_neighbors, board, font)
     and (every start, end in survey.mark_ends { is_past_clear(board, font, start, end, top) })
     and are_marked_before(survey.is_marked_before, board, font, top)
     and are_marked_after(survey.is_marked_after, board, font, top)
@@ -61,6 +72,10 @@ spec fn are_illegible(columns: [Bool], board: Board, font: Font, shape: Int, top
       not reads_as_intended(board, font, letter)
     }
   }
+}
+
+spec fn are_bad_neighbors(pairs: Set<(Placed, Placed)>, board: Board, font: Font) -> Bool {
+  every pair in pairs { not readable.read_as_neighbors(board, font, pair.0, pair.1) }
 }
 
 spec fn is_past_clear(board: Board, font: Font, start: Int, mark_end: Int, top: Int) -> Bool {
@@ -91,6 +106,44 @@ fn illegible_columns(
     suspects[left] is some(rival)
       and rules.is_mistaken_for(board, font, Placed { shape, left, top }, rival.shape, rival.offset)
   })
+}
+
+// Returns the letters of each snagged joint, unless one of them is ruled out already.
+fn suspect_neighbors(
+  board: Board,
+  kit: Kit,
+  strip: Strip,
+  is_illegible: [List<Bool>],
+  top: Int,
+) -> List<(Placed, Placed)> {
+  var suspects = List<(Placed, Placed)>()
+  for seam, snags in kit.seams.snags(kit.stencils, strip, 0, board.width) {
+    for index, joint in kit.seams.all[seam].joints {
+      (before, after) = (kit.stencils[joint.first], kit.stencils[joint.second])
+      for snag in snags {
+        first = Placed { shape: before.shape, left: snag.left - joint.gap - before.width, top }
+        second = Placed { shape: after.shape, left: snag.left, top }
+        if snag.costs[index] > 0
+            and not is_illegible[first.shape][first.left]
+            and not is_illegible[second.shape][second.left] {
+          suspects.push((first, second))
+        }
+      }
+    }
+  }
+
+  suspects
+}
+
+fn bad_neighbors(board: Board, font: Font, suspects: [(Placed, Placed)]) -> Set<(Placed, Placed)> {
+  claim are_bad_neighbors(result, board, font)
+
+  var found = Set<(Placed, Placed)>()
+  for pair in suspects {
+    if not rules.read_as_neighbors(board, font, pair.0, pair.1) { found.add(pair) }
+  }
+
+  found
 }
 
 fn mark_ends(board: Board, font: Font, kit: Kit, strip: Strip, top: Int) -> List<Int> {

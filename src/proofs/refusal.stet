@@ -27,29 +27,42 @@ spec fn has_line_ends(font: Font, letters: [Placed], top: Int, may_end: [Bool]) 
   }
 }
 
-// If letter i is on this line, its right edge has been reached.
-spec fn reaches(font: Font, letters: [Placed], i: Int, top: Int, rights: [Bool]) -> Bool {
+// If letter i is on this line, it has been reached.
+spec fn reaches(letters: [Placed], i: Int, top: Int, reached: Reached) -> Bool {
   letter = letters.get(i) else return true
-  letter.top != top or rights.get(right_of(font, letter)) == true
+  letter.top != top or is_reached(reached, letter)
 }
 
-spec fn is_left_edge(
+spec fn is_reached(reached: Reached, letter: Placed) -> Bool {
+  reached.get(letter.shape) is some(lefts) and lefts.get(letter.left) == true
+}
+
+spec fn is_next(
   font: Font,
   survey: Survey,
   symbol: Symbol,
   may_start: Bool,
-  rights: [Bool],
-  left: Int,
+  before: Reached,
+  letter: Placed,
 ) -> Bool {
-  gap = if symbol.starts_word { font.word_gap } else { font.letter_gap }
-  (may_start and survey.is_marked_before.get(left) != true)
-    or is_after_gap(survey, gap, rights, left)
+  is_unchallenged(font, survey, letter, symbol.letter)
+    and ((may_start and survey.is_marked_before.get(letter.left) != true) or any previous: Placed {
+      is_reached(before, previous) and is_after(font, survey, symbol, previous, letter)
+    })
 }
 
-spec fn is_after_gap(survey: Survey, gap: Gap, rights: [Bool], left: Int) -> Bool {
-  any right in 0..rights.size {
-    rights[right] and gap.least <= left - right <= gap.most and is_open(survey, right, left)
-  }
+spec fn is_after(
+  font: Font,
+  survey: Survey,
+  symbol: Symbol,
+  previous: Placed,
+  letter: Placed,
+) -> Bool {
+  gap = if symbol.starts_word { font.word_gap } else { font.letter_gap }
+  previous.top == letter.top
+    and gap.least <= letter.left - right_of(font, previous) <= gap.most
+    and is_open(survey, right_of(font, previous), letter.left)
+    and (symbol.starts_word or not survey.bad_neighbors.has((previous, letter)))
 }
 
 spec fn has_margin_after(survey: Survey, right: Int) -> Bool {
@@ -76,14 +89,13 @@ proof fn passes_survey(
   survey: Survey,
   i: Int,
   may_start: Bool,
-  rights: [Bool],
+  before: Reached,
 ) {
   require is_readable(board, font, letters, symbols), 0 <= i < letters.size
   require is_true_of(survey, board, font, letters[i].top)
   require may_start or gap_before(font, letters, i) is not none
-  require reaches(font, letters, i - 1, letters[i].top, rights)
-  claim is_left_edge(font, survey, symbols[i], may_start, rights, letters[i].left)
-  claim is_unchallenged(font, survey, letters[i], symbols[i].letter)
+  require reaches(letters, i - 1, letters[i].top, before)
+  claim is_next(font, survey, symbols[i], may_start, before, letters[i])
   claim gap_before(font, letters, i + 1) is not none
     or has_margin_after(survey, right_of(font, letters[i]))
 }
