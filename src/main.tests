@@ -24,6 +24,33 @@ const padded_font = """
           .#. #.#
   """
 
+// Its I is a bare stroke, so LI is one lamp from a U.
+const slim_font = """
+  name slim
+  letter-gap 1 1 2
+  word-gap 3 3 4
+  line-gap 1 2
+  letters L   I U     H    T   S    B
+          #.. # #...# #..# ### .### ###.
+          #.. # #...# #..# .#. #... #..#
+          #.. # #...# #### .#. .##. ###.
+          #.. # #...# #..# .#. ...# #..#
+          ### # ##### #..# .#. ###. ###.
+  """
+
+const inches_font = """
+  name inches
+  letter-gap 1 1 2
+  word-gap 3 3 4
+  line-gap 1 2
+  letters 6   ' "
+          ### # #.#
+          #.. # #.#
+          ### . ...
+          #.# . ...
+          ### . ...
+  """
+
 const twin_font = "name twins\nletter-gap 1 1 1\nword-gap 2 2 2\nline-gap 1 1\nletters O 0\n# #"
 
 fn with_files(scene: fn()) {
@@ -40,6 +67,8 @@ fn with_files(scene: fn()) {
     ("mine", small_font),
     ("padded", padded_font),
     ("twins", twin_font),
+    ("slim", slim_font),
+    ("inches", inches_font),
   ]
 
   scenarios.run(main, autostart: false, files: files.map(x => (x.0, x.1.bytes)), scene)
@@ -231,4 +260,42 @@ test "a gap in a word may look one column less than a word gap" with scenarios {
 
       """,
   })
+}
+
+test "a stuck-on lamp doesn't turn LIT into UT" with scenarios {
+  var rows: [Str; 5] = ["........."; 5]
+  rows[4] = "...*....."
+  expect_on(rows, "LIT -f slim -r 1", refused_until("Row 5, column 4 (stuck on)", 0))
+}
+
+test "a dead lamp doesn't turn BUS into BLIS" with scenarios {
+  var rows: [Str; 5] = ["................"; 5]
+  rows[0] = "...............x"
+  rows[4] = "........x......."
+  expect_on(rows, "BUS -f slim -r 0", CommandResult {
+    stdout: """
+      .###..#...#..##.
+      .#..#.#...#.#...
+      .###..#...#..##.
+      .#..#.#...#....#
+      .###..##.##.###.
+
+      Font: slim
+      Row 1, column 2: BUS
+      Penalty: 29
+
+      """,
+  })
+}
+
+test "nor leave the H of HIT as close to II as to itself" with scenarios {
+  var rows: [Str; 5] = [".........."; 5]
+  rows[2] = "..x......."
+  expect_on(rows, "HIT -f slim -r 1", refused_until("Row 3, column 3 (dead)", 0))
+}
+
+test "a font is no use if it draws one letter just like two" with scenarios {
+  message = each(`'6"'`, `"6''"`)
+  reason = "font inches can't tell one letter from two"
+  expect_on(["..........."; 5], "{message} -f inches", refused(reason))
 }
