@@ -1,6 +1,7 @@
 import random
 import ./board { Board }
 import ./font { Font, Gap, LineGap }
+import ./frame { Placed }
 
 // A font that's small enough to reason about by hand.
 pub fn tiny_font() -> Font {
@@ -42,6 +43,21 @@ pub fn random_board(edit rng: random.Rng, width: Size, height: Size, percent: In
     for edit lamp in row {
       if rng.below(100) < percent {
         lamp = if rng.below(2) == 0 { :dead } else { :stuck_on }
+      }
+    }
+  }
+
+  made
+}
+
+// Makes a board that shows some letters when others are drawn.
+pub fn disguising(width: Size, font: Font, drawn: [Placed], seen: [Placed]) -> Board {
+  var made = Board.healthy(width, font.height)
+  for y in 0..font.height {
+    for x in 0..width {
+      is_lit = seen.any(letter => letter.lights(font, x, y))
+      if is_lit != drawn.any(letter => letter.lights(font, x, y)) {
+        made.rows[y][x] = if is_lit { :stuck_on } else { :dead }
       }
     }
   }

@@ -2,7 +2,8 @@ import random
 import ./built_in
 import ./frame { Placed }
 import ./helpers {
-  board_of, random_board, random_font, roomy_font, tiny_font, with_random_gaps, words_of,
+  board_of, disguising, random_board, random_font, roomy_font, tiny_font, with_random_gaps,
+  words_of,
 }
 import ./model
 import ./penalty
@@ -82,6 +83,32 @@ test "two lines need the least line gap between them" {
   expect is_shown(Board.healthy(1, 11), roomy_font(), "I I")
   expect Plan.new(Board.healthy(1, 10), [roomy_font()], words_of("I I")) fails Hopeless { .. }
   expect not is_shown(board_of("x x . . . . . . . . ."), roomy_font(), "I I")
+}
+
+test "two letters are never shown as exactly one, nor one as two" (seed: u64) {
+  var rng = random.new(seed)
+  font = with_random_gaps(edit rng, random_font(edit rng, "ABC", 3, 4 + rng.below(6)))
+  gap = font.letter_gap.least + rng.below(font.letter_gap.most - font.letter_gap.least + 1)
+  two: List<Placed> = [
+    Placed { shape: 0, left: 0, top: 0 },
+    Placed { shape: 1, left: font.shapes[0].width + gap, top: 0 },
+  ]
+
+  // The W is AB with one more lamp, which is in the gap.
+  width = two[1].right(font)
+  var rows = frame.draw(Board.healthy(width, font.height), font, two)
+  rows[rng.below(font.height)][two[1].left - 1 - rng.below(gap)] = true
+  joined = font.Shape { letter: 'W', is_alternate: false, width, rows }
+  with_w = Font { ..font, shapes: font.shapes + [joined] }
+  one: List<Placed> = [Placed { shape: 3, left: 0, top: 0 }]
+
+  for (word, drawn, seen) in [("AB", two, one), ("W", one, two)] {
+    plan = Plan.new(disguising(width, with_w, drawn, seen), [with_w], words_of(word)) catch _ {
+      continue
+    }
+
+    expect plan.best_layout()?.letters != drawn
+  }
 }
 
 fn follows_rules(board: Board, font: Font, letters: [Placed]) -> Bool {

@@ -6,13 +6,14 @@ import ./board { Board, Lamp }
 import ./font { Font, Shape }
 import ./frame { Frame, Placed }
 
-// An allowed layout that keeps rules 1 to 3.
+// An allowed layout that keeps rules 1 to 3, and rule 7.
 pub spec fn is_readable(board: Board, font: Font, letters: [Placed], symbols: [Symbol]) -> Bool {
   fits(board, font, letters)
     and spells(font, letters, symbols)
     and keeps_words(board, font, letters, symbols)
     and adds_no_character(board, font, letters)
-    and every letter in letters { reads_as_intended(board, font, letter) }
+    and (every letter in letters { reads_as_intended(board, font, letter) })
+    and every letter in letters { reads_as_one(board, font, letter) }
 }
 
 // Rule 5: what a refusal has to mean, of each font.
@@ -183,8 +184,10 @@ pub spec fn keeps_words(board: Board, font: Font, letters: [Placed], symbols: [S
   }
 }
 
+// They look neither like two words, nor like one letter (rule 7).
 pub spec fn read_as_neighbors(board: Board, font: Font, first: Placed, second: Placed) -> Bool {
   seen_gap(board, font, first, second) < font.word_gap.least
+    and read_as_two(board, font, first, second)
 }
 
 // The columns after the first letter's last lit lamp, and before the second one's first.
@@ -290,6 +293,73 @@ pub spec fn shows_shape(board: Board, shape: Shape, left: Int, top: Int) -> Bool
 
 pub spec fn stuck_on_in_row(board: Board, row: [Bool], left: Int, y: Int) -> Int {
   range_list(0, row.size).count(x => row[x] and lamp_at(board, left + x, y) is :stuck_on)
+}
+
+// Rule 7: one letter doesn't look like two, nor two like one.
+
+// The letter is closer to its own shape than to any two that are an allowed letter gap apart, and
+// that each share a column with it.
+pub spec fn reads_as_one(board: Board, font: Font, letter: Placed) -> Bool {
+  every first: Placed, second: Placed {
+    if overlaps(font, first, letter)
+        and overlaps(font, second, letter)
+        and may_follow(font, first, second, false) {
+      lead_over_two(board, font, letter, first, second) > 0
+    }
+  }
+}
+
+// Two neighbors are closer to their own shapes than to any one that shares a column with both.
+pub spec fn read_as_two(board: Board, font: Font, first: Placed, second: Placed) -> Bool {
+  every rival: Placed {
+    if overlaps(font, rival, first) and overlaps(font, rival, second) {
+      lead_over_one(board, font, first, second, rival) > 0
+    }
+  }
+}
+
+// The rival is any of the font's shapes, in the letter's rows, and the two share a column.
+pub spec fn overlaps(font: Font, rival: Placed, letter: Placed) -> Bool {
+  rival.shape < font.shapes.size
+    and rival.top == letter.top
+    and rival.left < right_of(font, letter)
+    and letter.left < right_of(font, rival)
+}
+
+pub spec fn lead_over_two(board: Board, font: Font, letter: Placed, first: Placed, second: Placed) -> Int {
+  (start, end) = (min(letter.left, first.left), max(right_of(font, letter), right_of(font, second)))
+  group_lead(board, font, [letter], [first, second], letter.top, start, end)
+}
+
+pub spec fn lead_over_one(board: Board, font: Font, first: Placed, second: Placed, rival: Placed) -> Int {
+  (start, end) = (min(first.left, rival.left), max(right_of(font, second), right_of(font, rival)))
+  group_lead(board, font, [first, second], [rival], first.top, start, end)
+}
+
+// By how many pixels the columns `start..end` of a line are closer to some letters than to some
+// rivals, when those letters are the only ones on the board.
+pub spec fn group_lead(
+  board: Board,
+  font: Font,
+  letters: [Placed],
+  rivals: [Placed],
+  top: Int,
+  start: Int,
+  end: Int,
+) -> Int {
+  range_list(start, end).sum(x => column_lead(board, font, letters, rivals, top, x))
+}
+
+pub spec fn column_lead(board: Board, font: Font, letters: [Placed], rivals: [Placed], top: Int, x: Int) -> Int {
+  range_list(0, font.height).sum(y => pixel_lead(board, font, letters, rivals, x, top + y))
+}
+
+pub spec fn pixel_lead(board: Board, font: Font, letters: [Placed], rivals: [Placed], x: Int, y: Int) -> Int {
+  lamp = lamp_at(board, x, y)
+  is_own = any letter in letters { frame.is_drawn_at(font, letter, x, y) }
+  is_rivals = any rival in rivals { frame.is_drawn_at(font, rival, x, y) }
+  is_lit = lamp is :stuck_on or (lamp is :working and is_own)
+  Int(is_lit != is_rivals) - Int(is_lit != is_own)
 }
 
 // There's no light beyond the board's edges.

@@ -13,6 +13,8 @@ import ./readable {
 pub fn checked_frame(board: Board, font: Font, letters: [Placed], words: [Text]) -> Frame {
   claim fits(board, font, letters) and spells(font, letters, symbols_of(words))
   claim every letter in letters { reads_as_intended(board, font, letter) }
+  claim every letter in letters { readable.reads_as_one(board, font, letter) }
+  claim readable.keeps_words(board, font, letters, symbols_of(words))
   claim adds_no_character(board, font, letters)
   claim frame.shows(result, board, font, letters)
 
@@ -36,7 +38,6 @@ pub fn checked_frame(board: Board, font: Font, letters: [Placed], words: [Text])
   }
 
   // That holds between the lamps that light, too.
-  claim readable.keeps_words(board, font, letters, symbols_of(words))
   claim readable.shows_word_breaks(board, font, letters, symbols_of(words))
 
   if not are_kept(board, font, letters, words) { panic("a layout breaks the rules") }

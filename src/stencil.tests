@@ -1,7 +1,7 @@
 import random
 import ./built_in
 import ./frame { Placed }
-import ./helpers { board_of, random_board, random_font, tiny_font }
+import ./helpers { board_of, disguising, random_board, random_font, tiny_font }
 import ./rules
 
 fn readings(stencil: Stencil, font: Font, board: Board, top: Int) -> List<Reading> {
@@ -46,28 +46,14 @@ test "so are the built-in letters" {
   expect_plain_answers(font, "EIMO1.", random_board(edit rng, 30, 7, 15), 0)
 }
 
-// Makes a board that shows one shape when another is drawn, each with its own left column.
-fn disguising(width: Size, drawn: Shape, drawn_left: Int, seen: Shape, seen_left: Int) -> Board {
-  var board = Board.healthy(width, drawn.rows.size)
-  for y in 0..board.height() {
-    for x in 0..width {
-      is_lit = seen.is_lit(x - seen_left, y)
-      if is_lit != drawn.is_lit(x - drawn_left, y) {
-        board.rows[y][x] = if is_lit { :stuck_on } else { :dead }
-      }
-    }
-  }
-
-  board
-}
-
 test "no letter is legible if the faults make it exactly another, anywhere" (seed: u64) {
   var rng = random.new(seed)
   font = random_font(edit rng, "AB", 6, 1 + rng.below(7))
   [stencil] = stencils(font, Set.of(['A'])) else panic("there's one A")
+  letter = Placed { shape: 0, left: 12, top: 0 }
   for left in 0..=24 {
-    board = disguising(30, font.shapes[0], 12, font.shapes[1], left)
-    expect not rules.is_legible(board, font, Placed { shape: 0, left: 12, top: 0 })
+    board = disguising(30, font, [letter], [Placed { shape: 1, left, top: 0 }])
+    expect not rules.is_legible(board, font, letter)
     expect readings(stencil, font, board, 0)[12].lead <= 0
   }
 }
