@@ -45,7 +45,7 @@ pub type Setter {
 data Front { first: Int, costs: List<Cost>, by_next_move: List<List<Cost>> = [] }
 
 // Why a font is no use for a message, whatever is repaired.
-pub type Obstacle = missing_letter(Char) | twin_letter(Char) | too_long
+pub type Obstacle = missing_letter(Char) | twin_letter(Char) | too_long | one_like_two
 
 pub fn Setter.new(font: Font, message: [Text], board_width: Size) -> Setter {
   kit = Kit.new(font, message, board_width)

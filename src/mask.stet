@@ -15,6 +15,13 @@ pub inline fn word_at(mask: [u64], bit: Size) -> u64 {
   join(mask[bit / 64], mask[bit / 64 + 1], bit % 64)
 }
 
+// Returns so many words, beginning at any bit.
+pub fn cut(mask: [u64], start: Int, size: Int) -> Mask {
+  List.filled_by(size, i => word_at(mask, start + 64 * i))
+}
+
+pub fn count(mask: [u64]) -> Int { mask.sum(word => word.count_ones()) }
+
 inline fn join(low: u64, high: u64, shift: Int) -> u64 {
   require 0 <= shift < 64
   claim every i in 0..64 {

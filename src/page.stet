@@ -5,7 +5,7 @@ import ./board { Board, Stretch }
 import ./cost { Cost }
 import ./font { Font }
 import ./frame { Placed }
-import ./line { Setter }
+import ./line { Obstacle, Setter }
 import ./stack { Lines }
 
 pub type Page {
@@ -36,8 +36,15 @@ pub fn Page.new(board: Board, take setter: Setter) -> Page {
 
 fn Page.font(self) -> read Font { @setter.kit.font }
 
-// Returns the cost of the best layout, which is `cost.impossible` if the message doesn't fit.
+// Returns the cost of the best layout, which is `cost.impossible` if no repairs would give one.
 pub fn Page.least_cost(self) -> Cost { @lines.least_cost(@font()) }
+
+// Says why the least cost is `cost.impossible`.
+pub fn Page.obstacle(self, board_height: Size) -> Obstacle {
+  healthy = Lines.new(board_height, @bands.size, @healthy_costs)
+  is_misread = healthy.fit(@font()) and healthy.least_cost(@font()) == cost.impossible
+  if is_misread { :one_like_two } else { :too_long }
+}
 
 // Returns the letters of the best layout. The message has to fit.
 pub fn Page.place(self) -> List<Placed> {

@@ -89,19 +89,22 @@ fn is_seen(board: Board, font: Font, letter: Placed, x: Int, y: Int) -> Bool {
 // Returns by how many pixels the letter beats a blank, and each rival at each place.
 fn leads(board: Board, font: Font, letter: Placed) -> List<Int> {
   own = font.shapes[letter.shape]
-  own_score = score(own, letter.left, letter.top, (x, y) => is_seen(board, font, letter, x, y))
+  own_score = score_alone(board, font, letter, own, letter.left)
   var found: List<Int> = [own_score]
   for rival in font.shapes {
     if rival.letter == own.letter { continue }
     for last_column in letter.left..letter.right(font) + rival.width - 1 {
       left = last_column + 1 - rival.width
-      found.push(
-        own_score - score(rival, left, letter.top, (x, y) => is_seen(board, font, letter, x, y))
-      )
+      found.push(own_score - score_alone(board, font, letter, rival, left))
     }
   }
 
   found
+}
+
+// Returns a shape's score when this is the only letter on the board.
+fn score_alone(board: Board, font: Font, letter: Placed, shape: Shape, left: Int) -> Int {
+  score(shape, left, letter.top, (x, y) => is_seen(board, font, letter, x, y))
 }
 
 // Returns by how many pixels a picture is closer to the shape than to a blank.
@@ -118,9 +121,32 @@ fn score(shape: Shape, left: Int, top: Int, is_lit: fn(Int, Int) -> Bool) -> Int
   total
 }
 
+fn price_neighbors(board: Board, font: Font, first: Placed, second: Placed) -> Int {
+  price_merging(board, font, first, second) + price_parting(board, font, first, second)
+}
+
+// Prices the repairs that two letters need to beat each shape that shares a column with both.
+fn price_merging(board: Board, font: Font, first: Placed, second: Placed) -> Int {
+  own_score = [first, second].sum(
+    letter => score_alone(board, font, letter, font.shapes[letter.shape], letter.left)
+  )
+  var total = 0
+  for rival in font.shapes {
+    for last_column in second.left..first.right(font) + rival.width - 1 {
+      rival_score = score(rival, last_column + 1 - rival.width, first.top, (x, y) => {
+        is_seen(board, font, if x < second.left { first } else { second }, x, y)
+      })
+
+      total += price_repairs(own_score - rival_score)
+    }
+  }
+
+  total
+}
+
 // Prices the repairs that two letters need to be seen in one word. Either one's nearest column can
 // be lit by one repair.
-fn price_neighbors(board: Board, font: Font, first: Placed, second: Placed) -> Int {
+fn price_parting(board: Board, font: Font, first: Placed, second: Placed) -> Int {
   var start = first.right(font), end = second.left
   while start > first.left and is_dark(board, font, first, start - 1) { start -= 1 }
   while end < second.right(font) and is_dark(board, font, second, end) { end += 1 }

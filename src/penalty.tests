@@ -13,7 +13,7 @@ data Prices {
   top: Int,
   letters: Map<(Size, Int), Int?> = Map(),
   gaps: Map<(Int, Int), Int> = Map(),
-  pairs: Map<(Placed, Placed), Int> = Map(),
+  pairs: Map<(Placed, Placed), Int?> = Map(),
 }
 
 // Returns none for a shape that no repair could make legible, which is never used.
@@ -38,9 +38,13 @@ fn Prices.gap(edit self, start: Int, end: Int) -> Int {
   found
 }
 
-fn Prices.pair(edit self, first: Placed, second: Placed) -> Int {
+// Returns none for two letters that no repair could tell from one.
+fn Prices.pair(edit self, first: Placed, second: Placed) -> Int? {
   if @pairs.get((first, second)) is some(known) { return known }
-  found = price_neighbors(@board, @font, first, second)
+  price = price_neighbors(@board, @font, first, second)
+  is_usable = price == 0
+    or rules.read_as_neighbors(Board.healthy(@board.width, @board.height()), @font, first, second)
+  found = if is_usable { some(price) } else { none }
   @pairs[(first, second)] = found
   found
 }
@@ -68,7 +72,10 @@ fn Prices.extend(edit self, starts: [Start], letter: Char, starts_word: Bool) ->
         if drawn.letter != letter or left + drawn.width > @board.width { continue }
         placed = Placed { shape, left, top: @top }
         var price = before + (@letter(shape, left) else continue)
-        if not starts_word and start.letters.last() is some(last) { price += @pair(last, placed) }
+        if not starts_word and start.letters.last() is some(last) {
+          price += @pair(last, placed) else continue
+        }
+
         if best.get(placed) is some(known) and known.price <= price { continue }
         best[placed] = Start { letters: start.letters + [placed], price }
       }

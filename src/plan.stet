@@ -34,7 +34,7 @@ pub fn Plan.new(board: Board, fonts: [Font], words: [Text]) -> Plan {
 
 fn Choice.new(board: Board, fonts: [Font], font: Size, words: [Text]) -> Choice {
   page = Page.new(board, Setter.new(fonts[font], words, board.width))
-  if page.least_cost() == cost.impossible { fail Obstacle.too_long }
+  if page.least_cost() == cost.impossible { fail page.obstacle(board.height()) }
   Choice { font, font_cost: cost.later_font * font, page }
 }
 

@@ -33,6 +33,31 @@ test "each font's obstacle is named" {
   panic("no font can show that")
 }
 
+// Its H is the same as two I's that are one column apart.
+fn barless_font() -> Font {
+  rows = List.filled(3, List.filled_by(3, x => x != 1))
+  h = font.Shape { letter: 'H', is_alternate: false, width: 3, rows }
+  Font { ..tiny_font(), shapes: tiny_font().shapes + [h] }
+}
+
+fn obstacle_to(message: Str, rows: Str) -> Obstacle? {
+  _ = Plan.new(board_of(rows), [barless_font()], words_of(message)) catch e {
+    return e.obstacles[0]
+  }
+
+  none
+}
+
+test obstacle_to {
+  "II", "... ... ..."    => :one_like_two
+  "II", "x*. ... ..."    => :one_like_two
+  "II", ".... .... ...." => none
+  "II", "xxxx xxxx xxxx" => none
+  "II", ".. .. .."       => :too_long
+  "II II", "... ... ..." => :too_long
+  "IIX", "... ... ..."   => :missing_letter('X')
+}
+
 fn is_shown(board: Board, font: Font, message: Str) -> Bool {
   Plan.new(board, [font], words_of(message)).best_layout() is not none
 }

@@ -326,12 +326,24 @@ pub spec fn overlaps(font: Font, rival: Placed, letter: Placed) -> Bool {
     and letter.left < right_of(font, rival)
 }
 
-pub spec fn lead_over_two(board: Board, font: Font, letter: Placed, first: Placed, second: Placed) -> Int {
+pub spec fn lead_over_two(
+  board: Board,
+  font: Font,
+  letter: Placed,
+  first: Placed,
+  second: Placed,
+) -> Int {
   (start, end) = (min(letter.left, first.left), max(right_of(font, letter), right_of(font, second)))
   group_lead(board, font, [letter], [first, second], letter.top, start, end)
 }
 
-pub spec fn lead_over_one(board: Board, font: Font, first: Placed, second: Placed, rival: Placed) -> Int {
+pub spec fn lead_over_one(
+  board: Board,
+  font: Font,
+  first: Placed,
+  second: Placed,
+  rival: Placed,
+) -> Int {
   (start, end) = (min(first.left, rival.left), max(right_of(font, second), right_of(font, rival)))
   group_lead(board, font, [first, second], [rival], first.top, start, end)
 }
@@ -350,11 +362,25 @@ pub spec fn group_lead(
   range_list(start, end).sum(x => column_lead(board, font, letters, rivals, top, x))
 }
 
-pub spec fn column_lead(board: Board, font: Font, letters: [Placed], rivals: [Placed], top: Int, x: Int) -> Int {
+pub spec fn column_lead(
+  board: Board,
+  font: Font,
+  letters: [Placed],
+  rivals: [Placed],
+  top: Int,
+  x: Int,
+) -> Int {
   range_list(0, font.height).sum(y => pixel_lead(board, font, letters, rivals, x, top + y))
 }
 
-pub spec fn pixel_lead(board: Board, font: Font, letters: [Placed], rivals: [Placed], x: Int, y: Int) -> Int {
+pub spec fn pixel_lead(
+  board: Board,
+  font: Font,
+  letters: [Placed],
+  rivals: [Placed],
+  x: Int,
+  y: Int,
+) -> Int {
   lamp = lamp_at(board, x, y)
   is_own = any letter in letters { frame.is_drawn_at(font, letter, x, y) }
   is_rivals = any rival in rivals { frame.is_drawn_at(font, rival, x, y) }

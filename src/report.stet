@@ -155,5 +155,6 @@ fn describe(obstacle: Obstacle) -> Text {
     :missing_letter(letter) => "has no '{letter}'"
     :too_long => "doesn't fit the board"
     :twin_letter(letter) => "draws '{letter}' just like another letter"
+    :one_like_two => "can't tell one letter from two"
   }
 }

@@ -133,7 +133,7 @@ pub fn read_as_neighbors(board: Board, font: Font, first: Placed, second: Placed
   (before, after) = (lit_columns(board, font, first), lit_columns(board, font, second))
   last_lit = first.left + (before.find_last(true) else -1)
   first_lit = second.left + (after.find(true) else after.size)
-  first_lit - last_lit <= font.word_gap.least
+  first_lit - last_lit <= font.word_gap.least and read_as_two(board, font, first, second)
 }
 
 fn lit_columns(board: Board, font: Font, letter: Placed) -> List<Bool> {
@@ -226,6 +226,65 @@ fn lead_over(board: Board, font: Font, letter: Placed, rival: Shape, left: Int) 
   }
 
   rival_distance - own_distance
+}
+
+// Whether two neighbors are closer to their own shapes than to any one that lies across their gap.
+fn read_as_two(board: Board, font: Font, first: Placed, second: Placed) -> Bool {
+  require first.top == second.top, first.right(font) <= second.left
+  claim result == readable.read_as_two(board, font, first, second)
+
+  for shape, drawn in font.shapes {
+    for left in second.left - drawn.width + 1..first.right(font) {
+      rival = Placed { shape, left, top: first.top }
+      (start, end) = (min(first.left, left), max(second.right(font), rival.right(font)))
+      if group_lead(board, font, [first, second], [rival], first.top, start, end) <= 0 {
+        return false
+      }
+    }
+  }
+
+  true
+}
+
+// Returns by how many pixels the columns `start..end` are closer to some letters than to some
+// rivals. The message's other letters don't count.
+fn group_lead(
+  board: Board,
+  font: Font,
+  letters: [Placed],
+  rivals: [Placed],
+  top: Int,
+  start: Int,
+  end: Int,
+) -> Int {
+  claim result == readable.group_lead(board, font, letters, rivals, top, start, end)
+
+  var lead = 0
+  for x in start..end { lead += column_lead(board, font, letters, rivals, top, x) }
+  lead
+}
+
+fn column_lead(
+  board: Board,
+  font: Font,
+  letters: [Placed],
+  rivals: [Placed],
+  top: Int,
+  x: Int,
+) -> Int {
+  claim result == readable.column_lead(board, font, letters, rivals, top, x)
+
+  var lead = 0
+  for y in 0..font.height {
+    invariant lead
+      == range_list(0, y).sum(i => readable.pixel_lead(board, font, letters, rivals, x, top + i))
+
+    is_drawn = letters.any(letter => letter.lights(font, x, top + y))
+    if is_drawn == rivals.any(rival => rival.lights(font, x, top + y)) { continue }
+    lead += if board.lamp(x, top + y).is_lit(is_drawn) == is_drawn { 1 } else { -1 }
+  }
+
+  lead
 }
 
 // Whether stuck-on lamps look like a character in a gap of some line, or like one that reaches to

@@ -1,11 +1,18 @@
-// A seam is where two letters of a word meet. This finds the places where the faults spoil one,
-// which depend on both letters' shapes and on the gap between them.
+// A seam is where two letters of a word meet. This finds the places where they'd look like two
+// words, or like one letter. That depends on both letters' shapes, and on the gap between them.
+import ./bridge { Bridges, Cutter, Pair }
 import ./cost { Cost }
 import ./font { Font }
+import ./mask { Mask }
 import ./stencil { Stencil, Strip, Wear }
 
 // One way to draw a seam: two of the stencils, so many columns apart.
-pub type Joint { pub readonly first: Size, pub readonly gap: Size, pub readonly second: Size }
+pub type Joint {
+  pub readonly first: Size,
+  pub readonly gap: Size,
+  pub readonly second: Size,
+  pair: Pair?,  // none if the gap has no bridges
+}
 
 // The joints with the narrowest gap come first.
 pub data Seam { letters: (Char, Char), joints: List<Joint> }
@@ -15,7 +22,13 @@ pub data Seam { letters: (Char, Char), joints: List<Joint> }
 pub data Snag { left: Int, costs: List<Cost> }
 
 // The seams of one message in one font, for boards of one width.
-pub type Seams { pub readonly all: List<Seam>, board_width: Size, word_gap: Int, reach: Int }
+pub type Seams {
+  pub readonly all: List<Seam>,
+  bridges: List<Bridges?>,  // by gap
+  board_width: Size,
+  word_gap: Int,
+  reach: Int,  // how far a joint and its bridges can be from its second letter's left edge
+}
 
 pub fn Seams.new(font: Font, stencils: [Stencil], words: [Text], board_width: Size) -> Seams {
   var pairs = Set<(Char, Char)>()
@@ -25,12 +38,23 @@ pub fn Seams.new(font: Font, stencils: [Stencil], words: [Text], board_width: Si
   }
 
   widest_gap = min(font.letter_gap.most, board_width)
+  cutter = Cutter.new(font)
+  bridges = List.filled_by(widest_gap + 1, gap => if gap < font.letter_gap.least {
+    none
+  } else {
+    cutter.bridges(gap)
+  })
+
   all = pairs.keys().map(letters => {
     (firsts, seconds) = (drawing(letters.0, font, stencils), drawing(letters.1, font, stencils))
     var joints = List<Joint>()
     for gap in font.letter_gap.least..=widest_gap {
       for first in firsts {
-        for second in seconds { joints.push(Joint { first, gap, second }) }
+        for second in seconds {
+          (before, after) = (stencils[first].shape, stencils[second].shape)
+          pair = bridges[gap].map(found => cutter.pair(found, before, gap, after))
+          joints.push(Joint { first, gap, second, pair })
+        }
       }
     }
 
@@ -38,7 +62,7 @@ pub fn Seams.new(font: Font, stencils: [Stencil], words: [Text], board_width: Si
   })
 
   reach = stencil.widest(font) + widest_gap
-  Seams { all, board_width, word_gap: font.word_gap.least, reach }
+  Seams { all, bridges, board_width, word_gap: font.word_gap.least, reach }
 }
 
 // Returns which of the stencils draw a letter.
@@ -73,17 +97,16 @@ pub fn Seams.snags(
     List.filled_by(count, i => stencil.wear(strip, start + i))
   })
 
-  var costs = List.filled(end - start, List<Cost>())
+  var costs = List.filled(end - start, List<Cost>()), seen = Mask()
   @all.map(seam => {
     for index, joint in seam.joints {
       (before, after) = (wear[joint.first], wear[joint.second])
       pitch = stencils[joint.first].width + joint.gap
       for i in max(first - start, pitch)..after.size {
-        shortfall =
-          repairs_to_close(before[i - pitch].dark_right, after[i].dark_left, @word_gap - joint.gap)
-        if shortfall == 0 { continue }
+        price = @price(joint, strip, start + i, before[i - pitch], after[i], edit seen)
+        if price == 0 { continue }
         costs[i].grow_to(seam.joints.size, 0)
-        costs[i][index] = cost.unreadable * shortfall
+        costs[i][index] = price
       }
     }
 
@@ -95,6 +118,24 @@ pub fn Seams.snags(
 
     found
   })
+}
+
+inline fn Seams.price(
+  self,
+  joint: Joint,
+  strip: Strip,
+  left: Int,
+  first: Wear,
+  second: Wear,
+  edit seen: Mask,
+) -> Cost {
+  var shortfall = repairs_to_close(first.dark_right, second.dark_left, @word_gap - joint.gap)
+  if joint.pair is some(pair) and @bridges[joint.gap] is some(bridges) {
+    if pair.has_twin() { return cost.impossible }
+    shortfall += bridges.shortfall(pair, strip, left, first.darkened + second.darkened, edit seen)
+  }
+
+  cost.unreadable * shortfall
 }
 
 // Returns how many repairs it takes for two letters to have fewer than `limit` dark columns on the

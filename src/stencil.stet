@@ -12,7 +12,7 @@ import ./mask { Mask }
 
 // The faults in the rows that a line of text would take. There are `padding` healthy columns on
 // each side, where a wide rival may overhang the board.
-pub type Strip { height: Size, padding: Size, dead: Mask, stuck_on: Mask }
+pub type Strip { height: Size, padding: Size, pub readonly dead: Mask, pub readonly stuck_on: Mask }
 
 // A shape, in a window that has room for the font's widest shape wherever the two share a column.
 pub type Stencil {
@@ -36,8 +36,9 @@ pub data Reading {
   hidden: Int,     // stuck-on lamps under its strokes
 }
 
-// How many columns at each side of a letter have none of its lamps lit, because they're dead.
-pub data Wear { dark_left: Int, dark_right: Int }
+// How many of a letter's lamps are dead, and how many columns at each of its sides that leaves
+// dark.
+pub data Wear { darkened: Int, dark_left: Int, dark_right: Int }
 
 // A shape that stuck-on lamps could be mistaken for. The bare stroke isn't one of the font's.
 pub type Mark {
@@ -66,8 +67,11 @@ pub fn Strip.new(board: Board, top: Int, height: Size, padding: Size) -> Strip {
   Strip { height, padding, dead, stuck_on }
 }
 
+// Returns where a column of the board begins in the strip's masks.
+pub inline fn Strip.first_bit(self, column: Int) -> Int { (@padding + column) * @height }
+
 // Packs a shape with dark columns on each side.
-fn pack(shape: Shape, padding: Int) -> Mask {
+pub fn pack(shape: Shape, padding: Int) -> Mask {
   height = shape.rows.size
   var packed = mask.dark(shape.width + 2 * padding, height)
   for y, row in shape.rows {
@@ -78,8 +82,6 @@ fn pack(shape: Shape, padding: Int) -> Mask {
 
   packed
 }
-
-fn count(words: [u64]) -> Int { words.sum(word => word.count_ones()) }
 
 // Returns a stencil for each shape of each of these letters.
 pub fn stencils(font: Font, letters: Set<Char>) -> List<Stencil> {
@@ -97,20 +99,20 @@ fn Stencil.new(font: Font, shape: Size, packed: [Mask], padding: Int) -> Stencil
   own = font.shapes[shape]
   overhang = widest(font) - 1
   size = mask.words_for((own.width + 2 * overhang) * font.height)
-  lit = cut(packed[shape], (padding - overhang) * font.height, size)
+  lit = mask.cut(packed[shape], (padding - overhang) * font.height, size)
 
   // A blank differs in every lit lamp.
   var rivals: List<(Rival, Mask)> = [(Rival { shape: none, offset: 0 }, lit)]
   for index, rival in font.shapes {
     if rival.letter == own.letter { continue }
     for offset in 1 - rival.width..own.width {
-      var window = cut(packed[index], (padding - overhang - offset) * font.height, size)
+      var window = mask.cut(packed[index], (padding - overhang - offset) * font.height, size)
       for i, word in lit { window[i] ^= word }
       rivals.push((Rival { shape: index, offset }, window))
     }
   }
 
-  rivals.sort_by_int(((_, words)) => count(words))
+  rivals.sort_by_int(((_, words)) => mask.count(words))
   differences = rivals.flat_map(((_, words)) => copy words)
   Stencil {
     shape,
@@ -118,13 +120,9 @@ fn Stencil.new(font: Font, shape: Size, packed: [Mask], padding: Int) -> Stencil
     overhang,
     lit,
     differences,
-    difference_counts: rivals.map(((_, words)) => count(words)),
+    difference_counts: rivals.map(((_, words)) => mask.count(words)),
     rivals: rivals.map(((rival, _)) => rival),
   }
-}
-
-fn cut(packed: Mask, start: Int, size: Int) -> Mask {
-  List.filled_by(size, i => mask.word_at(packed, start + 64 * i))
 }
 
 // Returns the lead that the letter has where every lamp works.
@@ -140,7 +138,7 @@ pub fn Stencil.lefts_reaching(self, first: Int, end: Int) -> (Int, Int) {
 pub inline fn Stencil.slide(self, strip: Strip, first: Int, end: Int, visit: fn(Int, Reading)) {
   var wrong = copy @lit
   for left in first..end {
-    start = (strip.padding + left - @overhang) * strip.height
+    start = strip.first_bit(left - @overhang)
     var darkened = 0, hidden = 0, wrong_count = 0
     for i, lit in @lit {
       dead = mask.word_at(strip.dead, start + 64 * i)
@@ -157,16 +155,19 @@ pub inline fn Stencil.slide(self, strip: Strip, first: Int, end: Int, visit: fn(
 }
 
 pub inline fn Stencil.wear(self, strip: Strip, left: Int) -> Wear {
-  start = (strip.padding + left - @overhang) * strip.height
+  start = strip.first_bit(left - @overhang)
   var first_bit = (@overhang + @width) * strip.height, end_bit = @overhang * strip.height
+  var darkened = 0
   for i, lit in @lit {
     alive = lit & ~mask.word_at(strip.dead, start + 64 * i)
+    darkened += (lit ^ alive).count_ones()
     if alive == 0 { continue }
     first_bit = min(first_bit, 64 * i + alive.trailing_zeros())
     end_bit = 64 * (i + 1) - alive.leading_zeros()
   }
 
   Wear {
+    darkened,
     dark_left: first_bit / strip.height - @overhang,
     dark_right: @overhang + @width - end_bit.ceil_div(strip.height),
   }
@@ -203,7 +204,7 @@ inline fn Stencil.compare_with_rivals(self, wrong: [u64], wrong_count: Int) -> (
 }
 
 // A repair moves one lamp from the rival's side to the letter's, so it adds 2 to the lead.
-inline fn repairs_to_lead(lead: Int) -> Int {
+pub inline fn repairs_to_lead(lead: Int) -> Int {
   claim result >= 0 and lead + 2 * result > 0
   claim result == 0 or lead + 2 * (result - 1) <= 0
 
@@ -219,13 +220,13 @@ pub fn marks(font: Font) -> List<Mark> {
 }
 
 fn Mark.new(shape: Shape, index: Size?) -> Mark {
-  lit = cut(pack(shape, 0), 0, mask.words_for(shape.width * shape.rows.size))
-  Mark { shape: index, width: shape.width, lit_count: count(lit), lit }
+  lit = mask.cut(pack(shape, 0), 0, mask.words_for(shape.width * shape.rows.size))
+  Mark { shape: index, width: shape.width, lit_count: mask.count(lit), lit }
 }
 
 // Returns how many repairs it would take for a blank at this column to be closer than the mark.
 pub inline fn Mark.shortfall(self, strip: Strip, left: Int) -> Int {
-  start = (strip.padding + left) * strip.height
+  start = strip.first_bit(left)
   var lead = @lit_count
   for i, lit in @lit {
     lead -= 2 * (lit & mask.word_at(strip.stuck_on, start + 64 * i)).count_ones()
