@@ -4,6 +4,7 @@
 // the closer it is, so two letters' lead over a bridge is their score less the bridge's.
 import ./font { Font }
 import ./mask { Mask }
+import ./rivals
 import ./stencil { Strip }
 
 // Every bridge over a gap of one width, in a window that has just enough room for them. All of the
@@ -93,7 +94,7 @@ pub inline fn Bridges.shortfall(
   var shortfall = 0
   for bridge, lit_count in @lit_counts {
     if own_score > lit_count { break }
-    shortfall += stencil.repairs_to_lead(own_score - @score(bridge, seen))
+    shortfall += rivals.repairs_to_lead(own_score - @score(bridge, seen))
   }
 
   shortfall

@@ -1,14 +1,8 @@
 // Slides packed letters across packed faults, to find how legible each is at each column.
-//
-// Only the lamps where a letter and a rival differ can tell them apart. Each counts for the letter
-// if it shows as intended, and against it if it doesn't. So the letter's lead over that rival is
-//
-//     count(differences) - 2 * count(differences & wrong lamps)
-//
-// and a rival with many differences needn't be looked at unless many lamps are wrong.
 import ./board { Board }
 import ./font { Font, Shape }
 import ./mask { Mask }
+import ./rivals { Contest, Rival, Rivals, Wrong, repairs_to_lead }
 
 // The faults in the rows that a line of text would take. There are `padding` healthy columns on
 // each side, where a wide rival may overhang the board.
@@ -20,13 +14,8 @@ pub type Stencil {
   pub readonly width: Size,
   overhang: Int,  // how many columns the window has on each side of the shape
   lit: Mask,
-  differences: List<u64>,  // a window's worth of words for each rival, with the closest first
-  difference_counts: List<Int>,
-  rivals: List<Rival>,
+  rivals: Rivals,
 }
-
-// Another letter's shape, `offset` columns to the right of a stencil's, or with no shape, a blank.
-pub data Rival { shape: Size?, offset: Int }
 
 pub data Reading {
   lead: Int,       // by how many pixels the letter beats its closest rival
@@ -102,31 +91,21 @@ fn Stencil.new(font: Font, shape: Size, packed: [Mask], padding: Int) -> Stencil
   lit = mask.cut(packed[shape], (padding - overhang) * font.height, size)
 
   // A blank differs in every lit lamp.
-  var rivals: List<(Rival, Mask)> = [(Rival { shape: none, offset: 0 }, lit)]
+  var others: List<(Rival, Mask)> = [(Rival { shape: none, offset: 0 }, lit)]
   for index, rival in font.shapes {
     if rival.letter == own.letter { continue }
     for offset in 1 - rival.width..own.width {
       var window = mask.cut(packed[index], (padding - overhang - offset) * font.height, size)
       for i, word in lit { window[i] ^= word }
-      rivals.push((Rival { shape: index, offset }, window))
+      others.push((Rival { shape: index, offset }, window))
     }
   }
 
-  rivals.sort_by_int(((_, words)) => mask.count(words))
-  differences = rivals.flat_map(((_, words)) => copy words)
-  Stencil {
-    shape,
-    width: own.width,
-    overhang,
-    lit,
-    differences,
-    difference_counts: rivals.map(((_, words)) => mask.count(words)),
-    rivals: rivals.map(((rival, _)) => rival),
-  }
+  Stencil { shape, width: own.width, overhang, lit, rivals: Rivals.new(others) }
 }
 
 // Returns the lead that the letter has where every lamp works.
-pub fn Stencil.healthy_lead(self) -> Int { @difference_counts[0] }
+pub fn Stencil.healthy_lead(self) -> Int { @rivals.healthy_lead() }
 
 // Returns the first left column at which the window reaches any of the columns `first..end`, and
 // the one after the last.
@@ -149,7 +128,8 @@ pub inline fn Stencil.slide(self, strip: Strip, first: Int, end: Int, visit: fn(
       wrong_count += wrong[i].count_ones()
     }
 
-    (lead, closest, shortfall) = @compare_with_rivals(wrong, wrong_count)
+    Contest { lead, closest, shortfall } =
+      @rivals.compare(Wrong { lamps: wrong, count: wrong_count })
     visit(left, Reading { lead, closest, shortfall, darkened, hidden })
   }
 }
@@ -178,37 +158,10 @@ pub inline fn Stencil.wear(self, strip: Strip, left: Int) -> Wear {
 pub fn Stencil.winning_rivals(self, strip: Strip, end: Int) -> List<Rival?> {
   var found = List<Rival?>()
   @slide(strip, 0, end, (_, reading) => {
-    found.push(if reading.lead > 0 { none } else { @rivals[reading.closest] })
+    found.push(if reading.lead > 0 { none } else { @rivals.all[reading.closest] })
   })
 
   found
-}
-
-inline fn Stencil.compare_with_rivals(self, wrong: [u64], wrong_count: Int) -> (Int, Size, Int) {
-  var least_lead = @healthy_lead(), closest: Size = 0, shortfall = 0
-  for rival, difference_count in @difference_counts {
-    // Neither this rival nor a later one can be the closest, or catch up with the letter.
-    if difference_count - 2 * wrong_count >= max(least_lead, 1) { break }
-
-    var lead = difference_count
-    for i, word in wrong {
-      lead -= 2 * (word & @differences[rival * wrong.size + i]).count_ones()
-    }
-
-    if lead < least_lead { closest = rival }
-    least_lead = min(least_lead, lead)
-    shortfall += repairs_to_lead(lead)
-  }
-
-  (least_lead, closest, shortfall)
-}
-
-// A repair moves one lamp from the rival's side to the letter's, so it adds 2 to the lead.
-pub inline fn repairs_to_lead(lead: Int) -> Int {
-  claim result >= 0 and lead + 2 * result > 0
-  claim result == 0 or lead + 2 * (result - 1) <= 0
-
-  if lead > 0 { 0 } else { 1 - lead / 2 }
 }
 
 // Returns every shape of the font and a bare stroke, with the sparsest first.
