@@ -4,11 +4,6 @@
 - **Which layouts are "allowed"?** The spec doesn't say. Here a message is in one font, a word is
   never split across lines, a line's letters share their rows, and the gaps are within the ranges
   that the font gives.
-- **May two letters look like one, or one like two?** Here each letter is judged alone, against every
-  rival that shares a column with it. Stuck-on lamps beside it count, and its neighbors don't. So in a
-  font whose I is a bare stroke, one stuck-on lamp can make LI an exact U, and one dead lamp the
-  reverse. It also refuses some perfect frames, such as a narrow LB whose B hides a stuck-on column.
-  Judging neighbors in pairs would settle both, but both searches would have to be redesigned.
 - **How far from a line may a stuck-on character be?** The spec only speaks of the displayed letters,
   but a stuck column reads as an I, and a stuck dot turns 15 into 1.5. So rule 3 refuses more than the
   spec's words do, as does counting a blank as a rival in rule 1. It stops at a usual word gap, though
@@ -34,6 +29,8 @@
    lamp is lit only where a letter is drawn.
 5. A message is refused only if no allowed layout is readable, and then no frame is printed.
 6. Each lamp on the repair list is faulty, and repairing the lamps in order does what the list says.
+7. No shown letter is as close to two letters as to itself, and no two neighbors in a word are as close
+   to one letter as to themselves.
 
 ## Other rules
 - Stuck-on lamps "add a character" if they light at least half of any of the font's shapes, or of a

@@ -52,11 +52,17 @@ pub fn Band.refresh(edit self, board: Board, kit: Kit, top: Int, first: Int, end
   strays = count_strays(board, top, kit.font.height)
   for index, stencil in kit.stencils {
     edit costs = @letters[index]
+    if stencil.is_drawn_like_two() {
+      costs.fill(cost.impossible)
+      continue
+    }
+
     (first_left, end_left) = stencil.lefts_reaching(first, end)
     stencil.slide(strip, max(first_left, 0), min(end_left, costs.size), (left, reading) => {
       wrong = reading.darkened + strays[left + stencil.width] - strays[left] - reading.hidden
       doubt = cost.lost_lead(reading.lead, stencil.healthy_lead())
-      costs[left] = cost.wrong_lamp * wrong + doubt + cost.unreadable * reading.shortfall
+      shortfall = reading.shortfall + (reading.split?.shortfall else 0)
+      costs[left] = cost.wrong_lamp * wrong + doubt + cost.unreadable * shortfall
     })
   }
 

@@ -295,7 +295,8 @@ test "nor leave the H of HIT as close to II as to itself" with scenarios {
 }
 
 test "a font is no use if it draws one letter just like two" with scenarios {
-  message = each(`'6"'`, `"6''"`)
+  // With an eighth column, a wider gap would tell the two apostrophes from an inch mark.
+  (message, row) = each((`'6"'`, "..........."), (`"6''"`, "......."))
   reason = "font inches can't tell one letter from two"
-  expect_on(["..........."; 5], "{message} -f inches", refused(reason))
+  expect_on([row; 5], "{message} -f inches", refused(reason))
 }

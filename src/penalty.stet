@@ -70,7 +70,41 @@ fn price_letter(board: Board, font: Font, letter: Placed) -> Int {
   found = leads(board, font, letter)
   healthy_board = Board.healthy(font.shapes[letter.shape].width, font.height)
   healthy = leads(healthy_board, font, Placed { ..letter, left: 0, top: 0 })
-  total + doubt(found) - doubt(healthy) + found.sum(price_repairs)
+  total
+    + doubt(found)
+    - doubt(healthy)
+    + found.sum(price_repairs)
+    + price_splitting(board, font, letter)
+}
+
+// Prices the repairs that a letter needs to beat two shapes. Each shape that could be one of the
+// two counts once at each place, with the partner that scores best.
+fn price_splitting(board: Board, font: Font, letter: Placed) -> Int {
+  own = font.shapes[letter.shape]
+  own_score = score_alone(board, font, letter, own, letter.left)
+  edges = List.filled_by(own.width - 1, i => letter.left + 1 + i)
+  ending = edges.map(
+    x => font.shapes.map(shape => score_alone(board, font, letter, shape, x - shape.width))
+  )
+  starting = edges.map(x => font.shapes.map(shape => score_alone(board, font, letter, shape, x)))
+  var total = 0
+  for i in 0..edges.size {
+    var later = List<Int>(), earlier = List<Int>()
+    for gap in font.letter_gap.least..=min(font.letter_gap.most, own.width) {
+      if starting.get(i + gap) is some(scores) { later.extend(scores) }
+      if ending.get(i - gap) is some(scores) { earlier.extend(scores) }
+    }
+
+    total += price_partnered(own_score, ending[i], later)
+      + price_partnered(own_score, starting[i], earlier)
+  }
+
+  total
+}
+
+fn price_partnered(own_score: Int, scores: [Int], partners: [Int]) -> Int {
+  best = partners.max() else return 0
+  scores.sum(rival_score => price_repairs(own_score - rival_score - best))
 }
 
 fn doubt(leads: [Int]) -> Int {

@@ -49,13 +49,16 @@ fn obstacle_to(message: Str, rows: Str) -> Obstacle? {
 }
 
 test obstacle_to {
-  "II", "... ... ..."    => :one_like_two
-  "II", "x*. ... ..."    => :one_like_two
-  "II", ".... .... ...." => none
-  "II", "xxxx xxxx xxxx" => none
-  "II", ".. .. .."       => :too_long
-  "II II", "... ... ..." => :too_long
-  "IIX", "... ... ..."   => :missing_letter('X')
+  "H", "..... ..... ....."  => :one_like_two
+  "H", ".. .. .."           => :too_long
+  "HX", "..... ..... ....." => :missing_letter('X')
+  "II", "... ... ..."       => :one_like_two
+  "II", "x*. ... ..."       => :one_like_two
+  "II", ".... .... ...."    => none
+  "II", "xxxx xxxx xxxx"    => none
+  "II", ".. .. .."          => :too_long
+  "II II", "... ... ..."    => :too_long
+  "IIX", "... ... ..."      => :missing_letter('X')
 }
 
 fn is_shown(board: Board, font: Font, message: Str) -> Bool {
@@ -138,6 +141,7 @@ test "two letters are never shown as exactly one, nor one as two" (seed: u64) {
 
 fn follows_rules(board: Board, font: Font, letters: [Placed]) -> Bool {
   letters.all(letter => rules.is_legible(board, font, letter))
+    and letters.all(letter => rules.reads_as_one(board, font, letter))
     and rules.keeps_words(board, font, letters)
     and not rules.has_false_mark(board, font, letters)
 }

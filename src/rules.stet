@@ -60,6 +60,7 @@ pub fn are_kept(board: Board, font: Font, letters: [Placed], words: [Text]) -> B
     and read_words(font, letters) is some(shown)
     and shown == words
     and not parallel.map(letters, letter => is_legible(board, font, letter)).has(false)
+    and not parallel.map(letters, letter => reads_as_one(board, font, letter)).has(false)
     and keeps_words(board, font, letters)
     and not has_false_mark(board, font, letters)
 }
@@ -226,6 +227,63 @@ fn lead_over(board: Board, font: Font, letter: Placed, rival: Shape, left: Int) 
   }
 
   rival_distance - own_distance
+}
+
+// Whether the letter is closer to its own shape than to any two whose gap is inside it.
+pub fn reads_as_one(board: Board, font: Font, letter: Placed) -> Bool {
+  claim if result { readable.reads_as_one(board, font, letter) }
+
+  right = letter.right(font)
+  for start in letter.left + 1..right {
+    for end in start + font.letter_gap.least..min(start + font.letter_gap.most + 1, right) {
+      if not beats_two_around(board, font, letter, start, end) { return false }
+    }
+  }
+
+  true
+}
+
+// Whether the letter beats any two shapes that have the columns `start..end` between them. It's
+// enough to try the closest on each side.
+fn beats_two_around(board: Board, font: Font, letter: Placed, start: Int, end: Int) -> Bool {
+  top = letter.top
+  before = List.filled_by(font.shapes.size, shape => {
+    first = Placed { shape, left: start - font.shapes[shape].width, top }
+    group_lead(board, font, [letter], [first], top, min(letter.left, first.left), start)
+  })
+
+  after = List.filled_by(font.shapes.size, shape => {
+    second = Placed { shape, left: end, top }
+    group_lead(
+      board,
+      font,
+      [letter],
+      [second],
+      top,
+      start,
+      max(letter.right(font), second.right(font)),
+    )
+  })
+
+  before.min() is some(least) and after.all(lead => least + lead > 0)
+}
+
+// Whether the letter is no closer to its own shape than to these two.
+pub fn is_mistaken_for_two(
+  board: Board,
+  font: Font,
+  letter: Placed,
+  first: Placed,
+  second: Placed,
+) -> Bool {
+  claim if result { not readable.reads_as_one(board, font, letter) }
+
+  (start, end) = (min(letter.left, first.left), max(letter.right(font), second.right(font)))
+  first.top == letter.top
+    and starts_word(font, first, second) == false
+    and letter.left < first.right(font)
+    and second.left < letter.right(font)
+    and group_lead(board, font, [letter], [first, second], letter.top, start, end) <= 0
 }
 
 // Whether two neighbors are closer to their own shapes than to any one that lies across their gap.

@@ -1,5 +1,7 @@
 import random
-import ./helpers { board_of, random_font, roomy_font, tiny_font, with_random_gaps, words_of }
+import ./helpers {
+  board_of, random_board, random_font, roomy_font, tiny_font, with_random_gaps, words_of,
+}
 
 fn at(letter: Char, left: Int, top: Int = 0) -> Placed {
   shape =
@@ -96,4 +98,50 @@ test "no stuck-on letter is closer to a line than another word could be" (seed: 
       expect has_false_mark(board, font, [letter])
     }
   }
+}
+
+// Whether the frame that has just these letters is closer to them than to the rivals.
+fn is_closer(board: Board, font: Font, letters: [Placed], rivals: [Placed]) -> Bool {
+  healthy = Board.healthy(board.width, board.height())
+  seen = frame.draw(board, font, letters)
+  pixels_apart(seen, frame.draw(healthy, font, letters))
+    < pixels_apart(seen, frame.draw(healthy, font, rivals))
+}
+
+fn pixels_apart(a: Frame, b: Frame) -> Int {
+  var count = 0
+  for y, row in a {
+    for x, is_lit in row { count += Int(is_lit != b[y][x]) }
+  }
+
+  count
+}
+
+fn sharing_a_column(font: Font, letter: Placed) -> List<Placed> {
+  var found = List<Placed>()
+  for shape, drawn in font.shapes {
+    for left in letter.left - drawn.width + 1..letter.right(font) {
+      found.push(Placed { shape, left, top: 0 })
+    }
+  }
+
+  found
+}
+
+test "letters merge or split just when whole frames say so" (seed: u64) {
+  set_time_limit(120s)
+  var rng = random.new(seed)
+  font = with_random_gaps(edit rng, random_font(edit rng, "ABC", 7, 1 + rng.below(4)))
+  board = random_board(edit rng, 30, font.height, rng.below(50))
+  first = Placed { shape: 0, left: 6, top: 0 }
+  second = Placed { shape: 1, left: first.right(font) + font.letter_gap.usual, top: 0 }
+  near = sharing_a_column(font, first)
+  across = sharing_a_column(font, second).filter(rival => near.has(rival))
+  expect read_as_two(board, font, first, second)
+    == across.all(rival => is_closer(board, font, [first, second], [rival]))
+  expect reads_as_one(board, font, first) == near.all(a => {
+    partners =
+      near.filter(b => font.letter_gap.least <= b.left - a.right(font) <= font.letter_gap.most)
+    partners.all(b => is_closer(board, font, [first], [a, b]))
+  })
 }

@@ -3,6 +3,7 @@ import ./board { Board }
 import ./font { Font, Shape }
 import ./mask { Mask }
 import ./rivals { Contest, Rival, Rivals, Wrong, repairs_to_lead }
+import ./split { Split, Splits }
 
 // The faults in the rows that a line of text would take. There are `padding` healthy columns on
 // each side, where a wide rival may overhang the board.
@@ -15,6 +16,7 @@ pub type Stencil {
   overhang: Int,  // how many columns the window has on each side of the shape
   lit: Mask,
   rivals: Rivals,
+  splits: Splits?,
 }
 
 pub data Reading {
@@ -23,7 +25,11 @@ pub data Reading {
   shortfall: Int,  // the repairs that it would take to beat each rival, added up
   darkened: Int,   // dead lamps under its strokes
   hidden: Int,     // stuck-on lamps under its strokes
+  split: Split? = none,
 }
+
+// One or two rivals that are at least as close as a letter's own shape.
+pub type Misreading = one(Rival) | two(Rival, Rival)
 
 // How many of a letter's lamps are dead, and how many columns at each of its sides that leaves
 // dark.
@@ -95,14 +101,23 @@ fn Stencil.new(font: Font, shape: Size, packed: [Mask], padding: Int) -> Stencil
   for index, rival in font.shapes {
     if rival.letter == own.letter { continue }
     for offset in 1 - rival.width..own.width {
-      var window = mask.cut(packed[index], (padding - overhang - offset) * font.height, size)
-      for i, word in lit { window[i] ^= word }
-      others.push((Rival { shape: index, offset }, window))
+      start = (padding - overhang - offset) * font.height
+      others.push((Rival { shape: index, offset }, differences(lit, packed[index], start)))
     }
   }
 
-  Stencil { shape, width: own.width, overhang, lit, rivals: Rivals.new(others) }
+  splits = Splits.of(font, own.width, mask.count(lit), (index, offset) => {
+    differences(lit, packed[index], (padding - overhang - offset) * font.height)
+  })
+
+  Stencil { shape, width: own.width, overhang, lit, rivals: Rivals.new(others), splits }
 }
+
+fn differences(window: Mask, packed: Mask, start: Int) -> Mask {
+  List.filled_by(window.size, i => window[i] ^ mask.word_at(packed, start + 64 * i))
+}
+
+pub fn Stencil.is_drawn_like_two(self) -> Bool { @splits is some(splits) and splits.has_twin() }
 
 // Returns the lead that the letter has where every lamp works.
 pub fn Stencil.healthy_lead(self) -> Int { @rivals.healthy_lead() }
@@ -115,6 +130,7 @@ pub fn Stencil.lefts_reaching(self, first: Int, end: Int) -> (Int, Int) {
 
 // Reads the letter at each of the columns `first..end`.
 pub inline fn Stencil.slide(self, strip: Strip, first: Int, end: Int, visit: fn(Int, Reading)) {
+  lit_count = mask.count(@lit)
   var wrong = copy @lit
   for left in first..end {
     start = strip.first_bit(left - @overhang)
@@ -128,9 +144,15 @@ pub inline fn Stencil.slide(self, strip: Strip, first: Int, end: Int, visit: fn(
       wrong_count += wrong[i].count_ones()
     }
 
-    Contest { lead, closest, shortfall } =
-      @rivals.compare(Wrong { lamps: wrong, count: wrong_count })
-    visit(left, Reading { lead, closest, shortfall, darkened, hidden })
+    faults = Wrong { lamps: wrong, count: wrong_count }
+    Contest { lead, closest, shortfall } = @rivals.compare(faults)
+    split = if @splits is some(splits) {
+      splits.find(faults, lit_count - 2 * darkened)
+    } else {
+      none
+    }
+
+    visit(left, Reading { lead, closest, shortfall, darkened, hidden, split })
   }
 }
 
@@ -153,12 +175,15 @@ pub inline fn Stencil.wear(self, strip: Strip, left: Int) -> Wear {
   }
 }
 
-// Returns a rival that's at least as close as the letter, if there is one, for each of the columns
-// `0..end`.
-pub fn Stencil.winning_rivals(self, strip: Strip, end: Int) -> List<Rival?> {
-  var found = List<Rival?>()
+// Returns a way to misread the letter, if there is one, for each of the columns `0..end`.
+pub fn Stencil.misreadings(self, strip: Strip, end: Int) -> List<Misreading?> {
+  var found = List<Misreading?>()
   @slide(strip, 0, end, (_, reading) => {
-    found.push(if reading.lead > 0 { none } else { @rivals.all[reading.closest] })
+    if reading.lead <= 0 {
+      found.push(Misreading.one(@rivals.all[reading.closest]))
+    } else {
+      found.push(reading.split.map(split => Misreading.two(split.first, split.second)))
+    }
   })
 
   found

@@ -28,6 +28,7 @@ fn expect_plain_answers(font: Font, letters: Str, board: Board, top: Int) {
       letter = Placed { shape: stencil.shape, left, top }
       is_legible = rules.is_legible(board, font, letter)
       expect (reading.lead > 0) == is_legible and (reading.shortfall == 0) == is_legible
+      expect (reading.split is none) == rules.reads_as_one(board, font, letter)
     }
   }
 }

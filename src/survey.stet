@@ -6,8 +6,9 @@ import ./board { Board }
 import ./font { Font }
 import ./frame { Placed }
 import ./readable { is_clear, is_clear_after, is_clear_before, reads_as_intended }
+import ./rivals { Rival }
 import ./rules
-import ./stencil { Strip }
+import ./stencil { Misreading, Strip }
 
 // What's wrong with the rows that one line would take.
 pub data Survey {
@@ -69,7 +70,7 @@ pub spec fn is_true_of(survey: Survey, board: Board, font: Font, top: Int) -> Bo
 spec fn are_illegible(columns: [Bool], board: Board, font: Font, shape: Int, top: Int) -> Bool {
   every letter: Placed {
     if letter.shape == shape and letter.top == top and columns.get(letter.left) == true {
-      not reads_as_intended(board, font, letter)
+      not (reads_as_intended(board, font, letter) and readable.reads_as_one(board, font, letter))
     }
   }
 }
@@ -101,11 +102,28 @@ fn illegible_columns(
   claim are_illegible(result, board, font, shape, top)
 
   found = kit.stencils.first_where(stencil => stencil.shape == shape) else return []
-  suspects = found.winning_rivals(strip, board.width - found.width + 1)
+  suspects = found.misreadings(strip, board.width - found.width + 1)
   List.filled_by(suspects.size, left => {
-    suspects[left] is some(rival)
-      and rules.is_mistaken_for(board, font, Placed { shape, left, top }, rival.shape, rival.offset)
+    suspects[left] is some(misreading)
+      and is_misread(board, font, Placed { shape, left, top }, misreading)
   })
+}
+
+fn is_misread(board: Board, font: Font, letter: Placed, misreading: Misreading) -> Bool {
+  claim if result {
+    not (reads_as_intended(board, font, letter) and readable.reads_as_one(board, font, letter))
+  }
+
+  match misreading {
+    :one(rival) => rules.is_mistaken_for(board, font, letter, rival.shape, rival.offset)
+    :two(before, after) => beside(letter, before) is some(first)
+      and beside(letter, after) is some(second)
+      and rules.is_mistaken_for_two(board, font, letter, first, second)
+  }
+}
+
+fn beside(letter: Placed, rival: Rival) -> Placed? {
+  Placed { shape: try rival.shape, left: letter.left + rival.offset, top: letter.top }
 }
 
 // Returns the letters of each snagged joint, unless one of them is ruled out already.
