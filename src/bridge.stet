@@ -2,18 +2,17 @@
 //
 // A picture's score is its lamps that are lit, less its lamps that are dark. The higher the score,
 // the closer it is, so two letters' lead over a bridge is their score less the bridge's.
+import ./batch { Batch }
 import ./font { Font }
 import ./mask { Mask }
-import ./rivals
 import ./stencil { Strip }
 
 // Every bridge over a gap of one width, in a window that has just enough room for them. All of the
 // joints with that gap share them.
 pub type Bridges {
-  overhang: Int,   // how many columns the window has before the second letter
-  covered: Mask,   // the lamps that some bridge lights
-  lit: List<u64>,  // a window's worth of words for each bridge, with the fullest first
-  lit_counts: List<Int>,
+  overhang: Int,     // how many columns the window has before the second letter
+  covered: Mask,     // the lamps that some bridge lights
+  lit: List<Batch>,  // with the fullest bridge first
 }
 
 // Two letters. `lit` has just the part of them that's in the bridges' window.
@@ -41,20 +40,15 @@ pub fn Cutter.bridges(self, gap: Int) -> Bridges? {
     for i, word in window { covered[i] |= word }
   }
 
-  lit_counts = windows.map(window => mask.count(window))
-  Bridges { overhang: @overhang, covered, lit: windows.flat_map(window => copy window), lit_counts }
+  Bridges { overhang: @overhang, covered, lit: batch.batches(windows) }
 }
 
 pub fn Cutter.pair(self, bridges: Bridges, first: Size, gap: Int, second: Size) -> Pair {
   var lit = @window(gap, first, -gap - @font.shapes[first].width)
   for i, word in @window(gap, second, 0) { lit[i] |= word }
-  var best_score = bridges.score(0, lit)
-  for bridge in 1..bridges.lit_counts.size {
-    best_score = max(best_score, bridges.score(bridge, lit))
-  }
-
   lit_count = mask.count(@packed[first]) + mask.count(@packed[second])
-  Pair { lit, lit_count, healthy_lead: lit_count - best_score }
+  leads = bridges.lit.map(some_bridges => some_bridges.compare(lit, lit_count).lead)
+  Pair { lit, lit_count, healthy_lead: leads.min() else panic("there's a bridge") }
 }
 
 // `left` counts from the second letter's first column.
@@ -77,7 +71,7 @@ pub inline fn Bridges.shortfall(
   edit seen: Mask,
 ) -> Int {
   own_score = pair.lit_count - 2 * darkened
-  if own_score > @lit_counts[0] { return 0 }
+  if own_score > @lit[0].first_count() { return 0 }
 
   seen.clear()
   start = strip.first_bit(left - @overhang)
@@ -92,19 +86,10 @@ pub inline fn Bridges.shortfall(
   if pair.healthy_lead > 2 * wrong_count { return 0 }
 
   var shortfall = 0
-  for bridge, lit_count in @lit_counts {
-    if own_score > lit_count { break }
-    shortfall += rivals.repairs_to_lead(own_score - @score(bridge, seen))
+  for some_bridges in @lit {
+    if own_score > some_bridges.first_count() { break }
+    shortfall += some_bridges.compare(seen, own_score).shortfall
   }
 
   shortfall
-}
-
-inline fn Bridges.score(self, bridge: Size, seen: [u64]) -> Int {
-  var score = -@lit_counts[bridge]
-  for i, word in seen {
-    score += 2 * (word & @lit[bridge * seen.size + i]).count_ones()
-  }
-
-  score
 }

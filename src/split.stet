@@ -5,9 +5,10 @@
 //     lead over the first + lead over the second - lead over a blank
 //
 // and each side can be searched by itself, without trying every pair.
+import ./batch { Contest }
 import ./font { Font }
 import ./mask { Mask }
-import ./rivals { Contest, Rival, Rivals, Wrong }
+import ./rivals { Rival, Rivals, Wrong }
 
 // Item i of `firsts` has each shape, placed to end in the letter's column i. Item i of `seconds`
 // has each shape a least letter gap after that, and the next `slack` items may follow it too.

@@ -1,8 +1,9 @@
 // Slides packed letters across packed faults, to find how legible each is at each column.
+import ./batch { Contest, repairs_to_lead }
 import ./board { Board }
 import ./font { Font, Shape }
 import ./mask { Mask }
-import ./rivals { Contest, Rival, Rivals, Wrong, repairs_to_lead }
+import ./rivals { Rival, Rivals, Wrong }
 import ./split { Split, Splits }
 
 // The faults in the rows that a line of text would take. There are `padding` healthy columns on
