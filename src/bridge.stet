@@ -16,7 +16,7 @@ pub type Bridges {
 }
 
 // Two letters. `lit` has just the part of them that's in the bridges' window.
-pub type Pair { lit: Mask, lit_count: Int, healthy_lead: Int }
+pub type Pair { lit: Mask, lit_count: Int, healthy_lead: Int, fullest_bridge: Int }
 
 // A font's shapes, with enough padding to be cut out at any place in a window.
 pub type Cutter { font: read Font, overhang: Int, padding: Int, packed: List<Mask> }
@@ -48,13 +48,23 @@ pub fn Cutter.pair(self, bridges: Bridges, first: Size, gap: Int, second: Size) 
   for i, word in @window(gap, second, 0) { lit[i] |= word }
   lit_count = mask.count(@packed[first]) + mask.count(@packed[second])
   leads = bridges.lit.map(some_bridges => some_bridges.compare(lit, lit_count).lead)
-  Pair { lit, lit_count, healthy_lead: leads.min() else panic("there's a bridge") }
+  Pair {
+    lit,
+    lit_count,
+    healthy_lead: leads.min() else panic("there's a bridge"),
+    fullest_bridge: bridges.lit[0].first_count(),
+  }
 }
 
 // `left` counts from the second letter's first column.
 fn Cutter.window(self, gap: Int, shape: Size, left: Int) -> Mask {
   size = mask.words_for((2 * @overhang - gap) * @font.height)
   mask.cut(@packed[shape], (@padding - @overhang - left) * @font.height, size)
+}
+
+// Whether any stuck-on lamps could make a bridge as close, when so many of the letters' are dead.
+pub inline fn Pair.may_merge(self, darkened: Int) -> Bool {
+  @lit_count - 2 * darkened <= @fullest_bridge
 }
 
 // Whether the letters are drawn just like one, so that no repair could tell them from it.
@@ -70,9 +80,6 @@ pub inline fn Bridges.shortfall(
   darkened: Int,
   edit seen: Mask,
 ) -> Int {
-  own_score = pair.lit_count - 2 * darkened
-  if own_score > @lit[0].first_count() { return 0 }
-
   seen.clear()
   start = strip.first_bit(left - @overhang)
   var wrong_count = darkened
@@ -85,6 +92,7 @@ pub inline fn Bridges.shortfall(
   // A wrong lamp takes at most 2 from a lead.
   if pair.healthy_lead > 2 * wrong_count { return 0 }
 
+  own_score = pair.lit_count - 2 * darkened
   var shortfall = 0
   for some_bridges in @lit {
     if own_score > some_bridges.first_count() { break }

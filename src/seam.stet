@@ -97,9 +97,11 @@ pub fn Seams.snags(
     List.filled_by(count, i => stencil.wear(strip, start + i))
   })
 
+  worst = wear.map(found => worst_of(found))
   var costs = List.filled(end - start, List<Cost>()), seen = Mask()
   @all.map(seam => {
     for index, joint in seam.joints {
+      if @withstands(joint, worst[joint.first], worst[joint.second]) { continue }
       (before, after) = (wear[joint.first], wear[joint.second])
       pitch = stencils[joint.first].width + joint.gap
       for i in max(first - start, pitch)..after.size {
@@ -120,6 +122,23 @@ pub fn Seams.snags(
   })
 }
 
+fn worst_of(found: [Wear]) -> Wear {
+  var worst = Wear { darkened: 0, dark_left: 0, dark_right: 0 }
+  for wear in found {
+    worst.darkened = max(worst.darkened, wear.darkened)
+    worst.dark_left = max(worst.dark_left, wear.dark_left)
+    worst.dark_right = max(worst.dark_right, wear.dark_right)
+  }
+
+  worst
+}
+
+// Whether a joint has no snag wherever its letters have at most this much wear.
+fn Seams.withstands(self, joint: Joint, first: Wear, second: Wear) -> Bool {
+  first.dark_right + joint.gap + second.dark_left < @word_gap
+    and not (joint.pair is some(pair) and pair.may_merge(first.darkened + second.darkened))
+}
+
 inline fn Seams.price(
   self,
   joint: Joint,
@@ -129,10 +148,13 @@ inline fn Seams.price(
   second: Wear,
   edit seen: Mask,
 ) -> Cost {
+  darkened = first.darkened + second.darkened
   var shortfall = repairs_to_close(first.dark_right, second.dark_left, @word_gap - joint.gap)
-  if joint.pair is some(pair) and @bridges[joint.gap] is some(bridges) {
+  if joint.pair is some(pair)
+      and pair.may_merge(darkened)
+      and @bridges[joint.gap] is some(bridges) {
     if pair.has_twin() { return cost.impossible }
-    shortfall += bridges.shortfall(pair, strip, left, first.darkened + second.darkened, edit seen)
+    shortfall += bridges.shortfall(pair, strip, left, darkened, edit seen)
   }
 
   cost.unreadable * shortfall
