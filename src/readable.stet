@@ -297,16 +297,17 @@ pub spec fn stuck_on_in_row(board: Board, row: [Bool], left: Int, y: Int) -> Int
 
 // Rule 7: one letter doesn't look like two, nor two like one.
 
-// The letter is closer to its own shape than to any two that are an allowed letter gap apart, and
-// that each share a column with it.
 pub spec fn reads_as_one(board: Board, font: Font, letter: Placed) -> Bool {
   every first: Placed, second: Placed {
-    if overlaps(font, first, letter)
-        and overlaps(font, second, letter)
-        and may_follow(font, first, second, false) {
-      lead_over_two(board, font, letter, first, second) > 0
-    }
+    if splits(font, letter, first, second) { lead_over_two(board, font, letter, first, second) > 0 }
   }
+}
+
+// Two shapes are an allowed letter gap apart, and each shares a column with the letter.
+pub spec fn splits(font: Font, letter: Placed, first: Placed, second: Placed) -> Bool {
+  overlaps(font, first, letter)
+    and overlaps(font, second, letter)
+    and may_follow(font, first, second, false)
 }
 
 // Two neighbors are closer to their own shapes than to any one that shares a column with both.

@@ -162,17 +162,60 @@ fn advance(
     }
   }
 
-  shapes_before =
-    List.filled_by(before.size, shape => Size(shape)).filter(shape => not before[shape].is_empty())
   List.filled_by(font.shapes.size, shape => {
     if font.shapes[shape].letter != symbol.letter { return List<Bool>() }
-    List.filled_by(max(board.width - font.shapes[shape].width + 1, 0), left => {
-      letter = Placed { shape, left, top }
-      survey.may_be_legible(shape, left)
-        and ((may_start and survey.may_start_line(left))
-          or shapes_before.any(last => follows(font, survey, symbol, last, before[last], letter)))
-    })
+    left_edges(board, font, survey, symbol, may_start, before, shape, top)
   })
+}
+
+// Returns whether one of a symbol's shapes may be at each column: after a margin if the symbol may
+// start a line, or after a gap from the symbol before it.
+fn left_edges(
+  board: Board,
+  font: Font,
+  survey: Survey,
+  symbol: Symbol,
+  may_start: Bool,
+  before: Reached,
+  shape: Size,
+  top: Int,
+) -> List<Bool> {
+  claim every letter: Placed {
+    if letter.shape == shape
+        and letter.top == top
+        and 0 <= letter.left
+        and right_of(font, letter) <= board.width
+        and is_next(font, survey, symbol, may_start, before, letter) {
+      result.get(letter.left) == true
+    }
+  }
+
+  count = max(board.width - font.shapes[shape].width + 1, 0)
+  var lefts = List.filled_by(count, left => may_start and survey.may_start_line(left))
+  for last, last_lefts in before {
+    invariant lefts.size == count
+    invariant every left in 0..count {
+      if may_start and survey.is_marked_before.get(left) != true { lefts[left] }
+    }
+
+    invariant every previous: Placed, letter: Placed {
+      if letter.shape == shape
+          and letter.top == top
+          and 0 <= letter.left < count
+          and previous.shape < last
+          and is_reached(before, previous)
+          and is_after(font, survey, symbol, previous, letter) {
+        lefts[letter.left]
+      }
+    }
+
+    if last_lefts.is_empty() { continue }
+    lefts = List.filled_by(count, left => {
+      lefts[left] or follows(font, survey, symbol, last, last_lefts, Placed { shape, left, top })
+    })
+  }
+
+  List.filled_by(count, left => lefts[left] and survey.may_be_legible(shape, left))
 }
 
 // Whether a letter may come after a gap from one shape, which may be at any of these columns.

@@ -5,8 +5,9 @@ import ./board { Board }
 import ./font { Font, Shape }
 import ./frame { Frame, Placed }
 import ./readable {
-  adds_no_character, differences, fits, gap_before, is_clear, is_read_before, lamp_at, may_follow,
-  reads_as_intended, spells, symbols_of,
+  adds_no_character, differences, fits, gap_before, is_clear, is_read_before, lamp_at, lead_after,
+  lead_before, lead_over_one, lead_over_two, may_follow, overlaps, reads_as_intended, right_of,
+  spells, splits, symbols_of,
 }
 
 // Returns the frame that shows these letters. A search that proposes bad ones has a bug.
@@ -233,39 +234,95 @@ fn lead_over(board: Board, font: Font, letter: Placed, rival: Shape, left: Int) 
 pub fn reads_as_one(board: Board, font: Font, letter: Placed) -> Bool {
   claim if result { readable.reads_as_one(board, font, letter) }
 
-  right = letter.right(font)
-  for start in letter.left + 1..right {
-    for end in start + font.letter_gap.least..min(start + font.letter_gap.most + 1, right) {
-      if not beats_two_around(board, font, letter, start, end) { return false }
+  for cut in letter.left + 1..letter.right(font) - font.letter_gap.least {
+    invariant every first: Placed, second: Placed {
+      if splits(font, letter, first, second) and right_of(font, first) < cut {
+        lead_over_two(board, font, letter, first, second) > 0
+      }
     }
+
+    if not beats_two_at(board, font, letter, cut) { return false }
   }
 
   true
 }
 
-// Whether the letter beats any two shapes that have the columns `start..end` between them. It's
-// enough to try the closest on each side.
-fn beats_two_around(board: Board, font: Font, letter: Placed, start: Int, end: Int) -> Bool {
-  top = letter.top
-  before = List.filled_by(font.shapes.size, shape => {
-    first = Placed { shape, left: start - font.shapes[shape].width, top }
-    group_lead(board, font, [letter], [first], top, min(letter.left, first.left), start)
+// Whether the letter beats any two shapes of which the first ends just before the column `cut`.
+// Neither reaches the other's side of it, so it's enough to try the closest on each side.
+fn beats_two_at(board: Board, font: Font, letter: Placed, cut: Int) -> Bool {
+  claim every first: Placed, second: Placed {
+    if result and splits(font, letter, first, second) and right_of(font, first) == cut {
+      lead_over_two(board, font, letter, first, second) > 0
+    }
+  }
+
+  prove every first: Placed, second: Placed {
+    if splits(font, letter, first, second) and right_of(font, first) == cut {
+      lead_over_two(board, font, letter, first, second)
+        == lead_before(board, font, letter, first, cut)
+          + lead_after(board, font, letter, second, cut)
+    }
+  } by {
+    readable.sides_add_up(board, font, letter, first, second)
+  }
+
+  before = least_lead_before(board, font, letter, cut)
+  for left in cut + font.letter_gap.least..min(cut + font.letter_gap.most + 1, letter.right(font)) {
+    invariant every second: Placed {
+      if overlaps(font, second, letter) and cut + font.letter_gap.least <= second.left < left {
+        before + lead_after(board, font, letter, second, cut) > 0
+      }
+    }
+
+    if before + least_lead_after(board, font, letter, cut, left) <= 0 { return false }
+  }
+
+  true
+}
+
+// Returns the letter's lead, in the columns before `cut`, over the closest shape that ends there.
+fn least_lead_before(board: Board, font: Font, letter: Placed, cut: Int) -> Int {
+  claim every first: Placed {
+    if overlaps(font, first, letter) and right_of(font, first) == cut {
+      result <= lead_before(board, font, letter, first, cut)
+    }
+  }
+
+  leads = List.filled_by(font.shapes.size, shape => {
+    first = Placed { shape, left: cut - font.shapes[shape].width, top: letter.top }
+    group_lead(board, font, [letter], [first], letter.top, min(letter.left, first.left), cut)
   })
 
-  after = List.filled_by(font.shapes.size, shape => {
-    second = Placed { shape, left: end, top }
-    group_lead(
-      board,
-      font,
-      [letter],
-      [second],
-      top,
-      start,
-      max(letter.right(font), second.right(font)),
-    )
+  prove every first: Placed {
+    if overlaps(font, first, letter) and right_of(font, first) == cut {
+      leads[first.shape] == lead_before(board, font, letter, first, cut)
+    }
+  }
+
+  leads.min() else panic("a font has letters")
+}
+
+// Returns the letter's lead, in the columns from `cut` on, over the closest shape that's at `left`.
+fn least_lead_after(board: Board, font: Font, letter: Placed, cut: Int, left: Int) -> Int {
+  claim every second: Placed {
+    if overlaps(font, second, letter) and second.left == left {
+      result <= lead_after(board, font, letter, second, cut)
+    }
+  }
+
+  leads = List.filled_by(font.shapes.size, shape => {
+    second = Placed { shape, left, top: letter.top }
+    end = max(letter.right(font), second.right(font))
+    group_lead(board, font, [letter], [second], letter.top, cut, end)
   })
 
-  before.min() is some(least) and after.all(lead => least + lead > 0)
+  prove every second: Placed {
+    if overlaps(font, second, letter) and second.left == left {
+      leads[second.shape] == lead_after(board, font, letter, second, cut)
+    }
+  }
+
+  leads.min() else panic("a font has letters")
 }
 
 // Whether the letter is no closer to its own shape than to these two.
@@ -291,14 +348,40 @@ fn read_as_two(board: Board, font: Font, first: Placed, second: Placed) -> Bool 
   require first.top == second.top, first.right(font) <= second.left
   claim result == readable.read_as_two(board, font, first, second)
 
-  for shape, drawn in font.shapes {
-    for left in second.left - drawn.width + 1..first.right(font) {
-      rival = Placed { shape, left, top: first.top }
-      (start, end) = (min(first.left, left), max(second.right(font), rival.right(font)))
-      if group_lead(board, font, [first, second], [rival], first.top, start, end) <= 0 {
-        return false
+  for shape in 0..font.shapes.size {
+    invariant every rival: Placed {
+      if rival.shape < shape and overlaps(font, rival, first) and overlaps(font, rival, second) {
+        lead_over_one(board, font, first, second, rival) > 0
       }
     }
+
+    if not beat_shape(board, font, first, second, shape) { return false }
+  }
+
+  true
+}
+
+fn beat_shape(board: Board, font: Font, first: Placed, second: Placed, shape: Size) -> Bool {
+  require first.top == second.top, first.right(font) <= second.left
+  claim result == every rival: Placed {
+    if rival.shape == shape and overlaps(font, rival, first) and overlaps(font, rival, second) {
+      lead_over_one(board, font, first, second, rival) > 0
+    }
+  }
+
+  for left in second.left - font.shapes[shape].width + 1..first.right(font) {
+    invariant every tried: Placed {
+      if tried.shape == shape and tried.left < left and overlaps(font, tried, second) {
+        lead_over_one(board, font, first, second, tried) > 0
+      }
+    }
+
+    rival = Placed { shape, left, top: first.top }
+    (start, end) = (min(first.left, left), max(second.right(font), rival.right(font)))
+    lead = group_lead(board, font, [first, second], [rival], first.top, start, end)
+    prove lead == lead_over_one(board, font, first, second, rival)
+    prove overlaps(font, rival, first) and overlaps(font, rival, second)
+    if lead <= 0 { return false }
   }
 
   true

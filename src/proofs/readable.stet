@@ -99,3 +99,76 @@ proof fn distance_in_frame(
         .count(x => pixel(seen, x, letter.top + y) != pixel(rows, x - left, y))
   }
 }
+
+// A letter's lead over two shapes is its lead over each, on that one's side of a cut between them.
+pub proof fn sides_add_up(board: Board, font: Font, letter: Placed, first: Placed, second: Placed) {
+  require splits(font, letter, first, second)
+  claim lead_over_two(board, font, letter, first, second)
+    == lead_before(board, font, letter, first, right_of(font, first))
+      + lead_after(board, font, letter, second, right_of(font, first))
+
+  (start, end) = (min(letter.left, first.left), max(right_of(font, letter), right_of(font, second)))
+  cut = right_of(font, first)
+  columns_add_up(board, font, [letter], [first, second], letter.top, start, cut, end)
+  leads_agree(board, font, [letter], [first, second], [first], letter.top, start, cut)
+  leads_agree(board, font, [letter], [first, second], [second], letter.top, cut, end)
+}
+
+pub spec fn lead_before(board: Board, font: Font, letter: Placed, first: Placed, cut: Int) -> Int {
+  group_lead(board, font, [letter], [first], letter.top, min(letter.left, first.left), cut)
+}
+
+pub spec fn lead_after(board: Board, font: Font, letter: Placed, second: Placed, cut: Int) -> Int {
+  end = max(right_of(font, letter), right_of(font, second))
+  group_lead(board, font, [letter], [second], letter.top, cut, end)
+}
+
+proof fn columns_add_up(
+  board: Board,
+  font: Font,
+  letters: [Placed],
+  rivals: [Placed],
+  top: Int,
+  start: Int,
+  cut: Int,
+  end: Int,
+) {
+  require start <= cut <= end
+  claim group_lead(board, font, letters, rivals, top, start, end)
+    == group_lead(board, font, letters, rivals, top, start, cut)
+      + group_lead(board, font, letters, rivals, top, cut, end)
+
+  range_list_join(start, cut, end)
+}
+
+// Two groups of rivals that are drawn alike in some columns are equally close there.
+proof fn leads_agree(
+  board: Board,
+  font: Font,
+  letters: [Placed],
+  rivals: [Placed],
+  others: [Placed],
+  top: Int,
+  start: Int,
+  end: Int,
+) {
+  require every x in start..end {
+    every y in top..top + font.height {
+      (any rival in rivals { frame.is_drawn_at(font, rival, x, y) })
+        == (any other in others { frame.is_drawn_at(font, other, x, y) })
+    }
+  }
+
+  claim group_lead(board, font, letters, rivals, top, start, end)
+    == group_lead(board, font, letters, others, top, start, end)
+
+  prove every x in start..end {
+    column_lead(board, font, letters, rivals, top, x)
+      == column_lead(board, font, letters, others, top, x)
+  } by {
+    prove every y in 0..font.height {
+      pixel_lead(board, font, letters, rivals, x, top + y)
+        == pixel_lead(board, font, letters, others, x, top + y)
+    }
+  }
+}
