@@ -293,12 +293,6 @@ fn least_lead_before(board: Board, font: Font, letter: Placed, cut: Int) -> Int 
     group_lead(board, font, [letter], [first], letter.top, min(letter.left, first.left), cut)
   })
 
-  prove every first: Placed {
-    if overlaps(font, first, letter) and right_of(font, first) == cut {
-      leads[first.shape] == lead_before(board, font, letter, first, cut)
-    }
-  }
-
   leads.min() else panic("a font has letters")
 }
 
@@ -315,12 +309,6 @@ fn least_lead_after(board: Board, font: Font, letter: Placed, cut: Int, left: In
     end = max(letter.right(font), second.right(font))
     group_lead(board, font, [letter], [second], letter.top, cut, end)
   })
-
-  prove every second: Placed {
-    if overlaps(font, second, letter) and second.left == left {
-      leads[second.shape] == lead_after(board, font, letter, second, cut)
-    }
-  }
 
   leads.min() else panic("a font has letters")
 }
@@ -349,12 +337,6 @@ fn read_as_two(board: Board, font: Font, first: Placed, second: Placed) -> Bool 
   claim result == readable.read_as_two(board, font, first, second)
 
   for shape in 0..font.shapes.size {
-    invariant every rival: Placed {
-      if rival.shape < shape and overlaps(font, rival, first) and overlaps(font, rival, second) {
-        lead_over_one(board, font, first, second, rival) > 0
-      }
-    }
-
     if not beat_shape(board, font, first, second, shape) { return false }
   }
 
@@ -379,8 +361,6 @@ fn beat_shape(board: Board, font: Font, first: Placed, second: Placed, shape: Si
     rival = Placed { shape, left, top: first.top }
     (start, end) = (min(first.left, left), max(second.right(font), rival.right(font)))
     lead = group_lead(board, font, [first, second], [rival], first.top, start, end)
-    prove lead == lead_over_one(board, font, first, second, rival)
-    prove overlaps(font, rival, first) and overlaps(font, rival, second)
     if lead <= 0 { return false }
   }
 

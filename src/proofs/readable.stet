@@ -109,7 +109,6 @@ pub proof fn sides_add_up(board: Board, font: Font, letter: Placed, first: Place
 
   (start, end) = (min(letter.left, first.left), max(right_of(font, letter), right_of(font, second)))
   cut = right_of(font, first)
-  columns_add_up(board, font, [letter], [first, second], letter.top, start, cut, end)
   leads_agree(board, font, [letter], [first, second], [first], letter.top, start, cut)
   leads_agree(board, font, [letter], [first, second], [second], letter.top, cut, end)
 }
@@ -121,24 +120,6 @@ pub spec fn lead_before(board: Board, font: Font, letter: Placed, first: Placed,
 pub spec fn lead_after(board: Board, font: Font, letter: Placed, second: Placed, cut: Int) -> Int {
   end = max(right_of(font, letter), right_of(font, second))
   group_lead(board, font, [letter], [second], letter.top, cut, end)
-}
-
-proof fn columns_add_up(
-  board: Board,
-  font: Font,
-  letters: [Placed],
-  rivals: [Placed],
-  top: Int,
-  start: Int,
-  cut: Int,
-  end: Int,
-) {
-  require start <= cut <= end
-  claim group_lead(board, font, letters, rivals, top, start, end)
-    == group_lead(board, font, letters, rivals, top, start, cut)
-      + group_lead(board, font, letters, rivals, top, cut, end)
-
-  range_list_join(start, cut, end)
 }
 
 // Two groups of rivals that are drawn alike in some columns are equally close there.
@@ -165,10 +146,5 @@ proof fn leads_agree(
   prove every x in start..end {
     column_lead(board, font, letters, rivals, top, x)
       == column_lead(board, font, letters, others, top, x)
-  } by {
-    prove every y in 0..font.height {
-      pixel_lead(board, font, letters, rivals, x, top + y)
-        == pixel_lead(board, font, letters, others, x, top + y)
-    }
   }
 }
