@@ -67,14 +67,19 @@ space the letters.
             ### ### ### ##
 
 ## How it chooses
-A layout is readable if each letter is strictly closer, by pixel count, to its own shape than to any
-other letter's or to a blank, and stuck-on lamps don't add a character to a line. The readable layout
-with the lowest penalty wins.
+A layout is readable if:
+- each letter is strictly closer, by pixel count, to its own shape than to any other letter's, to a
+  blank, or to any two letters side by side
+- two neighbors in a word are strictly closer to their own shapes than to any one letter
+- dead lamps don't make a gap in a word look as wide as the font's least word gap
+- stuck-on lamps don't add a character to a line.
+
+The readable layout with the lowest penalty wins.
 
 | Points | For |
 |-|-|
 | 10 | each lamp that shows wrong in a line, in the row above or below it, or within a word gap of its ends |
-| up to 60 | each letter whose lead over its closest rival has shrunk: 60 / lead, less the same with no faults |
+| up to 60 | each letter whose lead over its closest single rival has shrunk: 60 / lead, less the same with no faults |
 | 60 | each font that's listed before the one used |
 | up to 20 | each line: 20 times the square of the share of the board's width that it would usually leave empty |
 | 4 | each alternate shape |
@@ -83,9 +88,18 @@ with the lowest penalty wins.
 
 Each lamp on the repair list is the one that lowers the penalty most, after those above it.
 
-On four cores, a 96 by 27 board with 40 faults takes 0.08 s, and a 400 by 96 board with 400 faults
-takes 1.4 s. Most of that goes on ranking repairs, which takes about 25 s if 4,000 lamps have failed,
-or every lamp of the smaller board. `--repairs 0` skips it.
+On four cores with AVX-512, a 96 by 27 board with 40 faults takes 0.16 s, and a 400 by 96 board with
+400 faults takes 1.5 s. Most of that goes on the repair list, which takes about 20 s if 4,000 lamps
+have failed, and 10 s if every lamp of the smaller board has. `--repairs 0` skips it.
+
+## Look at the frame before you use it
+A frame that's passed as readable can still be misread in these ways:
+- **A stuck column beyond the margin.** Only a usual word gap is kept clear at each end of a line, so a
+  stuck column 9 away makes 5 MILES look like I 5 MILES.
+- **A stuck row that touches a line.** Letters are judged in their own rows, so a stuck row under a
+  small F makes it a taller E.
+- **Joined letters that resemble a letter wider than the font's.** Two neighbors are only compared with
+  the font's own shapes, so stuck-on lamps in a wide gap can join an L and an I into a broad U.
 
 ## What's proved, and what isn't
 The rules are numbered as in NOTES.md, and src/readable.stet says exactly what "readable" means.
@@ -100,8 +114,9 @@ answer gets past its check, that the check is of your board, fonts and words, an
   judged on just what the frame shows. Where a rival reaches past the box, stuck-on lamps count, and
   the neighboring letters don't.
 - **Rule 2.** The letters are on the board, and spell the words in reading order, with gaps that the
-  font allows. No two touch, and every gap between words is wider than any within one. That's as
-  they're drawn: faults can make a gap look wider or narrower.
+  font allows. No two touch, and every gap between words is wider than any within one.
+  That holds both as they're drawn, and between the letters' lamps that aren't dead. Measured that
+  way, a gap in a word is also less than the font's least word gap.
 - **Rule 3.** Stuck-on lamps don't light half of any shape, or of a full-height stroke, that's wholly
   in a line's gap, or that's beyond one of its ends and less than a usual word gap away.
 - **Rule 5.** A message is refused only if no allowed layout is readable, in any of the fonts.
@@ -109,6 +124,10 @@ answer gets past its check, that the check is of your board, fonts and words, an
   above it are repaired, there's a readable layout with the listed penalty, or if the list says that it
   isn't enough, there's none. A lamp that "lowers the penalty" gives a lower one than the last, and a
   "stray light" is stuck on where the layout so far lights no letter.
+- **Rule 7.** Each letter is strictly closer to its own shape than to any two of the font's shapes that
+  are an allowed letter gap apart, and that each share a column with it. Two neighbors in a word are
+  strictly closer to their own shapes than to any one that shares a column with both. Stuck-on lamps
+  count, and the message's other letters don't.
 
 ### Proved outright
 - **Rule 4.** The printed picture has a `#` for each stuck-on lamp, and for each working lamp where a
@@ -123,8 +142,8 @@ answer gets past its check, that the check is of your board, fonts and words, an
 - They take as given the font that's read from a file, the built-in fonts, and which lines of a file
   are comments or blank. Those are only tested, as is reading the options. That a font's letters reach
   both sides of their boxes is checked whenever one is read.
-- Each letter is judged alone, and in its own rows. Nothing rules out two letters that look like one,
-  or the other misreadings that NOTES.md asks about.
+- Letters are judged singly and in pairs, in their own rows. Nothing compares two letters with two
+  others, or one with three, or rules out the misreadings that are listed above.
 - A penalty is checked on every run against src/penalty.stet, which prices the layout a lamp at a time.
   That it follows the table above is only tested, by its agreeing with the search.
 - Nothing proves that the program finishes, or that it doesn't panic. A check that failed a good answer
@@ -132,8 +151,8 @@ answer gets past its check, that the check is of your board, fonts and words, an
 
 ### Only tested
 - That the layout has the lowest penalty, before and after each repair. It's compared with every layout
-  on boards up to 14 by 9, and with a plain search on boards up to 31 by 25, with random shapes and
-  gaps, and with the built-in fonts.
+  on boards up to 14 by 9 or 17 by 6, and with a plain search on boards up to 31 by 25, with random
+  shapes and gaps, and with the built-in fonts.
 - That each repair is the best one, that the list doesn't stop early, and that a lamp which "helps, but
   isn't enough" brings the message closer. These are compared with repairing each lamp in turn, on
   random boards up to 31 by 18. The first is also compared on one of 96 by 27, in the built-in fonts.

@@ -10,7 +10,7 @@ pub data Gap { least: Int, usual: Int, most: Int } where 1 <= least <= usual <= 
 // How many dark rows to leave between two lines. There's no most.
 pub data LineGap { least: Int, usual: Int } where 1 <= least <= usual
 
-// Each shape reaches both sides of its box, so a gap between boxes is the gap that drivers see.
+// Each shape reaches both sides of its box, so only dead lamps can make a gap look wider.
 pub data Font {
   name: Text,
   height: Size,

@@ -34,7 +34,7 @@ pub fn Lines.store(edit self, top: Int, lines: [List<Cost>]) {
 // Whether the board has room for the message, at any cost.
 pub fn Lines.fit(self, font: Font) -> Bool { @best_stack(font) is not none }
 
-// Returns the cost of the best layout, which is `cost.impossible` if the message doesn't fit.
+// Returns the cost of the best layout, which is `cost.impossible` if no repairs would give one.
 pub fn Lines.least_cost(self, font: Font) -> Cost {
   @best_stack(font).map(((_, total)) => total) else cost.impossible
 }

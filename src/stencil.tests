@@ -62,7 +62,7 @@ test "no letter is legible if the faults make it exactly another, anywhere" (see
 test "every built-in shape is legible where all the lamps work" {
   for font in built_in.fonts() {
     for stencil in stencils(font, Set.of(font.shapes.map(shape => shape.letter))) {
-      expect stencil.healthy_lead() > 0
+      expect stencil.healthy_lead() > 0 and not stencil.is_drawn_like_two()
     }
   }
 }
