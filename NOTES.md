@@ -12,16 +12,22 @@ None.
 3. Stuck-on lamps never add a character in a line's gaps, or within a usual word gap of its ends.
 4. The frame is what drivers will see: a dead lamp is dark, a stuck-on lamp is lit, and every other
    lamp is lit only where a letter is drawn.
-5. A message is refused only if no allowed layout is readable, and then no frame is printed.
+5. A message is refused only if no allowed choice of phases, font and layouts is readable, and then no
+   frame is printed.
 6. Each lamp on the repair list is faulty, and repairing the lamps in order does what the list says.
 7. No shown letter is as close to two letters as to itself, and no two neighbors in a word are as
    close to one letter as to themselves. The two are an allowed letter gap apart and each share a
    column with the letter, and the one shares a column with both neighbors. They may be any of the
    font's shapes, even the intended letters'.
+8. Whatever the faults, no phrase is divided between phases or shares a line with another, and tied
+   words are on one line. A `||` always ends a phase.
+9. Every phase keeps every rule of a frame, and together they show each word once, in order. There
+   are never more phases than are allowed.
 
 ## Other rules
-- A message is in one font, and a word is never split across lines. A line's letters share their
-  rows, and the gaps are laid out within the ranges that the font gives.
+- A message is in one font, in all of its phases, and a word is never split across lines. A line's
+  letters share their rows, and the gaps are laid out within the ranges that the font gives. Tied
+  words may be any allowed word gap apart.
 - Rules 1 and 7 count pixels in the line's rows, with every stuck-on lamp lit, and without the
   message's other letters. Stuck-on lamps above or below a line only add to the penalty.
 - A lead of one pixel is enough.
@@ -32,14 +38,21 @@ None.
   full-height stroke, that's wholly inside a line's gap, or beyond either of its ends and less than a
   usual word gap away. There the shape may be of any width, and may overhang the board. One that's
   partly in a letter's box is only damage to that letter.
-- The message is split into words at ASCII white space. Its case is never changed, and a font that
-  lacks one of its letters is passed over.
+- The message is split into words at ASCII white space, and at marks. Its case is never changed, and a
+  font that lacks one of its letters is passed over.
+- The bars of a `||` have to touch, in one argument. `| |` and `|||` are two marks with no word between.
+- A backslash doesn't escape a backslash, so `\\|` is the letters `\` and `|`. A word that ends in a
+  backslash needs white space before a mark.
+- A message with no `|` or `||` is one phrase, so it has one phase whatever `--phases` allows.
 - A shape that's the same as another letter's is never used.
 - A font's gaps are from 1 to 65,535, and each of its shapes needs a lit lamp.
 - If the message couldn't be shown even with every lamp working, the refusal says why for each font,
-  and no repairs are listed. A font "can't tell one letter from two" if only rule 7 stops it.
-- Repairs are ranked for the message that's given, and no other.
+  and no repairs are listed. A font "doesn't fit the board" if the marks and the limit on phases leave
+  it no room, and "can't tell one letter from two" if only rule 7 stops it.
+- Repairs are ranked for the message that's given, and no other. There's one list for all its phases,
+  and a repair may change the font or the phases. An empty list says "this frame" even of several.
 - Repairs are chosen one at a time, so the list for a refused message may not be the shortest that
   would do. Given a high enough `--repairs`, it always reaches a readable layout.
 - Of two repairs that help equally, the first in reading order is listed. When none lowers the
-  penalty, the next is the visible stuck-on lamp that's nearest to the text.
+  penalty, the next is the stray light that's nearest to the text. That's a stuck-on lamp that no letter
+  lights in some phase, and its distance is the least over those phases only.
