@@ -4,33 +4,34 @@ import ./board { Board, Spot }
 import ./cost
 import ./font { Font }
 import ./frame
+import ./message { Message }
 import ./penalty
 import ./plan { Outcome }
-import ./readable { cannot_show, is_readable, symbols_of }
+import ./readable { cannot_show, is_readable }
 import ./refusal
 import ./repairs { Repair }
 import ./rules
 
 // Whether the layout is readable and has this penalty, or if there's none, no layout is readable.
-pub fn outcome_holds(board: Board, fonts: [Font], words: [Text], outcome: Outcome) -> Bool {
-  claim if result { is_true(outcome, board, fonts, words) }
+pub fn outcome_holds(board: Board, fonts: [Font], message: Message, outcome: Outcome) -> Bool {
+  claim if result { is_true(outcome, board, fonts, message) }
 
   layout = outcome.layout else return not cost.is_readable(outcome.cost)
-    and fonts.all(font => refusal.is_justified(board, font, words))
+    and fonts.all(font => refusal.is_justified(board, font, message))
 
   cost.is_readable(outcome.cost)
-    and rules.are_kept(board, fonts[layout.font], layout.letters, words)
+    and rules.are_kept(board, fonts[layout.font], layout.letters, message.symbols)
     and penalty.total(board, fonts, layout) == outcome.cost
 }
 
-pub spec fn is_true(outcome: Outcome, board: Board, fonts: [Font], words: [Text]) -> Bool {
+pub spec fn is_true(outcome: Outcome, board: Board, fonts: [Font], message: Message) -> Bool {
   layout = outcome.layout
     else return outcome.cost >= cost.unreadable
-      and every font in fonts { cannot_show(board, font, words) }
+      and every font in fonts { cannot_show(board, font, message) }
 
   outcome.cost < cost.unreadable
     and fonts.get(layout.font) is some(font)
-    and is_readable(board, font, layout.letters, symbols_of(words))
+    and is_readable(board, font, layout.letters, message.symbols)
     and penalty.total(board, fonts, layout) == outcome.cost
 }
 
@@ -38,11 +39,11 @@ pub spec fn is_true(outcome: Outcome, board: Board, fonts: [Font], words: [Text]
 pub fn repairs_hold(
   board: Board,
   fonts: [Font],
-  words: [Text],
+  message: Message,
   start: Outcome,
   repairs: [Repair],
 ) -> Bool {
-  claim if result { are_true(repairs, start, board, fonts, words) }
+  claim if result { are_true(repairs, start, board, fonts, message) }
 
   var repaired = copy board
   for i, repair in repairs {
@@ -51,7 +52,7 @@ pub fn repairs_hold(
     before = if i == 0 { start } else { repairs[i - 1].after }
     if not is_worth_making(repaired, fonts, before, repair) { return false }
     repaired.repair(repair.spot)
-    if not outcome_holds(repaired, fonts, words, repair.after) { return false }
+    if not outcome_holds(repaired, fonts, message, repair.after) { return false }
   }
 
   true
@@ -75,9 +76,9 @@ pub spec fn are_true(
   start: Outcome,
   board: Board,
   fonts: [Font],
-  words: [Text],
+  message: Message,
 ) -> Bool {
-  every i in 0..repairs.size { is_true_at(repairs, i, start, board, fonts, words) }
+  every i in 0..repairs.size { is_true_at(repairs, i, start, board, fonts, message) }
 }
 
 spec fn is_true_at(
@@ -86,12 +87,12 @@ spec fn is_true_at(
   start: Outcome,
   board: Board,
   fonts: [Font],
-  words: [Text],
+  message: Message,
 ) -> Bool {
   repair = repairs.get(i) else return false
   before = if i == 0 { start } else { repairs[i - 1].after }
   helps(repair, before, after_repairs(board, repairs[..i]), fonts)
-    and is_true(repair.after, after_repairs(board, repairs[..i + 1]), fonts, words)
+    and is_true(repair.after, after_repairs(board, repairs[..i + 1]), fonts, message)
 }
 
 // The lamp still has the fault that's listed. Its repair lowers the cost, or else it's a stray

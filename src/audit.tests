@@ -1,15 +1,15 @@
 // The audit has to pass what the search really says, and catch each way of getting it wrong.
-import ./helpers { board_of, tiny_font, words_of }
+import ./helpers { board_of, tiny_font, message_of }
 import ./plan { Plan }
 
 const burnt = "xxx x.x ... xxx xxx xxx *xx"
 
 fn plan_on(rows: Str) -> Plan {
-  Plan.new(board_of(rows), [tiny_font()], words_of("O")) catch _ { panic("an O fits") }
+  Plan.new(board_of(rows), [tiny_font()], message_of("O")) catch _ { panic("an O fits") }
 }
 
 fn holds_on(rows: Str, outcome: Outcome) -> Bool {
-  outcome_holds(board_of(rows), [tiny_font()], words_of("O"), outcome)
+  outcome_holds(board_of(rows), [tiny_font()], message_of("O"), outcome)
 }
 
 test "an outcome is true only of a board that has it" {
@@ -23,13 +23,13 @@ test "an outcome is true only of a board that has it" {
 
 test "a readable layout doesn't do if it spells something else" {
   outcome = plan_on("... ... ...").outcome()
-  expect not outcome_holds(Board.healthy(3, 3), [tiny_font()], words_of("C"), outcome)
+  expect not outcome_holds(Board.healthy(3, 3), [tiny_font()], message_of("C"), outcome)
 }
 
 fn true_list() -> List<Repair> { repairs.most_worthwhile(plan_on(burnt), 9) }
 
 fn list_holds(listed: [Repair]) -> Bool {
-  repairs_hold(board_of(burnt), [tiny_font()], words_of("O"), plan_on(burnt).outcome(), listed)
+  repairs_hold(board_of(burnt), [tiny_font()], message_of("O"), plan_on(burnt).outcome(), listed)
 }
 
 test "a true list passes, with every kind of entry" {
@@ -69,5 +69,5 @@ test "a lamp that's dead, or hidden in a letter, isn't a stray light" {
   (spot, fault) =
     each((Spot { x: 0, y: 0 }, board.Lamp.stuck_on), (Spot { x: 0, y: 4 }, board.Lamp.dead))
   repair = Repair { spot, fault, cost_before: start.cost, after: start }
-  expect not repairs_hold(board_of(rows), [tiny_font()], words_of("O"), start, [repair])
+  expect not repairs_hold(board_of(rows), [tiny_font()], message_of("O"), start, [repair])
 }

@@ -3,15 +3,16 @@
 import ./board { Board }
 import ./cost { Cost }
 import ./font { Font }
+import ./message { Symbol }
 import ./seam { Seams, Snag }
 import ./stencil { Mark, Stencil, Strip }
 
 // A font that's been packed, with stencils and seams for just the letters of one message.
 pub data Kit { font: Font, widest: Size, stencils: List<Stencil>, seams: Seams, marks: List<Mark> }
 
-pub fn Kit.new(font: Font, words: [Text], board_width: Size) -> Kit {
-  stencils = stencil.stencils(font, Set.of(words.flat_map(word => word.char_list())))
-  seams = Seams.new(font, stencils, words, board_width)
+pub fn Kit.new(font: Font, symbols: [Symbol], board_width: Size) -> Kit {
+  stencils = stencil.stencils(font, Set.of(symbols.map(symbol => symbol.letter)))
+  seams = Seams.new(font, stencils, symbols, board_width)
   Kit { font, widest: stencil.widest(font), stencils, seams, marks: stencil.marks(font) }
 }
 

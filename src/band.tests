@@ -1,9 +1,9 @@
 import random
-import ./helpers { board_of, random_board, random_font, tiny_font }
+import ./helpers { board_of, random_board, random_font, symbols_in, tiny_font }
 
 fn band_of(rows: Str, letter: Char, top: Int = 0) -> Band {
   worn = board_of(rows)
-  Band.new(worn, Kit.new(tiny_font(), ["{letter}"], worn.width), top)
+  Band.new(worn, Kit.new(tiny_font(), symbols_in("{letter}"), worn.width), top)
 }
 
 test "a letter pays for wrong lamps, but not for a stuck-on lamp that it hides" {
@@ -35,7 +35,7 @@ test "a letter or a gap that's wider than the board has no costs" {
 
 test "refreshing near a repair gives the same band as starting again" (seed: u64) {
   var rng = random.new(seed)
-  kit = Kit.new(random_font(edit rng, "AABCD", 5, 3), ["AABA"], 20)
+  kit = Kit.new(random_font(edit rng, "AABCD", 5, 3), symbols_in("AABA"), 20)
   var worn = random_board(edit rng, 20, 5, 50), band = Band.new(worn, kit, 1)
   spot = board.Spot { x: rng.below(20), y: rng.below(5) }
   worn.repair(spot)

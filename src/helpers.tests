@@ -2,6 +2,7 @@ import random
 import ./board { Board }
 import ./font { Font, Gap, LineGap }
 import ./frame { Placed }
+import ./message { Message, Symbol }
 
 // A font that's small enough to reason about by hand.
 pub fn tiny_font() -> Font {
@@ -34,7 +35,9 @@ pub fn board_of(rows: Str) -> Board {
   Board.parse(rows.replace(" ", "\n")) catch e { panic("{e.message}") }
 }
 
-pub fn words_of(message: Str) -> List<Text> { message.words().map(word => "{word}") }
+pub fn message_of(typed: Str) -> Message { Message.new(typed.words().map(word => "{word}")) }
+
+pub fn symbols_in(typed: Str) -> List<Symbol> { message_of(typed).symbols }
 
 // Makes a board on which about this many lamps in 100 have failed.
 pub fn random_board(edit rng: random.Rng, width: Size, height: Size, percent: Int) -> Board {

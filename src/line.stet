@@ -8,6 +8,7 @@ import ./band { Band, Kit, Margins }
 import ./cost { Cost }
 import ./font { Font, Gap }
 import ./frame { Placed }
+import ./message { Symbol }
 import ./seam { Seam, Snag }
 
 // A move with no stencil is a gap.
@@ -47,23 +48,21 @@ data Front { first: Int, costs: List<Cost>, by_next_move: List<List<Cost>> = [] 
 // Why a font is no use for a message, whatever is repaired.
 pub type Obstacle = missing_letter(Char) | twin_letter(Char) | too_long | one_like_two
 
-pub fn Setter.new(font: Font, message: [Text], board_width: Size) -> Setter {
-  kit = Kit.new(font, message, board_width)
+pub fn Setter.new(font: Font, symbols: [Symbol], board_width: Size) -> Setter {
+  kit = Kit.new(font, symbols, board_width)
   letter_gap = gap_step(font.letter_gap, cost.letter_gap_column, board_width)
   word_gap = gap_step(font.word_gap, cost.word_gap_column, board_width)
   var steps = List<Step>(), words = List<Word>()
-  for word in message {
-    (start, letters) = (steps.size, word.char_list())
-    for i, letter in letters {
-      if i > 0 {
-        steps.push(Step { ..letter_gap, seam: kit.seams.find(letters[i - 1], letter) })
-      }
+  for i, symbol in symbols {
+    if symbol.starts_word { words.push(Word { start: steps.size, end: steps.size }) }
 
-      steps.push(letter_step(kit, letter))
+    steps.push(letter_step(kit, symbol.letter))
+    words[words.size - 1].end = steps.size
+    if symbols.get(i + 1) is some(next) and not next.starts_word {
+      steps.push(Step { ..letter_gap, seam: kit.seams.find(symbol.letter, next.letter) })
+    } else {
+      steps.push(word_gap)
     }
-
-    words.push(Word { start, end: steps.size })
-    steps.push(word_gap)
   }
 
   links = kit.seams.all.map(seam => links_of(kit, seam))

@@ -7,6 +7,7 @@ import ./board { Board }
 import ./built_in
 import ./font { Font }
 import ./frame
+import ./message { Message }
 import ./plan { Outcome, Plan }
 import ./readable
 import ./refusal
@@ -17,19 +18,19 @@ import ./source
 // Lays out a message around a sign's failed lamps.
 data Options {
   map: cli.File,          // the fault map: . is a working lamp, x is dead and * is stuck on
-  message: List<Text>,    // the words to show
+  words: List<Text>,      // the words to show
   fonts: List<cli.File>,  // a font to use in place of the built-in ones; repeat it, best first
   repairs: Size = 5,      // the most lamps to list for repair
 }
 
 Options is cli.Cli {
-  map as "MAP", message as "WORD", fonts as "-f --font", repairs as "-r --repairs"
+  map as "MAP", words as "WORD", fonts as "-f --font", repairs as "-r --repairs"
 }
 
 type Failure = refused(Text) | bad_input(Text) | lost_output(Text)
 
 // What the user asked for.
-data Request { board: Board, fonts: List<Font>, words: List<Text> }
+data Request { board: Board, fonts: List<Font>, message: Message }
 
 fn read_text(file: cli.File) -> Text {
   io.read_text(file.path()) catch e { fail Failure.bad_input("{e.unquoted()}") }
@@ -66,7 +67,10 @@ spec fn is_font_in(file: cli.File, font: Font) -> Bool {
 }
 
 spec fn is_asked_for(request: Request, options: Options) -> Bool {
-  request.words == options.message.flat_map(argument => argument.bytes.word_list())
+  message.is_typed_as(
+    request.message,
+    options.words.flat_map(argument => argument.bytes.word_list()),
+  )
     and is_board_in(options.map, request.board)
     and if options.fonts.is_empty() {
       request.fonts == built_in.fonts()
@@ -76,11 +80,11 @@ spec fn is_asked_for(request: Request, options: Options) -> Bool {
     }
 }
 
-fn split_words(message: [Text]) -> List<Text> {
-  claim result == message.flat_map(argument => argument.bytes.word_list())
+fn split_words(arguments: [Text]) -> List<Text> {
+  claim result == arguments.flat_map(argument => argument.bytes.word_list())
 
   var words = List<Text>()
-  for argument in message {
+  for argument in arguments {
     spec before = words
     for word in argument.words() {
       invariant words + _rest.remaining() == before + argument.bytes.word_list()
@@ -96,10 +100,11 @@ fn read_request(options: Options) -> Request {
   claim if succeeds { is_asked_for(result, options) }
   claim never (fails Failure.refused(_))
 
-  words = split_words(options.message)
+  words = split_words(options.words)
   if words.is_empty() { fail Failure.bad_input("the message has no words") }
+  message = Message.new(words)
   board = read_board(options.map)
-  if options.fonts.is_empty() { return Request { board, fonts: built_in.fonts(), words } }
+  if options.fonts.is_empty() { return Request { board, fonts: built_in.fonts(), message } }
   var fonts = List<Font>()
   for i, file in options.fonts {
     invariant fonts.size == i and every k in 0..i { is_font_in(options.fonts[k], fonts[k]) }
@@ -109,7 +114,7 @@ fn read_request(options: Options) -> Request {
     fonts.push(font)
   }
 
-  Request { board, fonts, words }
+  Request { board, fonts, message }
 }
 
 fn print(text: Str) {
@@ -122,12 +127,12 @@ fn print(text: Str) {
 fn answer(request: Request, repair_limit: Size) {
   claim if fails Failure.refused(_) { frame.picture never called }
   claim if fails Failure.refused(_) {
-    every font in request.fonts { readable.cannot_show(request.board, font, request.words) }
+    every font in request.fonts { readable.cannot_show(request.board, font, request.message) }
   }
 
   claim before print(text) {
     any Plan.outcome(_) returned outcome {
-      audit.is_true(outcome, request.board, request.fonts, request.words)
+      audit.is_true(outcome, request.board, request.fonts, request.message)
         and (is_sheet_for(request, outcome, text) or is_repair_list_for(request, outcome, text))
     }
   }
@@ -138,21 +143,26 @@ fn answer(request: Request, repair_limit: Size) {
     }
   }
 
-  Request { board, fonts, words } = request
-  plan = Plan.new(board, fonts, words) catch e {
-    refusal.confirm(board, fonts, words)
+  Request { board, fonts, message } = request
+  plan = Plan.new(board, fonts, message) catch e {
+    refusal.confirm(board, fonts, message)
     fail Failure.refused(report.obstacles(fonts, e))
   }
 
   outcome = plan.outcome()
-  if not audit.outcome_holds(board, fonts, words, outcome) { panic("the search's answer is wrong") }
+  if not audit.outcome_holds(board, fonts, message, outcome) {
+    panic("the search's answer is wrong")
+  }
+
   if outcome.layout is some(layout) {
-    print(report.layout_sheet(board, fonts[layout.font], layout.letters, words, outcome.cost))
+    print(
+      report.layout_sheet(board, fonts[layout.font], layout.letters, message.symbols, outcome.cost)
+    )
   }
 
   if repair_limit > 0 {
     listed = repairs.most_worthwhile(plan, repair_limit)
-    if not audit.repairs_hold(board, fonts, words, outcome, listed) { panic("a repair is wrong") }
+    if not audit.repairs_hold(board, fonts, message, outcome, listed) { panic("a repair is wrong") }
     print(report.repair_list(listed))
   }
 
@@ -165,14 +175,14 @@ spec fn is_sheet_for(request: Request, outcome: Outcome, text: Str) -> Bool {
   outcome.layout is some(layout)
     and request.fonts.get(layout.font) is some(font)
     and report.is_sheet(
-      text.bytes, request.board, font, layout.letters, request.words, outcome.cost,
+      text.bytes, request.board, font, layout.letters, request.message.symbols, outcome.cost,
     )
 }
 
 spec fn is_repair_list_for(request: Request, outcome: Outcome, text: Str) -> Bool {
   any repairs.most_worthwhile(_, _) returned listed {
     text.bytes == report.itemized(listed)
-      and audit.are_true(listed, outcome, request.board, request.fonts, request.words)
+      and audit.are_true(listed, outcome, request.board, request.fonts, request.message)
   }
 }
 

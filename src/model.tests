@@ -2,18 +2,17 @@
 import ./board { Board }
 import ./font { Font }
 import ./frame { Placed }
+import ./message { Symbol }
 
 // Returns every allowed way to put the words on the board.
-pub fn all_layouts(board: Board, font: Font, words: [Text]) -> List<List<Placed>> {
+pub fn all_layouts(board: Board, font: Font, symbols: [Symbol]) -> List<List<Placed>> {
   var layouts: List<List<Placed>> = [[]]
-  for word in words {
-    for position, letter in word.char_list() {
-      layouts = layouts.flat_map(letters => {
-        next = places(board, font, letter)
-          .filter(place => may_follow(font, letters.last(), place, position == 0))
-        next.map(place => letters + [place])
-      })
-    }
+  for symbol in symbols {
+    layouts = layouts.flat_map(letters => {
+      next = places(board, font, symbol.letter)
+        .filter(place => may_follow(font, letters.last(), place, symbol.starts_word))
+      next.map(place => letters + [place])
+    })
   }
 
   layouts

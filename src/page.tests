@@ -1,17 +1,17 @@
 import ./frame
-import ./helpers { board_of, tiny_font, words_of }
+import ./helpers { board_of, tiny_font, symbols_in }
 import ./rules
 
 // Returns the best layout's frame, with a space after each row.
 fn lay_out(message: Str, board: Board) -> Text {
-  words = words_of(message)
-  setter = Setter.new(tiny_font(), words, board.width)
+  symbols = symbols_in(message)
+  setter = Setter.new(tiny_font(), symbols, board.width)
   letters = Page.new(board, setter).place()
-  frame.picture(rules.checked_frame(board, tiny_font(), letters, words)).replace("\n", " ")
+  frame.picture(rules.checked_frame(board, tiny_font(), letters, symbols)).replace("\n", " ")
 }
 
 fn least_cost(message: Str, board: Board) -> Cost {
-  Page.new(board, Setter.new(tiny_font(), words_of(message), board.width)).least_cost()
+  Page.new(board, Setter.new(tiny_font(), symbols_in(message), board.width)).least_cost()
 }
 
 test "lines are centered, with the usual gap if there's room" {

@@ -2,7 +2,7 @@
 // cheapest line for each run of words at each row, and tries every way of stacking those.
 import random
 import ./built_in
-import ./helpers { random_board, random_font, with_random_gaps, words_of }
+import ./helpers { random_board, random_font, with_random_gaps, message_of }
 import ./plan { Plan }
 import ./rules
 
@@ -121,8 +121,8 @@ fn least_stacked(board: Board, font: Font, lines: [List<Line>], above: [Line]) -
 }
 
 fn expect_least_penalty(board: Board, font: Font, message: Str) {
-  words = words_of(message)
-  found = some(Plan.new(board, [font], words).least_cost()) catch _ { none }
+  words = message.words().map(word => "{word}")
+  found = some(Plan.new(board, [font], message_of(message)).least_cost()) catch _ { none }
   expect found == least_stacked(board, font, cheapest_lines(board, font, words), [])
 }
 

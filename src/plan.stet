@@ -5,6 +5,7 @@ import ./cost { Cost }
 import ./font { Font }
 import ./frame { Layout }
 import ./line { Obstacle, Setter }
+import ./message { Message }
 import ./page { Page }
 
 // The search's state for one message on one board, in each font that could show the message if
@@ -20,20 +21,22 @@ pub data Outcome { cost: Cost, layout: Layout? }
 pub data Hopeless { obstacles: List<Obstacle> }
 
 // The best font comes first.
-pub fn Plan.new(board: Board, fonts: [Font], words: [Text]) -> Plan {
-  require not words.is_empty(), words.all(word => not word.is_empty())
+pub fn Plan.new(board: Board, fonts: [Font], message: Message) -> Plan {
+  require message.symbols.first()?.starts_word == true
 
   var choices = List<Choice>(), obstacles = List<Obstacle>()
   for index in 0..fonts.size {
-    choices.push(Choice.new(board, fonts, index, words)) catch obstacle { obstacles.push(obstacle) }
+    choices.push(Choice.new(board, fonts, index, message)) catch obstacle {
+      obstacles.push(obstacle)
+    }
   }
 
   if choices.is_empty() { fail Hopeless { obstacles } }
   Plan { board, fonts, choices }
 }
 
-fn Choice.new(board: Board, fonts: [Font], font: Size, words: [Text]) -> Choice {
-  page = Page.new(board, Setter.new(fonts[font], words, board.width))
+fn Choice.new(board: Board, fonts: [Font], font: Size, message: Message) -> Choice {
+  page = Page.new(board, Setter.new(fonts[font], message.symbols, board.width))
   if page.least_cost() == cost.impossible { fail page.obstacle(board.height()) }
   Choice { font, font_cost: cost.later_font * font, page }
 }

@@ -3,7 +3,7 @@ import ./built_in
 import ./frame { Placed }
 import ./helpers {
   board_of, disguising, random_board, random_font, roomy_font, tiny_font, with_random_gaps,
-  words_of,
+  message_of,
 }
 import ./model
 import ./penalty
@@ -16,7 +16,7 @@ test "the first font is used unless a later one is much better" {
   slim = Font { ..renamed("slim"), shapes: tiny_font().shapes.filter(shape => shape.width < 3) }
   wide = Font { ..renamed("wide"), shapes: tiny_font().shapes.filter(shape => shape.width == 3) }
   font_on = each(("... ... ...", "wide"), ("... ... .*.", "wide"), (".** ... ...", "slim"))
-  plan = Plan.new(board_of(font_on.0), [wide, slim], words_of("L"))
+  plan = Plan.new(board_of(font_on.0), [wide, slim], message_of("L"))
   expect plan.best_layout().map(layout => plan.fonts[layout.font].name) == font_on.1
 }
 
@@ -25,7 +25,7 @@ test "each font's obstacle is named" {
   lacking = Font { ..tiny_font(), shapes: [c] }
   spaced = Font { ..tiny_font(), letter_gap: font.Gap { least: 2, usual: 2, most: 2 } }
   twins = Font { ..tiny_font(), shapes: [o, font.Shape { ..o, letter: '0' }] }
-  _ = Plan.new(Board.healthy(7, 3), [lacking, spaced, twins], words_of("OO")) catch e {
+  _ = Plan.new(Board.healthy(7, 3), [lacking, spaced, twins], message_of("OO")) catch e {
     expect e.obstacles == [:missing_letter('O'), :too_long, :twin_letter('O')]
     return
   }
@@ -41,7 +41,7 @@ fn barless_font() -> Font {
 }
 
 fn obstacle_to(message: Str, rows: Str) -> Obstacle? {
-  _ = Plan.new(board_of(rows), [barless_font()], words_of(message)) catch e {
+  _ = Plan.new(board_of(rows), [barless_font()], message_of(message)) catch e {
     return e.obstacles[0]
   }
 
@@ -62,7 +62,7 @@ test obstacle_to {
 }
 
 fn is_shown(board: Board, font: Font, message: Str) -> Bool {
-  Plan.new(board, [font], words_of(message)).best_layout() is not none
+  Plan.new(board, [font], message_of(message)).best_layout() is not none
 }
 
 test "a T isn't shown where the faults make it an F that's a column to its right" {
@@ -79,7 +79,7 @@ test "a T isn't shown where the faults make it an F that's a column to its right
 test "a later font is used where the first would show LEFT LANE CL OSED" {
   var worn = Board.healthy(96, 7)
   for edit row in worn.rows { row[64..68].fill(:dead) }
-  outcome = Plan.new(worn, built_in.fonts(), words_of("LEFT LANE CLOSED")).outcome()
+  outcome = Plan.new(worn, built_in.fonts(), message_of("LEFT LANE CLOSED")).outcome()
   expect outcome.layout?.font == 1 and outcome.cost == 76
 }
 
@@ -109,7 +109,7 @@ test "a stuck-on character may not join a word, even if it reaches past the marg
 
 test "two lines need the least line gap between them" {
   expect is_shown(Board.healthy(1, 11), roomy_font(), "I I")
-  expect Plan.new(Board.healthy(1, 10), [roomy_font()], words_of("I I")) fails Hopeless { .. }
+  expect Plan.new(Board.healthy(1, 10), [roomy_font()], message_of("I I")) fails Hopeless { .. }
   expect not is_shown(board_of("x x . . . . . . . . ."), roomy_font(), "I I")
 }
 
@@ -131,7 +131,7 @@ test "two letters are never shown as exactly one, nor one as two" (seed: u64) {
   one: List<Placed> = [Placed { shape: 3, left: 0, top: 0 }]
 
   for (word, drawn, seen) in [("AB", two, one), ("W", one, two)] {
-    plan = Plan.new(disguising(width, with_w, drawn, seen), [with_w], words_of(word)) catch _ {
+    plan = Plan.new(disguising(width, with_w, drawn, seen), [with_w], message_of(word)) catch _ {
       continue
     }
 
@@ -146,14 +146,14 @@ fn follows_rules(board: Board, font: Font, letters: [Placed]) -> Bool {
     and not rules.has_false_mark(board, font, letters)
 }
 
-data Case { board: Board, font: Font, words: List<Text> }
+data Case { board: Board, font: Font, message: Message }
 
 fn small_case(seed: u64) -> Case {
   var rng = random.new(seed)
   font = random_font(edit rng, "AABC", 3, 2 + rng.below(2))
   board = random_board(edit rng, 3 + rng.below(7), 2 + rng.below(6), rng.below(30))
-  words = words_of(["A", "AB", "BAA", "A B", "AB C", "C BA", "B C B"][rng.below(7)])
-  Case { board, font, words }
+  message = message_of(["A", "AB", "BAA", "A B", "AB C", "C BA", "B C B"][rng.below(7)])
+  Case { board, font, message }
 }
 
 // Wider gaps need a larger board, so the messages are shorter.
@@ -161,7 +161,7 @@ fn case_with_random_gaps(seed: u64) -> Case {
   var rng = random.new(seed)
   font = with_random_gaps(edit rng, random_font(edit rng, "AABC", 3, 2 + rng.below(2)))
   board = random_board(edit rng, 3 + rng.below(12), 2 + rng.below(8), rng.below(30))
-  Case { board, font, words: words_of(["A", "AB", "B C", "BC A"][rng.below(4)]) }
+  Case { board, font, message: message_of(["A", "AB", "B C", "BC A"][rng.below(4)]) }
 }
 
 // The letters are wide enough to lose a column and still be legible.
@@ -172,18 +172,18 @@ fn case_with_dead_columns(seed: u64) -> Case {
   start = rng.below(board.width - 3)
   end = start + 1 + rng.below(3)
   for edit row in board.rows { row[start..end].fill(:dead) }
-  Case { board, font, words: words_of(["AB", "ABA", "BA C"][rng.below(3)]) }
+  Case { board, font, message: message_of(["AB", "ABA", "BA C"][rng.below(3)]) }
 }
 
 // Returns whether the message was shown.
 fn expect_best_of_all_layouts(case: Case) -> Bool {
-  Case { board, font, words } = case
+  Case { board, font, message } = case
   healthy = Board.healthy(board.width, board.height())
-  allowed = model.all_layouts(board, font, words)
+  allowed = model.all_layouts(board, font, message.symbols)
   can_be_read = allowed.any(letters => follows_rules(board, font, letters))
-  expect refusal.is_justified(board, font, words) == not can_be_read
+  expect refusal.is_justified(board, font, message) == not can_be_read
   layouts = allowed.filter(letters => follows_rules(healthy, font, letters))
-  plan = Plan.new(board, [font], words) catch _ {
+  plan = Plan.new(board, [font], message) catch _ {
     expect layouts.is_empty() and not can_be_read
     return false
   }
@@ -192,7 +192,7 @@ fn expect_best_of_all_layouts(case: Case) -> Bool {
   expect (plan.best_layout() is not none) == can_be_read
   best = plan.best_layout() else return false
   expect layouts.has(best.letters) and penalty.price(board, font, best.letters) == plan.least_cost()
-  _ = rules.checked_frame(board, font, best.letters, words)
+  _ = rules.checked_frame(board, font, best.letters, message.symbols)
   true
 }
 
@@ -225,10 +225,11 @@ test "on a real board with the built-in fonts, whatever is shown follows the rul
   set_time_limit(120s)
   var rng = random.new(seed)
   board = random_board(edit rng, 60, 18, rng.below(20))
-  words = words_of(["ROAD WORK AHEAD", "EXIT 1.5 MILES", "FOG", "I-90 SHUT 10:45"][rng.below(4)])
+  message =
+    message_of(["ROAD WORK AHEAD", "EXIT 1.5 MILES", "FOG", "I-90 SHUT 10:45"][rng.below(4)])
   fonts = built_in.fonts()
-  plan = Plan.new(board, fonts, words)
+  plan = Plan.new(board, fonts, message)
   best = plan.best_layout() else return
-  _ = rules.checked_frame(board, fonts[best.font], best.letters, words)
+  _ = rules.checked_frame(board, fonts[best.font], best.letters, message.symbols)
   expect penalty.total(board, fonts, best) == plan.least_cost()
 }

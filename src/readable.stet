@@ -5,6 +5,7 @@ part proofs/readable
 import ./board { Board, Lamp }
 import ./font { Font, Shape }
 import ./frame { Frame, Placed }
+import ./message { Message, Symbol }
 
 // An allowed layout that keeps rules 1 to 3, and rule 7.
 pub spec fn is_readable(board: Board, font: Font, letters: [Placed], symbols: [Symbol]) -> Bool {
@@ -17,8 +18,8 @@ pub spec fn is_readable(board: Board, font: Font, letters: [Placed], symbols: [S
 }
 
 // Rule 5: what a refusal has to mean, of each font.
-pub spec fn cannot_show(board: Board, font: Font, words: [Text]) -> Bool {
-  every letters: List<Placed> { not is_readable(board, font, letters, symbols_of(words)) }
+pub spec fn cannot_show(board: Board, font: Font, message: Message) -> Bool {
+  every letters: List<Placed> { not is_readable(board, font, letters, message.symbols) }
 }
 
 // Every letter is one of the font's shapes, and its whole box is on the board.
@@ -129,17 +130,6 @@ pub spec fn distance(
 }
 
 // Rule 2: the words.
-
-// One character of a message.
-pub data Symbol { letter: Char, starts_word: Bool }
-
-pub spec fn symbols_of(words: [Text]) -> [Symbol] {
-  words.flat_map(word => symbols_of_word(word.chars.remaining()))
-}
-
-pub spec fn symbols_of_word(chars: [Char]) -> [Symbol] {
-  range_list(0, chars.size).map(i => Symbol { letter: chars[i], starts_word: i == 0 })
-}
 
 // There's a letter for each symbol, in order, and each is where the font allows after the last.
 pub spec fn spells(font: Font, letters: [Placed], symbols: [Symbol]) -> Bool {

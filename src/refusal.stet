@@ -7,29 +7,30 @@ import ./band { Kit }
 import ./board { Board }
 import ./font { Font, Gap }
 import ./frame { Placed }
-import ./readable { Symbol, gap_before, is_readable, right_of, symbols_of }
+import ./message { Message, Symbol }
+import ./readable { gap_before, is_readable, right_of }
 import ./survey { Survey, is_true_of }
 
 // Whether a symbol may be at each place on a line, by shape and left column.
 type Reached = List<List<Bool>>
 
 // A search that refuses a message that could be shown has a bug.
-pub fn confirm(board: Board, fonts: [Font], words: [Text]) {
-  claim every font in fonts { readable.cannot_show(board, font, words) }
+pub fn confirm(board: Board, fonts: [Font], message: Message) {
+  claim every font in fonts { readable.cannot_show(board, font, message) }
 
-  if not fonts.all(font => is_justified(board, font, words)) {
+  if not fonts.all(font => is_justified(board, font, message)) {
     panic("a message that has a readable layout was about to be refused")
   }
 }
 
-// Whether it's certain that no allowed layout of the words is readable in this font.
-pub fn is_justified(board: Board, font: Font, words: [Text]) -> Bool {
-  claim if result { readable.cannot_show(board, font, words) }
+// Whether it's certain that no allowed layout of the message is readable in this font.
+pub fn is_justified(board: Board, font: Font, message: Message) -> Bool {
+  claim if result { readable.cannot_show(board, font, message) }
 
-  symbols = spell_out(words)
+  symbols = message.symbols
   if symbols.is_empty() { return false }
   if symbols.any(symbol => font.shapes.all(shape => shape.letter != symbol.letter)) { return true }
-  kit = Kit.new(font, words, board.width)
+  kit = Kit.new(font, symbols, board.width)
   top_count = max(board.height() - font.height + 1, 0)
   surveys = parallel.filled_by(top_count, top => Survey.new(board, font, kit, top))
 
@@ -69,18 +70,6 @@ pub fn is_justified(board: Board, font: Font, words: [Text]) -> Bool {
   }
 
   free_rows[symbols.size] is none
-}
-
-fn spell_out(words: [Text]) -> List<Symbol> {
-  claim result == symbols_of(words)
-
-  words.flat_map(word => spell_out_word(word.char_list()))
-}
-
-fn spell_out_word(chars: [Char]) -> List<Symbol> {
-  claim result == readable.symbols_of_word(chars)
-
-  List.filled_by(chars.size, i => Symbol { letter: chars[i], starts_word: i == 0 })
 }
 
 // Given the symbols that a line in these rows may start with, returns those that it may end with.

@@ -1,10 +1,10 @@
 import random
 import ./built_in
-import ./helpers { board_of, random_board, random_font, tiny_font, with_random_gaps, words_of }
+import ./helpers { board_of, random_board, random_font, tiny_font, with_random_gaps, message_of }
 import ./plan { Plan }
 
 fn is_refusable(message: Str, rows: Str) -> Bool {
-  is_justified(board_of(rows), tiny_font(), words_of(message))
+  is_justified(board_of(rows), tiny_font(), message_of(message))
 }
 
 test is_refusable {
@@ -19,8 +19,8 @@ test is_refusable {
   "II", ". . . . . . ."  => true
 }
 
-fn is_shown(board: Board, font: Font, words: [Text]) -> Bool {
-  plan = Plan.new(board, [font], words) catch _ { return false }
+fn is_shown(board: Board, font: Font, message: Message) -> Bool {
+  plan = Plan.new(board, [font], message) catch _ { return false }
   plan.best_layout() is not none
 }
 
@@ -29,14 +29,14 @@ fn is_shown(board: Board, font: Font, words: [Text]) -> Bool {
 fn expect_same_refusals(
   edit rng: random.Rng,
   font: Font,
-  words: [Text],
+  message: Message,
   width: Size,
   height: Size,
 ) {
   var worn = Board.healthy(width, height)
   loop {
-    is_refused = not is_shown(worn, font, words)
-    expect is_justified(worn, font, words) == is_refused
+    is_refused = not is_shown(worn, font, message)
+    expect is_justified(worn, font, message) == is_refused
     if is_refused { return }
     for y, row in random_board(edit rng, width, height, 6).rows {
       for x, lamp in row {
@@ -50,8 +50,9 @@ test "the search refuses just when it has to, with the built-in fonts" (seed: u6
   set_time_limit(120s)
   var rng = random.new(seed)
   font = built_in.fonts()[rng.below(3)]
-  words = words_of(["ROAD WORK AHEAD", "EXIT 1.5 MILES", "FOG", "I-90 SHUT 10:45"][rng.below(4)])
-  expect_same_refusals(edit rng, font, words, 30 + rng.below(40), 15 + rng.below(13))
+  message =
+    message_of(["ROAD WORK AHEAD", "EXIT 1.5 MILES", "FOG", "I-90 SHUT 10:45"][rng.below(4)])
+  expect_same_refusals(edit rng, font, message, 30 + rng.below(40), 15 + rng.below(13))
 }
 
 test "and with fonts of other sizes and gaps" (seed: u64) {
@@ -59,6 +60,6 @@ test "and with fonts of other sizes and gaps" (seed: u64) {
   var rng = random.new(seed)
   font =
     with_random_gaps(edit rng, random_font(edit rng, "AABBCD", 2 + rng.below(9), 2 + rng.below(9)))
-  words = words_of(["ABC", "A B C D", "AB CD A", "DAB C CAB"][rng.below(4)])
-  expect_same_refusals(edit rng, font, words, 20 + rng.below(30), font.height + rng.below(25))
+  message = message_of(["ABC", "A B C D", "AB CD A", "DAB C CAB"][rng.below(4)])
+  expect_same_refusals(edit rng, font, message, 20 + rng.below(30), font.height + rng.below(25))
 }

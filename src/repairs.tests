@@ -2,10 +2,11 @@ import random
 import ./audit
 import ./board { Board }
 import ./font { Font }
-import ./helpers { board_of, random_board, random_font, tiny_font, with_random_gaps, words_of }
+import ./message { Message }
+import ./helpers { board_of, random_board, random_font, tiny_font, with_random_gaps, message_of }
 
 fn spots_for(message: Str, rows: Str, limit: Size = 9) -> List<(Int, Int)> {
-  plan = Plan.new(board_of(rows), [tiny_font()], words_of(message))
+  plan = Plan.new(board_of(rows), [tiny_font()], message_of(message))
   most_worthwhile(plan, limit).map(repair => (repair.spot.x, repair.spot.y))
 }
 
@@ -35,18 +36,18 @@ test "columns count toward that too, on both sides, and a tie goes to reading or
   expect spots_for("I", ".........*. .*......... ...........") == [(9, 0), (1, 1)]
 }
 
-fn fresh_cost(board: Board, fonts: [Font], words: [Text]) -> Cost {
-  Plan.new(board, fonts, words).least_cost()
+fn fresh_cost(board: Board, fonts: [Font], message: Message) -> Cost {
+  Plan.new(board, fonts, message).least_cost()
 }
 
 // The plain version repairs each faulty lamp in turn, and searches again from the start.
-fn plain_best_repair(board: Board, fonts: [Font], words: [Text]) -> Spot? {
-  var best: Spot? = none, least = fresh_cost(board, fonts, words)
+fn plain_best_repair(board: Board, fonts: [Font], message: Message) -> Spot? {
+  var best: Spot? = none, least = fresh_cost(board, fonts, message)
   for y in 0..board.height() {
     for spot in board.faults_in_row(y) {
       var repaired = copy board
       repaired.repair(spot)
-      total = fresh_cost(repaired, fonts, words)
+      total = fresh_cost(repaired, fonts, message)
       if total < least { (best, least) = (spot, total) }
     }
   }
@@ -62,27 +63,27 @@ fn expect_best_repairs(seed: u64, has_random_gaps: Bool) {
   }
 
   board = random_board(edit rng, 4 + rng.below(10), 3 + rng.below(8), rng.below(40))
-  expect_best_repairs_on(board, fonts, words_of(["AB", "A B", "AB C", "B CA B"][rng.below(4)]))
+  expect_best_repairs_on(board, fonts, message_of(["AB", "A B", "AB C", "B CA B"][rng.below(4)]))
 }
 
-fn expect_best_repairs_on(take board: Board, fonts: [Font], words: [Text]) {
-  plan = Plan.new(board, fonts, words) catch _ { return }
+fn expect_best_repairs_on(take board: Board, fonts: [Font], message: Message) {
+  plan = Plan.new(board, fonts, message) catch _ { return }
   listed = most_worthwhile(plan, board.width * board.height())
-  expect audit.repairs_hold(board, fonts, words, plan.outcome(), listed)
+  expect audit.repairs_hold(board, fonts, message, plan.outcome(), listed)
   for repair in listed {
     expect repair.fault is not :working and repair.fault == board.rows[repair.spot.y][repair.spot.x]
-    expect repair.cost_before == fresh_cost(board, fonts, words)
-    match plain_best_repair(board, fonts, words) {
+    expect repair.cost_before == fresh_cost(board, fonts, message)
+    match plain_best_repair(board, fonts, message) {
       some(spot) => expect repair.spot == spot
       none => expect repair.fault is :stuck_on and repair.after.cost == repair.cost_before
     }
 
     board.repair(repair.spot)
-    expect repair.after.cost == fresh_cost(board, fonts, words)
+    expect repair.after.cost == fresh_cost(board, fonts, message)
   }
 
-  expect cost.is_readable(fresh_cost(board, fonts, words))
-  expect plain_best_repair(board, fonts, words) is none
+  expect cost.is_readable(fresh_cost(board, fonts, message))
+  expect plain_best_repair(board, fonts, message) is none
 }
 
 test "each repair is the best there is, does what it says, and the list ends readable" (seed: u64) {
@@ -92,10 +93,10 @@ test "each repair is the best there is, does what it says, and the list ends rea
 
 test "repairing a stray light can make another repair worthwhile" {
   // The I keeps a row below the center until both of these lamps are out.
-  (worn, words) = (board_of("... *.* ... ... ... ... ..."), words_of("I"))
-  listed = most_worthwhile(Plan.new(worn, [tiny_font()], words), 9)
+  (worn, message) = (board_of("... *.* ... ... ... ... ..."), message_of("I"))
+  listed = most_worthwhile(Plan.new(worn, [tiny_font()], message), 9)
   expect listed.map(repair => repair.cost_before - repair.after.cost) == [0, 2]
-  expect_best_repairs_on(worn, [tiny_font()], words)
+  expect_best_repairs_on(worn, [tiny_font()], message)
 }
 
 test "the same goes for wide letters, whose rivals reach well past them" (seed: u64) {
@@ -103,5 +104,5 @@ test "the same goes for wide letters, whose rivals reach well past them" (seed: 
   var rng = random.new(seed)
   font = with_random_gaps(edit rng, random_font(edit rng, "AABCD", 9, 4 + rng.below(5)))
   board = random_board(edit rng, 18 + rng.below(14), 9 + rng.below(10), 1 + rng.below(8))
-  expect_best_repairs_on(board, [font], words_of(["AB", "A B", "AB C"][rng.below(3)]))
+  expect_best_repairs_on(board, [font], message_of(["AB", "A B", "AB C"][rng.below(3)]))
 }

@@ -4,8 +4,9 @@ import ./cost { Cost }
 import ./font { Font }
 import ./frame { Frame, Placed }
 import ./line { Obstacle }
+import ./message { Symbol }
 import ./plan { Hopeless }
-import ./readable { Symbol, gap_before, symbols_of }
+import ./readable { gap_before }
 import ./repairs { Repair }
 import ./rules
 
@@ -14,12 +15,12 @@ pub fn layout_sheet(
   board: Board,
   font: Font,
   letters: [Placed],
-  words: [Text],
+  symbols: [Symbol],
   penalty: Cost,
 ) -> Text {
-  claim is_sheet(result.bytes, board, font, letters, words, penalty)
+  claim is_sheet(result.bytes, board, font, letters, symbols, penalty)
 
-  seen = rules.checked_frame(board, font, letters, words)
+  seen = rules.checked_frame(board, font, letters, symbols)
   "{frame.picture(seen)}\nFont: {font.name}\n{line_list(font, letters)}Penalty: {penalty}\n"
 }
 
@@ -28,18 +29,18 @@ pub spec fn is_sheet(
   board: Board,
   font: Font,
   letters: [Placed],
-  words: [Text],
+  symbols: [Symbol],
   penalty: Int,
 ) -> Bool {
   any seen: Frame {
     frame.shows(seen, board, font, letters)
-      and text == frame.pictured(seen) + caption(font, letters, words, penalty)
+      and text == frame.pictured(seen) + caption(font, letters, symbols, penalty)
   }
 }
 
-spec fn caption(font: Font, letters: [Placed], words: [Text], penalty: Int) -> [u8] {
+spec fn caption(font: Font, letters: [Placed], symbols: [Symbol], penalty: Int) -> [u8] {
   "\nFont: {font.name}\n".bytes
-    + listed(font, letters, symbols_of(words), letters.size)
+    + listed(font, letters, symbols, letters.size)
     + "Penalty: {penalty}\n".bytes
 }
 

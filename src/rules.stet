@@ -4,18 +4,19 @@ import parallel
 import ./board { Board }
 import ./font { Font, Shape }
 import ./frame { Frame, Placed }
+import ./message { Symbol }
 import ./readable {
   adds_no_character, differences, fits, gap_before, is_clear, is_read_before, lamp_at, lead_after,
   lead_before, lead_over_one, lead_over_two, may_follow, overlaps, reads_as_intended, right_of,
-  spells, splits, symbols_of,
+  spells, splits,
 }
 
 // Returns the frame that shows these letters. A search that proposes bad ones has a bug.
-pub fn checked_frame(board: Board, font: Font, letters: [Placed], words: [Text]) -> Frame {
-  claim fits(board, font, letters) and spells(font, letters, symbols_of(words))
+pub fn checked_frame(board: Board, font: Font, letters: [Placed], symbols: [Symbol]) -> Frame {
+  claim fits(board, font, letters) and spells(font, letters, symbols)
   claim every letter in letters { reads_as_intended(board, font, letter) }
   claim every letter in letters { readable.reads_as_one(board, font, letter) }
-  claim readable.keeps_words(board, font, letters, symbols_of(words))
+  claim readable.keeps_words(board, font, letters, symbols)
   claim adds_no_character(board, font, letters)
   claim frame.shows(result, board, font, letters)
 
@@ -28,8 +29,8 @@ pub fn checked_frame(board: Board, font: Font, letters: [Placed], words: [Text])
     every i in 0..j { is_read_before(font, letters[i], letters[j]) }
   }
 
-  claim every i, between in symbols_of(words) {
-    every j, within in symbols_of(words) {
+  claim every i, between in symbols {
+    every j, within in symbols {
       if between.starts_word
           and not within.starts_word
           and gap_before(font, letters, i) is some(wide) {
@@ -39,11 +40,11 @@ pub fn checked_frame(board: Board, font: Font, letters: [Placed], words: [Text])
   }
 
   // That holds between the lamps that light, too.
-  claim readable.shows_word_breaks(board, font, letters, symbols_of(words))
+  claim readable.shows_word_breaks(board, font, letters, symbols)
 
-  if not are_kept(board, font, letters, words) { panic("a layout breaks the rules") }
+  if not are_kept(board, font, letters, symbols) { panic("a layout breaks the rules") }
   seen = frame.draw(board, font, letters)
-  proof readable.keeps_reading_order(font, letters, symbols_of(words))
+  proof readable.keeps_reading_order(font, letters, symbols)
   proof readable.neighbors_stay_out(seen, board, font, letters)
   prove every letter in letters { readable.is_told_apart(seen, font, letter) } by {
     readable.frame_tells_apart(seen, board, font, letter)
@@ -52,14 +53,11 @@ pub fn checked_frame(board: Board, font: Font, letters: [Placed], words: [Text])
   seen
 }
 
-pub fn are_kept(board: Board, font: Font, letters: [Placed], words: [Text]) -> Bool {
-  claim if result {
-    readable.is_readable(board, font, letters, symbols_of(words))
-  }
+pub fn are_kept(board: Board, font: Font, letters: [Placed], symbols: [Symbol]) -> Bool {
+  claim if result { readable.is_readable(board, font, letters, symbols) }
 
   is_on_board(board, font, letters)
-    and read_words(font, letters) is some(shown)
-    and shown == words
+    and spell(font, letters, symbols)
     and not parallel.map(letters, letter => is_legible(board, font, letter)).has(false)
     and not parallel.map(letters, letter => reads_as_one(board, font, letter)).has(false)
     and keeps_words(board, font, letters)
@@ -76,26 +74,20 @@ pub fn is_on_board(board: Board, font: Font, letters: [Placed]) -> Bool {
   })
 }
 
-// Reads the words back from the letters' places. Returns none if the font doesn't allow some gap.
-pub fn read_words(font: Font, letters: [Placed]) -> List<Text>? {
-  claim if result is some(words) { spells(font, letters, symbols_of(words)) }
-  claim (result is not none) == every i in 1..letters.size {
-    may_follow(font, letters[i - 1], letters[i], true)
-      or may_follow(font, letters[i - 1], letters[i], false)
+// Whether there's a letter for each symbol, with gaps that the font allows, and that begin each
+// word.
+pub fn spell(font: Font, letters: [Placed], symbols: [Symbol]) -> Bool {
+  claim result == spells(font, letters, symbols)
+
+  if letters.size != symbols.size { return false }
+  for i, letter in letters {
+    is_start = if i == 0 { some(true) } else { starts_word(font, letters[i - 1], letter) }
+    if font.shapes[letter.shape].letter != symbols[i].letter or is_start != symbols[i].starts_word {
+      return false
+    }
   }
 
-  var words = List<Text>()
-  for index, letter in letters {
-    invariant spells(font, letters[..index], symbols_of(words))
-    invariant index == 0 or (words.size > 0 and words[words.size - 1].size > 0)
-
-    if index == 0 or try starts_word(font, letters[index - 1], letter) { words.push("") }
-    spec before = words
-    words[words.size - 1].push_char(font.shapes[letter.shape].letter)
-    proof readable.grows_by_a_symbol(before, words, font.shapes[letter.shape].letter)
-  }
-
-  words
+  true
 }
 
 fn starts_word(font: Font, previous: Placed, letter: Placed) -> Bool? {
@@ -112,7 +104,7 @@ fn starts_word(font: Font, previous: Placed, letter: Placed) -> Bool? {
 
 // Whether the faults spoil no two neighbors in a word.
 pub fn keeps_words(board: Board, font: Font, letters: [Placed]) -> Bool {
-  claim every symbols: List<readable.Symbol> {
+  claim every symbols: List<Symbol> {
     if spells(font, letters, symbols) {
       result == readable.keeps_words(board, font, letters, symbols)
     }

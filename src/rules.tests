@@ -1,6 +1,6 @@
 import random
 import ./helpers {
-  board_of, random_board, random_font, roomy_font, tiny_font, with_random_gaps, words_of,
+  board_of, random_board, random_font, roomy_font, tiny_font, with_random_gaps, symbols_in,
 }
 
 fn at(letter: Char, left: Int, top: Int = 0) -> Placed {
@@ -14,7 +14,12 @@ fn is_legible_on(rows: Str, letter: Placed) -> Bool {
 }
 
 test "the frame has the letters and the faults" {
-  seen = checked_frame(board_of("x....... ........ .......*"), tiny_font(), [at('O', 0)], ["O"])
+  seen = checked_frame(
+    board_of("x....... ........ .......*"),
+    tiny_font(),
+    [at('O', 0)],
+    symbols_in("O"),
+  )
   expect frame.picture(seen) == ".##.....\n#.#.....\n###....#\n"
 }
 
@@ -40,21 +45,32 @@ test "a stuck-on lamp beside a narrow letter counts toward a wider one" {
   expect not is_legible_on("*.* ... ...", at('I', 1))
 }
 
+// Returns which of the two messages an I and a T spell. They never spell both.
+fn read_words(font: Font, letters: [Placed]) -> Text? {
+  spelled = ["IT", "I T"].filter(typed => spell(font, letters, symbols_in(typed)))
+  expect spelled.size <= 1
+  spelled.first().map(typed => "{typed}")
+}
+
+test "there has to be just the right letter for each symbol" {
+  expect not spell(tiny_font(), [at('I', 0), at('T', 2)], symbols_in(each("I", "II", "TT", "ITI")))
+}
+
 test "gaps decide where words begin" {
   font = tiny_font()
-  expect read_words(font, [at('I', 0), at('T', each(2, 3))]) == words_of("IT")
-  expect read_words(font, [at('I', 0), at('T', each(4, 5))]) == words_of("I T")
-  expect read_words(font, [at('I', 3), at('T', 0, 4)]) == words_of("I T")
+  expect read_words(font, [at('I', 0), at('T', each(2, 3))]) == "IT"
+  expect read_words(font, [at('I', 0), at('T', each(4, 5))]) == "I T"
+  expect read_words(font, [at('I', 3), at('T', 0, 4)]) == "I T"
   expect read_words(font, [at('I', 0), at('T', each(-4, 1, 6))]) is none
   expect read_words(font, [at('I', 0), at('T', 2, each(-4, 1, 3))]) is none
 }
 
 test "a gap is allowed from the font's least to its most, and not a lamp beyond" {
   font = roomy_font()
-  expect read_words(font, [at('I', 0), at('T', 1 + each(2..=4))]) == words_of("IT")
-  expect read_words(font, [at('I', 0), at('T', 1 + each(6..=9))]) == words_of("I T")
+  expect read_words(font, [at('I', 0), at('T', 1 + each(2..=4))]) == "IT"
+  expect read_words(font, [at('I', 0), at('T', 1 + each(6..=9))]) == "I T"
   expect read_words(font, [at('I', 0), at('T', 1 + each(1, 5, 10))]) is none
-  expect read_words(font, [at('I', 0), at('T', 0, 3 + each(5, 6, 50))]) == words_of("I T")
+  expect read_words(font, [at('I', 0), at('T', 0, 3 + each(5, 6, 50))]) == "I T"
   expect read_words(font, [at('I', 0), at('T', 0, 3 + each(1..=4))]) is none
 }
 

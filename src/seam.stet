@@ -4,6 +4,7 @@ import ./bridge { Bridges, Cutter, Pair }
 import ./cost { Cost }
 import ./font { Font }
 import ./mask { Mask }
+import ./message { Symbol }
 import ./stencil { Stencil, Strip, Wear }
 
 // One way to draw a seam: two of the stencils, so many columns apart.
@@ -30,11 +31,10 @@ pub type Seams {
   reach: Int,  // how far a joint and its bridges can be from its second letter's left edge
 }
 
-pub fn Seams.new(font: Font, stencils: [Stencil], words: [Text], board_width: Size) -> Seams {
+pub fn Seams.new(font: Font, stencils: [Stencil], symbols: [Symbol], board_width: Size) -> Seams {
   var pairs = Set<(Char, Char)>()
-  for word in words {
-    letters = word.char_list()
-    for i in 1..letters.size { pairs.add((letters[i - 1], letters[i])) }
+  for i in 1..symbols.size {
+    if not symbols[i].starts_word { pairs.add((symbols[i - 1].letter, symbols[i].letter)) }
   }
 
   widest_gap = min(font.letter_gap.most, board_width)

@@ -1,13 +1,13 @@
 import random
 import ./board { Board }
 import ./frame { Placed }
-import ./helpers { board_of, random_board, random_font, tiny_font, with_random_gaps, words_of }
+import ./helpers { board_of, random_board, random_font, tiny_font, with_random_gaps, symbols_in }
 import ./rules
 
 // Returns the word's snags, after comparing them with the plain rule.
 fn checked_snags(board: Board, font: Font, word: Str) -> List<List<Snag>> {
   stencils = stencil.stencils(font, Set.of(word.char_list()))
-  seams = Seams.new(font, stencils, words_of(word), board.width)
+  seams = Seams.new(font, stencils, symbols_in(word), board.width)
   strip = Strip.new(board, 0, font.height, stencil.widest(font))
   snags = seams.snags(stencils, strip, 0, board.width)
   for i, seam in seams.all {

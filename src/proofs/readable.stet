@@ -14,21 +14,6 @@ pub proof fn keeps_reading_order(font: Font, letters: [Placed], symbols: [Symbol
   }
 }
 
-// Adding a character to the last word adds one symbol to the message.
-pub proof fn grows_by_a_symbol(before: [Text], after: [Text], letter: Char) {
-  require after.size == before.size > 0
-  require after[..after.size - 1] == before[..before.size - 1]
-  require after[after.size - 1] == "{before[before.size - 1]}{letter}"
-  claim symbols_of(after)
-    == symbols_of(before) + [Symbol { letter, starts_word: before[before.size - 1].size == 0 }]
-
-  last = before.size - 1
-  chars = before[last].chars.remaining()
-  utf8_push(before[last].bytes, Int(letter))
-  prove symbols_of(before) == symbols_of(before[..last]) + symbols_of_word(chars)
-  prove symbols_of(after) == symbols_of(after[..last]) + symbols_of_word(chars + [letter])
-}
-
 // No letter reaches into another's box.
 pub proof fn neighbors_stay_out(seen: Frame, board: Board, font: Font, letters: [Placed]) {
   require frame.shows(seen, board, font, letters)
