@@ -35,7 +35,9 @@ pub fn board_of(rows: Str) -> Board {
   Board.parse(rows.replace(" ", "\n")) catch e { panic("{e.message}") }
 }
 
-pub fn message_of(typed: Str) -> Message { Message.new(typed.words().map(word => "{word}")) }
+pub fn message_of(typed: Str) -> Message {
+  Message.parse(typed.words().map(word => "{word}")) catch e { panic("{e.describe()}") }
+}
 
 pub fn symbols_in(typed: Str) -> List<Symbol> { message_of(typed).symbols }
 

@@ -8,7 +8,7 @@ import ./band { Band, Kit, Margins }
 import ./cost { Cost }
 import ./font { Font, Gap }
 import ./frame { Placed }
-import ./message { Symbol }
+import ./message { Mark, Symbol }
 import ./seam { Seam, Snag }
 
 // A move with no stencil is a gap.
@@ -29,8 +29,9 @@ data Crossing {
   snags: [Snag],
 }
 
-// The steps of a word are `start..end`, and the step at `end` is the gap after it.
-data Word { start: Size, end: Size }
+// The steps of a word are `start..end`, and the step at `end` is the gap after it. Words that are
+// tied count as one, here and wherever lines are broken, though they have word gaps inside.
+data Word { start: Size, end: Size, mark: Mark? }
 
 // A message that's ready to be set in one font, on boards of one width.
 pub type Setter {
@@ -54,7 +55,9 @@ pub fn Setter.new(font: Font, symbols: [Symbol], board_width: Size) -> Setter {
   word_gap = gap_step(font.word_gap, cost.word_gap_column, board_width)
   var steps = List<Step>(), words = List<Word>()
   for i, symbol in symbols {
-    if symbol.starts_word { words.push(Word { start: steps.size, end: steps.size }) }
+    if symbol.starts_word and symbol.mark != :tie {
+      words.push(Word { start: steps.size, end: steps.size, mark: symbol.mark })
+    }
 
     steps.push(letter_step(kit, symbol.letter))
     words[words.size - 1].end = steps.size
@@ -107,7 +110,7 @@ fn letter_step(kit: Kit, letter: Char) -> Step {
 }
 
 // Item [first][n] is the least cost of a line with the words `first..=first + n`. Each inner list
-// stops before the first line that's too long for the board.
+// stops at the phrase's end, or before the first line that's too long for the board.
 pub fn Setter.line_costs(self, band: Band) -> List<List<Cost>> {
   Margins { before, after } = band.margins
   var lines = List<List<Cost>>(), next = Front { first: 0, costs: before }, earlier = copy next
@@ -123,6 +126,7 @@ pub fn Setter.line_costs(self, band: Band) -> List<List<Cost>> {
       usual_width += step.usual_width
       if index + 1 == @words[first + costs.size].end {
         costs.push(front.finish(after, usual_width).0)
+        if @words.get(first + costs.size)?.mark is not none { break }
       }
     }
 

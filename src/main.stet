@@ -102,7 +102,7 @@ fn read_request(options: Options) -> Request {
 
   words = split_words(options.words)
   if words.is_empty() { fail Failure.bad_input("the message has no words") }
-  message = Message.new(words)
+  message = Message.parse(words) catch mistake { fail Failure.bad_input(mistake.describe()) }
   board = read_board(options.map)
   if options.fonts.is_empty() { return Request { board, fonts: built_in.fonts(), message } }
   var fonts = List<Font>()

@@ -300,3 +300,59 @@ test "a font is no use if it draws one letter just like two" with scenarios {
   reason = "font inches can't tell one letter from two"
   expect_on([row; 5], "{message} -f inches", refused(reason))
 }
+
+fn expect_on_healthy(width: Size, height: Size, arguments: Str, expected: CommandResult) {
+  row = ".".repeat(width)
+  expect_on(List.filled(height, row[..]), arguments, expected)
+}
+
+test "tied words that are too long for a line don't fit" with scenarios {
+  reasons = ["standard", "narrow", "small"].map(name => "font {name} doesn't fit the board")
+  expect_on_healthy(22, 15, "EXIT '~' 14", refused(reasons.join("; ")))
+}
+
+test "two marks with no word between are bad input" with scenarios {
+  expected = bad_input("the marks | and | have no word between them")
+  expect_on_healthy(24, 15, "FOG '|' '|' ICE", expected)
+}
+
+test "a phrase begins a new line, and a tie is listed as a space" with scenarios {
+  expect_on_healthy(72, 27, "'CRASH AT EXIT~5 | 20 MIN DELAY' -r 0", CommandResult {
+    stdout: """
+      ..............###..####...###...###..#...#......###..#####..............
+      .............#...#.#...#.#...#.#...#.#...#.....#...#...#................
+      .............#.....#...#.#...#.#.....#...#.....#...#...#................
+      .............#.....####..#####..###..#####.....#####...#................
+      .............#.....#.#...#...#.....#.#...#.....#...#...#................
+      .............#...#.#..#..#...#.#...#.#...#.....#...#...#................
+      ..............###..#...#.#...#..###..#...#.....#...#...#................
+      ........................................................................
+      ........................................................................
+      ........................................................................
+      ....................#####.#...#.###.#####.....#####.....................
+      ....................#.....#...#..#....#.......#.........................
+      ....................#......#.#...#....#.......####......................
+      ....................####....#....#....#...........#.....................
+      ....................#......#.#...#....#...........#.....................
+      ....................#.....#...#..#....#.......#...#.....................
+      ....................#####.#...#.###...#........###......................
+      ........................................................................
+      ........................................................................
+      ........................................................................
+      .....###...##......#...#.###.#...#.....####..#####.#......###..#...#....
+      ....#...#.#..#.....##.##..#..#...#.....#...#.#.....#.....#...#.#...#....
+      ........#.#..#.....#.#.#..#..##..#.....#...#.#.....#.....#...#..#.#.....
+      .......#..#..#.....#.#.#..#..#.#.#.....#...#.####..#.....#####...#......
+      ......#...#..#.....#...#..#..#..##.....#...#.#.....#.....#...#...#......
+      .....#....#..#.....#...#..#..#...#.....#...#.#.....#.....#...#...#......
+      ....#####..##......#...#.###.#...#.....####..#####.#####.#...#...#......
+
+      Font: standard
+      Row 1, column 14: CRASH AT
+      Row 11, column 21: EXIT 5
+      Row 21, column 5: 20 MIN DELAY
+      Penalty: 8
+
+      """,
+  })
+}

@@ -1,18 +1,75 @@
-// What the sign is to say.
+// What the sign is to say, and the marks that tie its words and end its phrases.
 
-// One character of a message.
-pub data Symbol { letter: Char, starts_word: Bool }
+// What may stand between two words. It isn't drawn.
+pub table Mark | typed: Str {
+  tie          | "~"
+  phrase       | "|"
+}
+
+// One character of a message, and any mark that's before it.
+pub data Symbol { letter: Char, starts_word: Bool, mark: Mark? = none }
+  where starts_word or mark is none
 
 pub data Message { symbols: List<Symbol> }
 
-pub fn Message.new(words: [Text]) -> Message {
-  claim is_typed_as(result, words)
+pub type Mistake = no_word_before(Mark) | no_word_after(Mark) | no_word_between(Mark, Mark)
 
-  Message { symbols: spell_out(words) }
+pub fn Mistake.describe(self) -> Text {
+  match self {
+    :no_word_before(mark) => "the mark {mark.typed} has no word before it"
+    :no_word_after(mark) => "the mark {mark.typed} has no word after it"
+    :no_word_between(a, b) => "the marks {a.typed} and {b.typed} have no word between them"
+  }
 }
 
-pub spec fn is_typed_as(message: Message, words: [Text]) -> Bool {
-  message.symbols == symbols_of(words)
+// Takes what was typed, split at white space.
+pub fn Message.parse(parts: [Text]) -> Message {
+  claim if succeeds { is_typed_as(result, parts) }
+
+  Message { symbols: read_marks(spell_out(parts)) }
+}
+
+pub spec fn is_typed_as(message: Message, parts: [Text]) -> Bool {
+  typed = symbols_of(parts)
+  message.symbols == drawn(typed, typed.size)
+}
+
+// Takes a symbol for each character that was typed, and returns those that are drawn.
+fn read_marks(typed: [Symbol]) -> List<Symbol> {
+  claim if succeeds { result == drawn(typed, typed.size) }
+  claim succeeds == every i in 0..typed.size { not is_misplaced(typed, i) }
+
+  var symbols = List<Symbol>(), at = 0
+  while at < typed.size {
+    mark = mark_at(typed, at)
+    if mark is some(found) {
+      if at == 0 { fail Mistake.no_word_before(found) }
+      at += found.typed.size
+      if at == typed.size { fail Mistake.no_word_after(found) }
+      if mark_at(typed, at) is some(next) { fail Mistake.no_word_between(found, next) }
+    }
+
+    starts_word = typed[at].starts_word or mark is not none
+    if typed[at].letter == '\\' and touching(typed, at) is some('|' | '~') { at += 1 }
+    symbols.push(Symbol { letter: typed[at].letter, starts_word, mark })
+    at += 1
+  }
+
+  symbols
+}
+
+fn mark_at(typed: [Symbol], at: Int) -> Mark? {
+  match typed[at].letter {
+    '~' => :tie
+    '|' => :phrase
+    else => none
+  }
+}
+
+// Returns the next character, unless white space comes first.
+fn touching(typed: [Symbol], at: Int) -> Char? {
+  next = try typed.get(at + 1)
+  if next.starts_word { none } else { next.letter }
 }
 
 fn spell_out(words: [Text]) -> List<Symbol> {
@@ -33,4 +90,36 @@ spec fn symbols_of(words: [Text]) -> [Symbol] {
 
 spec fn symbols_of_word(chars: [Char]) -> [Symbol] {
   range_list(0, chars.size).map(i => Symbol { letter: chars[i], starts_word: i == 0 })
+}
+
+// The symbols that the first characters stand for: all but the marks and the escaping backslashes.
+spec fn drawn(typed: [Symbol], count: Int) -> [Symbol] {
+  i = count - 1
+  if not (0 <= i < typed.size) { return [] }
+  if is_in_mark(typed, i) or is_escaped(typed, i + 1) { return drawn(typed, i) }
+  start = if is_escaped(typed, i) { i - 1 } else { i }
+  mark = mark_ending_at(typed, start - 1)
+  starts_word = typed[start].starts_word or mark is not none
+  drawn(typed, i) + [Symbol { letter: typed[i].letter, starts_word, mark }]
+}
+
+spec fn is_escaped(typed: [Symbol], i: Int) -> Bool {
+  0 < i < typed.size
+    and typed[i].letter is '|' | '~'
+    and typed[i - 1].letter == '\\'
+    and not typed[i].starts_word
+}
+
+spec fn is_in_mark(typed: [Symbol], i: Int) -> Bool {
+  0 <= i < typed.size and typed[i].letter is '|' | '~' and not is_escaped(typed, i)
+}
+
+spec fn mark_ending_at(typed: [Symbol], i: Int) -> Mark? {
+  if not is_in_mark(typed, i) { return none }
+  if typed[i].letter == '~' { :tie } else { :phrase }
+}
+
+// The character is in a mark that's first, or last, or just after another.
+spec fn is_misplaced(typed: [Symbol], i: Int) -> Bool {
+  is_in_mark(typed, i) and (i == 0 or i == typed.size - 1 or is_in_mark(typed, i - 1))
 }

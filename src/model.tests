@@ -10,7 +10,7 @@ pub fn all_layouts(board: Board, font: Font, symbols: [Symbol]) -> List<List<Pla
   for symbol in symbols {
     layouts = layouts.flat_map(letters => {
       next = places(board, font, symbol.letter)
-        .filter(place => may_follow(font, letters.last(), place, symbol.starts_word))
+        .filter(place => may_follow(font, letters.last(), place, symbol))
       next.map(place => letters + [place])
     })
   }
@@ -30,9 +30,13 @@ fn places(board: Board, font: Font, letter: Char) -> List<Placed> {
   found
 }
 
-fn may_follow(font: Font, last: Placed?, next: Placed, starts_word: Bool) -> Bool {
+fn may_follow(font: Font, last: Placed?, next: Placed, symbol: Symbol) -> Bool {
   previous = last else return true
-  if starts_word and next.top - previous.top - font.height >= font.line_gap.least { return true }
-  gap = if starts_word { font.word_gap } else { font.letter_gap }
+  if next.top - previous.top - font.height >= font.line_gap.least {
+    return symbol.starts_word and symbol.mark != :tie
+  }
+
+  if symbol.mark == :phrase { return false }
+  gap = if symbol.starts_word { font.word_gap } else { font.letter_gap }
   next.top == previous.top and gap.least <= next.left - previous.right(font) <= gap.most
 }

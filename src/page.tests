@@ -30,6 +30,14 @@ test "the break moves to keep a letter off a fault" {
     == "..#.. ..#.. ..#.. ..... #...# #...# #...# "
 }
 
+test "a tie or a phrase holds the break where it is, whatever the faults" {
+  worn = board_of("..... ..... ..... ..... x.... ..... .....")
+  expect lay_out("I I I", worn) == "#...# #...# #...# ..... ..#.. ..#.. ..#.. "
+  expect least_cost(each("I I~I", "I|I I"), worn) >= cost.unreadable
+  expect lay_out(each("I I~I", "I|I I"), Board.healthy(5, 7))
+    == "..#.. ..#.. ..#.. ..... #...# #...# #...# "
+}
+
 test "a message that doesn't fit is impossible, and one that's spoiled is only unreadable" {
   expect least_cost("O", Board.healthy(2, 3)) == cost.impossible
   expect least_cost("O", Board.healthy(3, 2)) == cost.impossible

@@ -49,16 +49,21 @@ fn obstacle_to(message: Str, rows: Str) -> Obstacle? {
 }
 
 test obstacle_to {
-  "H", "..... ..... ....."  => :one_like_two
-  "H", ".. .. .."           => :too_long
-  "HX", "..... ..... ....." => :missing_letter('X')
-  "II", "... ... ..."       => :one_like_two
-  "II", "x*. ... ..."       => :one_like_two
-  "II", ".... .... ...."    => none
-  "II", "xxxx xxxx xxxx"    => none
-  "II", ".. .. .."          => :too_long
-  "II II", "... ... ..."    => :too_long
-  "IIX", "... ... ..."      => :missing_letter('X')
+  "H", "..... ..... ....."   => :one_like_two
+  "H", ".. .. .."            => :too_long
+  "HX", "..... ..... ....."  => :missing_letter('X')
+  "II", "... ... ..."        => :one_like_two
+  "II", "x*. ... ..."        => :one_like_two
+  "II", ".... .... ...."     => none
+  "II", "xxxx xxxx xxxx"     => none
+  "II", ".. .. .."           => :too_long
+  "II II", "... ... ..."     => :too_long
+  "IIX", "... ... ..."       => :missing_letter('X')
+  "I I", ". . . . . . ."     => none
+  "I~I", ". . . . . . ."     => :too_long
+  "I~I", "..... ..... ....." => none
+  "I|I", "..... ..... ....." => :too_long
+  "H|I", "..... ..... ....." => :too_long
 }
 
 fn is_shown(board: Board, font: Font, message: Str) -> Bool {
@@ -175,6 +180,14 @@ fn case_with_dead_columns(seed: u64) -> Case {
   Case { board, font, message: message_of(["AB", "ABA", "BA C"][rng.below(3)]) }
 }
 
+fn case_with_marks(seed: u64) -> Case {
+  var rng = random.new(seed)
+  font = random_font(edit rng, "AABC", 2, 2)
+  board = random_board(edit rng, 3 + rng.below(7), 2 + rng.below(7), rng.below(20))
+  typed = ["A~B", "A|B", "AB|C", "A~B C", "A B~C", "A|B C", "A B|C", "B|C~A"][rng.below(8)]
+  Case { board, font, message: message_of(typed) }
+}
+
 // Returns whether the message was shown.
 fn expect_best_of_all_layouts(case: Case) -> Bool {
   Case { board, font, message } = case
@@ -209,6 +222,11 @@ test "it does so whatever the font's gaps are" (seed: u64) {
 test "and where dead columns could split a word" (seed: u64) {
   set_time_limit(120s)
   _ = expect_best_of_all_layouts(case_with_dead_columns(seed))
+}
+
+test "and with ties and phrases" (seed: u64) {
+  set_time_limit(120s)
+  _ = expect_best_of_all_layouts(case_with_marks(seed))
 }
 
 test "those cases have plenty of messages that are shown, and plenty that are refused" {

@@ -7,10 +7,11 @@ import ./font { Font, Shape }
 import ./frame { Frame, Placed }
 import ./message { Message, Symbol }
 
-// An allowed layout that keeps rules 1 to 3, and rule 7.
+// An allowed layout that keeps rules 1 to 3, 7 and 8.
 pub spec fn is_readable(board: Board, font: Font, letters: [Placed], symbols: [Symbol]) -> Bool {
   fits(board, font, letters)
     and spells(font, letters, symbols)
+    and keeps_phrases(letters, symbols)
     and keeps_words(board, font, letters, symbols)
     and adds_no_character(board, font, letters)
     and (every letter in letters { reads_as_intended(board, font, letter) })
@@ -377,6 +378,18 @@ pub spec fn pixel_lead(
   is_rivals = any rival in rivals { frame.is_drawn_at(font, rival, x, y) }
   is_lit = lamp is :stuck_on or (lamp is :working and is_own)
   Int(is_lit != is_rivals) - Int(is_lit != is_own)
+}
+
+// Rule 8: tied words are on one line, and each phrase begins a new one.
+
+pub spec fn keeps_phrases(letters: [Placed], symbols: [Symbol]) -> Bool {
+  every i in 1..min(letters.size, symbols.size) {
+    match symbols[i].mark {
+      none => true
+      some(:tie) => letters[i].top == letters[i - 1].top
+      some(:phrase) => letters[i].top != letters[i - 1].top
+    }
+  }
 }
 
 // There's no light beyond the board's edges.

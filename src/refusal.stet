@@ -51,7 +51,7 @@ pub fn is_justified(board: Board, font: Font, message: Message) -> Bool {
 
     may_start = List.filled_by(
       symbols.size,
-      i => symbols[i].starts_word and free_rows[i] is some(row) and row <= top,
+      i => may_break_before(symbols[i]) and free_rows[i] is some(row) and row <= top,
     )
     may_end = line_ends(board, font, symbols, survey, top, may_start)
 
@@ -71,6 +71,8 @@ pub fn is_justified(board: Board, font: Font, message: Message) -> Bool {
 
   free_rows[symbols.size] is none
 }
+
+fn may_break_before(symbol: Symbol) -> Bool { symbol.starts_word and symbol.mark != :tie }
 
 // Given the symbols that a line in these rows may start with, returns those that it may end with.
 fn line_ends(
@@ -100,6 +102,7 @@ fn line_ends(
       }
     }
 
+    if symbol.mark == :phrase { reached.clear() }  // No line runs on into another phrase.
     spec before = reached
     if may_start[i] or reached.any(lefts => lefts.has(true)) {
       reached = advance(board, font, survey, symbol, may_start[i], reached, top)

@@ -4,7 +4,7 @@ import parallel
 import ./board { Board }
 import ./font { Font, Shape }
 import ./frame { Frame, Placed }
-import ./message { Symbol }
+import ./message { Mark, Symbol }
 import ./readable {
   adds_no_character, differences, fits, gap_before, is_clear, is_read_before, lamp_at, lead_after,
   lead_before, lead_over_one, lead_over_two, may_follow, overlaps, reads_as_intended, right_of,
@@ -17,6 +17,7 @@ pub fn checked_frame(board: Board, font: Font, letters: [Placed], symbols: [Symb
   claim every letter in letters { reads_as_intended(board, font, letter) }
   claim every letter in letters { readable.reads_as_one(board, font, letter) }
   claim readable.keeps_words(board, font, letters, symbols)
+  claim readable.keeps_phrases(letters, symbols)
   claim adds_no_character(board, font, letters)
   claim frame.shows(result, board, font, letters)
 
@@ -42,6 +43,15 @@ pub fn checked_frame(board: Board, font: Font, letters: [Placed], symbols: [Symb
   // That holds between the lamps that light, too.
   claim readable.shows_word_breaks(board, font, letters, symbols)
 
+  // All that comes before a phrase is wholly above all that comes from there on.
+  claim every start in 1..letters.size {
+    if symbols[start].mark == :phrase {
+      every i in 0..start {
+        every j in start..letters.size { letters[j].top > letters[i].top + font.height }
+      }
+    }
+  }
+
   if not are_kept(board, font, letters, symbols) { panic("a layout breaks the rules") }
   seen = frame.draw(board, font, letters)
   proof readable.keeps_reading_order(font, letters, symbols)
@@ -58,6 +68,7 @@ pub fn are_kept(board: Board, font: Font, letters: [Placed], symbols: [Symbol]) 
 
   is_on_board(board, font, letters)
     and spell(font, letters, symbols)
+    and keeps_phrases(letters, symbols)
     and not parallel.map(letters, letter => is_legible(board, font, letter)).has(false)
     and not parallel.map(letters, letter => reads_as_one(board, font, letter)).has(false)
     and keeps_words(board, font, letters)
@@ -100,6 +111,20 @@ fn starts_word(font: Font, previous: Placed, letter: Placed) -> Bool? {
   if font.word_gap.least <= gap <= font.word_gap.most { return true }
   if font.letter_gap.least <= gap <= font.letter_gap.most { return false }
   none
+}
+
+// Whether the lines break at each phrase, and at no tie.
+fn keeps_phrases(letters: [Placed], symbols: [Symbol]) -> Bool {
+  require letters.size == symbols.size
+  claim result == readable.keeps_phrases(letters, symbols)
+
+  for i in 1..letters.size {
+    mark = symbols[i].mark else continue
+    expected = if letters[i].top == letters[i - 1].top { Mark.tie } else { Mark.phrase }
+    if mark != expected { return false }
+  }
+
+  true
 }
 
 // Whether the faults spoil no two neighbors in a word.

@@ -74,6 +74,14 @@ test "a gap is allowed from the font's least to its most, and not a lamp beyond"
   expect read_words(font, [at('I', 0), at('T', 0, 3 + each(1..=4))]) is none
 }
 
+test "tied words have to share a line, and phrases may not" {
+  (board, font) = (Board.healthy(5, 7), tiny_font())
+  (is_one_line, second) = each((true, at('I', 4)), (false, at('I', 0, 4)))
+  expect are_kept(board, font, [at('I', 0), second], symbols_in("I I"))
+  expect are_kept(board, font, [at('I', 0), second], symbols_in("I~I")) == is_one_line
+  expect are_kept(board, font, [at('I', 0), second], symbols_in("I|I")) != is_one_line
+}
+
 test "letters have to be on the board" {
   board = Board.healthy(4, 4)
   expect is_on_board(board, tiny_font(), [at('O', each(0, 1), each(0, 1))])
