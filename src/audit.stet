@@ -7,7 +7,7 @@ import ./frame
 import ./message { Message }
 import ./penalty
 import ./plan { Outcome }
-import ./readable { cannot_show, is_readable }
+import ./readable { cannot_show, shows_message }
 import ./refusal
 import ./repairs { Repair }
 import ./rules
@@ -20,7 +20,7 @@ pub fn outcome_holds(board: Board, fonts: [Font], message: Message, outcome: Out
     and fonts.all(font => refusal.is_justified(board, font, message))
 
   cost.is_readable(outcome.cost)
-    and rules.are_kept(board, fonts[layout.font], layout.letters, message.symbols)
+    and rules.show_message(board, fonts[layout.font], layout.phases, message)
     and penalty.total(board, fonts, layout) == outcome.cost
 }
 
@@ -31,7 +31,7 @@ pub spec fn is_true(outcome: Outcome, board: Board, fonts: [Font], message: Mess
 
   outcome.cost < cost.unreadable
     and fonts.get(layout.font) is some(font)
-    and is_readable(board, font, layout.letters, message.symbols)
+    and shows_message(board, font, layout.phases, message)
     and penalty.total(board, fonts, layout) == outcome.cost
 }
 
@@ -67,7 +67,9 @@ fn is_worth_making(board: Board, fonts: [Font], before: Outcome, repair: Repair)
   if repair.after.cost != before.cost { return repair.after.cost < before.cost }
   layout = before.layout else return false
   repair.fault is :stuck_on
-    and not layout.letters.any(letter => letter.lights(fonts[layout.font], x, y))
+    and not layout.phases.all(
+      letters => letters.any(letter => letter.lights(fonts[layout.font], x, y))
+    )
 }
 
 // Rule 6.
@@ -96,13 +98,15 @@ spec fn is_true_at(
 }
 
 // The lamp still has the fault that's listed. Its repair lowers the cost, or else it's a stray
-// light that no letter hides, and the cost stays the same.
+// light that no letter hides in some phase, and the cost stays the same.
 spec fn helps(repair: Repair, before: Outcome, board: Board, fonts: [Font]) -> Bool {
   (x, y) = (repair.spot.x, repair.spot.y)
   is_stray = repair.fault is :stuck_on
     and before.layout is some(layout)
-    and every letter in layout.letters {
-      fonts.get(layout.font) is some(font) and not frame.is_drawn_at(font, letter, x, y)
+    and any letters in layout.phases {
+      every letter in letters {
+        fonts.get(layout.font) is some(font) and not frame.is_drawn_at(font, letter, x, y)
+      }
     }
 
   repair.fault is not :working

@@ -5,8 +5,9 @@ import ./font { Font }
 // A letter on the board: which of the font's shapes it has, and where its top left corner is.
 pub data Placed { shape: Size, left: Int, top: Int }
 
-// A whole message on the board: which of the fonts it's in, and its letters in reading order.
-pub data Layout { font: Size, letters: List<Placed> }
+// A whole message on the board: which of the fonts it's in, and each phase's letters in reading
+// order.
+pub data Layout { font: Size, phases: List<List<Placed>> }
 
 // Whether each lamp is lit, by row and then by column.
 pub type Frame = List<List<Bool>>

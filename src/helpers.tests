@@ -39,6 +39,10 @@ pub fn message_of(typed: Str) -> Message {
   Message.parse(typed.words().map(word => "{word}")) catch e { panic("{e.describe()}") }
 }
 
+pub fn in_phases(typed: Str, phase_limit: message.PhaseCount) -> Message {
+  Message { ..message_of(typed), phase_limit }
+}
+
 pub fn symbols_in(typed: Str) -> List<Symbol> { message_of(typed).symbols }
 
 // Makes a board on which about this many lamps in 100 have failed.

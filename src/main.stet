@@ -156,7 +156,7 @@ fn answer(request: Request, repair_limit: Size) {
 
   if outcome.layout is some(layout) {
     print(
-      report.layout_sheet(board, fonts[layout.font], layout.letters, message.symbols, outcome.cost)
+      report.layout_sheet(board, fonts[layout.font], layout.phases, message.symbols, outcome.cost)
     )
   }
 
@@ -175,7 +175,7 @@ spec fn is_sheet_for(request: Request, outcome: Outcome, text: Str) -> Bool {
   outcome.layout is some(layout)
     and request.fonts.get(layout.font) is some(font)
     and report.is_sheet(
-      text.bytes, request.board, font, layout.letters, request.message.symbols, outcome.cost,
+      text.bytes, request.board, font, layout.phases, request.message.symbols, outcome.cost,
     )
 }
 

@@ -10,7 +10,9 @@ pub table Mark | typed: Str {
 pub data Symbol { letter: Char, starts_word: Bool, mark: Mark? = none }
   where starts_word or mark is none
 
-pub data Message { symbols: List<Symbol> }
+pub type PhaseCount = Int where 1 <= it <= 3
+
+pub data Message { symbols: List<Symbol>, phase_limit: PhaseCount }
 
 pub type Mistake = no_word_before(Mark) | no_word_after(Mark) | no_word_between(Mark, Mark)
 
@@ -26,7 +28,7 @@ pub fn Mistake.describe(self) -> Text {
 pub fn Message.parse(parts: [Text]) -> Message {
   claim if succeeds { is_typed_as(result, parts) }
 
-  Message { symbols: read_marks(spell_out(parts)) }
+  Message { symbols: read_marks(spell_out(parts)), phase_limit: 1 }
 }
 
 pub spec fn is_typed_as(message: Message, parts: [Text]) -> Bool {

@@ -10,7 +10,10 @@ const needed_repair = 1 << 32
 
 // The best font comes first. Returns none if the layout's font isn't among them.
 pub fn total(board: Board, fonts: [Font], layout: Layout) -> Int? {
-  60 * layout.font + price(board, try fonts.get(layout.font), layout.letters)
+  font = try fonts.get(layout.font)
+  60 * layout.font
+    + 100 * (layout.phases.size - 1)
+    + layout.phases.sum(letters => price(board, font, letters))
 }
 
 pub fn price(board: Board, font: Font, letters: [Placed]) -> Int {

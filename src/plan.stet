@@ -51,7 +51,7 @@ pub fn Plan.least_cost(self) -> Cost {
 pub fn Plan.best_layout(self) -> Layout? {
   best = @choices.min_by(choice => choice.total()) else panic("a plan has a font")
   if not cost.is_readable(best.total()) { return none }
-  Layout { font: best.font, letters: best.page.place() }
+  Layout { font: best.font, phases: [best.page.place()] }
 }
 
 pub fn Plan.outcome(self) -> Outcome { Outcome { cost: @least_cost(), layout: @best_layout() } }

@@ -140,7 +140,7 @@ test "two letters are never shown as exactly one, nor one as two" (seed: u64) {
       continue
     }
 
-    expect plan.best_layout()?.letters != drawn
+    expect plan.best_layout()?.phases != [drawn]
   }
 }
 
@@ -204,8 +204,9 @@ fn expect_best_of_all_layouts(case: Case) -> Bool {
   expect plan.least_cost() == layouts.map(letters => penalty.price(board, font, letters)).min()
   expect (plan.best_layout() is not none) == can_be_read
   best = plan.best_layout() else return false
-  expect layouts.has(best.letters) and penalty.price(board, font, best.letters) == plan.least_cost()
-  _ = rules.checked_frame(board, font, best.letters, message.symbols)
+  [letters] = best.phases else panic("there's one phase")
+  expect layouts.has(letters) and penalty.price(board, font, letters) == plan.least_cost()
+  _ = rules.checked_frame(board, font, letters, message.symbols)
   true
 }
 
@@ -248,6 +249,6 @@ test "on a real board with the built-in fonts, whatever is shown follows the rul
   fonts = built_in.fonts()
   plan = Plan.new(board, fonts, message)
   best = plan.best_layout() else return
-  _ = rules.checked_frame(board, fonts[best.font], best.letters, message.symbols)
+  expect rules.show_message(board, fonts[best.font], best.phases, message)
   expect penalty.total(board, fonts, best) == plan.least_cost()
 }

@@ -7,7 +7,42 @@ import ./font { Font, Shape }
 import ./frame { Frame, Placed }
 import ./message { Message, Symbol }
 
-// An allowed layout that keeps rules 1 to 3, 7 and 8.
+// Rule 9: the phases take the symbols in turn, and there aren't too many.
+pub spec fn shows_message(
+  board: Board,
+  font: Font,
+  phases: [List<Placed>],
+  message: Message,
+) -> Bool {
+  phases.size <= message.phase_limit
+    and start_of(phases, phases.size) == message.symbols.size
+    and every k, letters in phases {
+      is_phase(board, font, letters, message.symbols, start_of(phases, k))
+    }
+}
+
+// How many letters the phases before this one have.
+pub spec fn start_of(phases: [List<Placed>], phase: Int) -> Int {
+  claim result >= 0
+
+  if not (0 < phase <= phases.size) { return 0 }
+  start_of(phases, phase - 1) + phases[phase - 1].size
+}
+
+// A phase begins with a phrase, and is a readable frame of the symbols from there on.
+pub spec fn is_phase(
+  board: Board,
+  font: Font,
+  letters: [Placed],
+  symbols: [Symbol],
+  start: Int,
+) -> Bool {
+  0 <= start < start + letters.size <= symbols.size
+    and (start == 0 or symbols[start].mark is some(:phrase))
+    and is_readable(board, font, letters, symbols[start..start + letters.size])
+}
+
+// An allowed layout of one frame, that keeps rules 1 to 3, 7 and 8.
 pub spec fn is_readable(board: Board, font: Font, letters: [Placed], symbols: [Symbol]) -> Bool {
   fits(board, font, letters)
     and spells(font, letters, symbols)
@@ -20,7 +55,7 @@ pub spec fn is_readable(board: Board, font: Font, letters: [Placed], symbols: [S
 
 // Rule 5: what a refusal has to mean, of each font.
 pub spec fn cannot_show(board: Board, font: Font, message: Message) -> Bool {
-  every letters: List<Placed> { not is_readable(board, font, letters, message.symbols) }
+  every phases: List<List<Placed>> { not shows_message(board, font, phases, message) }
 }
 
 // Every letter is one of the font's shapes, and its whole box is on the board.

@@ -23,21 +23,22 @@ pub fn most_worthwhile(take plan: Plan, limit: Size) -> List<Repair> {
   repairs
 }
 
-// Returns the stuck-on lamp that's nearest to the best layout's letters, without being hidden in
-// one.
+// Returns the stuck-on lamp that's nearest to the letters of some phase that doesn't hide it.
 fn stray_light(plan: Plan) -> Spot? {
   layout = plan.best_layout() else panic("some repair always helps an unreadable layout")
   font = plan.fonts[layout.font]
-  var strays = List<Spot>()
+  var strays = List<(Spot, Int)>()
   for y, row in plan.board.rows {
     for x, lamp in row {
-      if lamp is :stuck_on and not layout.letters.any(letter => letter.lights(font, x, y)) {
-        strays.push(Spot { x, y })
+      if lamp is not :stuck_on { continue }
+      for letters in layout.phases {
+        if letters.any(letter => letter.lights(font, x, y)) { continue }
+        strays.push((Spot { x, y }, distance_to_text(Spot { x, y }, font, letters)))
       }
     }
   }
 
-  strays.min_by(spot => distance_to_text(spot, font, layout.letters))
+  strays.min_by(((_, distance)) => distance).map(((spot, _)) => spot)
 }
 
 // Counts the columns and rows between a lamp and the nearest letter's box.

@@ -10,31 +10,51 @@ import ./readable { gap_before }
 import ./repairs { Repair }
 import ./rules
 
-// Returns the frame, and under it the font, where each line is, and the penalty.
+// Returns each phase's frame and where its lines are, and the font and the penalty.
 pub fn layout_sheet(
   board: Board,
   font: Font,
-  letters: [Placed],
+  phases: [List<Placed>],
   symbols: [Symbol],
   penalty: Cost,
 ) -> Text {
-  claim is_sheet(result.bytes, board, font, letters, symbols, penalty)
+  claim is_sheet(result.bytes, board, font, phases, symbols, penalty)
 
-  seen = rules.checked_frame(board, font, letters, symbols)
-  "{frame.picture(seen)}\nFont: {font.name}\n{line_list(font, letters)}Penalty: {penalty}\n"
+  if phases is [letters] {
+    seen = rules.checked_frame(board, font, letters, symbols)
+    return "{frame.picture(seen)}\nFont: {font.name}\n{line_list(font, letters)}Penalty: {penalty}\n"
+  }
+
+  var text = "", start = 0
+  for k, letters in phases {
+    seen = rules.checked_frame(board, font, letters, symbols[start..start + letters.size])
+    text.add("Phase {k + 1} of {phases.size}\n{frame.picture(seen)}\n{line_list(font, letters)}\n")
+    start += letters.size
+  }
+
+  "{text}Font: {font.name}\nPenalty: {penalty}\n"
 }
 
 pub spec fn is_sheet(
   text: [u8],
   board: Board,
   font: Font,
-  letters: [Placed],
+  phases: [List<Placed>],
   symbols: [Symbol],
   penalty: Int,
 ) -> Bool {
-  any seen: Frame {
-    frame.shows(seen, board, font, letters)
-      and text == frame.pictured(seen) + caption(font, letters, symbols, penalty)
+  if phases is [letters] {
+    return any seen: Frame {
+      frame.shows(seen, board, font, letters)
+        and text == frame.pictured(seen) + caption(font, letters, symbols, penalty)
+    }
+  }
+
+  any seen: List<Frame> {
+    seen.size == phases.size
+      and (every k, letters in phases { frame.shows(seen[k], board, font, letters) })
+      and text
+        == phased(seen, font, phases, symbols) + "Font: {font.name}\nPenalty: {penalty}\n".bytes
   }
 }
 
@@ -42,6 +62,20 @@ spec fn caption(font: Font, letters: [Placed], symbols: [Symbol], penalty: Int) 
   "\nFont: {font.name}\n".bytes
     + listed(font, letters, symbols, letters.size)
     + "Penalty: {penalty}\n".bytes
+}
+
+// A heading, a picture and a list of lines for each of the first phases, which have these frames.
+spec fn phased(seen: [Frame], font: Font, phases: [List<Placed>], symbols: [Symbol]) -> [u8] {
+  k = seen.size - 1
+  letters = phases.get(k) else return []
+  start = readable.start_of(phases, k)
+  if start + letters.size > symbols.size { return [] }
+  phased(seen[..k], font, phases, symbols)
+    + "Phase {k + 1} of {phases.size}\n".bytes
+    + frame.pictured(seen[k])
+    + "\n".bytes
+    + listed(font, letters, symbols[start..start + letters.size], letters.size)
+    + "\n".bytes
 }
 
 // The first symbols of the message, broken where the letters are. Each line begins with the row and

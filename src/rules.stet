@@ -4,7 +4,7 @@ import parallel
 import ./board { Board }
 import ./font { Font, Shape }
 import ./frame { Frame, Placed }
-import ./message { Mark, Symbol }
+import ./message { Mark, Message, Symbol }
 import ./readable {
   adds_no_character, differences, fits, gap_before, is_clear, is_read_before, lamp_at, lead_after,
   lead_before, lead_over_one, lead_over_two, may_follow, overlaps, reads_as_intended, right_of,
@@ -61,6 +61,23 @@ pub fn checked_frame(board: Board, font: Font, letters: [Placed], symbols: [Symb
   }
 
   seen
+}
+
+// Whether each phase keeps the rules of a frame, and together they show the message.
+pub fn show_message(board: Board, font: Font, phases: [List<Placed>], message: Message) -> Bool {
+  claim if result { readable.shows_message(board, font, phases, message) }
+
+  var start = 0
+  for letters in phases {
+    end = start + letters.size
+    if letters.is_empty() or end > message.symbols.size { return false }
+    symbols = message.symbols[start..end]
+    if start > 0 and symbols[0].mark is none | some(:tie) { return false }
+    if not are_kept(board, font, letters, symbols) { return false }
+    start = end
+  }
+
+  start == message.symbols.size and phases.size <= message.phase_limit
 }
 
 pub fn are_kept(board: Board, font: Font, letters: [Placed], symbols: [Symbol]) -> Bool {

@@ -1,6 +1,7 @@
 import random
 import ./helpers {
-  board_of, random_board, random_font, roomy_font, tiny_font, with_random_gaps, symbols_in,
+  board_of, in_phases, random_board, random_font, roomy_font, tiny_font, with_random_gaps,
+  symbols_in,
 }
 
 fn at(letter: Char, left: Int, top: Int = 0) -> Placed {
@@ -80,6 +81,26 @@ test "tied words have to share a line, and phrases may not" {
   expect are_kept(board, font, [at('I', 0), second], symbols_in("I I"))
   expect are_kept(board, font, [at('I', 0), second], symbols_in("I~I")) == is_one_line
   expect are_kept(board, font, [at('I', 0), second], symbols_in("I|I")) != is_one_line
+}
+
+// Whether these phases show a message, on a board that has room for two lines of two words.
+fn is_shown_by(phases: [List<Placed>], typed: Str, limit: message.PhaseCount = 2) -> Bool {
+  show_message(Board.healthy(9, 7), tiny_font(), phases, in_phases(typed, limit))
+}
+
+test "a phase begins only with a phrase, and there may not be too many" {
+  phases: List<List<Placed>> = [[at('I', 0)], [at('T', 0)]]
+  expect is_shown_by(phases, "I|T", each(2, 3))
+  expect not is_shown_by(phases, "I|T", 1)
+  expect not is_shown_by(phases, each("I T", "I~T", "IT"))
+}
+
+test "the phases have to show each word once, in order, and each by the rules" {
+  (i, t) = (at('I', 0), at('T', 0))
+  expect not is_shown_by([[i], [t]], each("T|I", "I", "I|T|I", "I|TI"))
+  expect not is_shown_by([[i], [], [t]], "I|T", 3)
+  expect not is_shown_by([], "I")
+  expect not is_shown_by([[i], [at('T', 7)]], "I|T")
 }
 
 test "letters have to be on the board" {
