@@ -23,7 +23,7 @@ pub fn confirm(board: Board, fonts: [Font], message: Message) {
   }
 }
 
-// Whether it's certain that no allowed layout of the message is readable in this font.
+// Whether it's certain that no allowed choice of phases and layouts is readable in this font.
 pub fn is_justified(board: Board, font: Font, message: Message) -> Bool {
   claim if result { readable.cannot_show(board, font, message) }
 
@@ -34,6 +34,35 @@ pub fn is_justified(board: Board, font: Font, message: Message) -> Bool {
   top_count = max(board.height() - font.height + 1, 0)
   surveys = parallel.filled_by(top_count, top => Survey.new(board, font, kit, top))
 
+  var may_show = List.filled_by(symbols.size + 1, count => count == 0)
+  for _ in 0..message.phase_limit {
+    may_show = add_phase(board, font, symbols, surveys, may_show)
+    if may_show[symbols.size] { return false }
+  }
+
+  true
+}
+
+// Given how many symbols some phases may show, returns how many they may show with one phase more.
+fn add_phase(
+  board: Board,
+  font: Font,
+  symbols: [Symbol],
+  surveys: [Survey],
+  before: [Bool],
+) -> List<Bool> {
+  var after = List.filled(symbols.size + 1, false)
+  for start, symbol in symbols {
+    if not before[start] or (start > 0 and symbol.mark is none | some(:tie)) { continue }
+    may_end = frame_ends(board, font, symbols[start..], surveys)
+    after = List.filled_by(after.size, end => after[end] or (end > start and may_end[end - start]))
+  }
+
+  after
+}
+
+// Item i is whether one frame may show just the first i symbols.
+fn frame_ends(board: Board, font: Font, symbols: [Symbol], surveys: [Survey]) -> List<Bool> {
   // Item i is the first row that's free for another line, once i symbols have been placed.
   var free_rows = List<Int?>.filled(symbols.size + 1, none)
   free_rows[0] = 0
@@ -61,15 +90,7 @@ pub fn is_justified(board: Board, font: Font, message: Message) -> Bool {
     })
   }
 
-  prove every letters: List<Placed> {
-    if is_readable(board, font, letters, symbols) {
-      letters[symbols.size - 1].top < top_count
-        and gap_before(font, letters, symbols.size) is none
-        and free_rows[symbols.size] is not none
-    }
-  }
-
-  free_rows[symbols.size] is none
+  free_rows.map(row => row is not none)
 }
 
 fn may_break_before(symbol: Symbol) -> Bool { symbol.starts_word and symbol.mark != :tie }
