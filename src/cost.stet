@@ -10,8 +10,9 @@ pub const impossible = 1 << 61
 // them out, lets the same search say which repairs bring a refused message closer.
 pub const unreadable = 1 << 32
 
-pub const wrong_lamp = 10  // for each lamp that shows wrong in a line, or next to it
-pub const later_font = 60  // for each font that's listed before the one used
+pub const wrong_lamp = 10    // for each lamp that shows wrong in a line, or next to it
+pub const later_font = 60    // for each font that's listed before the one used
+pub const later_phase = 100  // for each phase after the first
 pub const alternate_shape = 4
 pub const letter_gap_column = 3  // for each column more or fewer than usual
 pub const word_gap_column = 1

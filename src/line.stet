@@ -72,6 +72,9 @@ pub fn Setter.new(font: Font, symbols: [Symbol], board_width: Size) -> Setter {
   Setter { kit, board_width, steps, words, links }
 }
 
+// Returns the mark before each word.
+pub fn Setter.marks(self) -> List<Mark?> { @words.map(word => word.mark) }
+
 fn links_of(kit: Kit, seam: Seam) -> List<Link> {
   (before, after) = (letter_step(kit, seam.letters.0), letter_step(kit, seam.letters.1))
   var links = List<Link>()

@@ -2,7 +2,7 @@
 import ./board { Board }
 import ./font { Font }
 import ./frame { Placed }
-import ./message { Symbol }
+import ./message { Message, Symbol }
 
 // Returns every allowed way to put the words on the board.
 pub fn all_layouts(board: Board, font: Font, symbols: [Symbol]) -> List<List<Placed>> {
@@ -39,4 +39,27 @@ fn may_follow(font: Font, last: Placed?, next: Placed, symbol: Symbol) -> Bool {
   if symbol.mark == :phrase { return false }
   gap = if symbol.starts_word { font.word_gap } else { font.letter_gap }
   next.top == previous.top and gap.least <= next.left - previous.right(font) <= gap.most
+}
+
+// Returns every allowed way to divide a message among phases. Those with fewer phases come first,
+// then those with more in the first phase, and then in the second.
+pub fn all_divisions(message: Message) -> List<List<List<Symbol>>> {
+  var divisions = List<List<List<Symbol>>>()
+  for count in 1..=message.phase_limit { divisions.append(divided(message.symbols, count)) }
+  divisions
+}
+
+fn divided(symbols: [Symbol], count: Int) -> List<List<List<Symbol>>> {
+  if count == 1 { return [[copy symbols]] }
+  var divisions = List<List<List<Symbol>>>()
+  for end in reverse 1..symbols.size {
+    if symbols[end].mark is none | some(:tie) { continue }
+    for rest in divided(symbols[end..], count - 1) {
+      var phases: List<List<Symbol>> = [copy symbols[..end]]
+      phases.append(rest)
+      divisions.push(phases)
+    }
+  }
+
+  divisions
 }

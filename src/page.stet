@@ -6,17 +6,20 @@ import ./cost { Cost }
 import ./font { Font }
 import ./frame { Placed }
 import ./line { Obstacle, Setter }
+import ./message { PhaseCount }
+import ./phasing { Phasing }
 import ./stack { Lines }
 
 pub type Page {
   setter: Setter,
+  phasing: Phasing,
   bands: List<Band?>,  // by top row, or none for one that has never had a fault
   healthy_band: Band,
   healthy_costs: List<List<Cost>>,
   lines: Lines,
 }
 
-pub fn Page.new(board: Board, take setter: Setter) -> Page {
+pub fn Page.new(board: Board, take setter: Setter, phase_limit: PhaseCount) -> Page {
   font_height = setter.kit.font.height
   bands = parallel.filled_by(max(board.height() - font_height + 1, 0), top => {
     (first, end) = band.rows_affecting(top, font_height, board.height())
@@ -31,25 +34,35 @@ pub fn Page.new(board: Board, take setter: Setter) -> Page {
     if found is some(costs) { lines.store(top, costs) }
   }
 
-  Page { setter, bands, healthy_band, healthy_costs, lines }
+  phasing = Phasing { marks: setter.marks(), limit: phase_limit }
+  Page { setter, phasing, bands, healthy_band, healthy_costs, lines }
 }
 
 fn Page.font(self) -> read Font { @setter.kit.font }
 
 // Returns the cost of the best layout, which is `cost.impossible` if no repairs would give one.
-pub fn Page.least_cost(self) -> Cost { @lines.least_cost(@font()) }
+pub fn Page.least_cost(self) -> Cost { @least_cost_of(@lines) }
+
+fn Page.least_cost_of(self, lines: Lines) -> Cost {
+  @phasing.best_division(lines, @font())?.cost else cost.impossible
+}
 
 // Says why the least cost is `cost.impossible`.
 pub fn Page.obstacle(self, board_height: Size) -> Obstacle {
   healthy = Lines.new(board_height, @bands.size, @healthy_costs)
-  is_misread = healthy.fit(@font()) and healthy.least_cost(@font()) == cost.impossible
+  is_misread = @phasing.best_division(healthy, @font())?.cost == cost.impossible
   if is_misread { :one_like_two } else { :too_long }
 }
 
-// Returns the letters of the best layout. The message has to fit.
-pub fn Page.place(self) -> List<Placed> {
-  @lines.best_runs(@font()).flat_map(run => {
-    @setter.place(@bands[run.top] else @healthy_band, run.top, run.first, run.end)
+// Returns the letters of each phase of the best layout. The message has to fit.
+pub fn Page.place(self) -> List<List<Placed>> {
+  division = @phasing.best_division(@lines, @font()) else panic("the message fits")
+  List.filled_by(division.ends.size, phase => {
+    first = division.ends.get(phase - 1) else 0
+    @lines.passage(first, division.ends[phase]).best_runs(@font()).flat_map(run => {
+      band = @bands[run.top] else @healthy_band
+      @setter.place(band, run.top, first + run.first, first + run.end)
+    })
   })
 }
 
@@ -72,7 +85,7 @@ pub fn Page.cost_after_repair(self, repaired: Board, stretch: Stretch) -> Cost {
     lines.store(top, @setter.line_costs(band))
   }
 
-  lines.least_cost(@font())
+  @least_cost_of(lines)
 }
 
 // Returns a cost that no repair in this row can beat, by supposing that every band that the row
@@ -80,7 +93,7 @@ pub fn Page.cost_after_repair(self, repaired: Board, stretch: Stretch) -> Cost {
 pub fn Page.bound_after_repair(self, board: Board, row: Int) -> Cost {
   var lines = copy @lines
   for top in @tops_affected_by(row, board) { lines.store(top, @healthy_costs) }
-  lines.least_cost(@font())
+  @least_cost_of(lines)
 }
 
 fn Page.tops_affected_by(self, row: Int, board: Board) -> List<Int> {

@@ -6,12 +6,12 @@ import ./rules
 fn lay_out(message: Str, board: Board) -> Text {
   symbols = symbols_in(message)
   setter = Setter.new(tiny_font(), symbols, board.width)
-  letters = Page.new(board, setter).place()
+  [letters] = Page.new(board, setter, 1).place() else panic("there's one phase")
   frame.picture(rules.checked_frame(board, tiny_font(), letters, symbols)).replace("\n", " ")
 }
 
 fn least_cost(message: Str, board: Board) -> Cost {
-  Page.new(board, Setter.new(tiny_font(), symbols_in(message), board.width)).least_cost()
+  Page.new(board, Setter.new(tiny_font(), symbols_in(message), board.width), 1).least_cost()
 }
 
 test "lines are centered, with the usual gap if there's room" {

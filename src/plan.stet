@@ -36,7 +36,7 @@ pub fn Plan.new(board: Board, fonts: [Font], message: Message) -> Plan {
 }
 
 fn Choice.new(board: Board, fonts: [Font], font: Size, message: Message) -> Choice {
-  page = Page.new(board, Setter.new(fonts[font], message.symbols, board.width))
+  page = Page.new(board, Setter.new(fonts[font], message.symbols, board.width), message.phase_limit)
   if page.least_cost() == cost.impossible { fail page.obstacle(board.height()) }
   Choice { font, font_cost: cost.later_font * font, page }
 }
@@ -51,7 +51,7 @@ pub fn Plan.least_cost(self) -> Cost {
 pub fn Plan.best_layout(self) -> Layout? {
   best = @choices.min_by(choice => choice.total()) else panic("a plan has a font")
   if not cost.is_readable(best.total()) { return none }
-  Layout { font: best.font, phases: [best.page.place()] }
+  Layout { font: best.font, phases: best.page.place() }
 }
 
 pub fn Plan.outcome(self) -> Outcome { Outcome { cost: @least_cost(), layout: @best_layout() } }

@@ -8,6 +8,9 @@ pub type Lines {
   costs: List<List<List<Cost>>>,  // [first][n][top] is for the words `first..=first + n`
 }
 
+// The part of those costs that's for some whole phrases. Its words count from the first of them.
+pub type Passage { board_height: Size, costs: [List<List<Cost>>] }
+
 // A line with the words `first..end`.
 pub data Run { first: Int, end: Int, top: Int }
 
@@ -31,17 +34,20 @@ pub fn Lines.store(edit self, top: Int, lines: [List<Cost>]) {
   }
 }
 
-// Whether the board has room for the message, at any cost.
-pub fn Lines.fit(self, font: Font) -> Bool { @best_stack(font) is not none }
-
-// Returns the cost of the best layout, which is `cost.impossible` if no repairs would give one.
-pub fn Lines.least_cost(self, font: Font) -> Cost {
-  @best_stack(font).map(((_, total)) => total) else cost.impossible
+// Takes the words `first..end`.
+pub fn Lines.passage(self, first: Int, end: Int) -> Passage {
+  Passage { board_height: @board_height, costs: @costs[first..end] }
 }
 
-// Returns the lines of the best layout, from the top down. The message has to fit.
-pub fn Lines.best_runs(self, font: Font) -> List<Run> {
-  (stack, _) = @best_stack(font) else panic("the message fits")
+// Item n is the cost of the best frame for just the first n words. That's none if the board has no
+// room for them, and `cost.impossible` if it has but no repairs would give a layout.
+pub fn Passage.least_costs(self, font: Font) -> List<Cost?> {
+  @best_stacks(font).map(best => best.map(((_, total)) => total))
+}
+
+// Returns the lines of the best layout, from the top down. The passage has to fit.
+pub fn Passage.best_runs(self, font: Font) -> List<Run> {
+  (stack, _) = @best_stacks(font)[@costs.size] else panic("the passage fits")
   layers = @layers(stack)
   var runs = List<Run>(), end = @costs.size, drop = stack.max_drop
   for line in reverse 0..stack.line_count {
@@ -53,19 +59,23 @@ pub fn Lines.best_runs(self, font: Font) -> List<Run> {
   runs.reversed()
 }
 
-fn Lines.best_stack(self, font: Font) -> (Stack, Cost)? {
-  var best: (Stack, Cost)? = none
+fn Passage.best_stacks(self, font: Font) -> List<(Stack, Cost)?> {
+  var best = List<(Stack, Cost)?>.filled(@costs.size + 1, none)
   for line_count in 1..=@costs.size {
     stack = Stack.new(font, @board_height, line_count) else break
-    total = @layers(stack)[line_count][@costs.size].last() else continue
-    if best is not some((_, least)) or total < least { best = (stack, total) }
+    for word_count, totals in @layers(stack)[line_count] {
+      total = totals.last() else continue
+      if best[word_count] is not some((_, least)) or total < least {
+        best[word_count] = (stack, total)
+      }
+    }
   }
 
   best
 }
 
 // Returns a layer for no lines, and one after each line.
-fn Lines.layers(self, stack: Stack) -> List<Layer> {
+fn Passage.layers(self, stack: Stack) -> List<Layer> {
   drop_count = stack.max_drop + 1
   var layers = List.filled(stack.line_count + 1, List.filled(@costs.size + 1, List<Cost>()))
   layers[0][0] = List.filled(drop_count, Cost(0))
@@ -76,7 +86,7 @@ fn Lines.layers(self, stack: Stack) -> List<Layer> {
   layers
 }
 
-fn Lines.add_line(self, stack: Stack, line: Int, above: Layer, edit layer: Layer) {
+fn Passage.add_line(self, stack: Stack, line: Int, above: Layer, edit layer: Layer) {
   (top, drop_count) = (stack.top(line, 0), stack.max_drop + 1)
   last_end = @costs.size - (stack.line_count - 1 - line)  // Each later line needs a word.
   for first, runs in @costs {
@@ -98,7 +108,7 @@ fn Lines.add_line(self, stack: Stack, line: Int, above: Layer, edit layer: Layer
 }
 
 // Returns the first word and the drop of a line that accounts for an item of the layer after it.
-fn Lines.retrace(
+fn Passage.retrace(
   self,
   stack: Stack,
   layers: [Layer],
