@@ -35,12 +35,8 @@ pub fn board_of(rows: Str) -> Board {
   Board.parse(rows.replace(" ", "\n")) catch e { panic("{e.message}") }
 }
 
-pub fn message_of(typed: Str) -> Message {
-  Message.parse(typed.words().map(word => "{word}")) catch e { panic("{e.describe()}") }
-}
-
-pub fn in_phases(typed: Str, phase_limit: message.PhaseCount) -> Message {
-  Message { ..message_of(typed), phase_limit }
+pub fn message_of(typed: Str, phases: message.PhaseCount? = none) -> Message {
+  Message.parse(typed.words().map(word => "{word}"), phases) catch e { panic("{e.describe()}") }
 }
 
 pub fn symbols_in(typed: Str) -> List<Symbol> { message_of(typed).symbols }

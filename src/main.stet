@@ -7,7 +7,7 @@ import ./board { Board }
 import ./built_in
 import ./font { Font }
 import ./frame
-import ./message { Message }
+import ./message { Message, PhaseCount }
 import ./plan { Outcome, Plan }
 import ./readable
 import ./refusal
@@ -15,11 +15,16 @@ import ./repairs
 import ./report
 import ./source
 
-// Lays out a message around a sign's failed lamps.
+// Lays out a message around a sign's failed lamps. These marks may stand between its words:
+//   ~   ties two words, so that they stay on one line
+//   |   ends a phrase, which has its own lines and is never divided between phases
+//   ||  ends a phrase and its phase, which is one of the frames that the sign shows in turn
+// The shell needs them quoted, as in 'BRIDGE OUT | USE EXIT~14'. \| and \~ are ordinary letters.
 data Options {
   map: cli.File,          // the fault map: . is a working lamp, x is dead and * is stuck on
-  words: List<Text>,      // the words to show
+  words: List<Text>,      // the words to show, and any marks
   fonts: List<cli.File>,  // a font to use in place of the built-in ones; repeat it, best first
+  phases: PhaseCount?,    // the most phases to use; by default, one more than there are || marks
   repairs: Size = 5,      // the most lamps to list for repair
 }
 
@@ -70,6 +75,7 @@ spec fn is_asked_for(request: Request, options: Options) -> Bool {
   message.is_typed_as(
     request.message,
     options.words.flat_map(argument => argument.bytes.word_list()),
+    options.phases,
   )
     and is_board_in(options.map, request.board)
     and if options.fonts.is_empty() {
@@ -102,7 +108,10 @@ fn read_request(options: Options) -> Request {
 
   words = split_words(options.words)
   if words.is_empty() { fail Failure.bad_input("the message has no words") }
-  message = Message.parse(words) catch mistake { fail Failure.bad_input(mistake.describe()) }
+  message = Message.parse(words, options.phases) catch mistake {
+    fail Failure.bad_input(mistake.describe())
+  }
+
   board = read_board(options.map)
   if options.fonts.is_empty() { return Request { board, fonts: built_in.fonts(), message } }
   var fonts = List<Font>()

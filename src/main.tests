@@ -308,7 +308,7 @@ fn expect_on_healthy(width: Size, height: Size, arguments: Str, expected: Comman
 
 test "tied words that are too long for a line don't fit" with scenarios {
   reasons = ["standard", "narrow", "small"].map(name => "font {name} doesn't fit the board")
-  expect_on_healthy(22, 15, "EXIT '~' 14", refused(reasons.join("; ")))
+  expect_on_healthy(22, 15, "EXIT '~' 14 --phases 2", refused(reasons.join("; ")))
 }
 
 test "two marks with no word between are bad input" with scenarios {
@@ -317,7 +317,7 @@ test "two marks with no word between are bad input" with scenarios {
 }
 
 test "a phrase begins a new line, and a tie is listed as a space" with scenarios {
-  expect_on_healthy(72, 27, "'CRASH AT EXIT~5 | 20 MIN DELAY' -r 0", CommandResult {
+  expect_on_healthy(72, 27, "'CRASH AT EXIT~5 | 20 MIN DELAY' --phases 2 -r 0", CommandResult {
     stdout: """
       ..............###..####...###...###..#...#......###..#####..............
       .............#...#.#...#.#...#.#...#.#...#.....#...#...#................
@@ -354,5 +354,22 @@ test "a phrase begins a new line, and a tie is listed as a space" with scenarios
       Penalty: 8
 
       """,
+  })
+}
+
+test "the limit on phases has to be from 1 to 3, and enough for the marks" with scenarios {
+  with_files(() => {
+    expect run_command("hi HI --phases {each("0", "4", "-1", "two")}").exit_code == 2
+    expect run_command("hi 'H||I' --phases 1")
+      == bad_input("the || marks make 2 phases, but the limit is 1")
+    expect run_command("hi 'H||I||H||I'")
+      == bad_input("the || marks make 4 phases, but the limit is 3")
+  })
+}
+
+test "a message without marks has one phase, however many are allowed" with scenarios {
+  with_files(() => {
+    typed = each("hi HI", "hi HI HI HI")
+    expect run_command("{typed} --phases 3") == run_command(typed)
   })
 }

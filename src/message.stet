@@ -1,39 +1,55 @@
-// What the sign is to say, and the marks that tie its words and end its phrases.
+// What the sign is to say, and the marks that tie its words and end its phrases and phases.
 
 // What may stand between two words. It isn't drawn.
 pub table Mark | typed: Str {
   tie          | "~"
   phrase       | "|"
+  phase        | "||"
 }
 
 // One character of a message, and any mark that's before it.
 pub data Symbol { letter: Char, starts_word: Bool, mark: Mark? = none }
   where starts_word or mark is none
 
-pub type PhaseCount = Int where 1 <= it <= 3
+const most_phases = 3
+
+pub type PhaseCount = Int where 1 <= it <= most_phases
 
 pub data Message { symbols: List<Symbol>, phase_limit: PhaseCount }
 
-pub type Mistake = no_word_before(Mark) | no_word_after(Mark) | no_word_between(Mark, Mark)
+pub type Mistake =
+  | no_word_before(Mark)
+  | no_word_after(Mark)
+  | no_word_between(Mark, Mark)
+  | too_many_phases(needed: Int, allowed: Int)
 
 pub fn Mistake.describe(self) -> Text {
   match self {
     :no_word_before(mark) => "the mark {mark.typed} has no word before it"
     :no_word_after(mark) => "the mark {mark.typed} has no word after it"
     :no_word_between(a, b) => "the marks {a.typed} and {b.typed} have no word between them"
+    :too_many_phases(needed, allowed) =>
+      "the || marks make {needed} phases, but the limit is {allowed}"
   }
 }
 
-// Takes what was typed, split at white space.
-pub fn Message.parse(parts: [Text]) -> Message {
-  claim if succeeds { is_typed_as(result, parts) }
+// Takes what was typed, split at white space, and any limit that was given on the phases.
+pub fn Message.parse(parts: [Text], phases: PhaseCount?) -> Message {
+  claim if succeeds { is_typed_as(result, parts, phases) }
 
-  Message { symbols: read_marks(spell_out(parts)), phase_limit: 1 }
+  symbols = read_marks(spell_out(parts))
+  needed = 1 + symbols.count(symbol => symbol.mark == :phase)
+  allowed = phases else most_phases
+  if needed > allowed { fail Mistake.too_many_phases(needed, allowed) }
+  Message { symbols, phase_limit: phases else needed }
 }
 
-pub spec fn is_typed_as(message: Message, parts: [Text]) -> Bool {
+pub spec fn is_typed_as(message: Message, parts: [Text], phases: PhaseCount?) -> Bool {
   typed = symbols_of(parts)
+  needed = 1 + message.symbols.count(symbol => symbol.mark == :phase)
   message.symbols == drawn(typed, typed.size)
+    and message.phase_limit == (phases else needed)
+    and message.phase_limit >= needed
 }
 
 // Takes a symbol for each character that was typed, and returns those that are drawn.
@@ -63,7 +79,7 @@ fn read_marks(typed: [Symbol]) -> List<Symbol> {
 fn mark_at(typed: [Symbol], at: Int) -> Mark? {
   match typed[at].letter {
     '~' => :tie
-    '|' => :phrase
+    '|' => if touching(typed, at) == '|' { :phase } else { :phrase }
     else => none
   }
 }
@@ -118,10 +134,20 @@ spec fn is_in_mark(typed: [Symbol], i: Int) -> Bool {
 
 spec fn mark_ending_at(typed: [Symbol], i: Int) -> Mark? {
   if not is_in_mark(typed, i) { return none }
-  if typed[i].letter == '~' { :tie } else { :phrase }
+  if typed[i].letter == '~' { return :tie }
+  if is_second_bar(typed, i) { :phase } else { :phrase }
+}
+
+spec fn is_second_bar(typed: [Symbol], i: Int) -> Bool {
+  is_in_mark(typed, i - 1)
+    and is_in_mark(typed, i)
+    and typed[i - 1].letter == '|'
+    and typed[i].letter == '|'
+    and not typed[i].starts_word
 }
 
 // The character is in a mark that's first, or last, or just after another.
 spec fn is_misplaced(typed: [Symbol], i: Int) -> Bool {
-  is_in_mark(typed, i) and (i == 0 or i == typed.size - 1 or is_in_mark(typed, i - 1))
+  start = if is_second_bar(typed, i) { i - 1 } else { i }
+  is_in_mark(typed, i) and (i == 0 or i == typed.size - 1 or is_in_mark(typed, start - 1))
 }

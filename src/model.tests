@@ -50,10 +50,13 @@ pub fn all_divisions(message: Message) -> List<List<List<Symbol>>> {
 }
 
 fn divided(symbols: [Symbol], count: Int) -> List<List<List<Symbol>>> {
-  if count == 1 { return [[copy symbols]] }
+  if count == 1 {
+    return if has_phase_mark(symbols[1..]) { [] } else { [[copy symbols]] }
+  }
+
   var divisions = List<List<List<Symbol>>>()
   for end in reverse 1..symbols.size {
-    if symbols[end].mark is none | some(:tie) { continue }
+    if symbols[end].mark is none | some(:tie) or has_phase_mark(symbols[1..end]) { continue }
     for rest in divided(symbols[end..], count - 1) {
       var phases: List<List<Symbol>> = [copy symbols[..end]]
       phases.append(rest)
@@ -63,3 +66,5 @@ fn divided(symbols: [Symbol], count: Int) -> List<List<List<Symbol>>> {
 
   divisions
 }
+
+fn has_phase_mark(symbols: [Symbol]) -> Bool { symbols.any(symbol => symbol.mark == :phase) }

@@ -23,7 +23,7 @@ pub fn Phasing.best_division(self, lines: Lines, font: Font) -> Division? {
       if best is some(whole) and start.cost + cost.later_phase >= whole.cost { continue }
       first = start.ends.last() else 0
       if frames[first].is_empty() {
-        frames[first] = lines.passage(first, word_count).least_costs(font)
+        frames[first] = lines.passage(first, @latest_end(first)).least_costs(font)
       }
 
       for size, found in frames[first] {
@@ -39,6 +39,12 @@ pub fn Phasing.best_division(self, lines: Lines, font: Font) -> Division? {
   }
 
   best
+}
+
+// A phase that begins with a word has to end at the next `||`, if it hasn't already.
+fn Phasing.latest_end(self, first: Int) -> Int {
+  later = @marks[first + 1..]
+  first + 1 + (later.find(:phase) else later.size)
 }
 
 fn Division.with_phase(self, end: Int, frame_cost: Cost) -> Division {

@@ -2,14 +2,14 @@ import random
 import ./audit
 import ./board { Board }
 import ./frame { Layout }
-import ./helpers { board_of, in_phases, random_board, random_font, tiny_font }
+import ./helpers { board_of, message_of, random_board, random_font, tiny_font }
 import ./message { Message, Symbol }
 import ./model
 import ./plan { Outcome, Plan }
 
 // Returns how many letters each phase has, or nothing if the message is refused.
 fn phase_sizes(typed: Str, limit: PhaseCount, rows: Str) -> List<Int> {
-  plan = Plan.new(board_of(rows), [tiny_font()], in_phases(typed, limit)) catch _ { return [] }
+  plan = Plan.new(board_of(rows), [tiny_font()], message_of(typed, limit)) catch _ { return [] }
   layout = plan.best_layout() else return []
   layout.phases.map(letters => letters.size)
 }
@@ -22,6 +22,12 @@ test "phases are added only when they're needed, and allowed" {
   expect phase_sizes("I|I", 3, ". . . . x x x") == [1, 1]
   expect phase_sizes("I|I", 1, ". . . . x x x") == []
   expect phase_sizes("I I", 3, ". . . . x x x") == []
+}
+
+test "a double bar ends a phase, even if there's room for more" {
+  expect phase_sizes("I||I", 3, two_lines) == [1, 1]
+  expect phase_sizes("I||I|I", 2, two_lines) == [1, 2]
+  expect phase_sizes("I||I|I|I", 2, two_lines) == []
 }
 
 test "a phrase isn't divided, even if that would save a phase" {
@@ -42,7 +48,7 @@ test "a tie goes to fewer phases" {
   word = "O".repeat(11)
   var worn = Board.healthy(43, 7)
   for i in 0..dead_count { worn.rows[6][4 * i] = :dead }
-  outcome = Plan.new(worn, [tiny_font()], in_phases("{word}|{word}", 2)).outcome()
+  outcome = Plan.new(worn, [tiny_font()], message_of("{word}|{word}", 2)).outcome()
   expect outcome.cost == 100
   expect outcome.layout.map(layout => layout.phases.size) == phase_count
 }
@@ -75,13 +81,15 @@ fn expect_best_division(seed: u64) -> Int {
   var rng = random.new(seed)
   fonts = [random_font(edit rng, "AABC", 3, 3), random_font(edit rng, "ABBC", 2, 2)]
   board = random_board(edit rng, 4 + rng.below(10), 3 + rng.below(8), rng.below(20))
+  limit = [1, 2, 3, 3, 3][rng.below(5)]
   var typed = "A"
   for _ in 0..rng.below(6) {
-    typed.add([" ", "~", "|", "|", "|"][rng.below(5)])
+    mark = [" ", "~", "|", "|", "|", "||"][rng.below(6)]
+    typed.add(if mark == "||" and typed.count("||") == limit - 1 { "|" } else { mark })
     typed.add(["A", "B", "C", "AB"][rng.below(4)])
   }
 
-  message = in_phases(typed, [1, 2, 3, 3, 3][rng.below(5)])
+  message = message_of(typed, limit)
   found = some(Plan.new(board, fonts, message).outcome()) catch _ { none }
   expect found == plain_outcome(board, fonts, message)
 

@@ -38,7 +38,7 @@ pub spec fn is_phase(
   start: Int,
 ) -> Bool {
   0 <= start < start + letters.size <= symbols.size
-    and (start == 0 or symbols[start].mark is some(:phrase))
+    and (start == 0 or symbols[start].mark is some(:phrase | :phase))
     and is_readable(board, font, letters, symbols[start..start + letters.size])
 }
 
@@ -415,7 +415,7 @@ pub spec fn pixel_lead(
   Int(is_lit != is_rivals) - Int(is_lit != is_own)
 }
 
-// Rule 8: tied words are on one line, and each phrase begins a new one.
+// Rule 8: tied words are on one line, and each phrase begins a new one. No frame runs past a `||`.
 
 pub spec fn keeps_phrases(letters: [Placed], symbols: [Symbol]) -> Bool {
   every i in 1..min(letters.size, symbols.size) {
@@ -423,6 +423,7 @@ pub spec fn keeps_phrases(letters: [Placed], symbols: [Symbol]) -> Bool {
       none => true
       some(:tie) => letters[i].top == letters[i - 1].top
       some(:phrase) => letters[i].top != letters[i - 1].top
+      some(:phase) => false
     }
   }
 }

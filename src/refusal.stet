@@ -80,7 +80,7 @@ fn frame_ends(board: Board, font: Font, symbols: [Symbol], surveys: [Survey]) ->
 
     may_start = List.filled_by(
       symbols.size,
-      i => may_break_before(symbols[i]) and free_rows[i] is some(row) and row <= top,
+      i => (i == 0 or may_break_before(symbols[i])) and free_rows[i] is some(row) and row <= top,
     )
     may_end = line_ends(board, font, symbols, survey, top, may_start)
 
@@ -93,7 +93,10 @@ fn frame_ends(board: Board, font: Font, symbols: [Symbol], surveys: [Survey]) ->
   free_rows.map(row => row is not none)
 }
 
-fn may_break_before(symbol: Symbol) -> Bool { symbol.starts_word and symbol.mark != :tie }
+// Whether a frame that has earlier symbols may begin a new line with this one.
+fn may_break_before(symbol: Symbol) -> Bool {
+  symbol.starts_word and symbol.mark is none | some(:phrase)
+}
 
 // Given the symbols that a line in these rows may start with, returns those that it may end with.
 fn line_ends(
@@ -123,7 +126,8 @@ fn line_ends(
       }
     }
 
-    if symbol.mark == :phrase { reached.clear() }  // No line runs on into another phrase.
+    // No line runs on into another phrase.
+    if symbol.mark is some(:phrase | :phase) { reached.clear() }
     spec before = reached
     if may_start[i] or reached.any(lefts => lefts.has(true)) {
       reached = advance(board, font, survey, symbol, may_start[i], reached, top)

@@ -1,8 +1,6 @@
 import random
 import ./built_in
-import ./helpers {
-  board_of, in_phases, random_board, random_font, tiny_font, with_random_gaps, message_of,
-}
+import ./helpers { board_of, random_board, random_font, tiny_font, with_random_gaps, message_of }
 import ./plan { Plan }
 
 fn is_refusable(message: Str, rows: Str) -> Bool {
@@ -22,21 +20,23 @@ test is_refusable {
 }
 
 fn is_refusable_in(typed: Str, limit: message.PhaseCount, rows: Str) -> Bool {
-  is_justified(board_of(rows), tiny_font(), in_phases(typed, limit))
+  is_justified(board_of(rows), tiny_font(), message_of(typed, limit))
 }
 
 test is_refusable_in {
-  "O|C", 1, "... ... ..."       => true
-  "O|C", 2, "... ... ..."       => false
-  "O C", 2, "... ... ..."       => true
-  "O|C|O", 2, "... ... ..."     => true
-  "O|C|O", 3, "... ... ..."     => false
-  "C|O", 3, "... ..x ..."       => true
-  "O|C", 3, "... ..x ..."       => true
-  "I|I", 1, "..... ..... ....." => true
-  "I|I|I I", 2, ". . . . . . ." => false
-  "I|I I|I", 2, ". . . . . . ." => true
-  "I|I~I", 3, ". . . . . . ."   => true
+  "O|C", 1, "... ... ..."        => true
+  "O|C", 2, "... ... ..."        => false
+  "O C", 2, "... ... ..."        => true
+  "O|C|O", 2, "... ... ..."      => true
+  "O|C|O", 3, "... ... ..."      => false
+  "C|O", 3, "... ..x ..."        => true
+  "O|C", 3, "... ..x ..."        => true
+  "I|I", 1, "..... ..... ....."  => true
+  "I|I|I I", 2, ". . . . . . ."  => false
+  "I|I I|I", 2, ". . . . . . ."  => true
+  "I||I", 2, ". . ."             => false
+  "I||I|I|I", 2, ". . . . . . ." => true
+  "I|I~I", 3, ". . . . . . ."    => true
 }
 
 fn is_shown(board: Board, font: Font, message: Message) -> Bool {

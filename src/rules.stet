@@ -130,7 +130,7 @@ fn starts_word(font: Font, previous: Placed, letter: Placed) -> Bool? {
   none
 }
 
-// Whether the lines break at each phrase, and at no tie.
+// Whether the lines break at each phrase and at no tie, and no phase should have ended sooner.
 fn keeps_phrases(letters: [Placed], symbols: [Symbol]) -> Bool {
   require letters.size == symbols.size
   claim result == readable.keeps_phrases(letters, symbols)

@@ -1,6 +1,6 @@
 import random
 import ./helpers {
-  board_of, in_phases, random_board, random_font, roomy_font, tiny_font, with_random_gaps,
+  board_of, message_of, random_board, random_font, roomy_font, tiny_font, with_random_gaps,
   symbols_in,
 }
 
@@ -85,7 +85,7 @@ test "tied words have to share a line, and phrases may not" {
 
 // Whether these phases show a message, on a board that has room for two lines of two words.
 fn is_shown_by(phases: [List<Placed>], typed: Str, limit: message.PhaseCount = 2) -> Bool {
-  show_message(Board.healthy(9, 7), tiny_font(), phases, in_phases(typed, limit))
+  show_message(Board.healthy(9, 7), tiny_font(), phases, message_of(typed, limit))
 }
 
 test "a phase begins only with a phrase, and there may not be too many" {
@@ -93,6 +93,11 @@ test "a phase begins only with a phrase, and there may not be too many" {
   expect is_shown_by(phases, "I|T", each(2, 3))
   expect not is_shown_by(phases, "I|T", 1)
   expect not is_shown_by(phases, each("I T", "I~T", "IT"))
+}
+
+test "a double bar has to end a phase" {
+  expect is_shown_by([[at('I', 0)], [at('T', 0)]], "I||T")
+  expect not is_shown_by([[at('I', 0), each(at('T', 4), at('T', 0, 4))]], "I||T")
 }
 
 test "the phases have to show each word once, in order, and each by the rules" {

@@ -26,3 +26,5 @@ fi
 
 expect_exit 0 --help
 grep -q usage out
+grep -q 'ties two words' out
+grep -q 'quoted' out
