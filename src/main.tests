@@ -51,6 +51,18 @@ const inches_font = """
           ### . ...
   """
 
+// It has letters that are typed like marks.
+const barred_font = """
+  name tiny
+  letter-gap 1 1 2
+  word-gap 3 3 4
+  line-gap 1 2
+  letters C   O   L   T   | ~
+          ### ### #.. ### # ...
+          #.. #.# #.. .#. # ###
+          ### ### ### .#. # ...
+  """
+
 const twin_font = "name twins\nletter-gap 1 1 1\nword-gap 2 2 2\nline-gap 1 1\nletters O 0\n# #"
 
 fn with_files(scene: fn()) {
@@ -69,6 +81,7 @@ fn with_files(scene: fn()) {
     ("twins", twin_font),
     ("slim", slim_font),
     ("inches", inches_font),
+    ("barred", barred_font),
   ]
 
   scenarios.run(main, autostart: false, files: files.map(x => (x.0, x.1.bytes)), scene)
@@ -372,4 +385,207 @@ test "a message without marks has one phase, however many are allowed" with scen
     typed = each("hi HI", "hi HI HI HI")
     expect run_command("{typed} --phases 3") == run_command(typed)
   })
+}
+
+test "a message that outgrows a worn board takes two phases, not a smaller font" with scenarios {
+  var rows: [Str; 27] = ["................................................"; 27]
+  for y in 18..27 { rows[y] = "............xxxxxxxxxxxx........................" }
+  expect_on(rows, "'BRIDGE CLOSED | USE EXIT~14' --phases 2 -r 0", CommandResult {
+    stdout: """
+      Phase 1 of 2
+      ................................................
+      ................................................
+      ................................................
+      .......####..####..###.####...###..#####........
+      .......#...#.#...#..#..#...#.#...#.#............
+      .......#...#.#...#..#..#...#.#.....#............
+      .......####..####...#..#...#.#.###.####.........
+      .......#...#.#.#....#..#...#.#...#.#............
+      .......#...#.#..#...#..#...#.#...#.#............
+      .......####..#...#.###.####...###..#####........
+      ................................................
+      .......###..#......###...###..#####.####........
+      ......#...#.#.....#...#.#...#.#.....#...#.......
+      ......#.....#.....#...#.#.....#.....#...#.......
+      ......#.....#.....#...#..###..####..#...#.......
+      ......#.....#.....#...#.....#.#.....#...#.......
+      ......#...#.#.....#...#.#...#.#.....#...#.......
+      .......###..#####..###...###..#####.####........
+      ................................................
+      ................................................
+      ................................................
+      ................................................
+      ................................................
+      ................................................
+      ................................................
+      ................................................
+      ................................................
+
+      Row 4, column 8: BRIDGE
+      Row 12, column 7: CLOSED
+
+      Phase 2 of 2
+      ................................................
+      ................................................
+      ................................................
+      ...............#...#..###..#####................
+      ...............#...#.#...#.#....................
+      ...............#...#.#.....#....................
+      ...............#...#..###..####.................
+      ...............#...#.....#.#....................
+      ...............#...#.#...#.#....................
+      ................###...###..#####................
+      ................................................
+      ......#####.#...#.###.#####......#.....#........
+      ......#.....#...#..#....#.......##....##........
+      ......#......#.#...#....#........#...#.#........
+      ......####....#....#....#........#..#..#........
+      ......#......#.#...#....#........#..#####.......
+      ......#.....#...#..#....#........#.....#........
+      ......#####.#...#.###...#.......###....#........
+      ................................................
+      ................................................
+      ................................................
+      ................................................
+      ................................................
+      ................................................
+      ................................................
+      ................................................
+      ................................................
+
+      Row 4, column 16: USE
+      Row 12, column 7: EXIT 14
+
+      Font: standard
+      Penalty: 135
+
+      """,
+  })
+}
+
+test "all phases are in one font, which is paid for once" with scenarios {
+  expect_on_healthy(26, 7, "FOG '|' 'ICE||DETOUR' --phases 3 -r 0", CommandResult {
+    stdout: """
+      Phase 1 of 3
+      ......####..##...##.......
+      ......#....#..#.#..#......
+      ......#....#..#.#.........
+      ......###..#..#.#.##......
+      ......#....#..#.#..#......
+      ......#....#..#.#..#......
+      ......#.....##...###......
+
+      Row 1, column 7: FOG
+
+      Phase 2 of 3
+      ......###..##..####.......
+      .......#..#..#.#..........
+      .......#..#....#..........
+      .......#..#....###........
+      .......#..#....#..........
+      .......#..#..#.#..........
+      ......###..##..####.......
+
+      Row 1, column 7: ICE
+
+      Phase 3 of 3
+      ###..###.###..##..#.#.###.
+      #..#.#....#..#..#.#.#.#..#
+      #..#.#....#..#..#.#.#.#..#
+      #..#.##...#..#..#.#.#.###.
+      #..#.#....#..#..#.#.#.#.#.
+      #..#.#....#..#..#.#.#.#..#
+      ###..###..#...##..###.#..#
+
+      Row 1, column 1: DETOUR
+
+      Font: narrow
+      Penalty: 277
+
+      """,
+  })
+}
+
+test "an escaped bar is drawn, and a tie goes to the fuller first phase" with scenarios {
+  expect_on_healthy(13, 7, `'C\|O | LOT | C\|O' -f barred --phases 2 -r 0`, CommandResult {
+    stdout: """
+      Phase 1 of 2
+      ..###.#.###..
+      ..#...#.#.#..
+      ..###.#.###..
+      .............
+      .#...###.###.
+      .#...#.#..#..
+      .###.###..#..
+
+      Row 1, column 3: C|O
+      Row 5, column 2: LOT
+
+      Phase 2 of 2
+      .............
+      .............
+      ..###.#.###..
+      ..#...#.#.#..
+      ..###.#.###..
+      .............
+      .............
+
+      Row 3, column 3: C|O
+
+      Font: tiny
+      Penalty: 102
+
+      """,
+  })
+}
+
+test "there's one repair list, with the lamps that any phase leaves stray" with scenarios {
+  rows: List<Str> = [
+    "...............*................................",
+    "...............................x................",
+    "................................................",
+    "......*.........................................",
+    "................................................",
+    "................................................",
+    "...............................................*",
+  ]
+
+  expect_on(rows, "'DETOUR || FOG' -r 5", CommandResult {
+    stdout: """
+      Phase 1 of 2
+      ......####..#####.#####..###..#...#.####........
+      ......#...#.#.......#...#...#.#...#.#...#.......
+      ......#...#.#.......#...#...#.#...#.#...#.......
+      ......#...#.####....#...#...#.#...#.####........
+      ......#...#.#.......#...#...#.#...#.#.#.........
+      ......#...#.#.......#...#...#.#...#.#..#........
+      ......####..#####...#....###...###..#...#......#
+
+      Row 1, column 7: DETOUR
+
+      Phase 2 of 2
+      ..............#####..###...###..................
+      ..............#.....#...#.#...#.................
+      ..............#.....#...#.#.....................
+      ......#.......####..#...#.#.###.................
+      ..............#.....#...#.#...#.................
+      ..............#.....#...#.#...#.................
+      ..............#......###...###.................#
+
+      Row 1, column 15: FOG
+
+      Font: standard
+      Penalty: 110
+      Lamps to repair, in this order:
+      1. Row 2, column 32 (dead): lowers the penalty to 109
+      2. Row 7, column 48 (stuck on): puts out a stray light
+      3. Row 4, column 7 (stuck on): puts out a stray light
+
+      """,
+  })
+}
+
+test "if one phase can't be read, no phase is printed" with scenarios {
+  rows: List<Str> = ["...............", "......x........", "..............."]
+  expect_on(rows, "'LOT || COOL' -f barred -r 2", refused_until("Row 2, column 7 (dead)", 101))
 }
