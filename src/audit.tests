@@ -71,3 +71,19 @@ test "a lamp that's dead, or hidden in a letter, isn't a stray light" {
   repair = Repair { spot, fault, cost_before: start.cost, after: start }
   expect not repairs_hold(board_of(rows), [tiny_font()], message_of("O"), start, [repair])
 }
+
+test "with phases, a lamp is a stray light unless all of them hide it" {
+  (x, is_stray) = each((0, true), (5, false))
+  var worn = Board.healthy(11, 3)
+  worn.rows[0][x] = :stuck_on
+  (fonts, typed) = ([tiny_font()], message_of("TTT||T"))
+  start = Plan.new(worn, fonts, typed).outcome()
+  repair = Repair {
+    spot: Spot { x, y: 0 },
+    fault: :stuck_on,
+    cost_before: start.cost,
+    after: start,
+  }
+
+  expect repairs_hold(worn, fonts, typed, start, [repair]) == is_stray
+}

@@ -106,3 +106,43 @@ test "the same goes for wide letters, whose rivals reach well past them" (seed: 
   board = random_board(edit rng, 18 + rng.below(14), 9 + rng.below(10), 1 + rng.below(8))
   expect_best_repairs_on(board, [font], message_of(["AB", "A B", "AB C"][rng.below(3)]))
 }
+
+test "and for a message with marks, whose phases may change with each repair" (seed: u64) {
+  set_time_limit(120s)
+  var rng = random.new(seed)
+  fonts = [random_font(edit rng, "AABC", 3, 3), random_font(edit rng, "ABBC", 3, 2)]
+  board = random_board(edit rng, 4 + rng.below(10), 3 + rng.below(8), rng.below(40))
+  typed = ["A|B", "AB||C", "A~B|C", "A|B C|BA", "B|CA||B|A", "A|B|C|A|B"][rng.below(6)]
+  expect_best_repairs_on(board, fonts, message_of(typed, each(2, 3)))
+}
+
+test "the best repair may be one that saves a phase, though no letter is near it" {
+  // Each O fits in the top rows. The dead lamp at the right would make a lower one a C.
+  plan = Plan.new(board_of("... ... ... ... ... ..x ..."), [tiny_font()], message_of("O|O", 2))
+  [repair] = most_worthwhile(plan, 9) else panic("there's one fault")
+  expect repair.cost_before == 100 and repair.after.cost == 0
+  expect repair.after.layout.map(layout => layout.phases.size) == 1
+}
+
+// The T is in columns 9 to 11, and the other phase's letters go from 1 to 19.
+fn stray_columns(typed: Str, columns: [Int]) -> List<Int> {
+  var worn = Board.healthy(21, 3)
+  for x in columns { worn.rows[0][x] = :stuck_on }
+  listed = most_worthwhile(Plan.new(worn, [tiny_font()], message_of(typed)), 9)
+  expect listed.all(repair => repair.after.cost == repair.cost_before)
+  listed.map(repair => repair.spot.x)
+}
+
+test "a lamp is stray if any phase doesn't hide it, and is as near as those phases' text" {
+  typed = each("T||TTTTT", "TTTTT||T")
+  expect stray_columns(typed, [10]) == []
+  expect stray_columns(typed, [1, 10, 17]) == [17, 1]
+}
+
+test "a lamp that no phase hides is as near as the nearest phase's text" {
+  // The lamp in column 0 is 1 from the long phase, and 2 rows above it. The other is 4 rows away.
+  var worn = Board.healthy(21, 11)
+  (worn.rows[0][10], worn.rows[2][0]) = (:stuck_on, :stuck_on)
+  plan = Plan.new(worn, [tiny_font()], message_of(each("T||TTTTT", "TTTTT||T")))
+  expect most_worthwhile(plan, 9).map(repair => repair.spot.x) == [0, 10]
+}

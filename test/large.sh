@@ -37,3 +37,21 @@ grep -q 'makes the message readable' out
 sed -n '2,/makes the message readable/s/.*Row \([0-9]*\), column \([0-9]*\).*/\1s,.,.,\2/p' out > repairs
 sed -f repairs map > repaired
 "$PROGRAM" repaired DETOUR > out
+
+# Three phases show each word once, in order, and no line has parts of two phrases.
+phrases='CRASH AHEAD|RIGHT LANE CLOSED|USE EXIT~42||EXPECT DELAYS|20~MIN||MERGE LEFT NOW'
+worn_board 400 96 100 > map
+"$PROGRAM" map "$phrases" > out
+[ "$(grep -c '^Phase [1-3] of 3$' out)" = 3 ]
+[ "$(grep -c '^[.#]\{400\}$' out)" = 288 ]
+[ "$(sed -n 's/^Row [0-9]*, column [0-9]*: //p' out | paste -s -d '|' -)" = \
+  "$(echo "$phrases" | tr -s '|' | tr '~' ' ')" ]
+
+# The most phrases that three phases have room for are in the small font, and one more is refused.
+phrases=$(yes 'USE EXIT~42' | head -n 48 | paste -s -d '|' -)
+"$PROGRAM" map "$phrases" --phases 3 --repairs 1 > out
+[ "$(grep -c '^Row .*: USE EXIT 42$' out)" = 48 ]
+code=0
+"$PROGRAM" map "$phrases|NOW" --phases 3 > out 2> err || code=$?
+[ "$code" = 1 ]
+grep -q "font small doesn't fit the board" err
