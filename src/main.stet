@@ -71,12 +71,15 @@ spec fn is_font_in(file: cli.File, font: Font) -> Bool {
   }
 }
 
+spec fn is_message_in(options: Options, asked: Message) -> Bool {
+  any parts: List<Text> {
+    parts == options.words.flat_map(argument => argument.bytes.word_list())
+      and message.is_typed_as(asked, parts, options.phases)
+  }
+}
+
 spec fn is_asked_for(request: Request, options: Options) -> Bool {
-  message.is_typed_as(
-    request.message,
-    options.words.flat_map(argument => argument.bytes.word_list()),
-    options.phases,
-  )
+  is_message_in(options, request.message)
     and is_board_in(options.map, request.board)
     and if options.fonts.is_empty() {
       request.fonts == built_in.fonts()
@@ -112,6 +115,7 @@ fn read_request(options: Options) -> Request {
     fail Failure.bad_input(mistake.describe())
   }
 
+  prove is_message_in(options, message)
   board = read_board(options.map)
   if options.fonts.is_empty() { return Request { board, fonts: built_in.fonts(), message } }
   var fonts = List<Font>()

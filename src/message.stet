@@ -59,16 +59,26 @@ fn read_marks(typed: [Symbol]) -> List<Symbol> {
 
   var symbols = List<Symbol>(), at = 0
   while at < typed.size {
+    invariant 0 <= at <= typed.size and not is_in_mark(typed, at - 1) and not is_escaped(typed, at)
+    invariant symbols == drawn(typed, at)
+    invariant every i in 0..at { not is_misplaced(typed, i) }
+
     mark = mark_at(typed, at)
     if mark is some(found) {
+      prove if at == 0 { is_misplaced(typed, 0) }
       if at == 0 { fail Mistake.no_word_before(found) }
       at += found.typed.size
+      prove drawn(typed, at) == symbols by { unfold drawn(typed, at) 3 }
+      prove if at == typed.size { is_misplaced(typed, at - 1) }
+      prove if is_in_mark(typed, at) { is_misplaced(typed, at) }
       if at == typed.size { fail Mistake.no_word_after(found) }
       if mark_at(typed, at) is some(next) { fail Mistake.no_word_between(found, next) }
     }
 
+    prove mark == mark_ending_at(typed, at - 1) and not is_in_mark(typed, at)
     starts_word = typed[at].starts_word or mark is not none
     if typed[at].letter == '\\' and touching(typed, at) is some('|' | '~') { at += 1 }
+    prove drawn(typed, at) == symbols
     symbols.push(Symbol { letter: typed[at].letter, starts_word, mark })
     at += 1
   }

@@ -8,7 +8,7 @@ import ./board { Board }
 import ./font { Font, Gap }
 import ./frame { Placed }
 import ./message { Message, Symbol }
-import ./readable { gap_before, is_readable, right_of }
+import ./readable { gap_before, is_phase, is_readable, right_of, shows_message, start_of }
 import ./survey { Survey, is_true_of }
 
 // Whether a symbol may be at each place on a line, by shape and left column.
@@ -29,13 +29,30 @@ pub fn is_justified(board: Board, font: Font, message: Message) -> Bool {
 
   symbols = message.symbols
   if symbols.is_empty() { return false }
-  if symbols.any(symbol => font.shapes.all(shape => shape.letter != symbol.letter)) { return true }
+  if symbols.find_where(symbol => font.shapes.all(shape => shape.letter != symbol.letter))
+      is some(i) {
+    prove every phases: List<List<Placed>> { not shows_message(board, font, phases, message) } by {
+      if shows_message(board, font, phases, message) {
+        is_in_font(board, font, phases, message, phases.size, i)
+      }
+    }
+
+    return true
+  }
+
   kit = Kit.new(font, symbols, board.width)
   top_count = max(board.height() - font.height + 1, 0)
   surveys = parallel.filled_by(top_count, top => Survey.new(board, font, kit, top))
 
-  var may_show = List.filled_by(symbols.size + 1, count => count == 0)
-  for _ in 0..message.phase_limit {
+  var may_show = List.filled_by(symbols.size + 1, i => i == 0)
+  for count in 0..message.phase_limit {
+    invariant may_show.size == symbols.size + 1
+    invariant every phases: List<List<Placed>> {
+      if shows_message(board, font, phases, message) {
+        count < phases.size and may_show.get(start_of(phases, count)) == true
+      }
+    }
+
     may_show = add_phase(board, font, symbols, surveys, may_show)
     if may_show[symbols.size] { return false }
   }
@@ -51,8 +68,25 @@ fn add_phase(
   surveys: [Survey],
   before: [Bool],
 ) -> List<Bool> {
+  proved require are_true_of(surveys, board, font)
+  claim result.size == symbols.size + 1
+  claim every first: Int, letters: List<Placed> {
+    if before.get(first) == true and is_phase(board, font, letters, symbols, first) {
+      result[first + letters.size]
+    }
+  }
+
   var after = List.filled(symbols.size + 1, false)
   for start, symbol in symbols {
+    invariant after.size == symbols.size + 1
+    invariant every first: Int, letters: List<Placed> {
+      if first < start
+          and before.get(first) == true
+          and is_phase(board, font, letters, symbols, first) {
+        after[first + letters.size]
+      }
+    }
+
     if not before[start] or (start > 0 and symbol.mark is none | some(:tie)) { continue }
     may_end = frame_ends(board, font, symbols[start..], surveys)
     after = List.filled_by(after.size, end => after[end] or (end > start and may_end[end - start]))
@@ -63,6 +97,12 @@ fn add_phase(
 
 // Item i is whether one frame may show just the first i symbols.
 fn frame_ends(board: Board, font: Font, symbols: [Symbol], surveys: [Survey]) -> List<Bool> {
+  proved require are_true_of(surveys, board, font)
+  claim result.size == symbols.size + 1
+  claim every letters: List<Placed> {
+    if is_first_frame(board, font, letters, symbols) { result[letters.size] }
+  }
+
   // Item i is the first row that's free for another line, once i symbols have been placed.
   var free_rows = List<Int?>.filled(symbols.size + 1, none)
   free_rows[0] = 0
@@ -73,7 +113,7 @@ fn frame_ends(board: Board, font: Font, symbols: [Symbol], surveys: [Survey]) ->
     }
 
     invariant every letters: List<Placed> {
-      if is_readable(board, font, letters, symbols) {
+      if is_first_frame(board, font, letters, symbols) {
         has_lines_above(font, letters, free_rows, top)
       }
     }
@@ -88,6 +128,14 @@ fn frame_ends(board: Board, font: Font, symbols: [Symbol], surveys: [Survey]) ->
     free_rows = List.filled_by(free_rows.size, i => {
       if free_rows[i] is none and i > 0 and may_end[i - 1] { some(free_row) } else { free_rows[i] }
     })
+  }
+
+  prove every letters: List<Placed> {
+    if is_first_frame(board, font, letters, symbols) {
+      letters[letters.size - 1].top < surveys.size
+        and gap_before(font, letters, letters.size) is none
+        and free_rows[letters.size] is not none
+    }
   }
 
   free_rows.map(row => row is not none)
@@ -110,7 +158,7 @@ fn line_ends(
   proved require is_true_of(survey, board, font, top)
   claim result.size == symbols.size
   claim every letters: List<Placed> {
-    if is_readable(board, font, letters, symbols)
+    if is_first_frame(board, font, letters, symbols)
         and has_line_starts(font, letters, top, may_start) {
       has_line_ends(font, letters, top, result)
     }
@@ -120,7 +168,7 @@ fn line_ends(
   for i, symbol in symbols {
     invariant may_end.size == i
     invariant every letters: List<Placed> {
-      if is_readable(board, font, letters, symbols)
+      if is_first_frame(board, font, letters, symbols)
           and has_line_starts(font, letters, top, may_start) {
         has_line_ends(font, letters, top, may_end) and reaches(letters, i - 1, top, reached)
       }
@@ -135,20 +183,21 @@ fn line_ends(
 
     // The survey rules out only what's truly bad, so it lets a readable layout's letter through.
     prove every letters: List<Placed> {
-      if is_readable(board, font, letters, symbols)
+      if is_first_frame(board, font, letters, symbols)
           and has_line_starts(font, letters, top, may_start)
+          and i < letters.size
           and letters[i].top == top {
         is_next(font, survey, symbol, may_start[i], before, letters[i])
           and (gap_before(font, letters, i + 1) is not none
             or has_margin_after(survey, right_of(font, letters[i])))
       }
     } by {
-      passes_survey(board, font, letters, symbols, survey, i, may_start[i], before)
+      passes_survey(board, font, letters, symbols[..letters.size], survey, i, may_start[i], before)
     }
 
     // So if a readable layout has this letter on this line, the search has reached it.
     prove every letters: List<Placed> {
-      if is_readable(board, font, letters, symbols)
+      if is_first_frame(board, font, letters, symbols)
           and has_line_starts(font, letters, top, may_start) {
         reaches(letters, i, top, reached)
       }

@@ -26,10 +26,16 @@ pub fn layout_sheet(
   }
 
   var text = "", start = 0
+  spec var frames = List<Frame>()
   for k, letters in phases {
+    invariant start == readable.start_of(phases, k) and frames.size == k
+    invariant every j in 0..k { frame.shows(frames[j], board, font, phases[j]) }
+    invariant text.bytes == phased(frames, font, phases, symbols)
+
     seen = rules.checked_frame(board, font, letters, symbols[start..start + letters.size])
     text.add("Phase {k + 1} of {phases.size}\n{frame.picture(seen)}\n{line_list(font, letters)}\n")
     start += letters.size
+    spec frames = frames + [seen]
   }
 
   "{text}Font: {font.name}\nPenalty: {penalty}\n"

@@ -2,6 +2,40 @@
 // search, and shows that each of its lines and letters is reached.
 part of refusal
 
+// There's a true survey for each row that a line could be at.
+spec fn are_true_of(surveys: [Survey], board: Board, font: Font) -> Bool {
+  surveys.size > board.rows.size - font.height
+    and every top, survey in surveys { is_true_of(survey, board, font, top) }
+}
+
+// The letters are a readable frame of the first symbols.
+spec fn is_first_frame(board: Board, font: Font, letters: [Placed], symbols: [Symbol]) -> Bool {
+  0 < letters.size <= symbols.size and is_readable(board, font, letters, symbols[..letters.size])
+}
+
+// The font has each letter that the first phases show.
+proof fn is_in_font(
+  board: Board,
+  font: Font,
+  phases: [List<Placed>],
+  message: Message,
+  count: Int,
+  i: Int,
+) {
+  require shows_message(board, font, phases, message)
+  require 0 <= count <= phases.size, 0 <= i < start_of(phases, count), i < message.symbols.size
+  claim any shape in font.shapes { shape.letter == message.symbols[i].letter }
+  decreases count
+
+  start = start_of(phases, count - 1)
+  if i < start {
+    is_in_font(board, font, phases, message, count - 1, i)
+  } else {
+    prove font.shapes.get(phases[count - 1][i - start].shape) is some(shape)
+      and shape.letter == message.symbols[i].letter
+  }
+}
+
 // Each line of the layout that's above `top` has freed a row that's no lower than the layout needs.
 spec fn has_lines_above(font: Font, letters: [Placed], free_rows: [Int?], top: Int) -> Bool {
   every i, letter in letters {
@@ -94,7 +128,8 @@ proof fn passes_survey(
   require is_readable(board, font, letters, symbols), 0 <= i < letters.size
   require is_true_of(survey, board, font, letters[i].top)
   require may_start or gap_before(font, letters, i) is not none
-  require reaches(letters, i - 1, letters[i].top, before)
+  require symbols[i].mark is some(:phrase | :phase)
+    or reaches(letters, i - 1, letters[i].top, before)
   claim is_next(font, survey, symbols[i], may_start, before, letters[i])
   claim gap_before(font, letters, i + 1) is not none
     or has_margin_after(survey, right_of(font, letters[i]))
