@@ -36,6 +36,7 @@ pub fn Mistake.describe(self) -> Text {
 // Takes what was typed, split at white space, and any limit that was given on the phases.
 pub fn Message.parse(parts: [Text], phases: PhaseCount?) -> Message {
   claim if succeeds { is_typed_as(result, parts, phases) }
+  claim succeeds == is_well_marked(symbols_of(parts), phases else 3)
 
   symbols = read_marks(spell_out(parts))
   needed = 1 + symbols.count(symbol => symbol.mark == :phase)
@@ -50,6 +51,11 @@ pub spec fn is_typed_as(message: Message, parts: [Text], phases: PhaseCount?) ->
   message.symbols == drawn(typed, typed.size)
     and message.phase_limit == (phases else needed)
     and message.phase_limit >= needed
+}
+
+spec fn is_well_marked(typed: [Symbol], phase_limit: Int) -> Bool {
+  (every i in 0..typed.size { not is_misplaced(typed, i) })
+    and drawn(typed, typed.size).count(symbol => symbol.mark == :phase) < phase_limit
 }
 
 // Takes a symbol for each character that was typed, and returns those that are drawn.

@@ -42,6 +42,13 @@ pub spec fn is_phase(
     and is_readable(board, font, letters, symbols[start..start + letters.size])
 }
 
+// The letters that the phases draw, one phase after another.
+pub spec fn seen_in_turn(font: Font, phases: [List<Placed>]) -> [Char?] {
+  last = phases.last() else return []
+  seen_in_turn(font, phases[..phases.size - 1])
+    + last.map(letter => font.shapes.get(letter.shape)?.letter)
+}
+
 // An allowed layout of one frame, that keeps rules 1 to 3, 7 and 8.
 pub spec fn is_readable(board: Board, font: Font, letters: [Placed], symbols: [Symbol]) -> Bool {
   fits(board, font, letters)

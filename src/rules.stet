@@ -67,8 +67,21 @@ pub fn checked_frame(board: Board, font: Font, letters: [Placed], symbols: [Symb
 pub fn show_message(board: Board, font: Font, phases: [List<Placed>], message: Message) -> Bool {
   claim if result { readable.shows_message(board, font, phases, message) }
 
+  // Whoever watches all the phases sees each letter once, in order.
+  claim if result {
+    readable.seen_in_turn(font, phases) == message.symbols.map(symbol => some(symbol.letter))
+  }
+
   var start = 0
-  for letters in phases {
+  for k, letters in phases {
+    invariant start == readable.start_of(phases, k) and start <= message.symbols.size
+    invariant every j in 0..k {
+      readable.is_phase(board, font, phases[j], message.symbols, readable.start_of(phases, j))
+    }
+
+    invariant readable.seen_in_turn(font, phases[..k])
+      == message.symbols[..start].map(symbol => some(symbol.letter))
+
     end = start + letters.size
     if letters.is_empty() or end > message.symbols.size { return false }
     symbols = message.symbols[start..end]
