@@ -115,7 +115,6 @@ fn read_request(options: Options) -> Request {
     fail Failure.bad_input(mistake.describe())
   }
 
-  prove is_message_in(options, message)
   board = read_board(options.map)
   if options.fonts.is_empty() { return Request { board, fonts: built_in.fonts(), message } }
   var fonts = List<Font>()

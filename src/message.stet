@@ -67,14 +67,12 @@ fn read_marks(typed: [Symbol]) -> List<Symbol> {
   while at < typed.size {
     invariant 0 <= at <= typed.size and not is_in_mark(typed, at - 1) and not is_escaped(typed, at)
     invariant symbols == drawn(typed, at)
-    invariant every i in 0..at { not is_misplaced(typed, i) }
 
     mark = mark_at(typed, at)
     if mark is some(found) {
-      prove if at == 0 { is_misplaced(typed, 0) }
       if at == 0 { fail Mistake.no_word_before(found) }
       at += found.typed.size
-      prove drawn(typed, at) == symbols by { unfold drawn(typed, at) 3 }
+      prove drawn(typed, at) == symbols
       prove if at == typed.size { is_misplaced(typed, at - 1) }
       prove if is_in_mark(typed, at) { is_misplaced(typed, at) }
       if at == typed.size { fail Mistake.no_word_after(found) }

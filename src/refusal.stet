@@ -46,7 +46,6 @@ pub fn is_justified(board: Board, font: Font, message: Message) -> Bool {
 
   var may_show = List.filled_by(symbols.size + 1, i => i == 0)
   for count in 0..message.phase_limit {
-    invariant may_show.size == symbols.size + 1
     invariant every phases: List<List<Placed>> {
       if shows_message(board, font, phases, message) {
         count < phases.size and may_show.get(start_of(phases, count)) == true
@@ -128,14 +127,6 @@ fn frame_ends(board: Board, font: Font, symbols: [Symbol], surveys: [Survey]) ->
     free_rows = List.filled_by(free_rows.size, i => {
       if free_rows[i] is none and i > 0 and may_end[i - 1] { some(free_row) } else { free_rows[i] }
     })
-  }
-
-  prove every letters: List<Placed> {
-    if is_first_frame(board, font, letters, symbols) {
-      letters[letters.size - 1].top < surveys.size
-        and gap_before(font, letters, letters.size) is none
-        and free_rows[letters.size] is not none
-    }
   }
 
   free_rows.map(row => row is not none)

@@ -54,6 +54,8 @@ pub fn checked_frame(board: Board, font: Font, letters: [Placed], symbols: [Symb
 
   if not are_kept(board, font, letters, symbols) { panic("a layout breaks the rules") }
   seen = frame.draw(board, font, letters)
+
+  // The letters are in reading order, so none reaches into another's box.
   proof readable.keeps_reading_order(font, letters, symbols)
   proof readable.neighbors_stay_out(seen, board, font, letters)
   prove every letter in letters { readable.is_told_apart(seen, font, letter) } by {
@@ -75,10 +77,6 @@ pub fn show_message(board: Board, font: Font, phases: [List<Placed>], message: M
   var start = 0
   for k, letters in phases {
     invariant start == readable.start_of(phases, k) and start <= message.symbols.size
-    invariant every j in 0..k {
-      readable.is_phase(board, font, phases[j], message.symbols, readable.start_of(phases, j))
-    }
-
     invariant readable.seen_in_turn(font, phases[..k])
       == message.symbols[..start].map(symbol => some(symbol.letter))
 

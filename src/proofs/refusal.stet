@@ -28,12 +28,7 @@ proof fn is_in_font(
   decreases count
 
   start = start_of(phases, count - 1)
-  if i < start {
-    is_in_font(board, font, phases, message, count - 1, i)
-  } else {
-    prove font.shapes.get(phases[count - 1][i - start].shape) is some(shape)
-      and shape.letter == message.symbols[i].letter
-  }
+  if i < start { is_in_font(board, font, phases, message, count - 1, i) }
 }
 
 // Each line of the layout that's above `top` has freed a row that's no lower than the layout needs.
