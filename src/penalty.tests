@@ -3,6 +3,7 @@
 import random
 import ./built_in
 import ./helpers { random_board, random_font, with_random_gaps, message_of }
+import ./message { Symbol }
 import ./plan { Plan }
 import ./rules
 
@@ -86,18 +87,25 @@ fn Prices.extend(edit self, starts: [Start], letter: Char, starts_word: Bool) ->
   best.values()
 }
 
-// A line that ends before the word `end`, and its whole price.
+// A line that ends before the symbol `end`, and its whole price.
 data Line { end: Int, top: Int, price: Int }
 
-// Returns the cheapest lines that begin with each word.
-fn cheapest_lines(board: Board, font: Font, words: [Text]) -> List<List<Line>> {
-  var lines = List.filled(words.size, List<Line>())
+fn may_break_at(symbols: [Symbol], i: Int) -> Bool {
+  i == symbols.size or (symbols[i].starts_word and symbols[i].mark != :tie)
+}
+
+// Returns the cheapest lines that begin with each symbol.
+fn cheapest_lines(board: Board, font: Font, symbols: [Symbol]) -> List<List<Line>> {
+  var lines = List.filled(symbols.size, List<Line>())
   for top in 0..=board.height() - font.height {
     var prices = Prices { board, font, top }
-    for first in 0..words.size {
+    for first in 0..symbols.size {
+      if not may_break_at(symbols, first) { continue }
       var starts: List<Start> = [Start { letters: [], price: 0 }]
-      for last in first..words.size {
-        for i, letter in words[last].char_list() { starts = prices.extend(starts, letter, i == 0) }
+      for last in first..symbols.size {
+        if last > first and symbols[last].mark == :phrase { break }
+        starts = prices.extend(starts, symbols[last].letter, symbols[last].starts_word)
+        if not may_break_at(symbols, last + 1) { continue }
         price = starts.map(start => price_line(board, font, start.letters)).min() else break
         lines[first].push(Line { end: last + 1, top, price })
       }
@@ -120,10 +128,10 @@ fn least_stacked(board: Board, font: Font, lines: [List<Line>], above: [Line]) -
     .min()
 }
 
-fn expect_least_penalty(board: Board, font: Font, message: Str) {
-  words = message.words().map(word => "{word}")
-  found = some(Plan.new(board, [font], message_of(message)).least_cost()) catch _ { none }
-  expect found == least_stacked(board, font, cheapest_lines(board, font, words), [])
+fn expect_least_penalty(board: Board, font: Font, typed: Str) {
+  message = message_of(typed)
+  found = some(Plan.new(board, [font], message).least_cost()) catch _ { none }
+  expect found == least_stacked(board, font, cheapest_lines(board, font, message.symbols), [])
 }
 
 test "the search finds the least penalty with larger letters, and up to four lines" (seed: u64) {
@@ -133,6 +141,15 @@ test "the search finds the least penalty with larger letters, and up to four lin
     with_random_gaps(edit rng, random_font(edit rng, "AABBCD", 2 + rng.below(7), 2 + rng.below(6)))
   board = random_board(edit rng, 12 + rng.below(20), 12 + rng.below(14), rng.below(30))
   expect_least_penalty(board, font, ["AB C", "A B C D", "ABC D BA", "D AB CA B"][rng.below(4)])
+}
+
+test "and with ties and phrases" (seed: u64) {
+  set_time_limit(120s)
+  var rng = random.new(seed)
+  font =
+    with_random_gaps(edit rng, random_font(edit rng, "AABBCD", 2 + rng.below(4), 2 + rng.below(4)))
+  board = random_board(edit rng, 12 + rng.below(20), 12 + rng.below(14), rng.below(30))
+  expect_least_penalty(board, font, ["AB~C D", "A B|C D", "A|B~C D|A", "D~A B|CA~B"][rng.below(4)])
 }
 
 test "and with each built-in font" {
