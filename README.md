@@ -45,6 +45,24 @@ The exit code is 0 if the message is shown, 1 if it's refused, 2 for bad input a
 lost, but a closed pipe gives 141, and help that can't be written 101. When faults cause a refusal, the
 repair list works toward making the message readable.
 
+## Ties, phrases and phases
+These marks may stand between words, with or without white space. **The shell needs them quoted.**
+
+    $ tmp/main examples/worn.map 'BRIDGE OUT | TURN BACK | USE EXIT~14' --phases 2
+
+- `~` ties two words, so they stay on one line, a word gap apart.
+- `|` ends a phrase. Each phrase begins a new line, and may run over several.
+- `||` ends a phrase, and its phase too.
+
+Marks aren't drawn, and each needs a word on both sides. `\|` and `\~` are ordinary letters, for fonts
+that have them, and any other backslash is itself.
+
+A phase is one frame of a message, and the sign shows the phases in turn. Each has one or more whole
+phrases, and the program chooses which. `--phases N` allows up to N, and the default is one more than
+the number of `||` marks. Either way, N has to be from 1 to 3, and enough for the marks. If there's more
+than one phase, each is printed under a line like `Phase 1 of 2`, with its `Row` lines. The font, the
+penalty and the repair list come once, at the end, since they're for the whole message.
+
 ## Files
 Both kinds may have blank lines, and comment lines that begin with `//`.
 
@@ -74,23 +92,28 @@ A layout is readable if:
 - dead lamps don't make a gap in a word look as wide as the font's least word gap
 - stuck-on lamps don't add a character to a line.
 
-The readable layout with the lowest penalty wins.
+Each phase is laid out, judged and priced by itself, and all are in one font. The readable choice with
+the lowest total penalty wins. A tie goes to the earlier font, then to fewer phases, and then to the
+most phrases in the first phase, and in the second.
 
 | Points | For |
 |-|-|
 | 10 | each lamp that shows wrong in a line, in the row above or below it, or within a word gap of its ends |
 | up to 60 | each letter whose lead over its closest single rival has shrunk: 60 / lead, less the same with no faults |
-| 60 | each font that's listed before the one used |
+| 100 | each phase after the first |
+| 60 | each font that's listed before the one used, just once for the message |
 | up to 20 | each line: 20 times the square of the share of the board's width that it would usually leave empty |
 | 4 | each alternate shape |
 | 3 and 1 | each column by which a letter gap, and a word gap, differs from the usual |
 | 2 and 1 | each row by which a line, and each column by which its end, is off center |
 
-Each lamp on the repair list is the one that lowers the penalty most, after those above it.
+Each lamp on the repair list is the one that lowers the penalty most, after those above it, even if
+that takes another font or other phases.
 
 On four cores with AVX-512, a 96 by 27 board with 40 faults takes 0.16 s, and a 400 by 96 board with
 400 faults takes 1.5 s. Most of that goes on the repair list, which takes about 20 s if 4,000 lamps
-have failed, and 10 s if every lamp of the smaller board has. `--repairs 0` skips it.
+have failed, and 10 s if every lamp of the smaller board has. `--repairs 0` skips it. Six phrases in up
+to three phases take 0.2 to 0.7 s on the smaller board with its 40 faults.
 
 ## Look at the frame before you use it
 A frame that's passed as readable can still be misread in these ways:
@@ -119,24 +142,31 @@ answer gets past its check, that the check is of your board, fonts and words, an
   way, a gap in a word is also less than the font's least word gap.
 - **Rule 3.** Stuck-on lamps don't light half of any shape, or of a full-height stroke, that's wholly
   in a line's gap, or that's beyond one of its ends and less than a usual word gap away.
-- **Rule 5.** A message is refused only if no allowed layout is readable, in any of the fonts.
+- **Rule 5.** A message is refused only if no allowed choice of phases and layouts is readable, in any
+  of the fonts.
 - **Rule 6.** Each listed lamp has the fault that's given, and none is listed twice. Once it and those
   above it are repaired, there's a readable layout with the listed penalty, or if the list says that it
   isn't enough, there's none. A lamp that "lowers the penalty" gives a lower one than the last, and a
-  "stray light" is stuck on where the layout so far lights no letter.
+  "stray light" is stuck on where some phase of the layout so far lights no letter.
 - **Rule 7.** Each letter is strictly closer to its own shape than to any two of the font's shapes that
   are an allowed letter gap apart, and that each share a column with it. Two neighbors in a word are
   strictly closer to their own shapes than to any one that shares a column with both. Stuck-on lamps
   count, and the message's other letters don't.
+- **Rule 8.** Tied words are on one line. A phrase is wholly below whatever comes before it in its
+  phase. A phase begins only where a phrase does, and none runs past a `||`.
+- **Rule 9.** Each phase keeps the rules above. Taken in turn, the phases spell the message, and there
+  are no more of them than are allowed.
 
 ### Proved outright
-- **Rule 4.** The printed picture has a `#` for each stuck-on lamp, and for each working lamp where a
-  letter of the checked layout is drawn, and a `.` for every other. The font, rows, columns and words
-  under it are that layout's, and the repair list's text is the list that was checked.
+- **Rule 4.** Each phase's picture has a `#` for each stuck-on lamp, and for each working lamp where one
+  of that phase's checked letters is drawn, and a `.` for every other. The headings, font, rows, columns
+  and words are that layout's, and the repair list's text is the list that was checked.
 - Apart from help, nothing else goes to standard output, and a refused message gets no picture.
 - The exit code is 1 just when the message is refused. It's 0 only after a picture, or help.
 - The board has a lamp for each character of the fault map's rows, and the words are the command
-  line's, split at white space.
+  line's, split at white space and at marks. The marks, the backslashes and the limit on phases are read
+  as described above. The marks are rejected just when one of them lacks a word on one side, or they
+  need too many phases.
 
 ### Where the proofs stop
 - They take as given the font that's read from a file, the built-in fonts, and which lines of a file
@@ -153,9 +183,11 @@ answer gets past its check, that the check is of your board, fonts and words, an
 - That the layout has the lowest penalty, before and after each repair. It's compared with every layout
   on boards up to 14 by 9 or 17 by 6, and with a plain search on boards up to 31 by 25, with random
   shapes and gaps, and with the built-in fonts.
+- That the font and the phases are the best, and how ties are settled. That's compared with laying out
+  every division of up to six phrases afresh, on boards up to 13 by 10.
 - That each repair is the best one, that the list doesn't stop early, and that a lamp which "helps, but
   isn't enough" brings the message closer. These are compared with repairing each lamp in turn, on
   random boards up to 31 by 18. The first is also compared on one of 96 by 27, in the built-in fonts.
 - That the checks pass good answers. The one for refusals is compared with the search on boards up to
-  69 by 27 as they wear out, and a script runs them on a board of 400 by 96.
+  69 by 27 as they wear out, and with phases up to 13 by 10, and a script runs them on a board of 400 by 96.
 - The order of stray lights, the reason that's given for a refusal, and the messages about bad input.
