@@ -1,7 +1,13 @@
 # Notes
 
 ## Open questions about the spec
-None.
+- Should stuck-on lamps just outside `--columns` count? The ticket lays a message out "as if the board
+  were just those columns wide", but drivers still see those lamps, and rules 1, 3 and 7 are about what
+  they see. So the rules win: such lamps can move a message, or have it refused, where a fault map that
+  was cut down by hand would show it.
+- Should they count toward the penalty and the repair list too? The ticket leaves out only their 10
+  points, and their being listed as stray lights. So a letter still pays for any lead that they take,
+  and one is still listed if its repair lowers the penalty or helps a refused message.
 
 ## Rules that must always hold
 1. Every letter that drivers see is closer, by pixel count, to the intended letter than to any other
@@ -23,8 +29,15 @@ None.
    words are on one line. A `||` always ends a phase.
 9. Every phase keeps every rule of a frame, and together they show each word once, in order. There
    are never more phases than are allowed.
+10. No letter is drawn outside the columns that `--columns` gives, even in part, in any phase. The rules
+    above are still about the whole board.
+11. Giving the board's whole width as `--columns` is the same as leaving it out, and as quick.
 
 ## Other rules
+- With `--columns`, lines are broken to fit those columns, centered in them and priced by the share of
+  them that's left empty, and a lamp that shows wrong costs 10 points only inside them. A line's margin
+  may reach past them. Columns are always counted from the board's left edge.
+- The numbers in `--columns` may have leading zeros, but no sign or white space.
 - A message is in one font, in all of its phases, and a word is never split across lines. A line's
   letters share their rows, and the gaps are laid out within the ranges that the font gives. Tied
   words may be any allowed word gap apart.
@@ -47,12 +60,12 @@ None.
 - A shape that's the same as another letter's is never used.
 - A font's gaps are from 1 to 65,535, and each of its shapes needs a lit lamp.
 - If the message couldn't be shown even with every lamp working, the refusal says why for each font,
-  and no repairs are listed. A font "doesn't fit the board" if the marks and the limit on phases leave
-  it no room, and "can't tell one letter from two" if only rule 7 stops it.
+  and no repairs are listed. A font "doesn't fit the board" if the marks, the columns and the limit on
+  phases leave it no room, and "can't tell one letter from two" if only rule 7 stops it.
 - Repairs are ranked for the message that's given, and no other. There's one list for all its phases,
   and a repair may change the font or the phases. An empty list says "this frame" even of several.
 - Repairs are chosen one at a time, so the list for a refused message may not be the shortest that
   would do. Given a high enough `--repairs`, it always reaches a readable layout.
 - Of two repairs that help equally, the first in reading order is listed. When none lowers the
-  penalty, the next is the stray light that's nearest to the text. That's a stuck-on lamp that no letter
-  lights in some phase, and its distance is the least over those phases only.
+  penalty, the next is the stray light that's nearest to the text. That's a stuck-on lamp, inside the
+  message's columns, that no letter lights in some phase. Its distance is the least over those phases.
