@@ -7,8 +7,14 @@ pub table Lamp | symbol: Char | state: Str {
   stuck_on     | '*'          | "stuck on"
 }
 
-// Column 0 is on the left, and row 0 is at the top.
-pub data Board { width: Size, rows: List<List<Lamp>> }
+// Column 0 is on the left, and row 0 is at the top. A message may use only `columns`, though
+// drivers see the lamps in all of them.
+pub data Board { width: Size, rows: List<List<Lamp>>, columns: Columns } where columns.end <= width
+
+// The columns `first..end` of every row.
+pub data Columns { first: Size, end: Size } where first <= end
+
+pub fn Columns.all(width: Size) -> Columns { Columns { first: 0, end: width } }
 
 pub data Spot { x: Int, y: Int }
 
@@ -26,7 +32,8 @@ pub fn Lamp.is_lit(self, is_driven: Bool) -> Bool {
 }
 
 pub fn Board.healthy(width: Size, height: Size) -> Board {
-  Board { width, rows: List.filled(height, List.filled(width, Lamp.working)) }
+  rows = List.filled(height, List.filled(width, Lamp.working))
+  Board { width, rows, columns: Columns.all(width) }
 }
 
 pub fn Board.parse(file: Str) -> Board {
@@ -38,7 +45,7 @@ pub fn Board.parse(file: Str) -> Board {
   lines = source.lines(file)
   first = lines.first() else fail source.error("the fault map has no lamps")
   width = first.text.char_count()
-  Board { width, rows: lines.map(line => parse_row(line, width)) }
+  Board { width, rows: lines.map(line => parse_row(line, width)), columns: Columns.all(width) }
 }
 
 fn parse_row(line: source.Line, width: Int) -> List<Lamp> {

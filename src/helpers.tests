@@ -1,5 +1,5 @@
 import random
-import ./board { Board }
+import ./board { Board, Columns }
 import ./font { Font, Gap, LineGap }
 import ./frame { Placed }
 import ./message { Message, Symbol }
@@ -33,6 +33,11 @@ pub fn roomy_font() -> Font {
 // Takes the rows with a space between them.
 pub fn board_of(rows: Str) -> Board {
   Board.parse(rows.replace(" ", "\n")) catch e { panic("{e.message}") }
+}
+
+// Keeps a message to the columns `first..end`.
+pub fn kept_to(board: Board, first: Size, end: Size) -> Board {
+  Board { ..board, columns: Columns { first, end } }
 }
 
 pub fn message_of(typed: Str, phases: message.PhaseCount? = none) -> Message {

@@ -49,7 +49,7 @@ pub spec fn seen_in_turn(font: Font, phases: [List<Placed>]) -> [Char?] {
     + last.map(letter => font.shapes.get(letter.shape)?.letter)
 }
 
-// An allowed layout of one frame, that keeps rules 1 to 3, 7 and 8.
+// An allowed layout of one frame, that keeps rules 1 to 3, 7, 8 and 10.
 pub spec fn is_readable(board: Board, font: Font, letters: [Placed], symbols: [Symbol]) -> Bool {
   fits(board, font, letters)
     and spells(font, letters, symbols)
@@ -65,12 +65,13 @@ pub spec fn cannot_show(board: Board, font: Font, message: Message) -> Bool {
   every phases: List<List<Placed>> { not shows_message(board, font, phases, message) }
 }
 
-// Every letter is one of the font's shapes, and its whole box is on the board.
+// Every letter is one of the font's shapes, and its whole box is on the board and in the message's
+// columns (rule 10).
 pub spec fn fits(board: Board, font: Font, letters: [Placed]) -> Bool {
   every letter in letters {
     letter.shape < font.shapes.size
-      and 0 <= letter.left
-      and right_of(font, letter) <= board.width
+      and 0 <= board.columns.first <= letter.left
+      and right_of(font, letter) <= board.columns.end <= board.width
       and 0 <= letter.top <= board.rows.size - font.height
   }
 }

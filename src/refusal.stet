@@ -212,8 +212,8 @@ fn advance(
 ) -> Reached {
   claim every letter: Placed {
     if letter.top == top
-        and 0 <= letter.left
-        and right_of(font, letter) <= board.width
+        and board.columns.first <= letter.left
+        and right_of(font, letter) <= board.columns.end
         and is_next(font, survey, symbol, may_start, before, letter) {
       is_reached(result, letter)
     }
@@ -240,14 +240,14 @@ fn left_edges(
   claim every letter: Placed {
     if letter.shape == shape
         and letter.top == top
-        and 0 <= letter.left
-        and right_of(font, letter) <= board.width
+        and board.columns.first <= letter.left
+        and right_of(font, letter) <= board.columns.end
         and is_next(font, survey, symbol, may_start, before, letter) {
       result.get(letter.left) == true
     }
   }
 
-  count = max(board.width - font.shapes[shape].width + 1, 0)
+  count = max(board.columns.end - font.shapes[shape].width + 1, 0)
   var lefts = List.filled_by(count, left => may_start and survey.may_start_line(left))
   for last, last_lefts in before {
     invariant lefts.size == count
@@ -272,7 +272,9 @@ fn left_edges(
     })
   }
 
-  List.filled_by(count, left => lefts[left] and survey.may_be_legible(shape, left))
+  List.filled_by(count, left => {
+    board.columns.first <= left and lefts[left] and survey.may_be_legible(shape, left)
+  })
 }
 
 // Whether a letter may come after a gap from one shape, which may be at any of these columns.

@@ -1,6 +1,8 @@
 import random
 import ./built_in
-import ./helpers { board_of, random_board, random_font, tiny_font, with_random_gaps, message_of }
+import ./helpers {
+  board_of, kept_to, random_board, random_font, tiny_font, with_random_gaps, message_of,
+}
 import ./plan { Plan }
 
 fn is_refusable(message: Str, rows: Str) -> Bool {
@@ -37,6 +39,22 @@ test is_refusable_in {
   "I||I", 2, ". . ."             => false
   "I||I|I|I", 2, ". . . . . . ." => true
   "I|I~I", 3, ". . . . . . ."    => true
+}
+
+fn is_refusable_within(message: Str, first: Size, end: Size, rows: Str) -> Bool {
+  is_justified(kept_to(board_of(rows), first, end), tiny_font(), message_of(message))
+}
+
+test is_refusable_within {
+  "O", 1, 4, "..... ..... ....." => false
+  "O", 1, 3, "..... ..... ....." => true
+  "O", 3, 5, "..... ..... ....." => true
+  "O", 1, 4, "..... ...x. ....." => true
+  "O", 0, 4, "..... ...x. ....." => false
+  "O", 1, 5, "..... ...x. ....." => false
+  "O", 1, 4, "*.... *.... *...." => true
+  "O", 1, 4, "....* ....* ....*" => true
+  "I", 1, 2, "*.* ... ..."       => true
 }
 
 fn is_shown(board: Board, font: Font, message: Message) -> Bool {

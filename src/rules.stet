@@ -107,8 +107,8 @@ pub fn is_on_board(board: Board, font: Font, letters: [Placed]) -> Bool {
   claim result == fits(board, font, letters)
 
   letters.all(letter => {
-    0 <= letter.left
-      and letter.right(font) <= board.width
+    board.columns.first <= letter.left
+      and letter.right(font) <= board.columns.end
       and 0 <= letter.top <= board.height() - font.height
   })
 }

@@ -1,6 +1,6 @@
 import random
 import ./helpers {
-  board_of, message_of, random_board, random_font, roomy_font, tiny_font, with_random_gaps,
+  board_of, kept_to, message_of, random_board, random_font, roomy_font, tiny_font, with_random_gaps,
   symbols_in,
 }
 
@@ -113,6 +113,14 @@ test "letters have to be on the board" {
   expect is_on_board(board, tiny_font(), [at('O', each(0, 1), each(0, 1))])
   expect not is_on_board(board, tiny_font(), [at('O', each(-1, 2))])
   expect not is_on_board(board, tiny_font(), [at('O', 0, each(-1, 2))])
+}
+
+test "and wholly in the message's columns, in every phase" {
+  board = kept_to(Board.healthy(9, 3), 2, 6)
+  (inside, outside) = (at('O', each(2, 3)), at('O', each(1, 4)))
+  expect show_message(board, tiny_font(), [[inside], [inside]], message_of("O||O"))
+  expect not show_message(board, tiny_font(), [[inside], [outside]], message_of("O||O"))
+  expect not show_message(board, tiny_font(), [[outside], [inside]], message_of("O||O"))
 }
 
 test "a stuck dot or stroke may not be in a line, or near its ends" {
