@@ -16,6 +16,8 @@ pub data Columns { first: Size, end: Size } where first <= end
 
 pub fn Columns.all(width: Size) -> Columns { Columns { first: 0, end: width } }
 
+pub fn Columns.width(self) -> Size { @end - @first }
+
 pub data Spot { x: Int, y: Int }
 
 // The columns `first..end` of row y.

@@ -32,9 +32,9 @@ pub inline fn lost_lead(lead: Int, healthy_lead: Int) -> Int {
   if lead == healthy_lead { 0 } else { doubt / max(lead, 1) - doubt / max(healthy_lead, 1) }
 }
 
-pub fn emptiness(line_width: Int, board_width: Int) -> Int {
-  unused = max(board_width - line_width, 0)
-  empty_line * unused * unused / (board_width * board_width)
+pub fn emptiness(line_width: Int, full_width: Int) -> Int {
+  unused = max(full_width - line_width, 0)
+  empty_line * unused * unused / (full_width * full_width)
 }
 
 // One step of a shortest-path search, for many places at once: going from `from[i]` to `to[i]`

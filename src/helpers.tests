@@ -60,6 +60,12 @@ pub fn random_board(edit rng: random.Rng, width: Size, height: Size, percent: In
   made
 }
 
+// Keeps a message out of up to a third of the board on each side.
+pub fn with_random_columns(edit rng: random.Rng, board: Board) -> Board {
+  most = board.width / 3
+  kept_to(board, rng.below(most + 1), board.width - rng.below(most + 1))
+}
+
 // Makes a board that shows some letters when others are drawn.
 pub fn disguising(width: Size, font: Font, drawn: [Placed], seen: [Placed]) -> Board {
   var made = Board.healthy(width, font.height)

@@ -5,6 +5,7 @@
 // way to have reached each column. At a snag, that depends on which shape comes next, so there the
 // search looks back past the gap to the letter before it.
 import ./band { Band, Kit, Margins }
+import ./board { Board, Columns }
 import ./cost { Cost }
 import ./font { Font, Gap }
 import ./frame { Placed }
@@ -33,10 +34,10 @@ data Crossing {
 // tied count as one, here and wherever lines are broken, though they have word gaps inside.
 data Word { start: Size, end: Size, mark: Mark? }
 
-// A message that's ready to be set in one font, on boards of one width.
+// A message that's ready to be set in one font, in the same columns of boards of one width.
 pub type Setter {
   pub readonly kit: Kit,
-  board_width: Size,
+  columns: Columns,
   steps: List<Step>,
   words: List<Word>,
   links: List<List<Link>>,  // by seam
@@ -49,10 +50,10 @@ data Front { first: Int, costs: List<Cost>, by_next_move: List<List<Cost>> = [] 
 // Why a font is no use for a message, whatever is repaired.
 pub type Obstacle = missing_letter(Char) | twin_letter(Char) | too_long | one_like_two
 
-pub fn Setter.new(font: Font, symbols: [Symbol], board_width: Size) -> Setter {
-  kit = Kit.new(font, symbols, board_width)
-  letter_gap = gap_step(font.letter_gap, cost.letter_gap_column, board_width)
-  word_gap = gap_step(font.word_gap, cost.word_gap_column, board_width)
+pub fn Setter.new(font: Font, symbols: [Symbol], board: Board) -> Setter {
+  kit = Kit.new(font, symbols, board.width)
+  letter_gap = gap_step(font.letter_gap, cost.letter_gap_column, board.width)
+  word_gap = gap_step(font.word_gap, cost.word_gap_column, board.width)
   var steps = List<Step>(), words = List<Word>()
   for i, symbol in symbols {
     if symbol.starts_word and symbol.mark != :tie {
@@ -69,7 +70,7 @@ pub fn Setter.new(font: Font, symbols: [Symbol], board_width: Size) -> Setter {
   }
 
   links = kit.seams.all.map(seam => links_of(kit, seam))
-  Setter { kit, board_width, steps, words, links }
+  Setter { kit, columns: board.columns, steps, words, links }
 }
 
 // Returns the mark before each word.
@@ -113,22 +114,24 @@ fn letter_step(kit: Kit, letter: Char) -> Step {
 }
 
 // Item [first][n] is the least cost of a line with the words `first..=first + n`. Each inner list
-// stops at the phrase's end, or before the first line that's too long for the board.
+// stops at the phrase's end, or before the first line that's too long for the columns.
 pub fn Setter.line_costs(self, band: Band) -> List<List<Cost>> {
   Margins { before, after } = band.margins
   var lines = List<List<Cost>>(), next = Front { first: 0, costs: before }, earlier = copy next
   for first, word in @words {
-    var front = Front { first: 0, costs: before }, costs = List<Cost>(), usual_width = 0
+    var front = Front { first: @columns.first, costs: before }
+    var costs = List<Cost>()
+    var usual_width = 0
     for index in word.start..@steps.size - 1 {
       step = @steps[index]
-      if front.first + step.least_width > @board_width { break }
+      if front.first + step.least_width > @columns.end { break }
       front.advance(step, band, edit next)
       if @crossing(index, band, earlier) is some(crossing) { crossing.charge_snags(edit next) }
       swap(edit earlier, edit front)
       swap(edit front, edit next)
       usual_width += step.usual_width
       if index + 1 == @words[first + costs.size].end {
-        costs.push(front.finish(after, usual_width).0)
+        costs.push(front.finish(@columns, after, usual_width).0)
         if @words.get(first + costs.size)?.mark is not none { break }
       }
     }
@@ -144,7 +147,7 @@ pub fn Setter.place(self, band: Band, top: Int, first: Int, end: Int) -> List<Pl
   Margins { before, after } = band.margins
   start = @words[first].start
   steps = @steps[start..@words[end - 1].end]
-  var fronts: List<Front> = [Front { first: 0, costs: before }]
+  var fronts: List<Front> = [Front { first: @columns.first, costs: before }]
   for index, step in steps {
     var next = Front { first: 0, costs: before }
     fronts[index].advance(step, band, edit next)
@@ -156,7 +159,7 @@ pub fn Setter.place(self, band: Band, top: Int, first: Int, end: Int) -> List<Pl
   }
 
   // Walk back from the line's end, by moves that account for the cost of each column.
-  var right = fronts[steps.size].finish(after, steps.sum(step => step.usual_width)).1
+  var right = fronts[steps.size].finish(@columns, after, steps.sum(step => step.usual_width)).1
   var index = steps.size - 1, letters = List<Placed>()
   var choice = fronts[index].retrace(steps[index], band, fronts[index + 1], right)
   loop {
@@ -263,12 +266,11 @@ fn Front.retrace(self, step: Step, band: Band, next: Front, column: Int) -> Size
 
 // Returns the cost of the best column for the line to end at, and that column. Centering is judged
 // by the line's end alone, so that the search needn't remember where each way began.
-fn Front.finish(self, after: [Cost], usual_width: Int) -> (Cost, Int) {
-  board_width = @costs.size - 1
-  centered_end = min((board_width + usual_width) / 2, board_width)
-  emptiness = cost.emptiness(usual_width, board_width)
+fn Front.finish(self, columns: Columns, after: [Cost], usual_width: Int) -> (Cost, Int) {
+  centered_end = min(columns.first + (columns.width() + usual_width) / 2, columns.end)
+  emptiness = cost.emptiness(usual_width, columns.width())
   var best: Cost = cost.impossible, best_end = @first
-  for end in @first..@costs.size {
+  for end in @first..=columns.end {
     total =
       @costs[end] + after[end] + emptiness + cost.column_off_center * (end - centered_end).abs()
     if total < best { (best, best_end) = (total, end) }

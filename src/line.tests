@@ -5,7 +5,7 @@ import ./rules
 // Sets all of the words on one line, and returns the frame with a space after each row.
 fn set_line(message: Str, rows: Str) -> Text {
   (board, symbols) = (board_of(rows), symbols_in(message))
-  setter = Setter.new(tiny_font(), symbols, board.width)
+  setter = Setter.new(tiny_font(), symbols, board)
   letters = setter.place(Band.new(board, setter.kit, 0), 0, 0, message.words().count())
   frame.picture(rules.checked_frame(board, tiny_font(), letters, symbols)).replace("\n", " ")
 }
@@ -33,7 +33,7 @@ test "a stuck-on column is hidden in a stroke" {
 }
 
 test "only the runs of words that fit have costs" {
-  setter = Setter.new(tiny_font(), symbols_in("I T OOO I"), 7)
+  setter = Setter.new(tiny_font(), symbols_in("I T OOO I"), Board.healthy(7, 3))
   costs = setter.line_costs(Band.new(Board.healthy(7, 3), setter.kit, 0))
   expect costs.map(runs => runs.size) == [2, 1, 0, 1]
   expect costs[0] == [20 * 6 * 6 / 49, 0]

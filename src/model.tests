@@ -4,7 +4,7 @@ import ./font { Font }
 import ./frame { Placed }
 import ./message { Message, Symbol }
 
-// Returns every allowed way to put the words on the board.
+// Returns every allowed way to put the words in the message's columns.
 pub fn all_layouts(board: Board, font: Font, symbols: [Symbol]) -> List<List<Placed>> {
   var layouts: List<List<Placed>> = [[]]
   for symbol in symbols {
@@ -23,7 +23,9 @@ fn places(board: Board, font: Font, letter: Char) -> List<Placed> {
   for shape, drawn in font.shapes {
     if drawn.letter != letter { continue }
     for top in 0..=board.height() - font.height {
-      for left in 0..=board.width - drawn.width { found.push(Placed { shape, left, top }) }
+      for left in board.columns.first..=board.columns.end - drawn.width {
+        found.push(Placed { shape, left, top })
+      }
     }
   }
 

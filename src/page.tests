@@ -1,17 +1,17 @@
 import ./frame
-import ./helpers { board_of, tiny_font, symbols_in }
+import ./helpers { board_of, kept_to, tiny_font, symbols_in }
 import ./rules
 
 // Returns the best layout's frame, with a space after each row.
 fn lay_out(message: Str, board: Board) -> Text {
   symbols = symbols_in(message)
-  setter = Setter.new(tiny_font(), symbols, board.width)
+  setter = Setter.new(tiny_font(), symbols, board)
   [letters] = Page.new(board, setter, 1).place() else panic("there's one phase")
   frame.picture(rules.checked_frame(board, tiny_font(), letters, symbols)).replace("\n", " ")
 }
 
 fn least_cost(message: Str, board: Board) -> Cost {
-  Page.new(board, Setter.new(tiny_font(), symbols_in(message), board.width), 1).least_cost()
+  Page.new(board, Setter.new(tiny_font(), symbols_in(message), board), 1).least_cost()
 }
 
 test "lines are centered, with the usual gap if there's room" {
@@ -43,4 +43,11 @@ test "a message that doesn't fit is impossible, and one that's spoiled is only u
   expect least_cost("O", Board.healthy(3, 2)) == cost.impossible
   expect least_cost("O O", Board.healthy(8, 6)) == cost.impossible
   expect least_cost("O", board_of("... ..x ...")) == cost.unreadable + cost.wrong_lamp
+}
+
+test "lines are broken to fit the message's columns, centered in them and priced by them" {
+  expect lay_out("I I", kept_to(Board.healthy(9, 7), 5, 8))
+    == "......#.. ......#.. ......#.. ......... ......#.. ......#.. ......#.. "
+  expect least_cost("I", kept_to(Board.healthy(9, 3), 5, 8)) == 20 * 2 * 2 / 9
+  expect least_cost("O", kept_to(Board.healthy(9, 3), 5, 7)) == cost.impossible
 }

@@ -58,8 +58,9 @@ fn price_line(board: Board, font: Font, line: [Placed]) -> Int {
     usual_width += usual
   }
 
-  unused = max(board.width - usual_width, 0)
-  total + (end - (board.width - (unused + 1) / 2)).abs() + 20 * unused.pow(2) / board.width.pow(2)
+  room = board.columns.end - board.columns.first
+  unused = max(room - usual_width, 0)
+  total + (end - (board.columns.end - (unused + 1) / 2)).abs() + 20 * unused.pow(2) / room.pow(2)
 }
 
 fn price_letter(board: Board, font: Font, letter: Placed) -> Int {

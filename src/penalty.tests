@@ -2,7 +2,7 @@
 // cheapest line for each run of words at each row, and tries every way of stacking those.
 import random
 import ./built_in
-import ./helpers { random_board, random_font, with_random_gaps, message_of }
+import ./helpers { random_board, random_font, with_random_gaps, message_of, with_random_columns }
 import ./message { Symbol }
 import ./plan { Plan }
 import ./rules
@@ -60,7 +60,7 @@ fn Prices.extend(edit self, starts: [Start], letter: Char, starts_word: Bool) ->
   (gap, points) = if starts_word { (font.word_gap, 1) } else { (font.letter_gap, 3) }
   var best = Map<Placed, Start>()
   for start in starts {
-    for left in 0..@board.width {
+    for left in @board.columns.first..@board.columns.end {
       var before = start.price
       if start.letters.last() is some(last) {
         width = left - last.right(font)
@@ -71,7 +71,7 @@ fn Prices.extend(edit self, starts: [Start], letter: Char, starts_word: Bool) ->
       }
 
       for shape, drawn in font.shapes {
-        if drawn.letter != letter or left + drawn.width > @board.width { continue }
+        if drawn.letter != letter or left + drawn.width > @board.columns.end { continue }
         placed = Placed { shape, left, top: @top }
         var price = before + (@letter(shape, left) else continue)
         if not starts_word and start.letters.last() is some(last) {
@@ -150,6 +150,16 @@ test "and with ties and phrases" (seed: u64) {
     with_random_gaps(edit rng, random_font(edit rng, "AABBCD", 2 + rng.below(4), 2 + rng.below(4)))
   board = random_board(edit rng, 12 + rng.below(20), 12 + rng.below(14), rng.below(30))
   expect_least_penalty(board, font, ["AB~C D", "A B|C D", "A|B~C D|A", "D~A B|CA~B"][rng.below(4)])
+}
+
+test "and in some of the board's columns" (seed: u64) {
+  set_time_limit(120s)
+  var rng = random.new(seed)
+  font =
+    with_random_gaps(edit rng, random_font(edit rng, "AABBCD", 2 + rng.below(5), 2 + rng.below(4)))
+  whole = random_board(edit rng, 16 + rng.below(16), 8 + rng.below(10), rng.below(30))
+  board = with_random_columns(edit rng, whole)
+  expect_least_penalty(board, font, ["AB C", "A B|C", "A~B CD", "DAB"][rng.below(4)])
 }
 
 test "and with each built-in font" {

@@ -36,7 +36,7 @@ pub fn Plan.new(board: Board, fonts: [Font], message: Message) -> Plan {
 }
 
 fn Choice.new(board: Board, fonts: [Font], font: Size, message: Message) -> Choice {
-  page = Page.new(board, Setter.new(fonts[font], message.symbols, board.width), message.phase_limit)
+  page = Page.new(board, Setter.new(fonts[font], message.symbols, board), message.phase_limit)
   if page.least_cost() == cost.impossible { fail page.obstacle(board.height()) }
   Choice { font, font_cost: cost.later_font * font, page }
 }

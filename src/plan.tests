@@ -3,7 +3,7 @@ import ./built_in
 import ./frame { Placed }
 import ./helpers {
   board_of, disguising, random_board, random_font, roomy_font, tiny_font, with_random_gaps,
-  message_of,
+  message_of, kept_to, with_random_columns,
 }
 import ./model
 import ./penalty
@@ -112,6 +112,17 @@ test "a stuck-on character may not join a word, even if it reaches past the marg
   expect is_shown(board_of(rows.replace("*", "x")), with_dash, "O")
 }
 
+test "stuck-on lamps outside the columns may not add a character, or spoil a letter" {
+  (rows, message, end) = each(
+    ("*.... *.... *....", "O", 4),
+    ("....* ....* ....*", "O", 4),
+    ("*.*.. ..... .....", "I", 2),
+  )
+
+  expect not is_shown(kept_to(board_of(rows), 1, end), tiny_font(), message)
+  expect is_shown(kept_to(board_of(rows.replace("*", "x")), 1, end), tiny_font(), message)
+}
+
 test "two lines need the least line gap between them" {
   expect is_shown(Board.healthy(1, 11), roomy_font(), "I I")
   expect Plan.new(Board.healthy(1, 10), [roomy_font()], message_of("I I")) fails Hopeless { .. }
@@ -188,6 +199,14 @@ fn case_with_marks(seed: u64) -> Case {
   Case { board, font, message: message_of(typed) }
 }
 
+fn case_with_columns(seed: u64) -> Case {
+  var rng = random.new(seed)
+  font = with_random_gaps(edit rng, random_font(edit rng, "AABC", 4, 2 + rng.below(2)))
+  whole = random_board(edit rng, 5 + rng.below(10), 2 + rng.below(7), rng.below(30))
+  message = message_of(["A", "B", "AB", "B C", "A|B"][rng.below(5)])
+  Case { board: with_random_columns(edit rng, whole), font, message }
+}
+
 // Returns whether the message was shown.
 fn expect_best_of_all_layouts(case: Case) -> Bool {
   Case { board, font, message } = case
@@ -230,6 +249,11 @@ test "and with ties and phrases" (seed: u64) {
   _ = expect_best_of_all_layouts(case_with_marks(seed))
 }
 
+test "and in some of the board's columns" (seed: u64) {
+  set_time_limit(120s)
+  _ = expect_best_of_all_layouts(case_with_columns(seed))
+}
+
 test "those cases have plenty of messages that are shown, and plenty that are refused" {
   set_time_limit(120s)
   has_random_gaps = each(false, true)
@@ -237,6 +261,12 @@ test "those cases have plenty of messages that are shown, and plenty that are re
     if has_random_gaps { case_with_random_gaps(u64(seed)) } else { small_case(u64(seed)) }
   })
 
+  expect 25 <= cases.count(expect_best_of_all_layouts) <= 75
+}
+
+test "so do the cases with columns" {
+  set_time_limit(120s)
+  cases = List.filled_by(100, seed => case_with_columns(u64(seed)))
   expect 25 <= cases.count(expect_best_of_all_layouts) <= 75
 }
 
