@@ -1,6 +1,6 @@
 // A band is the rows that one line of text would take. This works out what each letter and each gap
 // would cost at each of its columns.
-import ./board { Board }
+import ./board { Board, Columns }
 import ./cost { Cost }
 import ./font { Font }
 import ./message { Symbol }
@@ -70,7 +70,7 @@ pub fn Band.refresh(edit self, board: Board, kit: Kit, top: Int, first: Int, end
   @refresh_snags(kit, strip, first, end)
   marks = false_marks(kit, strip, strays)
   @gaps = gap_costs(kit.font.word_gap.most, strays, marks)
-  @margins = margin_costs(kit.font.word_gap.usual, strays, marks)
+  @margins = margin_costs(kit.font.word_gap.usual, board.columns, strays, marks)
 }
 
 fn Band.refresh_snags(edit self, kit: Kit, strip: Strip, first: Int, end: Int) {
@@ -139,11 +139,14 @@ fn gap_costs(most: Int, strays: [Int], marks: [FalseMark]) -> List<List<Cost>> {
   gaps
 }
 
-// A margin is so many columns wide, unless the board ends sooner. It pays for each stray lamp in
-// it, and for each false mark whose nearer side is in it.
-fn margin_costs(margin: Int, strays: [Int], marks: [FalseMark]) -> Margins {
+// A margin is so many columns wide, unless the board ends sooner. It pays for each false mark whose
+// nearer side is in it, and for each of its stray lamps that's in the message's columns.
+fn margin_costs(margin: Int, columns: Columns, strays: [Int], marks: [FalseMark]) -> Margins {
   board_width = strays.size - 1
-  var by_last_column = stray_costs(strays), by_first_column = copy by_last_column
+  var by_last_column = stray_costs(strays)
+  by_last_column[..columns.first].fill(0)
+  by_last_column[columns.end..].fill(0)
+  var by_first_column = copy by_last_column
   for mark in marks {
     if mark.end <= board_width { by_last_column[mark.end - 1] += mark.cost }
     if mark.left >= 0 { by_first_column[mark.left] += mark.cost }

@@ -1,5 +1,5 @@
 import random
-import ./helpers { board_of, random_board, random_font, symbols_in, tiny_font }
+import ./helpers { board_of, kept_to, random_board, random_font, symbols_in, tiny_font }
 
 fn band_of(rows: Str, letter: Char, top: Int = 0) -> Band {
   worn = board_of(rows)
@@ -26,6 +26,14 @@ test "a gap pays once for each stray lamp and each false mark in it" {
   dot = 10 + cost.unreadable
   expect band_of("*.... ..... ...*.", 'I').gaps
     == [[0, 0, 0, 0, 0, 0], [10, 0, 0, dot, 0], [10, 0, dot, dot], [10, dot, dot], [10 + dot, dot]]
+}
+
+test "a margin pays for stray lamps only in the message's columns, but for false marks anywhere" {
+  kit = Kit.new(tiny_font(), symbols_in("I"), 7)
+  (rows, paid) = each(("*.*.*.* ....... .......", 10), ("....... ....... *.....*", cost.unreadable))
+
+  margins = Band.new(kept_to(board_of(rows), 2, 5), kit, 0).margins
+  expect margins.before[3] == paid and margins.after[4] == paid
 }
 
 test "a letter or a gap that's wider than the board has no costs" {

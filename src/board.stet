@@ -18,6 +18,8 @@ pub fn Columns.all(width: Size) -> Columns { Columns { first: 0, end: width } }
 
 pub fn Columns.width(self) -> Size { @end - @first }
 
+pub fn Columns.has(self, x: Int) -> Bool { @first <= x < @end }
+
 pub data Spot { x: Int, y: Int }
 
 // The columns `first..end` of row y.

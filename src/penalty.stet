@@ -233,11 +233,13 @@ fn price_after(board: Board, font: Font, top: Int, end: Int) -> Int {
   total
 }
 
-// Prices the stray lamps of a column that has no letter, and the stroke that they may look like.
+// Prices the stroke that a column with no letter may look like, and its stray lamps if it's one of
+// the message's columns.
 fn price_column(board: Board, font: Font, top: Int, x: Int) -> Int {
   rows = List.filled(font.height, List.filled(1, true))
   stroke = Shape { letter: '|', is_alternate: false, width: 1, rows }
   var total = price_mark(board, stroke, x, top)
+  if not board.columns.has(x) { return total }
   for y in top - 1..=top + font.height { total += 10 * Int(board.is_stuck_on(x, y)) }
   total
 }

@@ -1,4 +1,5 @@
 import random
+import ./board { Columns }
 import ./built_in
 import ./frame { Placed }
 import ./helpers {
@@ -121,6 +122,17 @@ test "stuck-on lamps outside the columns may not add a character, or spoil a let
 
   expect not is_shown(kept_to(board_of(rows), 1, end), tiny_font(), message)
   expect is_shown(kept_to(board_of(rows.replace("*", "x")), 1, end), tiny_font(), message)
+}
+
+test "a letter pays for the lead that lamps outside the columns take, but not for the lamps" {
+  // An I is 3 lamps from a blank. It's 5 from an O, and two of those are stuck on.
+  font = Font {
+    ..tiny_font(),
+    shapes: tiny_font().shapes.filter(shape => shape.letter is 'I' | 'O'),
+  }
+
+  worn = kept_to(board_of(each("**... ..... .....", "...** ..... .....")), 2, 3)
+  expect Plan.new(worn, [font], message_of("I")).least_cost() == 60 / 1 - 60 / 3
 }
 
 test "two lines need the least line gap between them" {
@@ -268,6 +280,44 @@ test "so do the cases with columns" {
   set_time_limit(120s)
   cases = List.filled_by(100, seed => case_with_columns(u64(seed)))
   expect 25 <= cases.count(expect_best_of_all_layouts) <= 75
+}
+
+// Takes the board's other columns away, as a technician had to.
+fn cut_down(board: Board) -> Board {
+  Columns { first, end } = board.columns
+  rows = board.rows.map(row => copy row[first..end])
+  Board { width: end - first, rows, columns: Columns.all(end - first) }
+}
+
+test "with no lamp stuck on outside the columns, it's as if the board were that wide" (seed: u64) {
+  set_time_limit(120s)
+  var rng = random.new(seed)
+  fonts = [random_font(edit rng, "AABC", 4, 4), random_font(edit rng, "ABBC", 3, 3)]
+  whole = random_board(edit rng, 6 + rng.below(30), 3 + rng.below(12), rng.below(20))
+  var board = with_random_columns(edit rng, whole)
+  for edit row in board.rows {
+    for x in 0..row.size {
+      if row[x] is :stuck_on and not board.columns.has(x) { row[x] = :dead }
+    }
+  }
+
+  message = message_of(["AB", "A BC B", "A~B|C", "AB||C A"][rng.below(4)], 2)
+  var expected = Plan.new(cut_down(board), fonts, message).outcome() catch reasons {
+    _ = Plan.new(board, fonts, message) catch found {
+      expect found == reasons
+      return
+    }
+
+    panic("it has no more room than the narrow board")
+  }
+
+  if edit expected.layout is some(layout) {
+    for edit letters in layout.phases {
+      for edit letter in letters { letter.left += board.columns.first }
+    }
+  }
+
+  expect Plan.new(board, fonts, message).outcome() == expected
 }
 
 test "on a real board with the built-in fonts, whatever is shown follows the rules" (seed: u64) {
