@@ -67,6 +67,7 @@ fn is_worth_making(board: Board, fonts: [Font], before: Outcome, repair: Repair)
   if repair.after.cost != before.cost { return repair.after.cost < before.cost }
   layout = before.layout else return false
   repair.fault is :stuck_on
+    and board.columns.has(x)
     and not layout.phases.all(
       letters => letters.any(letter => letter.lights(fonts[layout.font], x, y))
     )
@@ -98,10 +99,11 @@ spec fn is_true_at(
 }
 
 // The lamp still has the fault that's listed. Its repair lowers the cost, or else it's a stray
-// light that no letter hides in some phase, and the cost stays the same.
+// light in the message's columns that no letter hides in some phase, and the cost stays the same.
 spec fn helps(repair: Repair, before: Outcome, board: Board, fonts: [Font]) -> Bool {
   (x, y) = (repair.spot.x, repair.spot.y)
   is_stray = repair.fault is :stuck_on
+    and board.columns.first <= x < board.columns.end
     and before.layout is some(layout)
     and any letters in layout.phases {
       every letter in letters {

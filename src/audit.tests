@@ -1,5 +1,5 @@
 // The audit has to pass what the search really says, and catch each way of getting it wrong.
-import ./helpers { board_of, tiny_font, message_of }
+import ./helpers { board_of, kept_to, tiny_font, message_of }
 import ./plan { Plan }
 
 const burnt = "xxx x.x ... xxx xxx xxx *xx"
@@ -85,5 +85,16 @@ test "with phases, a lamp is a stray light unless all of them hide it" {
     after: start,
   }
 
+  expect repairs_hold(worn, fonts, typed, start, [repair]) == is_stray
+}
+
+test "nor is a lamp that's outside the message's columns" {
+  (x, is_stray) = each((1, false), (2, true), (4, true), (5, false))
+  var worn = kept_to(Board.healthy(7, 7), 2, 5)
+  worn.rows[0][x] = :stuck_on
+  (fonts, typed) = ([tiny_font()], message_of("O"))
+  start = Plan.new(worn, fonts, typed).outcome()
+  spot = Spot { x, y: 0 }
+  repair = Repair { spot, fault: :stuck_on, cost_before: start.cost, after: start }
   expect repairs_hold(worn, fonts, typed, start, [repair]) == is_stray
 }

@@ -23,14 +23,15 @@ pub fn most_worthwhile(take plan: Plan, limit: Size) -> List<Repair> {
   repairs
 }
 
-// Returns the stuck-on lamp that's nearest to the letters of some phase that doesn't hide it.
+// Of the stuck-on lamps in the message's columns, returns the one that's nearest to the letters of
+// some phase that doesn't hide it.
 fn stray_light(plan: Plan) -> Spot? {
   layout = plan.best_layout() else panic("some repair always helps an unreadable layout")
   font = plan.fonts[layout.font]
   var strays = List<(Spot, Int)>()
   for y, row in plan.board.rows {
     for x, lamp in row {
-      if lamp is not :stuck_on { continue }
+      if lamp is not :stuck_on or not plan.board.columns.has(x) { continue }
       for letters in layout.phases {
         if letters.any(letter => letter.lights(font, x, y)) { continue }
         strays.push((Spot { x, y }, distance_to_text(Spot { x, y }, font, letters)))

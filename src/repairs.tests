@@ -3,7 +3,10 @@ import ./audit
 import ./board { Board }
 import ./font { Font }
 import ./message { Message }
-import ./helpers { board_of, random_board, random_font, tiny_font, with_random_gaps, message_of }
+import ./helpers {
+  board_of, random_board, random_font, tiny_font, with_random_gaps, message_of, kept_to,
+  with_random_columns,
+}
 
 fn spots_for(message: Str, rows: Str, limit: Size = 9) -> List<(Int, Int)> {
   plan = Plan.new(board_of(rows), [tiny_font()], message_of(message))
@@ -114,6 +117,30 @@ test "and for a message with marks, whose phases may change with each repair" (s
   board = random_board(edit rng, 4 + rng.below(10), 3 + rng.below(8), rng.below(40))
   typed = ["A|B", "AB||C", "A~B|C", "A|B C|BA", "B|CA||B|A", "A|B|C|A|B"][rng.below(6)]
   expect_best_repairs_on(board, fonts, message_of(typed, each(2, 3)))
+}
+
+test "and for a message that's kept to some columns" (seed: u64) {
+  set_time_limit(120s)
+  var rng = random.new(seed)
+  fonts = [random_font(edit rng, "AABC", 5, 3), random_font(edit rng, "ABBC", 3, 2)]
+  whole = random_board(edit rng, 6 + rng.below(12), 3 + rng.below(6), rng.below(40))
+  board = with_random_columns(edit rng, whole)
+  expect_best_repairs_on(board, fonts, message_of(["A", "AB", "A B", "B||CA"][rng.below(4)]))
+}
+
+test "a stray light is listed only if it's inside the message's columns" {
+  var worn = kept_to(Board.healthy(7, 7), 2, 5)
+  worn.rows[0].fill(:stuck_on)
+  listed = most_worthwhile(Plan.new(worn, [tiny_font()], message_of("O")), 9)
+  expect listed.map(repair => repair.spot.x) == [2, 3, 4]
+}
+
+test "a lamp outside them is listed if it stops the message from being shown" {
+  worn = kept_to(board_of("*.... *.... ....."), 1, 4)
+  [repair] = most_worthwhile(Plan.new(worn, [tiny_font()], message_of("O")), 9)
+    else panic("one lamp is enough, and the other is then only a stray light")
+  expect repair.spot == Spot { x: 0, y: 0 }
+  expect not cost.is_readable(repair.cost_before) and repair.after.cost == 0
 }
 
 test "the best repair may be one that saves a phase, though no letter is near it" {
