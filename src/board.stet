@@ -16,6 +16,36 @@ pub data Columns { first: Size, end: Size } where first <= end
 
 pub fn Columns.all(width: Size) -> Columns { Columns { first: 0, end: width } }
 
+// Reads A-B, which are the first and last columns of a board that's so wide, counted from 1.
+pub fn Columns.parse(typed: Str, width: Size) -> Columns? {
+  claim (result is not none)
+    == (numbers_in(typed.bytes) is some((first, last)) and 1 <= first <= last <= width)
+  claim if result is some(columns) { are_typed_as(columns, typed) }
+
+  (before, after) = typed.cut('-')
+  (first, last) = (try before.to_u64(), try after?.to_u64())
+  if not (1 <= first <= last and last <= u64(width)) { return none }
+  Columns { first: Size(first - 1), end: Size(last) }
+}
+
+pub spec fn are_typed_as(columns: Columns, typed: Str) -> Bool {
+  numbers_in(typed.bytes) is some((first, last))
+    and first == columns.first + 1
+    and last == columns.end
+}
+
+// Two whole numbers in plain digits, with one hyphen between.
+spec fn numbers_in(typed: [u8]) -> (Int, Int)? {
+  hyphen = try typed.find('-')
+  (first, last) = (typed[..hyphen], typed[hyphen + 1..])
+  if not (is_number(first) and is_number(last)) { return none }
+  (value_of_digits(first, 10), value_of_digits(last, 10))
+}
+
+spec fn is_number(typed: [u8]) -> Bool {
+  typed.size > 0 and every c in typed { '0' <= c <= '9' }
+}
+
 pub fn Columns.width(self) -> Size { @end - @first }
 
 pub fn Columns.has(self, x: Int) -> Bool { @first <= x < @end }
@@ -41,6 +71,10 @@ pub fn Board.healthy(width: Size, height: Size) -> Board {
 }
 
 pub fn Board.parse(file: Str) -> Board {
+  claim if succeeds {
+    result.columns.first == 0 and result.columns.end == result.width
+  }
+
   claim if succeeds { result.rows.size == source.lines(file).size }
   claim if succeeds {
     every y, line in source.lines(file) { is_row(result.rows[y], line.text, result.width) }

@@ -21,3 +21,9 @@ test "nothing beyond the edges is stuck on" {
   expect board.is_stuck_on(0, 0)
   expect not board.is_stuck_on(each(-1, 1), 0) and not board.is_stuck_on(0, each(-1, 1))
 }
+
+test "columns are typed as the first and the last, counted from 1" {
+  expect Columns.parse(each("31-60", "031-060"), 60) == Columns { first: 30, end: 60 }
+  expect Columns.parse("1-60", 60) == Columns.all(60)
+  expect Columns.parse("7-7", 60) == Columns { first: 6, end: 7 }
+}

@@ -3,7 +3,7 @@ import cli
 import io
 import system
 import ./audit
-import ./board { Board }
+import ./board { Board, Columns }
 import ./built_in
 import ./font { Font }
 import ./frame
@@ -24,12 +24,17 @@ data Options {
   map: cli.File,          // the fault map: . is a working lamp, x is dead and * is stuck on
   words: List<Text>,      // the words to show, and any marks
   fonts: List<cli.File>,  // a font to use in place of the built-in ones; repeat it, best first
+  columns: Text?,         // the first and last columns that the message may use, counted from 1
   phases: PhaseCount?,    // the most phases to use; by default, one more than there are || marks
   repairs: Size = 5,      // the most lamps to list for repair
 }
 
 Options is cli.Cli {
-  map as "MAP", words as "WORD", fonts as "-f --font", repairs as "-r --repairs"
+  map as "MAP",
+  words as "WORD",
+  fonts as "-f --font",
+  columns as "--columns A-B",
+  repairs as "-r --repairs"
 }
 
 type Failure = refused(Text) | bad_input(Text) | lost_output(Text)
@@ -41,13 +46,21 @@ fn read_text(file: cli.File) -> Text {
   io.read_text(file.path()) catch e { fail Failure.bad_input("{e.unquoted()}") }
 }
 
-fn read_board(file: cli.File) -> Board {
-  claim if succeeds { is_board_in(file, result) }
+fn read_board(file: cli.File, typed_columns: Text?) -> Board {
+  claim if succeeds {
+    is_board_in(file, result) and has_columns(result, typed_columns)
+  }
+
   claim never (fails Failure.refused(_))
 
-  Board.parse(read_text(file)) catch source.Error(e) {
+  whole = Board.parse(read_text(file)) catch source.Error(e) {
     fail Failure.bad_input(e.describe(file.text()))
   }
+
+  typed = typed_columns else return whole
+  columns = Columns.parse(typed, whole.width)
+    else fail Failure.bad_input("--columns has to be A-B, where 1 <= A <= B <= {whole.width}")
+  Board { ..whole, columns }
 }
 
 fn read_font(file: cli.File) -> Font {
@@ -61,8 +74,16 @@ fn read_font(file: cli.File) -> Font {
 
 spec fn is_board_in(file: cli.File, board: Board) -> Bool {
   any io.read_text(path, _) returned text {
-    path == file.path() and Board.parse(text) returns parsed and parsed == board
+    path == file.path()
+      and Board.parse(text) returns parsed
+      and parsed.width == board.width
+      and parsed.rows == board.rows
   }
+}
+
+spec fn has_columns(sign: Board, typed_columns: Text?) -> Bool {
+  typed = typed_columns else return sign.columns.first == 0 and sign.columns.end == sign.width
+  board.are_typed_as(sign.columns, typed)
 }
 
 spec fn is_font_in(file: cli.File, font: Font) -> Bool {
@@ -81,6 +102,7 @@ spec fn is_message_in(options: Options, asked: Message) -> Bool {
 spec fn is_asked_for(request: Request, options: Options) -> Bool {
   is_message_in(options, request.message)
     and is_board_in(options.map, request.board)
+    and has_columns(request.board, options.columns)
     and if options.fonts.is_empty() {
       request.fonts == built_in.fonts()
     } else {
@@ -115,7 +137,7 @@ fn read_request(options: Options) -> Request {
     fail Failure.bad_input(mistake.describe())
   }
 
-  board = read_board(options.map)
+  board = read_board(options.map, options.columns)
   if options.fonts.is_empty() { return Request { board, fonts: built_in.fonts(), message } }
   var fonts = List<Font>()
   for i, file in options.fonts {

@@ -589,3 +589,52 @@ test "if one phase can't be read, no phase is printed" with scenarios {
   rows: List<Str> = ["...............", "......x........", "..............."]
   expect_on(rows, "'LOT || COOL' -f barred -r 2", refused_until("Row 2, column 7 (dead)", 101))
 }
+
+test "columns have to be two plain numbers, in order and on the board" with scenarios {
+  typed = each(
+    "31-61",
+    "0-30",
+    "31-30",
+    "61-61",
+    "31",
+    "31-",
+    "-60",
+    "-",
+    "",
+    "1-2-3",
+    "1--30",
+    "-1-30",
+    "+1-30",
+    "1-+30",
+    " 1-30",
+    "1-30 ",
+    "1 - 30",
+    "1.0-30",
+    "1-3_0",
+    "1-0x1e",
+    "1–30",
+    "1-３0",
+    "a-b",
+    "1-18446744073709551615",
+    "1-18446744073709551646",
+  )
+
+  expected = bad_input("--columns has to be A-B, where 1 <= A <= B <= 60")
+  expect_on_healthy(60, 9, "FOG --columns '{typed}'", expected)
+}
+
+test "the board's whole width is the same as no columns" with scenarios {
+  with_files(() => {
+    (typed, width) =
+      each(("hi HI", 11), ("hi 'H||I'", 11), ("worn C -f mine", 3), ("burnt O -f mine", 3))
+    expect run_command("{typed} --columns 1-{width}") == run_command(typed)
+  })
+}
+
+test "a stuck column just outside the columns doesn't turn 5 into I 5" with scenarios {
+  expect_on(
+    ["*......"; 7],
+    "5 --columns 3-7 -r 0",
+    refused("no layout is readable with these faults"),
+  )
+}

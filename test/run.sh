@@ -28,3 +28,4 @@ expect_exit 0 --help
 grep -q usage out
 grep -q 'ties two words' out
 grep -q 'quoted' out
+grep -q -e '--columns A-B' out
