@@ -55,3 +55,9 @@ code=0
 "$PROGRAM" map "$phrases|NOW" --phases 3 > out 2> err || code=$?
 [ "$code" = 1 ]
 grep -q "font small doesn't fit the board" err
+
+# Kept to the middle of the board, both phases light only stuck-on lamps outside those columns.
+"$PROGRAM" map "$message || MERGE LEFT NOW" --columns 151-250 > out
+grep '^[.#]\{400\}$' out | cut -c 1-150,251-400 > outside
+cat map map | cut -c 1-150,251-400 | tr 'x*' '.#' | diff - outside
+[ "$(sed -n 's/^Row [0-9]*, column [0-9]*: //p' out | paste -s -d ' ' -)" = "$message MERGE LEFT NOW" ]
