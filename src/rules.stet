@@ -21,6 +21,15 @@ pub fn checked_frame(board: Board, font: Font, letters: [Placed], symbols: [Symb
   claim adds_no_character(board, font, letters)
   claim frame.shows(result, board, font, letters)
 
+  // Outside the message's columns, drivers see just the lamps that are stuck on.
+  claim every y, row in result {
+    every x, is_lit in row {
+      if x < board.columns.first or x >= board.columns.end {
+        is_lit == (lamp_at(board, x, y) is :stuck_on)
+      }
+    }
+  }
+
   // What was judged is what drivers see, and there no letter can be mistaken for another.
   claim every letter in letters { readable.shows_as_if_alone(result, board, font, letter) }
   claim every letter in letters { readable.is_told_apart(result, font, letter) }
