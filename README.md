@@ -63,6 +63,21 @@ the number of `||` marks. Either way, N has to be from 1 to 3, and enough for th
 than one phase, each is printed under a line like `Phase 1 of 2`, with its `Row` lines. The font, the
 penalty and the repair list come once, at the end, since they're for the whole message.
 
+## Keeping to some columns
+`--columns A-B` keeps the message between two columns, such as over one lane. A and B are the first and
+last that it may use, in every phase, so this is the right half of a board that's 60 wide:
+
+    $ tmp/main examples/worn.map FOG --columns 31-60
+
+They're whole numbers in plain digits. A is at least 1, and B is from A to the board's width. Lines are
+broken to fit those columns, and centered in them. A font that has no room there "doesn't fit the board".
+The frame is still the whole board, and the `Row` lines and the repair list count from its left edge.
+
+Outside the columns, a lamp that shows wrong costs no points for that, and isn't listed as a stray light.
+But drivers still see it, so **readability is judged on the whole board**. Stuck-on lamps just outside
+can take some of a letter's lead or look like another character, and so move a message or have it
+refused. Such a lamp is listed if repairing it lowers the penalty, or helps a refused message.
+
 ## Files
 Both kinds may have blank lines, and comment lines that begin with `//`.
 
@@ -98,14 +113,16 @@ most phrases in the first phase, and in the second.
 
 | Points | For |
 |-|-|
-| 10 | each lamp that shows wrong in a line, in the row above or below it, or within a word gap of its ends |
+| 10 | each lamp in the message's columns that shows wrong in a line, in the row above or below it, or within a word gap of its ends |
 | up to 60 | each letter whose lead over its closest single rival has shrunk: 60 / lead, less the same with no faults |
 | 100 | each phase after the first |
 | 60 | each font that's listed before the one used, just once for the message |
-| up to 20 | each line: 20 times the square of the share of the board's width that it would usually leave empty |
+| up to 20 | each line: 20 times the square of the share of the message's columns that it would usually leave empty |
 | 4 | each alternate shape |
 | 3 and 1 | each column by which a letter gap, and a word gap, differs from the usual |
 | 2 and 1 | each row by which a line, and each column by which its end, is off center |
+
+The message's columns are all of the board's, unless `--columns` is given.
 
 Each lamp on the repair list is the one that lowers the penalty most, after those above it, even if
 that takes another font or other phases.
@@ -130,7 +147,8 @@ The rules are numbered as in NOTES.md, and src/readable.stet says exactly what "
 ### Checked on every run, by checks that are proved
 The search itself isn't proved. Each of its answers is checked before it's printed, and if a check
 fails, the program panics, with exit code 101, and doesn't print that answer. It's proved that no
-answer gets past its check, that the check is of your board, fonts and words, and that passing means:
+answer gets past its check, that the check is of your board, columns, fonts and words, and that
+passing means:
 
 - **Rule 1.** Each letter is strictly closer to its own shape than to a blank, and than to every shape
   of every other letter, of any width, wherever the two share a column. Inside the letter's box, that's
@@ -142,12 +160,13 @@ answer gets past its check, that the check is of your board, fonts and words, an
   way, a gap in a word is also less than the font's least word gap.
 - **Rule 3.** Stuck-on lamps don't light half of any shape, or of a full-height stroke, that's wholly
   in a line's gap, or that's beyond one of its ends and less than a usual word gap away.
-- **Rule 5.** A message is refused only if no allowed choice of phases and layouts is readable, in any
-  of the fonts.
+- **Rule 5.** A message is refused only if no allowed choice of phases and layouts is readable in its
+  columns, in any of the fonts.
 - **Rule 6.** Each listed lamp has the fault that's given, and none is listed twice. Once it and those
   above it are repaired, there's a readable layout with the listed penalty, or if the list says that it
   isn't enough, there's none. A lamp that "lowers the penalty" gives a lower one than the last, and a
-  "stray light" is stuck on where some phase of the layout so far lights no letter.
+  "stray light" is stuck on in the message's columns, where some phase of the layout so far lights no
+  letter.
 - **Rule 7.** Each letter is strictly closer to its own shape than to any two of the font's shapes that
   are an allowed letter gap apart, and that each share a column with it. Two neighbors in a word are
   strictly closer to their own shapes than to any one that shares a column with both. Stuck-on lamps
@@ -156,6 +175,8 @@ answer gets past its check, that the check is of your board, fonts and words, an
   phase. A phase begins only where a phrase does, and none runs past a `||`.
 - **Rule 9.** Each phase keeps the rules above. Taken in turn, the phases spell the message, and there
   are no more of them than are allowed.
+- **Rule 10.** In each phase, every letter is wholly in the message's columns. Outside them, the picture
+  has just the lamps that are stuck on.
 
 ### Proved outright
 - **Rule 4.** Each phase's picture has a `#` for each stuck-on lamp, and for each working lamp where one
@@ -167,11 +188,13 @@ answer gets past its check, that the check is of your board, fonts and words, an
   line's, split at white space and at marks. The marks, the backslashes and the limit on phases are read
   as described above. The marks are rejected just when one of them lacks a word on one side, or they
   need too many phases.
+- The message's columns are those that `--columns` gives, or else all of the board's. The function
+  that reads A-B accepts just the values that are described above.
 
 ### Where the proofs stop
 - They take as given the font that's read from a file, the built-in fonts, and which lines of a file
-  are comments or blank. Those are only tested, as is reading the options. That a font's letters reach
-  both sides of their boxes is checked whenever one is read.
+  are comments or blank. Those are only tested, as is finding the options on the command line. That
+  a font's letters reach both sides of their boxes is checked whenever one is read.
 - Letters are judged singly and in pairs, in their own rows. Nothing compares two letters with two
   others, or one with three, or rules out the misreadings that are listed above.
 - A penalty is checked on every run against src/penalty.stet, which prices the layout a lamp at a time.
@@ -190,4 +213,9 @@ answer gets past its check, that the check is of your board, fonts and words, an
   random boards up to 31 by 18. The first is also compared on one of 96 by 27, in the built-in fonts.
 - That the checks pass good answers. The one for refusals is compared with the search on boards up to
   69 by 27 as they wear out, and with phases up to 13 by 10, and a script runs them on a board of 400 by 96.
+- That a message in some columns has the best layout and repairs, which are compared in those same ways, on
+  boards up to 31 by 17 and 17 by 8. With no lamp stuck on outside the columns, its layout and penalty
+  are also compared with those on a board that's cut down to them.
+- **Rule 11.** The board's whole width is compared with no `--columns` on a few examples. Its speed was only
+  measured by hand.
 - The order of stray lights, the reason that's given for a refusal, and the messages about bad input.

@@ -112,6 +112,7 @@ pub fn are_kept(board: Board, font: Font, letters: [Placed], symbols: [Symbol]) 
     and not has_false_mark(board, font, letters)
 }
 
+// Whether the letters are on the part of the board that the message may use.
 pub fn is_on_board(board: Board, font: Font, letters: [Placed]) -> Bool {
   claim result == fits(board, font, letters)
 
