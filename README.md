@@ -140,37 +140,37 @@ A frame that's passed as readable can still be misread in these ways:
   small F makes it a taller E.
 - **Joined letters that resemble a letter wider than the font's.** Two neighbors are only compared with
   the font's own shapes, so stuck-on lamps in a wide gap can join an L and an I into a broad U.
+- **A stuck mark that's partly in a letter's box.** It counts only as damage to that letter, so a dot at
+  the foot of a 4 can make 14 look like 1.4.
 
 ## What's proved, and what isn't
 The rules are numbered as in NOTES.md, and src/readable.stet says exactly what "readable" means.
 
 ### Checked on every run, by checks that are proved
 The search itself isn't proved. Each of its answers is checked before it's printed, and if a check
-fails, the program panics, with exit code 101, and doesn't print that answer. It's proved that no
-answer gets past its check, that the check is of your board, columns, fonts and words, and that
-passing means:
+fails, the program panics, with exit code 101, and doesn't print that answer. It's proved that every
+answer is checked against your board, columns, fonts and words, and that one which passes keeps these
+rules:
 
 - **Rule 1.** Each letter is strictly closer to its own shape than to a blank, and than to every shape
-  of every other letter, of any width, wherever the two share a column. Inside the letter's box, that's
-  judged on just what the frame shows. Where a rival reaches past the box, stuck-on lamps count, and
-  the neighboring letters don't.
+  of every other letter in its font, wherever the two share a column.
 - **Rule 2.** The letters are on the board, and spell the words in reading order, with gaps that the
-  font allows. No two touch, and every gap between words is wider than any within one.
-  That holds both as they're drawn, and between the letters' lamps that aren't dead. Measured that
-  way, a gap in a word is also less than the font's least word gap.
+  font allows. No two touch, and every gap between words is wider than any within one. Even where dead
+  lamps widen a gap in a word, it stays less than the font's least word gap. A stray light doesn't count
+  as shortening a gap.
 - **Rule 3.** Stuck-on lamps don't light half of any shape, or of a full-height stroke, that's wholly
   in a line's gap, or that's beyond one of its ends and less than a usual word gap away.
 - **Rule 5.** A message is refused only if no allowed choice of phases and layouts is readable in its
   columns, in any of the fonts.
-- **Rule 6.** Each listed lamp has the fault that's given, and none is listed twice. Once it and those
-  above it are repaired, there's a readable layout with the listed penalty, or if the list says that it
-  isn't enough, there's none. A lamp that "lowers the penalty" gives a lower one than the last, and a
-  "stray light" is stuck on in the message's columns, where some phase of the layout so far lights no
-  letter.
+- **Rule 6.** Each listed lamp has the fault that's given, and none is listed twice. With the lamps above
+  it repaired:
+  - One that "makes the message readable" or "lowers the penalty" does so, and some readable layout
+    then has the listed penalty.
+  - One that "isn't enough" leaves no readable layout. That it "helps" is only tested.
+  - A "stray light" is stuck on in the message's columns, and in some phase no letter hides it.
 - **Rule 7.** Each letter is strictly closer to its own shape than to any two of the font's shapes that
   are an allowed letter gap apart, and that each share a column with it. Two neighbors in a word are
-  strictly closer to their own shapes than to any one that shares a column with both. Stuck-on lamps
-  count, and the message's other letters don't.
+  strictly closer to their own shapes than to any one that shares a column with both.
 - **Rule 8.** Tied words are on one line. A phrase is wholly below whatever comes before it in its
   phase. A phase begins only where a phrase does, and none runs past a `||`.
 - **Rule 9.** Each phase keeps the rules above. Taken in turn, the phases spell the message, and there
@@ -195,10 +195,12 @@ passing means:
 - They take as given the font that's read from a file, the built-in fonts, and which lines of a file
   are comments or blank. Those are only tested, as is finding the options on the command line. That
   a font's letters reach both sides of their boxes is checked whenever one is read.
-- Letters are judged singly and in pairs, in their own rows. Nothing compares two letters with two
-  others, or one with three, or rules out the misreadings that are listed above.
-- A penalty is checked on every run against src/penalty.stet, which prices the layout a lamp at a time.
-  That it follows the table above is only tested, by its agreeing with the search.
+- Rules 1 and 7 judge a letter, or a pair, in its own rows and as if it were alone on the board. Its box
+  is just as the frame shows it. Beside the box, stuck-on lamps count, but the message's other letters
+  don't. Nothing compares two letters with two others, or one with three.
+- No rule prevents the misreadings under "Look at the frame before you use it".
+- On every run, the penalty is worked out a second time, by src/penalty.stet, and the two have to agree.
+  That they follow the table above is only tested.
 - Nothing proves that the program finishes, or that it doesn't panic. A check that failed a good answer
   would meet its claims too.
 
@@ -208,14 +210,14 @@ passing means:
   shapes and gaps, and with the built-in fonts.
 - That the font and the phases are the best, and how ties are settled. That's compared with laying out
   every division of up to six phrases afresh, on boards up to 13 by 10.
-- That each repair is the best one, that the list doesn't stop early, and that a lamp which "helps, but
-  isn't enough" brings the message closer. These are compared with repairing each lamp in turn, on
-  random boards up to 31 by 18. The first is also compared on one of 96 by 27, in the built-in fonts.
+- That each repair is the best one, and that the list doesn't stop early. So "No single repair would
+  improve this frame" isn't proved, or checked when it's printed. The list is compared with repairing each
+  lamp in turn, on random boards up to 31 by 18, and on one of 96 by 27 in the built-in fonts.
 - That the checks pass good answers. The one for refusals is compared with the search on boards up to
   69 by 27 as they wear out, and with phases up to 13 by 10, and a script runs them on a board of 400 by 96.
-- That a message in some columns has the best layout and repairs, which are compared in those same ways, on
-  boards up to 31 by 17 and 17 by 8. With no lamp stuck on outside the columns, its layout and penalty
-  are also compared with those on a board that's cut down to them.
+- That the layout and the repairs are still the best with `--columns`. Layouts are compared as above on
+  boards up to 31 by 17, and repairs up to 17 by 8. With no lamp stuck on outside the columns, the layout
+  and penalty are also compared with those on a board that's cut down to them.
 - **Rule 11.** The board's whole width is compared with no `--columns` on a few examples. Its speed was only
   measured by hand.
 - The order of stray lights, the reason that's given for a refusal, and the messages about bad input.
