@@ -1,13 +1,7 @@
 # Notes
 
 ## Open questions about the spec
-- Should stuck-on lamps just outside `--columns` count? The ticket lays a message out "as if the board
-  were just those columns wide", but drivers still see those lamps, and rules 1, 3 and 7 are about what
-  they see. So the rules win: such lamps can move a message, or have it refused, where a fault map that
-  was cut down by hand would show it.
-- Should they count toward the penalty and the repair list too? The ticket leaves out only their 10
-  points, and their being listed as stray lights. So a letter still pays for any lead that they take,
-  and one is still listed if its repair lowers the penalty or helps a refused message.
+None.
 
 ## Rules that must always hold
 1. Every letter that drivers see is closer, by pixel count, to the intended letter than to any other
@@ -37,6 +31,10 @@
 - With `--columns`, lines are broken to fit those columns, centered in them and priced by the share of
   them that's left empty, and a lamp that shows wrong costs 10 points only inside them. A line's margin
   may reach past them. Columns are always counted from the board's left edge.
+- Stuck-on lamps outside `--columns` count toward rules 1, 3 and 7, since drivers see them. So they can
+  move a message, or have it refused, where a fault map that was cut down by hand would show it.
+- A letter pays for any lead that such lamps take. One is listed if its repair lowers the penalty or
+  helps a refused message, but never as a stray light.
 - The numbers in `--columns` may have leading zeros, but no sign or white space.
 - A message is in one font, in all of its phases, and a word is never split across lines. A line's
   letters share their rows, and the gaps are laid out within the ranges that the font gives. Tied

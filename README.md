@@ -122,7 +122,8 @@ most phrases in the first phase, and in the second.
 | 3 and 1 | each column by which a letter gap, and a word gap, differs from the usual |
 | 2 and 1 | each row by which a line, and each column by which its end, is off center |
 
-The message's columns are all of the board's, unless `--columns` is given.
+The message's columns are all of the board's, unless `--columns` is given. Each line pays for its own
+lamps, so one in the only row between two lines is charged to each.
 
 Each lamp on the repair list is the one that lowers the penalty most, after those above it, even if
 that takes another font or other phases.

@@ -803,3 +803,35 @@ test "a font that has no room in the columns doesn't fit the board" with scenari
   reasons = ["standard", "narrow", "small"].map(name => "font {name} doesn't fit the board")
   expect_on_healthy(60, 9, "DETOUR --columns 41-55", refused(reasons.join("; ")))
 }
+
+test "a lamp in the only row between two lines is charged to each" with scenarios {
+  var rows: [Str; 15] = ["......................."; 15]
+  rows[7] = "...........*..........."
+  expect_on(rows, "SLOW DOWN --repairs 1", CommandResult {
+    stdout: """
+      .###..#......###..#...#
+      #...#.#.....#...#.#...#
+      #.....#.....#...#.#...#
+      .###..#.....#...#.#.#.#
+      ....#.#.....#...#.#.#.#
+      #...#.#.....#...#.#.#.#
+      .###..#####..###...#.#.
+      ...........#...........
+      ####...###..#...#.#...#
+      #...#.#...#.#...#.#...#
+      #...#.#...#.#...#.##..#
+      #...#.#...#.#.#.#.#.#.#
+      #...#.#...#.#.#.#.#..##
+      #...#.#...#.#.#.#.#...#
+      ####...###...#.#..#...#
+
+      Font: standard
+      Row 1, column 1: SLOW
+      Row 9, column 1: DOWN
+      Penalty: 20
+      Lamps to repair, in this order:
+      1. Row 8, column 12 (stuck on): lowers the penalty to 0
+
+      """,
+  })
+}
