@@ -63,6 +63,20 @@ const barred_font = """
           ### ### ### .#. # ...
   """
 
+// Its L lights 8 lamps.
+const corner_font = """
+  name tiny
+  letter-gap 1 1 1
+  word-gap 3 3 3
+  line-gap 1 1
+  letters L    7
+          #... ####
+          #... ...#
+          #... ..#.
+          #... .#..
+          #### .#..
+  """
+
 const twin_font = "name twins\nletter-gap 1 1 1\nword-gap 2 2 2\nline-gap 1 1\nletters O 0\n# #"
 
 fn with_files(scene: fn()) {
@@ -82,6 +96,7 @@ fn with_files(scene: fn()) {
     ("slim", slim_font),
     ("inches", inches_font),
     ("barred", barred_font),
+    ("corner", corner_font),
   ]
 
   scenarios.run(main, autostart: false, files: files.map(x => (x.0, x.1.bytes)), scene)
@@ -834,4 +849,37 @@ test "a lamp in the only row between two lines is charged to each" with scenario
 
       """,
   })
+}
+
+test "a lit block doesn't pass for the 4 of 45 MPH" with scenarios {
+  expect_on(
+    [".***............................"; 7],
+    "45 MPH --repairs 0",
+    refused("no layout is readable with these faults"),
+  )
+}
+
+test "a letter that lights 8 lamps may have 3 wrong" with scenarios {
+  expect_on([".*..", ".**.", "....", "....", "...."], "L -f corner -r 0", CommandResult {
+    stdout: """
+      ##..
+      ###.
+      #...
+      #...
+      ####
+
+      Font: tiny
+      Row 1, column 1: L
+      Penalty: 33
+
+      """,
+  })
+}
+
+test "but not 4, which is exactly half" with scenarios {
+  expect_on(
+    [".*..", ".**.", "....", "....", "...x"],
+    "L -f corner -r 1",
+    refused_until("Row 1, column 2 (stuck on)", 33),
+  )
 }
