@@ -26,6 +26,8 @@ None.
 10. No letter is drawn outside the columns that `--columns` gives, even in part, in any phase. The rules
     above are still about the whole board.
 11. Giving the board's whole width as `--columns` is the same as leaving it out, and as quick.
+12. Every shown letter has fewer than half as many wrong lamps as its shape lights. Those are the dead
+    lamps that its shape lights, and the stuck-on ones in its box that its shape leaves dark.
 
 ## Other rules
 - With `--columns`, lines are broken to fit those columns, centered in them and priced by the share of

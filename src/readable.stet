@@ -49,7 +49,7 @@ pub spec fn seen_in_turn(font: Font, phases: [List<Placed>]) -> [Char?] {
     + last.map(letter => font.shapes.get(letter.shape)?.letter)
 }
 
-// An allowed layout of one frame, that keeps rules 1 to 3, 7, 8 and 10.
+// An allowed layout of one frame, that keeps rules 1 to 3, 7, 8, 10 and 12.
 pub spec fn is_readable(board: Board, font: Font, letters: [Placed], symbols: [Symbol]) -> Bool {
   fits(board, font, letters)
     and spells(font, letters, symbols)
@@ -57,7 +57,8 @@ pub spec fn is_readable(board: Board, font: Font, letters: [Placed], symbols: [S
     and keeps_words(board, font, letters, symbols)
     and adds_no_character(board, font, letters)
     and (every letter in letters { reads_as_intended(board, font, letter) })
-    and every letter in letters { reads_as_one(board, font, letter) }
+    and (every letter in letters { reads_as_one(board, font, letter) })
+    and every letter in letters { is_mostly_right(board, font, letter) }
 }
 
 // Rule 5: what a refusal has to mean, of each font.
@@ -434,6 +435,32 @@ pub spec fn keeps_phrases(letters: [Placed], symbols: [Symbol]) -> Bool {
       some(:phase) => false
     }
   }
+}
+
+// Rule 12: a letter has fewer than half as many wrong lamps as its shape lights.
+
+pub spec fn is_mostly_right(board: Board, font: Font, letter: Placed) -> Bool {
+  own = font.shapes.get(letter.shape) else return false
+  wrong = range_list(0, font.height).sum(y => wrong_in_row(board, own, letter, y, own.width))
+  2 * wrong < lit_count(own.rows)
+}
+
+// In the first columns of the letter's row y, the dead lamps that its shape lights, and the
+// stuck-on ones that it leaves dark.
+pub spec fn wrong_in_row(board: Board, own: Shape, letter: Placed, y: Int, width: Int) -> Int {
+  range_list(letter.left, letter.left + width).count(x => {
+    lamp = lamp_at(board, x, letter.top + y)
+    if pixel(own.rows, x - letter.left, y) { lamp is :dead } else { lamp is :stuck_on }
+  })
+}
+
+pub spec fn lit_count(rows: [List<Bool>]) -> Int { rows.sum(row => row.count(is_lit => is_lit)) }
+
+// The harm, in terms of the frame alone: the letter's box isn't even half as far from its shape as
+// a blank is.
+pub spec fn resembles_its_shape(seen: Frame, font: Font, letter: Placed) -> Bool {
+  own = font.shapes.get(letter.shape) else return false
+  2 * distance(seen, font, letter, own.rows, letter.left) < lit_count(own.rows)
 }
 
 // There's no light beyond the board's edges.

@@ -16,6 +16,7 @@ pub fn checked_frame(board: Board, font: Font, letters: [Placed], symbols: [Symb
   claim fits(board, font, letters) and spells(font, letters, symbols)
   claim every letter in letters { reads_as_intended(board, font, letter) }
   claim every letter in letters { readable.reads_as_one(board, font, letter) }
+  claim every letter in letters { readable.is_mostly_right(board, font, letter) }
   claim readable.keeps_words(board, font, letters, symbols)
   claim readable.keeps_phrases(letters, symbols)
   claim adds_no_character(board, font, letters)
@@ -33,6 +34,7 @@ pub fn checked_frame(board: Board, font: Font, letters: [Placed], symbols: [Symb
   // What was judged is what drivers see, and there no letter can be mistaken for another.
   claim every letter in letters { readable.shows_as_if_alone(result, board, font, letter) }
   claim every letter in letters { readable.is_told_apart(result, font, letter) }
+  claim every letter in letters { readable.resembles_its_shape(result, font, letter) }
 
   // Nor can letters be out of order or run together, or a gap in a word pass for one between words.
   claim every j in 0..letters.size {
@@ -69,6 +71,10 @@ pub fn checked_frame(board: Board, font: Font, letters: [Placed], symbols: [Symb
   proof readable.neighbors_stay_out(seen, board, font, letters)
   prove every letter in letters { readable.is_told_apart(seen, font, letter) } by {
     readable.frame_tells_apart(seen, board, font, letter)
+  }
+
+  prove every letter in letters { readable.resembles_its_shape(seen, font, letter) } by {
+    readable.frame_resembles(seen, board, font, letter)
   }
 
   seen

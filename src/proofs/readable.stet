@@ -47,6 +47,18 @@ pub proof fn frame_tells_apart(seen: Frame, board: Board, font: Font, letter: Pl
   }
 }
 
+pub proof fn frame_resembles(seen: Frame, board: Board, font: Font, letter: Placed) {
+  require is_mostly_right(board, font, letter), shows_as_if_alone(seen, board, font, letter)
+  claim resembles_its_shape(seen, font, letter)
+
+  own = font.shapes[letter.shape]
+  prove every y in 0..font.height {
+    wrong_in_row(board, own, letter, y, own.width)
+      == range_list(letter.left, right_of(font, letter))
+        .count(x => pixel(seen, x, letter.top + y) != pixel(own.rows, x - letter.left, y))
+  }
+}
+
 proof fn lead_in_frame(
   seen: Frame,
   board: Board,
