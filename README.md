@@ -103,6 +103,8 @@ space the letters.
 A layout is readable if:
 - each letter is strictly closer, by pixel count, to its own shape than to any other letter's, to a
   blank, or to any two letters side by side
+- each letter has fewer than half as many wrong lamps as its shape lights. Those are the dead ones that
+  its shape lights, and the stuck-on ones in its box that its shape leaves dark
 - two neighbors in a word are strictly closer to their own shapes than to any one letter
 - dead lamps don't make a gap in a word look as wide as the font's least word gap
 - stuck-on lamps don't add a character to a line.
@@ -178,6 +180,8 @@ rules:
   are no more of them than are allowed.
 - **Rule 10.** In each phase, every letter is wholly in the message's columns. Outside them, the picture
   has just the lamps that are stuck on.
+- **Rule 12.** Each letter has fewer than half as many wrong lamps as its shape lights. That's also so if
+  you count the pixels of its box that differ from its shape in the picture.
 
 ### Proved outright
 - **Rule 4.** Each phase's picture has a `#` for each stuck-on lamp, and for each working lamp where one

@@ -62,7 +62,7 @@ pub fn Band.refresh(edit self, board: Board, kit: Kit, top: Int, first: Int, end
     stencil.slide(strip, max(first_left, 0), min(end_left, costs.size), (left, reading) => {
       wrong = reading.darkened + strays[left + stencil.width] - strays[left] - reading.hidden
       doubt = cost.lost_lead(reading.lead, stencil.healthy_lead())
-      shortfall = reading.shortfall + (reading.split?.shortfall else 0)
+      shortfall = reading.shortfall + (reading.split?.shortfall else 0) + reading.excess
       costs[left] = cost.wrong_lamp * wrong + doubt + cost.unreadable * shortfall
     })
   }

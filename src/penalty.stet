@@ -79,6 +79,20 @@ fn price_letter(board: Board, font: Font, letter: Placed) -> Int {
     - doubt(healthy)
     + found.sum(price_repairs)
     + price_splitting(board, font, letter)
+    + price_blotting(board, font, letter)
+}
+
+// Prices the repairs that a letter needs for its wrong lamps to be under half of its shape's.
+fn price_blotting(board: Board, font: Font, letter: Placed) -> Int {
+  var spare = 0
+  for y in letter.top..letter.top + font.height {
+    for x in letter.left..letter.right(font) {
+      is_drawn = letter.lights(font, x, y)
+      spare += Int(is_drawn) - 2 * Int(is_seen(board, font, letter, x, y) != is_drawn)
+    }
+  }
+
+  price_repairs(spare)
 }
 
 // Prices the repairs that a letter needs to beat two shapes. Each shape that could be one of the

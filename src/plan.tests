@@ -170,6 +170,7 @@ test "two letters are never shown as exactly one, nor one as two" (seed: u64) {
 fn follows_rules(board: Board, font: Font, letters: [Placed]) -> Bool {
   letters.all(letter => rules.is_legible(board, font, letter))
     and letters.all(letter => rules.reads_as_one(board, font, letter))
+    and letters.all(letter => rules.is_mostly_right(board, font, letter))
     and rules.keeps_words(board, font, letters)
     and not rules.has_false_mark(board, font, letters)
 }

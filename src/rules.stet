@@ -114,6 +114,7 @@ pub fn are_kept(board: Board, font: Font, letters: [Placed], symbols: [Symbol]) 
     and keeps_phrases(letters, symbols)
     and not parallel.map(letters, letter => is_legible(board, font, letter)).has(false)
     and not parallel.map(letters, letter => reads_as_one(board, font, letter)).has(false)
+    and letters.all(letter => is_mostly_right(board, font, letter))
     and keeps_words(board, font, letters)
     and not has_false_mark(board, font, letters)
 }
@@ -212,6 +213,28 @@ fn lit_columns(board: Board, font: Font, letter: Placed) -> List<Bool> {
 
     false
   })
+}
+
+// Whether the letter has fewer than half as many wrong lamps as its shape lights.
+pub fn is_mostly_right(board: Board, font: Font, letter: Placed) -> Bool {
+  claim result == readable.is_mostly_right(board, font, letter)
+
+  own = font.shapes[letter.shape]
+  var wrong = 0
+  for y in 0..font.height {
+    invariant wrong
+      == range_list(0, y).sum(i => readable.wrong_in_row(board, own, letter, i, own.width))
+
+    spec above = wrong
+    for x in 0..own.width {
+      invariant wrong == above + readable.wrong_in_row(board, own, letter, y, x)
+
+      is_drawn = own.is_lit(x, y)
+      if board.lamp(letter.left + x, letter.top + y).is_lit(is_drawn) != is_drawn { wrong += 1 }
+    }
+  }
+
+  2 * wrong < own.rows.sum(row => row.count(is_lit => is_lit))
 }
 
 // Whether the letter is closer to its own shape than to a blank, and than to every shape of every

@@ -16,6 +16,7 @@ pub type Stencil {
   pub readonly width: Size,
   overhang: Int,  // how many columns the window has on each side of the shape
   lit: Mask,
+  unlit: Mask,  // the rest of the shape's box
   rivals: Rivals,
   splits: Splits?,
 }
@@ -27,10 +28,11 @@ pub data Reading {
   darkened: Int,   // dead lamps under its strokes
   hidden: Int,     // stuck-on lamps under its strokes
   split: Split? = none,
+  excess: Int = 0,  // the repairs that it would take to keep rule 12
 }
 
-// One or two rivals that are at least as close as a letter's own shape.
-pub type Misreading = one(Rival) | two(Rival, Rival)
+// One or two rivals that are at least as close as a letter's own shape, or too many wrong lamps.
+pub type Misreading = one(Rival) | two(Rival, Rival) | blot
 
 // How many of a letter's lamps are dead, and how many columns at each of its sides that leaves
 // dark.
@@ -96,6 +98,8 @@ fn Stencil.new(font: Font, shape: Size, packed: [Mask], padding: Int) -> Stencil
   overhang = widest(font) - 1
   size = mask.words_for((own.width + 2 * overhang) * font.height)
   lit = mask.cut(packed[shape], (padding - overhang) * font.height, size)
+  inverse = Shape { ..own, rows: own.rows.map(row => row.map(is_lit => not is_lit)) }
+  unlit = mask.cut(pack(inverse, overhang), 0, size)
 
   // A blank differs in every lit lamp.
   var others: List<(Rival, Mask)> = [(Rival { shape: none, offset: 0 }, lit)]
@@ -111,7 +115,7 @@ fn Stencil.new(font: Font, shape: Size, packed: [Mask], padding: Int) -> Stencil
     differences(lit, packed[index], (padding - overhang - offset) * font.height)
   })
 
-  Stencil { shape, width: own.width, overhang, lit, rivals: Rivals.new(others), splits }
+  Stencil { shape, width: own.width, overhang, lit, unlit, rivals: Rivals.new(others), splits }
 }
 
 fn differences(window: Mask, packed: Mask, start: Int) -> Mask {
@@ -135,13 +139,14 @@ pub inline fn Stencil.slide(self, strip: Strip, first: Int, end: Int, visit: fn(
   var wrong = copy @lit
   for left in first..end {
     start = strip.first_bit(left - @overhang)
-    var darkened = 0, hidden = 0, wrong_count = 0
+    var darkened = 0, hidden = 0, blotted = 0, wrong_count = 0
     for i, lit in @lit {
       dead = mask.word_at(strip.dead, start + 64 * i)
       stuck_on = mask.word_at(strip.stuck_on, start + 64 * i)
       wrong[i] = (lit & dead) | (~lit & stuck_on)
       darkened += (lit & dead).count_ones()
       hidden += (lit & stuck_on).count_ones()
+      blotted += (@unlit[i] & stuck_on).count_ones()
       wrong_count += wrong[i].count_ones()
     }
 
@@ -153,7 +158,8 @@ pub inline fn Stencil.slide(self, strip: Strip, first: Int, end: Int, visit: fn(
       none
     }
 
-    visit(left, Reading { lead, closest, shortfall, darkened, hidden, split })
+    excess = repairs_to_lead(lit_count - 2 * (darkened + blotted))
+    visit(left, Reading { lead, closest, shortfall, darkened, hidden, split, excess })
   }
 }
 
@@ -180,7 +186,9 @@ pub inline fn Stencil.wear(self, strip: Strip, left: Int) -> Wear {
 pub fn Stencil.misreadings(self, strip: Strip, end: Int) -> List<Misreading?> {
   var found = List<Misreading?>()
   @slide(strip, 0, end, (_, reading) => {
-    if reading.lead <= 0 {
+    if reading.excess > 0 {
+      found.push(Misreading.blot)
+    } else if reading.lead <= 0 {
       found.push(Misreading.one(@rivals.all[reading.closest]))
     } else {
       found.push(reading.split.map(split => Misreading.two(split.first, split.second)))

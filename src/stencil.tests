@@ -29,6 +29,7 @@ fn expect_plain_answers(font: Font, letters: Str, board: Board, top: Int) {
       is_legible = rules.is_legible(board, font, letter)
       expect (reading.lead > 0) == is_legible and (reading.shortfall == 0) == is_legible
       expect (reading.split is none) == rules.reads_as_one(board, font, letter)
+      expect (reading.excess == 0) == rules.is_mostly_right(board, font, letter)
     }
   }
 }

@@ -70,9 +70,16 @@ pub spec fn is_true_of(survey: Survey, board: Board, font: Font, top: Int) -> Bo
 spec fn are_illegible(columns: [Bool], board: Board, font: Font, shape: Int, top: Int) -> Bool {
   every letter: Placed {
     if letter.shape == shape and letter.top == top and columns.get(letter.left) == true {
-      not (reads_as_intended(board, font, letter) and readable.reads_as_one(board, font, letter))
+      not reads_well(board, font, letter)
     }
   }
+}
+
+// It keeps each rule that's about one letter.
+spec fn reads_well(board: Board, font: Font, letter: Placed) -> Bool {
+  reads_as_intended(board, font, letter)
+    and readable.reads_as_one(board, font, letter)
+    and readable.is_mostly_right(board, font, letter)
 }
 
 spec fn are_bad_neighbors(pairs: Set<(Placed, Placed)>, board: Board, font: Font) -> Bool {
@@ -110,15 +117,14 @@ fn illegible_columns(
 }
 
 fn is_misread(board: Board, font: Font, letter: Placed, misreading: Misreading) -> Bool {
-  claim if result {
-    not (reads_as_intended(board, font, letter) and readable.reads_as_one(board, font, letter))
-  }
+  claim if result { not reads_well(board, font, letter) }
 
   match misreading {
     :one(rival) => rules.is_mistaken_for(board, font, letter, rival.shape, rival.offset)
     :two(before, after) => beside(letter, before) is some(first)
       and beside(letter, after) is some(second)
       and rules.is_mistaken_for_two(board, font, letter, first, second)
+    :blot => not rules.is_mostly_right(board, font, letter)
   }
 }
 
