@@ -77,6 +77,33 @@ const corner_font = """
           #### .#..
   """
 
+const wide_font = """
+  name wide
+  letter-gap 1 1 1
+  word-gap 3 3 3
+  line-gap 1 1
+  letters M       O
+          #.....# ####
+          ##...## #..#
+          #.#.#.# #..#
+          #..#..# #..#
+          #.....# ####
+  """
+
+// Its inch mark has a word gap of its own.
+const gapped_font = """
+  name inches
+  letter-gap 1 1 1
+  word-gap 3 3 3
+  line-gap 1 1
+  letters 6   "
+          ### ##...##
+          #.. ##...##
+          ### ##...##
+          #.# .......
+          ### .......
+  """
+
 const twin_font = "name twins\nletter-gap 1 1 1\nword-gap 2 2 2\nline-gap 1 1\nletters O 0\n# #"
 
 fn with_files(scene: fn()) {
@@ -97,6 +124,8 @@ fn with_files(scene: fn()) {
     ("inches", inches_font),
     ("barred", barred_font),
     ("corner", corner_font),
+    ("wide.font", wide_font),
+    ("gapped", gapped_font),
   ]
 
   scenarios.run(main, autostart: false, files: files.map(x => (x.0, x.1.bytes)), scene)
@@ -881,5 +910,60 @@ test "but not 4, which is exactly half" with scenarios {
     [".*..", ".**.", "....", "....", "...x"],
     "L -f corner -r 1",
     refused_until("Row 1, column 2 (stuck on)", 33),
+  )
+}
+
+test "dead columns in an M don't turn MERGE into I IERGE" with scenarios {
+  rows: [Str; 7] = [".........xxxx..............................................."; 7]
+  expect_on(rows, "MERGE LEFT -r 0", CommandResult {
+    stdout: """
+      .............#...#.####.###...##..####....#....####.####.###
+      .............##.##.#....#..#.#..#.#.......#....#....#.....#.
+      .............#.#.#.#....#..#.#....#.......#....#....#.....#.
+      .............#.#.#.###..###..#.##.###.....#....###..###...#.
+      .............#...#.#....#.#..#..#.#.......#....#....#.....#.
+      .............#...#.#....#..#.#..#.#.......#....#....#.....#.
+      .............#...#.####.#..#..###.####....####.####.#.....#.
+
+      Font: narrow
+      Row 1, column 14: MERGE LEFT
+      Penalty: 67
+
+      """,
+  })
+}
+
+test "nor RAMP into RAI IP" with scenarios {
+  rows: [Str; 7] = ["............xxxx............................................"; 7]
+  expect_on(rows, "RAMP CLOSED -r 1", refused_until("Row 3, column 13 (dead)", 52))
+}
+
+test "a stray light doesn't join a cut letter" with scenarios {
+  rows: [Str; 5] = ["..xxx..", "..xxx..", "..xxx..", "..xxx..", "..x*x.."]
+  expect_on(rows, "M -f wide.font -r 1", refused_until("Row 3, column 3 (dead)", 31))
+}
+
+test "a shape may have a gap of its own" with scenarios {
+  expect_on(["..........."; 5], `'6"' -f gapped -r 0`, CommandResult {
+    stdout: """
+      ###.##...##
+      #...##...##
+      ###.##...##
+      #.#........
+      ###........
+
+      Font: inches
+      Row 1, column 1: 6"
+      Penalty: 0
+
+      """,
+  })
+}
+
+test "but dead lamps may not widen it" with scenarios {
+  expect_on(
+    [".....x....."; 5],
+    `'6"' -f gapped -r 0`,
+    refused("no layout is readable with these faults"),
   )
 }
