@@ -9,6 +9,8 @@ None.
 2. The words are all there, in order and spelled as given. Measured between letters' lit lamps, every
    gap between words is wider than any within a word, which is less than the font's least word gap.
    A letter's lit lamps are those of its shape that aren't dead, so a stray light shortens no gap.
+   Between a letter's own first and last lit lamps, each run of columns with none of them is less than
+   the least word gap too. A run that the shape itself has may be any width, unless dead lamps widen it.
 3. Stuck-on lamps never add a character in a line's gaps, or within a usual word gap of its ends.
 4. The frame is what drivers will see: a dead lamp is dark, a stuck-on lamp is lit, and every other
    lamp is lit only where a letter is drawn.

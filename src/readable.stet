@@ -55,6 +55,7 @@ pub spec fn is_readable(board: Board, font: Font, letters: [Placed], symbols: [S
     and spells(font, letters, symbols)
     and keeps_phrases(letters, symbols)
     and keeps_words(board, font, letters, symbols)
+    and (every letter in letters { stays_whole(board, font, letter) })
     and adds_no_character(board, font, letters)
     and (every letter in letters { reads_as_intended(board, font, letter) })
     and (every letter in letters { reads_as_one(board, font, letter) })
@@ -259,6 +260,49 @@ pub spec fn shows_word_breaks(
           < seen_gap(board, font, letters[between - 1], letters[between])
       }
     }
+  }
+}
+
+// Between a letter's lit lamps, each run of columns that has none is narrower than the least word
+// gap, unless the shape itself has all of that run.
+pub spec fn stays_whole(board: Board, font: Font, letter: Placed) -> Bool {
+  lit = lit_columns(board, font, letter)
+  every before in 0..lit.size {
+    every after in before + 1..lit.size {
+      if lit[before] and lit[after] and (every x in before + 1..after { not lit[x] }) {
+        after - before - 1 < font.word_gap.least
+          or every x in before + 1..after { not is_drawn_in(font, letter, x) }
+      }
+    }
+  }
+}
+
+// Whether the letter's shape lights any lamp in its column x.
+pub spec fn is_drawn_in(font: Font, letter: Placed, x: Int) -> Bool {
+  own = font.shapes.get(letter.shape) else return false
+  any y in 0..font.height { pixel(own.rows, x, y) }
+}
+
+// The harm, in terms of the frame alone: where drivers see some of a letter on both sides of a dark
+// stretch that could be a word gap, none of the letter is missing from it.
+pub spec fn shows_in_one_piece(seen: Frame, font: Font, letter: Placed) -> Bool {
+  width = right_of(font, letter) - letter.left
+  every before in 0..width {
+    every after in before + font.word_gap.least + 1..width {
+      if is_seen_in(seen, font, letter, before)
+          and is_seen_in(seen, font, letter, after)
+          and (every x in before + 1..after { not is_seen_in(seen, font, letter, x) }) {
+        every x in before + 1..after { not is_drawn_in(font, letter, x) }
+      }
+    }
+  }
+}
+
+// Whether the frame shows any of the lamps that the letter's shape has in its column x.
+pub spec fn is_seen_in(seen: Frame, font: Font, letter: Placed, x: Int) -> Bool {
+  own = font.shapes.get(letter.shape) else return false
+  any y in 0..font.height {
+    pixel(own.rows, x, y) and pixel(seen, letter.left + x, letter.top + y)
   }
 }
 

@@ -18,6 +18,7 @@ pub fn checked_frame(board: Board, font: Font, letters: [Placed], symbols: [Symb
   claim every letter in letters { readable.reads_as_one(board, font, letter) }
   claim every letter in letters { readable.is_mostly_right(board, font, letter) }
   claim readable.keeps_words(board, font, letters, symbols)
+  claim every letter in letters { readable.stays_whole(board, font, letter) }
   claim readable.keeps_phrases(letters, symbols)
   claim adds_no_character(board, font, letters)
   claim frame.shows(result, board, font, letters)
@@ -51,8 +52,9 @@ pub fn checked_frame(board: Board, font: Font, letters: [Placed], symbols: [Symb
     }
   }
 
-  // That holds between the lamps that light, too.
+  // That holds between the lamps that light, too, and dead ones open no word gap inside a letter.
   claim readable.shows_word_breaks(board, font, letters, symbols)
+  claim every letter in letters { readable.shows_in_one_piece(result, font, letter) }
 
   // All that comes before a phrase is wholly above all that comes from there on.
   claim every start in 1..letters.size {
@@ -75,6 +77,10 @@ pub fn checked_frame(board: Board, font: Font, letters: [Placed], symbols: [Symb
 
   prove every letter in letters { readable.resembles_its_shape(seen, font, letter) } by {
     readable.frame_resembles(seen, board, font, letter)
+  }
+
+  prove every letter in letters { readable.shows_in_one_piece(seen, font, letter) } by {
+    readable.frame_keeps_whole(seen, board, font, letter)
   }
 
   seen

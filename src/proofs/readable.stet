@@ -59,6 +59,15 @@ pub proof fn frame_resembles(seen: Frame, board: Board, font: Font, letter: Plac
   }
 }
 
+pub proof fn frame_keeps_whole(seen: Frame, board: Board, font: Font, letter: Placed) {
+  require stays_whole(board, font, letter), shows_as_if_alone(seen, board, font, letter)
+  claim shows_in_one_piece(seen, font, letter)
+
+  prove every x, is_lit in lit_columns(board, font, letter) {
+    is_lit == is_seen_in(seen, font, letter, x)
+  }
+}
+
 proof fn lead_in_frame(
   seen: Frame,
   board: Board,
