@@ -106,7 +106,8 @@ A layout is readable if:
 - each letter has fewer than half as many wrong lamps as its shape lights. Those are the dead ones that
   its shape lights, and the stuck-on ones in its box that its shape leaves dark
 - two neighbors in a word are strictly closer to their own shapes than to any one letter
-- dead lamps don't make a gap in a word look as wide as the font's least word gap
+- dead lamps don't make a gap in a word look as wide as the font's least word gap, between letters or
+  inside one. A gap that a shape itself has may be any width, unless they widen it
 - stuck-on lamps don't add a character to a line.
 
 Each phase is laid out, judged and priced by itself, and all are in one font. The readable choice with
@@ -159,8 +160,8 @@ rules:
   of every other letter in its font, wherever the two share a column.
 - **Rule 2.** The letters are on the board, and spell the words in reading order, with gaps that the
   font allows. No two touch, and every gap between words is wider than any within one. Even where dead
-  lamps widen a gap in a word, it stays less than the font's least word gap. A stray light doesn't count
-  as shortening a gap.
+  lamps widen a gap in a word, it stays less than the font's least word gap. Nor do they open or widen
+  a gap inside a letter to that much. A stray light doesn't count as shortening a gap.
 - **Rule 3.** Stuck-on lamps don't light half of any shape, or of a full-height stroke, that's wholly
   in a line's gap, or that's beyond one of its ends and less than a usual word gap away.
 - **Rule 5.** A message is refused only if no allowed choice of phases and layouts is readable in its

@@ -27,6 +27,9 @@ pub data Band {
 // The cost of the space before a line that starts at each column, and after one that ends there.
 pub data Margins { before: List<Cost>, after: List<Cost> }
 
+// What a refresh may leave out, when it's only to find a bound.
+pub data Pricing { counts_cuts: Bool = true }
+
 // Stuck-on lamps that look like a character in the columns `left..end`, which may overhang the
 // board.
 data FalseMark { left: Int, end: Int, cost: Cost }
@@ -48,7 +51,15 @@ pub fn Band.new(board: Board, kit: Kit, top: Int) -> Band {
 
 // Brings the band up to date after a change to the columns `first..end` of the board. Reading the
 // letters is the slow part, so only those whose windows reach the change are read again.
-pub fn Band.refresh(edit self, board: Board, kit: Kit, top: Int, first: Int, end: Int) {
+pub fn Band.refresh(
+  edit self,
+  board: Board,
+  kit: Kit,
+  top: Int,
+  first: Int,
+  end: Int,
+  pricing: Pricing = Pricing {},
+) {
   strip = Strip.new(board, top, kit.font.height, kit.widest)
   strays = count_strays(board, top, kit.font.height)
   for index, stencil in kit.stencils {
@@ -62,7 +73,8 @@ pub fn Band.refresh(edit self, board: Board, kit: Kit, top: Int, first: Int, end
     stencil.slide(strip, max(first_left, 0), min(end_left, costs.size), (left, reading) => {
       wrong = reading.darkened + strays[left + stencil.width] - strays[left] - reading.hidden
       doubt = cost.lost_lead(reading.lead, stencil.healthy_lead())
-      shortfall = reading.shortfall + (reading.split?.shortfall else 0) + reading.excess
+      cuts = if pricing.counts_cuts { reading.cuts } else { 0 }
+      shortfall = reading.shortfall + (reading.split?.shortfall else 0) + reading.excess + cuts
       costs[left] = cost.wrong_lamp * wrong + doubt + cost.unreadable * shortfall
     })
   }

@@ -102,6 +102,38 @@ pub fn random_font(edit rng: random.Rng, letters: Str, max_width: Size, height: 
   Font { ..tiny_font(), name: "random", height, shapes }
 }
 
+// Makes a font whose letters have room for a word gap inside them. Some have dark columns of their
+// own.
+pub fn wide_font(edit rng: random.Rng, letters: Str) -> Font {
+  made = random_font(edit rng, letters, 12, 2 + rng.below(2))
+  var shapes = copy made.shapes
+  for edit shape in shapes {
+    for x in 1..shape.width - 1 {
+      if rng.below(4) > 0 { continue }
+      for edit row in shape.rows { row[x] = false }
+    }
+  }
+
+  least = 2 + rng.below(2)
+  Font {
+    ..made,
+    shapes,
+    letter_gap: Gap { least: 1, usual: 1, most: 1 },
+    word_gap: Gap { least, usual: least, most: least },
+  }
+}
+
+// Kills one or two runs of up to five columns.
+pub fn with_dead_columns(edit rng: random.Rng, take board: Board) -> Board {
+  for _ in 0..1 + rng.below(2) {
+    start = rng.below(board.width)
+    end = min(start + 1 + rng.below(5), board.width)
+    for edit row in board.rows { row[start..end].fill(:dead) }
+  }
+
+  board
+}
+
 pub fn with_random_gaps(edit rng: random.Rng, font: Font) -> Font {
   letter_gap = random_gap(edit rng, 1)
   word_gap = random_gap(edit rng, letter_gap.most + 1)

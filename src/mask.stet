@@ -22,6 +22,16 @@ pub fn cut(mask: [u64], start: Int, size: Int) -> Mask {
 
 pub fn count(mask: [u64]) -> Int { mask.sum(word => word.count_ones()) }
 
+// Whether any of the bits `first..end` is set in the first mask, and not in the second.
+pub inline fn has_any_but(mask: [u64], except: [u64], first: Size, end: Size) -> Bool {
+  for i in first / 64..words_for(end) {
+    (below, above) = (max(first - 64 * i, 0), max(64 * (i + 1) - end, 0))
+    if ((mask[i] & ~except[i]) <<% above) >> (below + above) != 0 { return true }
+  }
+
+  false
+}
+
 inline fn join(low: u64, high: u64, shift: Int) -> u64 {
   require 0 <= shift < 64
   claim every i in 0..64 {
@@ -39,4 +49,12 @@ test "a bit is found by every read that covers it" (bit: u8, start: u8) {
   set(edit mask, bit)
   offset = Int(bit) - Int(start)
   expect word_at(mask, start) == if 0 <= offset < 64 { u64(1) << offset } else { 0 }
+}
+
+test "a bit is found in every range that has it, unless it's excepted" (bit: u8, a: u8, b: u8) {
+  var mask = dark(32, 8)
+  set(edit mask, bit)
+  (first, end) = (Size(min(a, b)), Size(max(a, b)) + 1)
+  expect has_any_but(mask, dark(32, 8), first, end) == (first <= bit < end)
+  expect not has_any_but(mask, mask, first, end)
 }

@@ -1,6 +1,6 @@
 // The search in one font. It keeps its bands, so that the effect of a repair is quick to find.
 import parallel
-import ./band { Band }
+import ./band { Band, Pricing }
 import ./board { Board, Stretch }
 import ./cost { Cost }
 import ./font { Font }
@@ -76,12 +76,12 @@ pub fn Page.refresh(edit self, repaired: Board, stretch: Stretch) {
   }
 }
 
-// Returns what `least_cost` would be after that refresh.
-pub fn Page.cost_after_repair(self, repaired: Board, stretch: Stretch) -> Cost {
+// Returns what `least_cost` would be after that refresh, but for what the pricing leaves out.
+pub fn Page.cost_after_repair(self, repaired: Board, stretch: Stretch, pricing: Pricing) -> Cost {
   var lines = copy @lines
   for top in @tops_affected_by(stretch.y, repaired) {
     var band = copy @bands[top] else continue
-    band.refresh(repaired, @setter.kit, top, stretch.first, stretch.end)
+    band.refresh(repaired, @setter.kit, top, stretch.first, stretch.end, pricing)
     lines.store(top, @setter.line_costs(band))
   }
 

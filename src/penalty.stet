@@ -80,6 +80,29 @@ fn price_letter(board: Board, font: Font, letter: Placed) -> Int {
     + found.sum(price_repairs)
     + price_splitting(board, font, letter)
     + price_blotting(board, font, letter)
+    + price_cutting(board, font, letter)
+}
+
+// Prices the repairs that a letter needs to be seen in one piece. From one lit column to the next,
+// each repair is as far on as it can be: across less than a word gap, or else in the shape's next
+// column.
+fn price_cutting(board: Board, font: Font, letter: Placed) -> Int {
+  own = font.shapes[letter.shape]
+  drawn = List
+    .filled_by(own.width, x => letter.left + x)
+    .filter(x => own.rows.any(row => row[x - letter.left]))
+  lit = drawn.filter(x => not is_dark(board, font, letter, x))
+  var total = 0
+  for i in 1..lit.size {
+    var at = lit[i - 1]
+    while at < lit[i] {
+      ahead = drawn.filter(x => at < x <= lit[i])
+      at = ahead.last_where(x => x - at <= font.word_gap.least) else ahead[0]
+      if at < lit[i] { total += needed_repair }
+    }
+  }
+
+  total
 }
 
 // Prices the repairs that a letter needs for its wrong lamps to be under half of its shape's.

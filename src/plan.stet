@@ -1,5 +1,6 @@
 // Chooses among the fonts, and finds which repair would help most.
 import parallel
+import ./band { Pricing }
 import ./board { Board, Spot }
 import ./cost { Cost }
 import ./font { Font }
@@ -70,9 +71,10 @@ const batch_size = 8
 
 // Returns the lamp whose repair lowers the least cost most, or none if no single repair lowers it.
 //
-// A repair never raises a cost, so repairing a whole group does at least as well as repairing any
-// one of its lamps. The most promising groups are halved until only single lamps are left, and a
-// group is dropped as soon as it can't beat the best of those.
+// A repair can raise a cost only by lighting a letter's far side, which cuts the letter in two. So
+// if cuts aren't counted, repairing a whole group does at least as well as repairing any one of its
+// lamps. The most promising groups are halved until only single lamps are left, and a group is
+// dropped as soon as it can't beat the best of those.
 pub fn Plan.best_repair(self) -> Spot? {
   cost_now = @least_cost()
   var groups = Heap.of(@row_groups(cost_now), is_better), best: Group? = none
@@ -128,5 +130,6 @@ fn Plan.cost_after_repairing(self, group: Group) -> Cost {
   (first, last) = (group.spots[0], group.spots[group.spots.size - 1])
   stretch = board.Stretch { y: first.y, first: first.x, end: last.x + 1 }
   choice = @choices[group.choice]
-  choice.font_cost + choice.page.cost_after_repair(repaired, stretch)
+  pricing = Pricing { counts_cuts: group.spots.size == 1 }
+  choice.font_cost + choice.page.cost_after_repair(repaired, stretch, pricing)
 }

@@ -4,7 +4,7 @@ import ./built_in
 import ./frame { Placed }
 import ./helpers {
   board_of, disguising, random_board, random_font, roomy_font, tiny_font, with_random_gaps,
-  message_of, kept_to, with_random_columns,
+  message_of, kept_to, with_random_columns, wide_font, with_dead_columns,
 }
 import ./model
 import ./penalty
@@ -171,6 +171,7 @@ fn follows_rules(board: Board, font: Font, letters: [Placed]) -> Bool {
   letters.all(letter => rules.is_legible(board, font, letter))
     and letters.all(letter => rules.reads_as_one(board, font, letter))
     and letters.all(letter => rules.is_mostly_right(board, font, letter))
+    and letters.all(letter => rules.stays_whole(board, font, letter))
     and rules.keeps_words(board, font, letters)
     and not rules.has_false_mark(board, font, letters)
 }
@@ -202,6 +203,13 @@ fn case_with_dead_columns(seed: u64) -> Case {
   end = start + 1 + rng.below(3)
   for edit row in board.rows { row[start..end].fill(:dead) }
   Case { board, font, message: message_of(["AB", "ABA", "BA C"][rng.below(3)]) }
+}
+
+fn case_with_cut_letters(seed: u64) -> Case {
+  var rng = random.new(seed)
+  font = wide_font(edit rng, "AABC")
+  board = with_dead_columns(edit rng, random_board(edit rng, 9 + rng.below(14), font.height, 3))
+  Case { board, font, message: message_of(["A", "B", "AB"][rng.below(3)]) }
 }
 
 fn case_with_marks(seed: u64) -> Case {
@@ -257,6 +265,11 @@ test "and where dead columns could split a word" (seed: u64) {
   _ = expect_best_of_all_layouts(case_with_dead_columns(seed))
 }
 
+test "or cut a letter" (seed: u64) {
+  set_time_limit(120s)
+  _ = expect_best_of_all_layouts(case_with_cut_letters(seed))
+}
+
 test "and with ties and phrases" (seed: u64) {
   set_time_limit(120s)
   _ = expect_best_of_all_layouts(case_with_marks(seed))
@@ -281,6 +294,21 @@ test "so do the cases with columns" {
   set_time_limit(120s)
   cases = List.filled_by(100, seed => case_with_columns(u64(seed)))
   expect 25 <= cases.count(expect_best_of_all_layouts) <= 75
+}
+
+test "in plenty of the cases with wide letters, only a cut rules out some layout" {
+  set_time_limit(120s)
+  cases = List.filled_by(100, seed => case_with_cut_letters(u64(seed)))
+  expect 25 <= cases.count(expect_best_of_all_layouts) <= 75
+  expect 15 <= cases.count(case => {
+    Case { board, font, message } = case
+    model.all_layouts(board, font, message.symbols).any(letters => {
+      letter = letters[0]
+      rules.is_legible(board, font, letter)
+        and rules.is_mostly_right(board, font, letter)
+        and not rules.stays_whole(board, font, letter)
+    })
+  })
 }
 
 // Takes the board's other columns away, as a technician had to.

@@ -5,7 +5,7 @@ import ./font { Font }
 import ./message { Message }
 import ./helpers {
   board_of, random_board, random_font, tiny_font, with_random_gaps, message_of, kept_to,
-  with_random_columns,
+  with_random_columns, wide_font, with_dead_columns,
 }
 
 fn spots_for(message: Str, rows: Str, limit: Size = 9) -> List<(Int, Int)> {
@@ -94,6 +94,23 @@ test "each repair is the best there is, does what it says, and the list ends rea
   expect_best_repairs(seed, each(false, true))
 }
 
+test "the best lamp is found, though repairing it with its neighbor would cut the letter" {
+  font = Font.parse("""
+    name tail
+    letter-gap 1 1 1
+    word-gap 2 2 2
+    line-gap 1 1
+    letters A
+    #..######
+    .#.######
+    ..#######
+    """)
+
+  worn = board_of("x...xx... .x....... ..x......")
+  expect Plan.new(worn, [font], message_of("A")).best_repair() == Spot { x: 4, y: 0 }
+  expect_best_repairs_on(worn, [font], message_of("A"))
+}
+
 test "repairing a stray light can make another repair worthwhile" {
   // The I keeps a row below the center until both of these lamps are out.
   (worn, message) = (board_of("... *.* ... ... ... ... ..."), message_of("I"))
@@ -108,6 +125,14 @@ test "the same goes for wide letters, whose rivals reach well past them" (seed: 
   font = with_random_gaps(edit rng, random_font(edit rng, "AABCD", 9, 4 + rng.below(5)))
   board = random_board(edit rng, 18 + rng.below(14), 9 + rng.below(10), 1 + rng.below(8))
   expect_best_repairs_on(board, [font], message_of(["AB", "A B", "AB C"][rng.below(3)]))
+}
+
+test "and where a repair at a letter's far side could cut it in two" (seed: u64) {
+  set_time_limit(120s)
+  var rng = random.new(seed)
+  font = wide_font(edit rng, "AABC")
+  board = with_dead_columns(edit rng, random_board(edit rng, 9 + rng.below(14), font.height, 10))
+  expect_best_repairs_on(board, [font], message_of(["A", "B", "AB"][rng.below(3)]))
 }
 
 test "and for a message with marks, whose phases may change with each repair" (seed: u64) {

@@ -121,6 +121,7 @@ pub fn are_kept(board: Board, font: Font, letters: [Placed], symbols: [Symbol]) 
     and not parallel.map(letters, letter => is_legible(board, font, letter)).has(false)
     and not parallel.map(letters, letter => reads_as_one(board, font, letter)).has(false)
     and letters.all(letter => is_mostly_right(board, font, letter))
+    and letters.all(letter => stays_whole(board, font, letter))
     and keeps_words(board, font, letters)
     and not has_false_mark(board, font, letters)
 }
@@ -204,6 +205,29 @@ pub fn read_as_neighbors(board: Board, font: Font, first: Placed, second: Placed
   last_lit = first.left + (before.find_last(true) else -1)
   first_lit = second.left + (after.find(true) else after.size)
   first_lit - last_lit <= font.word_gap.least and read_as_two(board, font, first, second)
+}
+
+// Whether dead lamps open no word gap inside the letter.
+pub fn stays_whole(board: Board, font: Font, letter: Placed) -> Bool {
+  claim result == readable.stays_whole(board, font, letter)
+
+  lit = lit_columns(board, font, letter)
+  drawn = drawn_columns(font, letter)
+  for before in 0..lit.size {
+    if not lit[before] { continue }
+    run = lit[before + 1..].find(true) else continue
+    if run >= font.word_gap.least and drawn[before + 1..before + 1 + run].has(true) { return false }
+  }
+
+  true
+}
+
+fn drawn_columns(font: Font, letter: Placed) -> List<Bool> {
+  claim result.size == font.shapes[letter.shape].width
+  claim every x, is_drawn in result { is_drawn == readable.is_drawn_in(font, letter, x) }
+
+  own = font.shapes[letter.shape]
+  List.filled_by(own.width, x => own.rows.any(row => row[x]))
 }
 
 fn lit_columns(board: Board, font: Font, letter: Placed) -> List<Bool> {

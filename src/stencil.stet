@@ -16,7 +16,9 @@ pub type Stencil {
   pub readonly width: Size,
   overhang: Int,  // how many columns the window has on each side of the shape
   lit: Mask,
-  unlit: Mask,  // the rest of the shape's box
+  unlit: Mask,               // the rest of the shape's box
+  drawn_columns: List<Int>,  // those of the shape's that have a lit lamp
+  word_gap: Int,
   rivals: Rivals,
   splits: Splits?,
 }
@@ -29,10 +31,12 @@ pub data Reading {
   hidden: Int,     // stuck-on lamps under its strokes
   split: Split? = none,
   excess: Int = 0,  // the repairs that it would take to keep rule 12
+  cuts: Int = 0,    // and to leave no word gap inside it
 }
 
-// One or two rivals that are at least as close as a letter's own shape, or too many wrong lamps.
-pub type Misreading = one(Rival) | two(Rival, Rival) | blot
+// One or two rivals that are at least as close as a letter's own shape, too many wrong lamps, or a
+// word gap inside it.
+pub type Misreading = one(Rival) | two(Rival, Rival) | blot | cut
 
 // How many of a letter's lamps are dead, and how many columns at each of its sides that leaves
 // dark.
@@ -115,7 +119,17 @@ fn Stencil.new(font: Font, shape: Size, packed: [Mask], padding: Int) -> Stencil
     differences(lit, packed[index], (padding - overhang - offset) * font.height)
   })
 
-  Stencil { shape, width: own.width, overhang, lit, unlit, rivals: Rivals.new(others), splits }
+  Stencil {
+    shape,
+    width: own.width,
+    overhang,
+    lit,
+    unlit,
+    drawn_columns: List.filled_by(own.width, x => x).filter(x => own.rows.any(row => row[x])),
+    word_gap: font.word_gap.least,
+    rivals: Rivals.new(others),
+    splits,
+  }
 }
 
 fn differences(window: Mask, packed: Mask, start: Int) -> Mask {
@@ -159,8 +173,29 @@ pub inline fn Stencil.slide(self, strip: Strip, first: Int, end: Int, visit: fn(
     }
 
     excess = repairs_to_lead(lit_count - 2 * (darkened + blotted))
-    visit(left, Reading { lead, closest, shortfall, darkened, hidden, split, excess })
+    cuts = if darkened == 0 { 0 } else { @repairs_to_join(wrong, strip.height) }
+    visit(left, Reading { lead, closest, shortfall, darkened, hidden, split, excess, cuts })
   }
+}
+
+// Returns the fewest repairs that close each word gap which dead lamps have made inside the letter.
+// Going from left to right, each is put off until the next column would be too far from a lit one.
+fn Stencil.repairs_to_join(self, wrong: [u64], height: Size) -> Int {
+  if @width < @word_gap + 2 { return 0 }
+  var last_lit: Int? = none, previous = 0, needed = 0, pending = 0
+  for x in @drawn_columns {
+    if last_lit is some(last) and last < previous and x - last > @word_gap {
+      pending += 1
+      last_lit = previous
+    }
+
+    // Repairs count only once there's a lit lamp beyond them.
+    start = (@overhang + x) * height
+    if mask.has_any_but(@lit, wrong, start, start + height) { (last_lit, needed) = (x, pending) }
+    previous = x
+  }
+
+  needed
 }
 
 pub inline fn Stencil.wear(self, strip: Strip, left: Int) -> Wear {
@@ -188,6 +223,8 @@ pub fn Stencil.misreadings(self, strip: Strip, end: Int) -> List<Misreading?> {
   @slide(strip, 0, end, (_, reading) => {
     if reading.excess > 0 {
       found.push(Misreading.blot)
+    } else if reading.cuts > 0 {
+      found.push(Misreading.cut)
     } else if reading.lead <= 0 {
       found.push(Misreading.one(@rivals.all[reading.closest]))
     } else {

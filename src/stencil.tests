@@ -1,7 +1,9 @@
 import random
 import ./built_in
 import ./frame { Placed }
-import ./helpers { board_of, disguising, random_board, random_font, tiny_font }
+import ./helpers {
+  board_of, disguising, random_board, random_font, tiny_font, wide_font, with_dead_columns,
+}
 import ./rules
 
 fn readings(stencil: Stencil, font: Font, board: Board, top: Int) -> List<Reading> {
@@ -30,6 +32,7 @@ fn expect_plain_answers(font: Font, letters: Str, board: Board, top: Int) {
       expect (reading.lead > 0) == is_legible and (reading.shortfall == 0) == is_legible
       expect (reading.split is none) == rules.reads_as_one(board, font, letter)
       expect (reading.excess == 0) == rules.is_mostly_right(board, font, letter)
+      expect (reading.cuts == 0) == rules.stays_whole(board, font, letter)
     }
   }
 }
@@ -40,6 +43,13 @@ test "packed letters are legible just where the plain rule says" (seed: u64) {
   font = random_font(edit rng, "AABCD", 1 + rng.below(12), 1 + rng.below(12))
   board = random_board(edit rng, 1 + rng.below(16), font.height + 1, rng.below(100))
   expect_plain_answers(font, "AB", board, rng.below(2))
+}
+
+test "and where dead columns could cut them" (seed: u64) {
+  var rng = random.new(seed)
+  font = wide_font(edit rng, "AABC")
+  board = with_dead_columns(edit rng, random_board(edit rng, 20, font.height, 10))
+  expect_plain_answers(font, "AB", board, 0)
 }
 
 test "so are the built-in letters" {

@@ -80,6 +80,7 @@ spec fn reads_well(board: Board, font: Font, letter: Placed) -> Bool {
   reads_as_intended(board, font, letter)
     and readable.reads_as_one(board, font, letter)
     and readable.is_mostly_right(board, font, letter)
+    and readable.stays_whole(board, font, letter)
 }
 
 spec fn are_bad_neighbors(pairs: Set<(Placed, Placed)>, board: Board, font: Font) -> Bool {
@@ -125,6 +126,7 @@ fn is_misread(board: Board, font: Font, letter: Placed, misreading: Misreading) 
       and beside(letter, after) is some(second)
       and rules.is_mistaken_for_two(board, font, letter, first, second)
     :blot => not rules.is_mostly_right(board, font, letter)
+    :cut => not rules.stays_whole(board, font, letter)
   }
 }
 
