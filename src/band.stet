@@ -27,8 +27,9 @@ pub data Band {
 // The cost of the space before a line that starts at each column, and after one that ends there.
 pub data Margins { before: List<Cost>, after: List<Cost> }
 
-// What a refresh may leave out, when it's only to find a bound.
-pub data Pricing { counts_cuts: Bool = true }
+// What may be left out when a repair is only being tried. Whatever costs `ceiling` or more may be
+// given any other cost that's at least that.
+pub data Pricing { counts_cuts: Bool = true, ceiling: Cost = cost.impossible }
 
 // Stuck-on lamps that look like a character in the columns `left..end`, which may overhang the
 // board.
@@ -41,36 +42,37 @@ pub fn rows_affecting(top: Int, font_height: Int, board_height: Int) -> (Int, In
 }
 
 pub fn Band.new(board: Board, kit: Kit, top: Int) -> Band {
-  letters =
-    kit.stencils.map(stencil => List.filled(max(board.width - stencil.width + 1, 0), Cost(0)))
+  letters = kit.stencils.map(stencil => {
+    List.filled(max(board.width - stencil.width + 1, 0), Cost(cost.impossible))
+  })
+
   snags = List.filled(kit.seams.all.size, List<Snag>())
-  var band = Band { letters, gaps: [], margins: Margins { before: [], after: [] }, snags }
-  band.refresh(board, kit, top, 0, board.width)
-  band
+  blank = Band { letters, gaps: [], margins: Margins { before: [], after: [] }, snags }
+  blank.refreshed(board, kit, top, 0, board.width)
 }
 
-// Brings the band up to date after a change to the columns `first..end` of the board. Reading the
+// Returns the band as it is after repairs to the columns `first..end` of the board. Reading the
 // letters is the slow part, so only those whose windows reach the change are read again.
-pub fn Band.refresh(
-  edit self,
+pub fn Band.refreshed(
+  self,
   board: Board,
   kit: Kit,
   top: Int,
   first: Int,
   end: Int,
   pricing: Pricing = Pricing {},
-) {
+) -> Band {
   strip = Strip.new(board, top, kit.font.height, kit.widest)
   strays = count_strays(board, top, kit.font.height)
+  var letters = copy @letters
   for index, stencil in kit.stencils {
-    edit costs = @letters[index]
-    if stencil.is_drawn_like_two() {
-      costs.fill(cost.impossible)
-      continue
-    }
+    if stencil.is_drawn_like_two() { continue }
+    edit costs = letters[index]
 
+    // A letter that's skipped keeps its cost, which had reached the ceiling before the repairs too.
     (first_left, end_left) = stencil.lefts_reaching(first, end)
-    stencil.slide(strip, max(first_left, 0), min(end_left, costs.size), (left, reading) => {
+    lefts = (max(first_left, 0), min(end_left, costs.size))
+    stencil.slide(strip, lefts.0, lefts.1, pricing.ceiling, (left, reading) => {
       wrong = reading.darkened + strays[left + stencil.width] - strays[left] - reading.hidden
       doubt = cost.lost_lead(reading.lead, stencil.healthy_lead())
       cuts = if pricing.counts_cuts { reading.cuts } else { 0 }
@@ -79,21 +81,43 @@ pub fn Band.refresh(
     })
   }
 
-  @refresh_snags(kit, strip, first, end)
   marks = false_marks(kit, strip, strays)
-  @gaps = gap_costs(kit.font.word_gap.most, strays, marks)
-  @margins = margin_costs(kit.font.word_gap.usual, board.columns, strays, marks)
+  Band {
+    snags: @refreshed_snags(kit, strip, first, end, letters, pricing.ceiling),
+    letters,
+    gaps: gap_costs(kit.font.word_gap.most, strays, marks),
+    margins: margin_costs(kit.font.word_gap.usual, board.columns, strays, marks),
+  }
 }
 
-fn Band.refresh_snags(edit self, kit: Kit, strip: Strip, first: Int, end: Int) {
+// Leaves out snags that only letters at or over the ceiling could run into.
+fn Band.refreshed_snags(
+  self,
+  kit: Kit,
+  strip: Strip,
+  first: Int,
+  end: Int,
+  letters: [List<Cost>],
+  ceiling: Cost,
+) -> List<List<Snag>> {
   (first_left, end_left) = kit.seams.lefts_reaching(first, end)
-  for index, found in take kit.seams.snags(kit.stencils, strip, first_left, end_left) {
-    edit snags = @snags[index]
-    later = snags.split_off(snags.partition_point(snag => snag.left < end_left))
-    snags.truncate(snags.partition_point(snag => snag.left < first_left))
+  fresh = kit.seams.snags(kit.stencils, strip, first_left, end_left, (stencil, left) => {
+    letters[stencil][left] < ceiling
+  })
+
+  is_open = List.filled_by(kit.seams.board_width, left => {
+    letters.any(costs => left < costs.size and costs[left] < ceiling)
+  })
+
+  var all = List<List<Snag>>()
+  for index, found in take fresh {
+    var snags = @snags[index].filter(snag => snag.left < first_left and is_open[snag.left])
     snags.append(found)
-    snags.append(later)
+    snags.append(@snags[index].filter(snag => snag.left >= end_left and is_open[snag.left]))
+    all.push(snags)
   }
+
+  all
 }
 
 // Item x is how many of the stuck-on lamps that affect the band are to the left of column x.

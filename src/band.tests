@@ -44,9 +44,9 @@ test "a letter or a gap that's wider than the board has no costs" {
 test "refreshing near a repair gives the same band as starting again" (seed: u64) {
   var rng = random.new(seed)
   kit = Kit.new(random_font(edit rng, "AABCD", 5, 3), symbols_in("AABA"), 20)
-  var worn = random_board(edit rng, 20, 5, 50), band = Band.new(worn, kit, 1)
+  var worn = random_board(edit rng, 20, 5, 50)
+  band = Band.new(worn, kit, 1)
   spot = board.Spot { x: rng.below(20), y: rng.below(5) }
   worn.repair(spot)
-  band.refresh(worn, kit, 1, spot.x, spot.x + 1)
-  expect band == Band.new(worn, kit, 1)
+  expect band.refreshed(worn, kit, 1, spot.x, spot.x + 1) == Band.new(worn, kit, 1)
 }

@@ -70,7 +70,7 @@ pub fn Page.place(self) -> List<List<Placed>> {
 pub fn Page.refresh(edit self, repaired: Board, stretch: Stretch) {
   for top in @tops_affected_by(stretch.y, repaired) {
     if edit @bands[top] is some(band) {
-      band.refresh(repaired, @setter.kit, top, stretch.first, stretch.end)
+      band = band.refreshed(repaired, @setter.kit, top, stretch.first, stretch.end)
       @lines.store(top, @setter.line_costs(band))
     }
   }
@@ -80,8 +80,11 @@ pub fn Page.refresh(edit self, repaired: Board, stretch: Stretch) {
 pub fn Page.cost_after_repair(self, repaired: Board, stretch: Stretch, pricing: Pricing) -> Cost {
   var lines = copy @lines
   for top in @tops_affected_by(stretch.y, repaired) {
-    var band = copy @bands[top] else continue
-    band.refresh(repaired, @setter.kit, top, stretch.first, stretch.end, pricing)
+    before = @bands[top] else continue
+    band = before.refreshed(repaired, @setter.kit, top, stretch.first, stretch.end, pricing)
+
+    // A stuck-on lamp's repair changes a gap's cost, and a dead one's matters only under a letter.
+    if band.gaps == before.gaps and band.letters == before.letters { continue }
     lines.store(top, @setter.line_costs(band))
   }
 

@@ -1,5 +1,8 @@
+import random
 import ./frame
-import ./helpers { board_of, kept_to, tiny_font, symbols_in }
+import ./helpers {
+  board_of, kept_to, random_board, random_font, tiny_font, symbols_in, with_dead_columns,
+}
 import ./rules
 
 // Returns the best layout's frame, with a space after each row.
@@ -50,4 +53,23 @@ test "lines are broken to fit the message's columns, centered in them and priced
     == "......#.. ......#.. ......#.. ......... ......#.. ......#.. ......#.. "
   expect least_cost("I", kept_to(Board.healthy(9, 3), 5, 8)) == 20 * 2 * 2 / 9
   expect least_cost("O", kept_to(Board.healthy(9, 3), 5, 7)) == cost.impossible
+}
+
+test "a ceiling changes no cost that's under it, and brings none under it" (seed: u64) {
+  set_time_limit(120s)
+  var rng = random.new(seed)
+  font = random_font(edit rng, "AABC", 7, 3 + rng.below(3))
+  worn = with_dead_columns(edit rng, random_board(edit rng, 24, 7, rng.below(20)))
+  setter = Setter.new(font, symbols_in("ABA"), worn) catch _ { return }
+  page = Page.new(worn, setter, 1)
+  first = rng.below(20)
+  stretch = Stretch { y: rng.below(7), first, end: first + 1 + rng.below(4) }
+  var repaired = copy worn
+  repaired.rows[stretch.y][first..stretch.end].fill(:working)
+
+  exact = Page.new(repaired, setter, 1).least_cost()
+  for ceiling in [exact / 2, exact, min(exact + 1, cost.impossible), cost.unreadable] {
+    found = page.cost_after_repair(repaired, stretch, Pricing { ceiling })
+    expect min(found, ceiling) == min(exact, ceiling)
+  }
 }

@@ -87,7 +87,8 @@ pub fn Plan.best_repair(self) -> Spot? {
     }
 
     if halves.is_empty() { return best.map(lamp => lamp.spots[0]) }
-    priced = parallel.map(halves, half => Group { ..half, bound: @cost_after_repairing(half) })
+    priced =
+      parallel.map(halves, half => Group { ..half, bound: @cost_after_repairing(half, cost_now) })
     for half in take priced {
       if not half.may_win(cost_now, best) { continue }
       if half.spots.size == 1 { best = half } else { groups.push(half, is_better) }
@@ -124,12 +125,13 @@ fn Group.halves(self) -> List<Group> {
   @spots.chunks(@spots.size.ceil_div(2)).map(spots => Group { ..self, spots })
 }
 
-fn Plan.cost_after_repairing(self, group: Group) -> Cost {
+// The answer is exact only if it's under the ceiling.
+fn Plan.cost_after_repairing(self, group: Group, ceiling: Cost) -> Cost {
   var repaired = copy @board
   for spot in group.spots { repaired.repair(spot) }
   (first, last) = (group.spots[0], group.spots[group.spots.size - 1])
   stretch = board.Stretch { y: first.y, first: first.x, end: last.x + 1 }
   choice = @choices[group.choice]
-  pricing = Pricing { counts_cuts: group.spots.size == 1 }
-  choice.font_cost + choice.page.cost_after_repair(repaired, stretch, pricing)
+  pricing = Pricing { counts_cuts: group.spots.size == 1, ceiling: ceiling - choice.font_cost }
+  min(choice.font_cost + choice.page.cost_after_repair(repaired, stretch, pricing), cost.impossible)
 }

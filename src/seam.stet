@@ -26,7 +26,7 @@ pub data Snag { left: Int, costs: List<Cost> }
 pub type Seams {
   pub readonly all: List<Seam>,
   bridges: List<Bridges?>,  // by gap
-  board_width: Size,
+  pub readonly board_width: Size,
   word_gap: Int,
   reach: Int,  // how far a joint and its bridges can be from its second letter's left edge
 }
@@ -83,18 +83,23 @@ pub fn Seams.lefts_reaching(self, first: Int, end: Int) -> (Int, Int) {
   (max(first - @reach, 0), min(end + @reach, @board_width))
 }
 
-// Returns each seam's snags in the columns `first..end`, from left to right.
+// Returns each seam's snags in the columns `first..end`, from left to right. It looks at a stencil
+// only at the left columns where it's wanted.
 pub fn Seams.snags(
   self,
   stencils: [Stencil],
   strip: Strip,
   first: Int,
   end: Int,
+  is_wanted: fn(Size, Int) -> Bool,
 ) -> List<List<Snag>> {
   start = max(first - @reach, 0)
-  wear = stencils.map(stencil => {
+  wear = List.filled_by(stencils.size, index => {
+    stencil = stencils[index]
     count = max(min(end, @board_width - stencil.width + 1) - start, 0)
-    List.filled_by(count, i => stencil.wear(strip, start + i))
+    List.filled_by(count, i => {
+      if is_wanted(index, start + i) { some(stencil.wear(strip, start + i)) } else { none }
+    })
   })
 
   worst = wear.map(found => worst_of(found))
@@ -105,7 +110,8 @@ pub fn Seams.snags(
       (before, after) = (wear[joint.first], wear[joint.second])
       pitch = stencils[joint.first].width + joint.gap
       for i in max(first - start, pitch)..after.size {
-        price = @price(joint, strip, start + i, before[i - pitch], after[i], edit seen)
+        (some(one), some(other)) = (before[i - pitch], after[i]) else continue
+        price = @price(joint, strip, start + i, one, other, edit seen)
         if price == 0 { continue }
         costs[i].grow_to(seam.joints.size, 0)
         costs[i][index] = price
@@ -122,9 +128,10 @@ pub fn Seams.snags(
   })
 }
 
-fn worst_of(found: [Wear]) -> Wear {
+fn worst_of(found: [Wear?]) -> Wear {
   var worst = Wear { darkened: 0, dark_left: 0, dark_right: 0 }
-  for wear in found {
+  for item in found {
+    wear = item else continue
     worst.darkened = max(worst.darkened, wear.darkened)
     worst.dark_left = max(worst.dark_left, wear.dark_left)
     worst.dark_right = max(worst.dark_right, wear.dark_right)

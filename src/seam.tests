@@ -9,7 +9,7 @@ fn checked_snags(board: Board, font: Font, word: Str) -> List<List<Snag>> {
   stencils = stencil.stencils(font, Set.of(word.char_list()))
   seams = Seams.new(font, stencils, symbols_in(word), board.width)
   strip = Strip.new(board, 0, font.height, stencil.widest(font))
-  snags = seams.snags(stencils, strip, 0, board.width)
+  snags = seams.snags(stencils, strip, 0, board.width, (_, _) => true)
   for i, seam in seams.all {
     for j, joint in seam.joints {
       (before, after) = (stencils[joint.first], stencils[joint.second])

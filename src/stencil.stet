@@ -1,6 +1,7 @@
 // Slides packed letters across packed faults, to find how legible each is at each column.
 import ./batch { Contest, repairs_to_lead }
 import ./board { Board }
+import ./cost { Cost }
 import ./font { Font, Shape }
 import ./mask { Mask }
 import ./rivals { Rival, Rivals, Wrong }
@@ -147,8 +148,16 @@ pub fn Stencil.lefts_reaching(self, first: Int, end: Int) -> (Int, Int) {
   (first - @overhang - @width + 1, end + @overhang)
 }
 
-// Reads the letter at each of the columns `first..end`.
-pub inline fn Stencil.slide(self, strip: Strip, first: Int, end: Int, visit: fn(Int, Reading)) {
+// Reads the letter at each of the columns `first..end`. That's slow where many lamps are wrong, so
+// it skips those where the wrong lamps in its box are enough to make it cost `ceiling` or more.
+pub inline fn Stencil.slide(
+  self,
+  strip: Strip,
+  first: Int,
+  end: Int,
+  ceiling: Cost,
+  visit: fn(Int, Reading),
+) {
   lit_count = mask.count(@lit)
   var wrong = copy @lit
   for left in first..end {
@@ -164,6 +173,9 @@ pub inline fn Stencil.slide(self, strip: Strip, first: Int, end: Int, visit: fn(
       wrong_count += wrong[i].count_ones()
     }
 
+    excess = repairs_to_lead(lit_count - 2 * (darkened + blotted))
+    if cost.wrong_lamp * (darkened + blotted) + cost.unreadable * excess >= ceiling { continue }
+
     faults = Wrong { lamps: wrong, count: wrong_count }
     Contest { lead, closest, shortfall } = @rivals.compare(faults)
     split = if @splits is some(splits) {
@@ -172,7 +184,6 @@ pub inline fn Stencil.slide(self, strip: Strip, first: Int, end: Int, visit: fn(
       none
     }
 
-    excess = repairs_to_lead(lit_count - 2 * (darkened + blotted))
     cuts = if darkened == 0 { 0 } else { @repairs_to_join(wrong, strip.height) }
     visit(left, Reading { lead, closest, shortfall, darkened, hidden, split, excess, cuts })
   }
@@ -219,16 +230,15 @@ pub inline fn Stencil.wear(self, strip: Strip, left: Int) -> Wear {
 
 // Returns a way to misread the letter, if there is one, for each of the columns `0..end`.
 pub fn Stencil.misreadings(self, strip: Strip, end: Int) -> List<Misreading?> {
-  var found = List<Misreading?>()
-  @slide(strip, 0, end, (_, reading) => {
-    if reading.excess > 0 {
-      found.push(Misreading.blot)
-    } else if reading.cuts > 0 {
-      found.push(Misreading.cut)
+  // The slide skips just the blots.
+  var found = List<Misreading?>.filled(max(end, 0), :blot)
+  @slide(strip, 0, end, cost.unreadable, (left, reading) => {
+    found[left] = if reading.cuts > 0 {
+      Misreading.cut
     } else if reading.lead <= 0 {
-      found.push(Misreading.one(@rivals.all[reading.closest]))
+      Misreading.one(@rivals.all[reading.closest])
     } else {
-      found.push(reading.split.map(split => Misreading.two(split.first, split.second)))
+      reading.split.map(split => Misreading.two(split.first, split.second))
     }
   })
 

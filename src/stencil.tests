@@ -9,7 +9,10 @@ import ./rules
 fn readings(stencil: Stencil, font: Font, board: Board, top: Int) -> List<Reading> {
   var found = List<Reading>()
   strip = Strip.new(board, top, font.height, widest(font))
-  stencil.slide(strip, 0, board.width - stencil.width + 1, (_, reading) => found.push(reading))
+  stencil.slide(strip, 0, board.width - stencil.width + 1, cost.impossible, (_, reading) => {
+    found.push(reading)
+  })
+
   found
 }
 

@@ -143,7 +143,7 @@ fn suspect_neighbors(
   top: Int,
 ) -> List<(Placed, Placed)> {
   var suspects = List<(Placed, Placed)>()
-  for seam, snags in kit.seams.snags(kit.stencils, strip, 0, board.width) {
+  for seam, snags in kit.seams.snags(kit.stencils, strip, 0, board.width, (_, _) => true) {
     for index, joint in kit.seams.all[seam].joints {
       (before, after) = (kit.stencils[joint.first], kit.stencils[joint.second])
       for snag in snags {
