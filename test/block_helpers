@@ -1,0 +1,31 @@
+# A technician waits for the repair list, so a dead block may not make it much slower than the frame.
+# These compare the two by processor time, which holds on any machine.
+
+long='CRASH AHEAD RIGHT LANE CLOSED 2 MILES USE EXIT 42 FOR AIRPORT EXPECT DELAYS OF 20 MINUTES'
+
+# Prints a map of 400 by 96, with the top five lamps of its last column stuck on. The block's lamps
+# are dead, from its first column to its last, and from its first row to its last.
+block() {
+  awk -v left="$1" -v right="$2" -v top="$3" -v bottom="$4" 'BEGIN {
+    for (y = 1; y <= 96; y++) {
+      row = ""
+      for (x = 1; x <= 400; x++) {
+        is_dead = x >= left && x <= right && y >= top && y <= bottom
+        row = row (is_dead ? "x" : y <= 5 && x == 400 ? "*" : ".")
+      }
+      print row
+    }
+  }'
+}
+
+# Allows ten times as long as the frame alone takes, and 5 s more.
+expect_prompt_list() {
+  ("$PROGRAM" map "$@" --repairs 0 > frame; times) > used
+  limit=$(awk 'NR == 2 { split($1, t, /[ms]/); print int(10 * (60 * t[1] + t[2])) + 5 }' used)
+  (ulimit -t "$limit"; "$PROGRAM" map "$@" > out) || { echo "no list in $limit s: $*"; exit 1; }
+  [ "$(grep -c '^[1-5]\. Row ' out)" = 5 ]
+}
+
+expect_only_stray_lights() {
+  [ "$(grep -c 'column 400 (stuck on): puts out a stray light$' out)" = 5 ]
+}
