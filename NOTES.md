@@ -30,6 +30,7 @@ None.
 11. Giving the board's whole width as `--columns` is the same as leaving it out, and as quick.
 12. Every shown letter has fewer than half as many wrong lamps as its shape lights. Those are the dead
     lamps that its shape lights, and the stuck-on ones in its box that its shape leaves dark.
+13. A refusal blames the faults whenever a healthy board would show the message.
 
 ## Other rules
 - With `--columns`, lines are broken to fit those columns, centered in them and priced by the share of

@@ -164,6 +164,13 @@ fn answer(request: Request, repair_limit: Size) {
     every font in request.fonts { readable.cannot_show(request.board, font, request.message) }
   }
 
+  // Rule 13.
+  claim if fails Failure.refused(reason) {
+    reason == "no layout is readable with these faults" or every font in request.fonts {
+      readable.cannot_show(readable.as_new(request.board), font, request.message)
+    }
+  }
+
   claim before print(text) {
     any Plan.outcome(_) returned outcome {
       audit.is_true(outcome, request.board, request.fonts, request.message)

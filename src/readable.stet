@@ -67,6 +67,11 @@ pub spec fn cannot_show(board: Board, font: Font, message: Message) -> Bool {
   every phases: List<List<Placed>> { not shows_message(board, font, phases, message) }
 }
 
+// The same board and columns, with every lamp working.
+pub spec fn as_new(board: Board) -> Board {
+  Board { ..board, rows: board.rows.map(row => row.map(_ => Lamp.working)) }
+}
+
 // Every letter is one of the font's shapes, and its whole box is on the board and in the message's
 // columns (rule 10).
 pub spec fn fits(board: Board, font: Font, letters: [Placed]) -> Bool {
