@@ -69,6 +69,10 @@ None.
   and a repair may change the font or the phases. An empty list says "this frame" even of several.
 - Repairs are chosen one at a time, so the list for a refused message may not be the shortest that
   would do. Given a high enough `--repairs`, it always reaches a readable layout.
+- A refused message's repairs are ranked by a count of those that it needs, in which each way of
+  misreading it counts its own. While that's 2^24 or more, which takes very large letters, they aren't
+  ranked. The next is then the lamp that shows wrong nearest to the text, as a healthy board would have
+  it in the first font that's of use, or else the nearest that's stuck on.
 - Of two repairs that help equally, the first in reading order is listed. When none lowers the
   penalty, the next is the stray light that's nearest to the text. That's a stuck-on lamp, inside the
   message's columns, that no letter lights in some phase. Its distance is the least over those phases.

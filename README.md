@@ -183,6 +183,8 @@ rules:
   has just the lamps that are stuck on.
 - **Rule 12.** Each letter has fewer than half as many wrong lamps as its shape lights. That's also so if
   you count the pixels of its box that differ from its shape in the picture.
+- **Rule 13.** A refusal says "no layout is readable with these faults", unless no font could show the
+  message even with every lamp working.
 
 ### Proved outright
 - **Rule 4.** Each phase's picture has a `#` for each stuck-on lamp, and for each working lamp where one

@@ -33,7 +33,7 @@ pub data Pricing { counts_cuts: Bool = true, ceiling: Cost = cost.impossible }
 
 // Stuck-on lamps that look like a character in the columns `left..end`, which may overhang the
 // board.
-data FalseMark { left: Int, end: Int, cost: Cost }
+data FalseMark { left: Int, end: Int, shortfall: Int }
 
 // Returns the first row that affects a band, and the one after the last. A stuck-on lamp just above
 // or below a line is nearly as distracting as one in it.
@@ -77,7 +77,7 @@ pub fn Band.refreshed(
       doubt = cost.lost_lead(reading.lead, stencil.healthy_lead())
       cuts = if pricing.counts_cuts { reading.cuts } else { 0 }
       shortfall = reading.shortfall + (reading.split?.shortfall else 0) + reading.excess + cuts
-      costs[left] = cost.wrong_lamp * wrong + doubt + cost.unreadable * shortfall
+      costs[left] = cost.wrong_lamp * wrong + doubt + cost.of_repairs(shortfall)
     })
   }
 
@@ -141,7 +141,7 @@ fn false_marks(kit: Kit, strip: Strip, strays: [Int]) -> List<FalseMark> {
       if mark.lit_count > 2 * strays_in_reach { break }
       shortfall = mark.shortfall(strip, left)
       if shortfall > 0 {
-        found.push(FalseMark { left, end: left + mark.width, cost: cost.unreadable * shortfall })
+        found.push(FalseMark { left, end: left + mark.width, shortfall })
       }
     }
   }
@@ -155,12 +155,11 @@ fn gap_costs(most: Int, strays: [Int], marks: [FalseMark]) -> List<List<Cost>> {
   widest_gap = min(most, board_width)
   var gaps = List.filled_by(widest_gap + 1, width => List.filled(board_width - width + 1, Cost(0)))
 
-  // First charge each thing to the narrowest gap that holds it.
-  gaps[1] = stray_costs(strays)
+  // First count each mark's repairs in the narrowest gap that holds it.
   for mark in marks {
     width = mark.end - mark.left
     if width <= widest_gap and 0 <= mark.left and mark.end <= board_width {
-      gaps[width][mark.left] += mark.cost
+      gaps[width][mark.left] += mark.shortfall
     }
   }
 
@@ -172,6 +171,12 @@ fn gap_costs(most: Int, strays: [Int], marks: [FalseMark]) -> List<List<Cost>> {
     }
   }
 
+  for width in 1..=widest_gap {
+    for left, edit total in gaps[width] {
+      total = cost.of_repairs(total) + cost.wrong_lamp * (strays[left + width] - strays[left])
+    }
+  }
+
   gaps
 }
 
@@ -179,25 +184,23 @@ fn gap_costs(most: Int, strays: [Int], marks: [FalseMark]) -> List<List<Cost>> {
 // nearer side is in it, and for each of its stray lamps that's in the message's columns.
 fn margin_costs(margin: Int, columns: Columns, strays: [Int], marks: [FalseMark]) -> Margins {
   board_width = strays.size - 1
-  var by_last_column = stray_costs(strays)
-  by_last_column[..columns.first].fill(0)
-  by_last_column[columns.end..].fill(0)
-  var by_first_column = copy by_last_column
+  var by_last_column = List.filled(board_width, 0), by_first_column = copy by_last_column
   for mark in marks {
-    if mark.end <= board_width { by_last_column[mark.end - 1] += mark.cost }
-    if mark.left >= 0 { by_first_column[mark.left] += mark.cost }
+    if mark.end <= board_width { by_last_column[mark.end - 1] += mark.shortfall }
+    if mark.left >= 0 { by_first_column[mark.left] += mark.shortfall }
   }
 
   Margins {
-    before: List.filled_by(board_width + 1, x => by_last_column[max(x - margin, 0)..x].sum()),
-    after: List.filled_by(
-      board_width + 1,
-      x => by_first_column[x..min(x + margin, board_width)].sum(),
-    ),
+    before: List.filled_by(board_width + 1, x => {
+      margin_cost(max(x - margin, 0), x, columns, strays, by_last_column)
+    }),
+    after: List.filled_by(board_width + 1, x => {
+      margin_cost(x, min(x + margin, board_width), columns, strays, by_first_column)
+    }),
   }
 }
 
-// Returns the cost of each column's stray lamps.
-fn stray_costs(strays: [Int]) -> List<Cost> {
-  List.filled_by(strays.size - 1, x => cost.wrong_lamp * (strays[x + 1] - strays[x]))
+fn margin_cost(first: Int, end: Int, columns: Columns, strays: [Int], shortfalls: [Int]) -> Cost {
+  (left, right) = (first.clamp(columns.first, columns.end), end.clamp(columns.first, columns.end))
+  cost.of_repairs(shortfalls[first..end].sum()) + cost.wrong_lamp * (strays[right] - strays[left])
 }

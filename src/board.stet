@@ -70,6 +70,11 @@ pub fn Board.healthy(width: Size, height: Size) -> Board {
   Board { width, rows, columns: Columns.all(width) }
 }
 
+// Returns the same board and columns, with every lamp working.
+pub fn Board.as_new(self) -> Board {
+  Board { ..self, rows: @rows.map(row => row.map(_ => Lamp.working)) }
+}
+
 pub fn Board.parse(file: Str) -> Board {
   claim if succeeds {
     result.columns.first == 0 and result.columns.end == result.width

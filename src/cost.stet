@@ -2,13 +2,19 @@
 
 pub type Cost = Int where 0 <= it <= impossible
 
-// The cost of something that doesn't fit. Three costs can be added without overflow.
+// The cost of something that doesn't fit, and where a sum of costs stops. Three costs can be added
+// without overflow.
 pub const impossible = 1 << 61
 
 // The cost of each repair that stands between a layout and being readable. It outweighs all the
 // points below, so any readable layout beats any other. Pricing the unreadable ones, and not ruling
 // them out, lets the same search say which repairs bring a refused message closer.
 pub const unreadable = 1 << 32
+
+// Each rival counts its own repairs, so very large letters can need more than a cost could hold.
+// Costs are exact below this one. From here on, they say only that a layout is far from readable.
+pub const countless = most_counted * unreadable
+const most_counted = 1 << 24
 
 pub const wrong_lamp = 10    // for each lamp that shows wrong in a line, or next to it
 pub const later_font = 60    // for each font that's listed before the one used
@@ -26,6 +32,8 @@ const doubt = 60
 const empty_line = 20
 
 pub fn is_readable(cost: Cost) -> Bool { cost < unreadable }
+
+pub inline fn of_repairs(count: Int) -> Cost { unreadable * min(count, most_counted) }
 
 // Returns the cost of the part of a letter's lead that the faults have taken.
 pub inline fn lost_lead(lead: Int, healthy_lead: Int) -> Int {

@@ -187,6 +187,7 @@ fn answer(request: Request, repair_limit: Size) {
   Request { board, fonts, message } = request
   plan = Plan.new(board, fonts, message) catch e {
     refusal.confirm(board, fonts, message)
+    if board.as_new() != board { refusal.confirm(board.as_new(), fonts, message) }
     fail Failure.refused(report.obstacles(fonts, e))
   }
 

@@ -40,27 +40,39 @@ pub fn Page.new(board: Board, take setter: Setter, phase_limit: PhaseCount) -> P
 
 fn Page.font(self) -> read Font { @setter.kit.font }
 
-// Returns the cost of the best layout, which is `cost.impossible` if no repairs would give one.
+// Returns the cost of the best layout, which is `cost.impossible` if no repairs would give one. It
+// may be if they're countless, too.
 pub fn Page.least_cost(self) -> Cost { @least_cost_of(@lines) }
 
 fn Page.least_cost_of(self, lines: Lines) -> Cost {
   @phasing.best_division(lines, @font())?.cost else cost.impossible
 }
 
-// Says why the least cost is `cost.impossible`.
-pub fn Page.obstacle(self, board_height: Size) -> Obstacle {
-  healthy = Lines.new(board_height, @bands.size, @healthy_costs)
-  is_misread = @phasing.best_division(healthy, @font())?.cost == cost.impossible
-  if is_misread { :one_like_two } else { :too_long }
+// Says why the message couldn't be shown even if every lamp worked, if that's so.
+pub fn Page.obstacle(self, board_height: Size) -> Obstacle? {
+  if @least_cost() < cost.impossible { return none }
+  division = @phasing.best_division(@healthy_lines(board_height), @font()) else return :too_long
+  if division.cost == cost.impossible { :one_like_two } else { none }
+}
+
+fn Page.healthy_lines(self, board_height: Size) -> Lines {
+  Lines.new(board_height, @bands.size, @healthy_costs)
 }
 
 // Returns the letters of each phase of the best layout. The message has to fit.
-pub fn Page.place(self) -> List<List<Placed>> {
-  division = @phasing.best_division(@lines, @font()) else panic("the message fits")
+pub fn Page.place(self) -> List<List<Placed>> { @place_by(@lines, @bands) }
+
+// The same, if every lamp worked.
+pub fn Page.place_as_new(self, board_height: Size) -> List<List<Placed>> {
+  @place_by(@healthy_lines(board_height), List<Band?>.filled(@bands.size, none))
+}
+
+fn Page.place_by(self, lines: Lines, bands: [Band?]) -> List<List<Placed>> {
+  division = @phasing.best_division(lines, @font()) else panic("the message fits")
   List.filled_by(division.ends.size, phase => {
     first = division.ends.get(phase - 1) else 0
-    @lines.passage(first, division.ends[phase]).best_runs(@font()).flat_map(run => {
-      band = @bands[run.top] else @healthy_band
+    lines.passage(first, division.ends[phase]).best_runs(@font()).flat_map(run => {
+      band = bands[run.top] else @healthy_band
       @setter.place(band, run.top, first + run.first, first + run.end)
     })
   })

@@ -38,14 +38,20 @@ pub fn Plan.new(board: Board, fonts: [Font], message: Message) -> Plan {
 
 fn Choice.new(board: Board, fonts: [Font], font: Size, message: Message) -> Choice {
   page = Page.new(board, Setter.new(fonts[font], message.symbols, board), message.phase_limit)
-  if page.least_cost() == cost.impossible { fail page.obstacle(board.height()) }
+  if page.obstacle(board.height()) is some(obstacle) { fail obstacle }
   Choice { font, font_cost: cost.later_font * font, page }
 }
 
-fn Choice.total(self) -> Cost { @font_cost + @page.least_cost() }
+fn Choice.total(self) -> Cost { @total_with(@page.least_cost()) }
 
+fn Choice.total_with(self, page_cost: Cost) -> Cost { min(@font_cost + page_cost, cost.countless) }
+
+// While the repairs that are needed are countless, progress is measured by the faults that are
+// left.
 pub fn Plan.least_cost(self) -> Cost {
-  @choices.map(choice => choice.total()).min() else panic("a plan has a font")
+  least = @choices.map(choice => choice.total()).min() else panic("a plan has a font")
+  if least < cost.countless { return least }
+  least + @board.rows.sum(row => row.count(lamp => lamp is not :working))
 }
 
 // Returns none if no allowed layout is readable.
@@ -53,6 +59,11 @@ pub fn Plan.best_layout(self) -> Layout? {
   best = @choices.min_by(choice => choice.total()) else panic("a plan has a font")
   if not cost.is_readable(best.total()) { return none }
   Layout { font: best.font, phases: best.page.place() }
+}
+
+// Returns the best layout if every lamp worked, in the first font that has one.
+pub fn Plan.layout_as_new(self) -> Layout {
+  Layout { font: @choices[0].font, phases: @choices[0].page.place_as_new(@board.height()) }
 }
 
 pub fn Plan.outcome(self) -> Outcome { Outcome { cost: @least_cost(), layout: @best_layout() } }
@@ -70,6 +81,7 @@ data Group { bound: Cost, choice: Size, spots: List<Spot> }
 const batch_size = 8
 
 // Returns the lamp whose repair lowers the least cost most, or none if no single repair lowers it.
+// That cost may not be countless.
 //
 // A repair can raise a cost only by lighting a letter's far side, which cuts the letter in two. So
 // if cuts aren't counted, repairing a whole group does at least as well as repairing any one of its
@@ -112,7 +124,7 @@ fn Plan.row_groups(self, cost_to_beat: Cost) -> List<Group> {
   for index, choice in @choices {
     if choice.font_cost >= cost_to_beat { continue }
     groups.append(parallel.map(rows, spots => {
-      bound = choice.font_cost + choice.page.bound_after_repair(@board, spots[0].y)
+      bound = choice.total_with(choice.page.bound_after_repair(@board, spots[0].y))
       Group { bound, choice: index, spots }
     }))
   }
@@ -133,5 +145,5 @@ fn Plan.cost_after_repairing(self, group: Group, ceiling: Cost) -> Cost {
   stretch = board.Stretch { y: first.y, first: first.x, end: last.x + 1 }
   choice = @choices[group.choice]
   pricing = Pricing { counts_cuts: group.spots.size == 1, ceiling: ceiling - choice.font_cost }
-  min(choice.font_cost + choice.page.cost_after_repair(repaired, stretch, pricing), cost.impossible)
+  choice.total_with(choice.page.cost_after_repair(repaired, stretch, pricing))
 }

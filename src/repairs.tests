@@ -1,7 +1,7 @@
 import random
 import ./audit
 import ./board { Board }
-import ./font { Font }
+import ./font { Font, Shape }
 import ./message { Message }
 import ./helpers {
   board_of, random_board, random_font, tiny_font, with_random_gaps, message_of, kept_to,
@@ -197,4 +197,33 @@ test "a lamp that no phase hides is as near as the nearest phase's text" {
   (worn.rows[0][10], worn.rows[2][0]) = (:stuck_on, :stuck_on)
   plan = Plan.new(worn, [tiny_font()], message_of(each("T||TTTTT", "TTTTT||T")))
   expect most_worthwhile(plan, 9).map(repair => repair.spot.x) == [0, 10]
+}
+
+// Its A is a hollow box of 64 by 64, and each other letter is solid but for one lamp.
+fn giant_font() -> Font {
+  shapes = List.filled_by(26, i => {
+    rows = List.filled_by(64, y => List.filled_by(64, x => {
+      if i == 0 { x is 0 | 63 or y is 0 | 63 } else { (x, y) != (i, 1) }
+    }))
+
+    Shape { letter: Char(u8(65 + i)), is_alternate: false, width: 64, rows }
+  })
+
+  Font { ..tiny_font(), height: 64, letter_gap: font.Gap { least: 1, usual: 1, most: 1 }, shapes }
+}
+
+test "countless repairs begin with the wrong lamps in a healthy board's letters" {
+  set_time_limit(120s)
+  var worn = Board.healthy(196, 64)
+  for edit row in worn.rows { row.fill(:stuck_on) }
+  (worn.rows[0][5], worn.rows[1][2]) = (:dead, :dead)
+  (fonts, message) = ([giant_font()], message_of("AAA"))
+  plan = Plan.new(worn, fonts, message)
+  expect plan.least_cost() >= cost.countless
+
+  // The first A is in columns 1 to 64. It hides the top row, and has no use for the other dead
+  // lamp.
+  listed = most_worthwhile(plan, 2)
+  expect listed.map(repair => repair.spot) == [Spot { x: 5, y: 0 }, Spot { x: 3, y: 1 }]
+  expect audit.repairs_hold(worn, fonts, message, plan.outcome(), listed)
 }

@@ -164,7 +164,7 @@ inline fn Seams.price(
     shortfall += bridges.shortfall(pair, strip, left, darkened, edit seen)
   }
 
-  cost.unreadable * shortfall
+  cost.of_repairs(shortfall)
 }
 
 // Returns how many repairs it takes for two letters to have fewer than `limit` dark columns on the

@@ -174,7 +174,7 @@ pub inline fn Stencil.slide(
     }
 
     excess = repairs_to_lead(lit_count - 2 * (darkened + blotted))
-    if cost.wrong_lamp * (darkened + blotted) + cost.unreadable * excess >= ceiling { continue }
+    if cost.wrong_lamp * (darkened + blotted) + cost.of_repairs(excess) >= ceiling { continue }
 
     faults = Wrong { lamps: wrong, count: wrong_count }
     Contest { lead, closest, shortfall } = @rivals.compare(faults)
