@@ -131,10 +131,38 @@ lamps, so one in the only row between two lines is charged to each.
 Each lamp on the repair list is the one that lowers the penalty most, after those above it, even if
 that takes another font or other phases.
 
-On four cores with AVX-512, a 96 by 27 board with 40 faults takes 0.16 s, and a 400 by 96 board with
-400 faults takes 1.5 s. Most of that goes on the repair list, which takes about 20 s if 4,000 lamps
-have failed, and 10 s if every lamp of the smaller board has. `--repairs 0` skips it. Six phrases in up
-to three phases take 0.2 to 0.7 s on the smaller board with its 40 faults.
+When a message is refused, the list is ranked by how many repairs it still needs. Very large letters on
+a badly failed board can need too many to count. The list then has the lamps that show wrong, beginning
+with those in the letters, as a healthy board would place them.
+
+## How long it takes
+These were measured on four cores with AVX-512, with the default of five repairs. Another machine with
+four cores took up to twice as long. Most of the time usually goes on the repair list, which
+`--repairs 0` skips. The short message is RIGHT LANE CLOSED AHEAD MERGE LEFT, and the long one has 17 words.
+
+| Board | Faults | Message and font | Time |
+|-|-|-|-|
+| 96 by 27 | 40 | short | 0.13 s |
+| 96 by 27 | 40 | six phrases in up to three phases | 0.3 s |
+| 400 by 96 | 400 | long | 1 s |
+| 400 by 96 | the left half dead | long | 6 s |
+| 400 by 96 | 48 dead columns | short, in a font 21 high | 7 s |
+
+Some things stay costly: thousands of scattered faults, large fonts, most of all beside stuck-on lamps,
+and a refused message on a board that has largely failed.
+
+| Board | Faults | Message and font | Time |
+|-|-|-|-|
+| 400 by 96 | 4,000 | long | 16 s |
+| 400 by 96 | 400 | short, in a font 21 high | 10 s |
+| 400 by 96 | 400 | ROAD CLOSED, in a font 42 high | 30 s, or 2 s with no list |
+| 400 by 96 | 48 stuck-on columns | short, in a font 21 high | 70 s |
+| 96 by 27 | all dead | short | 21 s (38 s on the other machine), or 0.1 s with no list |
+| 400 by 96 | all dead | ROAD CLOSED | 280 s, or 1 s with no list |
+| 400 by 96 | all dead | 800 random characters | 24 s and 4.6 GB of memory, with no list |
+| 231 by 32 | all stuck on | 7 letters of 32 by 32 | 67 s |
+| 3870 by 128 | all stuck on | 30 letters of 128 by 128 | 97 s |
+| 321 by 320 | all stuck on | one letter of 320 by 320 | 22 s and 4.1 GB of memory |
 
 ## Look at the frame before you use it
 A frame that's passed as readable can still be misread in these ways:
@@ -228,4 +256,8 @@ rules:
   and penalty are also compared with those on a board that's cut down to them.
 - **Rule 11.** The board's whole width is compared with no `--columns` on a few examples. Its speed was only
   measured by hand.
-- The order of stray lights, the reason that's given for a refusal, and the messages about bad input.
+- That a dead block doesn't hold up the list of a message that's shown. test/blocks.sh and slow/blocks.sh
+  allow it ten times the frame's processor time.
+- The order of stray lights, and of repairs that are too many to count.
+- What a refusal says of each font, that it blames the faults only if a healthy board would do, and the
+  messages about bad input.
