@@ -1,10 +1,5 @@
 # Notes
 
-## Open questions about the spec
-- Does a list have to be ranked when very large letters are far from readable? The ticket asks only for
-  "a repair list", and ranking its 124,800 lamps would take hours. So past the count that's given under
-  "Other rules", they're listed by their nearness to the text.
-
 ## Rules that must always hold
 1. Every letter that drivers see is closer, by pixel count, to the intended letter than to any other
    in its font, or to a blank. A tie isn't closer.
