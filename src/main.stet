@@ -164,7 +164,7 @@ fn answer(request: Request, repair_limit: Size) {
     every font in request.fonts { readable.cannot_show(request.board, font, request.message) }
   }
 
-  // Rule 13.
+  // Rule 11.
   claim if fails Failure.refused(reason) {
     reason == "no layout is readable with these faults" or every font in request.fonts {
       readable.cannot_show(readable.as_new(request.board), font, request.message)
