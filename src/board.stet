@@ -71,7 +71,7 @@ pub fn Board.healthy(width: Size, height: Size) -> Board {
 }
 
 // Returns the same board and columns, with every lamp working.
-pub fn Board.as_new(self) -> Board {
+pub fn Board.if_healthy(self) -> Board {
   Board { ..self, rows: @rows.map(row => row.map(_ => Lamp.working)) }
 }
 

@@ -167,7 +167,7 @@ fn answer(request: Request, repair_limit: Size) {
   // Rule 11.
   claim if fails Failure.refused(reason) {
     reason == "no layout is readable with these faults" or every font in request.fonts {
-      readable.cannot_show(readable.as_new(request.board), font, request.message)
+      readable.cannot_show(readable.if_healthy(request.board), font, request.message)
     }
   }
 
@@ -186,8 +186,7 @@ fn answer(request: Request, repair_limit: Size) {
 
   Request { board, fonts, message } = request
   plan = Plan.new(board, fonts, message) catch e {
-    refusal.confirm(board, fonts, message)
-    if board.as_new() != board { refusal.confirm(board.as_new(), fonts, message) }
+    refusal.confirm_hopeless(board, fonts, message)
     fail Failure.refused(report.obstacles(fonts, e))
   }
 

@@ -63,7 +63,7 @@ fn Page.healthy_lines(self, board_height: Size) -> Lines {
 pub fn Page.place(self) -> List<List<Placed>> { @place_by(@lines, @bands) }
 
 // The same, if every lamp worked.
-pub fn Page.place_as_new(self, board_height: Size) -> List<List<Placed>> {
+pub fn Page.place_if_healthy(self, board_height: Size) -> List<List<Placed>> {
   @place_by(@healthy_lines(board_height), List<Band?>.filled(@bands.size, none))
 }
 

@@ -62,8 +62,8 @@ pub fn Plan.best_layout(self) -> Layout? {
 }
 
 // Returns the best layout if every lamp worked, in the first font that has one.
-pub fn Plan.layout_as_new(self) -> Layout {
-  Layout { font: @choices[0].font, phases: @choices[0].page.place_as_new(@board.height()) }
+pub fn Plan.layout_if_healthy(self) -> Layout {
+  Layout { font: @choices[0].font, phases: @choices[0].page.place_if_healthy(@board.height()) }
 }
 
 pub fn Plan.outcome(self) -> Outcome { Outcome { cost: @least_cost(), layout: @best_layout() } }

@@ -68,7 +68,7 @@ pub spec fn cannot_show(board: Board, font: Font, message: Message) -> Bool {
 }
 
 // The same board and columns, with every lamp working.
-pub spec fn as_new(board: Board) -> Board {
+pub spec fn if_healthy(board: Board) -> Board {
   Board { ..board, rows: board.rows.map(row => row.map(_ => Lamp.working)) }
 }
 

@@ -14,8 +14,22 @@ import ./survey { Survey, is_true_of }
 // Whether a symbol may be at each place on a line, by shape and left column.
 type Reached = List<List<Bool>>
 
+// Confirms a refusal that blames the fonts, and not the faults. That takes two checks, since rule 5
+// is about the board as it is and rule 11 about a healthy one, and nothing proves that either
+// follows from the other.
+pub fn confirm_hopeless(board: Board, fonts: [Font], message: Message) {
+  claim every font in fonts { readable.cannot_show(board, font, message) }
+  claim every font in fonts {
+    readable.cannot_show(readable.if_healthy(board), font, message)
+  }
+
+  confirm(board, fonts, message)
+  healthy = board.if_healthy()
+  if healthy != board { confirm(healthy, fonts, message) }
+}
+
 // A search that refuses a message that could be shown has a bug.
-pub fn confirm(board: Board, fonts: [Font], message: Message) {
+fn confirm(board: Board, fonts: [Font], message: Message) {
   claim every font in fonts { readable.cannot_show(board, font, message) }
 
   if not fonts.all(font => is_justified(board, font, message)) {

@@ -40,7 +40,7 @@ fn stray_light(plan: Plan) -> Spot? {
 // Repairs that are countless can't be ranked, so this works toward a healthy board's layout. Once
 // no lamp shows wrong there, one that a letter hides may still spoil its neighbor.
 fn first_of_countless(plan: Plan) -> Spot {
-  layout = plan.layout_as_new()
+  layout = plan.layout_if_healthy()
   wrong = nearest_fault(plan, layout, (_, lamp, is_drawn) => lamp.is_lit(is_drawn) != is_drawn)
   (wrong else nearest_fault(plan, layout, (_, lamp, _) => lamp is :stuck_on))
     else panic("some fault spoils the layout")
