@@ -1,21 +1,23 @@
 import random
 import ./frame
 import ./helpers {
-  board_of, kept_to, random_board, random_font, tiny_font, symbols_in, with_dead_columns,
+  board_of, kept_to, message_of, random_board, random_font, tiny_font, symbols_in,
+  with_dead_columns,
 }
 import ./rules
 
+fn page_for(message: Str, board: Board) -> Page {
+  Page.new(board, [tiny_font()], 0, message_of(message))
+}
+
 // Returns the best layout's frame, with a space after each row.
 fn lay_out(message: Str, board: Board) -> Text {
+  [letters] = page_for(message, board).best_layout().phases else panic("there's one phase")
   symbols = symbols_in(message)
-  setter = Setter.new(tiny_font(), symbols, board)
-  [letters] = Page.new(board, setter, 1).place() else panic("there's one phase")
   frame.picture(rules.checked_frame(board, tiny_font(), letters, symbols)).replace("\n", " ")
 }
 
-fn least_cost(message: Str, board: Board) -> Cost {
-  Page.new(board, Setter.new(tiny_font(), symbols_in(message), board), 1).least_cost()
-}
+fn least_cost(message: Str, board: Board) -> Cost { page_for(message, board).least_cost() }
 
 test "lines are centered, with the usual gap if there's room" {
   expect lay_out("I I", Board.healthy(1, 10)) == ". # # # . . # # # . "
@@ -41,10 +43,10 @@ test "a tie or a phrase holds the break where it is, whatever the faults" {
     == "..#.. ..#.. ..#.. ..... #...# #...# #...# "
 }
 
-test "a message that doesn't fit is impossible, and one that's spoiled is only unreadable" {
-  expect least_cost("O", Board.healthy(2, 3)) == cost.impossible
-  expect least_cost("O", Board.healthy(3, 2)) == cost.impossible
-  expect least_cost("O O", Board.healthy(8, 6)) == cost.impossible
+test "a message that doesn't fit has no page, and one that's spoiled is only unreadable" {
+  expect page_for("O", Board.healthy(2, 3)) fails :too_long
+  expect page_for("O", Board.healthy(3, 2)) fails :too_long
+  expect page_for("O O", Board.healthy(8, 6)) fails :too_long
   expect least_cost("O", board_of("... ..x ...")) == cost.unreadable + cost.wrong_lamp
 }
 
@@ -52,7 +54,7 @@ test "lines are broken to fit the message's columns, centered in them and priced
   expect lay_out("I I", kept_to(Board.healthy(9, 7), 5, 8))
     == "......#.. ......#.. ......#.. ......... ......#.. ......#.. ......#.. "
   expect least_cost("I", kept_to(Board.healthy(9, 3), 5, 8)) == 20 * 2 * 2 / 9
-  expect least_cost("O", kept_to(Board.healthy(9, 3), 5, 7)) == cost.impossible
+  expect page_for("O", kept_to(Board.healthy(9, 3), 5, 7)) fails :too_long
 }
 
 test "a ceiling changes no cost that's under it, and brings none under it" (seed: u64) {
@@ -60,15 +62,15 @@ test "a ceiling changes no cost that's under it, and brings none under it" (seed
   var rng = random.new(seed)
   font = random_font(edit rng, "AABC", 7, 3 + rng.below(3))
   worn = with_dead_columns(edit rng, random_board(edit rng, 24, 7, rng.below(20)))
-  setter = Setter.new(font, symbols_in("ABA"), worn) catch _ { return }
-  page = Page.new(worn, setter, 1)
+  (fonts, index, message) = ([font, font], each(0, 1), message_of("ABA"))
+  page = Page.new(worn, fonts, index, message) catch _ { return }
   first = rng.below(20)
   stretch = Stretch { y: rng.below(7), first, end: first + 1 + rng.below(4) }
   var repaired = copy worn
   repaired.rows[stretch.y][first..stretch.end].fill(:working)
 
-  exact = Page.new(repaired, setter, 1).least_cost()
-  for ceiling in [exact / 2, exact, min(exact + 1, cost.impossible), cost.unreadable] {
+  exact = Page.new(repaired, fonts, index, message).least_cost()
+  for ceiling in [exact / 2, exact, exact + 1, cost.unreadable] {
     found = page.cost_after_repair(repaired, stretch, Pricing { ceiling })
     expect min(found, ceiling) == min(exact, ceiling)
   }

@@ -5,15 +5,13 @@ import ./board { Board, Spot }
 import ./cost { Cost }
 import ./font { Font }
 import ./frame { Layout }
-import ./line { Obstacle, Setter }
+import ./line { Obstacle }
 import ./message { Message }
 import ./page { Page }
 
 // The search's state for one message on one board, in each font that could show the message if
 // every lamp worked.
-pub type Plan { pub readonly board: Board, pub readonly fonts: List<Font>, choices: List<Choice> }
-
-data Choice { font: Size, font_cost: Cost, page: Page }
+pub type Plan { pub readonly board: Board, pub readonly fonts: List<Font>, pages: List<Page> }
 
 // The least cost of any layout, and the layout that has it, if that's readable.
 pub data Outcome { cost: Cost, layout: Layout? }
@@ -25,57 +23,42 @@ pub data Hopeless { obstacles: List<Obstacle> }
 pub fn Plan.new(board: Board, fonts: [Font], message: Message) -> Plan {
   require message.symbols.first()?.starts_word == true
 
-  var choices = List<Choice>(), obstacles = List<Obstacle>()
+  var pages = List<Page>(), obstacles = List<Obstacle>()
   for index in 0..fonts.size {
-    choices.push(Choice.new(board, fonts, index, message)) catch obstacle {
-      obstacles.push(obstacle)
-    }
+    pages.push(Page.new(board, fonts, index, message)) catch obstacle { obstacles.push(obstacle) }
   }
 
-  if choices.is_empty() { fail Hopeless { obstacles } }
-  Plan { board, fonts, choices }
+  if pages.is_empty() { fail Hopeless { obstacles } }
+  Plan { board, fonts, pages }
 }
-
-fn Choice.new(board: Board, fonts: [Font], font: Size, message: Message) -> Choice {
-  page = Page.new(board, Setter.new(fonts[font], message.symbols, board), message.phase_limit)
-  if page.obstacle(board.height()) is some(obstacle) { fail obstacle }
-  Choice { font, font_cost: cost.later_font * font, page }
-}
-
-fn Choice.total(self) -> Cost { @total_with(@page.least_cost()) }
-
-fn Choice.total_with(self, page_cost: Cost) -> Cost { min(@font_cost + page_cost, cost.countless) }
 
 // While the repairs that are needed are countless, progress is measured by the faults that are
 // left.
 pub fn Plan.least_cost(self) -> Cost {
-  least = @choices.map(choice => choice.total()).min() else panic("a plan has a font")
+  least = @pages.map(page => page.least_cost()).min() else panic("a plan has a font")
   if least < cost.countless { return least }
   least + @board.rows.sum(row => row.count(lamp => lamp is not :working))
 }
 
 // Returns none if no allowed layout is readable.
 pub fn Plan.best_layout(self) -> Layout? {
-  best = @choices.min_by(choice => choice.total()) else panic("a plan has a font")
-  if not cost.is_readable(best.total()) { return none }
-  Layout { font: best.font, phases: best.page.place() }
+  best = @pages.min_by(page => page.least_cost()) else panic("a plan has a font")
+  if cost.is_readable(best.least_cost()) { best.best_layout() } else { none }
 }
 
 // Returns the best layout if every lamp worked, in the first font that has one.
-pub fn Plan.layout_if_healthy(self) -> Layout {
-  Layout { font: @choices[0].font, phases: @choices[0].page.place_if_healthy(@board.height()) }
-}
+pub fn Plan.layout_if_healthy(self) -> Layout { @pages[0].layout_if_healthy() }
 
 pub fn Plan.outcome(self) -> Outcome { Outcome { cost: @least_cost(), layout: @best_layout() } }
 
 pub fn Plan.repair(edit self, spot: Spot) {
   @board.repair(spot)
-  for edit choice in @choices { choice.page.refresh(@board, spot.stretch()) }
+  for edit page in @pages { page.refresh(@board, spot.stretch()) }
 }
 
 // Some neighboring faults of one row, and a cost that repairing any one of them can't beat in one
 // of the fonts.
-data Group { bound: Cost, choice: Size, spots: List<Spot> }
+data Group { bound: Cost, page: Size, spots: List<Spot> }
 
 // How many groups to split at a time. It's enough to keep several cores busy.
 const batch_size = 8
@@ -121,11 +104,10 @@ fn Group.may_win(self, cost_now: Cost, best: Group?) -> Bool {
 fn Plan.row_groups(self, cost_to_beat: Cost) -> List<Group> {
   rows = List.filled_by(@board.height(), y => @board.faults_in_row(y)).filter(row => row.size > 0)
   var groups = List<Group>()
-  for index, choice in @choices {
-    if choice.font_cost >= cost_to_beat { continue }
+  for index, page in @pages {
+    if page.font_cost() >= cost_to_beat { continue }
     groups.append(parallel.map(rows, spots => {
-      bound = choice.total_with(choice.page.bound_after_repair(@board, spots[0].y))
-      Group { bound, choice: index, spots }
+      Group { bound: page.bound_after_repair(spots[0].y), page: index, spots }
     }))
   }
 
@@ -143,7 +125,6 @@ fn Plan.cost_after_repairing(self, group: Group, ceiling: Cost) -> Cost {
   for spot in group.spots { repaired.repair(spot) }
   (first, last) = (group.spots[0], group.spots[group.spots.size - 1])
   stretch = board.Stretch { y: first.y, first: first.x, end: last.x + 1 }
-  choice = @choices[group.choice]
-  pricing = Pricing { counts_cuts: group.spots.size == 1, ceiling: ceiling - choice.font_cost }
-  choice.total_with(choice.page.cost_after_repair(repaired, stretch, pricing))
+  pricing = Pricing { counts_cuts: group.spots.size == 1, ceiling }
+  @pages[group.page].cost_after_repair(repaired, stretch, pricing)
 }
