@@ -65,7 +65,7 @@ fn is_worth_making(board: Board, fonts: [Font], before: Outcome, repair: Repair)
   if repair.fault is :working or board.rows[y][x] != repair.fault { return false }
   if repair.cost_before != before.cost { return false }
   if repair.after.cost != before.cost { return repair.after.cost < before.cost }
-  layout = before.layout else return false
+  layout = before.layout else return before.cost == cost.countless
   repair.fault is :stuck_on
     and board.columns.has(x)
     and not layout.phases.all(
@@ -98,8 +98,9 @@ spec fn is_true_at(
     and is_true(repair.after, after_repairs(board, repairs[..i + 1]), fonts, message)
 }
 
-// The lamp still has the fault that's listed. Its repair lowers the cost, or else it's a stray
-// light in the message's columns that no letter hides in some phase, and the cost stays the same.
+// The lamp still has the fault that's listed. Its repair lowers the cost, or else the cost
+// stays the same for one of two reasons. It's a stray light in the message's columns that no letter
+// hides in some phase, or the repairs are countless, and all that shows is one fault fewer.
 spec fn helps(repair: Repair, before: Outcome, board: Board, fonts: [Font]) -> Bool {
   (x, y) = (repair.spot.x, repair.spot.y)
   is_stray = repair.fault is :stuck_on
@@ -115,7 +116,8 @@ spec fn helps(repair: Repair, before: Outcome, board: Board, fonts: [Font]) -> B
     and board.rows.get(y) is some(row)
     and row.get(x) == repair.fault
     and repair.cost_before == before.cost
-    and (repair.after.cost < before.cost or (repair.after.cost == before.cost and is_stray))
+    and (repair.after.cost < before.cost
+      or (repair.after.cost == before.cost and (is_stray or before.cost == cost.countless)))
 }
 
 spec fn after_repairs(board: Board, repairs: [Repair]) -> Board {

@@ -63,6 +63,14 @@ test "a repair that's enough can't be said not to be, or the other way around" {
   expect not list_holds([Repair { ..listed[0], after: listed[1].after }])
 }
 
+test "a refused message's cost may stay the same only if it's countless, and a fault is gone" {
+  same = Outcome { cost: each(cost.unreadable, cost.countless - 1, cost.countless), layout: none }
+  repair = Repair { spot: Spot { x: 0, y: 0 }, fault: :dead, cost_before: same.cost, after: same }
+  (worn, fonts, typed) = (board_of(burnt), [tiny_font()], message_of("O"))
+  expect repairs_hold(worn, fonts, typed, same, [repair]) == (same.cost == cost.countless)
+  expect not repairs_hold(worn, fonts, typed, same, [repair, repair])
+}
+
 test "a lamp that's dead, or hidden in a letter, isn't a stray light" {
   rows = "*.. ... ... xxx x.."
   start = plan_on(rows).outcome()

@@ -11,10 +11,13 @@ pub const impossible = 1 << 61
 // them out, lets the same search say which repairs bring a refused message closer.
 pub const unreadable = 1 << 32
 
-// Each rival counts its own repairs, so very large letters can need more than a cost could hold.
-// Costs are exact below this one. From here on, they say only that a layout is far from readable.
+// Each rival counts its own repairs, so very large letters can need more than a cost could hold. A
+// layout's cost stops at this one, which says only that it's far from readable.
 pub const countless = most_counted * unreadable
 const most_counted = 1 << 24
+
+// A cost that's exact, so that it shows how much a repair helps.
+pub type Counted = Int where 0 <= it < countless
 
 pub const wrong_lamp = 10    // for each lamp that shows wrong in a line, or next to it
 pub const later_font = 60    // for each font that's listed before the one used

@@ -53,7 +53,7 @@ fn Page.font(self) -> read Font { @setter.kit.font }
 // Each of the page's costs includes this one.
 pub fn Page.font_cost(self) -> Cost { cost.later_font * @font_index }
 
-// Returns the cost of the best layout.
+// Returns the cost of the best layout, up to `cost.countless`.
 pub fn Page.least_cost(self) -> Cost { @least_cost_of(@lines) }
 
 fn Page.least_cost_of(self, lines: Lines) -> Cost {

@@ -2,7 +2,7 @@
 import parallel
 import ./band { Pricing }
 import ./board { Board, Spot }
-import ./cost { Cost }
+import ./cost { Cost, Counted }
 import ./font { Font }
 import ./frame { Layout }
 import ./line { Obstacle }
@@ -32,12 +32,8 @@ pub fn Plan.new(board: Board, fonts: [Font], message: Message) -> Plan {
   Plan { board, fonts, pages }
 }
 
-// While the repairs that are needed are countless, progress is measured by the faults that are
-// left.
 pub fn Plan.least_cost(self) -> Cost {
-  least = @pages.map(page => page.least_cost()).min() else panic("a plan has a font")
-  if least < cost.countless { return least }
-  least + @board.rows.sum(row => row.count(lamp => lamp is not :working))
+  @pages.map(page => page.least_cost()).min() else panic("a plan has a font")
 }
 
 // Returns none if no allowed layout is readable.
@@ -63,15 +59,14 @@ data Group { bound: Cost, page: Size, spots: List<Spot> }
 // How many groups to split at a time. It's enough to keep several cores busy.
 const batch_size = 8
 
-// Returns the lamp whose repair lowers the least cost most, or none if no single repair lowers it.
-// That cost may not be countless.
+// Takes the least cost, and returns the lamp whose repair lowers it most, or none if no single
+// repair lowers it.
 //
 // A repair can raise a cost only by lighting a letter's far side, which cuts the letter in two. So
 // if cuts aren't counted, repairing a whole group does at least as well as repairing any one of its
 // lamps. The most promising groups are halved until only single lamps are left, and a group is
 // dropped as soon as it can't beat the best of those.
-pub fn Plan.best_repair(self) -> Spot? {
-  cost_now = @least_cost()
+pub fn Plan.best_repair(self, cost_now: Counted) -> Spot? {
   var groups = Heap.of(@row_groups(cost_now), is_better), best: Group? = none
   loop {
     var halves = List<Group>()

@@ -1,6 +1,6 @@
 // Lists the lamps that are most worth repairing.
 import ./board { Lamp, Spot }
-import ./cost { Cost }
+import ./cost { Cost, Counted }
 import ./font { Font }
 import ./frame { Layout, Placed }
 import ./plan { Outcome, Plan }
@@ -9,13 +9,14 @@ import ./plan { Outcome, Plan }
 pub data Repair { spot: Spot, fault: Lamp, cost_before: Cost, after: Outcome }
 
 // Each lamp is the one that helps most after those before it, so two lamps that would mend the same
-// letter aren't both listed for that. When none helps, the next is a stray light that's far from
-// the text.
+// letter aren't both listed for that. When none helps, the next is the stray light that's nearest
+// to the text.
 pub fn most_worthwhile(take plan: Plan, limit: Size) -> List<Repair> {
   var repairs = List<Repair>()
   while repairs.size < limit {
-    spot = next_repair(plan) else break
-    (fault, cost_before) = (plan.board.rows[spot.y][spot.x], plan.least_cost())
+    cost_before = plan.least_cost()
+    spot = next_repair(plan, cost_before) else break
+    fault = plan.board.rows[spot.y][spot.x]
     plan.repair(spot)
     repairs.push(Repair { spot, fault, cost_before, after: plan.outcome() })
   }
@@ -23,9 +24,9 @@ pub fn most_worthwhile(take plan: Plan, limit: Size) -> List<Repair> {
   repairs
 }
 
-fn next_repair(plan: Plan) -> Spot? {
-  if plan.least_cost() >= cost.countless { return first_of_countless(plan) }
-  plan.best_repair() else stray_light(plan)
+fn next_repair(plan: Plan, cost_now: Cost) -> Spot? {
+  counted = Counted.of(cost_now) else return first_of_countless(plan)
+  plan.best_repair(counted) else stray_light(plan)
 }
 
 // Of the stuck-on lamps in the message's columns, returns the one that's nearest to the letters of

@@ -107,7 +107,8 @@ test "the best lamp is found, though repairing it with its neighbor would cut th
     """)
 
   worn = board_of("x...xx... .x....... ..x......")
-  expect Plan.new(worn, [font], message_of("A")).best_repair() == Spot { x: 4, y: 0 }
+  plan = Plan.new(worn, [font], message_of("A"))
+  expect plan.best_repair(plan.least_cost()) == Spot { x: 4, y: 0 }
   expect_best_repairs_on(worn, [font], message_of("A"))
 }
 
@@ -219,7 +220,7 @@ test "countless repairs begin with the wrong lamps in a healthy board's letters"
   (worn.rows[0][5], worn.rows[1][2]) = (:dead, :dead)
   (fonts, message) = ([giant_font()], message_of("AAA"))
   plan = Plan.new(worn, fonts, message)
-  expect plan.least_cost() >= cost.countless
+  expect plan.least_cost() == cost.countless
 
   // The first A is in columns 1 to 64. It hides the top row, and has no use for the other dead
   // lamp.
