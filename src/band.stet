@@ -3,6 +3,7 @@
 import ./board { Board, Columns }
 import ./cost { Cost }
 import ./font { Font }
+import ./letter_cost { Estimate }
 import ./message { Symbol }
 import ./seam { Seams, Snag }
 import ./stencil { Mark, Stencil, Strip }
@@ -27,10 +28,6 @@ pub data Band {
 // The cost of the space before a line that starts at each column, and after one that ends there.
 pub data Margins { before: List<Cost>, after: List<Cost> }
 
-// What may be left out when a repair is only being tried. Whatever costs `ceiling` or more may be
-// given any other cost that's at least that.
-pub data Pricing { counts_cuts: Bool = true, ceiling: Cost = cost.impossible }
-
 // Stuck-on lamps that look like a character in the columns `left..end`, which may overhang the
 // board.
 data FalseMark { left: Int, end: Int, shortfall: Int }
@@ -53,6 +50,7 @@ pub fn Band.new(board: Board, kit: Kit, top: Int) -> Band {
 
 // Returns the band as it is after repairs to the columns `first..end` of the board. Reading the
 // letters is the slow part, so only those whose windows reach the change are read again.
+// Whatever costs `ceiling` or more may be given any other cost that's at least that.
 pub fn Band.refreshed(
   self,
   board: Board,
@@ -60,30 +58,22 @@ pub fn Band.refreshed(
   top: Int,
   first: Int,
   end: Int,
-  pricing: Pricing = Pricing {},
+  estimate: Estimate = :exact,
+  ceiling: Cost = cost.impossible,
 ) -> Band {
   strip = Strip.new(board, top, kit.font.height, kit.widest)
   strays = count_strays(board, top, kit.font.height)
   var letters = copy @letters
   for index, stencil in kit.stencils {
-    if stencil.is_drawn_like_two() { continue }
     edit costs = letters[index]
-
-    // A letter that's skipped keeps its cost, which had reached the ceiling before the repairs too.
-    (first_left, end_left) = stencil.lefts_reaching(first, end)
-    lefts = (max(first_left, 0), min(end_left, costs.size))
-    stencil.slide(strip, lefts.0, lefts.1, pricing.ceiling, (left, reading) => {
-      wrong = reading.darkened + strays[left + stencil.width] - strays[left] - reading.hidden
-      doubt = cost.lost_lead(reading.lead, stencil.healthy_lead())
-      cuts = if pricing.counts_cuts { reading.cuts } else { 0 }
-      shortfall = reading.shortfall + (reading.split?.shortfall else 0) + reading.excess + cuts
-      costs[left] = cost.wrong_lamp * wrong + doubt + cost.of_repairs(shortfall)
-    })
+    reaching = stencil.lefts_reaching(first, end)
+    (first_left, end_left) = (max(reaching.0, 0), min(reaching.1, costs.size))
+    letter_cost.refresh(edit costs, stencil, strip, strays, first_left, end_left, estimate, ceiling)
   }
 
   marks = false_marks(kit, strip, strays)
   Band {
-    snags: @refreshed_snags(kit, strip, first, end, letters, pricing.ceiling),
+    snags: @refreshed_snags(kit, strip, first, end, letters, ceiling),
     letters,
     gaps: gap_costs(kit.font.word_gap.most, strays, marks),
     margins: margin_costs(kit.font.word_gap.usual, board.columns, strays, marks),

@@ -1,10 +1,11 @@
 // The search in one font. It keeps its bands, so that the effect of a repair is quick to find.
 import parallel
-import ./band { Band, Pricing }
+import ./band { Band }
 import ./board { Board, Stretch }
 import ./cost { Cost }
 import ./font { Font }
 import ./frame { Layout }
+import ./letter_cost { Estimate }
 import ./line { Obstacle, Setter }
 import ./message { Message }
 import ./phasing { Division, Phasing }
@@ -95,13 +96,21 @@ pub fn Page.refresh(edit self, repaired: Board, stretch: Stretch) {
   }
 }
 
-// Returns what `least_cost` would be after that refresh, but for what the pricing leaves out.
-pub fn Page.cost_after_repair(self, repaired: Board, stretch: Stretch, pricing: Pricing) -> Cost {
-  for_lines = Pricing { ..pricing, ceiling: max(pricing.ceiling - @font_cost(), 0) }
+// Estimates what `least_cost` would be after that refresh. Of a cost that's `ceiling` or more, it
+// says only that.
+pub fn Page.cost_after_repair(
+  self,
+  repaired: Board,
+  stretch: Stretch,
+  estimate: Estimate,
+  ceiling: Cost,
+) -> Cost {
+  Stretch { y, first, end } = stretch
+  band_ceiling = max(ceiling - @font_cost(), 0)
   var lines = copy @lines
-  for top in @tops_affected_by(stretch.y) {
+  for top in @tops_affected_by(y) {
     before = @bands[top] else continue
-    band = before.refreshed(repaired, @setter.kit, top, stretch.first, stretch.end, for_lines)
+    band = before.refreshed(repaired, @setter.kit, top, first, end, estimate, band_ceiling)
 
     // A stuck-on lamp's repair changes a gap's cost, and a dead one's matters only under a letter.
     if band.gaps == before.gaps and band.letters == before.letters { continue }

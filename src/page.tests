@@ -71,7 +71,7 @@ test "a ceiling changes no cost that's under it, and brings none under it" (seed
 
   exact = Page.new(repaired, fonts, index, message).least_cost()
   for ceiling in [exact / 2, exact, exact + 1, cost.unreadable] {
-    found = page.cost_after_repair(repaired, stretch, Pricing { ceiling })
+    found = page.cost_after_repair(repaired, stretch, :exact, ceiling)
     expect min(found, ceiling) == min(exact, ceiling)
   }
 }

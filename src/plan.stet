@@ -1,10 +1,10 @@
 // Chooses among the fonts, and finds which repair would help most.
 import parallel
-import ./band { Pricing }
 import ./board { Board, Spot }
 import ./cost { Cost, Counted }
 import ./font { Font }
 import ./frame { Layout }
+import ./letter_cost { Estimate }
 import ./line { Obstacle }
 import ./message { Message }
 import ./page { Page }
@@ -62,10 +62,9 @@ const batch_size = 8
 // Takes the least cost, and returns the lamp whose repair lowers it most, or none if no single
 // repair lowers it.
 //
-// A repair can raise a cost only by lighting a letter's far side, which cuts the letter in two. So
-// if cuts aren't counted, repairing a whole group does at least as well as repairing any one of its
-// lamps. The most promising groups are halved until only single lamps are left, and a group is
-// dropped as soon as it can't beat the best of those.
+// Repairing a whole group gives a lower bound for repairing any one of its lamps. The most
+// promising groups are halved until only single lamps are left, and a group is dropped as soon as
+// it can't beat the best of those.
 pub fn Plan.best_repair(self, cost_now: Counted) -> Spot? {
   var groups = Heap.of(@row_groups(cost_now), is_better), best: Group? = none
   loop {
@@ -114,12 +113,12 @@ fn Group.halves(self) -> List<Group> {
   @spots.chunks(@spots.size.ceil_div(2)).map(spots => Group { ..self, spots })
 }
 
-// The answer is exact only if it's under the ceiling.
+// The answer is exact only for a single lamp, and only if it's under the ceiling.
 fn Plan.cost_after_repairing(self, group: Group, ceiling: Cost) -> Cost {
   var repaired = copy @board
   for spot in group.spots { repaired.repair(spot) }
   (first, last) = (group.spots[0], group.spots[group.spots.size - 1])
   stretch = board.Stretch { y: first.y, first: first.x, end: last.x + 1 }
-  pricing = Pricing { counts_cuts: group.spots.size == 1, ceiling }
-  @pages[group.page].cost_after_repair(repaired, stretch, pricing)
+  estimate: Estimate = if group.spots.size == 1 { :exact } else { :lower_bound }
+  @pages[group.page].cost_after_repair(repaired, stretch, estimate, ceiling)
 }

@@ -1,11 +1,10 @@
-// Slides packed letters across packed faults, to find how legible each is at each column.
-import ./batch { Contest, repairs_to_lead }
+// Slides packed letters across packed faults, to find how well each reads at each column.
+import ./batch { repairs_to_lead }
 import ./board { Board }
-import ./cost { Cost }
 import ./font { Font, Shape }
 import ./mask { Mask }
 import ./rivals { Rival, Rivals, Wrong }
-import ./split { Split, Splits }
+import ./split { Splits }
 
 // The faults in the rows that a line of text would take. There are `padding` healthy columns on
 // each side, where a wide rival may overhang the board.
@@ -15,8 +14,10 @@ pub type Strip { height: Size, padding: Size, pub readonly dead: Mask, pub reado
 pub type Stencil {
   pub readonly shape: Size,
   pub readonly width: Size,
+  height: Size,
   overhang: Int,  // how many columns the window has on each side of the shape
   lit: Mask,
+  lit_count: Int,
   unlit: Mask,               // the rest of the shape's box
   drawn_columns: List<Int>,  // those of the shape's that have a lit lamp
   word_gap: Int,
@@ -24,20 +25,34 @@ pub type Stencil {
   splits: Splits?,
 }
 
-pub data Reading {
-  lead: Int,       // by how many pixels the letter beats its closest rival
-  closest: Size,   // which of the stencil's rivals that is
-  shortfall: Int,  // the repairs that it would take to beat each rival, added up
-  darkened: Int,   // dead lamps under its strokes
-  hidden: Int,     // stuck-on lamps under its strokes
-  split: Split? = none,
-  excess: Int = 0,  // the repairs that it would take to keep rule 12
-  cuts: Int = 0,    // and to leave no word gap inside it
+// What the faults do to a letter at one place. That's much quicker to find than its reading.
+pub data Damage {
+  wrong: Wrong,  // in its whole window
+  wrong_in_box: Int,
+  darkened: Int,            // dead lamps under its strokes
+  hidden: Int,              // stuck-on lamps under its strokes
+  to_be_mostly_right: Int,  // as in a `Shortfall`
 }
 
-// One or two rivals that are at least as close as a letter's own shape, too many wrong lamps, or a
-// word gap inside it.
-pub type Misreading = one(Rival) | two(Rival, Rival) | blot | cut
+// How a damaged letter compares with what it could be mistaken for.
+pub data Reading {
+  lead: Int,               // by how many pixels the letter beats its closest rival
+  closest: Size,           // which of the stencil's rivals that is
+  split: (Rival, Rival)?,  // two shapes, side by side, that are at least as close as its own
+  shortfall: Shortfall,
+}
+
+// The repairs that it would take to keep each rule about a letter. Each rival counts its own.
+pub data Shortfall {
+  to_read_as_intended: Int = 0,  // rule 1
+  to_stay_whole: Int = 0,        // rule 2
+  to_read_as_one: Int = 0,       // rule 7
+  to_be_mostly_right: Int = 0,   // rule 12
+}
+
+// One or two rivals are at least as close as a letter's own shape, dead lamps have cut it in two,
+// or it has too many wrong lamps.
+pub type Misreading = one(Rival) | two(Rival, Rival) | cut | not_mostly_right
 
 // How many of a letter's lamps are dead, and how many columns at each of its sides that leaves
 // dark.
@@ -116,15 +131,18 @@ fn Stencil.new(font: Font, shape: Size, packed: [Mask], padding: Int) -> Stencil
     }
   }
 
-  splits = Splits.of(font, own.width, mask.count(lit), (index, offset) => {
+  lit_count = mask.count(lit)
+  splits = Splits.of(font, own.width, lit_count, (index, offset) => {
     differences(lit, packed[index], (padding - overhang - offset) * font.height)
   })
 
   Stencil {
     shape,
     width: own.width,
+    height: font.height,
     overhang,
     lit,
+    lit_count,
     unlit,
     drawn_columns: List.filled_by(own.width, x => x).filter(x => own.rows.any(row => row[x])),
     word_gap: font.word_gap.least,
@@ -148,50 +166,58 @@ pub fn Stencil.lefts_reaching(self, first: Int, end: Int) -> (Int, Int) {
   (first - @overhang - @width + 1, end + @overhang)
 }
 
-// Reads the letter at each of the columns `first..end`. That's slow where many lamps are wrong, so
-// it skips those where the wrong lamps in its box are enough to make it cost `ceiling` or more.
-pub inline fn Stencil.slide(
-  self,
-  strip: Strip,
-  first: Int,
-  end: Int,
-  ceiling: Cost,
-  visit: fn(Int, Reading),
-) {
-  lit_count = mask.count(@lit)
+// Finds the damage to the letter at each of the left columns `first..end`.
+pub inline fn Stencil.slide(self, strip: Strip, first: Int, end: Int, visit: fn(Int, Damage)) {
   var wrong = copy @lit
   for left in first..end {
     start = strip.first_bit(left - @overhang)
-    var darkened = 0, hidden = 0, blotted = 0, wrong_count = 0
+    var darkened = 0, hidden = 0, strays_in_box = 0, wrong_count = 0
     for i, lit in @lit {
       dead = mask.word_at(strip.dead, start + 64 * i)
       stuck_on = mask.word_at(strip.stuck_on, start + 64 * i)
       wrong[i] = (lit & dead) | (~lit & stuck_on)
       darkened += (lit & dead).count_ones()
       hidden += (lit & stuck_on).count_ones()
-      blotted += (@unlit[i] & stuck_on).count_ones()
+      strays_in_box += (@unlit[i] & stuck_on).count_ones()
       wrong_count += wrong[i].count_ones()
     }
 
-    excess = repairs_to_lead(lit_count - 2 * (darkened + blotted))
-    if cost.wrong_lamp * (darkened + blotted) + cost.of_repairs(excess) >= ceiling { continue }
+    wrong_in_box = darkened + strays_in_box
+    visit(left, Damage {
+      wrong: Wrong { lamps: wrong, count: wrong_count },
+      wrong_in_box,
+      darkened,
+      hidden,
+      to_be_mostly_right: repairs_to_lead(@lit_count - 2 * wrong_in_box),
+    })
+  }
+}
 
-    faults = Wrong { lamps: wrong, count: wrong_count }
-    Contest { lead, closest, shortfall } = @rivals.compare(faults)
-    split = if @splits is some(splits) {
-      splits.find(faults, lit_count - 2 * darkened)
-    } else {
-      none
-    }
+// Compares the letter with its rivals, which is slow where many lamps are wrong.
+pub inline fn Stencil.read(self, damage: Damage) -> Reading {
+  contest = @rivals.compare(damage.wrong)
+  split = if @splits is some(splits) {
+    splits.find(damage.wrong, @lit_count - 2 * damage.darkened)
+  } else {
+    none
+  }
 
-    cuts = if darkened == 0 { 0 } else { @repairs_to_join(wrong, strip.height) }
-    visit(left, Reading { lead, closest, shortfall, darkened, hidden, split, excess, cuts })
+  Reading {
+    lead: contest.lead,
+    closest: contest.closest,
+    split: split.map(found => (found.first, found.second)),
+    shortfall: Shortfall {
+      to_read_as_intended: contest.shortfall,
+      to_stay_whole: if damage.darkened == 0 { 0 } else { @repairs_to_join(damage.wrong.lamps) },
+      to_read_as_one: split?.shortfall else 0,
+      to_be_mostly_right: damage.to_be_mostly_right,
+    },
   }
 }
 
 // Returns the fewest repairs that close each word gap which dead lamps have made inside the letter.
 // Going from left to right, each is put off until the next column would be too far from a lit one.
-fn Stencil.repairs_to_join(self, wrong: [u64], height: Size) -> Int {
+fn Stencil.repairs_to_join(self, wrong: [u64]) -> Int {
   if @width < @word_gap + 2 { return 0 }
   var last_lit: Int? = none, previous = 0, needed = 0, pending = 0
   for x in @drawn_columns {
@@ -201,8 +227,8 @@ fn Stencil.repairs_to_join(self, wrong: [u64], height: Size) -> Int {
     }
 
     // Repairs count only once there's a lit lamp beyond them.
-    start = (@overhang + x) * height
-    if mask.has_any_but(@lit, wrong, start, start + height) { (last_lit, needed) = (x, pending) }
+    start = (@overhang + x) * @height
+    if mask.has_any_but(@lit, wrong, start, start + @height) { (last_lit, needed) = (x, pending) }
     previous = x
   }
 
@@ -230,19 +256,19 @@ pub inline fn Stencil.wear(self, strip: Strip, left: Int) -> Wear {
 
 // Returns a way to misread the letter, if there is one, for each of the columns `0..end`.
 pub fn Stencil.misreadings(self, strip: Strip, end: Int) -> List<Misreading?> {
-  // The slide skips just the blots.
-  var found = List<Misreading?>.filled(max(end, 0), :blot)
-  @slide(strip, 0, end, cost.unreadable, (left, reading) => {
-    found[left] = if reading.cuts > 0 {
-      Misreading.cut
-    } else if reading.lead <= 0 {
-      Misreading.one(@rivals.all[reading.closest])
-    } else {
-      reading.split.map(split => Misreading.two(split.first, split.second))
-    }
-  })
-
+  var found = List<Misreading?>()
+  @slide(strip, 0, end, (_, damage) => found.push(@misreading(damage)))
   found
+}
+
+fn Stencil.misreading(self, damage: Damage) -> Misreading? {
+  // This comes first because it saves reading the letter.
+  if damage.to_be_mostly_right > 0 { return :not_mostly_right }
+
+  reading = @read(damage)
+  if reading.shortfall.to_stay_whole > 0 { return :cut }
+  if reading.lead <= 0 { return :one(@rivals.all[reading.closest]) }
+  reading.split.map(((first, second)) => Misreading.two(first, second))
 }
 
 // Returns every shape of the font and a bare stroke, with the sparsest first.

@@ -6,22 +6,32 @@ import ./helpers {
 }
 import ./rules
 
-fn readings(stencil: Stencil, font: Font, board: Board, top: Int) -> List<Reading> {
-  var found = List<Reading>()
+// A reading, with the dead and the stuck-on lamps under the letter's strokes.
+data Seen { darkened: Int, hidden: Int, reading: Reading }
+
+fn slide_across(stencil: Stencil, font: Font, board: Board, top: Int) -> List<Seen> {
+  var found = List<Seen>()
   strip = Strip.new(board, top, font.height, widest(font))
-  stencil.slide(strip, 0, board.width - stencil.width + 1, cost.impossible, (_, reading) => {
-    found.push(reading)
+  stencil.slide(strip, 0, board.width - stencil.width + 1, (_, damage) => {
+    reading = stencil.read(damage)
+    found.push(Seen { darkened: damage.darkened, hidden: damage.hidden, reading })
   })
 
   found
 }
 
+fn readings(stencil: Stencil, font: Font, board: Board, top: Int) -> List<Reading> {
+  slide_across(stencil, font, board, top).map(seen => seen.reading)
+}
+
 test "an O becomes a C where a dead lamp opens its right side" {
   [o] = stencils(tiny_font(), Set.of(['O'])) else panic("there's one O")
-  expect readings(o, tiny_font(), board_of("...*. ..x.. ....."), 0) == [
-    Reading { lead: -1, closest: 0, shortfall: 1, darkened: 1, hidden: 0 },
-    Reading { lead: 1, closest: 0, shortfall: 0, darkened: 0, hidden: 1 },
-    Reading { lead: 1, closest: 0, shortfall: 0, darkened: 1, hidden: 1 },
+  as_o = Reading { lead: 1, closest: 0, split: none, shortfall: Shortfall {} }
+  as_c = Reading { ..as_o, lead: -1, shortfall: Shortfall { to_read_as_intended: 1 } }
+  expect slide_across(o, tiny_font(), board_of("...*. ..x.. ....."), 0) == [
+    Seen { darkened: 1, hidden: 0, reading: as_c },
+    Seen { darkened: 0, hidden: 1, reading: as_o },
+    Seen { darkened: 1, hidden: 1, reading: as_o },
   ]
 }
 
@@ -31,11 +41,14 @@ fn expect_plain_answers(font: Font, letters: Str, board: Board, top: Int) {
     expect found.size == max(board.width - stencil.width + 1, 0)
     for left, reading in found {
       letter = Placed { shape: stencil.shape, left, top }
-      is_legible = rules.is_legible(board, font, letter)
-      expect (reading.lead > 0) == is_legible and (reading.shortfall == 0) == is_legible
-      expect (reading.split is none) == rules.reads_as_one(board, font, letter)
-      expect (reading.excess == 0) == rules.is_mostly_right(board, font, letter)
-      expect (reading.cuts == 0) == rules.stays_whole(board, font, letter)
+      Reading { lead, split, shortfall, .. } = reading
+      reads_as_intended = rules.is_legible(board, font, letter)
+      expect (lead > 0) == reads_as_intended
+      expect (shortfall.to_read_as_intended == 0) == reads_as_intended
+      expect (shortfall.to_stay_whole == 0) == rules.stays_whole(board, font, letter)
+      expect (split is none) == rules.reads_as_one(board, font, letter)
+      expect (shortfall.to_read_as_one == 0) == (split is none)
+      expect (shortfall.to_be_mostly_right == 0) == rules.is_mostly_right(board, font, letter)
     }
   }
 }

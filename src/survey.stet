@@ -125,7 +125,7 @@ fn is_misread(board: Board, font: Font, letter: Placed, misreading: Misreading) 
     :two(before, after) => beside(letter, before) is some(first)
       and beside(letter, after) is some(second)
       and rules.is_mistaken_for_two(board, font, letter, first, second)
-    :blot => not rules.is_mostly_right(board, font, letter)
+    :not_mostly_right => not rules.is_mostly_right(board, font, letter)
     :cut => not rules.stays_whole(board, font, letter)
   }
 }
