@@ -6,15 +6,21 @@ import ./font { Font }
 import ./letter_cost { Estimate }
 import ./message { Symbol }
 import ./seam { Seams, Snag }
-import ./stencil { Mark, Stencil, Strip }
+import ./stencil { Phantom, Stencil, Strip }
 
 // A font that's been packed, with stencils and seams for just the letters of one message.
-pub data Kit { font: Font, widest: Size, stencils: List<Stencil>, seams: Seams, marks: List<Mark> }
+pub data Kit {
+  font: Font,
+  widest: Size,
+  stencils: List<Stencil>,
+  seams: Seams,
+  phantoms: List<Phantom>,
+}
 
 pub fn Kit.new(font: Font, symbols: [Symbol], board_width: Size) -> Kit {
   stencils = stencil.stencils(font, Set.of(symbols.map(symbol => symbol.letter)))
   seams = Seams.new(font, stencils, symbols, board_width)
-  Kit { font, widest: stencil.widest(font), stencils, seams, marks: stencil.marks(font) }
+  Kit { font, widest: stencil.widest(font), stencils, seams, phantoms: stencil.phantoms(font) }
 }
 
 // Each letter and each gap has a cost for each left column at which it fits on the board.
@@ -28,9 +34,8 @@ pub data Band {
 // The cost of the space before a line that starts at each column, and after one that ends there.
 pub data Margins { before: List<Cost>, after: List<Cost> }
 
-// Stuck-on lamps that look like a character in the columns `left..end`, which may overhang the
-// board.
-data FalseMark { left: Int, end: Int, shortfall: Int }
+// A phantom that shows in the columns `left..end`, which may overhang the board.
+data Sighting { left: Int, end: Int, shortfall: Int }
 
 // Returns the first row that affects a band, and the one after the last. A stuck-on lamp just above
 // or below a line is nearly as distracting as one in it.
@@ -71,12 +76,12 @@ pub fn Band.refreshed(
     letter_cost.refresh(edit costs, stencil, strip, strays, first_left, end_left, estimate, ceiling)
   }
 
-  marks = false_marks(kit, strip, strays)
+  sightings = find_phantoms(kit, strip, strays)
   Band {
     snags: @refreshed_snags(kit, strip, first, end, letters, ceiling),
     letters,
-    gaps: gap_costs(kit.font.word_gap.most, strays, marks),
-    margins: margin_costs(kit.font.word_gap.usual, board.columns, strays, marks),
+    gaps: gap_costs(kit.font.word_gap.most, strays, sightings),
+    margins: margin_costs(kit.font.word_gap.usual, board.columns, strays, sightings),
   }
 }
 
@@ -122,16 +127,16 @@ fn count_strays(board: Board, top: Int, height: Int) -> List<Int> {
   strays
 }
 
-fn false_marks(kit: Kit, strip: Strip, strays: [Int]) -> List<FalseMark> {
+fn find_phantoms(kit: Kit, strip: Strip, strays: [Int]) -> List<Sighting> {
   board_width = strays.size - 1
-  var found = List<FalseMark>()
+  var found = List<Sighting>()
   for left in 1 - kit.widest..board_width {
     strays_in_reach = strays[min(left + kit.widest, board_width)] - strays[max(left, 0)]
-    for mark in kit.marks {
-      if mark.lit_count > 2 * strays_in_reach { break }
-      shortfall = mark.shortfall(strip, left)
+    for phantom in kit.phantoms {
+      if phantom.lit_count > 2 * strays_in_reach { break }
+      shortfall = phantom.shortfall(strip, left)
       if shortfall > 0 {
-        found.push(FalseMark { left, end: left + mark.width, shortfall })
+        found.push(Sighting { left, end: left + phantom.width, shortfall })
       }
     }
   }
@@ -139,17 +144,17 @@ fn false_marks(kit: Kit, strip: Strip, strays: [Int]) -> List<FalseMark> {
   found
 }
 
-// A gap pays for each stray lamp and each false mark that's wholly inside it.
-fn gap_costs(most: Int, strays: [Int], marks: [FalseMark]) -> List<List<Cost>> {
+// A gap pays for each stray lamp and each phantom that's wholly inside it.
+fn gap_costs(most: Int, strays: [Int], sightings: [Sighting]) -> List<List<Cost>> {
   board_width = strays.size - 1
   widest_gap = min(most, board_width)
   var gaps = List.filled_by(widest_gap + 1, width => List.filled(board_width - width + 1, Cost(0)))
 
-  // First count each mark's repairs in the narrowest gap that holds it.
-  for mark in marks {
-    width = mark.end - mark.left
-    if width <= widest_gap and 0 <= mark.left and mark.end <= board_width {
-      gaps[width][mark.left] += mark.shortfall
+  // First count each phantom's repairs in the narrowest gap that holds it.
+  for seen in sightings {
+    width = seen.end - seen.left
+    if width <= widest_gap and 0 <= seen.left and seen.end <= board_width {
+      gaps[width][seen.left] += seen.shortfall
     }
   }
 
@@ -170,14 +175,14 @@ fn gap_costs(most: Int, strays: [Int], marks: [FalseMark]) -> List<List<Cost>> {
   gaps
 }
 
-// A margin is so many columns wide, unless the board ends sooner. It pays for each false mark whose
+// A margin is so many columns wide, unless the board ends sooner. It pays for each phantom whose
 // nearer side is in it, and for each of its stray lamps that's in the message's columns.
-fn margin_costs(margin: Int, columns: Columns, strays: [Int], marks: [FalseMark]) -> Margins {
+fn margin_costs(margin: Int, columns: Columns, strays: [Int], sightings: [Sighting]) -> Margins {
   board_width = strays.size - 1
   var by_last_column = List.filled(board_width, 0), by_first_column = copy by_last_column
-  for mark in marks {
-    if mark.end <= board_width { by_last_column[mark.end - 1] += mark.shortfall }
-    if mark.left >= 0 { by_first_column[mark.left] += mark.shortfall }
+  for seen in sightings {
+    if seen.end <= board_width { by_last_column[seen.end - 1] += seen.shortfall }
+    if seen.left >= 0 { by_first_column[seen.left] += seen.shortfall }
   }
 
   Margins {

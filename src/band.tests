@@ -22,13 +22,13 @@ test "a stuck-on lamp counts in the rows next to the band, and no further" {
   expect band.gaps[1] == [0, 10, 10, 0, 0]
 }
 
-test "a gap pays once for each stray lamp and each false mark in it" {
+test "a gap pays once for each stray lamp and each phantom in it" {
   dot = 10 + cost.unreadable
   expect band_of("*.... ..... ...*.", 'I').gaps
     == [[0, 0, 0, 0, 0, 0], [10, 0, 0, dot, 0], [10, 0, dot, dot], [10, dot, dot], [10 + dot, dot]]
 }
 
-test "a margin pays for stray lamps only in the message's columns, but for false marks anywhere" {
+test "a margin pays for stray lamps only in the message's columns, but for phantoms anywhere" {
   kit = Kit.new(tiny_font(), symbols_in("I"), 7)
   (rows, paid) = each(("*.*.*.* ....... .......", 10), ("....... ....... *.....*", cost.unreadable))
 

@@ -18,17 +18,17 @@ pub type Bridges {
 // Two letters. `lit` has just the part of them that's in the bridges' window.
 pub type Pair { lit: Mask, lit_count: Int, healthy_lead: Int, fullest_bridge: Int }
 
-// A font's shapes, with enough padding to be cut out at any place in a window.
-pub type Cutter { font: read Font, overhang: Int, padding: Int, packed: List<Mask> }
+// A font's shapes, with enough padding to be put at any place in a window.
+pub type PaddedFont { font: read Font, overhang: Int, padding: Int, packed: List<Mask> }
 
-pub fn Cutter.new(font: Font) -> Cutter {
+pub fn PaddedFont.new(font: Font) -> PaddedFont {
   widest = stencil.widest(font)
   packed = font.shapes.map(shape => stencil.pack(shape, 2 * widest))
-  Cutter { font, overhang: widest - 1, padding: 2 * widest, packed }
+  PaddedFont { font, overhang: widest - 1, padding: 2 * widest, packed }
 }
 
 // Returns none if no shape is wide enough to cross the gap.
-pub fn Cutter.bridges(self, gap: Int) -> Bridges? {
+pub fn PaddedFont.bridges(self, gap: Int) -> Bridges? {
   var windows = List<Mask>()
   for index, shape in @font.shapes {
     for left in 1 - shape.width..-gap { windows.push(@window(gap, index, left)) }
@@ -43,7 +43,7 @@ pub fn Cutter.bridges(self, gap: Int) -> Bridges? {
   Bridges { overhang: @overhang, covered, lit: batch.batches(windows) }
 }
 
-pub fn Cutter.pair(self, bridges: Bridges, first: Size, gap: Int, second: Size) -> Pair {
+pub fn PaddedFont.pair(self, bridges: Bridges, first: Size, gap: Int, second: Size) -> Pair {
   var lit = @window(gap, first, -gap - @font.shapes[first].width)
   for i, word in @window(gap, second, 0) { lit[i] |= word }
   lit_count = mask.count(@packed[first]) + mask.count(@packed[second])
@@ -57,9 +57,9 @@ pub fn Cutter.pair(self, bridges: Bridges, first: Size, gap: Int, second: Size) 
 }
 
 // `left` counts from the second letter's first column.
-fn Cutter.window(self, gap: Int, shape: Size, left: Int) -> Mask {
+fn PaddedFont.window(self, gap: Int, shape: Size, left: Int) -> Mask {
   size = mask.words_for((2 * @overhang - gap) * @font.height)
-  mask.cut(@packed[shape], (@padding - @overhang - left) * @font.height, size)
+  mask.words_at(@packed[shape], (@padding - @overhang - left) * @font.height, size)
 }
 
 // Whether any stuck-on lamps could make a bridge as close, when so many of the letters' are dead.

@@ -97,7 +97,7 @@ fn gap_step(gap: Gap, column_cost: Int, board_width: Int) -> Step {
   Step { moves, least_width: gap.least, usual_width: gap.usual }
 }
 
-// A shape that's the same as another letter's is left out, since no repair could make it legible.
+// A shape that's the same as another letter's is left out, since no repair could tell them apart.
 fn letter_step(kit: Kit, letter: Char) -> Step {
   found = kit.font.shapes.first_where(shape => shape.letter == letter)
   usual = found else fail Obstacle.missing_letter(letter)

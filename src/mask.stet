@@ -16,7 +16,7 @@ pub inline fn word_at(mask: [u64], bit: Size) -> u64 {
 }
 
 // Returns so many words, beginning at any bit.
-pub fn cut(mask: [u64], start: Int, size: Int) -> Mask {
+pub fn words_at(mask: [u64], start: Int, size: Int) -> Mask {
   List.filled_by(size, i => word_at(mask, start + 64 * i))
 }
 

@@ -79,7 +79,7 @@ fn price_letter(board: Board, font: Font, letter: Placed) -> Int {
     - doubt(healthy)
     + found.sum(price_repairs)
     + price_splitting(board, font, letter)
-    + price_blotting(board, font, letter)
+    + price_mostly_right(board, font, letter)
     + price_cutting(board, font, letter)
 }
 
@@ -106,7 +106,7 @@ fn price_cutting(board: Board, font: Font, letter: Placed) -> Int {
 }
 
 // Prices the repairs that a letter needs for its wrong lamps to be under half of its shape's.
-fn price_blotting(board: Board, font: Font, letter: Placed) -> Int {
+fn price_mostly_right(board: Board, font: Font, letter: Placed) -> Int {
   var spare = 0
   for y in letter.top..letter.top + font.height {
     for x in letter.left..letter.right(font) {
@@ -243,7 +243,7 @@ fn price_gap(board: Board, font: Font, top: Int, start: Int, end: Int) -> Int {
   for x in start..end {
     total += price_column(board, font, top, x)
     for shape in font.shapes {
-      if x + shape.width <= end { total += price_mark(board, shape, x, top) }
+      if x + shape.width <= end { total += price_phantom(board, shape, x, top) }
     }
   }
 
@@ -254,7 +254,7 @@ fn price_before(board: Board, font: Font, top: Int, start: Int) -> Int {
   var total = 0
   for x in max(start - font.word_gap.usual, 0)..start {
     total += price_column(board, font, top, x)
-    total += font.shapes.sum(shape => price_mark(board, shape, x + 1 - shape.width, top))
+    total += font.shapes.sum(shape => price_phantom(board, shape, x + 1 - shape.width, top))
   }
 
   total
@@ -264,7 +264,7 @@ fn price_after(board: Board, font: Font, top: Int, end: Int) -> Int {
   var total = 0
   for x in end..min(end + font.word_gap.usual, board.width) {
     total += price_column(board, font, top, x)
-    total += font.shapes.sum(shape => price_mark(board, shape, x, top))
+    total += font.shapes.sum(shape => price_phantom(board, shape, x, top))
   }
 
   total
@@ -275,12 +275,12 @@ fn price_after(board: Board, font: Font, top: Int, end: Int) -> Int {
 fn price_column(board: Board, font: Font, top: Int, x: Int) -> Int {
   rows = List.filled(font.height, List.filled(1, true))
   stroke = Shape { letter: '|', is_alternate: false, width: 1, rows }
-  var total = price_mark(board, stroke, x, top)
+  var total = price_phantom(board, stroke, x, top)
   if not board.columns.has(x) { return total }
   for y in top - 1..=top + font.height { total += 10 * Int(board.is_stuck_on(x, y)) }
   total
 }
 
-fn price_mark(board: Board, mark: Shape, left: Int, top: Int) -> Int {
-  price_repairs(-score(mark, left, top, (x, y) => board.is_stuck_on(x, y)))
+fn price_phantom(board: Board, phantom: Shape, left: Int, top: Int) -> Int {
+  price_repairs(-score(phantom, left, top, (x, y) => board.is_stuck_on(x, y)))
 }

@@ -312,7 +312,7 @@ test "in plenty of the cases with wide letters, only a cut rules out some layout
 }
 
 // Takes the board's other columns away, as a technician had to.
-fn cut_down(board: Board) -> Board {
+fn cropped(board: Board) -> Board {
   Columns { first, end } = board.columns
   rows = board.rows.map(row => copy row[first..end])
   Board { width: end - first, rows, columns: Columns.all(end - first) }
@@ -331,7 +331,7 @@ test "with no lamp stuck on outside the columns, it's as if the board were that 
   }
 
   message = message_of(["AB", "A BC B", "A~B|C", "AB||C A"][rng.below(4)], 2)
-  var expected = Plan.new(cut_down(board), fonts, message).outcome() catch reasons {
+  var expected = Plan.new(cropped(board), fonts, message).outcome() catch reasons {
     _ = Plan.new(board, fonts, message) catch found {
       expect found == reasons
       return

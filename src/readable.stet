@@ -313,7 +313,7 @@ pub spec fn is_seen_in(seen: Frame, font: Font, letter: Placed, x: Int) -> Bool 
 
 // Rule 3: stuck-on lamps add no character.
 
-// No mark is in any gap of a line, or reaches to within a usual word gap of either of its ends.
+// No phantom is in any gap of a line, or reaches to within a usual word gap of either of its ends.
 pub spec fn adds_no_character(board: Board, font: Font, letters: [Placed]) -> Bool {
   every i in 0..letters.size { is_clear_around(board, font, letters, i) }
 }
@@ -331,29 +331,29 @@ pub spec fn is_clear_around(board: Board, font: Font, letters: [Placed], i: Int)
     and (not ends_line or is_clear_after(board, font, right_of(font, letter), letter.top))
 }
 
-// No mark, however wide, has its last column in the margin before a line that starts at `left`.
+// No phantom, however wide, has its last column in the margin before a line that starts at `left`.
 pub spec fn is_clear_before(board: Board, font: Font, left: Int, top: Int) -> Bool {
-  every x in max(left - font.word_gap.usual, 0)..left { not ends_mark(board, font, x, top) }
+  every x in max(left - font.word_gap.usual, 0)..left { not ends_phantom(board, font, x, top) }
 }
 
-// No mark has its first column in the margin after a line that ends at `right`.
+// No phantom has its first column in the margin after a line that ends at `right`.
 pub spec fn is_clear_after(board: Board, font: Font, right: Int, top: Int) -> Bool {
   every x in right..min(right + font.word_gap.usual, board.width) {
-    not starts_mark(board, font, x, top)
+    not starts_phantom(board, font, x, top)
   }
 }
 
-pub spec fn starts_mark(board: Board, font: Font, x: Int, top: Int) -> Bool {
+pub spec fn starts_phantom(board: Board, font: Font, x: Int, top: Int) -> Bool {
   shows_stroke(board, font, x, top)
     or any shape in font.shapes { shows_shape(board, shape, x, top) }
 }
 
-pub spec fn ends_mark(board: Board, font: Font, x: Int, top: Int) -> Bool {
+pub spec fn ends_phantom(board: Board, font: Font, x: Int, top: Int) -> Bool {
   shows_stroke(board, font, x, top)
     or any shape in font.shapes { shows_shape(board, shape, x + 1 - shape.width, top) }
 }
 
-// No mark is wholly within the columns `start..end` of a line.
+// No phantom is wholly within the columns `start..end` of a line.
 pub spec fn is_clear(board: Board, font: Font, start: Int, end: Int, top: Int) -> Bool {
   every left in start..end {
     not shows_stroke(board, font, left, top) and every shape in font.shapes {

@@ -266,7 +266,7 @@ fn left_edges(
   for last, last_lefts in before {
     invariant lefts.size == count
     invariant every left in 0..count {
-      if may_start and survey.is_marked_before.get(left) != true { lefts[left] }
+      if may_start and survey.has_phantom_before.get(left) != true { lefts[left] }
     }
 
     invariant every previous: Placed, letter: Placed {
@@ -287,7 +287,7 @@ fn left_edges(
   }
 
   List.filled_by(count, left => {
-    board.columns.first <= left and lefts[left] and survey.may_be_legible(shape, left)
+    board.columns.first <= left and lefts[left] and survey.may_read_well(shape, left)
   })
 }
 

@@ -348,80 +348,84 @@ fn lead_over(board: Board, font: Font, letter: Placed, rival: Shape, left: Int) 
 pub fn reads_as_one(board: Board, font: Font, letter: Placed) -> Bool {
   claim if result { readable.reads_as_one(board, font, letter) }
 
-  for cut in letter.left + 1..letter.right(font) - font.letter_gap.least {
+  for boundary in letter.left + 1..letter.right(font) - font.letter_gap.least {
     invariant every first: Placed, second: Placed {
-      if splits(font, letter, first, second) and right_of(font, first) < cut {
+      if splits(font, letter, first, second) and right_of(font, first) < boundary {
         lead_over_two(board, font, letter, first, second) > 0
       }
     }
 
-    if not beats_two_at(board, font, letter, cut) { return false }
+    if not beats_two_at(board, font, letter, boundary) { return false }
   }
 
   true
 }
 
-// Whether the letter beats any two shapes of which the first ends just before the column `cut`.
-// Neither reaches the other's side of it, so it's enough to try the closest on each side.
-fn beats_two_at(board: Board, font: Font, letter: Placed, cut: Int) -> Bool {
+// Whether the letter beats any two shapes of which the first ends just before the column
+// `boundary`. Neither reaches the other's side of it, so it's enough to try the closest on each
+// side.
+fn beats_two_at(board: Board, font: Font, letter: Placed, boundary: Int) -> Bool {
   claim every first: Placed, second: Placed {
-    if result and splits(font, letter, first, second) and right_of(font, first) == cut {
+    if result and splits(font, letter, first, second) and right_of(font, first) == boundary {
       lead_over_two(board, font, letter, first, second) > 0
     }
   }
 
   prove every first: Placed, second: Placed {
-    if splits(font, letter, first, second) and right_of(font, first) == cut {
+    if splits(font, letter, first, second) and right_of(font, first) == boundary {
       lead_over_two(board, font, letter, first, second)
-        == lead_before(board, font, letter, first, cut)
-          + lead_after(board, font, letter, second, cut)
+        == lead_before(board, font, letter, first, boundary)
+          + lead_after(board, font, letter, second, boundary)
     }
   } by {
     readable.sides_add_up(board, font, letter, first, second)
   }
 
-  before = least_lead_before(board, font, letter, cut)
-  for left in cut + font.letter_gap.least..min(cut + font.letter_gap.most + 1, letter.right(font)) {
+  before = least_lead_before(board, font, letter, boundary)
+  for left in boundary + font.letter_gap.least
+      ..min(boundary + font.letter_gap.most + 1, letter.right(font)) {
     invariant every second: Placed {
-      if overlaps(font, second, letter) and cut + font.letter_gap.least <= second.left < left {
-        before + lead_after(board, font, letter, second, cut) > 0
+      if overlaps(font, second, letter) and boundary + font.letter_gap.least <= second.left < left {
+        before + lead_after(board, font, letter, second, boundary) > 0
       }
     }
 
-    if before + least_lead_after(board, font, letter, cut, left) <= 0 { return false }
+    if before + least_lead_after(board, font, letter, boundary, left) <= 0 { return false }
   }
 
   true
 }
 
-// Returns the letter's lead, in the columns before `cut`, over the closest shape that ends there.
-fn least_lead_before(board: Board, font: Font, letter: Placed, cut: Int) -> Int {
+// Returns the letter's lead, in the columns before `boundary`, over the closest shape that ends
+// there.
+fn least_lead_before(board: Board, font: Font, letter: Placed, boundary: Int) -> Int {
   claim every first: Placed {
-    if overlaps(font, first, letter) and right_of(font, first) == cut {
-      result <= lead_before(board, font, letter, first, cut)
+    if overlaps(font, first, letter) and right_of(font, first) == boundary {
+      result <= lead_before(board, font, letter, first, boundary)
     }
   }
 
   leads = List.filled_by(font.shapes.size, shape => {
-    first = Placed { shape, left: cut - font.shapes[shape].width, top: letter.top }
-    group_lead(board, font, [letter], [first], letter.top, min(letter.left, first.left), cut)
+    first = Placed { shape, left: boundary - font.shapes[shape].width, top: letter.top }
+    group_lead(board, font, [letter], [first], letter.top, min(letter.left, first.left), boundary)
   })
 
   leads.min() else panic("a font has letters")
 }
 
-// Returns the letter's lead, in the columns from `cut` on, over the closest shape that's at `left`.
-fn least_lead_after(board: Board, font: Font, letter: Placed, cut: Int, left: Int) -> Int {
+// Returns the letter's lead, in the columns from `boundary` on, over the closest shape that's at
+// `left`.
+fn least_lead_after(board: Board, font: Font, letter: Placed, boundary: Int, left: Int) -> Int {
   claim every second: Placed {
     if overlaps(font, second, letter) and second.left == left {
-      result <= lead_after(board, font, letter, second, cut)
+      result <= lead_after(board, font, letter, second, boundary)
     }
   }
 
   leads = List.filled_by(font.shapes.size, shape => {
     second = Placed { shape, left, top: letter.top }
     end = max(letter.right(font), second.right(font))
-    group_lead(board, font, [letter], [second], letter.top, cut, end)
+    group_lead(board, font, [letter], [second], letter.top, boundary, end)
   })
 
   leads.min() else panic("a font has letters")
@@ -553,7 +557,7 @@ fn has_mark_before(board: Board, font: Font, left: Int, top: Int) -> Bool {
   claim result == not readable.is_clear_before(board, font, left, top)
 
   for x in max(left - font.word_gap.usual, 0)..left {
-    if ends_mark(board, font, x, top) { return true }
+    if ends_phantom(board, font, x, top) { return true }
   }
 
   false
@@ -563,30 +567,30 @@ fn has_mark_after(board: Board, font: Font, right: Int, top: Int) -> Bool {
   claim result == not readable.is_clear_after(board, font, right, top)
 
   for x in right..min(right + font.word_gap.usual, board.width) {
-    if starts_mark(board, font, x, top) { return true }
+    if starts_phantom(board, font, x, top) { return true }
   }
 
   false
 }
 
-// Whether this is the first column of some mark.
-pub fn starts_mark(board: Board, font: Font, x: Int, top: Int) -> Bool {
-  claim result == readable.starts_mark(board, font, x, top)
+// Whether this is the first column of some phantom.
+pub fn starts_phantom(board: Board, font: Font, x: Int, top: Int) -> Bool {
+  claim result == readable.starts_phantom(board, font, x, top)
 
   has_stroke_at(board, font, x, top)
     or font.shapes.any(shape => is_half_stuck_on(board, shape, x, top))
 }
 
-// Whether this is the last column of some mark.
-pub fn ends_mark(board: Board, font: Font, x: Int, top: Int) -> Bool {
-  claim result == readable.ends_mark(board, font, x, top)
+// Whether this is the last column of some phantom.
+pub fn ends_phantom(board: Board, font: Font, x: Int, top: Int) -> Bool {
+  claim result == readable.ends_phantom(board, font, x, top)
 
   has_stroke_at(board, font, x, top)
     or font.shapes.any(shape => is_half_stuck_on(board, shape, x + 1 - shape.width, top))
 }
 
-// A mark is any of the font's shapes, or a bare stroke from top to bottom, that has at least half
-// of its lamps stuck on. That makes it at least as close as a blank.
+// A phantom is any of the font's shapes, or a bare stroke from top to bottom, that has at least
+// half of its lamps stuck on. That makes it at least as close as a blank.
 fn has_mark_between(board: Board, font: Font, start: Int, end: Int, top: Int) -> Bool {
   claim result == not is_clear(board, font, start, end, top)
 
@@ -600,8 +604,15 @@ fn has_mark_between(board: Board, font: Font, start: Int, end: Int, top: Int) ->
   false
 }
 
-// Whether the columns `left..end` begin with one mark: a shape, or else a bare stroke.
-pub fn holds_mark(board: Board, font: Font, shape: Size?, left: Int, end: Int, top: Int) -> Bool {
+// Whether the columns `left..end` begin with one phantom: a shape, or else a bare stroke.
+pub fn holds_phantom(
+  board: Board,
+  font: Font,
+  shape: Size?,
+  left: Int,
+  end: Int,
+  top: Int,
+) -> Bool {
   claim if result { not is_clear(board, font, left, end, top) }
 
   if end <= left { return false }

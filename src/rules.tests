@@ -133,7 +133,7 @@ test "a stuck dot or stroke may not be in a line, or near its ends" {
   expect not has_false_mark(board_of(".*. ... ..."), font, [at('I', 0), at('I', 2)])
 }
 
-test "a mark counts as far as a usual word gap from either end of a line" {
+test "a phantom counts as far as a usual word gap from either end of a line" {
   var board = Board.healthy(21, 3)
   column = each(0..21)
   board.rows[2][column] = :stuck_on

@@ -1,6 +1,6 @@
 // A seam is where two letters of a word meet. This finds the places where they'd look like two
 // words, or like one letter. That depends on both letters' shapes, and on the gap between them.
-import ./bridge { Bridges, Cutter, Pair }
+import ./bridge { Bridges, PaddedFont, Pair }
 import ./cost { Cost }
 import ./font { Font }
 import ./mask { Mask }
@@ -38,11 +38,11 @@ pub fn Seams.new(font: Font, stencils: [Stencil], symbols: [Symbol], board_width
   }
 
   widest_gap = min(font.letter_gap.most, board_width)
-  cutter = Cutter.new(font)
+  padded = PaddedFont.new(font)
   bridges = List.filled_by(widest_gap + 1, gap => if gap < font.letter_gap.least {
     none
   } else {
-    cutter.bridges(gap)
+    padded.bridges(gap)
   })
 
   all = pairs.keys().map(letters => {
@@ -52,7 +52,7 @@ pub fn Seams.new(font: Font, stencils: [Stencil], symbols: [Symbol], board_width
       for first in firsts {
         for second in seconds {
           (before, after) = (stencils[first].shape, stencils[second].shape)
-          pair = bridges[gap].map(found => cutter.pair(found, before, gap, after))
+          pair = bridges[gap].map(found => padded.pair(found, before, gap, after))
           joints.push(Joint { first, gap, second, pair })
         }
       }

@@ -58,8 +58,9 @@ pub type Misreading = one(Rival) | two(Rival, Rival) | cut | not_mostly_right
 // dark.
 pub data Wear { darkened: Int, dark_left: Int, dark_right: Int }
 
-// A shape that stuck-on lamps could be mistaken for. The bare stroke isn't one of the font's.
-pub type Mark {
+// A character that stuck-on lamps could seem to add to a line (rule 3). It's one of the font's
+// shapes, or with no shape, a bare stroke.
+pub type Phantom {
   pub readonly shape: Size?,
   pub readonly width: Size,
   pub readonly lit_count: Int,
@@ -117,9 +118,9 @@ fn Stencil.new(font: Font, shape: Size, packed: [Mask], padding: Int) -> Stencil
   own = font.shapes[shape]
   overhang = widest(font) - 1
   size = mask.words_for((own.width + 2 * overhang) * font.height)
-  lit = mask.cut(packed[shape], (padding - overhang) * font.height, size)
+  lit = mask.words_at(packed[shape], (padding - overhang) * font.height, size)
   inverse = Shape { ..own, rows: own.rows.map(row => row.map(is_lit => not is_lit)) }
-  unlit = mask.cut(pack(inverse, overhang), 0, size)
+  unlit = mask.words_at(pack(inverse, overhang), 0, size)
 
   // A blank differs in every lit lamp.
   var others: List<(Rival, Mask)> = [(Rival { shape: none, offset: 0 }, lit)]
@@ -272,20 +273,20 @@ fn Stencil.misreading(self, damage: Damage) -> Misreading? {
 }
 
 // Returns every shape of the font and a bare stroke, with the sparsest first.
-pub fn marks(font: Font) -> List<Mark> {
+pub fn phantoms(font: Font) -> List<Phantom> {
   rows = List.filled(font.height, List.filled(1, true))
   stroke = Shape { letter: '|', is_alternate: false, width: 1, rows }
-  found = List.filled_by(font.shapes.size, index => Mark.new(font.shapes[index], index))
-  (found + [Mark.new(stroke, none)]).sorted_by(mark => mark.lit_count)
+  found = List.filled_by(font.shapes.size, index => Phantom.new(font.shapes[index], index))
+  (found + [Phantom.new(stroke, none)]).sorted_by(phantom => phantom.lit_count)
 }
 
-fn Mark.new(shape: Shape, index: Size?) -> Mark {
-  lit = mask.cut(pack(shape, 0), 0, mask.words_for(shape.width * shape.rows.size))
-  Mark { shape: index, width: shape.width, lit_count: mask.count(lit), lit }
+fn Phantom.new(shape: Shape, index: Size?) -> Phantom {
+  lit = mask.words_at(pack(shape, 0), 0, mask.words_for(shape.width * shape.rows.size))
+  Phantom { shape: index, width: shape.width, lit_count: mask.count(lit), lit }
 }
 
-// Returns how many repairs it would take for a blank at this column to be closer than the mark.
-pub inline fn Mark.shortfall(self, strip: Strip, left: Int) -> Int {
+// Returns how many repairs it would take for a blank at this column to be closer than the phantom.
+pub inline fn Phantom.shortfall(self, strip: Strip, left: Int) -> Int {
   start = strip.first_bit(left)
   var lead = @lit_count
   for i, lit in @lit {

@@ -94,9 +94,9 @@ test "every built-in shape is legible where all the lamps work" {
   }
 }
 
-test "a mark shows once half of its lamps are stuck on" {
+test "a phantom shows once half of its lamps are stuck on" {
   strip = Strip.new(board_of(".** ..* ..."), 0, 3, 3)
-  [dot, stroke, ..] = marks(tiny_font()) else panic("there are more marks than that")
+  [dot, stroke, ..] = phantoms(tiny_font()) else panic("there are more phantoms than that")
   expect [0, 1, 2].map(left => stroke.shortfall(strip, left)) == [0, 0, 1]
   expect [0, 1, 2].map(left => dot.shortfall(strip, left)) == [0, 0, 0]
 }

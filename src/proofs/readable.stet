@@ -106,7 +106,8 @@ proof fn distance_in_frame(
   }
 }
 
-// A letter's lead over two shapes is its lead over each, on that one's side of a cut between them.
+// A letter's lead over two shapes is its lead over each, on that one's side of a boundary between
+// them.
 pub proof fn sides_add_up(board: Board, font: Font, letter: Placed, first: Placed, second: Placed) {
   require splits(font, letter, first, second)
   claim lead_over_two(board, font, letter, first, second)
@@ -114,18 +115,30 @@ pub proof fn sides_add_up(board: Board, font: Font, letter: Placed, first: Place
       + lead_after(board, font, letter, second, right_of(font, first))
 
   (start, end) = (min(letter.left, first.left), max(right_of(font, letter), right_of(font, second)))
-  cut = right_of(font, first)
-  leads_agree(board, font, [letter], [first, second], [first], letter.top, start, cut)
-  leads_agree(board, font, [letter], [first, second], [second], letter.top, cut, end)
+  boundary = right_of(font, first)
+  leads_agree(board, font, [letter], [first, second], [first], letter.top, start, boundary)
+  leads_agree(board, font, [letter], [first, second], [second], letter.top, boundary, end)
 }
 
-pub spec fn lead_before(board: Board, font: Font, letter: Placed, first: Placed, cut: Int) -> Int {
-  group_lead(board, font, [letter], [first], letter.top, min(letter.left, first.left), cut)
+pub spec fn lead_before(
+  board: Board,
+  font: Font,
+  letter: Placed,
+  first: Placed,
+  boundary: Int,
+) -> Int {
+  group_lead(board, font, [letter], [first], letter.top, min(letter.left, first.left), boundary)
 }
 
-pub spec fn lead_after(board: Board, font: Font, letter: Placed, second: Placed, cut: Int) -> Int {
+pub spec fn lead_after(
+  board: Board,
+  font: Font,
+  letter: Placed,
+  second: Placed,
+  boundary: Int,
+) -> Int {
   end = max(right_of(font, letter), right_of(font, second))
-  group_lead(board, font, [letter], [second], letter.top, cut, end)
+  group_lead(board, font, [letter], [second], letter.top, boundary, end)
 }
 
 // Two groups of rivals that are drawn alike in some columns are equally close there.

@@ -75,9 +75,10 @@ spec fn is_next(
   letter: Placed,
 ) -> Bool {
   is_unchallenged(font, survey, letter, symbol.letter)
-    and ((may_start and survey.is_marked_before.get(letter.left) != true) or any previous: Placed {
-      is_reached(before, previous) and is_after(font, survey, symbol, previous, letter)
-    })
+    and ((may_start and survey.has_phantom_before.get(letter.left) != true)
+      or any previous: Placed {
+        is_reached(before, previous) and is_after(font, survey, symbol, previous, letter)
+      })
 }
 
 spec fn is_after(
@@ -95,17 +96,17 @@ spec fn is_after(
 }
 
 spec fn has_margin_after(survey: Survey, right: Int) -> Bool {
-  survey.is_marked_after.get(right) != true
+  survey.has_phantom_after.get(right) != true
 }
 
 spec fn is_open(survey: Survey, start: Int, end: Int) -> Bool {
-  survey.mark_ends.get(start) is some(mark_end) and end < mark_end
+  survey.phantom_ends.get(start) is some(phantom_end) and end < phantom_end
 }
 
 spec fn is_unchallenged(font: Font, survey: Survey, placed: Placed, letter: Char) -> Bool {
   font.shapes.get(placed.shape) is some(shape)
     and shape.letter == letter
-    and survey.is_illegible.get(placed.shape) is some(columns)
+    and survey.is_misread.get(placed.shape) is some(columns)
     and columns.get(placed.left) != true
 }
 
