@@ -20,7 +20,7 @@ pub fn outcome_holds(board: Board, fonts: [Font], message: Message, outcome: Out
     and fonts.all(font => refusal.is_justified(board, font, message))
 
   cost.is_readable(outcome.cost)
-    and rules.show_message(board, fonts[layout.font], layout.phases, message)
+    and rules.shows_message(board, fonts[layout.font], layout.phases, message)
     and penalty.total(board, fonts, layout) == outcome.cost
 }
 

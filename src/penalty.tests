@@ -22,7 +22,8 @@ fn Prices.letter(edit self, shape: Size, left: Int) -> Int? {
   if @letters.get((shape, left)) is some(known) { return known }
   healthy = Board.healthy(@font.shapes[shape].width, @font.height)
   alone = Placed { shape, left: 0, top: 0 }
-  is_usable = rules.is_legible(healthy, @font, alone) and rules.reads_as_one(healthy, @font, alone)
+  is_usable =
+    rules.reads_as_intended(healthy, @font, alone) and rules.reads_as_one(healthy, @font, alone)
   found = if is_usable {
     some(price_letter(@board, @font, Placed { shape, left, top: @top }))
   } else {

@@ -168,12 +168,12 @@ test "two letters are never shown as exactly one, nor one as two" (seed: u64) {
 }
 
 fn follows_rules(board: Board, font: Font, letters: [Placed]) -> Bool {
-  letters.all(letter => rules.is_legible(board, font, letter))
+  letters.all(letter => rules.reads_as_intended(board, font, letter))
     and letters.all(letter => rules.reads_as_one(board, font, letter))
     and letters.all(letter => rules.is_mostly_right(board, font, letter))
     and letters.all(letter => rules.stays_whole(board, font, letter))
     and rules.keeps_words(board, font, letters)
-    and not rules.has_false_mark(board, font, letters)
+    and rules.adds_no_character(board, font, letters)
 }
 
 data Case { board: Board, font: Font, message: Message }
@@ -304,7 +304,7 @@ test "in plenty of the cases with wide letters, only a cut rules out some layout
     Case { board, font, message } = case
     model.all_layouts(board, font, message.symbols).any(letters => {
       letter = letters[0]
-      rules.is_legible(board, font, letter)
+      rules.reads_as_intended(board, font, letter)
         and rules.is_mostly_right(board, font, letter)
         and not rules.stays_whole(board, font, letter)
     })
@@ -358,6 +358,6 @@ test "on a real board with the built-in fonts, whatever is shown follows the rul
   fonts = built_in.fonts()
   plan = Plan.new(board, fonts, message)
   best = plan.best_layout() else return
-  expect rules.show_message(board, fonts[best.font], best.phases, message)
+  expect rules.shows_message(board, fonts[best.font], best.phases, message)
   expect penalty.total(board, fonts, best) == plan.least_cost()
 }

@@ -94,20 +94,20 @@ pub spec fn right_of(font: Font, letter: Placed) -> Int {
 // The rivals are a blank, and every shape of every other letter, wherever the two share a column.
 pub spec fn reads_as_intended(board: Board, font: Font, letter: Placed) -> Bool {
   own = font.shapes.get(letter.shape) else return false
-  lead(board, font, letter, [], own.width, letter.left) > 0 and every rival in font.shapes {
+  lead_over(board, font, letter, [], own.width, letter.left) > 0 and every rival in font.shapes {
     rival.letter == own.letter or beats(board, font, letter, rival)
   }
 }
 
 pub spec fn beats(board: Board, font: Font, letter: Placed, rival: Shape) -> Bool {
   every left in letter.left - rival.width + 1..right_of(font, letter) {
-    lead(board, font, letter, rival.rows, rival.width, left) > 0
+    lead_over(board, font, letter, rival.rows, rival.width, left) > 0
   }
 }
 
 // By how many pixels the letter is closer to its own shape than to a picture at `left`, over all
 // the columns that either of them covers.
-pub spec fn lead(
+pub spec fn lead_over(
   board: Board,
   font: Font,
   letter: Placed,

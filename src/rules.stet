@@ -6,21 +6,20 @@ import ./font { Font, Shape }
 import ./frame { Frame, Placed }
 import ./message { Mark, Message, Symbol }
 import ./readable {
-  adds_no_character, differences, fits, gap_before, is_clear, is_read_before, lamp_at, lead_after,
-  lead_before, lead_over_one, lead_over_two, may_follow, overlaps, reads_as_intended, right_of,
-  spells, splits,
+  differences, gap_before, is_read_before, lamp_at, lead_after, lead_before, lead_over_one,
+  lead_over_two, may_follow, overlaps, right_of, splits,
 }
 
 // Returns the frame that shows these letters. A search that proposes bad ones has a bug.
 pub fn checked_frame(board: Board, font: Font, letters: [Placed], symbols: [Symbol]) -> Frame {
-  claim fits(board, font, letters) and spells(font, letters, symbols)
-  claim every letter in letters { reads_as_intended(board, font, letter) }
+  claim readable.fits(board, font, letters) and readable.spells(font, letters, symbols)
+  claim every letter in letters { readable.reads_as_intended(board, font, letter) }
   claim every letter in letters { readable.reads_as_one(board, font, letter) }
   claim every letter in letters { readable.is_mostly_right(board, font, letter) }
   claim readable.keeps_words(board, font, letters, symbols)
   claim every letter in letters { readable.stays_whole(board, font, letter) }
   claim readable.keeps_phrases(letters, symbols)
-  claim adds_no_character(board, font, letters)
+  claim readable.adds_no_character(board, font, letters)
   claim frame.shows(result, board, font, letters)
 
   // Outside the message's columns, drivers see just the lamps that are stuck on.
@@ -65,7 +64,7 @@ pub fn checked_frame(board: Board, font: Font, letters: [Placed], symbols: [Symb
     }
   }
 
-  if not are_kept(board, font, letters, symbols) { panic("a layout breaks the rules") }
+  if not is_readable(board, font, letters, symbols) { panic("a layout breaks the rules") }
   seen = frame.draw(board, font, letters)
 
   // The letters are in reading order, so none reaches into another's box.
@@ -87,7 +86,7 @@ pub fn checked_frame(board: Board, font: Font, letters: [Placed], symbols: [Symb
 }
 
 // Whether each phase keeps the rules of a frame, and together they show the message.
-pub fn show_message(board: Board, font: Font, phases: [List<Placed>], message: Message) -> Bool {
+pub fn shows_message(board: Board, font: Font, phases: [List<Placed>], message: Message) -> Bool {
   claim if result { readable.shows_message(board, font, phases, message) }
 
   // Whoever watches all the phases sees each letter once, in order.
@@ -105,30 +104,31 @@ pub fn show_message(board: Board, font: Font, phases: [List<Placed>], message: M
     if letters.is_empty() or end > message.symbols.size { return false }
     symbols = message.symbols[start..end]
     if start > 0 and symbols[0].mark is none | some(:tie) { return false }
-    if not are_kept(board, font, letters, symbols) { return false }
+    if not is_readable(board, font, letters, symbols) { return false }
     start = end
   }
 
   start == message.symbols.size and phases.size <= message.phase_limit
 }
 
-pub fn are_kept(board: Board, font: Font, letters: [Placed], symbols: [Symbol]) -> Bool {
+// Whether the letters keep every rule of one frame.
+pub fn is_readable(board: Board, font: Font, letters: [Placed], symbols: [Symbol]) -> Bool {
   claim if result { readable.is_readable(board, font, letters, symbols) }
 
-  is_on_board(board, font, letters)
-    and spell(font, letters, symbols)
+  fits(board, font, letters)
+    and spells(font, letters, symbols)
     and keeps_phrases(letters, symbols)
-    and not parallel.map(letters, letter => is_legible(board, font, letter)).has(false)
+    and not parallel.map(letters, letter => reads_as_intended(board, font, letter)).has(false)
     and not parallel.map(letters, letter => reads_as_one(board, font, letter)).has(false)
     and letters.all(letter => is_mostly_right(board, font, letter))
     and letters.all(letter => stays_whole(board, font, letter))
     and keeps_words(board, font, letters)
-    and not has_false_mark(board, font, letters)
+    and adds_no_character(board, font, letters)
 }
 
-// Whether the letters are on the part of the board that the message may use.
-pub fn is_on_board(board: Board, font: Font, letters: [Placed]) -> Bool {
-  claim result == fits(board, font, letters)
+// Whether the letters are wholly on the board, and in the message's columns.
+pub fn fits(board: Board, font: Font, letters: [Placed]) -> Bool {
+  claim result == readable.fits(board, font, letters)
 
   letters.all(letter => {
     board.columns.first <= letter.left
@@ -139,8 +139,8 @@ pub fn is_on_board(board: Board, font: Font, letters: [Placed]) -> Bool {
 
 // Whether there's a letter for each symbol, with gaps that the font allows, and that begin each
 // word.
-pub fn spell(font: Font, letters: [Placed], symbols: [Symbol]) -> Bool {
-  claim result == spells(font, letters, symbols)
+pub fn spells(font: Font, letters: [Placed], symbols: [Symbol]) -> Bool {
+  claim result == readable.spells(font, letters, symbols)
 
   if letters.size != symbols.size { return false }
   for i, letter in letters {
@@ -182,7 +182,7 @@ fn keeps_phrases(letters: [Placed], symbols: [Symbol]) -> Bool {
 // Whether the faults spoil no two neighbors in a word.
 pub fn keeps_words(board: Board, font: Font, letters: [Placed]) -> Bool {
   claim every symbols: List<Symbol> {
-    if spells(font, letters, symbols) {
+    if readable.spells(font, letters, symbols) {
       result == readable.keeps_words(board, font, letters, symbols)
     }
   }
@@ -269,8 +269,8 @@ pub fn is_mostly_right(board: Board, font: Font, letter: Placed) -> Bool {
 
 // Whether the letter is closer to its own shape than to a blank, and than to every shape of every
 // other letter, wherever the two share a column.
-pub fn is_legible(board: Board, font: Font, letter: Placed) -> Bool {
-  claim result == reads_as_intended(board, font, letter)
+pub fn reads_as_intended(board: Board, font: Font, letter: Placed) -> Bool {
+  claim result == readable.reads_as_intended(board, font, letter)
 
   own = font.shapes[letter.shape]
   if lead_over(board, font, letter, blank(own.width), letter.left) <= 0 { return false }
@@ -290,7 +290,7 @@ pub fn is_mistaken_for(
   rival: Size?,
   offset: Int,
 ) -> Bool {
-  claim if result { not reads_as_intended(board, font, letter) }
+  claim if result { not readable.reads_as_intended(board, font, letter) }
 
   own = font.shapes[letter.shape]
   index = rival else return lead_over(board, font, letter, blank(own.width), letter.left) <= 0
@@ -315,7 +315,7 @@ fn beats(board: Board, font: Font, letter: Placed, rival: Shape) -> Bool {
 // Returns by how many pixels the letter is closer to its own shape than to a rival at `left`.
 // Beside the letter only stuck-on lamps count, and not its neighbors.
 fn lead_over(board: Board, font: Font, letter: Placed, rival: Shape, left: Int) -> Int {
-  claim result == readable.lead(board, font, letter, rival.rows, rival.width, left)
+  claim result == readable.lead_over(board, font, letter, rival.rows, rival.width, left)
 
   own = font.shapes[letter.shape]
   (first, end) = (min(letter.left, left), max(letter.right(font), left + rival.width))
@@ -526,82 +526,80 @@ fn column_lead(
   lead
 }
 
-// Whether stuck-on lamps look like a character in a gap of some line, or like one that reaches to
-// within a usual word gap of either of its ends.
-pub fn has_false_mark(board: Board, font: Font, letters: [Placed]) -> Bool {
-  claim result == not adds_no_character(board, font, letters)
+// Whether no phantom is in a gap of any line, or reaches to within a usual word gap of either of
+// its ends.
+pub fn adds_no_character(board: Board, font: Font, letters: [Placed]) -> Bool {
+  claim result == readable.adds_no_character(board, font, letters)
 
   for index in 0..letters.size {
-    if has_mark_around(board, font, letters, index) { return true }
+    if not is_clear_around(board, font, letters, index) { return false }
   }
 
-  false
+  true
 }
 
 // Looks at the space before a letter, and after it too if it ends a line.
-fn has_mark_around(board: Board, font: Font, letters: [Placed], index: Size) -> Bool {
-  claim result == not readable.is_clear_around(board, font, letters, index)
+fn is_clear_around(board: Board, font: Font, letters: [Placed], index: Size) -> Bool {
+  claim result == readable.is_clear_around(board, font, letters, index)
 
   letter = letters[index]
-  has_mark_first = match letters.get(index - 1) {
+  has_clear_start = match letters.get(index - 1) {
     some(previous) if previous.top == letter.top =>
-      has_mark_between(board, font, previous.right(font), letter.left, letter.top)
-    else => has_mark_before(board, font, letter.left, letter.top)
+      is_clear(board, font, previous.right(font), letter.left, letter.top)
+    else => is_clear_before(board, font, letter.left, letter.top)
   }
 
-  ends_line = letters.get(index + 1)?.top != letter.top
-  has_mark_first or (ends_line and has_mark_after(board, font, letter.right(font), letter.top))
+  line_goes_on = letters.get(index + 1)?.top == letter.top
+  has_clear_start and (line_goes_on or is_clear_after(board, font, letter.right(font), letter.top))
 }
 
-fn has_mark_before(board: Board, font: Font, left: Int, top: Int) -> Bool {
-  claim result == not readable.is_clear_before(board, font, left, top)
+fn is_clear_before(board: Board, font: Font, left: Int, top: Int) -> Bool {
+  claim result == readable.is_clear_before(board, font, left, top)
 
   for x in max(left - font.word_gap.usual, 0)..left {
-    if ends_phantom(board, font, x, top) { return true }
+    if ends_phantom(board, font, x, top) { return false }
   }
 
-  false
+  true
 }
 
-fn has_mark_after(board: Board, font: Font, right: Int, top: Int) -> Bool {
-  claim result == not readable.is_clear_after(board, font, right, top)
+fn is_clear_after(board: Board, font: Font, right: Int, top: Int) -> Bool {
+  claim result == readable.is_clear_after(board, font, right, top)
 
   for x in right..min(right + font.word_gap.usual, board.width) {
-    if starts_phantom(board, font, x, top) { return true }
+    if starts_phantom(board, font, x, top) { return false }
   }
 
-  false
+  true
 }
 
 // Whether this is the first column of some phantom.
 pub fn starts_phantom(board: Board, font: Font, x: Int, top: Int) -> Bool {
   claim result == readable.starts_phantom(board, font, x, top)
 
-  has_stroke_at(board, font, x, top)
-    or font.shapes.any(shape => is_half_stuck_on(board, shape, x, top))
+  shows_stroke(board, font, x, top) or font.shapes.any(shape => shows_shape(board, shape, x, top))
 }
 
 // Whether this is the last column of some phantom.
 pub fn ends_phantom(board: Board, font: Font, x: Int, top: Int) -> Bool {
   claim result == readable.ends_phantom(board, font, x, top)
 
-  has_stroke_at(board, font, x, top)
-    or font.shapes.any(shape => is_half_stuck_on(board, shape, x + 1 - shape.width, top))
+  shows_stroke(board, font, x, top)
+    or font.shapes.any(shape => shows_shape(board, shape, x + 1 - shape.width, top))
 }
 
-// A phantom is any of the font's shapes, or a bare stroke from top to bottom, that has at least
-// half of its lamps stuck on. That makes it at least as close as a blank.
-fn has_mark_between(board: Board, font: Font, start: Int, end: Int, top: Int) -> Bool {
-  claim result == not is_clear(board, font, start, end, top)
+// Whether no phantom is wholly within the columns `start..end` of a line.
+fn is_clear(board: Board, font: Font, start: Int, end: Int, top: Int) -> Bool {
+  claim result == readable.is_clear(board, font, start, end, top)
 
   for left in start..end {
-    if has_stroke_at(board, font, left, top) { return true }
+    if shows_stroke(board, font, left, top) { return false }
     for shape in font.shapes {
-      if left + shape.width <= end and is_half_stuck_on(board, shape, left, top) { return true }
+      if left + shape.width <= end and shows_shape(board, shape, left, top) { return false }
     }
   }
 
-  false
+  true
 }
 
 // Whether the columns `left..end` begin with one phantom: a shape, or else a bare stroke.
@@ -613,14 +611,14 @@ pub fn holds_phantom(
   end: Int,
   top: Int,
 ) -> Bool {
-  claim if result { not is_clear(board, font, left, end, top) }
+  claim if result { not readable.is_clear(board, font, left, end, top) }
 
   if end <= left { return false }
-  index = shape else return has_stroke_at(board, font, left, top)
-  left + font.shapes[index].width <= end and is_half_stuck_on(board, font.shapes[index], left, top)
+  index = shape else return shows_stroke(board, font, left, top)
+  left + font.shapes[index].width <= end and shows_shape(board, font.shapes[index], left, top)
 }
 
-fn has_stroke_at(board: Board, font: Font, x: Int, top: Int) -> Bool {
+fn shows_stroke(board: Board, font: Font, x: Int, top: Int) -> Bool {
   claim result == readable.shows_stroke(board, font, x, top)
 
   var stuck_on = 0
@@ -631,7 +629,7 @@ fn has_stroke_at(board: Board, font: Font, x: Int, top: Int) -> Bool {
   2 * stuck_on >= font.height
 }
 
-fn is_half_stuck_on(board: Board, shape: Shape, left: Int, top: Int) -> Bool {
+fn shows_shape(board: Board, shape: Shape, left: Int, top: Int) -> Bool {
   claim result == readable.shows_shape(board, shape, left, top)
 
   var lit = 0, stuck_on = 0

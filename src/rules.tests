@@ -10,8 +10,8 @@ fn at(letter: Char, left: Int, top: Int = 0) -> Placed {
   Placed { shape, left, top }
 }
 
-fn is_legible_on(rows: Str, letter: Placed) -> Bool {
-  is_legible(board_of(rows), tiny_font(), letter)
+fn reads_on(rows: Str, letter: Placed) -> Bool {
+  reads_as_intended(board_of(rows), tiny_font(), letter)
 }
 
 test "the frame has the letters and the faults" {
@@ -25,36 +25,36 @@ test "the frame has the letters and the faults" {
 }
 
 test "a fault is harmless unless it favors another letter" {
-  expect is_legible_on("x.. ... ...", at('O', 0))
-  expect is_legible_on("... ..x ...", at('C', 0))
-  expect not is_legible_on("... ..x ...", at('O', 0))
-  expect not is_legible_on("... ..* ...", at('C', 0))
+  expect reads_on("x.. ... ...", at('O', 0))
+  expect reads_on("... ..x ...", at('C', 0))
+  expect not reads_on("... ..x ...", at('O', 0))
+  expect not reads_on("... ..* ...", at('C', 0))
 }
 
 test "a tie isn't closer" {
   // C and L differ in two lamps.
-  expect not is_legible_on("..x ... ...", at('C', 0))
+  expect not reads_on("..x ... ...", at('C', 0))
 }
 
 test "a letter isn't legible if it's no closer to its shape than to a blank" {
-  expect is_legible_on(". . .", at('.', 0))
-  expect not is_legible_on(". . x", at('.', 0))
+  expect reads_on(". . .", at('.', 0))
+  expect not reads_on(". . x", at('.', 0))
 }
 
 test "a stuck-on lamp beside a narrow letter counts toward a wider one" {
-  expect is_legible_on("... ... ...", at('I', 1))
-  expect not is_legible_on("*.* ... ...", at('I', 1))
+  expect reads_on("... ... ...", at('I', 1))
+  expect not reads_on("*.* ... ...", at('I', 1))
 }
 
 // Returns which of the two messages an I and a T spell. They never spell both.
 fn read_words(font: Font, letters: [Placed]) -> Text? {
-  spelled = ["IT", "I T"].filter(typed => spell(font, letters, symbols_in(typed)))
+  spelled = ["IT", "I T"].filter(typed => spells(font, letters, symbols_in(typed)))
   expect spelled.size <= 1
   spelled.first().map(typed => "{typed}")
 }
 
 test "there has to be just the right letter for each symbol" {
-  expect not spell(tiny_font(), [at('I', 0), at('T', 2)], symbols_in(each("I", "II", "TT", "ITI")))
+  expect not spells(tiny_font(), [at('I', 0), at('T', 2)], symbols_in(each("I", "II", "TT", "ITI")))
 }
 
 test "gaps decide where words begin" {
@@ -78,14 +78,14 @@ test "a gap is allowed from the font's least to its most, and not a lamp beyond"
 test "tied words have to share a line, and phrases may not" {
   (board, font) = (Board.healthy(5, 7), tiny_font())
   (is_one_line, second) = each((true, at('I', 4)), (false, at('I', 0, 4)))
-  expect are_kept(board, font, [at('I', 0), second], symbols_in("I I"))
-  expect are_kept(board, font, [at('I', 0), second], symbols_in("I~I")) == is_one_line
-  expect are_kept(board, font, [at('I', 0), second], symbols_in("I|I")) != is_one_line
+  expect is_readable(board, font, [at('I', 0), second], symbols_in("I I"))
+  expect is_readable(board, font, [at('I', 0), second], symbols_in("I~I")) == is_one_line
+  expect is_readable(board, font, [at('I', 0), second], symbols_in("I|I")) != is_one_line
 }
 
 // Whether these phases show a message, on a board that has room for two lines of two words.
 fn is_shown_by(phases: [List<Placed>], typed: Str, limit: message.PhaseCount = 2) -> Bool {
-  show_message(Board.healthy(9, 7), tiny_font(), phases, message_of(typed, limit))
+  shows_message(Board.healthy(9, 7), tiny_font(), phases, message_of(typed, limit))
 }
 
 test "a phase begins only with a phrase, and there may not be too many" {
@@ -110,34 +110,34 @@ test "the phases have to show each word once, in order, and each by the rules" {
 
 test "letters have to be on the board" {
   board = Board.healthy(4, 4)
-  expect is_on_board(board, tiny_font(), [at('O', each(0, 1), each(0, 1))])
-  expect not is_on_board(board, tiny_font(), [at('O', each(-1, 2))])
-  expect not is_on_board(board, tiny_font(), [at('O', 0, each(-1, 2))])
+  expect fits(board, tiny_font(), [at('O', each(0, 1), each(0, 1))])
+  expect not fits(board, tiny_font(), [at('O', each(-1, 2))])
+  expect not fits(board, tiny_font(), [at('O', 0, each(-1, 2))])
 }
 
 test "and wholly in the message's columns, in every phase" {
   board = kept_to(Board.healthy(9, 3), 2, 6)
   (inside, outside) = (at('O', each(2, 3)), at('O', each(1, 4)))
-  expect show_message(board, tiny_font(), [[inside], [inside]], message_of("O||O"))
-  expect not show_message(board, tiny_font(), [[inside], [outside]], message_of("O||O"))
-  expect not show_message(board, tiny_font(), [[outside], [inside]], message_of("O||O"))
+  expect shows_message(board, tiny_font(), [[inside], [inside]], message_of("O||O"))
+  expect not shows_message(board, tiny_font(), [[inside], [outside]], message_of("O||O"))
+  expect not shows_message(board, tiny_font(), [[outside], [inside]], message_of("O||O"))
 }
 
 test "a stuck dot or stroke may not be in a line, or near its ends" {
   font = tiny_font()
   dot = board_of("......... ......... ....*....")
-  expect has_false_mark(dot, font, [at('I', 3), at('I', 5)])
-  expect has_false_mark(dot, font, [at('I', each(1, 7))])
-  expect not has_false_mark(dot, font, [at('I', each(0, 4, 8))])
-  expect has_false_mark(board_of(".*. .*. ..."), font, [at('I', 0), at('I', 2)])
-  expect not has_false_mark(board_of(".*. ... ..."), font, [at('I', 0), at('I', 2)])
+  expect not adds_no_character(dot, font, [at('I', 3), at('I', 5)])
+  expect not adds_no_character(dot, font, [at('I', each(1, 7))])
+  expect adds_no_character(dot, font, [at('I', each(0, 4, 8))])
+  expect not adds_no_character(board_of(".*. .*. ..."), font, [at('I', 0), at('I', 2)])
+  expect adds_no_character(board_of(".*. ... ..."), font, [at('I', 0), at('I', 2)])
 }
 
 test "a phantom counts as far as a usual word gap from either end of a line" {
   var board = Board.healthy(21, 3)
   column = each(0..21)
   board.rows[2][column] = :stuck_on
-  expect has_false_mark(board, roomy_font(), [at('I', 10)]) == (1 <= (column - 10).abs() <= 8)
+  expect adds_no_character(board, roomy_font(), [at('I', 10)]) != (1 <= (column - 10).abs() <= 8)
 }
 
 test "no stuck-on letter is closer to a line than another word could be" (seed: u64) {
@@ -153,7 +153,7 @@ test "no stuck-on letter is closer to a line than another word could be" (seed: 
         }
       }
 
-      expect has_false_mark(board, font, [letter])
+      expect not adds_no_character(board, font, [letter])
     }
   }
 }

@@ -42,7 +42,7 @@ fn expect_plain_answers(font: Font, letters: Str, board: Board, top: Int) {
     for left, reading in found {
       letter = Placed { shape: stencil.shape, left, top }
       Reading { lead, split, shortfall, .. } = reading
-      reads_as_intended = rules.is_legible(board, font, letter)
+      reads_as_intended = rules.reads_as_intended(board, font, letter)
       expect (lead > 0) == reads_as_intended
       expect (shortfall.to_read_as_intended == 0) == reads_as_intended
       expect (shortfall.to_stay_whole == 0) == rules.stays_whole(board, font, letter)
@@ -81,7 +81,7 @@ test "no letter is legible if the faults make it exactly another, anywhere" (see
   letter = Placed { shape: 0, left: 12, top: 0 }
   for left in 0..=24 {
     board = disguising(30, font, [letter], [Placed { shape: 1, left, top: 0 }])
-    expect not rules.is_legible(board, font, letter)
+    expect not rules.reads_as_intended(board, font, letter)
     expect readings(stencil, font, board, 0)[12].lead <= 0
   }
 }

@@ -38,7 +38,7 @@ pub proof fn frame_tells_apart(seen: Frame, board: Board, font: Font, letter: Pl
       }
   } by {
     prove every left in letter.left..right_of(font, letter) - rival.width + 1 {
-      lead(board, font, letter, rival.rows, rival.width, left)
+      lead_over(board, font, letter, rival.rows, rival.width, left)
         == distance(seen, font, letter, rival.rows, left)
           - distance(seen, font, letter, own.rows, letter.left)
     } by {
@@ -79,7 +79,7 @@ proof fn lead_in_frame(
 ) {
   require letter.shape < font.shapes.size, shows_as_if_alone(seen, board, font, letter)
   require letter.left <= left, left + width <= right_of(font, letter)
-  claim lead(board, font, letter, rows, width, left)
+  claim lead_over(board, font, letter, rows, width, left)
     == distance(seen, font, letter, rows, left)
       - distance(seen, font, letter, font.shapes[letter.shape].rows, letter.left)
 
