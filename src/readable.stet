@@ -1,5 +1,14 @@
 // What the rules in NOTES.md mean, in terms that claims can use. Nothing here is run, and nothing
 // here calls the code that it judges.
+//
+// A rule's check has the same name as its definition, and is under the same heading in rules.stet.
+// These four are checked elsewhere:
+//
+//     Rule  Definition                 Check
+//     4     frame.shows                frame.draw, which is proved to keep it
+//     5     cannot_show                refusal.is_justified
+//     6     audit.are_true             audit.repairs_hold
+//     11    cannot_show, if_healthy    refusal.confirm_hopeless
 part proofs/readable
 
 import ./board { Board, Lamp }
@@ -7,47 +16,7 @@ import ./font { Font, Shape }
 import ./frame { Frame, Placed }
 import ./message { Message, Symbol }
 
-// Rule 9: the phases take the symbols in turn, and there aren't too many.
-pub spec fn shows_message(
-  board: Board,
-  font: Font,
-  phases: [List<Placed>],
-  message: Message,
-) -> Bool {
-  phases.size <= message.phase_limit
-    and start_of(phases, phases.size) == message.symbols.size
-    and every k, letters in phases {
-      is_phase(board, font, letters, message.symbols, start_of(phases, k))
-    }
-}
-
-// How many letters the phases before this one have.
-pub spec fn start_of(phases: [List<Placed>], phase: Int) -> Int {
-  claim result >= 0
-
-  if not (0 < phase <= phases.size) { return 0 }
-  start_of(phases, phase - 1) + phases[phase - 1].size
-}
-
-// A phase begins with a phrase, and is a readable frame of the symbols from there on.
-pub spec fn is_phase(
-  board: Board,
-  font: Font,
-  letters: [Placed],
-  symbols: [Symbol],
-  start: Int,
-) -> Bool {
-  0 <= start < start + letters.size <= symbols.size
-    and (start == 0 or symbols[start].mark is some(:phrase | :phase))
-    and is_readable(board, font, letters, symbols[start..start + letters.size])
-}
-
-// The letters that the phases draw, one phase after another.
-pub spec fn seen_in_turn(font: Font, phases: [List<Placed>]) -> [Char?] {
-  last = phases.last() else return []
-  seen_in_turn(font, phases[..phases.size - 1])
-    + last.map(letter => font.shapes.get(letter.shape)?.letter)
-}
+// All the rules of one frame.
 
 // An allowed layout of one frame, that keeps rules 1 to 3, 7, 8, 10 and 12.
 pub spec fn is_readable(board: Board, font: Font, letters: [Placed], symbols: [Symbol]) -> Bool {
@@ -60,33 +29,6 @@ pub spec fn is_readable(board: Board, font: Font, letters: [Placed], symbols: [S
     and (every letter in letters { reads_as_intended(board, font, letter) })
     and (every letter in letters { reads_as_one(board, font, letter) })
     and every letter in letters { is_mostly_right(board, font, letter) }
-}
-
-// Rule 5: what a refusal has to mean, of each font.
-pub spec fn cannot_show(board: Board, font: Font, message: Message) -> Bool {
-  every phases: List<List<Placed>> { not shows_message(board, font, phases, message) }
-}
-
-// The same board and columns, with every lamp working.
-pub spec fn if_healthy(board: Board) -> Board {
-  Board { ..board, rows: board.rows.map(row => row.map(_ => Lamp.working)) }
-}
-
-// Every letter is one of the font's shapes, and its whole box is on the board and in the message's
-// columns (rule 10).
-pub spec fn fits(board: Board, font: Font, letters: [Placed]) -> Bool {
-  every letter in letters {
-    letter.shape < font.shapes.size
-      and 0 <= board.columns.first <= letter.left
-      and right_of(font, letter) <= board.columns.end <= board.width
-      and 0 <= letter.top <= board.rows.size - font.height
-  }
-}
-
-// The first column after the letter.
-pub spec fn right_of(font: Font, letter: Placed) -> Int {
-  shape = font.shapes.get(letter.shape) else return letter.left
-  letter.left + shape.width
 }
 
 // Rule 1: each letter is closer to its own shape than to any rival.
@@ -180,7 +122,7 @@ pub spec fn distance(
   })
 }
 
-// Rule 2: the words.
+// Rule 2: the words are spelled in order, and dead lamps split none of them.
 
 // There's a letter for each symbol, in order, and each is where the font allows after the last.
 pub spec fn spells(font: Font, letters: [Placed], symbols: [Symbol]) -> Bool {
@@ -313,7 +255,8 @@ pub spec fn is_seen_in(seen: Frame, font: Font, letter: Placed, x: Int) -> Bool 
 
 // Rule 3: stuck-on lamps add no character.
 
-// No phantom is in any gap of a line, or reaches to within a usual word gap of either of its ends.
+// A phantom is any of the font's shapes, or a bare stroke, that has at least half of its lamps
+// stuck on. None is in any gap of a line, or within a usual word gap of either of its ends.
 pub spec fn adds_no_character(board: Board, font: Font, letters: [Placed]) -> Bool {
   every i in 0..letters.size { is_clear_around(board, font, letters, i) }
 }
@@ -377,6 +320,13 @@ pub spec fn shows_shape(board: Board, shape: Shape, left: Int, top: Int) -> Bool
 
 pub spec fn stuck_on_in_row(board: Board, row: [Bool], left: Int, y: Int) -> Int {
   range_list(0, row.size).count(x => row[x] and lamp_at(board, left + x, y) is :stuck_on)
+}
+
+// Rule 5: a message is refused only if it can't be shown.
+
+// What a refusal has to mean, of each font.
+pub spec fn cannot_show(board: Board, font: Font, message: Message) -> Bool {
+  every phases: List<List<Placed>> { not shows_message(board, font, phases, message) }
 }
 
 // Rule 7: one letter doesn't look like two, nor two like one.
@@ -486,6 +436,68 @@ pub spec fn keeps_phrases(letters: [Placed], symbols: [Symbol]) -> Bool {
   }
 }
 
+// Rule 9: the phases take the symbols in turn, and there aren't too many.
+
+pub spec fn shows_message(
+  board: Board,
+  font: Font,
+  phases: [List<Placed>],
+  message: Message,
+) -> Bool {
+  phases.size <= message.phase_limit
+    and start_of(phases, phases.size) == message.symbols.size
+    and every k, letters in phases {
+      is_phase(board, font, letters, message.symbols, start_of(phases, k))
+    }
+}
+
+// How many letters the phases before this one have.
+pub spec fn start_of(phases: [List<Placed>], phase: Int) -> Int {
+  claim result >= 0
+
+  if not (0 < phase <= phases.size) { return 0 }
+  start_of(phases, phase - 1) + phases[phase - 1].size
+}
+
+// A phase begins with a phrase, and is a readable frame of the symbols from there on.
+pub spec fn is_phase(
+  board: Board,
+  font: Font,
+  letters: [Placed],
+  symbols: [Symbol],
+  start: Int,
+) -> Bool {
+  0 <= start < start + letters.size <= symbols.size
+    and (start == 0 or symbols[start].mark is some(:phrase | :phase))
+    and is_readable(board, font, letters, symbols[start..start + letters.size])
+}
+
+// The letters that the phases draw, one phase after another.
+pub spec fn seen_in_turn(font: Font, phases: [List<Placed>]) -> [Char?] {
+  last = phases.last() else return []
+  seen_in_turn(font, phases[..phases.size - 1])
+    + last.map(letter => font.shapes.get(letter.shape)?.letter)
+}
+
+// Rule 10: each letter is on the board, and in the message's columns.
+
+// Every letter is one of the font's shapes, and its whole box is in those columns.
+pub spec fn fits(board: Board, font: Font, letters: [Placed]) -> Bool {
+  every letter in letters {
+    letter.shape < font.shapes.size
+      and 0 <= board.columns.first <= letter.left
+      and right_of(font, letter) <= board.columns.end <= board.width
+      and 0 <= letter.top <= board.rows.size - font.height
+  }
+}
+
+// Rule 11: a refusal blames the faults if a healthy board would show the message.
+
+// The same board and columns, with every lamp working.
+pub spec fn if_healthy(board: Board) -> Board {
+  Board { ..board, rows: board.rows.map(row => row.map(_ => Lamp.working)) }
+}
+
 // Rule 12: a letter has fewer than half as many wrong lamps as its shape lights.
 
 pub spec fn is_mostly_right(board: Board, font: Font, letter: Placed) -> Bool {
@@ -510,6 +522,14 @@ pub spec fn lit_count(rows: [List<Bool>]) -> Int { rows.sum(row => row.count(is_
 pub spec fn resembles_its_shape(seen: Frame, font: Font, letter: Placed) -> Bool {
   own = font.shapes.get(letter.shape) else return false
   2 * distance(seen, font, letter, own.rows, letter.left) < lit_count(own.rows)
+}
+
+// Terms that several rules use.
+
+// The first column after the letter.
+pub spec fn right_of(font: Font, letter: Placed) -> Int {
+  shape = font.shapes.get(letter.shape) else return letter.left
+  letter.left + shape.width
 }
 
 // There's no light beyond the board's edges.

@@ -1,5 +1,8 @@
 // The rules that a frame has to follow, worked out a lamp at a time. The search has fast versions
 // of its own. This module shares no code with those, so that it catches their mistakes.
+//
+// Each check has the name of its definition, which is under the same heading in readable.stet. The
+// top of that file says where rules 4, 5, 6 and 11 are checked.
 import parallel
 import ./board { Board }
 import ./font { Font, Shape }
@@ -9,6 +12,8 @@ import ./readable {
   differences, gap_before, is_read_before, lamp_at, lead_after, lead_before, lead_over_one,
   lead_over_two, may_follow, overlaps, right_of, splits,
 }
+
+// All the rules of one frame.
 
 // Returns the frame that shows these letters. A search that proposes bad ones has a bug.
 pub fn checked_frame(board: Board, font: Font, letters: [Placed], symbols: [Symbol]) -> Frame {
@@ -85,32 +90,6 @@ pub fn checked_frame(board: Board, font: Font, letters: [Placed], symbols: [Symb
   seen
 }
 
-// Whether each phase keeps the rules of a frame, and together they show the message.
-pub fn shows_message(board: Board, font: Font, phases: [List<Placed>], message: Message) -> Bool {
-  claim if result { readable.shows_message(board, font, phases, message) }
-
-  // Whoever watches all the phases sees each letter once, in order.
-  claim if result {
-    readable.seen_in_turn(font, phases) == message.symbols.map(symbol => some(symbol.letter))
-  }
-
-  var start = 0
-  for k, letters in phases {
-    invariant start == readable.start_of(phases, k) and start <= message.symbols.size
-    invariant readable.seen_in_turn(font, phases[..k])
-      == message.symbols[..start].map(symbol => some(symbol.letter))
-
-    end = start + letters.size
-    if letters.is_empty() or end > message.symbols.size { return false }
-    symbols = message.symbols[start..end]
-    if start > 0 and symbols[0].mark is none | some(:tie) { return false }
-    if not is_readable(board, font, letters, symbols) { return false }
-    start = end
-  }
-
-  start == message.symbols.size and phases.size <= message.phase_limit
-}
-
 // Whether the letters keep every rule of one frame.
 pub fn is_readable(board: Board, font: Font, letters: [Placed], symbols: [Symbol]) -> Bool {
   claim if result { readable.is_readable(board, font, letters, symbols) }
@@ -126,146 +105,7 @@ pub fn is_readable(board: Board, font: Font, letters: [Placed], symbols: [Symbol
     and adds_no_character(board, font, letters)
 }
 
-// Whether the letters are wholly on the board, and in the message's columns.
-pub fn fits(board: Board, font: Font, letters: [Placed]) -> Bool {
-  claim result == readable.fits(board, font, letters)
-
-  letters.all(letter => {
-    board.columns.first <= letter.left
-      and letter.right(font) <= board.columns.end
-      and 0 <= letter.top <= board.height() - font.height
-  })
-}
-
-// Whether there's a letter for each symbol, with gaps that the font allows, and that begin each
-// word.
-pub fn spells(font: Font, letters: [Placed], symbols: [Symbol]) -> Bool {
-  claim result == readable.spells(font, letters, symbols)
-
-  if letters.size != symbols.size { return false }
-  for i, letter in letters {
-    is_start = if i == 0 { some(true) } else { starts_word(font, letters[i - 1], letter) }
-    if font.shapes[letter.shape].letter != symbols[i].letter or is_start != symbols[i].starts_word {
-      return false
-    }
-  }
-
-  true
-}
-
-fn starts_word(font: Font, previous: Placed, letter: Placed) -> Bool? {
-  claim may_follow(font, previous, letter, true) == (result == true)
-  claim may_follow(font, previous, letter, false) == (result == false)
-
-  if letter.top >= previous.top + font.height + font.line_gap.least { return true }
-  if letter.top != previous.top { return none }
-  gap = letter.left - previous.right(font)
-  if font.word_gap.least <= gap <= font.word_gap.most { return true }
-  if font.letter_gap.least <= gap <= font.letter_gap.most { return false }
-  none
-}
-
-// Whether the lines break at each phrase and at no tie, and no phase should have ended sooner.
-fn keeps_phrases(letters: [Placed], symbols: [Symbol]) -> Bool {
-  require letters.size == symbols.size
-  claim result == readable.keeps_phrases(letters, symbols)
-
-  for i in 1..letters.size {
-    mark = symbols[i].mark else continue
-    expected = if letters[i].top == letters[i - 1].top { Mark.tie } else { Mark.phrase }
-    if mark != expected { return false }
-  }
-
-  true
-}
-
-// Whether the faults spoil no two neighbors in a word.
-pub fn keeps_words(board: Board, font: Font, letters: [Placed]) -> Bool {
-  claim every symbols: List<Symbol> {
-    if readable.spells(font, letters, symbols) {
-      result == readable.keeps_words(board, font, letters, symbols)
-    }
-  }
-
-  for i in 1..letters.size {
-    if starts_word(font, letters[i - 1], letters[i]) == false
-        and not read_as_neighbors(board, font, letters[i - 1], letters[i]) {
-      return false
-    }
-  }
-
-  true
-}
-
-// Whether two letters that follow each other in a word are read that way.
-pub fn read_as_neighbors(board: Board, font: Font, first: Placed, second: Placed) -> Bool {
-  claim result == readable.read_as_neighbors(board, font, first, second)
-
-  (before, after) = (lit_columns(board, font, first), lit_columns(board, font, second))
-  last_lit = first.left + (before.find_last(true) else -1)
-  first_lit = second.left + (after.find(true) else after.size)
-  first_lit - last_lit <= font.word_gap.least and read_as_two(board, font, first, second)
-}
-
-// Whether dead lamps open no word gap inside the letter.
-pub fn stays_whole(board: Board, font: Font, letter: Placed) -> Bool {
-  claim result == readable.stays_whole(board, font, letter)
-
-  lit = lit_columns(board, font, letter)
-  drawn = drawn_columns(font, letter)
-  for before in 0..lit.size {
-    if not lit[before] { continue }
-    run = lit[before + 1..].find(true) else continue
-    if run >= font.word_gap.least and drawn[before + 1..before + 1 + run].has(true) { return false }
-  }
-
-  true
-}
-
-fn drawn_columns(font: Font, letter: Placed) -> List<Bool> {
-  claim result.size == font.shapes[letter.shape].width
-  claim every x, is_drawn in result { is_drawn == readable.is_drawn_in(font, letter, x) }
-
-  own = font.shapes[letter.shape]
-  List.filled_by(own.width, x => own.rows.any(row => row[x]))
-}
-
-fn lit_columns(board: Board, font: Font, letter: Placed) -> List<Bool> {
-  claim result == readable.lit_columns(board, font, letter)
-
-  own = font.shapes[letter.shape]
-  List.filled_by(own.width, x => {
-    for y in 0..font.height {
-      if own.is_lit(x, y) and board.lamp(letter.left + x, letter.top + y).is_lit(true) {
-        return true
-      }
-    }
-
-    false
-  })
-}
-
-// Whether the letter has fewer than half as many wrong lamps as its shape lights.
-pub fn is_mostly_right(board: Board, font: Font, letter: Placed) -> Bool {
-  claim result == readable.is_mostly_right(board, font, letter)
-
-  own = font.shapes[letter.shape]
-  var wrong = 0
-  for y in 0..font.height {
-    invariant wrong
-      == range_list(0, y).sum(i => readable.wrong_in_row(board, own, letter, i, own.width))
-
-    spec above = wrong
-    for x in 0..own.width {
-      invariant wrong == above + readable.wrong_in_row(board, own, letter, y, x)
-
-      is_drawn = own.is_lit(x, y)
-      if board.lamp(letter.left + x, letter.top + y).is_lit(is_drawn) != is_drawn { wrong += 1 }
-    }
-  }
-
-  2 * wrong < own.rows.sum(row => row.count(is_lit => is_lit))
-}
+// Rule 1: each letter is closer to its own shape than to any rival.
 
 // Whether the letter is closer to its own shape than to a blank, and than to every shape of every
 // other letter, wherever the two share a column.
@@ -343,6 +183,230 @@ fn lead_over(board: Board, font: Font, letter: Placed, rival: Shape, left: Int) 
 
   rival_distance - own_distance
 }
+
+// Rule 2: the words are spelled in order, and dead lamps split none of them.
+
+// Whether there's a letter for each symbol, with gaps that the font allows, and that begin each
+// word.
+pub fn spells(font: Font, letters: [Placed], symbols: [Symbol]) -> Bool {
+  claim result == readable.spells(font, letters, symbols)
+
+  if letters.size != symbols.size { return false }
+  for i, letter in letters {
+    is_start = if i == 0 { some(true) } else { starts_word(font, letters[i - 1], letter) }
+    if font.shapes[letter.shape].letter != symbols[i].letter or is_start != symbols[i].starts_word {
+      return false
+    }
+  }
+
+  true
+}
+
+fn starts_word(font: Font, previous: Placed, letter: Placed) -> Bool? {
+  claim may_follow(font, previous, letter, true) == (result == true)
+  claim may_follow(font, previous, letter, false) == (result == false)
+
+  if letter.top >= previous.top + font.height + font.line_gap.least { return true }
+  if letter.top != previous.top { return none }
+  gap = letter.left - previous.right(font)
+  if font.word_gap.least <= gap <= font.word_gap.most { return true }
+  if font.letter_gap.least <= gap <= font.letter_gap.most { return false }
+  none
+}
+
+// Whether the faults spoil no two neighbors in a word.
+pub fn keeps_words(board: Board, font: Font, letters: [Placed]) -> Bool {
+  claim every symbols: List<Symbol> {
+    if readable.spells(font, letters, symbols) {
+      result == readable.keeps_words(board, font, letters, symbols)
+    }
+  }
+
+  for i in 1..letters.size {
+    if starts_word(font, letters[i - 1], letters[i]) == false
+        and not read_as_neighbors(board, font, letters[i - 1], letters[i]) {
+      return false
+    }
+  }
+
+  true
+}
+
+// Whether two neighbors in a word look neither like two words, nor like one letter (rule 7).
+pub fn read_as_neighbors(board: Board, font: Font, first: Placed, second: Placed) -> Bool {
+  claim result == readable.read_as_neighbors(board, font, first, second)
+
+  (before, after) = (lit_columns(board, font, first), lit_columns(board, font, second))
+  last_lit = first.left + (before.find_last(true) else -1)
+  first_lit = second.left + (after.find(true) else after.size)
+  first_lit - last_lit <= font.word_gap.least and read_as_two(board, font, first, second)
+}
+
+// Whether dead lamps open no word gap inside the letter.
+pub fn stays_whole(board: Board, font: Font, letter: Placed) -> Bool {
+  claim result == readable.stays_whole(board, font, letter)
+
+  lit = lit_columns(board, font, letter)
+  drawn = drawn_columns(font, letter)
+  for before in 0..lit.size {
+    if not lit[before] { continue }
+    run = lit[before + 1..].find(true) else continue
+    if run >= font.word_gap.least and drawn[before + 1..before + 1 + run].has(true) { return false }
+  }
+
+  true
+}
+
+fn drawn_columns(font: Font, letter: Placed) -> List<Bool> {
+  claim result.size == font.shapes[letter.shape].width
+  claim every x, is_drawn in result { is_drawn == readable.is_drawn_in(font, letter, x) }
+
+  own = font.shapes[letter.shape]
+  List.filled_by(own.width, x => own.rows.any(row => row[x]))
+}
+
+fn lit_columns(board: Board, font: Font, letter: Placed) -> List<Bool> {
+  claim result == readable.lit_columns(board, font, letter)
+
+  own = font.shapes[letter.shape]
+  List.filled_by(own.width, x => {
+    for y in 0..font.height {
+      if own.is_lit(x, y) and board.lamp(letter.left + x, letter.top + y).is_lit(true) {
+        return true
+      }
+    }
+
+    false
+  })
+}
+
+// Rule 3: stuck-on lamps add no character.
+
+// Whether no phantom is in a gap of any line, or reaches to within a usual word gap of either of
+// its ends.
+pub fn adds_no_character(board: Board, font: Font, letters: [Placed]) -> Bool {
+  claim result == readable.adds_no_character(board, font, letters)
+
+  for index in 0..letters.size {
+    if not is_clear_around(board, font, letters, index) { return false }
+  }
+
+  true
+}
+
+// Looks at the space before a letter, and after it too if it ends a line.
+fn is_clear_around(board: Board, font: Font, letters: [Placed], index: Size) -> Bool {
+  claim result == readable.is_clear_around(board, font, letters, index)
+
+  letter = letters[index]
+  has_clear_start = match letters.get(index - 1) {
+    some(previous) if previous.top == letter.top =>
+      is_clear(board, font, previous.right(font), letter.left, letter.top)
+    else => is_clear_before(board, font, letter.left, letter.top)
+  }
+
+  line_goes_on = letters.get(index + 1)?.top == letter.top
+  has_clear_start and (line_goes_on or is_clear_after(board, font, letter.right(font), letter.top))
+}
+
+fn is_clear_before(board: Board, font: Font, left: Int, top: Int) -> Bool {
+  claim result == readable.is_clear_before(board, font, left, top)
+
+  for x in max(left - font.word_gap.usual, 0)..left {
+    if ends_phantom(board, font, x, top) { return false }
+  }
+
+  true
+}
+
+fn is_clear_after(board: Board, font: Font, right: Int, top: Int) -> Bool {
+  claim result == readable.is_clear_after(board, font, right, top)
+
+  for x in right..min(right + font.word_gap.usual, board.width) {
+    if starts_phantom(board, font, x, top) { return false }
+  }
+
+  true
+}
+
+// Whether this is the first column of some phantom.
+pub fn starts_phantom(board: Board, font: Font, x: Int, top: Int) -> Bool {
+  claim result == readable.starts_phantom(board, font, x, top)
+
+  shows_stroke(board, font, x, top) or font.shapes.any(shape => shows_shape(board, shape, x, top))
+}
+
+// Whether this is the last column of some phantom.
+pub fn ends_phantom(board: Board, font: Font, x: Int, top: Int) -> Bool {
+  claim result == readable.ends_phantom(board, font, x, top)
+
+  shows_stroke(board, font, x, top)
+    or font.shapes.any(shape => shows_shape(board, shape, x + 1 - shape.width, top))
+}
+
+// Whether no phantom is wholly within the columns `start..end` of a line.
+fn is_clear(board: Board, font: Font, start: Int, end: Int, top: Int) -> Bool {
+  claim result == readable.is_clear(board, font, start, end, top)
+
+  for left in start..end {
+    if shows_stroke(board, font, left, top) { return false }
+    for shape in font.shapes {
+      if left + shape.width <= end and shows_shape(board, shape, left, top) { return false }
+    }
+  }
+
+  true
+}
+
+// Whether the columns `left..end` begin with one phantom: a shape, or else a bare stroke.
+pub fn holds_phantom(
+  board: Board,
+  font: Font,
+  shape: Size?,
+  left: Int,
+  end: Int,
+  top: Int,
+) -> Bool {
+  claim if result { not readable.is_clear(board, font, left, end, top) }
+
+  if end <= left { return false }
+  index = shape else return shows_stroke(board, font, left, top)
+  left + font.shapes[index].width <= end and shows_shape(board, font.shapes[index], left, top)
+}
+
+fn shows_stroke(board: Board, font: Font, x: Int, top: Int) -> Bool {
+  claim result == readable.shows_stroke(board, font, x, top)
+
+  var stuck_on = 0
+  for y in 0..font.height {
+    if board.is_stuck_on(x, top + y) { stuck_on += 1 }
+  }
+
+  2 * stuck_on >= font.height
+}
+
+fn shows_shape(board: Board, shape: Shape, left: Int, top: Int) -> Bool {
+  claim result == readable.shows_shape(board, shape, left, top)
+
+  var lit = 0, stuck_on = 0
+  for y, row in shape.rows {
+    invariant lit == shape.rows[..y].sum(each => each.count(is_lit => is_lit))
+
+    lit += row.count(is_lit => is_lit)
+    spec above = stuck_on
+    for x, is_lit in row {
+      invariant stuck_on
+        == above
+          + range_list(0, x).count(i => row[i] and lamp_at(board, left + i, top + y) is :stuck_on)
+
+      if is_lit and board.is_stuck_on(left + x, top + y) { stuck_on += 1 }
+    }
+  }
+
+  2 * stuck_on >= lit
+}
+
+// Rule 7: one letter doesn't look like two, nor two like one.
 
 // Whether the letter is closer to its own shape than to any two whose gap is inside it.
 pub fn reads_as_one(board: Board, font: Font, letter: Placed) -> Bool {
@@ -526,126 +590,83 @@ fn column_lead(
   lead
 }
 
-// Whether no phantom is in a gap of any line, or reaches to within a usual word gap of either of
-// its ends.
-pub fn adds_no_character(board: Board, font: Font, letters: [Placed]) -> Bool {
-  claim result == readable.adds_no_character(board, font, letters)
+// Rule 8: tied words are on one line, and each phrase begins a new one. No frame runs past a `||`.
 
-  for index in 0..letters.size {
-    if not is_clear_around(board, font, letters, index) { return false }
+// Whether the lines break at each phrase and at no tie, and no phase should have ended sooner.
+fn keeps_phrases(letters: [Placed], symbols: [Symbol]) -> Bool {
+  require letters.size == symbols.size
+  claim result == readable.keeps_phrases(letters, symbols)
+
+  for i in 1..letters.size {
+    mark = symbols[i].mark else continue
+    expected = if letters[i].top == letters[i - 1].top { Mark.tie } else { Mark.phrase }
+    if mark != expected { return false }
   }
 
   true
 }
 
-// Looks at the space before a letter, and after it too if it ends a line.
-fn is_clear_around(board: Board, font: Font, letters: [Placed], index: Size) -> Bool {
-  claim result == readable.is_clear_around(board, font, letters, index)
+// Rule 9: the phases take the symbols in turn, and there aren't too many.
 
-  letter = letters[index]
-  has_clear_start = match letters.get(index - 1) {
-    some(previous) if previous.top == letter.top =>
-      is_clear(board, font, previous.right(font), letter.left, letter.top)
-    else => is_clear_before(board, font, letter.left, letter.top)
+// Whether each phase keeps the rules of a frame, and together they show the message.
+pub fn shows_message(board: Board, font: Font, phases: [List<Placed>], message: Message) -> Bool {
+  claim if result { readable.shows_message(board, font, phases, message) }
+
+  // Whoever watches all the phases sees each letter once, in order.
+  claim if result {
+    readable.seen_in_turn(font, phases) == message.symbols.map(symbol => some(symbol.letter))
   }
 
-  line_goes_on = letters.get(index + 1)?.top == letter.top
-  has_clear_start and (line_goes_on or is_clear_after(board, font, letter.right(font), letter.top))
-}
+  var start = 0
+  for k, letters in phases {
+    invariant start == readable.start_of(phases, k) and start <= message.symbols.size
+    invariant readable.seen_in_turn(font, phases[..k])
+      == message.symbols[..start].map(symbol => some(symbol.letter))
 
-fn is_clear_before(board: Board, font: Font, left: Int, top: Int) -> Bool {
-  claim result == readable.is_clear_before(board, font, left, top)
-
-  for x in max(left - font.word_gap.usual, 0)..left {
-    if ends_phantom(board, font, x, top) { return false }
+    end = start + letters.size
+    if letters.is_empty() or end > message.symbols.size { return false }
+    symbols = message.symbols[start..end]
+    if start > 0 and symbols[0].mark is none | some(:tie) { return false }
+    if not is_readable(board, font, letters, symbols) { return false }
+    start = end
   }
 
-  true
+  start == message.symbols.size and phases.size <= message.phase_limit
 }
 
-fn is_clear_after(board: Board, font: Font, right: Int, top: Int) -> Bool {
-  claim result == readable.is_clear_after(board, font, right, top)
+// Rule 10: each letter is on the board, and in the message's columns.
 
-  for x in right..min(right + font.word_gap.usual, board.width) {
-    if starts_phantom(board, font, x, top) { return false }
-  }
+// Whether the letters are wholly on the board, and in the message's columns.
+pub fn fits(board: Board, font: Font, letters: [Placed]) -> Bool {
+  claim result == readable.fits(board, font, letters)
 
-  true
+  letters.all(letter => {
+    board.columns.first <= letter.left
+      and letter.right(font) <= board.columns.end
+      and 0 <= letter.top <= board.height() - font.height
+  })
 }
 
-// Whether this is the first column of some phantom.
-pub fn starts_phantom(board: Board, font: Font, x: Int, top: Int) -> Bool {
-  claim result == readable.starts_phantom(board, font, x, top)
+// Rule 12: a letter has fewer than half as many wrong lamps as its shape lights.
 
-  shows_stroke(board, font, x, top) or font.shapes.any(shape => shows_shape(board, shape, x, top))
-}
+// Whether the letter has fewer than half as many wrong lamps as its shape lights.
+pub fn is_mostly_right(board: Board, font: Font, letter: Placed) -> Bool {
+  claim result == readable.is_mostly_right(board, font, letter)
 
-// Whether this is the last column of some phantom.
-pub fn ends_phantom(board: Board, font: Font, x: Int, top: Int) -> Bool {
-  claim result == readable.ends_phantom(board, font, x, top)
-
-  shows_stroke(board, font, x, top)
-    or font.shapes.any(shape => shows_shape(board, shape, x + 1 - shape.width, top))
-}
-
-// Whether no phantom is wholly within the columns `start..end` of a line.
-fn is_clear(board: Board, font: Font, start: Int, end: Int, top: Int) -> Bool {
-  claim result == readable.is_clear(board, font, start, end, top)
-
-  for left in start..end {
-    if shows_stroke(board, font, left, top) { return false }
-    for shape in font.shapes {
-      if left + shape.width <= end and shows_shape(board, shape, left, top) { return false }
-    }
-  }
-
-  true
-}
-
-// Whether the columns `left..end` begin with one phantom: a shape, or else a bare stroke.
-pub fn holds_phantom(
-  board: Board,
-  font: Font,
-  shape: Size?,
-  left: Int,
-  end: Int,
-  top: Int,
-) -> Bool {
-  claim if result { not readable.is_clear(board, font, left, end, top) }
-
-  if end <= left { return false }
-  index = shape else return shows_stroke(board, font, left, top)
-  left + font.shapes[index].width <= end and shows_shape(board, font.shapes[index], left, top)
-}
-
-fn shows_stroke(board: Board, font: Font, x: Int, top: Int) -> Bool {
-  claim result == readable.shows_stroke(board, font, x, top)
-
-  var stuck_on = 0
+  own = font.shapes[letter.shape]
+  var wrong = 0
   for y in 0..font.height {
-    if board.is_stuck_on(x, top + y) { stuck_on += 1 }
-  }
+    invariant wrong
+      == range_list(0, y).sum(i => readable.wrong_in_row(board, own, letter, i, own.width))
 
-  2 * stuck_on >= font.height
-}
+    spec above = wrong
+    for x in 0..own.width {
+      invariant wrong == above + readable.wrong_in_row(board, own, letter, y, x)
 
-fn shows_shape(board: Board, shape: Shape, left: Int, top: Int) -> Bool {
-  claim result == readable.shows_shape(board, shape, left, top)
-
-  var lit = 0, stuck_on = 0
-  for y, row in shape.rows {
-    invariant lit == shape.rows[..y].sum(each => each.count(is_lit => is_lit))
-
-    lit += row.count(is_lit => is_lit)
-    spec above = stuck_on
-    for x, is_lit in row {
-      invariant stuck_on
-        == above
-          + range_list(0, x).count(i => row[i] and lamp_at(board, left + i, top + y) is :stuck_on)
-
-      if is_lit and board.is_stuck_on(left + x, top + y) { stuck_on += 1 }
+      is_drawn = own.is_lit(x, y)
+      if board.lamp(letter.left + x, letter.top + y).is_lit(is_drawn) != is_drawn { wrong += 1 }
     }
   }
 
-  2 * stuck_on >= lit
+  2 * wrong < own.rows.sum(row => row.count(is_lit => is_lit))
 }
