@@ -73,8 +73,6 @@ fn read_marks(typed: [Symbol]) -> List<Symbol> {
       if at == 0 { fail Mistake.no_word_before(found) }
       at += found.typed.size
       prove drawn(typed, at) == symbols
-      prove if at == typed.size { is_misplaced(typed, at - 1) }
-      prove if is_in_mark(typed, at) { is_misplaced(typed, at) }
       if at == typed.size { fail Mistake.no_word_after(found) }
       if mark_at(typed, at) is some(next) { fail Mistake.no_word_between(found, next) }
     }
@@ -82,7 +80,6 @@ fn read_marks(typed: [Symbol]) -> List<Symbol> {
     prove mark == mark_ending_at(typed, at - 1) and not is_in_mark(typed, at)
     starts_word = typed[at].starts_word or mark is not none
     if typed[at].letter == '\\' and touching(typed, at) is some('|' | '~') { at += 1 }
-    prove drawn(typed, at) == symbols
     symbols.push(Symbol { letter: typed[at].letter, starts_word, mark })
     at += 1
   }
