@@ -3,6 +3,8 @@ import ./board { Board, Columns }
 import ./font { Font, Gap, LineGap }
 import ./frame { Placed }
 import ./message { Message, Symbol }
+import ./plan { Plan }
+import ./rules
 
 // A font that's small enough to reason about by hand.
 pub fn tiny_font() -> Font {
@@ -46,6 +48,20 @@ pub fn message_of(typed: Str, phases: message.PhaseCount? = none) -> Message {
 
 pub fn symbols_in(typed: Str) -> List<Symbol> { message_of(typed).symbols }
 
+// A message is hopeless if it couldn't be shown even on a healthy board.
+pub type Verdict = shown | refused_for_faults | hopeless
+
+pub fn verdict(board: Board, font: Font, typed: Str) -> Verdict {
+  plan = Plan.new(board, [font], message_of(typed)) catch _ { return :hopeless }
+  if plan.best_layout() is none { :refused_for_faults } else { :shown }
+}
+
+// Checks letters of the tiny font, and returns their frame with a space after each row.
+pub fn flat_frame(board: Board, letters: [Placed], typed: Str) -> Text {
+  seen = rules.checked_frame(board, tiny_font(), letters, symbols_in(typed))
+  frame.picture(seen).replace("\n", " ")
+}
+
 // Makes a board on which about this many lamps in 100 have failed.
 pub fn random_board(edit rng: random.Rng, width: Size, height: Size, percent: Int) -> Board {
   var made = Board.healthy(width, height)
@@ -58,6 +74,11 @@ pub fn random_board(edit rng: random.Rng, width: Size, height: Size, percent: In
   }
 
   made
+}
+
+// Makes a board of up to 13 by 10, on which up to about this many lamps in 100 have failed.
+pub fn small_board(edit rng: random.Rng, percent_limit: Int) -> Board {
+  random_board(edit rng, 4 + rng.below(10), 3 + rng.below(8), rng.below(percent_limit))
 }
 
 // Keeps a message out of up to a third of the board on each side.
@@ -100,6 +121,15 @@ pub fn random_font(edit rng: random.Rng, letters: Str, max_width: Size, height: 
   }
 
   Font { ..tiny_font(), name: "random", height, shapes }
+}
+
+// Makes two fonts of A, B and C, with letters up to these widths. The second is the lower one.
+pub fn two_fonts(
+  edit rng: random.Rng,
+  first_width: Size = 3,
+  second_width: Size = 3,
+) -> List<Font> {
+  [random_font(edit rng, "AABC", first_width, 3), random_font(edit rng, "ABBC", second_width, 2)]
 }
 
 // Makes a font whose letters have room for a word gap inside them. Some have dark columns of their

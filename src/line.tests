@@ -1,13 +1,12 @@
 import ./board { Board }
-import ./helpers { board_of, tiny_font, symbols_in }
-import ./rules
+import ./helpers { board_of, flat_frame, symbols_in, tiny_font }
 
 // Sets all of the words on one line, and returns the frame with a space after each row.
 fn set_line(message: Str, rows: Str) -> Text {
-  (board, symbols) = (board_of(rows), symbols_in(message))
-  setter = Setter.new(tiny_font(), symbols, board)
+  board = board_of(rows)
+  setter = Setter.new(tiny_font(), symbols_in(message), board)
   letters = setter.place(Band.new(board, setter.kit, 0), 0, 0, message.words().count())
-  frame.picture(rules.checked_frame(board, tiny_font(), letters, symbols)).replace("\n", " ")
+  flat_frame(board, letters, message)
 }
 
 test "on a healthy board a line is centered, with its usual shapes and gaps" {

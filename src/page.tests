@@ -1,10 +1,8 @@
 import random
-import ./frame
 import ./helpers {
-  board_of, kept_to, message_of, random_board, random_font, tiny_font, symbols_in,
+  board_of, flat_frame, kept_to, message_of, random_board, random_font, tiny_font,
   with_dead_columns,
 }
-import ./rules
 
 fn page_for(message: Str, board: Board) -> Page {
   Page.new(board, [tiny_font()], 0, message_of(message))
@@ -13,8 +11,7 @@ fn page_for(message: Str, board: Board) -> Page {
 // Returns the best layout's frame, with a space after each row.
 fn lay_out(message: Str, board: Board) -> Text {
   [letters] = page_for(message, board).best_layout().phases else panic("there's one phase")
-  symbols = symbols_in(message)
-  frame.picture(rules.checked_frame(board, tiny_font(), letters, symbols)).replace("\n", " ")
+  flat_frame(board, letters, message)
 }
 
 fn least_cost(message: Str, board: Board) -> Cost { page_for(message, board).least_cost() }

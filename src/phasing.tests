@@ -2,7 +2,7 @@ import random
 import ./audit
 import ./board { Board }
 import ./frame { Layout }
-import ./helpers { board_of, message_of, random_board, random_font, tiny_font }
+import ./helpers { board_of, message_of, small_board, tiny_font, two_fonts }
 import ./message { Message, Symbol }
 import ./model
 import ./plan { Outcome, Plan }
@@ -79,8 +79,8 @@ fn plain_outcome(board: Board, fonts: [Font], message: Message) -> Outcome? {
 // Returns how many phases were shown.
 fn expect_best_division(seed: u64) -> Int {
   var rng = random.new(seed)
-  fonts = [random_font(edit rng, "AABC", 3, 3), random_font(edit rng, "ABBC", 2, 2)]
-  board = random_board(edit rng, 4 + rng.below(10), 3 + rng.below(8), rng.below(20))
+  fonts = two_fonts(edit rng, second_width: 2)
+  board = small_board(edit rng, 20)
   limit = [1, 2, 3, 3, 3][rng.below(5)]
   var typed = "A"
   for _ in 0..rng.below(6) {

@@ -4,7 +4,7 @@ import ./built_in
 import ./frame { Placed }
 import ./helpers {
   board_of, disguising, random_board, random_font, roomy_font, tiny_font, with_random_gaps,
-  message_of, kept_to, with_random_columns, wide_font, with_dead_columns,
+  message_of, kept_to, with_random_columns, wide_font, with_dead_columns, verdict,
 }
 import ./model
 import ./penalty
@@ -67,19 +67,15 @@ test obstacle_to {
   "H|I", "..... ..... ....." => :too_long
 }
 
-fn is_shown(board: Board, font: Font, message: Str) -> Bool {
-  Plan.new(board, [font], message_of(message)).best_layout() is not none
-}
-
 test "a T isn't shown where the faults make it an F that's a column to its right" {
   // STOP fits only one way, and its T is in columns 5 to 7.
   var worn = Board.healthy(17, 7)
   narrow = built_in.fonts()[1]
-  expect is_shown(worn, narrow, "STOP")
+  expect verdict(worn, narrow, "STOP") == :shown
   worn.rows[0][5] = :dead
   worn.rows[0][8] = :stuck_on
   worn.rows[3][7] = :stuck_on
-  expect not is_shown(worn, narrow, "STOP")
+  expect verdict(worn, narrow, "STOP") == :refused_for_faults
 }
 
 test "a later font is used where the first would show LEFT LANE CL OSED" {
@@ -96,7 +92,7 @@ test "a line keeps a usual word gap away from a stuck dot" {
   // The I can't hide the dot, since every lamp above it is dead.
   column = if each(true, false) { 0 } else { width - 1 }
   for y, lamp in [board.Lamp.dead, :dead, :stuck_on] { worn.rows[y][column] = lamp }
-  expect is_shown(worn, roomy_font(), "I") == (width == 10)
+  expect verdict(worn, roomy_font(), "I") == if width == 10 { :shown } else { :refused_for_faults }
 }
 
 test "a stuck-on character may not join a word, even if it reaches past the margin" {
@@ -109,8 +105,8 @@ test "a stuck-on character may not join a word, even if it reaches past the marg
 
   with_dash = Font { ..tiny_font(), shapes: tiny_font().shapes + [dash] }
   rows = each("xxx..... ***..... xxx.....", ".....xxx .....*** .....xxx")
-  expect not is_shown(board_of(rows), with_dash, "O")
-  expect is_shown(board_of(rows.replace("*", "x")), with_dash, "O")
+  expect verdict(board_of(rows), with_dash, "O") == :refused_for_faults
+  expect verdict(board_of(rows.replace("*", "x")), with_dash, "O") == :shown
 }
 
 test "stuck-on lamps outside the columns may not add a character, or spoil a letter" {
@@ -120,8 +116,8 @@ test "stuck-on lamps outside the columns may not add a character, or spoil a let
     ("*.*.. ..... .....", "I", 2),
   )
 
-  expect not is_shown(kept_to(board_of(rows), 1, end), tiny_font(), message)
-  expect is_shown(kept_to(board_of(rows.replace("*", "x")), 1, end), tiny_font(), message)
+  expect verdict(kept_to(board_of(rows), 1, end), tiny_font(), message) == :refused_for_faults
+  expect verdict(kept_to(board_of(rows.replace("*", "x")), 1, end), tiny_font(), message) == :shown
 }
 
 test "a letter pays for the lead that lamps outside the columns take, but not for the lamps" {
@@ -136,9 +132,9 @@ test "a letter pays for the lead that lamps outside the columns take, but not fo
 }
 
 test "two lines need the least line gap between them" {
-  expect is_shown(Board.healthy(1, 11), roomy_font(), "I I")
-  expect Plan.new(Board.healthy(1, 10), [roomy_font()], message_of("I I")) fails Hopeless { .. }
-  expect not is_shown(board_of("x x . . . . . . . . ."), roomy_font(), "I I")
+  expect verdict(Board.healthy(1, 11), roomy_font(), "I I") == :shown
+  expect verdict(Board.healthy(1, 10), roomy_font(), "I I") == :hopeless
+  expect verdict(board_of("x x . . . . . . . . ."), roomy_font(), "I I") == :refused_for_faults
 }
 
 test "two letters are never shown as exactly one, nor one as two" (seed: u64) {

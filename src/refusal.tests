@@ -2,9 +2,8 @@ import random
 import ./built_in
 import ./helpers {
   board_of, kept_to, random_board, random_font, tiny_font, with_random_gaps, message_of,
-  with_random_columns,
+  with_random_columns, verdict,
 }
-import ./plan { Plan }
 
 fn is_refusable(message: Str, rows: Str) -> Bool {
   is_justified(board_of(rows), tiny_font(), message_of(message))
@@ -58,17 +57,12 @@ test is_refusable_within {
   "I", 1, 2, "*.* ... ..."       => true
 }
 
-fn is_shown(board: Board, font: Font, message: Message) -> Bool {
-  plan = Plan.new(board, [font], message) catch _ { return false }
-  plan.best_layout() is not none
-}
-
 // Lamps fail one batch after another, so that the two searches are compared on both sides of the
 // point where the message is lost.
-fn expect_same_refusals(edit rng: random.Rng, font: Font, message: Message, take worn: Board) {
+fn expect_same_refusals(edit rng: random.Rng, font: Font, message: Str, take worn: Board) {
   loop {
-    is_refused = not is_shown(worn, font, message)
-    expect is_justified(worn, font, message) == is_refused
+    is_refused = verdict(worn, font, message) is not :shown
+    expect is_justified(worn, font, message_of(message)) == is_refused
     if is_refused { return }
     for y, row in random_board(edit rng, worn.width, worn.height(), 6).rows {
       for x, lamp in row {
@@ -82,8 +76,7 @@ test "the search refuses just when it has to, with the built-in fonts" (seed: u6
   set_time_limit(120s)
   var rng = random.new(seed)
   font = built_in.fonts()[rng.below(3)]
-  message =
-    message_of(["ROAD WORK AHEAD", "EXIT 1.5 MILES", "FOG", "I-90 SHUT 10:45"][rng.below(4)])
+  message = ["ROAD WORK AHEAD", "EXIT 1.5 MILES", "FOG", "I-90 SHUT 10:45"][rng.below(4)]
   board = Board.healthy(30 + rng.below(40), 15 + rng.below(13))
   expect_same_refusals(edit rng, font, message, board)
 }
@@ -93,7 +86,7 @@ test "and with fonts of other sizes and gaps, in all of the columns or in some" 
   var rng = random.new(seed)
   font =
     with_random_gaps(edit rng, random_font(edit rng, "AABBCD", 2 + rng.below(9), 2 + rng.below(9)))
-  message = message_of(["ABC", "A B C D", "AB CD A", "DAB C CAB"][rng.below(4)])
+  message = ["ABC", "A B C D", "AB CD A", "DAB C CAB"][rng.below(4)]
   board = Board.healthy(20 + rng.below(30), font.height + rng.below(25))
   expect_same_refusals(edit rng, font, message, board)
   expect_same_refusals(edit rng, font, message, with_random_columns(edit rng, board))

@@ -5,7 +5,7 @@ import ./font { Font, Shape }
 import ./message { Message }
 import ./helpers {
   board_of, random_board, random_font, tiny_font, with_random_gaps, message_of, kept_to,
-  with_random_columns, wide_font, with_dead_columns,
+  with_random_columns, wide_font, with_dead_columns, small_board, two_fonts,
 }
 
 fn spots_for(message: Str, rows: Str, limit: Size = 9) -> List<(Int, Int)> {
@@ -60,12 +60,12 @@ fn plain_best_repair(board: Board, fonts: [Font], message: Message) -> Spot? {
 
 fn expect_best_repairs(seed: u64, has_random_gaps: Bool) {
   var rng = random.new(seed)
-  var fonts = [random_font(edit rng, "AABC", 3, 3), random_font(edit rng, "ABBC", 3, 2)]
+  var fonts = two_fonts(edit rng)
   if has_random_gaps {
     for edit font in fonts { font = with_random_gaps(edit rng, font) }
   }
 
-  board = random_board(edit rng, 4 + rng.below(10), 3 + rng.below(8), rng.below(40))
+  board = small_board(edit rng, 40)
   expect_best_repairs_on(board, fonts, message_of(["AB", "A B", "AB C", "B CA B"][rng.below(4)]))
 }
 
@@ -139,8 +139,8 @@ test "and where a repair at a letter's far side could cut it in two" (seed: u64)
 test "and for a message with marks, whose phases may change with each repair" (seed: u64) {
   set_time_limit(120s)
   var rng = random.new(seed)
-  fonts = [random_font(edit rng, "AABC", 3, 3), random_font(edit rng, "ABBC", 3, 2)]
-  board = random_board(edit rng, 4 + rng.below(10), 3 + rng.below(8), rng.below(40))
+  fonts = two_fonts(edit rng)
+  board = small_board(edit rng, 40)
   typed = ["A|B", "AB||C", "A~B|C", "A|B C|BA", "B|CA||B|A", "A|B|C|A|B"][rng.below(6)]
   expect_best_repairs_on(board, fonts, message_of(typed, each(2, 3)))
 }
@@ -148,7 +148,7 @@ test "and for a message with marks, whose phases may change with each repair" (s
 test "and for a message that's kept to some columns" (seed: u64) {
   set_time_limit(120s)
   var rng = random.new(seed)
-  fonts = [random_font(edit rng, "AABC", 5, 3), random_font(edit rng, "ABBC", 3, 2)]
+  fonts = two_fonts(edit rng, first_width: 5)
   whole = random_board(edit rng, 6 + rng.below(12), 3 + rng.below(6), rng.below(40))
   board = with_random_columns(edit rng, whole)
   expect_best_repairs_on(board, fonts, message_of(["A", "AB", "A B", "B||CA"][rng.below(4)]))
