@@ -1,6 +1,6 @@
 // Prices a layout a lamp at a time, by the table in README.md, to check the penalties that the
 // search reports. It has its own copy of each weight and calls nothing of the search's, and has to
-// stay so.
+// stay so. Some of its parts are public for the tests' slow search.
 import parallel
 import ./board { Board }
 import ./font { Font, Shape }
@@ -22,7 +22,7 @@ pub fn price(board: Board, font: Font, letters: [Placed]) -> Int {
     + tops.sum(top => price_line(board, font, letters.filter(letter => letter.top == top)))
 }
 
-fn price_rows(board: Board, font: Font, tops: [Int]) -> Int {
+pub fn price_rows(board: Board, font: Font, tops: [Int]) -> Int {
   spare = board.height() - tops.size * font.height
   gap = min(font.line_gap.usual, spare / max(tops.size - 1, 1))
   var total = 0, centered = (spare - gap * (tops.size - 1)) / 2
@@ -34,7 +34,7 @@ fn price_rows(board: Board, font: Font, tops: [Int]) -> Int {
   total
 }
 
-fn price_line(board: Board, font: Font, line: [Placed]) -> Int {
+pub fn price_line(board: Board, font: Font, line: [Placed]) -> Int {
   (top, start, end) = (line[0].top, line[0].left, line[line.size - 1].right(font))
   var total = price_before(board, font, top, start) + price_after(board, font, top, end)
   var usual_width = 0
@@ -63,7 +63,7 @@ fn price_line(board: Board, font: Font, line: [Placed]) -> Int {
   total + (end - (board.columns.end - (unused + 1) / 2)).abs() + 20 * unused.pow(2) / room.pow(2)
 }
 
-fn price_letter(board: Board, font: Font, letter: Placed) -> Int {
+pub fn price_letter(board: Board, font: Font, letter: Placed) -> Int {
   var total = if font.shapes[letter.shape].is_alternate { 4 } else { 0 }
   for y in letter.top - 1..=letter.top + font.height {
     for x in letter.left..letter.right(font) {
@@ -196,7 +196,7 @@ fn score(shape: Shape, left: Int, top: Int, is_lit: fn(Int, Int) -> Bool) -> Int
   total
 }
 
-fn price_neighbors(board: Board, font: Font, first: Placed, second: Placed) -> Int {
+pub fn price_neighbors(board: Board, font: Font, first: Placed, second: Placed) -> Int {
   price_merging(board, font, first, second) + price_parting(board, font, first, second)
 }
 
@@ -238,7 +238,7 @@ fn is_dark(board: Board, font: Font, letter: Placed, x: Int) -> Bool {
   true
 }
 
-fn price_gap(board: Board, font: Font, top: Int, start: Int, end: Int) -> Int {
+pub fn price_gap(board: Board, font: Font, top: Int, start: Int, end: Int) -> Int {
   var total = 0
   for x in start..end {
     total += price_column(board, font, top, x)
@@ -250,7 +250,7 @@ fn price_gap(board: Board, font: Font, top: Int, start: Int, end: Int) -> Int {
   total
 }
 
-fn price_before(board: Board, font: Font, top: Int, start: Int) -> Int {
+pub fn price_before(board: Board, font: Font, top: Int, start: Int) -> Int {
   var total = 0
   for x in max(start - font.word_gap.usual, 0)..start {
     total += price_column(board, font, top, x)

@@ -1,9 +1,14 @@
-// Finds the least penalty on boards that are too large for trying every layout. It takes the
-// cheapest line for each run of words at each row, and tries every way of stacking those.
+// Compares a plan's least cost with a slow search's, on boards that are too large for trying every
+// layout. That takes the cheapest line for each run of words at each row, by penalty.stet's plain
+// prices, and tries every way of stacking those.
 import random
+import ./board { Board }
 import ./built_in
+import ./font { Font }
+import ./frame { Placed }
 import ./helpers { random_board, random_font, with_random_gaps, message_of, with_random_columns }
 import ./message { Symbol }
+import ./penalty { price_before, price_gap, price_letter, price_line, price_neighbors, price_rows }
 import ./plan { Plan }
 import ./rules
 
