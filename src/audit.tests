@@ -96,7 +96,7 @@ test "with phases, a lamp is a stray light unless all of them hide it" {
   expect repairs_hold(worn, fonts, typed, start, [repair]) == is_stray
 }
 
-test "nor is a lamp that's outside the message's columns" {
+test "a lamp that's outside the message's columns isn't a stray light" {
   (x, is_stray) = each((1, false), (2, true), (4, true), (5, false))
   var worn = kept_to(Board.healthy(7, 7), 2, 5)
   worn.rows[0][x] = :stuck_on

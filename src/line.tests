@@ -14,7 +14,7 @@ test "on a healthy board a line is centered, with its usual shapes and gaps" {
     == ".#.#.....#. .#.#.....#. .#.###...#. "
 }
 
-test "a line moves to keep a letter legible" {
+test "a line moves to keep a letter from being misread" {
   expect set_line("O", "..... ...x. .....") == "###.. #.#.. ###.. "
 }
 

@@ -131,7 +131,7 @@ fn with_files(scene: fn()) {
   scenarios.run(main, autostart: false, files: files.map(x => (x.0, x.1.bytes)), scene)
 }
 
-test "it prints the frame and says where the lines are" with scenarios {
+test "the command prints the frame, and says where the lines are" with scenarios {
   with_files(() => {
     expect run_command("hi HI") == CommandResult {
       stdout: """
@@ -153,7 +153,7 @@ test "it prints the frame and says where the lines are" with scenarios {
   })
 }
 
-test "it takes fonts from files, and words in one argument or several" with scenarios {
+test "the command takes fonts from files, and words in one argument or several" with scenarios {
   with_files(() => {
     expect run_command(each("two O C --font mine", "-f mine two ' O  C '")) == CommandResult {
       stdout: """
@@ -264,7 +264,7 @@ test "dead columns don't split CLOSED into CL OSED" with scenarios {
   })
 }
 
-test "nor EXIT 17 into EXIT 1 7" with scenarios {
+test "dead columns don't split EXIT 17 into EXIT 1 7" with scenarios {
   expect_on([".............................xxxx......."; 7], "EXIT 17 -r 0", CommandResult {
     stdout: """
       ......#####.#...#.###.#####.......#.####
@@ -345,7 +345,7 @@ test "a dead lamp doesn't turn BUS into BLIS" with scenarios {
   })
 }
 
-test "nor leave the H of HIT as close to II as to itself" with scenarios {
+test "a dead lamp doesn't leave the H of HIT as close to II as to itself" with scenarios {
   var rows: [Str; 5] = [".........."; 5]
   rows[2] = "..x......."
   expect_on(rows, "HIT -f slim -r 1", refused_until("Row 3, column 3 (dead)", 0))
@@ -905,7 +905,7 @@ test "a letter that lights 8 lamps may have 3 wrong" with scenarios {
   })
 }
 
-test "but not 4, which is exactly half" with scenarios {
+test "a letter that lights 8 lamps may not have 4 wrong, which is exactly half" with scenarios {
   expect_on(
     [".*..", ".**.", "....", "....", "...x"],
     "L -f corner -r 1",
@@ -933,7 +933,7 @@ test "dead columns in an M don't turn MERGE into I IERGE" with scenarios {
   })
 }
 
-test "nor RAMP into RAI IP" with scenarios {
+test "dead columns in an M don't turn RAMP into RAI IP" with scenarios {
   rows: [Str; 7] = ["............xxxx............................................"; 7]
   expect_on(rows, "RAMP CLOSED -r 1", refused_until("Row 3, column 13 (dead)", 52))
 }
@@ -960,7 +960,7 @@ test "a shape may have a gap of its own" with scenarios {
   })
 }
 
-test "but dead lamps may not widen it" with scenarios {
+test "dead lamps may not widen a gap that a shape has of its own" with scenarios {
   expect_on(
     [".....x....."; 5],
     `'6"' -f gapped -r 0`,

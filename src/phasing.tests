@@ -35,13 +35,13 @@ test "a phrase isn't divided, even if that would save a phase" {
   expect phase_sizes("I|I I|I", 2, two_lines) == []
 }
 
-test "a tie goes to the most phrases in the first phase, and then in the second" {
+test "equal costs go to the most phrases in the first phase, and then in the second" {
   expect phase_sizes("I|I|I", 3, two_lines) == [2, 1]
   expect phase_sizes("I|I|I|I|I", 3, two_lines) == [2, 2, 1]
   expect phase_sizes("I I|I|I|I", 3, two_lines) == [2, 2, 1]
 }
 
-test "a tie goes to fewer phases" {
+test "equal costs go to fewer phases" {
   // Each word fills a line, and the lower line has a dead lamp in so many of its letters. A line
   // that's centered by itself misses them.
   (dead_count, phase_count) = each((10, 1), (11, 2))
@@ -106,7 +106,7 @@ test "the font and the phases are the best of all, with ties settled in order" (
   _ = expect_best_division(seed)
 }
 
-test "those cases have plenty of refusals, and of each number of phases" {
+test "the random divisions have plenty of refusals, and of each number of phases" {
   set_time_limit(120s)
   counts = List.filled_by(300, seed => expect_best_division(u64(seed)))
   for phases in 0..=3 { expect counts.count(count => count == phases) >= 15 }

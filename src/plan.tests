@@ -190,7 +190,7 @@ fn case_with_random_gaps(seed: u64) -> Case {
   Case { board, font, message: message_of(["A", "AB", "B C", "BC A"][rng.below(4)]) }
 }
 
-// The letters are wide enough to lose a column and still be legible.
+// The letters are wide enough to lose a column and still read as intended.
 fn case_with_dead_columns(seed: u64) -> Case {
   var rng = random.new(seed)
   font = random_font(edit rng, "AABBC", 6, 4 + rng.below(3))
@@ -251,32 +251,32 @@ test "the search finds the best of all layouts, and refuses only if none is read
   _ = expect_best_of_all_layouts(small_case(seed))
 }
 
-test "it does so whatever the font's gaps are" (seed: u64) {
+test "the search finds the best of all layouts, whatever the font's gaps are" (seed: u64) {
   set_time_limit(120s)
   _ = expect_best_of_all_layouts(case_with_random_gaps(seed))
 }
 
-test "and where dead columns could split a word" (seed: u64) {
+test "the search finds the best of all layouts where dead columns could split a word" (seed: u64) {
   set_time_limit(120s)
   _ = expect_best_of_all_layouts(case_with_dead_columns(seed))
 }
 
-test "or cut a letter" (seed: u64) {
+test "the search finds the best of all layouts where dead columns could cut a letter" (seed: u64) {
   set_time_limit(120s)
   _ = expect_best_of_all_layouts(case_with_cut_letters(seed))
 }
 
-test "and with ties and phrases" (seed: u64) {
+test "the search finds the best of all layouts with ties and phrases" (seed: u64) {
   set_time_limit(120s)
   _ = expect_best_of_all_layouts(case_with_marks(seed))
 }
 
-test "and in some of the board's columns" (seed: u64) {
+test "the search finds the best of all layouts in some of the board's columns" (seed: u64) {
   set_time_limit(120s)
   _ = expect_best_of_all_layouts(case_with_columns(seed))
 }
 
-test "those cases have plenty of messages that are shown, and plenty that are refused" {
+test "plenty of the small random cases are shown, and plenty are refused" {
   set_time_limit(120s)
   has_random_gaps = each(false, true)
   cases = List.filled_by(100, seed => {
@@ -286,7 +286,7 @@ test "those cases have plenty of messages that are shown, and plenty that are re
   expect 25 <= cases.count(expect_best_of_all_layouts) <= 75
 }
 
-test "so do the cases with columns" {
+test "plenty of the random cases with columns are shown, and plenty are refused" {
   set_time_limit(120s)
   cases = List.filled_by(100, seed => case_with_columns(u64(seed)))
   expect 25 <= cases.count(expect_best_of_all_layouts) <= 75

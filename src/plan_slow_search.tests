@@ -22,7 +22,7 @@ data Prices {
   pairs: Map<(Placed, Placed), Int?> = Map(),
 }
 
-// Returns none for a shape that no repair could make legible, which is never used.
+// Returns none for a shape that no repair could make readable, which is never used.
 fn Prices.letter(edit self, shape: Size, left: Int) -> Int? {
   if @letters.get((shape, left)) is some(known) { return known }
   healthy = Board.healthy(@font.shapes[shape].width, @font.height)
@@ -140,7 +140,7 @@ fn expect_least_penalty(board: Board, font: Font, typed: Str) {
   expect found == least_stacked(board, font, cheapest_lines(board, font, message.symbols), [])
 }
 
-test "the search finds the least penalty with larger letters, and up to four lines" (seed: u64) {
+test "a plan matches the slow search with larger letters, and up to four lines" (seed: u64) {
   set_time_limit(120s)
   var rng = random.new(seed)
   font =
@@ -149,7 +149,7 @@ test "the search finds the least penalty with larger letters, and up to four lin
   expect_least_penalty(board, font, ["AB C", "A B C D", "ABC D BA", "D AB CA B"][rng.below(4)])
 }
 
-test "and with ties and phrases" (seed: u64) {
+test "a plan matches the slow search with ties and phrases" (seed: u64) {
   set_time_limit(120s)
   var rng = random.new(seed)
   font =
@@ -158,7 +158,7 @@ test "and with ties and phrases" (seed: u64) {
   expect_least_penalty(board, font, ["AB~C D", "A B|C D", "A|B~C D|A", "D~A B|CA~B"][rng.below(4)])
 }
 
-test "and in some of the board's columns" (seed: u64) {
+test "a plan matches the slow search in some of the board's columns" (seed: u64) {
   set_time_limit(120s)
   var rng = random.new(seed)
   font =
@@ -168,7 +168,7 @@ test "and in some of the board's columns" (seed: u64) {
   expect_least_penalty(board, font, ["AB C", "A B|C", "A~B CD", "DAB"][rng.below(4)])
 }
 
-test "and with each built-in font" {
+test "a plan matches the slow search in each built-in font" {
   set_time_limit(120s)
   font = built_in.fonts()[each(0..3)]
   percent = each(3, 25)

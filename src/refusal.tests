@@ -81,7 +81,7 @@ test "the search refuses just when it has to, with the built-in fonts" (seed: u6
   expect_same_refusals(edit rng, font, message, board)
 }
 
-test "and with fonts of other sizes and gaps, in all of the columns or in some" (seed: u64) {
+test "the search refuses just when it has to, with random fonts and columns" (seed: u64) {
   set_time_limit(120s)
   var rng = random.new(seed)
   font =

@@ -32,7 +32,7 @@ test "the stray light that's nearest to the text comes first" {
   expect spots_for("I", "* . . . . . . * .") == [(0, 7), (0, 0)]
 }
 
-test "columns count toward that too, on both sides, and a tie goes to reading order" {
+test "a stray light's distance counts columns on both sides, and a tie goes to reading order" {
   // The I is in column 5, and these lamps are beyond its margins.
   expect spots_for("I", "*........*. ........... ...........") == [(9, 0), (0, 0)]
   expect spots_for("I", ".*.......*. ........... ...........") == [(1, 0), (9, 0)]
@@ -120,7 +120,7 @@ test "repairing a stray light can make another repair worthwhile" {
   expect_best_repairs_on(worn, [tiny_font()], message)
 }
 
-test "the same goes for wide letters, whose rivals reach well past them" (seed: u64) {
+test "each repair is the best for wide letters, whose rivals reach well past them" (seed: u64) {
   set_time_limit(120s)
   var rng = random.new(seed)
   font = with_random_gaps(edit rng, random_font(edit rng, "AABCD", 9, 4 + rng.below(5)))
@@ -128,7 +128,7 @@ test "the same goes for wide letters, whose rivals reach well past them" (seed: 
   expect_best_repairs_on(board, [font], message_of(["AB", "A B", "AB C"][rng.below(3)]))
 }
 
-test "and where a repair at a letter's far side could cut it in two" (seed: u64) {
+test "each repair is the best where one at a letter's far side could cut it in two" (seed: u64) {
   set_time_limit(120s)
   var rng = random.new(seed)
   font = wide_font(edit rng, "AABC")
@@ -136,7 +136,7 @@ test "and where a repair at a letter's far side could cut it in two" (seed: u64)
   expect_best_repairs_on(board, [font], message_of(["A", "B", "AB"][rng.below(3)]))
 }
 
-test "and for a message with marks, whose phases may change with each repair" (seed: u64) {
+test "each repair is the best for a message with marks, whose phases may change" (seed: u64) {
   set_time_limit(120s)
   var rng = random.new(seed)
   fonts = two_fonts(edit rng)
@@ -145,7 +145,7 @@ test "and for a message with marks, whose phases may change with each repair" (s
   expect_best_repairs_on(board, fonts, message_of(typed, each(2, 3)))
 }
 
-test "and for a message that's kept to some columns" (seed: u64) {
+test "each repair is the best for a message that's kept to some columns" (seed: u64) {
   set_time_limit(120s)
   var rng = random.new(seed)
   fonts = two_fonts(edit rng, first_width: 5)
@@ -161,7 +161,7 @@ test "a stray light is listed only if it's inside the message's columns" {
   expect listed.map(repair => repair.spot.x) == [2, 3, 4]
 }
 
-test "a lamp outside them is listed if it stops the message from being shown" {
+test "a lamp outside the message's columns is listed if it stops the message from being shown" {
   worn = kept_to(board_of("*.... *.... ....."), 1, 4)
   [repair] = most_worthwhile(Plan.new(worn, [tiny_font()], message_of("O")), 9)
     else panic("one lamp is enough, and the other is then only a stray light")

@@ -31,12 +31,12 @@ test "a fault is harmless unless it favors another letter" {
   expect not reads_on("... ..* ...", at('C', 0))
 }
 
-test "a tie isn't closer" {
+test "a letter is misread if it's as close to another as to its own shape" {
   // C and L differ in two lamps.
   expect not reads_on("..x ... ...", at('C', 0))
 }
 
-test "a letter isn't legible if it's no closer to its shape than to a blank" {
+test "a letter is misread if it's no closer to its shape than to a blank" {
   expect reads_on(". . .", at('.', 0))
   expect not reads_on(". . x", at('.', 0))
 }
@@ -115,7 +115,7 @@ test "letters have to be on the board" {
   expect not fits(board, tiny_font(), [at('O', 0, each(-1, 2))])
 }
 
-test "and wholly in the message's columns, in every phase" {
+test "letters have to be wholly in the message's columns, in every phase" {
   board = kept_to(Board.healthy(9, 3), 2, 6)
   (inside, outside) = (at('O', each(2, 3)), at('O', each(1, 4)))
   expect shows_message(board, tiny_font(), [[inside], [inside]], message_of("O||O"))

@@ -54,27 +54,27 @@ fn expect_plain_answers(font: Font, letters: Str, board: Board, top: Int) {
 }
 
 // The largest of these windows take seven words.
-test "packed letters are legible just where the plain rule says" (seed: u64) {
+test "packed letters are misread just where the plain rules say" (seed: u64) {
   var rng = random.new(seed)
   font = random_font(edit rng, "AABCD", 1 + rng.below(12), 1 + rng.below(12))
   board = random_board(edit rng, 1 + rng.below(16), font.height + 1, rng.below(100))
   expect_plain_answers(font, "AB", board, rng.below(2))
 }
 
-test "and where dead columns could cut them" (seed: u64) {
+test "packed letters match the plain rules where dead columns could cut them" (seed: u64) {
   var rng = random.new(seed)
   font = wide_font(edit rng, "AABC")
   board = with_dead_columns(edit rng, random_board(edit rng, 20, font.height, 10))
   expect_plain_answers(font, "AB", board, 0)
 }
 
-test "so are the built-in letters" {
+test "packed letters match the plain rules in the built-in fonts" {
   var rng = random.new(1)
   font = built_in.fonts()[each(0..3)]
   expect_plain_answers(font, "EIMO1.", random_board(edit rng, 30, 7, 15), 0)
 }
 
-test "no letter is legible if the faults make it exactly another, anywhere" (seed: u64) {
+test "a letter is misread if the faults make it exactly another, anywhere" (seed: u64) {
   var rng = random.new(seed)
   font = random_font(edit rng, "AB", 6, 1 + rng.below(7))
   [stencil] = stencils(font, Set.of(['A'])) else panic("there's one A")
@@ -86,7 +86,7 @@ test "no letter is legible if the faults make it exactly another, anywhere" (see
   }
 }
 
-test "every built-in shape is legible where all the lamps work" {
+test "no built-in shape is misread on a healthy board" {
   for font in built_in.fonts() {
     for stencil in stencils(font, Set.of(font.shapes.map(shape => shape.letter))) {
       expect stencil.healthy_lead() > 0 and not stencil.is_drawn_like_two()
