@@ -1,38 +1,16 @@
+// plan_every_layout.tests and plan_slow_search.tests compare a plan with slow models.
 import random
 import ./board { Columns }
 import ./built_in
 import ./frame { Placed }
 import ./helpers {
   board_of, disguising, random_board, random_font, roomy_font, tiny_font, with_random_gaps,
-  message_of, kept_to, with_random_columns, wide_font, with_dead_columns, verdict,
+  message_of, kept_to, with_random_columns, verdict,
 }
-import ./model
 import ./penalty
-import ./refusal
 import ./rules
 
 fn renamed(name: Str) -> Font { Font { ..tiny_font(), name } }
-
-test "the first font is used unless a later one is much better" {
-  slim = Font { ..renamed("slim"), shapes: tiny_font().shapes.filter(shape => shape.width < 3) }
-  wide = Font { ..renamed("wide"), shapes: tiny_font().shapes.filter(shape => shape.width == 3) }
-  font_on = each(("... ... ...", "wide"), ("... ... .*.", "wide"), (".** ... ...", "slim"))
-  plan = Plan.new(board_of(font_on.0), [wide, slim], message_of("L"))
-  expect plan.best_layout().map(layout => plan.fonts[layout.font].name) == font_on.1
-}
-
-test "each font's obstacle is named" {
-  [c, o, ..] = tiny_font().shapes else panic("the font begins with C and O")
-  lacking = Font { ..tiny_font(), shapes: [c] }
-  spaced = Font { ..tiny_font(), letter_gap: font.Gap { least: 2, usual: 2, most: 2 } }
-  twins = Font { ..tiny_font(), shapes: [o, font.Shape { ..o, letter: '0' }] }
-  _ = Plan.new(Board.healthy(7, 3), [lacking, spaced, twins], message_of("OO")) catch e {
-    expect e.obstacles == [:missing_letter('O'), :too_long, :twin_letter('O')]
-    return
-  }
-
-  panic("no font can show that")
-}
 
 // Its H is the same as two I's that are one column apart.
 fn barless_font() -> Font {
@@ -47,6 +25,43 @@ fn obstacle_to(message: Str, rows: Str) -> Obstacle? {
   }
 
   none
+}
+
+// Takes the board's other columns away, as a technician had to.
+fn cropped(board: Board) -> Board {
+  Columns { first, end } = board.columns
+  rows = board.rows.map(row => copy row[first..end])
+  Board { width: end - first, rows, columns: Columns.all(end - first) }
+}
+
+// Choosing a font.
+
+test "the first font is used unless a later one is much better" {
+  slim = Font { ..renamed("slim"), shapes: tiny_font().shapes.filter(shape => shape.width < 3) }
+  wide = Font { ..renamed("wide"), shapes: tiny_font().shapes.filter(shape => shape.width == 3) }
+  font_on = each(("... ... ...", "wide"), ("... ... .*.", "wide"), (".** ... ...", "slim"))
+  plan = Plan.new(board_of(font_on.0), [wide, slim], message_of("L"))
+  expect plan.best_layout().map(layout => plan.fonts[layout.font].name) == font_on.1
+}
+
+test "a later font is used where the first would show LEFT LANE CL OSED" {
+  var worn = Board.healthy(96, 7)
+  for edit row in worn.rows { row[64..68].fill(:dead) }
+  outcome = Plan.new(worn, built_in.fonts(), message_of("LEFT LANE CLOSED")).outcome()
+  expect outcome.layout?.font == 1 and outcome.cost == 76
+}
+
+test "each font's obstacle is named" {
+  [c, o, ..] = tiny_font().shapes else panic("the font begins with C and O")
+  lacking = Font { ..tiny_font(), shapes: [c] }
+  spaced = Font { ..tiny_font(), letter_gap: font.Gap { least: 2, usual: 2, most: 2 } }
+  twins = Font { ..tiny_font(), shapes: [o, font.Shape { ..o, letter: '0' }] }
+  _ = Plan.new(Board.healthy(7, 3), [lacking, spaced, twins], message_of("OO")) catch e {
+    expect e.obstacles == [:missing_letter('O'), :too_long, :twin_letter('O')]
+    return
+  }
+
+  panic("no font can show that")
 }
 
 test obstacle_to {
@@ -67,6 +82,8 @@ test obstacle_to {
   "H|I", "..... ..... ....." => :too_long
 }
 
+// What may be shown.
+
 test "a T isn't shown where the faults make it an F that's a column to its right" {
   // STOP fits only one way, and its T is in columns 5 to 7.
   var worn = Board.healthy(17, 7)
@@ -76,65 +93,6 @@ test "a T isn't shown where the faults make it an F that's a column to its right
   worn.rows[0][8] = :stuck_on
   worn.rows[3][7] = :stuck_on
   expect verdict(worn, narrow, "STOP") == :refused_for_faults
-}
-
-test "a later font is used where the first would show LEFT LANE CL OSED" {
-  var worn = Board.healthy(96, 7)
-  for edit row in worn.rows { row[64..68].fill(:dead) }
-  outcome = Plan.new(worn, built_in.fonts(), message_of("LEFT LANE CLOSED")).outcome()
-  expect outcome.layout?.font == 1 and outcome.cost == 76
-}
-
-test "a line keeps a usual word gap away from a stuck dot" {
-  width = each(9, 10)
-  var worn = Board.healthy(width, 3)
-
-  // The I can't hide the dot, since every lamp above it is dead.
-  column = if each(true, false) { 0 } else { width - 1 }
-  for y, lamp in [board.Lamp.dead, :dead, :stuck_on] { worn.rows[y][column] = lamp }
-  expect verdict(worn, roomy_font(), "I") == if width == 10 { :shown } else { :refused_for_faults }
-}
-
-test "a stuck-on character may not join a word, even if it reaches past the margin" {
-  dash = font.Shape {
-    letter: '-',
-    is_alternate: false,
-    width: 3,
-    rows: [[false, false, false], [true, true, true], [false, false, false]],
-  }
-
-  with_dash = Font { ..tiny_font(), shapes: tiny_font().shapes + [dash] }
-  rows = each("xxx..... ***..... xxx.....", ".....xxx .....*** .....xxx")
-  expect verdict(board_of(rows), with_dash, "O") == :refused_for_faults
-  expect verdict(board_of(rows.replace("*", "x")), with_dash, "O") == :shown
-}
-
-test "stuck-on lamps outside the columns may not add a character, or spoil a letter" {
-  (rows, message, end) = each(
-    ("*.... *.... *....", "O", 4),
-    ("....* ....* ....*", "O", 4),
-    ("*.*.. ..... .....", "I", 2),
-  )
-
-  expect verdict(kept_to(board_of(rows), 1, end), tiny_font(), message) == :refused_for_faults
-  expect verdict(kept_to(board_of(rows.replace("*", "x")), 1, end), tiny_font(), message) == :shown
-}
-
-test "a letter pays for the lead that lamps outside the columns take, but not for the lamps" {
-  // An I is 3 lamps from a blank. It's 5 from an O, and two of those are stuck on.
-  font = Font {
-    ..tiny_font(),
-    shapes: tiny_font().shapes.filter(shape => shape.letter is 'I' | 'O'),
-  }
-
-  worn = kept_to(board_of(each("**... ..... .....", "...** ..... .....")), 2, 3)
-  expect Plan.new(worn, [font], message_of("I")).least_cost() == 60 / 1 - 60 / 3
-}
-
-test "two lines need the least line gap between them" {
-  expect verdict(Board.healthy(1, 11), roomy_font(), "I I") == :shown
-  expect verdict(Board.healthy(1, 10), roomy_font(), "I I") == :hopeless
-  expect verdict(board_of("x x . . . . . . . . ."), roomy_font(), "I I") == :refused_for_faults
 }
 
 test "two letters are never shown as exactly one, nor one as two" (seed: u64) {
@@ -163,155 +121,71 @@ test "two letters are never shown as exactly one, nor one as two" (seed: u64) {
   }
 }
 
-fn follows_rules(board: Board, font: Font, letters: [Placed]) -> Bool {
-  letters.all(letter => rules.reads_as_intended(board, font, letter))
-    and letters.all(letter => rules.reads_as_one(board, font, letter))
-    and letters.all(letter => rules.is_mostly_right(board, font, letter))
-    and letters.all(letter => rules.stays_whole(board, font, letter))
-    and rules.keeps_words(board, font, letters)
-    and rules.adds_no_character(board, font, letters)
+test "a line keeps a usual word gap away from a stuck dot" {
+  width = each(9, 10)
+  var worn = Board.healthy(width, 3)
+
+  // The I can't hide the dot, since every lamp above it is dead.
+  column = if each(true, false) { 0 } else { width - 1 }
+  for y, lamp in [board.Lamp.dead, :dead, :stuck_on] { worn.rows[y][column] = lamp }
+  expect verdict(worn, roomy_font(), "I") == if width == 10 { :shown } else { :refused_for_faults }
 }
 
-data Case { board: Board, font: Font, message: Message }
-
-fn small_case(seed: u64) -> Case {
-  var rng = random.new(seed)
-  font = random_font(edit rng, "AABC", 3, 2 + rng.below(2))
-  board = random_board(edit rng, 3 + rng.below(7), 2 + rng.below(6), rng.below(30))
-  message = message_of(["A", "AB", "BAA", "A B", "AB C", "C BA", "B C B"][rng.below(7)])
-  Case { board, font, message }
-}
-
-// Wider gaps need a larger board, so the messages are shorter.
-fn case_with_random_gaps(seed: u64) -> Case {
-  var rng = random.new(seed)
-  font = with_random_gaps(edit rng, random_font(edit rng, "AABC", 3, 2 + rng.below(2)))
-  board = random_board(edit rng, 3 + rng.below(12), 2 + rng.below(8), rng.below(30))
-  Case { board, font, message: message_of(["A", "AB", "B C", "BC A"][rng.below(4)]) }
-}
-
-// The letters are wide enough to lose a column and still read as intended.
-fn case_with_dead_columns(seed: u64) -> Case {
-  var rng = random.new(seed)
-  font = random_font(edit rng, "AABBC", 6, 4 + rng.below(3))
-  var board = random_board(edit rng, 10 + rng.below(8), font.height, rng.below(8))
-  start = rng.below(board.width - 3)
-  end = start + 1 + rng.below(3)
-  for edit row in board.rows { row[start..end].fill(:dead) }
-  Case { board, font, message: message_of(["AB", "ABA", "BA C"][rng.below(3)]) }
-}
-
-fn case_with_cut_letters(seed: u64) -> Case {
-  var rng = random.new(seed)
-  font = wide_font(edit rng, "AABC")
-  board = with_dead_columns(edit rng, random_board(edit rng, 9 + rng.below(14), font.height, 3))
-  Case { board, font, message: message_of(["A", "B", "AB"][rng.below(3)]) }
-}
-
-fn case_with_marks(seed: u64) -> Case {
-  var rng = random.new(seed)
-  font = random_font(edit rng, "AABC", 2, 2)
-  board = random_board(edit rng, 3 + rng.below(7), 2 + rng.below(7), rng.below(20))
-  typed = ["A~B", "A|B", "AB|C", "A~B C", "A B~C", "A|B C", "A B|C", "B|C~A"][rng.below(8)]
-  Case { board, font, message: message_of(typed) }
-}
-
-fn case_with_columns(seed: u64) -> Case {
-  var rng = random.new(seed)
-  font = with_random_gaps(edit rng, random_font(edit rng, "AABC", 4, 2 + rng.below(2)))
-  whole = random_board(edit rng, 5 + rng.below(10), 2 + rng.below(7), rng.below(30))
-  message = message_of(["A", "B", "AB", "B C", "A|B"][rng.below(5)])
-  Case { board: with_random_columns(edit rng, whole), font, message }
-}
-
-// Returns whether the message was shown.
-fn expect_best_of_all_layouts(case: Case) -> Bool {
-  Case { board, font, message } = case
-  healthy = Board.healthy(board.width, board.height())
-  allowed = model.all_layouts(board, font, message.symbols)
-  can_be_read = allowed.any(letters => follows_rules(board, font, letters))
-  expect refusal.is_justified(board, font, message) == not can_be_read
-  layouts = allowed.filter(letters => follows_rules(healthy, font, letters))
-  plan = Plan.new(board, [font], message) catch _ {
-    expect layouts.is_empty() and not can_be_read
-    return false
+test "a stuck-on character may not join a word, even if it reaches past the margin" {
+  dash = font.Shape {
+    letter: '-',
+    is_alternate: false,
+    width: 3,
+    rows: [[false, false, false], [true, true, true], [false, false, false]],
   }
 
-  expect plan.least_cost() == layouts.map(letters => penalty.price(board, font, letters)).min()
-  expect (plan.best_layout() is not none) == can_be_read
-  best = plan.best_layout() else return false
-  [letters] = best.phases else panic("there's one phase")
-  expect layouts.has(letters) and penalty.price(board, font, letters) == plan.least_cost()
-  _ = rules.checked_frame(board, font, letters, message.symbols)
-  true
+  with_dash = Font { ..tiny_font(), shapes: tiny_font().shapes + [dash] }
+  rows = each("xxx..... ***..... xxx.....", ".....xxx .....*** .....xxx")
+  expect verdict(board_of(rows), with_dash, "O") == :refused_for_faults
+  expect verdict(board_of(rows.replace("*", "x")), with_dash, "O") == :shown
 }
 
-test "the search finds the best of all layouts, and refuses only if none is readable" (seed: u64) {
+test "two lines need the least line gap between them" {
+  expect verdict(Board.healthy(1, 11), roomy_font(), "I I") == :shown
+  expect verdict(Board.healthy(1, 10), roomy_font(), "I I") == :hopeless
+  expect verdict(board_of("x x . . . . . . . . ."), roomy_font(), "I I") == :refused_for_faults
+}
+
+test "on a real board with the built-in fonts, whatever is shown follows the rules" (seed: u64) {
   set_time_limit(120s)
-  _ = expect_best_of_all_layouts(small_case(seed))
+  var rng = random.new(seed)
+  board = random_board(edit rng, 60, 18, rng.below(20))
+  message =
+    message_of(["ROAD WORK AHEAD", "EXIT 1.5 MILES", "FOG", "I-90 SHUT 10:45"][rng.below(4)])
+  fonts = built_in.fonts()
+  plan = Plan.new(board, fonts, message)
+  best = plan.best_layout() else return
+  expect rules.shows_message(board, fonts[best.font], best.phases, message)
+  expect penalty.total(board, fonts, best) == plan.least_cost()
 }
 
-test "the search finds the best of all layouts, whatever the font's gaps are" (seed: u64) {
-  set_time_limit(120s)
-  _ = expect_best_of_all_layouts(case_with_random_gaps(seed))
+// The message's columns.
+
+test "stuck-on lamps outside the columns may not add a character, or spoil a letter" {
+  (rows, message, end) = each(
+    ("*.... *.... *....", "O", 4),
+    ("....* ....* ....*", "O", 4),
+    ("*.*.. ..... .....", "I", 2),
+  )
+
+  expect verdict(kept_to(board_of(rows), 1, end), tiny_font(), message) == :refused_for_faults
+  expect verdict(kept_to(board_of(rows.replace("*", "x")), 1, end), tiny_font(), message) == :shown
 }
 
-test "the search finds the best of all layouts where dead columns could split a word" (seed: u64) {
-  set_time_limit(120s)
-  _ = expect_best_of_all_layouts(case_with_dead_columns(seed))
-}
+test "a letter pays for the lead that lamps outside the columns take, but not for the lamps" {
+  // An I is 3 lamps from a blank. It's 5 from an O, and two of those are stuck on.
+  font = Font {
+    ..tiny_font(),
+    shapes: tiny_font().shapes.filter(shape => shape.letter is 'I' | 'O'),
+  }
 
-test "the search finds the best of all layouts where dead columns could cut a letter" (seed: u64) {
-  set_time_limit(120s)
-  _ = expect_best_of_all_layouts(case_with_cut_letters(seed))
-}
-
-test "the search finds the best of all layouts with ties and phrases" (seed: u64) {
-  set_time_limit(120s)
-  _ = expect_best_of_all_layouts(case_with_marks(seed))
-}
-
-test "the search finds the best of all layouts in some of the board's columns" (seed: u64) {
-  set_time_limit(120s)
-  _ = expect_best_of_all_layouts(case_with_columns(seed))
-}
-
-test "plenty of the small random cases are shown, and plenty are refused" {
-  set_time_limit(120s)
-  has_random_gaps = each(false, true)
-  cases = List.filled_by(100, seed => {
-    if has_random_gaps { case_with_random_gaps(u64(seed)) } else { small_case(u64(seed)) }
-  })
-
-  expect 25 <= cases.count(expect_best_of_all_layouts) <= 75
-}
-
-test "plenty of the random cases with columns are shown, and plenty are refused" {
-  set_time_limit(120s)
-  cases = List.filled_by(100, seed => case_with_columns(u64(seed)))
-  expect 25 <= cases.count(expect_best_of_all_layouts) <= 75
-}
-
-test "in plenty of the cases with wide letters, only a cut rules out some layout" {
-  set_time_limit(120s)
-  cases = List.filled_by(100, seed => case_with_cut_letters(u64(seed)))
-  expect 25 <= cases.count(expect_best_of_all_layouts) <= 75
-  expect 15 <= cases.count(case => {
-    Case { board, font, message } = case
-    model.all_layouts(board, font, message.symbols).any(letters => {
-      letter = letters[0]
-      rules.reads_as_intended(board, font, letter)
-        and rules.is_mostly_right(board, font, letter)
-        and not rules.stays_whole(board, font, letter)
-    })
-  })
-}
-
-// Takes the board's other columns away, as a technician had to.
-fn cropped(board: Board) -> Board {
-  Columns { first, end } = board.columns
-  rows = board.rows.map(row => copy row[first..end])
-  Board { width: end - first, rows, columns: Columns.all(end - first) }
+  worn = kept_to(board_of(each("**... ..... .....", "...** ..... .....")), 2, 3)
+  expect Plan.new(worn, [font], message_of("I")).least_cost() == 60 / 1 - 60 / 3
 }
 
 test "with no lamp stuck on outside the columns, it's as if the board were that wide" (seed: u64) {
@@ -343,17 +217,4 @@ test "with no lamp stuck on outside the columns, it's as if the board were that 
   }
 
   expect Plan.new(board, fonts, message).outcome() == expected
-}
-
-test "on a real board with the built-in fonts, whatever is shown follows the rules" (seed: u64) {
-  set_time_limit(120s)
-  var rng = random.new(seed)
-  board = random_board(edit rng, 60, 18, rng.below(20))
-  message =
-    message_of(["ROAD WORK AHEAD", "EXIT 1.5 MILES", "FOG", "I-90 SHUT 10:45"][rng.below(4)])
-  fonts = built_in.fonts()
-  plan = Plan.new(board, fonts, message)
-  best = plan.best_layout() else return
-  expect rules.shows_message(board, fonts[best.font], best.phases, message)
-  expect penalty.total(board, fonts, best) == plan.least_cost()
 }

@@ -14,15 +14,47 @@ fn reads_on(rows: Str, letter: Placed) -> Bool {
   reads_as_intended(board_of(rows), tiny_font(), letter)
 }
 
-test "the frame has the letters and the faults" {
-  seen = checked_frame(
-    board_of("x....... ........ .......*"),
-    tiny_font(),
-    [at('O', 0)],
-    symbols_in("O"),
-  )
-  expect frame.picture(seen) == ".##.....\n#.#.....\n###....#\n"
+// Returns which of the two messages an I and a T spell. They never spell both.
+fn read_words(font: Font, letters: [Placed]) -> Text? {
+  spelled = ["IT", "I T"].filter(typed => spells(font, letters, symbols_in(typed)))
+  expect spelled.size <= 1
+  spelled.first().map(typed => "{typed}")
 }
+
+// Whether these phases show a message, on a board that has room for two lines of two words.
+fn is_shown_by(phases: [List<Placed>], typed: Str, limit: message.PhaseCount = 2) -> Bool {
+  shows_message(Board.healthy(9, 7), tiny_font(), phases, message_of(typed, limit))
+}
+
+// Whether the frame that has just these letters is closer to them than to the rivals.
+fn is_closer(board: Board, font: Font, letters: [Placed], rivals: [Placed]) -> Bool {
+  healthy = Board.healthy(board.width, board.height())
+  seen = frame.draw(board, font, letters)
+  pixels_apart(seen, frame.draw(healthy, font, letters))
+    < pixels_apart(seen, frame.draw(healthy, font, rivals))
+}
+
+fn pixels_apart(a: Frame, b: Frame) -> Int {
+  var count = 0
+  for y, row in a {
+    for x, is_lit in row { count += Int(is_lit != b[y][x]) }
+  }
+
+  count
+}
+
+fn sharing_a_column(font: Font, letter: Placed) -> List<Placed> {
+  var found = List<Placed>()
+  for shape, drawn in font.shapes {
+    for left in letter.left - drawn.width + 1..letter.right(font) {
+      found.push(Placed { shape, left, top: 0 })
+    }
+  }
+
+  found
+}
+
+// Rule 1: each letter is closer to its own shape than to any rival.
 
 test "a fault is harmless unless it favors another letter" {
   expect reads_on("x.. ... ...", at('O', 0))
@@ -46,12 +78,7 @@ test "a stuck-on lamp beside a narrow letter counts toward a wider one" {
   expect not reads_on("*.* ... ...", at('I', 1))
 }
 
-// Returns which of the two messages an I and a T spell. They never spell both.
-fn read_words(font: Font, letters: [Placed]) -> Text? {
-  spelled = ["IT", "I T"].filter(typed => spells(font, letters, symbols_in(typed)))
-  expect spelled.size <= 1
-  spelled.first().map(typed => "{typed}")
-}
+// Rule 2: the words are spelled in order.
 
 test "there has to be just the right letter for each symbol" {
   expect not spells(tiny_font(), [at('I', 0), at('T', 2)], symbols_in(each("I", "II", "TT", "ITI")))
@@ -75,53 +102,7 @@ test "a gap is allowed from the font's least to its most, and not a lamp beyond"
   expect read_words(font, [at('I', 0), at('T', 0, 3 + each(1..=4))]) is none
 }
 
-test "tied words have to share a line, and phrases may not" {
-  (board, font) = (Board.healthy(5, 7), tiny_font())
-  (is_one_line, second) = each((true, at('I', 4)), (false, at('I', 0, 4)))
-  expect is_readable(board, font, [at('I', 0), second], symbols_in("I I"))
-  expect is_readable(board, font, [at('I', 0), second], symbols_in("I~I")) == is_one_line
-  expect is_readable(board, font, [at('I', 0), second], symbols_in("I|I")) != is_one_line
-}
-
-// Whether these phases show a message, on a board that has room for two lines of two words.
-fn is_shown_by(phases: [List<Placed>], typed: Str, limit: message.PhaseCount = 2) -> Bool {
-  shows_message(Board.healthy(9, 7), tiny_font(), phases, message_of(typed, limit))
-}
-
-test "a phase begins only with a phrase, and there may not be too many" {
-  phases: List<List<Placed>> = [[at('I', 0)], [at('T', 0)]]
-  expect is_shown_by(phases, "I|T", each(2, 3))
-  expect not is_shown_by(phases, "I|T", 1)
-  expect not is_shown_by(phases, each("I T", "I~T", "IT"))
-}
-
-test "a double bar has to end a phase" {
-  expect is_shown_by([[at('I', 0)], [at('T', 0)]], "I||T")
-  expect not is_shown_by([[at('I', 0), each(at('T', 4), at('T', 0, 4))]], "I||T")
-}
-
-test "the phases have to show each word once, in order, and each by the rules" {
-  (i, t) = (at('I', 0), at('T', 0))
-  expect not is_shown_by([[i], [t]], each("T|I", "I", "I|T|I", "I|TI"))
-  expect not is_shown_by([[i], [], [t]], "I|T", 3)
-  expect not is_shown_by([], "I")
-  expect not is_shown_by([[i], [at('T', 7)]], "I|T")
-}
-
-test "letters have to be on the board" {
-  board = Board.healthy(4, 4)
-  expect fits(board, tiny_font(), [at('O', each(0, 1), each(0, 1))])
-  expect not fits(board, tiny_font(), [at('O', each(-1, 2))])
-  expect not fits(board, tiny_font(), [at('O', 0, each(-1, 2))])
-}
-
-test "letters have to be wholly in the message's columns, in every phase" {
-  board = kept_to(Board.healthy(9, 3), 2, 6)
-  (inside, outside) = (at('O', each(2, 3)), at('O', each(1, 4)))
-  expect shows_message(board, tiny_font(), [[inside], [inside]], message_of("O||O"))
-  expect not shows_message(board, tiny_font(), [[inside], [outside]], message_of("O||O"))
-  expect not shows_message(board, tiny_font(), [[outside], [inside]], message_of("O||O"))
-}
+// Rule 3: stuck-on lamps add no character.
 
 test "a stuck dot or stroke may not be in a line, or near its ends" {
   font = tiny_font()
@@ -158,33 +139,19 @@ test "no stuck-on letter is closer to a line than another word could be" (seed: 
   }
 }
 
-// Whether the frame that has just these letters is closer to them than to the rivals.
-fn is_closer(board: Board, font: Font, letters: [Placed], rivals: [Placed]) -> Bool {
-  healthy = Board.healthy(board.width, board.height())
-  seen = frame.draw(board, font, letters)
-  pixels_apart(seen, frame.draw(healthy, font, letters))
-    < pixels_apart(seen, frame.draw(healthy, font, rivals))
+// Rule 4: the frame is what drivers will see.
+
+test "the frame has the letters and the faults" {
+  seen = checked_frame(
+    board_of("x....... ........ .......*"),
+    tiny_font(),
+    [at('O', 0)],
+    symbols_in("O"),
+  )
+  expect frame.picture(seen) == ".##.....\n#.#.....\n###....#\n"
 }
 
-fn pixels_apart(a: Frame, b: Frame) -> Int {
-  var count = 0
-  for y, row in a {
-    for x, is_lit in row { count += Int(is_lit != b[y][x]) }
-  }
-
-  count
-}
-
-fn sharing_a_column(font: Font, letter: Placed) -> List<Placed> {
-  var found = List<Placed>()
-  for shape, drawn in font.shapes {
-    for left in letter.left - drawn.width + 1..letter.right(font) {
-      found.push(Placed { shape, left, top: 0 })
-    }
-  }
-
-  found
-}
+// Rule 7: one letter doesn't look like two, nor two like one.
 
 test "letters merge or split just when whole frames say so" (seed: u64) {
   set_time_limit(120s)
@@ -202,4 +169,51 @@ test "letters merge or split just when whole frames say so" (seed: u64) {
       near.filter(b => font.letter_gap.least <= b.left - a.right(font) <= font.letter_gap.most)
     partners.all(b => is_closer(board, font, [first], [a, b]))
   })
+}
+
+// Rules 8 and 9: ties, phrases and phases.
+
+test "tied words have to share a line, and phrases may not" {
+  (board, font) = (Board.healthy(5, 7), tiny_font())
+  (is_one_line, second) = each((true, at('I', 4)), (false, at('I', 0, 4)))
+  expect is_readable(board, font, [at('I', 0), second], symbols_in("I I"))
+  expect is_readable(board, font, [at('I', 0), second], symbols_in("I~I")) == is_one_line
+  expect is_readable(board, font, [at('I', 0), second], symbols_in("I|I")) != is_one_line
+}
+
+test "a phase begins only with a phrase, and there may not be too many" {
+  phases: List<List<Placed>> = [[at('I', 0)], [at('T', 0)]]
+  expect is_shown_by(phases, "I|T", each(2, 3))
+  expect not is_shown_by(phases, "I|T", 1)
+  expect not is_shown_by(phases, each("I T", "I~T", "IT"))
+}
+
+test "a double bar has to end a phase" {
+  expect is_shown_by([[at('I', 0)], [at('T', 0)]], "I||T")
+  expect not is_shown_by([[at('I', 0), each(at('T', 4), at('T', 0, 4))]], "I||T")
+}
+
+test "the phases have to show each word once, in order, and each by the rules" {
+  (i, t) = (at('I', 0), at('T', 0))
+  expect not is_shown_by([[i], [t]], each("T|I", "I", "I|T|I", "I|TI"))
+  expect not is_shown_by([[i], [], [t]], "I|T", 3)
+  expect not is_shown_by([], "I")
+  expect not is_shown_by([[i], [at('T', 7)]], "I|T")
+}
+
+// Rule 10: each letter is on the board, and in the message's columns.
+
+test "letters have to be on the board" {
+  board = Board.healthy(4, 4)
+  expect fits(board, tiny_font(), [at('O', each(0, 1), each(0, 1))])
+  expect not fits(board, tiny_font(), [at('O', each(-1, 2))])
+  expect not fits(board, tiny_font(), [at('O', 0, each(-1, 2))])
+}
+
+test "letters have to be wholly in the message's columns, in every phase" {
+  board = kept_to(Board.healthy(9, 3), 2, 6)
+  (inside, outside) = (at('O', each(2, 3)), at('O', each(1, 4)))
+  expect shows_message(board, tiny_font(), [[inside], [inside]], message_of("O||O"))
+  expect not shows_message(board, tiny_font(), [[inside], [outside]], message_of("O||O"))
+  expect not shows_message(board, tiny_font(), [[outside], [inside]], message_of("O||O"))
 }
