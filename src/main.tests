@@ -1,7 +1,8 @@
 // These tests run the real main on a simulated machine.
 import server/scenarios { CommandResult, run_command }
 
-const small_font = """
+// Its C is one lamp from its O.
+const mine_font = """
   name mine
   letter-gap 1 1 2
   word-gap 3 3 4
@@ -38,6 +39,7 @@ const slim_font = """
           ### # ##### #..# .#. ###. ###.
   """
 
+// Its inch mark is the same as two apostrophes.
 const inches_font = """
   name inches
   letter-gap 1 1 2
@@ -53,7 +55,7 @@ const inches_font = """
 
 // It has letters that are typed like marks.
 const barred_font = """
-  name tiny
+  name barred
   letter-gap 1 1 2
   word-gap 3 3 4
   line-gap 1 2
@@ -65,7 +67,7 @@ const barred_font = """
 
 // Its L lights 8 lamps.
 const corner_font = """
-  name tiny
+  name corner
   letter-gap 1 1 1
   word-gap 3 3 3
   line-gap 1 1
@@ -77,6 +79,7 @@ const corner_font = """
           #### .#..
   """
 
+// Its M is wide enough to hold a word gap.
 const wide_font = """
   name wide
   letter-gap 1 1 1
@@ -92,7 +95,7 @@ const wide_font = """
 
 // Its inch mark has a word gap of its own.
 const gapped_font = """
-  name inches
+  name gapped
   letter-gap 1 1 1
   word-gap 3 3 3
   line-gap 1 1
@@ -104,28 +107,36 @@ const gapped_font = """
           ### .......
   """
 
-const twin_font = "name twins\nletter-gap 1 1 1\nword-gap 2 2 2\nline-gap 1 1\nletters O 0\n# #"
+// Its O and its 0 are the same.
+const twins_font = """
+  name twins
+  letter-gap 1 1 1
+  word-gap 2 2 2
+  line-gap 1 1
+  letters O 0
+          # #
+  """
 
 fn with_files(scene: fn()) {
   files: List<(Str, Str)> = [
     (
-      "hi",
+      "hi.map",
       "x..........\n...........\n...........\n........*..\n...........\n...........\n...........\n",
     ),
-    ("two", "...\n...\n...\n...\n...\n..x\n...\n"),
-    ("worn", "*..\nxxx\n...\nx..\n...\nxxx\nxxx\n"),
-    ("burnt", "xxx\nx.x\n...\n"),
-    ("wide", "............\n............\n............\n"),
-    ("ragged", "..\n.\n"),
-    ("mine", small_font),
-    ("padded", padded_font),
-    ("twins", twin_font),
-    ("slim", slim_font),
-    ("inches", inches_font),
-    ("barred", barred_font),
-    ("corner", corner_font),
+    ("two.map", "...\n...\n...\n...\n...\n..x\n...\n"),
+    ("worn.map", "*..\nxxx\n...\nx..\n...\nxxx\nxxx\n"),
+    ("burnt.map", "xxx\nx.x\n...\n"),
+    ("blank.map", "............\n............\n............\n"),
+    ("ragged.map", "..\n.\n"),
+    ("mine.font", mine_font),
+    ("padded.font", padded_font),
+    ("twins.font", twins_font),
+    ("slim.font", slim_font),
+    ("inches.font", inches_font),
+    ("barred.font", barred_font),
+    ("corner.font", corner_font),
     ("wide.font", wide_font),
-    ("gapped", gapped_font),
+    ("gapped.font", gapped_font),
   ]
 
   scenarios.run(main, autostart: false, files: files.map(x => (x.0, x.1.bytes)), scene)
@@ -133,7 +144,7 @@ fn with_files(scene: fn()) {
 
 test "the command prints the frame, and says where the lines are" with scenarios {
   with_files(() => {
-    expect run_command("hi HI") == CommandResult {
+    expect run_command("hi.map HI") == CommandResult {
       stdout: """
         .#...#.###.
         .#...#..#..
@@ -155,30 +166,31 @@ test "the command prints the frame, and says where the lines are" with scenarios
 
 test "the command takes fonts from files, and words in one argument or several" with scenarios {
   with_files(() => {
-    expect run_command(each("two O C --font mine", "-f mine two ' O  C '")) == CommandResult {
-      stdout: """
-        ###
-        #.#
-        ###
-        ...
-        ###
-        #..
-        ###
+    expect run_command(each("two.map O C --font mine.font", "-f mine.font two.map ' O  C '"))
+      == CommandResult {
+        stdout: """
+          ###
+          #.#
+          ###
+          ...
+          ###
+          #..
+          ###
 
-        Font: mine
-        Row 1, column 1: O
-        Row 5, column 1: C
-        Penalty: 0
-        No single repair would improve this frame.
+          Font: mine
+          Row 1, column 1: O
+          Row 5, column 1: C
+          Penalty: 0
+          No single repair would improve this frame.
 
-        """,
-    }
+          """,
+      }
   })
 }
 
 test "dark columns at a letter's sides don't widen the gaps" with scenarios {
   with_files(() => {
-    expect run_command("wide II H -f padded").stdout.lines().first() == "..#.#..#.#.."
+    expect run_command("blank.map II H -f padded.font").stdout.lines().first() == "..#.#..#.#.."
   })
 }
 
@@ -188,17 +200,19 @@ fn refused(reason: Str) -> CommandResult {
 
 test "a refusal exits with 1, and prints no frame" with scenarios {
   with_files(() => {
-    expect run_command("two C O -f mine -r 0") == refused("no layout is readable with these faults")
-    expect run_command("two CO -f mine") == refused("font mine doesn't fit the board")
-    expect run_command("hi O -f twins") == refused("font twins draws 'O' just like another letter")
-    expect run_command("hi Hi")
+    expect run_command("two.map C O -f mine.font -r 0")
+      == refused("no layout is readable with these faults")
+    expect run_command("two.map CO -f mine.font") == refused("font mine doesn't fit the board")
+    expect run_command("hi.map O -f twins.font")
+      == refused("font twins draws 'O' just like another letter")
+    expect run_command("hi.map Hi")
       == refused("font standard has no 'i'; font narrow has no 'i'; font small has no 'i'")
   })
 }
 
 test "a refusal lists the repairs that would let the message be shown" with scenarios {
   with_files(() => {
-    expect run_command("burnt O -f mine --repairs 3") == CommandResult {
+    expect run_command("burnt.map O -f mine.font --repairs 3") == CommandResult {
       ..refused("no layout is readable with these faults"),
       stdout: """
         Lamps to repair, in this order:
@@ -213,7 +227,7 @@ test "a refusal lists the repairs that would let the message be shown" with scen
 
 test "stray lights are listed after the lamps that matter" with scenarios {
   with_files(() => {
-    expect run_command("worn C -f mine").stdout.ends_with("""
+    expect run_command("worn.map C -f mine.font").stdout.ends_with("""
       Penalty: 10
       Lamps to repair, in this order:
       1. Row 4, column 1 (dead): lowers the penalty to 0
@@ -229,19 +243,20 @@ fn bad_input(message: Str) -> CommandResult {
 
 test "bad input exits with 2" with scenarios {
   with_files(() => {
-    expect run_command("hi HI --repairs many").exit_code == 2
-    expect run_command("absent HI") == bad_input("absent: no such file or folder")
-    expect run_command("ragged HI") == bad_input("ragged:2: this row is 1 wide, but the first is 2")
-    expect run_command("hi HI -f two") == bad_input("two:1: expected: name WORD")
-    expect run_command(each("hi", "hi ' '")) == bad_input("the message has no words")
+    expect run_command("hi.map HI --repairs many").exit_code == 2
+    expect run_command("absent.map HI") == bad_input("absent.map: no such file or folder")
+    expect run_command("ragged.map HI")
+      == bad_input("ragged.map:2: this row is 1 wide, but the first is 2")
+    expect run_command("hi.map HI -f two.map") == bad_input("two.map:1: expected: name WORD")
+    expect run_command(each("hi.map", "hi.map ' '")) == bad_input("the message has no words")
   })
 }
 
 // Runs the command on a board that has these rows.
 fn expect_on(rows: [Str], arguments: Str, expected: CommandResult) {
   with_files(() => {
-    scenarios.write_file("sign", rows.join("\n"))
-    expect run_command("sign {arguments}") == expected
+    scenarios.write_file("sign.map", rows.join("\n"))
+    expect run_command("sign.map {arguments}") == expected
   })
 }
 
@@ -322,14 +337,14 @@ test "a gap in a word may look one column less than a word gap" with scenarios {
 test "a stuck-on lamp doesn't turn LIT into UT" with scenarios {
   var rows: [Str; 5] = ["........."; 5]
   rows[4] = "...*....."
-  expect_on(rows, "LIT -f slim -r 1", refused_until("Row 5, column 4 (stuck on)", 0))
+  expect_on(rows, "LIT -f slim.font -r 1", refused_until("Row 5, column 4 (stuck on)", 0))
 }
 
 test "a dead lamp doesn't turn BUS into BLIS" with scenarios {
   var rows: [Str; 5] = ["................"; 5]
   rows[0] = "...............x"
   rows[4] = "........x......."
-  expect_on(rows, "BUS -f slim -r 0", CommandResult {
+  expect_on(rows, "BUS -f slim.font -r 0", CommandResult {
     stdout: """
       .###..#...#..##.
       .#..#.#...#.#...
@@ -348,14 +363,14 @@ test "a dead lamp doesn't turn BUS into BLIS" with scenarios {
 test "a dead lamp doesn't leave the H of HIT as close to II as to itself" with scenarios {
   var rows: [Str; 5] = [".........."; 5]
   rows[2] = "..x......."
-  expect_on(rows, "HIT -f slim -r 1", refused_until("Row 3, column 3 (dead)", 0))
+  expect_on(rows, "HIT -f slim.font -r 1", refused_until("Row 3, column 3 (dead)", 0))
 }
 
 test "a font is no use if it draws one letter just like two" with scenarios {
   // With an eighth column, a wider gap would tell the two apostrophes from an inch mark.
   (message, row) = each((`'6"'`, "..........."), (`"6''"`, "......."))
   reason = "font inches can't tell one letter from two"
-  expect_on([row; 5], "{message} -f inches", refused(reason))
+  expect_on([row; 5], "{message} -f inches.font", refused(reason))
 }
 
 fn expect_on_healthy(width: Size, height: Size, arguments: Str, expected: CommandResult) {
@@ -416,17 +431,17 @@ test "a phrase begins a new line, and a tie is listed as a space" with scenarios
 
 test "the limit on phases has to be from 1 to 3, and enough for the marks" with scenarios {
   with_files(() => {
-    expect run_command("hi HI --phases {each("0", "4", "-1", "two")}").exit_code == 2
-    expect run_command("hi 'H||I' --phases 1")
+    expect run_command("hi.map HI --phases {each("0", "4", "-1", "two")}").exit_code == 2
+    expect run_command("hi.map 'H||I' --phases 1")
       == bad_input("the || marks make 2 phases, but the limit is 1")
-    expect run_command("hi 'H||I||H||I'")
+    expect run_command("hi.map 'H||I||H||I'")
       == bad_input("the || marks make 4 phases, but the limit is 3")
   })
 }
 
 test "a message without marks has one phase, however many are allowed" with scenarios {
   with_files(() => {
-    typed = each("hi HI", "hi HI HI HI")
+    typed = each("hi.map HI", "hi.map HI HI HI")
     expect run_command("{typed} --phases 3") == run_command(typed)
   })
 }
@@ -551,7 +566,7 @@ test "all phases are in one font, which is paid for once" with scenarios {
 }
 
 test "an escaped bar is drawn, and a tie goes to the fuller first phase" with scenarios {
-  expect_on_healthy(13, 7, `'C\|O | LOT | C\|O' -f barred --phases 2 -r 0`, CommandResult {
+  expect_on_healthy(13, 7, `'C\|O | LOT | C\|O' -f barred.font --phases 2 -r 0`, CommandResult {
     stdout: """
       Phase 1 of 2
       ..###.#.###..
@@ -576,7 +591,7 @@ test "an escaped bar is drawn, and a tie goes to the fuller first phase" with sc
 
       Row 3, column 3: C|O
 
-      Font: tiny
+      Font: barred
       Penalty: 102
 
       """,
@@ -631,7 +646,7 @@ test "there's one repair list, with the lamps that any phase leaves stray" with 
 
 test "if one phase can't be read, no phase is printed" with scenarios {
   rows: List<Str> = ["...............", "......x........", "..............."]
-  expect_on(rows, "'LOT || COOL' -f barred -r 2", refused_until("Row 2, column 7 (dead)", 101))
+  expect_on(rows, "'LOT || COOL' -f barred.font -r 2", refused_until("Row 2, column 7 (dead)", 101))
 }
 
 test "columns have to be two plain numbers, in order and on the board" with scenarios {
@@ -669,8 +684,12 @@ test "columns have to be two plain numbers, in order and on the board" with scen
 
 test "the board's whole width is the same as no columns" with scenarios {
   with_files(() => {
-    (typed, width) =
-      each(("hi HI", 11), ("hi 'H||I'", 11), ("worn C -f mine", 3), ("burnt O -f mine", 3))
+    (typed, width) = each(
+      ("hi.map HI", 11),
+      ("hi.map 'H||I'", 11),
+      ("worn.map C -f mine.font", 3),
+      ("burnt.map O -f mine.font", 3),
+    )
     expect run_command("{typed} --columns 1-{width}") == run_command(typed)
   })
 }
@@ -889,7 +908,7 @@ test "a lit block doesn't pass for the 4 of 45 MPH" with scenarios {
 }
 
 test "a letter that lights 8 lamps may have 3 wrong" with scenarios {
-  expect_on([".*..", ".**.", "....", "....", "...."], "L -f corner -r 0", CommandResult {
+  expect_on([".*..", ".**.", "....", "....", "...."], "L -f corner.font -r 0", CommandResult {
     stdout: """
       ##..
       ###.
@@ -897,7 +916,7 @@ test "a letter that lights 8 lamps may have 3 wrong" with scenarios {
       #...
       ####
 
-      Font: tiny
+      Font: corner
       Row 1, column 1: L
       Penalty: 33
 
@@ -908,7 +927,7 @@ test "a letter that lights 8 lamps may have 3 wrong" with scenarios {
 test "a letter that lights 8 lamps may not have 4 wrong, which is exactly half" with scenarios {
   expect_on(
     [".*..", ".**.", "....", "....", "...x"],
-    "L -f corner -r 1",
+    "L -f corner.font -r 1",
     refused_until("Row 1, column 2 (stuck on)", 33),
   )
 }
@@ -944,7 +963,7 @@ test "a stray light doesn't join a cut letter" with scenarios {
 }
 
 test "a shape may have a gap of its own" with scenarios {
-  expect_on(["..........."; 5], `'6"' -f gapped -r 0`, CommandResult {
+  expect_on(["..........."; 5], `'6"' -f gapped.font -r 0`, CommandResult {
     stdout: """
       ###.##...##
       #...##...##
@@ -952,7 +971,7 @@ test "a shape may have a gap of its own" with scenarios {
       #.#........
       ###........
 
-      Font: inches
+      Font: gapped
       Row 1, column 1: 6"
       Penalty: 0
 
@@ -963,7 +982,7 @@ test "a shape may have a gap of its own" with scenarios {
 test "dead lamps may not widen a gap that a shape has of its own" with scenarios {
   expect_on(
     [".....x....."; 5],
-    `'6"' -f gapped -r 0`,
+    `'6"' -f gapped.font -r 0`,
     refused("no layout is readable with these faults"),
   )
 }
