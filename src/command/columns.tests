@@ -168,6 +168,12 @@ test "a stuck column just outside the columns doesn't turn 5 into I 5" with scen
   )
 }
 
+test "a word is refused if its columns leave no room to avoid a stuck column" with scenarios {
+  rows: [Str; 7] = [".............................*.............................."; 7]
+  expected = refused("no layout is readable with these faults")
+  expect_on(rows, "SLOW --columns 31-53 --repairs 0", expected)
+}
+
 test "the repair list counts columns from the board's left edge" with scenarios {
   var rows: [Str; 7] =
     ["........................................................................"; 7]

@@ -1,6 +1,6 @@
 // The frame, the repair list and refusals.
 import server/scenarios { CommandResult, run_command }
-import ../main { expect_on, refused, with_files }
+import ../main { expect_on, expect_on_healthy, refused, with_files }
 
 test "the command prints the frame, and says where the lines are" with scenarios {
   with_files(() => {
@@ -80,6 +80,20 @@ test "a refusal exits with 1, and prints no frame" with scenarios {
   })
 }
 
+test "a message's case is never changed to suit a font" with scenarios {
+  reasons = ["standard", "narrow", "small"].map(name => "font {name} has no 'o'")
+  expect_on_healthy(24, 7, "Fog", refused(reasons.join("; ")))
+}
+
+test "a font is no use if it draws a letter just like another" with scenarios {
+  expect_on_healthy(
+    3,
+    3,
+    "O --font zero.font",
+    refused("font zero draws 'O' just like another letter"),
+  )
+}
+
 test "a refusal lists the repairs that would let the message be shown" with scenarios {
   with_files(() => {
     expect run_command("burnt.map O -f mine.font --repairs 3") == CommandResult {
@@ -92,5 +106,18 @@ test "a refusal lists the repairs that would let the message be shown" with scen
 
         """,
     }
+  })
+}
+
+test "a refusal's repairs that help equally are listed in reading order" with scenarios {
+  expect_on(["xxx", "x.x", "..."], "O --font ring.font --repairs 3", CommandResult {
+    ..refused("no layout is readable with these faults"),
+    stdout: """
+      Lamps to repair, in this order:
+      1. Row 1, column 1 (dead): helps, but isn't enough
+      2. Row 1, column 2 (dead): makes the message readable, with penalty 53
+      3. Row 1, column 3 (dead): lowers the penalty to 28
+
+      """,
   })
 }

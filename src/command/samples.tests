@@ -16,6 +16,10 @@ pub const files: List<(Str, Str)> = [
   ("corner.font", corner_font),
   ("wide.font", wide_font),
   ("gapped.font", gapped_font),
+  ("spare.font", spare_font),
+  ("cells.font", cells_font),
+  ("ring.font", ring_font),
+  ("zero.font", zero_font),
 ]
 
 const hi_map =
@@ -135,4 +139,54 @@ const twins_font = """
   line-gap 1 1
   letters O 0
           # #
+  """
+
+// It has the T that mine.font lacks.
+const spare_font = """
+  name spare
+  letter-gap 1 1 2
+  word-gap 3 3 4
+  line-gap 1 2
+  letters C   O   T
+          ### ### ###
+          #.. #.# .#.
+          ### ### .#.
+  """
+
+// It has a comment and a blank line, as well as dark columns at its letters' sides.
+const cells_font = """
+  // Each letter is in a cell of five.
+  name cells
+  letter-gap 1 1 2
+  word-gap 3 3 4
+  line-gap 1 2
+
+  letters H     I
+          .#.#. .###.
+          .###. ..#..
+          .#.#. .###.
+  """
+
+// Its only letter has no rival but a blank.
+const ring_font = """
+  name ring
+  letter-gap 1 1 2
+  word-gap 3 3 4
+  line-gap 1 2
+  letters O
+          ###
+          #.#
+          ###
+  """
+
+// Its 0 is the same ring as its O.
+const zero_font = """
+  name zero
+  letter-gap 1 1 2
+  word-gap 3 3 4
+  line-gap 1 2
+  letters O   0
+          ### ###
+          #.# #.#
+          ### ###
   """
