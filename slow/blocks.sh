@@ -2,7 +2,7 @@
 # Times the repair list on boards with dead blocks. Run it by its whole path in an empty folder, with
 # the built program in $PROGRAM.
 set -e
-. "$(dirname "$0")/../test/block_helpers"
+. "$(dirname "$0")/../test/helpers"
 
 # The standard font, at three times its size.
 awk '/-gap/ { for (i = 2; i <= NF; i++) $i *= 3 }
@@ -23,5 +23,5 @@ for _ in 1 2 3 4; do
   draw $((399 - width)); left=$((1 + drawn))
   draw $((97 - height)); top=$((1 + drawn))
   block "$left" $((left + width - 1)) "$top" $((top + height - 1)) > map
-  expect_prompt_list "$long"
+  expect_prompt_list "$long_message"
 done

@@ -2,31 +2,16 @@
 # Runs the built program on a large, worn board, and on one with a dead module. It checks its own
 # frame against the rules, so a bad layout would end it with a panic.
 set -e
+. "$(dirname "$0")/helpers"
 
-# Prints a fault map of the given width and height, on which one lamp in so many has failed.
-worn_board() {
-  awk -v width="$1" -v height="$2" -v one_in="$3" 'BEGIN {
-    state = 1
-    for (y = 0; y < height; y++) {
-      row = ""
-      for (x = 0; x < width; x++) {
-        state = state * 16807 % 2147483647
-        row = row (state % one_in ? "." : int(state / one_in) % 4 ? "x" : "*")
-      }
-      print row
-    }
-  }'
-}
-
-message='CRASH AHEAD RIGHT LANE CLOSED 2 MILES USE EXIT 42 FOR AIRPORT EXPECT DELAYS OF 20 MINUTES'
-worn_board 400 96 100 > map
-"$PROGRAM" map "$message" > out
+worn_board 400 96 100 4 1 > map
+"$PROGRAM" map "$long_message" > out
 [ "$(grep -c '^[.#]\{400\}$' out)" = 96 ]
-[ "$(sed -n 's/^Row [0-9]*, column [0-9]*: //p' out | paste -s -d ' ' -)" = "$message" ]
+[ "$(sed -n 's/^Row [0-9]*, column [0-9]*: //p' out | paste -s -d ' ' -)" = "$long_message" ]
 [ "$(grep -c '^[1-5]\. Row ' out)" = 5 ]
 
 # The word doesn't fit on either side of these 16 dead columns.
-worn_board 48 7 2147483647 | sed 's/^\(.\{16\}\).\{16\}/\1xxxxxxxxxxxxxxxx/' > map
+worn_board 48 7 2147483647 4 1 | sed 's/^\(.\{16\}\).\{16\}/\1xxxxxxxxxxxxxxxx/' > map
 code=0
 "$PROGRAM" map DETOUR --repairs 112 > out 2> err || code=$?
 [ "$code" = 1 ]
@@ -40,7 +25,7 @@ sed -f repairs map > repaired
 
 # Three phases show each word once, in order, and no line has parts of two phrases.
 phrases='CRASH AHEAD|RIGHT LANE CLOSED|USE EXIT~42||EXPECT DELAYS|20~MIN||MERGE LEFT NOW'
-worn_board 400 96 100 > map
+worn_board 400 96 100 4 1 > map
 "$PROGRAM" map "$phrases" > out
 [ "$(grep -c '^Phase [1-3] of 3$' out)" = 3 ]
 [ "$(grep -c '^[.#]\{400\}$' out)" = 288 ]
@@ -57,7 +42,7 @@ code=0
 grep -q "font small doesn't fit the board" err
 
 # Kept to the middle of the board, both phases light only stuck-on lamps outside those columns.
-"$PROGRAM" map "$message || MERGE LEFT NOW" --columns 151-250 > out
+"$PROGRAM" map "$long_message || MERGE LEFT NOW" --columns 151-250 > out
 grep '^[.#]\{400\}$' out | cut -c 1-150,251-400 > outside
 cat map map | cut -c 1-150,251-400 | tr 'x*' '.#' | diff - outside
-[ "$(sed -n 's/^Row [0-9]*, column [0-9]*: //p' out | paste -s -d ' ' -)" = "$message MERGE LEFT NOW" ]
+[ "$(sed -n 's/^Row [0-9]*, column [0-9]*: //p' out | paste -s -d ' ' -)" = "$long_message MERGE LEFT NOW" ]

@@ -2,19 +2,10 @@
 # Compares the repair list for a board of a real size, in the built-in fonts, with repairing each of
 # its faulty lamps in turn and running the program afresh.
 set -e
+. "$(dirname "$0")/helpers"
 
 message='ROAD WORK AHEAD USE LEFT LANE'
-awk 'BEGIN {
-  state = 7
-  for (y = 0; y < 27; y++) {
-    row = ""
-    for (x = 0; x < 96; x++) {
-      state = state * 16807 % 2147483647
-      row = row (state % 30 ? "." : int(state / 30) % 3 ? "x" : "*")
-    }
-    print row
-  }
-}' > map
+worn_board 96 27 30 3 7 > map
 
 # Prints the map with the lamp at a row and a column repaired.
 repaired() { sed "$1s/././$2" map; }
