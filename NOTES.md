@@ -1,6 +1,8 @@
 # Notes
 
 ## Rules that must always hold
+The top of src/readable.stet says where each of these is defined and checked.
+
 1. Every letter that drivers see is closer, by pixel count, to the intended letter than to any other
    in its font, or to a blank. A lead of one pixel is enough, but a tie isn't.
 2. The words are all there, in order and spelled as given. Measured between letters' lit lamps, every
