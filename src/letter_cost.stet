@@ -13,7 +13,7 @@ pub type Estimate = exact | lower_bound
 //
 // Reading a letter is slow where many lamps are wrong. So where the damage alone reaches the
 // ceiling, the letter keeps its cost, which had reached the ceiling before any repairs too.
-pub fn refresh(
+pub inline fn refresh(
   edit costs: [Cost],
   stencil: Stencil,
   strip: Strip,

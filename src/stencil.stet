@@ -17,7 +17,7 @@ pub type Stencil {
   height: Size,
   overhang: Int,  // how many columns the window has on each side of the shape
   lit: Mask,
-  lit_count: Int,
+  lit_count: Size,
   unlit: Mask,               // the rest of the shape's box
   drawn_columns: List<Int>,  // those of the shape's that have a lit lamp
   word_gap: Int,
