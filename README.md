@@ -86,7 +86,7 @@ A frame that's passed as readable can still be misread in these ways:
   small F makes it a taller E.
 - **Joined letters that resemble a letter wider than the font's.** Two neighbors are only compared with
   the font's own shapes, so stuck-on lamps in a wide gap can join an L and an I into a broad U.
-- **A stuck mark that's partly in a letter's box.** It counts only as damage to that letter, so a dot at
+- **A stuck shape that's partly in a letter's box.** It counts only as damage to that letter, so a dot at
   the foot of a 4 can make 14 look like 1.4.
 
 ## Ties, phrases and phases

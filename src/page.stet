@@ -30,6 +30,7 @@ pub fn Page.new(board: Board, fonts: [Font], font_index: Size, message: Message)
   phasing = Phasing { marks: setter.marks(), limit: message.phase_limit }
   top_count = max(board_height - font.height + 1, 0)
 
+  // Obstacles are looked for on a healthy board, where no repairs can add up to `cost.impossible`.
   healthy_band = Band.new(Board.healthy(board.width, font.height), setter.kit, 0)
   healthy_costs = setter.line_costs(healthy_band)
   var lines = Lines.new(board_height, top_count, healthy_costs)
